@@ -1,0 +1,25 @@
+# Notes
+
+## Open questions
+SPEC.md leaves these open. Each is followed by the answer that the package gives today.
+
+1. **Which minutes does an exception replace?** The hours that belong to its date. Once touching
+   intervals are joined, a span of up to 24 hours belongs to the day that it starts on. So closing a
+   Saturday cancels Saturday night, and leaves Friday night running until 02:00. A longer span
+   belongs to each day that it touches, from midnight to midnight, so that closing one day of a
+   round-the-clock week closes just that day. It follows that five shifts of 08:00–08:00 in a row
+   are one long span, and that closing a day among them closes it from midnight and not from 08:00.
+2. **Is a span of whole days "crossing midnight"?** No. One that starts and ends at midnight is told
+   as "Monday to Friday 24 hours". Any other is told under its first day, however long it is, as in
+   "Friday 18:00–Monday 06:00".
+3. **What if a date is given twice?** Its spans are put together, since that's one way of splitting
+   them. So a date that's given both as closed and with hours has those hours. In the same way, an
+   exception's span that runs on into later dates is open on them, even if they're given as closed.
+
+## Rules that must always hold
+1. The clauses cover exactly the minutes that I passed in: none is added, and none is lost.
+2. A night that runs past midnight is told under the day that it starts on, in one piece.
+3. The same open minutes give the same words, however I split, repeated or ordered my intervals.
+4. Days with the same hours are told together, and no day is given hours twice.
+5. I get the shorter of the direct listing and "every day except …", in my own wording.
+6. The words say what the clauses say, so a reader isn't sent to a closed door.
