@@ -25,7 +25,10 @@ pub fn join(runs: [Run]) -> List<Run> {
   var joined = List<Run>()
   for i, run in sorted {
     invariant is_joined(joined)
-    invariant every done in joined { every j in i..sorted.size { done.start <= sorted[j].start } }
+    invariant every done in joined {
+      every j in i..sorted.size { done.start <= sorted[j].start }
+    }
+
     invariant every at: Int { covers(joined, at) == covers(sorted[..i], at) }
 
     if joined.last() is some(last) and run.start <= last.end {
