@@ -1,0 +1,43 @@
+// A set of open minutes, and the spans that it has on each day. Day 0 begins at minute 0.
+import ./runs { Run }
+import ./schedule { Span, minutes_per_day }
+
+pub type Timeline { pub readonly runs: List<Run> }
+  claim runs.is_joined(@runs)
+
+pub fn Timeline.new(open: [Run]) -> Timeline { Timeline { runs: runs.join(open) } }
+
+// Returns the minutes of a span that starts on this day.
+pub fn place(span: Span, day: Int) -> Run {
+  Run { start: day * minutes_per_day + span.start, end: day * minutes_per_day + span.end }
+}
+
+// Returns the spans that a description gives for this day.
+pub fn Timeline.told_on(self, day: Int) -> List<Span> {
+  midnight = day * minutes_per_day
+  @during(midnight, midnight + minutes_per_day).filter_map(run => told_part(run, midnight))
+}
+
+// A run is told in one piece, under the day that it starts on, unless it's made of whole days.
+fn told_part(run: Run, midnight: Int) -> Span? {
+  if is_whole_days(run) { part_within_day(run, midnight) } else { if_it_starts(run, midnight) }
+}
+
+fn is_whole_days(run: Run) -> Bool {
+  run.start % minutes_per_day == 0 and run.end % minutes_per_day == 0
+}
+
+fn part_within_day(run: Run, midnight: Int) -> Span {
+  Span { start: max(run.start - midnight, 0), end: min(run.end - midnight, minutes_per_day) }
+}
+
+fn if_it_starts(run: Run, midnight: Int) -> Span? {
+  if run.start < midnight { return none }
+  Span { start: run.start - midnight, end: run.end - midnight }
+}
+
+// Returns the runs that have any of the minutes in from..to.
+fn Timeline.during(self, from: Int, to: Int) -> [Run] {
+  rest = @runs[@runs.partition_point(run => run.end <= from)..]
+  rest[..rest.partition_point(run => run.start < to)]
+}
