@@ -15,6 +15,8 @@ pub type EndMinute = Int where 0 < it <= days_in_calendar * minutes_per_day
 // begins the span's first day, so 22:00 to 02:00 is 1320 to 1560.
 pub data Span { start: MinuteOfDay, end: EndMinute } where start < end
 
+pub const whole_day = Span { start: 0, end: minutes_per_day }
+
 // A span that comes round every week.
 pub data Interval { day: Weekday, span: Span }
 
