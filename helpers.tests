@@ -1,5 +1,6 @@
 // Short ways to write a schedule in a test.
-import ./schedule { Interval, Span, Weekday }
+import time
+import ./schedule { Exception, Interval, Span, Weekday }
 
 // Reads spans such as "09:00-12:00 13:00-17:00".
 pub fn spans(text: Str) -> List<Span> {
@@ -17,4 +18,15 @@ pub fn on(days: Str, text: Str) -> List<Interval> {
   intervals
 }
 
+pub fn date(text: Str) -> time.Date { time.Date.parse(text) else panic("that's no date") }
+
+// Reads an exception such as "2027-12-24 09:00-12:00". A date by itself is closed.
+pub fn exception(text: Str) -> Exception {
+  (day, hours) = text.cut(' ')
+  Exception { date: date(day), spans: spans(hours else "") }
+}
+
+pub fn exceptions(texts: [Str]) -> List<Exception> { texts.map(text => exception(text)) }
+
+pub const workdays = "mon tue wed thu fri"
 pub const all_week = "mon tue wed thu fri sat sun"

@@ -23,6 +23,25 @@ fn told_part(run: Run, midnight: Int) -> Span? {
   if is_whole_days(run) { part_within_day(run, midnight) } else { if_it_starts(run, midnight) }
 }
 
+// Returns the spans that an exception on this day would replace. Each open minute belongs to one
+// day.
+pub fn Timeline.belonging_to(self, day: Int) -> List<Span> {
+  midnight = day * minutes_per_day
+  @during(midnight, midnight + minutes_per_day).filter_map(run => belonging_part(run, midnight))
+}
+
+// A night belongs to the day that it starts on. A longer run is shared out among its days, or
+// closing one of them would either close them all or do nothing.
+fn belonging_part(run: Run, midnight: Int) -> Span? {
+  is_long = run.end - run.start > minutes_per_day
+  if is_long { part_within_day(run, midnight) } else { if_it_starts(run, midnight) }
+}
+
+pub fn Timeline.is_open_throughout(self, minutes: Run) -> Bool {
+  [run] = @during(minutes.start, minutes.end) else return false
+  run.start <= minutes.start and minutes.end <= run.end
+}
+
 fn is_whole_days(run: Run) -> Bool {
   run.start % minutes_per_day == 0 and run.end % minutes_per_day == 0
 }

@@ -19,6 +19,9 @@ pub fn Week.new(intervals: [Interval]) -> Week {
 // Returns the spans that a description gives for this day.
 pub fn Week.told_on(self, day: Weekday) -> List<Span> { @three_weeks.told_on(Int(day)) }
 
+// Returns the spans that an exception on this day of the week would replace.
+pub fn Week.belonging_to(self, day: Weekday) -> List<Span> { @three_weeks.belonging_to(Int(day)) }
+
 // Returns an interval's minutes within one week. Any that are past its end go at its beginning.
 fn wrap(interval: Interval) -> List<Run> {
   run = timeline.place(interval.span, Int(interval.day))

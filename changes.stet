@@ -1,0 +1,87 @@
+// Finds the dates that a description has to mention.
+//
+// The exceptions are first applied to the usual week, and the dates are then read off the open
+// minutes alone. So the way that the exceptions were written can't show in the result.
+import time
+import ./runs { Run }
+import ./schedule { Exception, Span, Weekday, minutes_per_day }
+import ./timeline { Timeline, place }
+import ./week { Week }
+
+// Days are counted from Monday, December 29, 1969, so that day 0 is a Monday as it is in a Week.
+const days_before_1970 = 3
+
+// An exception changes the hours of a day before the year 0 or after 9999, which has no date.
+pub data OutsideCalendar {}
+
+OutsideCalendar is Shown {
+  fn text(self) -> Text {
+    "an exception changes the hours of a day outside the years 0 to 9999"
+  }
+}
+
+// Returns exceptions that give the same open minutes as these do. They're in order, with one for
+// each date, and none that the usual hours already describe.
+pub fn find(week: Week, exceptions: [Exception]) -> List<Exception> fails OutsideCalendar {
+  nearby = runs.join(exceptions.map(exception => days_affected(exception)))
+  open = open_minutes(week, exceptions, nearby)
+
+  var changed = List<Exception>()
+  for days in nearby {
+    for day in days.start..days.end {
+      spans = open.belonging_to(day)
+      if not usual_hours_suffice(week, open, day, spans) {
+        changed.push(Exception { date: date_of(day) else fail OutsideCalendar {}, spans })
+      }
+    }
+  }
+
+  changed
+}
+
+// An exception can change the minutes of its own day, of the next morning, and of any day that its
+// spans reach. Those can join or leave a run on the day to either side.
+fn days_affected(exception: Exception) -> Run {
+  day = day_of(exception.date)
+  end = exception.spans.map(span => span.end).max() else 0
+  last_changed = day + max(end / minutes_per_day, 1)
+  Run { start: day - 1, end: last_changed + 2 }
+}
+
+// Returns a timeline that's right from the day before each of the `nearby` days to the day after.
+// The first of those can begin with a night that started one day earlier still.
+fn open_minutes(week: Week, exceptions: [Exception], nearby: [Run]) -> Timeline {
+  var open = exceptions.flat_map(exception => {
+    exception.spans.map(span => place(span, day_of(exception.date)))
+  })
+
+  replaced = Set.of(exceptions.map(exception => day_of(exception.date)))
+  for days in nearby {
+    for day in days.start - 2..days.end + 1 {
+      if not replaced.has(day) {
+        open.append(usual_hours(week, day).map(span => place(span, day)))
+      }
+    }
+  }
+
+  Timeline.new(open)
+}
+
+// True if a reader who goes by the day's usual hours misses none of these spans, and finds it open
+// whenever those say so.
+fn usual_hours_suffice(week: Week, open: Timeline, day: Int, spans: [Span]) -> Bool {
+  usual = usual_hours(week, day)
+  usual_day = Timeline.new(usual.map(span => place(span, 0)))
+  spans.all(span => usual_day.is_open_throughout(place(span, 0)))
+    and usual.all(span => open.is_open_throughout(place(span, day)))
+}
+
+fn usual_hours(week: Week, day: Int) -> List<Span> {
+  week.belonging_to(Weekday.all[day.floor_mod(7)])
+}
+
+fn day_of(date: time.Date) -> Int { date.day_number() + days_before_1970 }
+
+fn date_of(day: Int) -> time.Date? {
+  time.Date.from_day_number(try time.DayNumber.of(day - days_before_1970))
+}

@@ -1,0 +1,54 @@
+// December 24 and 31, 2027 are Fridays.
+import ./helpers { all_week, exceptions, on, workdays }
+import ./schedule { Interval }
+
+fn found(usual: [Interval], given: [Str]) -> List<Exception> {
+  find(Week.new(usual), exceptions(given))
+}
+
+fn office() -> List<Interval> { on(workdays, "09:00-17:00") }
+fn bar() -> List<Interval> { on(all_week, "18:00-02:00") }
+
+test "a date's spans are joined, however many entries they came in" {
+  given = ["2027-12-31", "2027-12-24 10:00-12:00", "2027-12-24", "2027-12-24 09:00-10:00"]
+  expect found(office(), given) == exceptions(["2027-12-24 09:00-12:00", "2027-12-31"])
+}
+
+test "an exception that changes nothing isn't mentioned" {
+  expect found(office(), ["2027-12-24 12:00-17:00 09:00-12:00", "2027-12-25"]).is_empty()
+  expect found(bar(), ["2027-12-24 18:00-24:00", "2027-12-25 00:00-02:00 18:00-02:00"]).is_empty()
+}
+
+test "closing a date cancels its own night, and not the night before" {
+  expect found(bar(), ["2027-12-25"]) == exceptions(["2027-12-25"])
+  expect found(on("fri", "18:00-02:00"), ["2027-12-25"]).is_empty()
+  expect found(on("fri", "08:00-08:00+1"), ["2027-12-25"]).is_empty()
+}
+
+test "closing a day in a longer span closes it from midnight to midnight" {
+  usual = each(on(all_week, "00:00-24:00"), on("fri", "18:00-06:00+3"), on("fri", "08:00-08:01+1"))
+  expect found(usual, ["2027-12-25"]) == exceptions(["2027-12-25"])
+}
+
+test "early hours that continue the night before are told under that night" {
+  expect found(bar(), ["2028-01-01 02:00-06:00 18:00-02:00"])
+    == exceptions(["2027-12-31 18:00-06:00"])
+}
+
+test "a night that runs into the next day's usual hours is joined to them" {
+  expect found(office(), ["2027-12-23 22:00-09:00"]) == exceptions(["2027-12-23 22:00-17:00"])
+}
+
+test "a night that's followed by a whole day is left as it usually is" {
+  expect found(bar(), ["2027-12-25 00:00-24:00"]) == exceptions(["2027-12-25 00:00-24:00"])
+}
+
+test "the first and last dates of the calendar can be exceptions" {
+  given = ["0000-01-01", "9999-12-31 20:00-04:00"]
+  expect found(bar(), given) == exceptions(given)
+}
+
+test "hours that would need a date outside the calendar are refused" {
+  expect found(bar(), ["0000-01-01 02:00-06:00"]) fails OutsideCalendar {}
+  expect found(bar(), ["9999-12-31 20:00-04:00+2"]) fails OutsideCalendar {}
+}
