@@ -3,6 +3,8 @@
 
 pub module
 
+import ./changes
+import ./dated
 import ./schedule
 import ./template
 import ./week { Week }
@@ -24,16 +26,26 @@ pub type Flaw = template.Flaw
 
 pub type WeeklyClause = weekly.WeeklyClause
 pub type Phrasing = weekly.Phrasing
+pub type DatedClause = dated.DatedClause
+pub type DateRange = dated.DateRange
+pub type OutsideCalendar = changes.OutsideCalendar
 
-// `text` joins the texts of the clauses. If there are none, it's the wording's `closed`.
-pub data Description { text: Text, weekly: List<WeeklyClause> }
+// The clauses read as the input does: a dated clause replaces the usual hours of its dates. `text`
+// joins their texts, and is the wording's `closed` if there are none.
+pub data Description { text: Text, weekly: List<WeeklyClause>, dated: List<DatedClause> }
 
-// Describes a schedule. Its intervals can be in any order, and may touch, overlap or repeat.
-pub fn describe(intervals: [Interval], words: Wording = Wording {}) -> Description
-    fails wording.BadWording {
+// Describes a schedule. Its intervals and exceptions can be in any order, and may touch, overlap or
+// repeat.
+pub fn describe(
+  intervals: [Interval],
+  exceptions: [Exception] = [],
+  words: Wording = Wording {},
+) -> Description fails BadWording | OutsideCalendar {
   wording.check(words)
-  usual = weekly.clauses(Week.new(intervals), words)
-  texts = usual.map(clause => clause.text)
+  week = Week.new(intervals)
+  usual = weekly.clauses(week, words)
+  unusual = dated.clauses(changes.find(week, exceptions), words)
+  texts = usual.map(clause => clause.text) + unusual.map(clause => clause.text)
   text = if texts.is_empty() { words.closed } else { texts.join(words.clause_separator) }
-  Description { text, weekly: usual }
+  Description { text, weekly: usual, dated: unusual }
 }

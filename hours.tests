@@ -1,4 +1,4 @@
-import ./helpers { on }
+import ./helpers { exceptions, on, workdays }
 
 test "the clauses are joined into one text" {
   given = on("mon tue wed thu fri", "13:00-17:00 09:00-12:00") + on("sat", "22:00-02:00")
@@ -7,9 +7,20 @@ test "the clauses are joined into one text" {
 }
 
 test "a schedule with no hours is closed" {
-  expect describe([]) == Description { text: "closed", weekly: [] }
+  expect describe([]) == Description { text: "closed", weekly: [], dated: [] }
 }
 
 test "a flawed wording is refused, even if this schedule wouldn't need that template" {
   expect describe([], words: Wording { span: "" }) fails BadWording { .. }
+}
+
+test "dates follow the usual week" {
+  given = exceptions(["2027-12-31 09:00-12:00", "2027-12-27", "2027-12-24 09:00-12:00"])
+  expect describe(on(workdays, "09:00-17:00"), given).text
+    == "Monday to Friday 09:00–17:00; 24 December and 31 December 2027 09:00–12:00; "
+      + "27 December 2027 closed"
+}
+
+test "a schedule can have dates alone" {
+  expect describe([], exceptions(["2027-03-06 22:00-02:00"])).text == "6 March 2027 22:00–02:00"
 }

@@ -19,6 +19,24 @@ pub data Wording {
   every_day: Text = "every day",
   every_day_except: Text = `every day except {days}`,
 
+  months: [Text; 12] = [
+    "January", "February", "March", "April", "May", "June",
+    "July", "August", "September", "October", "November", "December",
+  ],
+
+  // For days such as "1st" or "01". If it's none, they're plain numbers.
+  days_of_month: [Text; 31]? = none,
+
+  // `with_year` goes round all of a clause's dates if they're in one year, and otherwise round
+  // each. To write 2027-12-24, put `{year}` in `date` instead. Leave it out of both for no year at
+  // all.
+  date: Text = `{day} {month}`,
+  with_year: Text = `{dates} {year}`,
+  date_range: Text = `{first} to {last}`,
+
+  // For a range within one month, which may have a `{year}`. If it's none, `date_range` is used.
+  range_in_month: Text? = `{first}–{last} {month}`,
+
   hour_style: HourStyle = :padded,
   time: Text = `{hour}:{minute}`,
 
@@ -40,7 +58,7 @@ pub data Wording {
   end_next_day: Text = `{time} the next day`,
   end_days_later: Text = `{time} {count} days later`,
 
-  // For lists of days and of spans.
+  // For lists of days, dates and spans.
   separator: Text = ", ",
   last_separator: Text = " and ",
 
@@ -68,6 +86,10 @@ pub fn check(wording: Wording) fails BadWording {
   check_field("time_on_the_hour", wording.time_on_the_hour, hour, ["minute", "period"])
   check_field("weekday_range", wording.weekday_range, ["first", "last"])
   check_field("every_day_except", wording.every_day_except, ["days"])
+  check_field("date", wording.date, ["day", "month"], ["year"])
+  check_field("with_year", wording.with_year, ["dates"], ["year"])
+  check_field("date_range", wording.date_range, ["first", "last"])
+  check_field("range_in_month", wording.range_in_month, ["first", "last", "month"], ["year"])
   check_field("span", wording.span, ["start", "end"])
   check_field("end_on_day", wording.end_on_day, ["day", "time"])
   check_field("end_next_day", wording.end_next_day, ["time"])

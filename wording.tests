@@ -18,6 +18,10 @@ test "every template is checked" {
     ("time_on_the_hour", Wording { time_on_the_hour: "" }),
     ("weekday_range", Wording { weekday_range: "" }),
     ("every_day_except", Wording { every_day_except: "" }),
+    ("date", Wording { date: "" }),
+    ("with_year", Wording { with_year: "" }),
+    ("date_range", Wording { date_range: "" }),
+    ("range_in_month", Wording { range_in_month: "" }),
     ("span", Wording { span: "" }),
     ("end_on_day", Wording { end_on_day: "" }),
     ("end_next_day", Wording { end_next_day: "" }),
