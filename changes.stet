@@ -26,17 +26,49 @@ pub fn find(week: Week, exceptions: [Exception]) -> List<Exception> fails Outsid
   nearby = runs.join(exceptions.map(exception => days_affected(exception)))
   open = open_minutes(week, exceptions, nearby)
 
-  var changed = List<Exception>()
+  var changed = List<Int>()
   for days in nearby {
     for day in days.start..days.end {
-      spans = open.belonging_to(day)
-      if not usual_hours_suffice(week, open, day, spans) {
-        changed.push(Exception { date: date_of(day) else fail OutsideCalendar {}, spans })
-      }
+      if not usual_hours_suffice(week, open, day, open.belonging_to(day)) { changed.push(day) }
     }
   }
 
-  changed
+  changed.append(evenings_that_lead_in(open, changed))
+  changed.sort()
+
+  // A long span is put back together only across these days. Otherwise one that reopens a
+  // round-the-clock week would run on until the next exception, or for ever.
+  to_tell = minutes_of(open, changed)
+
+  var found = List<Exception>()
+  for day in changed {
+    date = date_of(day) else fail OutsideCalendar {}
+    told = to_tell.told_on(day)
+    if usual_hours_suffice(week, open, day, told) { continue }
+
+    // A day within a long span may still need its usual hours canceled, but it isn't "closed".
+    spans = if told.is_empty() { open.belonging_to(day) } else { told }
+    found.push(Exception { date, spans })
+  }
+
+  found
+}
+
+fn minutes_of(open: Timeline, days: [Int]) -> Timeline {
+  Timeline.new(days.flat_map(day => open.belonging_to(day).map(span => place(span, day))))
+}
+
+// A long span can begin with an evening's usual hours. This returns the days of those evenings, so
+// that such a span is told from its start, and not from the midnight after.
+fn evenings_that_lead_in(open: Timeline, changed: [Int]) -> List<Int> {
+  minutes = minutes_of(open, changed)
+  from_midnight = changed.filter(day => {
+    minutes.told_on(day).any(span => span.start == 0 and span.end > minutes_per_day)
+  })
+
+  from_midnight.map(day => day - 1).filter(day => {
+    open.belonging_to(day).any(span => span.start > 0 and span.end == minutes_per_day)
+  })
 }
 
 // An exception can change the minutes of its own day, of the next morning, and of any day that its
@@ -48,8 +80,9 @@ fn days_affected(exception: Exception) -> Run {
   Run { start: day - 1, end: last_changed + 2 }
 }
 
-// Returns a timeline that's right from the day before each of the `nearby` days to the day after.
-// The first of those can begin with a night that started one day earlier still.
+// Returns a timeline that can say what belongs to each of the `nearby` days, and to the evening
+// before them. That takes the minutes of a day on either side, and of the night that runs into the
+// first.
 fn open_minutes(week: Week, exceptions: [Exception], nearby: [Run]) -> Timeline {
   var open = exceptions.flat_map(exception => {
     exception.spans.map(span => place(span, day_of(exception.date)))
@@ -57,7 +90,7 @@ fn open_minutes(week: Week, exceptions: [Exception], nearby: [Run]) -> Timeline 
 
   replaced = Set.of(exceptions.map(exception => day_of(exception.date)))
   for days in nearby {
-    for day in days.start - 2..days.end + 1 {
+    for day in days.start - 3..days.end + 1 {
       if not replaced.has(day) {
         open.append(usual_hours(week, day).map(span => place(span, day)))
       }

@@ -43,6 +43,30 @@ test "a night that's followed by a whole day is left as it usually is" {
   expect found(bar(), ["2027-12-25 00:00-24:00"]) == exceptions(["2027-12-25 00:00-24:00"])
 }
 
+test "a span of several dates is told under the first" {
+  given = ["2027-12-24 18:00-24:00", "2027-12-25 00:00-24:00", "2027-12-26 00:00-06:00"]
+  expect found(office(), given) == exceptions(["2027-12-24 18:00-06:00+2"])
+  expect found(bar(), ["2027-12-24 18:00-06:00+2"]) == exceptions(["2027-12-24 18:00-06:00+2"])
+}
+
+test "whole dates are told one by one" {
+  expect found(office(), ["2027-12-25 00:00-24:00+1"])
+    == exceptions(["2027-12-25 00:00-24:00", "2027-12-26 00:00-24:00"])
+}
+
+test "a date that a long span reaches is never called closed" {
+  expect found(office(), ["2027-12-25 18:00-06:00+2", "2027-12-27"])
+    == exceptions(["2027-12-25 18:00-06:00+2", "2027-12-27 00:00-06:00"])
+
+  expect found(bar(), ["2027-12-24 18:00-01:00+2", "2027-12-25"])
+    == exceptions(["2027-12-24 18:00-01:00+2", "2027-12-25 00:00-24:00"])
+}
+
+test "a span that runs on into usual hours round the clock stops where they take over" {
+  given = ["2027-12-24 00:00-14:00", "2027-12-26 09:00-24:00"]
+  expect found(on(all_week, "00:00-24:00"), given) == exceptions(given)
+}
+
 test "the first and last dates of the calendar can be exceptions" {
   given = ["0000-01-01", "9999-12-31 20:00-04:00"]
   expect found(bar(), given) == exceptions(given)

@@ -24,3 +24,12 @@ test "dates follow the usual week" {
 test "a schedule can have dates alone" {
   expect describe([], exceptions(["2027-03-06 22:00-02:00"])).text == "6 March 2027 22:00–02:00"
 }
+
+fn dates_alone(given: Str) -> Text { describe([], exceptions(given.split(',').list())).text }
+
+test dates_alone {
+  "2027-12-31 18:00-06:00+2"                          => "31 December 2027 18:00–2 January 2028 06:00"
+  "2027-12-24 18:00-24:00+1"                          => "24 December 2027 18:00–25 December 2027 24:00"
+  "2027-03-06 20:00-04:00+2,2027-04-03 20:00-04:00+2" => "6 March and 3 April 2027 20:00–04:00 2 days later"
+  "9999-12-31 08:00-08:00+1"                          => "31 December 9999 08:00–08:00 the next day"
+}
