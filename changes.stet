@@ -54,6 +54,32 @@ pub fn find(week: Week, exceptions: [Exception]) -> List<Exception> fails Outsid
   found
 }
 
+// Adds the dates between two changes if they usually have the hours that both changes give. A
+// fortnight's closure is then one range of dates, and not one on each side of the weekend.
+pub fn fill_gaps(week: Week, changes: [Exception]) -> List<Exception> {
+  var filled = List<Exception>()
+  for i, change in changes {
+    if i > 0 and changes[i - 1].spans == change.spans {
+      filled.append(alike_between(week, changes[i - 1].date, change))
+    }
+
+    filled.push(change)
+  }
+
+  filled
+}
+
+// Returns the dates between `since` and the change, or none of them if any usually has other hours.
+fn alike_between(week: Week, since: time.Date, change: Exception) -> List<Exception> {
+  var alike = List<Exception>()
+  for day in day_of(since) + 1..day_of(change.date) {
+    if usual_hours(week, day) != change.spans { return [] }
+    alike.push(Exception { ..change, date: date_of(day) else panic("it's between two dates") })
+  }
+
+  alike
+}
+
 fn minutes_of(open: Timeline, days: [Int]) -> Timeline {
   Timeline.new(days.flat_map(day => open.belonging_to(day).map(span => place(span, day))))
 }

@@ -44,7 +44,7 @@ pub fn describe(
   wording.check(words)
   week = Week.new(intervals)
   usual = weekly.clauses(week, words)
-  unusual = dated.clauses(changes.find(week, exceptions), words)
+  unusual = dated.clauses(changes.fill_gaps(week, changes.find(week, exceptions)), words)
   texts = usual.map(clause => clause.text) + unusual.map(clause => clause.text)
   text = if texts.is_empty() { words.closed } else { texts.join(words.clause_separator) }
   Description { text, weekly: usual, dated: unusual }

@@ -1,4 +1,4 @@
-import ./helpers { exceptions, on, workdays }
+import ./helpers { date, exceptions, on, workdays }
 
 test "the clauses are joined into one text" {
   given = on("mon tue wed thu fri", "13:00-17:00 09:00-12:00") + on("sat", "22:00-02:00")
@@ -32,4 +32,24 @@ test dates_alone {
   "2027-12-24 18:00-24:00+1"                          => "24 December 2027 18:00–25 December 2027 24:00"
   "2027-03-06 20:00-04:00+2,2027-04-03 20:00-04:00+2" => "6 March and 3 April 2027 20:00–04:00 2 days later"
   "9999-12-31 08:00-08:00+1"                          => "31 December 9999 08:00–08:00 the next day"
+}
+
+fn dates_at_an_office(given: [Exception]) -> List<Text> {
+  describe(on(workdays, "09:00-17:00"), given).dated.map(clause => clause.text)
+}
+
+test "a closure runs on through days that are closed anyway" {
+  fortnight = date("2027-07-31").through(date("2027-08-15")).map(date => Exception { date })
+  expect dates_at_an_office(fortnight) == ["2–13 August 2027 closed"]
+}
+
+test "a range of dates doesn't take in a day with other hours" {
+  expect dates_at_an_office(exceptions(["2027-08-06", "2027-08-10"]))
+    == ["6 August and 10 August 2027 closed"]
+
+  expect dates_at_an_office(exceptions(["2027-08-06 09:00-12:00", "2027-08-09 09:00-12:00"]))
+    == ["6 August and 9 August 2027 09:00–12:00"]
+
+  expect dates_at_an_office(exceptions(["2027-08-06", "2027-08-07 09:00-12:00", "2027-08-09"]))
+    == ["6 August and 9 August 2027 closed", "7 August 2027 09:00–12:00"]
 }
