@@ -2,6 +2,7 @@
 import time
 
 pub const minutes_per_day = 24 * 60
+pub const minutes_per_week = 7 * minutes_per_day
 
 // The years 0 to 9999, which are all that a time.Date can name.
 const days_in_calendar = 3_652_425
@@ -19,6 +20,16 @@ pub const whole_day = Span { start: 0, end: minutes_per_day }
 
 // A span that comes round every week.
 pub data Interval { day: Weekday, span: Span }
+
+// True if a span that starts on this day each week has this minute, counted from Monday 00:00.
+pub spec fn has_weekly(day: Weekday, span: Span, minute: Int) -> Bool {
+  start = Int(day) * minutes_per_day + span.start
+  (minute - start).floor_mod(minutes_per_week) < span.end - span.start
+}
+
+pub spec fn is_usually_open(intervals: [Interval], minute: Int) -> Bool {
+  any interval in intervals { has_weekly(interval.day, interval.span, minute) }
+}
 
 // A date whose usual hours are replaced by `spans`. With no spans, it's closed.
 pub data Exception { date: time.Date, spans: List<Span> = [] }

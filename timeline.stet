@@ -5,7 +5,13 @@ import ./schedule { Span, minutes_per_day }
 pub type Timeline { pub readonly runs: List<Run> }
   claim runs.is_joined(@runs)
 
-pub fn Timeline.new(open: [Run]) -> Timeline { Timeline { runs: runs.join(open) } }
+pub fn Timeline.new(open: [Run]) -> Timeline {
+  claim every minute: Int {
+    runs.covers(result.runs, minute) == runs.covers(open, minute)
+  }
+
+  Timeline { runs: runs.join(open) }
+}
 
 // Returns the minutes of a span that starts on this day.
 pub fn place(span: Span, day: Int) -> Run {

@@ -1,19 +1,43 @@
 // The usual week, as a timeline whose day 0 is a Monday.
-import ./runs { Run }
-import ./schedule { Interval, Span, Weekday, minutes_per_day }
+import ./runs { Run, covers }
+import ./schedule { Interval, Span, Weekday, has_weekly, is_usually_open, minutes_per_week }
 import ./timeline { Timeline }
-
-pub const minutes_per_week = 7 * minutes_per_day
 
 // The timeline has the weeks before and after too, so that Sunday night joins Monday morning as any
 // other night would.
 pub type Week { three_weeks: Timeline }
+  claim every run in @three_weeks.runs {
+    -minutes_per_week <= run.start and run.end <= 2 * minutes_per_week
+  }
+
+  claim every minute in -minutes_per_week..minutes_per_week {
+    covers(@three_weeks.runs, minute) == covers(@three_weeks.runs, minute + minutes_per_week)
+  }
+
+pub spec fn Week.is_open(self, minute: Int) -> Bool { covers(@three_weeks.runs, minute) }
 
 pub fn Week.new(intervals: [Interval]) -> Week {
-  one_week = runs.join(intervals.flat_map(interval => wrap(interval)))
+  claim every minute in 0..minutes_per_week {
+    result.is_open(minute) == is_usually_open(intervals, minute)
+  }
+
+  one_week = runs.join(wrap_all(intervals))
   before = shift(one_week, -minutes_per_week)
   after = shift(one_week, minutes_per_week)
-  Week { three_weeks: Timeline.new(before + one_week + after) }
+  spec middle = one_week
+  three_weeks = Timeline.new(before + one_week + after)
+  prove every minute: Int {
+    covers(three_weeks.runs, minute)
+      == (covers(middle, minute + minutes_per_week)
+        or covers(middle, minute)
+        or covers(middle, minute - minutes_per_week))
+  }
+
+  prove every run in three_weeks.runs {
+    covers(three_weeks.runs, run.start) and covers(three_weeks.runs, run.end - 1)
+  }
+
+  Week { three_weeks }
 }
 
 // Returns the spans that a description gives for this day.
@@ -22,8 +46,32 @@ pub fn Week.told_on(self, day: Weekday) -> List<Span> { @three_weeks.told_on(Int
 // Returns the spans that an exception on this day of the week would replace.
 pub fn Week.belonging_to(self, day: Weekday) -> List<Span> { @three_weeks.belonging_to(Int(day)) }
 
+fn wrap_all(intervals: [Interval]) -> List<Run> {
+  claim every minute: Int {
+    covers(result, minute)
+      == (0 <= minute < minutes_per_week and is_usually_open(intervals, minute))
+  }
+
+  var open = List<Run>()
+  for i, interval in intervals {
+    invariant every minute: Int {
+      covers(open, minute)
+        == (0 <= minute < minutes_per_week and is_usually_open(intervals[..i], minute))
+    }
+
+    open.append(wrap(interval))
+  }
+
+  open
+}
+
 // Returns an interval's minutes within one week. Any that are past its end go at its beginning.
 fn wrap(interval: Interval) -> List<Run> {
+  claim every minute: Int {
+    covers(result, minute)
+      == (0 <= minute < minutes_per_week and has_weekly(interval.day, interval.span, minute))
+  }
+
   run = timeline.place(interval.span, Int(interval.day))
   if run.end <= minutes_per_week { return [run] }
 
@@ -34,5 +82,24 @@ fn wrap(interval: Interval) -> List<Run> {
 }
 
 fn shift(open: [Run], minutes: Int) -> List<Run> {
+  claim every minute: Int { covers(result, minute) == covers(open, minute - minutes) }
+
   open.map(run => Run { start: run.start + minutes, end: run.end + minutes })
+}
+
+pub proof fn same_minutes_same_week(a: Week, b: Week) {
+  require every minute in 0..minutes_per_week { a.is_open(minute) == b.is_open(minute) }
+  claim identical(a, b)
+
+  prove every minute in -minutes_per_week..0 { a.is_open(minute) == b.is_open(minute) } by {
+    prove a.is_open(minute + minutes_per_week) == b.is_open(minute + minutes_per_week)
+  }
+
+  prove every minute in minutes_per_week..2 * minutes_per_week {
+    a.is_open(minute) == b.is_open(minute)
+  } by {
+    prove a.is_open(minute - minutes_per_week) == b.is_open(minute - minutes_per_week)
+  }
+
+  runs.joined_is_unique(a.three_weeks.runs, b.three_weeks.runs)
 }
