@@ -41,8 +41,25 @@ pub fn describe(
   exceptions: [Exception] = [],
   words: Wording = Wording {},
 ) -> Description fails BadWording | OutsideCalendar {
+  // The weekly clauses have exactly the minutes of the weekly intervals.
+  claim if succeeds {
+    every minute in 0..schedule.minutes_per_week {
+      weekly.say_open(result.weekly, minute) == schedule.is_usually_open(intervals, minute)
+    }
+  }
+
   wording.check(words)
-  week = Week.new(intervals)
+  describe_week(Week.new(intervals), exceptions, words)
+}
+
+// This is given a Week and not the intervals, so how those were written can't affect the words.
+fn describe_week(week: Week, exceptions: [Exception], words: Wording) -> Description {
+  claim if succeeds {
+    every minute in 0..schedule.minutes_per_week {
+      weekly.say_open(result.weekly, minute) == week.is_open(minute)
+    }
+  }
+
   usual = weekly.clauses(week, words)
   unusual = dated.clauses(changes.fill_gaps(week, changes.find(week, exceptions)), words)
   texts = usual.map(clause => clause.text) + unusual.map(clause => clause.text)

@@ -1,6 +1,6 @@
 // A set of open minutes, and the spans that it has on each day. Day 0 begins at minute 0.
 import ./runs { Run }
-import ./schedule { Span, minutes_per_day }
+import ./schedule { Span, minutes_per_day, whole_day }
 
 pub type Timeline { pub readonly runs: List<Run> }
   claim runs.is_joined(@runs)
@@ -18,8 +18,34 @@ pub fn place(span: Span, day: Int) -> Run {
   Run { start: day * minutes_per_day + span.start, end: day * minutes_per_day + span.end }
 }
 
+// True if one of these spans, which start on this day, has this minute.
+pub spec fn spans_have(spans: [Span], day: Int, minute: Int) -> Bool {
+  any span in spans { span.start <= minute - day * minutes_per_day < span.end }
+}
+
+pub spec fn is_on(minute: Int, day: Int) -> Bool {
+  day * minutes_per_day <= minute < (day + 1) * minutes_per_day
+}
+
+pub spec fn Timeline.is_told_on(self, day: Int, minute: Int) -> Bool {
+  any run in @runs { run_is_told_on(run, day, minute) }
+}
+
+pub spec fn run_is_told_on(run: Run, day: Int, minute: Int) -> Bool {
+  is_whole = run.start % minutes_per_day == 0 and run.end % minutes_per_day == 0
+  run.start <= minute < run.end and is_on(if is_whole { minute } else { run.start }, day)
+}
+
 // Returns the spans that a description gives for this day.
 pub fn Timeline.told_on(self, day: Int) -> List<Span> {
+  claim every minute: Int { spans_have(result, day, minute) == @is_told_on(day, minute) }
+  claim every span in result {
+    span == whole_day or any run in @runs {
+      run.start == day * minutes_per_day + span.start
+        and run.end == day * minutes_per_day + span.end
+    }
+  }
+
   midnight = day * minutes_per_day
   @during(midnight, midnight + minutes_per_day).filter_map(run => told_part(run, midnight))
 }
@@ -63,6 +89,11 @@ fn if_it_starts(run: Run, midnight: Int) -> Span? {
 
 // Returns the runs that have any of the minutes in from..to.
 fn Timeline.during(self, from: Int, to: Int) -> [Run] {
+  claim every run in result { @runs.has(run) and from < run.end and run.start < to }
+  claim every run in @runs {
+    if from < run.end and run.start < to { result.has(run) }
+  }
+
   rest = @runs[@runs.partition_point(run => run.end <= from)..]
   rest[..rest.partition_point(run => run.start < to)]
 }

@@ -1,6 +1,11 @@
 // The usual week, as a timeline whose day 0 is a Monday.
+part proofs/week
+
 import ./runs { Run, covers }
-import ./schedule { Interval, Span, Weekday, has_weekly, is_usually_open, minutes_per_week }
+import ./schedule {
+  Interval, Span, Weekday, has_weekly, is_usually_open, minutes_per_day, minutes_per_week,
+  whole_day,
+}
 import ./timeline { Timeline }
 
 // The timeline has the weeks before and after too, so that Sunday night joins Monday morning as any
@@ -41,7 +46,39 @@ pub fn Week.new(intervals: [Interval]) -> Week {
 }
 
 // Returns the spans that a description gives for this day.
-pub fn Week.told_on(self, day: Weekday) -> List<Span> { @three_weeks.told_on(Int(day)) }
+pub fn Week.told_on(self, day: Weekday) -> List<Span> {
+  claim every minute in 0..minutes_per_week {
+    (any span in result { has_weekly(day, span, minute) }) == @is_told_on(day, minute)
+  }
+
+  claim every span in result { @is_in_one_piece(day, span) }
+
+  spans = @three_weeks.told_on(Int(day))
+  prove every run in @three_weeks.runs {
+    not @is_open(run.start - 1) and not @is_open(run.end)
+  } by {
+    runs.has_gaps_around(@three_weeks.runs, run)
+  }
+
+  prove every minute in 0..minutes_per_week {
+    (any span in spans { has_weekly(day, span, minute) })
+      == (timeline.spans_have(spans, Int(day), minute)
+        or timeline.spans_have(spans, Int(day), minute + minutes_per_week))
+  }
+
+  spans
+}
+
+// Nothing is open just before the span or just after it, so it isn't part of a night that was cut.
+pub spec fn Week.is_in_one_piece(self, day: Weekday, span: Span) -> Bool {
+  midnight = Int(day) * minutes_per_day
+  span == whole_day or not (@is_open(midnight + span.start - 1) or @is_open(midnight + span.end))
+}
+
+pub spec fn Week.is_told_on(self, day: Weekday, minute: Int) -> Bool {
+  @three_weeks.is_told_on(Int(day), minute)
+    or @three_weeks.is_told_on(Int(day), minute + minutes_per_week)
+}
 
 // Returns the spans that an exception on this day of the week would replace.
 pub fn Week.belonging_to(self, day: Weekday) -> List<Span> { @three_weeks.belonging_to(Int(day)) }
@@ -85,21 +122,4 @@ fn shift(open: [Run], minutes: Int) -> List<Run> {
   claim every minute: Int { covers(result, minute) == covers(open, minute - minutes) }
 
   open.map(run => Run { start: run.start + minutes, end: run.end + minutes })
-}
-
-pub proof fn same_minutes_same_week(a: Week, b: Week) {
-  require every minute in 0..minutes_per_week { a.is_open(minute) == b.is_open(minute) }
-  claim identical(a, b)
-
-  prove every minute in -minutes_per_week..0 { a.is_open(minute) == b.is_open(minute) } by {
-    prove a.is_open(minute + minutes_per_week) == b.is_open(minute + minutes_per_week)
-  }
-
-  prove every minute in minutes_per_week..2 * minutes_per_week {
-    a.is_open(minute) == b.is_open(minute)
-  } by {
-    prove a.is_open(minute - minutes_per_week) == b.is_open(minute - minutes_per_week)
-  }
-
-  runs.joined_is_unique(a.three_weeks.runs, b.three_weeks.runs)
 }

@@ -2,9 +2,9 @@
 import unicode
 import ./phrases
 import ./runs { Run }
-import ./schedule { Span, Weekday }
+import ./schedule { Span, Weekday, has_weekly, minutes_per_week }
 import ./template { fill }
-import ./week { Week }
+import ./week { Week, open_minutes_are_told }
 import ./wording { Wording }
 
 // How a clause's text names its days.
@@ -14,14 +14,101 @@ pub type Phrasing = listed | every_day | every_day_except
 // so "every day except Sunday" has six.
 pub data WeeklyClause { days: List<Weekday>, spans: List<Span>, phrasing: Phrasing, text: Text }
 
+// True if the clauses say that this minute of the week is open.
+pub spec fn say_open(all: [WeeklyClause], minute: Int) -> Bool {
+  any one in all {
+    any day in one.days {
+      any span in one.spans { has_weekly(day, span, minute) }
+    }
+  }
+}
+
 // Returns a clause for each set of days that have the same spans. Days with none are left out.
 pub fn clauses(week: Week, words: Wording) -> List<WeeklyClause> {
-  open_days = days_in_order(words).filter(day => not week.told_on(day).is_empty())
-  open_days.group_by(day => week.told_on(day)).map((spans, days) => clause(days, spans, words))
+  claim every minute in 0..minutes_per_week {
+    say_open(result, minute) == week.is_open(minute)
+  } by {
+    open_minutes_are_told(week, minute)
+  }
+
+  // Days with equal hours are told together, and no day is told twice.
+  claim every j in 0..result.size {
+    every i in 0..j {
+      result[i].spans != result[j].spans
+        and every day in result[i].days { not result[j].days.has(day) }
+    }
+  }
+
+  claim every one in result {
+    every day in one.days {
+      every span in one.spans { week.is_in_one_piece(day, span) }
+    }
+  }
+
+  told = Weekday.all.map(day => week.told_on(day))
+  prove every day: Weekday { told[Int(day)] == week.told_on(day) }
+  prove every day: Weekday {
+    every span in told[Int(day)] { week.is_in_one_piece(day, span) }
+  }
+
+  prove every day: Weekday {
+    every minute in 0..minutes_per_week {
+      (any span in told[Int(day)] { has_weekly(day, span, minute) }) == week.is_told_on(day, minute)
+    }
+  }
+
+  found = group(told, words)
+  prove every minute in 0..minutes_per_week {
+    say_open(found, minute) == any day in Weekday.all {
+      any span in told[Int(day)] { has_weekly(day, span, minute) }
+    }
+  }
+
+  found
+}
+
+// `told` has the spans of each day, from Monday.
+fn group(told: [List<Span>], words: Wording) -> List<WeeklyClause> {
+  require told.size == 7
+  claim every one in result {
+    every day in one.days { one.spans == told[Int(day)] }
+  }
+
+  claim every day: Weekday {
+    told[Int(day)].is_empty() or any one in result { one.days.has(day) }
+  }
+
+  claim every j in 0..result.size {
+    every i in 0..j { result[i].spans != result[j].spans }
+  }
+
+  days = days_in_order(words)
+  var found = List<WeeklyClause>()
+  for at, first in days {
+    invariant every one in found {
+      every day: Weekday { one.days.has(day) == (one.spans == told[Int(day)]) }
+    }
+
+    invariant every day in days[..at] {
+      told[Int(day)].is_empty() or any one in found { one.days.has(day) }
+    }
+
+    invariant every j in 0..found.size {
+      every i in 0..j { found[i].spans != found[j].spans }
+    }
+
+    spans = told[Int(first)]
+    if spans.is_empty() or found.any(one => one.spans == spans) { continue }
+    found.push(clause(days.filter(day => told[Int(day)] == spans), spans, words))
+  }
+
+  found
 }
 
 // A clause's phrasing doesn't affect any other, so the shorter of each makes the shortest whole.
 fn clause(days: [Weekday], spans: [Span], words: Wording) -> WeeklyClause {
+  claim result.days == days and result.spans == spans
+
   hours = phrases.hours(spans, words, later => name_later_day(days, later, words))
   listing = phrases.clause(name_days(days, words), hours, words)
 
@@ -63,6 +150,8 @@ fn name_later_day(days: [Weekday], later: Int, words: Wording) -> Text? {
 }
 
 fn days_in_order(words: Wording) -> List<Weekday> {
+  claim every day: Weekday { result.has(day) }
+
   first = Int(words.first_weekday)
   Weekday.all[first..] + Weekday.all[..first]
 }
