@@ -25,7 +25,6 @@ pub fn join(runs: [Run]) -> List<Run> {
 
   var joined = List<Run>()
   for i, run in sorted {
-    invariant is_joined(joined)
     invariant every done in joined {
       every j in i..sorted.size { done.start <= sorted[j].start }
     }

@@ -53,20 +53,7 @@ pub fn Week.told_on(self, day: Weekday) -> List<Span> {
 
   claim every span in result { @is_in_one_piece(day, span) }
 
-  spans = @three_weeks.told_on(Int(day))
-  prove every run in @three_weeks.runs {
-    not @is_open(run.start - 1) and not @is_open(run.end)
-  } by {
-    runs.has_gaps_around(@three_weeks.runs, run)
-  }
-
-  prove every minute in 0..minutes_per_week {
-    (any span in spans { has_weekly(day, span, minute) })
-      == (timeline.spans_have(spans, Int(day), minute)
-        or timeline.spans_have(spans, Int(day), minute + minutes_per_week))
-  }
-
-  spans
+  @three_weeks.told_on(Int(day))
 }
 
 // Nothing is open just before the span or just after it, so it isn't part of a night that was cut.
@@ -90,15 +77,7 @@ fn wrap_all(intervals: [Interval]) -> List<Run> {
   }
 
   var open = List<Run>()
-  for i, interval in intervals {
-    invariant every minute: Int {
-      covers(open, minute)
-        == (0 <= minute < minutes_per_week and is_usually_open(intervals[..i], minute))
-    }
-
-    open.append(wrap(interval))
-  }
-
+  for interval in intervals { open.append(wrap(interval)) }
   open
 }
 

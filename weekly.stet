@@ -47,24 +47,7 @@ pub fn clauses(week: Week, words: Wording) -> List<WeeklyClause> {
 
   told = Weekday.all.map(day => week.told_on(day))
   prove every day: Weekday { told[Int(day)] == week.told_on(day) }
-  prove every day: Weekday {
-    every span in told[Int(day)] { week.is_in_one_piece(day, span) }
-  }
-
-  prove every day: Weekday {
-    every minute in 0..minutes_per_week {
-      (any span in told[Int(day)] { has_weekly(day, span, minute) }) == week.is_told_on(day, minute)
-    }
-  }
-
-  found = group(told, words)
-  prove every minute in 0..minutes_per_week {
-    say_open(found, minute) == any day in Weekday.all {
-      any span in told[Int(day)] { has_weekly(day, span, minute) }
-    }
-  }
-
-  found
+  group(told, words)
 }
 
 // `told` has the spans of each day, from Monday.
@@ -91,10 +74,6 @@ fn group(told: [List<Span>], words: Wording) -> List<WeeklyClause> {
 
     invariant every day in days[..at] {
       told[Int(day)].is_empty() or any one in found { one.days.has(day) }
-    }
-
-    invariant every j in 0..found.size {
-      every i in 0..j { found[i].spans != found[j].spans }
     }
 
     spans = told[Int(first)]

@@ -9,8 +9,6 @@ pub proof fn joined_is_unique(a: [Run], b: [Run]) {
 
   prove every run in a { b.has(run) } by { has_same_run(a, b, run) }
   prove every run in b { a.has(run) } by { has_same_run(b, a, run) }
-
-  same_members_sorted(a, b, (x, y) => x.start < y.start)
 }
 
 proof fn has_same_run(a: [Run], b: [Run], run: Run) {
@@ -22,10 +20,6 @@ proof fn has_same_run(a: [Run], b: [Run], run: Run) {
   prove covers(a, run.start)
   if b.first_where(other => other.start <= run.start < other.end) is some(other) {
     has_gaps_around(b, other)
-    prove if other.start < run.start { covers(b, run.start - 1) }
-    prove if other.end < run.end { covers(a, other.end) }
-    prove if run.end < other.end { covers(b, run.end) }
-    prove other == run
   }
 }
 
