@@ -75,4 +75,5 @@ test "the first and last dates of the calendar can be exceptions" {
 test "hours that would need a date outside the calendar are refused" {
   expect found(bar(), ["0000-01-01 02:00-06:00"]) fails OutsideCalendar {}
   expect found(bar(), ["9999-12-31 20:00-04:00+2"]) fails OutsideCalendar {}
+  expect "{OutsideCalendar {}}".ends_with("outside the years 0 to 9999")
 }

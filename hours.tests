@@ -53,3 +53,19 @@ test "a range of dates doesn't take in a day with other hours" {
   expect dates_at_an_office(exceptions(["2027-08-06", "2027-08-07 09:00-12:00", "2027-08-09"]))
     == ["6 August and 9 August 2027 closed", "7 August 2027 09:00–12:00"]
 }
+
+test "a century of exceptions is one range" {
+  century = date("2001-01-01").through(date("2100-12-31")).map(date => Exception { date })
+  expect dates_at_an_office(century) == ["1 January 2001 to 31 December 2100 closed"]
+}
+
+test "a huge span fills the week, but can't run off the calendar from a date" {
+  longest = Span.of(1, 3_652_425 * 1440) else panic("it's the length of the calendar")
+  expect describe([Interval { day: :sunday, span: longest }]).text == "every day 24 hours"
+
+  long = Span { start: 1, end: 400 * 1440 }
+  expect describe(
+    [],
+    [Exception { date: date("9999-01-01"), spans: [long] }],
+  ) fails OutsideCalendar {}
+}

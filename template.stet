@@ -16,8 +16,10 @@ pub fn find_flaw(template: Str, required: [Str], optional: [Str]) -> Flaw? {
   :missing(try required.first_where(name => not names.has(name)))
 }
 
-// Fills in a template that has no flaw. Braces in a value are left as they are.
+// Fills in a template. Braces in a value are left as they are.
 pub fn fill(template: Str, values: [(Str, Str)]) -> Text {
+  require find_flaw(template, [], values.map(pair => pair.0)) is none
+
   parts = template.split('{').list()
   var text = copy parts[0]
   for part in parts[1..] {
