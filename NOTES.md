@@ -23,3 +23,27 @@ SPEC.md leaves these open. Each is followed by the answer that the package gives
 4. Days with the same hours are told together, and no day is given hours twice.
 5. I get the shorter of the direct listing and "every day except …", in my own wording.
 6. The words say what the clauses say, so a reader isn't sent to a closed door.
+
+## Other rules
+- The shorter phrasing is chosen for each weekly clause, by the characters that a person sees. A tie
+  goes to the listing. So in English "Monday to Saturday" beats "every day except Sunday", unless the
+  wording has no `weekday_range`.
+- Weekly clauses come first, in the order of their first days, and then dated ones in the order of
+  their first dates.
+- Weekdays with no hours aren't listed. A schedule with no hours at all is "closed", with no clauses.
+- Three or more weekdays in a row make a range, which never wraps past the end of the wording's week.
+  Two or more dates in a row make one.
+- A range of dates runs on through days that usually have the same hours, such as the weekend in a
+  fortnight's closure.
+- A date isn't mentioned if its usual hours already describe it, even if it was given as an exception.
+  Past dates are mentioned like any others, since the package has no clock.
+- A date that wasn't given is mentioned if its night changes. Early hours on 1 January that continue
+  the evening before are told under 31 December.
+- "Closed" means that no span belongs to the date. The night before may still run into it.
+- An exception replaces all of its date's usual hours. So one for 20:00–24:00 and another for
+  00:00–02:00 on the next date aren't a split of 20:00–02:00, which leaves the next date's hours alone.
+- A span of 24 hours or more says which day it ends on, unless it's one whole day.
+- A dated span of more than 24 hours is told only across the dates that it changes. If it crosses
+  midnight there, it takes in the usual evening that it begins with. A later date in it is mentioned
+  again only if it has other hours to give or to cancel.
+- A weekly span of a week or more means that it's always open.
