@@ -87,14 +87,27 @@ fn minutes_of(open: Timeline, days: [Int]) -> Timeline {
 // A long span can begin with an evening's usual hours. This returns the days of those evenings, so
 // that such a span is told from its start, and not from the midnight after.
 fn evenings_that_lead_in(open: Timeline, changed: [Int]) -> List<Int> {
-  minutes = minutes_of(open, changed)
-  from_midnight = changed.filter(day => {
-    minutes.told_on(day).any(span => span.start == 0 and span.end > minutes_per_day)
-  })
+  // This goes backward, since a day that's added brings its morning too, which may carry the run
+  // before it past midnight.
+  var evenings = List<Int>()
+  for run in reverse minutes_of(open, changed).runs {
+    if run.start % minutes_per_day != 0 { continue }
+    ends_on_later_day = run.end - run.start > minutes_per_day and run.end % minutes_per_day != 0
+    is_carried_on = evenings.last() is some(next)
+      and run.end == next * minutes_per_day
+      and open.is_open_throughout(Run { start: run.end, end: run.end + 1 })
 
-  from_midnight.map(day => day - 1).filter(day => {
-    open.belonging_to(day).any(span => span.start > 0 and span.end == minutes_per_day)
-  })
+    day_before = run.start / minutes_per_day - 1
+    if (ends_on_later_day or is_carried_on) and has_evening_to_midnight(open, day_before) {
+      evenings.push(day_before)
+    }
+  }
+
+  evenings
+}
+
+fn has_evening_to_midnight(open: Timeline, day: Int) -> Bool {
+  open.belonging_to(day).any(span => span.start > 0 and span.end == minutes_per_day)
 }
 
 // An exception can change the minutes of its own day, of the next morning, and of any day that its

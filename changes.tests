@@ -49,6 +49,12 @@ test "a span of several dates is told under the first" {
   expect found(bar(), ["2027-12-24 18:00-06:00+2"]) == exceptions(["2027-12-24 18:00-06:00+2"])
 }
 
+test "a long span that ends on the day that another starts keeps its own first evening" {
+  usual = on("wed fri", "18:00-24:00") + on("fri", "00:00-06:00")
+  expect found(usual, ["2027-12-23 00:00-24:00", "2027-12-25 00:00-06:00+1"])
+    == exceptions(["2027-12-22 18:00-06:00+2", "2027-12-24 18:00-06:00+2"])
+}
+
 test "whole dates are told one by one" {
   expect found(office(), ["2027-12-25 00:00-24:00+1"])
     == exceptions(["2027-12-25 00:00-24:00", "2027-12-26 00:00-24:00"])
