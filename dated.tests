@@ -1,4 +1,3 @@
-import arrays
 import ./helpers { date, exceptions, spans }
 
 fn closed(dates: Str, words: Wording = Wording {}) -> Text {
@@ -27,8 +26,12 @@ test "dates with the same hours share a clause, and clauses go by their first da
 
 test "dates can be written in figures" {
   words = Wording {
-    months: arrays.filled_by(i => (i + 1).zero_pad(2)),
-    days_of_month: arrays.filled_by(i => (i + 1).zero_pad(2)),
+    months: ["01", "02", "03", "04", "05", "06", "07", "08", "09", "10", "11", "12"],
+    days_of_month: [
+      "01", "02", "03", "04", "05", "06", "07", "08", "09", "10", "11", "12", "13", "14", "15",
+      "16", "17", "18", "19", "20", "21", "22", "23", "24", "25", "26", "27", "28", "29", "30",
+      "31",
+    ],
     date: `{year}-{month}-{day}`,
     with_year: `{dates}`,
     range_in_month: none,
