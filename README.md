@@ -58,7 +58,7 @@ These are proved of the weekly clauses' `days` and `spans`, for any intervals an
 - They have exactly the minutes of the weekly intervals.
 - Each span is in one piece, under the day that it starts on, apart from whole days that are told
   one by one.
-- No two clauses have the same hours, and no day is in two.
+- No two clauses have the same list of spans, and no day is in two.
 
 It's also proved that two lists of weekly intervals with the same minutes give the same description,
 words included, when the exceptions and the wording are the same. The proofs are about calls that
