@@ -11,14 +11,12 @@ const cell_starts = [0, 1, 120, 540, 1080, 1439]
 pub const cells_per_day = 6
 pub const cells_per_week = 42
 
-// Day 0 is a Monday, and exceptions fall around the new year, well inside the days that are
-// compared.
-pub const days_compared = 35
-const monday = time.Date { year: 2027, month: 12, day: 13 }
+// Day 0 is the calendar's first Monday.
+const monday = time.Date { year: 0, month: 1, day: 3 }
 
 pub data Schedule { intervals: List<Interval>, exceptions: List<Exception> }
 
-pub fn date_of(day: Int) -> time.Date { monday.plus_days(day) else panic("it's near 2027") }
+pub fn date_of(day: Int) -> time.Date { monday.plus_days(day) else panic("it's in the calendar") }
 pub fn day_of(date: time.Date) -> Int { time.days_between(monday, date) }
 
 pub fn minute_of(cell: Int) -> Int {
@@ -48,48 +46,115 @@ pub fn usual_cells(intervals: [Interval]) -> List<Bool> {
 }
 
 // The day that an open cell belongs to: the day that its span starts on, unless that's over 24
-// hours. `open` is taken to repeat.
-pub fn owner(open: [Bool], cell: Int) -> Int {
+// hours.
+fn owner(cell: Int, is_open: fn(Int) -> Bool) -> Int {
   var first = cell, end = cell + 1
-  while end - first <= cells_per_day and open[(first - 1).floor_mod(open.size)] { first -= 1 }
-  while end - first <= cells_per_day and open[end % open.size] { end += 1 }
+  while end - first <= cells_per_day and is_open(first - 1) { first -= 1 }
+  while end - first <= cells_per_day and is_open(end) { end += 1 }
   (if end - first > cells_per_day { cell } else { first }).floor_div(cells_per_day)
 }
 
-pub fn open_cells(schedule: Schedule) -> List<Bool> {
-  usual = usual_cells(schedule.intervals)
-  replaced = schedule.exceptions.map(exception => day_of(exception.date))
-  var open = List.filled_by(days_compared * cells_per_day, cell => {
-    usual[cell % cells_per_week] and not replaced.has(owner(usual, cell))
-  })
+// A schedule's open cells, over the whole calendar.
+pub type OpenCells { usual: List<Bool>, replaced_days: Set<Int>, given: Set<Int> }
 
-  for Exception { date, spans } in schedule.exceptions {
-    for span in spans {
-      for cell in cell_of(day_of(date), span.start)..cell_of(day_of(date), span.end) {
-        open[cell] = true
-      }
-    }
+pub fn open_cells(schedule: Schedule) -> OpenCells {
+  OpenCells {
+    usual: usual_cells(schedule.intervals),
+    replaced_days: Set.of(schedule.exceptions.map(each => day_of(each.date))),
+    given: Set.of(schedule.exceptions.flat_map(each => cells_of(day_of(each.date), each.spans))),
+  }
+}
+
+pub fn cells_of(day: Int, spans: [Span]) -> List<Int> {
+  var cells = List<Int>()
+  for span in spans {
+    for cell in cell_of(day, span.start)..cell_of(day, span.end) { cells.push(cell) }
   }
 
-  open
+  cells
+}
+
+pub fn OpenCells.has(self, cell: Int) -> Bool {
+  @given.has(cell) or (@usual_owner(cell) is some(day) and not @replaced_days.has(day))
+}
+
+// The day that a cell belongs to, or none if it's closed.
+pub fn OpenCells.owner(self, cell: Int) -> Int? {
+  if @has(cell) { owner(cell, other => @has(other)) } else { none }
+}
+
+// The same, if there were no exceptions.
+pub fn OpenCells.usual_owner(self, cell: Int) -> Int? {
+  if not @usual[cell % cells_per_week] { return none }
+  owner(cell, other => @usual[other % cells_per_week])
+}
+
+// The days that the exceptions are on or reach, and three on either side, in order.
+pub fn days_around(exceptions: [Exception]) -> List<Int> {
+  var days = Set<Int>()
+  for Exception { date, spans } in exceptions {
+    reach = (spans.map(span => span.end).max() else 0) / 1440
+    for day in day_of(date) - 3..=day_of(date) + reach + 3 { days.add(day) }
+  }
+
+  days.keys().sorted()
+}
+
+// Any day that isn't near an exception of either schedule goes by the usual week alone.
+pub fn have_same_minutes(a: Schedule, b: Schedule) -> Bool {
+  in_a = open_cells(a)
+  in_b = open_cells(b)
+  in_a.usual == in_b.usual and days_around(a.exceptions + b.exceptions).all(day => {
+    every cell in cell_of(day, 0)..cell_of(day + 1, 0) { in_a.has(cell) == in_b.has(cell) }
+  })
+}
+
+pub fn random_schedules(seed: u64, count: Size = 40) -> List<Schedule> {
+  var rng = random.new(seed)
+  List.filled_by(count, _ => random_schedule(edit rng))
 }
 
 // Each random span is given to several days, since that's what makes groups and ranges.
-pub fn random_schedule(edit rng: random.Rng) -> Schedule {
+fn random_schedule(edit rng: random.Rng) -> Schedule {
   var intervals = List<Interval>(), exceptions = List<Exception>()
   for _ in 0..rng.below(4) {
     span = random_span(edit rng)
     for day in rng.sample(Weekday.all, rng.between(1, 7)) { intervals.push(Interval { day, span }) }
   }
 
+  // The exceptions crowd into ten days around each of a few dates, so that they often meet.
+  centers = random_centers(edit rng)
   for _ in 0..rng.below(5) {
     spans = List.filled_by(rng.below(3), _ => random_span(edit rng))
-    for _ in 0..rng.between(1, 3) {
-      exceptions.push(Exception { date: date_of(rng.between(13, 22)), spans })
+    for i, center in centers {
+      for _ in 0..rng.between(Int(i == 0), 3) {
+        exceptions.push(Exception { date: date_of(center + rng.between(-5, 4)), spans })
+      }
     }
   }
 
   Schedule { intervals, exceptions }
+}
+
+// The first day is often at a new year or the end of February. Any other is some weeks from it, or
+// has the same date in another year.
+fn random_centers(edit rng: random.Rng) -> List<Int> {
+  // 1900 has no leap day and 2000 has one, and the package counts its days from the end of 1969.
+  years = [8, 1900, 1970, 2000, 2027, 2028, 9992, rng.between(8, 9992)]
+  year = years[rng.below(years.size)]
+  date = match rng.below(3) {
+    0 => time.Date { year, month: 1, day: 1 }
+    1 => time.Date { year, month: 3, day: 1 }
+    else => time.Date { year, month: rng.between(1, 12), day: rng.between(1, 28) }
+  }
+
+  var centers: List<Int> = [day_of(date)]
+  if rng.chance(0.3) { centers.push(day_of(date) + rng.between(10, 70)) }
+  if rng.chance(0.3) {
+    centers.push(day_of(time.Date { ..date, year: year + rng.between(1, 4) }))
+  }
+
+  centers
 }
 
 fn random_span(edit rng: random.Rng) -> Span {
@@ -101,4 +166,17 @@ fn random_span(edit rng: random.Rng) -> Span {
 
   if rng.chance(0.15) { return span_of_cells(0, cells_per_day) }
   span_of_cells(rng.below(cells_per_day), rng.between(1, longest))
+}
+
+test "the random exceptions reach the awkward parts of the calendar" {
+  drawn = random_schedules(1, 400).map(given => given.exceptions.map(each => each.date).sorted())
+  expect drawn.any(dates => dates.any(date => date.month == 2 and date.day == 29))
+  expect has_neighbors(drawn, (a, b) => a.year == 1969 and b.year == 1970)
+  expect has_neighbors(drawn, (a, b) => a.year < b.year and time.days_between(a, b) == 1)
+  expect has_neighbors(drawn, (a, b) => a.year == b.year and time.days_between(a, b) > 21)
+  expect has_neighbors(drawn, (a, b) => a.year < b.year and a.month == b.month)
+}
+
+fn has_neighbors(drawn: [List<time.Date>], matches: fn(time.Date, time.Date) -> Bool) -> Bool {
+  drawn.any(dates => any i in 1..dates.size { matches(dates[i - 1], dates[i]) })
 }

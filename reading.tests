@@ -1,5 +1,4 @@
 // Tests the text alone: a reader turns it back into a schedule, and it's as short as it should be.
-import random
 import time
 import ./hours { Exception, Interval, Span, Weekday, Wording, describe }
 import ./model { Schedule }
@@ -94,11 +93,9 @@ fn read_date(text: Str) -> time.Date {
 }
 
 test "the words alone give the minutes that were passed in" (seed: u64, first_weekday: Weekday) {
-  var rng = random.new(seed)
-  for _ in 0..40 {
-    given = model.random_schedule(edit rng)
+  for given in model.random_schedules(seed) {
     text = describe(given.intervals, given.exceptions, code(first_weekday)).text
-    expect model.open_cells(read_schedule(text)) == model.open_cells(given)
+    expect model.have_same_minutes(read_schedule(text), given)
   }
 }
 

@@ -1,13 +1,8 @@
 // Tries the rules in NOTES.md on random schedules.
 import random
 import ./hours { Description, Exception, Interval, Span, Weekday, describe }
-import ./model { Schedule, cell_of, cells_per_day, cells_per_week, date_of, day_of, days_compared }
-
-const schedules_per_seed = 40
-
-fn random_schedules(seed: u64) -> List<Schedule> {
-  var rng = random.new(seed)
-  List.filled_by(schedules_per_seed, _ => model.random_schedule(edit rng))
+import ./model {
+  Schedule, cell_of, cells_per_day, cells_per_week, date_of, day_of, random_schedules,
 }
 
 fn described(schedule: Schedule) -> Description {
@@ -32,7 +27,7 @@ fn schedule_of(description: Description) -> Schedule {
 
 test "the clauses cover exactly the minutes that were given" (seed: u64) {
   for given in random_schedules(seed) {
-    expect model.open_cells(schedule_of(described(given))) == model.open_cells(given)
+    expect model.have_same_minutes(schedule_of(described(given)), given)
   }
 }
 
@@ -68,14 +63,15 @@ test "the same minutes give the same words, even if every date is spelled out" (
   for given in random_schedules(seed) {
     open = model.open_cells(given)
     var exceptions = List<Exception>()
-    for day in 0..days_compared - 2 {
+    days = model.days_around(given.exceptions + far_from(given.exceptions))
+    for day in days {
       var spans = List<Span>()
       for cell in day * cells_per_day..(day + 1) * cells_per_day {
-        // The last date has to keep its night, since no later exception gives those cells.
+        // The last date in a row has to keep its night, since no exception gives those cells.
         var count = 0
-        while count < cells_per_day and open[cell + count] { count += 1 }
+        while count < cells_per_day and open.has(cell + count) { count += 1 }
         if count > 0 {
-          spans.push(model.span_of_cells(cell, if day < days_compared - 3 { 1 } else { count }))
+          spans.push(model.span_of_cells(cell, if days.has(day + 1) { 1 } else { count }))
         }
       }
 
@@ -83,9 +79,15 @@ test "the same minutes give the same words, even if every date is spelled out" (
     }
 
     spelled_out = Schedule { ..given, exceptions }
-    expect model.open_cells(spelled_out) == open
+    expect model.have_same_minutes(spelled_out, given)
     expect described(spelled_out) == described(given)
   }
+}
+
+// Dates that are a week from the given ones, and one for a schedule that has none.
+fn far_from(given: [Exception]) -> List<Exception> {
+  days = given.flat_map(each => [day_of(each.date) - 7, day_of(each.date) + 7]) + [740_000]
+  days.map(day => Exception { date: date_of(day) })
 }
 
 test "a weekly span is told in one piece, unless it's made of whole days" (seed: u64) {
@@ -110,14 +112,14 @@ test "a date is told with all the minutes that belong to it, and no night but it
     for Exception { date, spans } in told {
       day = day_of(date)
       starts = spans.map(span => cell_of(day, span.start))
-      expect starts.all(cell => model.owner(open, cell) == day)
+      expect starts.all(cell => open.owner(cell) == day)
 
       // Only a span from an earlier date may have told a cell already, and never for "closed".
       sources =
         told.filter(other => other.date == date or (other.date < date and not spans.is_empty()))
       covered = model.open_cells(Schedule { intervals: [], exceptions: sources })
       for cell in day * cells_per_day..(day + 2) * cells_per_day {
-        if open[cell] and model.owner(open, cell) == day { expect covered[cell] }
+        if open.owner(cell) == day { expect covered.has(cell) }
       }
     }
   }
@@ -131,8 +133,9 @@ test "a dated span that crosses midnight starts when it opens, or after a whole 
     for Exception { date, spans } in schedule_of(described(given)).exceptions {
       for span in spans.filter(span => span.end > 1440) {
         start = cell_of(day_of(date), span.start)
-        is_after_whole_day = span.start == 0 and not open[start - cells_per_day..start].has(false)
-        expect not open[start - 1] or is_after_whole_day
+        is_after_whole_day = span.start == 0
+          and every cell in start - cells_per_day..start { open.has(cell) }
+        expect not open.has(start - 1) or is_after_whole_day
       }
     }
   }
