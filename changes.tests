@@ -68,6 +68,11 @@ test "a date that a long span reaches is never called closed" {
     == exceptions(["2027-12-24 18:00-01:00+2", "2027-12-25 00:00-24:00"])
 }
 
+test "a long span keeps its first date, even if the later ones repeat the rest of it" {
+  expect found(on("mon tue wed", "18:00-09:00"), ["2027-12-28 09:00-02:00", "2027-12-29"])
+    == exceptions(["2027-12-27 18:00-02:00+2", "2027-12-28 00:00-24:00", "2027-12-29 00:00-02:00"])
+}
+
 test "a span that runs on into usual hours round the clock stops where they take over" {
   given = ["2027-12-24 00:00-14:00", "2027-12-26 09:00-24:00"]
   expect found(on(all_week, "00:00-24:00"), given) == exceptions(given)

@@ -1,6 +1,6 @@
 // Tries the rules in NOTES.md on random schedules.
 import random
-import ./hours { Description, Exception, Interval, Span, Weekday, describe }
+import ./hours { Description, Exception, Interval, Span, Weekday, Wording, describe }
 import ./model {
   Schedule, cell_of, cells_per_day, cells_per_week, date_of, day_of, random_schedules,
 }
@@ -138,6 +138,86 @@ test "a dated span that crosses midnight starts when it opens, or after a whole 
         expect not open.has(start - 1) or is_after_whole_day
       }
     }
+  }
+}
+
+test "a date is only mentioned if its usual hours won't do, or to join two ranges" (seed: u64) {
+  for given in random_schedules(seed, 20) {
+    description = described(given)
+    told = schedule_of(description)
+    for clause in description.dated {
+      // No day's usual hours have a span this long, and it has to be told under its first date even
+      // if the later dates repeat the rest of it.
+      if clause.spans.any(span => span.end - span.start > 1440) { continue }
+
+      for range in clause.dates {
+        for date in range.first.through(range.last) {
+          without = Schedule {
+            ..told,
+            exceptions: told.exceptions.filter(each => each.date != date),
+          }
+
+          if model.have_same_minutes(without, given) {
+            expect range.first < date and date < range.last
+            expect clause.spans == usual_spans(given, day_of(date))
+          }
+        }
+      }
+    }
+  }
+}
+
+test "exceptions that repeat the usual hours aren't mentioned" (seed: u64) {
+  for given in random_schedules(seed) {
+    repeats = given.exceptions.map(each => {
+      Exception { ..each, spans: usual_spans(given, day_of(each.date)) }
+    })
+
+    description = describe(given.intervals, repeats)
+    expect description.dated.is_empty() and description == describe(given.intervals)
+  }
+}
+
+test "a range of dates only breaks at a day with other hours" (seed: u64) {
+  for given in random_schedules(seed) {
+    description = described(given)
+    mentioned = schedule_of(description).exceptions.map(each => day_of(each.date))
+    for clause in description.dated {
+      for i in 1..clause.dates.size {
+        expect any day in day_of(clause.dates[i - 1].last) + 1..day_of(clause.dates[i].first) {
+          mentioned.has(day) or usual_spans(given, day) != clause.spans
+        }
+      }
+    }
+  }
+}
+
+// The spans that would belong to a day if there were no exceptions.
+fn usual_spans(given: Schedule, day: Int) -> List<Span> {
+  open = model.open_cells(given)
+  var spans = List<Span>(), count = 0
+  for cell in cell_of(day, 0)..cell_of(day + 2, 0) {
+    if open.usual_owner(cell) == day {
+      count += 1
+    } else if count > 0 {
+      spans.push(model.span_of_cells(cell - count, count))
+      count = 0
+    }
+  }
+
+  spans
+}
+
+test "clauses, days and dates come in order" (seed: u64, first_weekday: Weekday) {
+  for given in random_schedules(seed) {
+    description = describe(given.intervals, given.exceptions, Wording { first_weekday })
+    days = description.weekly.map(clause => {
+      clause.days.map(day => (Int(day) + 7 - Int(first_weekday)) % 7)
+    })
+
+    dates = description.dated.map(clause => clause.dates.map(range => range.first))
+    expect days.is_sorted() and days.all(each => each.is_sorted())
+    expect dates.is_sorted() and dates.all(each => each.is_sorted())
   }
 }
 
