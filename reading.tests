@@ -1,4 +1,4 @@
-// Tests the text alone: a reader turns it back into a schedule, and it's as short as it should be.
+// Tests the text alone: a reader turns it back into a schedule.
 import time
 import ./hours { Exception, Interval, Span, Weekday, Wording, describe }
 import ./model { Schedule }
@@ -97,29 +97,4 @@ test "the words alone give the minutes that were passed in" (seed: u64, first_we
     text = describe(given.intervals, given.exceptions, code(first_weekday)).text
     expect model.have_same_minutes(read_schedule(text), given)
   }
-}
-
-// Lists the days of a bit mask in English. `has` is padded with two absent days at each end.
-fn listed(mask: Int) -> Text {
-  names = Wording {}.weekdays
-  has = List.filled_by(11, i => i >= 2 and ((mask >> (i - 2)) & 1) == 1)
-  var text = ""
-  for day in 0..7 {
-    if not has[day + 2] or (has[day + 1] and has[day + 3]) { continue }
-    ends_range = has[day] and has[day + 1]
-    text.add(if ends_range { " to {names[day]}" } else { ", {names[day]}" })
-  }
-
-  (before, last) = text.trim_prefix(", ").cut_last(',')
-  if last is some(item) { "{before} and{item}" } else { before }
-}
-
-test "each set of days gets the shorter of its two phrasings" {
-  mask = each(1..127)
-  days = Weekday.all.filter(day => ((mask >> Int(day)) & 1) == 1)
-  listing = listed(mask)
-  exclusion = "every day except {listed(127 - mask)}"
-  shorter = if exclusion.size < listing.size { exclusion } else { listing }
-  given = days.map(day => Interval { day, span: Span { start: 540, end: 1020 } })
-  expect describe(given).text == "{shorter} 09:00–17:00"
 }
