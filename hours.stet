@@ -48,6 +48,18 @@ pub fn describe(
     }
   }
 
+  // Each weekly span is in one piece, under the day that it starts on.
+  claim if succeeds {
+    every clause in result.weekly {
+      every day in clause.days {
+        every span in clause.spans { schedule.is_in_one_piece(intervals, day, span) }
+      }
+    }
+  }
+
+  // Days with equal hours are told together, and no day is told twice.
+  claim if succeeds { weekly.are_grouped(result.weekly) }
+
   wording.check(words)
   describe_week(Week.new(intervals), exceptions, words)
 }
@@ -59,6 +71,16 @@ fn describe_week(week: Week, exceptions: [Exception], words: Wording) -> Descrip
       weekly.say_open(result.weekly, minute) == week.is_open(minute)
     }
   }
+
+  claim if succeeds {
+    every clause in result.weekly {
+      every day in clause.days {
+        every span in clause.spans { week.is_in_one_piece(day, span) }
+      }
+    }
+  }
+
+  claim if succeeds { weekly.are_grouped(result.weekly) }
 
   usual = weekly.clauses(week, words)
   unusual = dated.clauses(changes.fill_gaps(week, changes.find(week, exceptions)), words)

@@ -18,6 +18,13 @@ pub data Span { start: MinuteOfDay, end: EndMinute } where start < end
 
 pub const whole_day = Span { start: 0, end: minutes_per_day }
 
+// The spans are in order, with a gap between any two. So equal hours are equal lists.
+pub spec fn are_joined(spans: [Span]) -> Bool {
+  every j in 0..spans.size {
+    every i in 0..j { spans[i].end < spans[j].start }
+  }
+}
+
 // A span that comes round every week.
 pub data Interval { day: Weekday, span: Span }
 
@@ -29,6 +36,15 @@ pub spec fn has_weekly(day: Weekday, span: Span, minute: Int) -> Bool {
 
 pub spec fn is_usually_open(intervals: [Interval], minute: Int) -> Bool {
   any interval in intervals { has_weekly(interval.day, interval.span, minute) }
+}
+
+// Nothing is open just before the span or just after it, so it isn't part of a night that was cut.
+// Whole days are let off, and so can only touch each other.
+pub spec fn is_in_one_piece(intervals: [Interval], day: Weekday, span: Span) -> Bool {
+  midnight = Int(day) * minutes_per_day
+  span == whole_day
+    or not (is_usually_open(intervals, midnight + span.start - 1)
+      or is_usually_open(intervals, midnight + span.end))
 }
 
 // A date whose usual hours are replaced by `spans`. With no spans, it's closed.

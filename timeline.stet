@@ -1,6 +1,6 @@
 // A set of open minutes, and the spans that it has on each day. Day 0 begins at minute 0.
 import ./runs { Run }
-import ./schedule { Span, minutes_per_day, whole_day }
+import ./schedule { Span, are_joined, minutes_per_day, whole_day }
 
 pub type Timeline { pub readonly runs: List<Run> }
   claim runs.is_joined(@runs)
@@ -39,6 +39,7 @@ pub spec fn run_is_told_on(run: Run, day: Int, minute: Int) -> Bool {
 // Returns the spans that a description gives for this day.
 pub fn Timeline.told_on(self, day: Int) -> List<Span> {
   claim every minute: Int { spans_have(result, day, minute) == @is_told_on(day, minute) }
+  claim are_joined(result)
   claim every span in result {
     span == whole_day or any run in @runs {
       run.start == day * minutes_per_day + span.start
@@ -89,6 +90,7 @@ fn if_it_starts(run: Run, midnight: Int) -> Span? {
 
 // Returns the runs that have any of the minutes in from..to.
 fn Timeline.during(self, from: Int, to: Int) -> [Run] {
+  claim runs.is_joined(result)
   claim every run in result { @runs.has(run) and from < run.end and run.start < to }
   claim every run in @runs {
     if from < run.end and run.start < to { result.has(run) }

@@ -22,7 +22,7 @@ pub type Week { three_weeks: Timeline }
 pub spec fn Week.is_open(self, minute: Int) -> Bool { covers(@three_weeks.runs, minute) }
 
 pub fn Week.new(intervals: [Interval]) -> Week {
-  claim every minute in 0..minutes_per_week {
+  claim every minute in -minutes_per_week..2 * minutes_per_week {
     result.is_open(minute) == is_usually_open(intervals, minute)
   }
 
@@ -52,6 +52,13 @@ pub fn Week.told_on(self, day: Weekday) -> List<Span> {
   }
 
   claim every span in result { @is_in_one_piece(day, span) }
+  claim schedule.are_joined(result)
+
+  prove every run in @three_weeks.runs {
+    if 0 <= run.start < minutes_per_week { run.end - run.start < minutes_per_week }
+  } by {
+    ends_within_a_week(self, run)
+  }
 
   @three_weeks.told_on(Int(day))
 }
@@ -59,7 +66,8 @@ pub fn Week.told_on(self, day: Weekday) -> List<Span> {
 // Nothing is open just before the span or just after it, so it isn't part of a night that was cut.
 pub spec fn Week.is_in_one_piece(self, day: Weekday, span: Span) -> Bool {
   midnight = Int(day) * minutes_per_day
-  span == whole_day or not (@is_open(midnight + span.start - 1) or @is_open(midnight + span.end))
+  is_cut = @is_open(midnight + span.start - 1) or @is_open(midnight + span.end)
+  span == whole_day or (not is_cut and span.end - span.start < minutes_per_week)
 }
 
 pub spec fn Week.is_told_on(self, day: Weekday, minute: Int) -> Bool {

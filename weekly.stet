@@ -23,6 +23,15 @@ pub spec fn say_open(all: [WeeklyClause], minute: Int) -> Bool {
   }
 }
 
+// Days with equal hours are told together, and no day is told twice.
+pub spec fn are_grouped(all: [WeeklyClause]) -> Bool {
+  every j, one in all {
+    schedule.are_joined(one.spans) and one.days.all_distinct(day => day) and every i in 0..j {
+      all[i].spans != one.spans and every day in all[i].days { not one.days.has(day) }
+    }
+  }
+}
+
 // Returns a clause for each set of days that have the same spans. Days with none are left out.
 pub fn clauses(week: Week, words: Wording) -> List<WeeklyClause> {
   claim every minute in 0..minutes_per_week {
@@ -31,14 +40,7 @@ pub fn clauses(week: Week, words: Wording) -> List<WeeklyClause> {
     open_minutes_are_told(week, minute)
   }
 
-  // Days with equal hours are told together, and no day is told twice.
-  claim every j in 0..result.size {
-    every i in 0..j {
-      result[i].spans != result[j].spans
-        and every day in result[i].days { not result[j].days.has(day) }
-    }
-  }
-
+  claim are_grouped(result)
   claim every one in result {
     every day in one.days {
       every span in one.spans { week.is_in_one_piece(day, span) }
@@ -47,6 +49,7 @@ pub fn clauses(week: Week, words: Wording) -> List<WeeklyClause> {
 
   told = Weekday.all.map(day => week.told_on(day))
   prove every day: Weekday { told[Int(day)] == week.told_on(day) }
+  prove every spans in told { schedule.are_joined(spans) }
   group(told, words)
 }
 
@@ -55,6 +58,10 @@ fn group(told: [List<Span>], words: Wording) -> List<WeeklyClause> {
   require told.size == 7
   claim every one in result {
     every day in one.days { one.spans == told[Int(day)] }
+  }
+
+  claim every one in result {
+    not one.days.is_empty() and one.days.all_distinct(day => day)
   }
 
   claim every day: Weekday {
@@ -130,6 +137,7 @@ fn name_later_day(days: [Weekday], later: Int, words: Wording) -> Text? {
 
 fn days_in_order(words: Wording) -> List<Weekday> {
   claim every day: Weekday { result.has(day) }
+  claim result.all_distinct(day => day)
 
   first = Int(words.first_weekday)
   Weekday.all[first..] + Weekday.all[..first]

@@ -36,3 +36,12 @@ proof fn comes_again(week: Week, run: Run) {
     runs.has_gaps_around(all, other)
   }
 }
+
+// The gap before a run comes round again.
+proof fn ends_within_a_week(week: Week, run: Run) {
+  require week.three_weeks.runs.has(run), 0 <= run.start < minutes_per_week
+  claim run.end - run.start < minutes_per_week
+
+  runs.has_gaps_around(week.three_weeks.runs, run)
+  prove not week.is_open(run.start - 1 + minutes_per_week)
+}
