@@ -4,7 +4,7 @@
 // minutes alone. So the way that the exceptions were written can't show in the result.
 import time
 import ./runs { Run }
-import ./schedule { Exception, Span, Weekday, minutes_per_day }
+import ./schedule { Exception, Span, minutes_per_day }
 import ./timeline { Timeline, place }
 import ./week { Week }
 
@@ -73,7 +73,7 @@ pub fn fill_gaps(week: Week, changes: [Exception]) -> List<Exception> {
 fn alike_between(week: Week, since: time.Date, change: Exception) -> List<Exception> {
   var alike = List<Exception>()
   for day in day_of(since) + 1..day_of(change.date) {
-    if usual_hours(week, day) != change.spans { return [] }
+    if week.belonging_to(day) != change.spans { return [] }
     alike.push(Exception { ..change, date: date_of(day) else panic("it's between two dates") })
   }
 
@@ -131,7 +131,7 @@ fn open_minutes(week: Week, exceptions: [Exception], nearby: [Run]) -> Timeline 
   for days in nearby {
     for day in days.start - 3..days.end + 1 {
       if not replaced.has(day) {
-        open.append(usual_hours(week, day).map(span => place(span, day)))
+        open.append(week.belonging_to(day).map(span => place(span, day)))
       }
     }
   }
@@ -142,14 +142,10 @@ fn open_minutes(week: Week, exceptions: [Exception], nearby: [Run]) -> Timeline 
 // True if a reader who goes by the day's usual hours misses none of these spans, and finds it open
 // whenever those say so.
 fn usual_hours_suffice(week: Week, open: Timeline, day: Int, spans: [Span]) -> Bool {
-  usual = usual_hours(week, day)
+  usual = week.belonging_to(day)
   usual_day = Timeline.new(usual.map(span => place(span, 0)))
   spans.all(span => usual_day.is_open_throughout(place(span, 0)))
     and usual.all(span => open.is_open_throughout(place(span, day)))
-}
-
-fn usual_hours(week: Week, day: Int) -> List<Span> {
-  week.belonging_to(Weekday.all[day.floor_mod(7)])
 }
 
 fn day_of(date: time.Date) -> Int { date.day_number() + days_before_1970 }

@@ -1,9 +1,14 @@
 // A set of open minutes, and the spans that it has on each day. Day 0 begins at minute 0.
+part proofs/timeline
+
+import ./meaning { are_spans_of, day_of_minute, is_stretch, spans_have }
 import ./runs { Run }
 import ./schedule { Span, are_joined, minutes_per_day, whole_day }
 
 pub type Timeline { pub readonly runs: List<Run> }
   claim runs.is_joined(@runs)
+
+pub spec fn Timeline.has(self, minute: Int) -> Bool { runs.covers(@runs, minute) }
 
 pub fn Timeline.new(open: [Run]) -> Timeline {
   claim every minute: Int {
@@ -16,11 +21,6 @@ pub fn Timeline.new(open: [Run]) -> Timeline {
 // Returns the minutes of a span that starts on this day.
 pub fn place(span: Span, day: Int) -> Run {
   Run { start: day * minutes_per_day + span.start, end: day * minutes_per_day + span.end }
-}
-
-// True if one of these spans, which start on this day, has this minute.
-pub spec fn spans_have(spans: [Span], day: Int, minute: Int) -> Bool {
-  any span in spans { span.start <= minute - day * minutes_per_day < span.end }
 }
 
 pub spec fn is_on(minute: Int, day: Int) -> Bool {
@@ -56,9 +56,21 @@ fn told_part(run: Run, midnight: Int) -> Span? {
   if is_whole_days(run) { part_within_day(run, midnight) } else { if_it_starts(run, midnight) }
 }
 
+pub spec fn Timeline.belongs_to(self, day: Int, minute: Int) -> Bool {
+  meaning.belongs_to(day, minute, at => @has(at))
+}
+
 // Returns the spans that an exception on this day would replace. Each open minute belongs to one
 // day.
 pub fn Timeline.belonging_to(self, day: Int) -> List<Span> {
+  claim every minute: Int { spans_have(result, day, minute) == @belongs_to(day, minute) } by {
+    if @runs.first_where(run => run.start <= minute < run.end) is some(run) {
+      owner_in_run(self, run, minute)
+    }
+  }
+
+  claim are_spans_of(result, day, at => @has(at))
+
   midnight = day * minutes_per_day
   @during(midnight, midnight + minutes_per_day).filter_map(run => belonging_part(run, midnight))
 }
@@ -71,6 +83,8 @@ fn belonging_part(run: Run, midnight: Int) -> Span? {
 }
 
 pub fn Timeline.is_open_throughout(self, minutes: Run) -> Bool {
+  claim result == every minute in minutes.start..minutes.end { @has(minute) }
+
   [run] = @during(minutes.start, minutes.end) else return false
   run.start <= minutes.start and minutes.end <= run.end
 }

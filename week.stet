@@ -1,6 +1,7 @@
 // The usual week, as a timeline whose day 0 is a Monday.
 part proofs/week
 
+import ./meaning { are_spans_of }
 import ./runs { Run, covers }
 import ./schedule {
   Interval, Span, Weekday, has_weekly, is_usually_open, minutes_per_day, minutes_per_week,
@@ -20,6 +21,13 @@ pub type Week { three_weeks: Timeline }
   }
 
 pub spec fn Week.is_open(self, minute: Int) -> Bool { covers(@three_weeks.runs, minute) }
+
+// The same for a minute of any week.
+pub spec fn Week.has(self, minute: Int) -> Bool { @is_open(minute.floor_mod(minutes_per_week)) }
+
+pub spec fn Week.belongs_to(self, day: Int, minute: Int) -> Bool {
+  meaning.belongs_to(day, minute, at => @has(at))
+}
 
 pub fn Week.new(intervals: [Interval]) -> Week {
   claim every minute in -minutes_per_week..2 * minutes_per_week {
@@ -75,8 +83,12 @@ pub spec fn Week.is_told_on(self, day: Weekday, minute: Int) -> Bool {
     or @three_weeks.is_told_on(Int(day), minute + minutes_per_week)
 }
 
-// Returns the spans that an exception on this day of the week would replace.
-pub fn Week.belonging_to(self, day: Weekday) -> List<Span> { @three_weeks.belonging_to(Int(day)) }
+// Returns the spans that an exception on this day, in any week, would replace.
+pub fn Week.belonging_to(self, day: Int) -> List<Span> {
+  claim are_spans_of(result, day, at => @has(at)) by { spans_come_again(self, result, day) }
+
+  @three_weeks.belonging_to(day.floor_mod(7))
+}
 
 fn wrap_all(intervals: [Interval]) -> List<Run> {
   claim every minute: Int {

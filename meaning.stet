@@ -1,0 +1,46 @@
+// What a schedule with exceptions means, in the terms that the claims use. It's written from
+// NOTES.md, and calls none of the code that it judges.
+//
+// Days and minutes are counted from Monday, December 29, 1969. A parameter such as `open` says
+// whether each minute is open.
+part proofs/meaning
+
+import ./schedule { Span, are_joined, minutes_per_day }
+
+pub spec fn day_of_minute(minute: Int) -> Int { minute.floor_div(minutes_per_day) }
+
+// True if one of these spans, which start on this day, has this minute.
+pub spec fn spans_have(spans: [Span], day: Int, minute: Int) -> Bool {
+  any span in spans { span.start <= minute - day * minutes_per_day < span.end }
+}
+
+// It opens at `start`, and next closes at `end`.
+pub spec fn is_stretch(start: Int, end: Int, open: fn(Int) -> Bool) -> Bool {
+  start < end and not open(start - 1) and not open(end) and every at in start..end { open(at) }
+}
+
+// The minute is in a stretch of up to 24 hours that began the day before.
+pub spec fn is_in_last_night(minute: Int, open: fn(Int) -> Bool) -> Bool {
+  midnight = day_of_minute(minute) * minutes_per_day
+  any start in midnight - minutes_per_day..midnight {
+    any end in minute + 1..start + minutes_per_day + 1 { is_stretch(start, end, open) }
+  }
+}
+
+// The day that an open minute belongs to.
+pub spec fn owner(minute: Int, open: fn(Int) -> Bool) -> Int {
+  if is_in_last_night(minute, open) { day_of_minute(minute) - 1 } else { day_of_minute(minute) }
+}
+
+pub spec fn belongs_to(day: Int, minute: Int, open: fn(Int) -> Bool) -> Bool {
+  open(minute) and owner(minute, open) == day
+}
+
+// The spans have just the minutes that belong to this day.
+pub spec fn are_spans_of(spans: [Span], day: Int, open: fn(Int) -> Bool) -> Bool {
+  are_joined(spans)
+    and (every span in spans { span.end <= 2 * minutes_per_day })
+    and every minute in day * minutes_per_day..(day + 2) * minutes_per_day {
+      spans_have(spans, day, minute) == belongs_to(day, minute, open)
+    }
+}

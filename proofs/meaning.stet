@@ -1,0 +1,55 @@
+// Lemmas about which day a minute belongs to.
+part of meaning
+
+// What belongs to a day depends only on that day and the one on either side.
+pub proof fn belonging_is_local(day: Int, minute: Int, a: fn(Int) -> Bool, b: fn(Int) -> Bool) {
+  require every at in (day - 1) * minutes_per_day..(day + 2) * minutes_per_day { a(at) == b(at) }
+  claim belongs_to(day, minute, a) == belongs_to(day, minute, b)
+}
+
+// The same, where `b` has the hours of `a` some days later.
+pub proof fn belonging_shifts(
+  day: Int,
+  minute: Int,
+  days: Int,
+  a: fn(Int) -> Bool,
+  b: fn(Int) -> Bool,
+) {
+  spec offset = days * minutes_per_day
+
+  require every at in (day - 1) * minutes_per_day..(day + 2) * minutes_per_day {
+    a(at) == b(at + offset)
+  }
+
+  claim belongs_to(day, minute, a) == belongs_to(day + days, minute + offset, b)
+
+  if day <= day_of_minute(minute) <= day + 1 {
+    prove day_of_minute(minute + offset) == day_of_minute(minute) + days
+    prove every at in (day - 1) * minutes_per_day + offset..(day + 2) * minutes_per_day + offset {
+      b(at) == a(at - offset)
+    }
+
+    night_shifts(minute, days, a, b)
+    night_shifts(minute + offset, -days, b, a)
+  }
+}
+
+proof fn night_shifts(minute: Int, days: Int, a: fn(Int) -> Bool, b: fn(Int) -> Bool) {
+  spec offset = days * minutes_per_day
+  spec midnight = day_of_minute(minute) * minutes_per_day
+
+  require every at in midnight - minutes_per_day..midnight + minutes_per_day {
+    a(at) == b(at + offset)
+  }
+
+  claim if is_in_last_night(minute, a) { is_in_last_night(minute + offset, b) }
+
+  prove every start in midnight - minutes_per_day..midnight {
+    every end in minute + 1..start + minutes_per_day + 1 {
+      if is_stretch(start, end, a) { is_in_last_night(minute + offset, b) }
+    }
+  } by {
+    prove every at in start + offset..end + offset { a(at - offset) and b(at) }
+    prove is_stretch(start + offset, end + offset, b)
+  }
+}
