@@ -25,7 +25,15 @@ OutsideCalendar is Shown {
 pub fn find(week: Week, exceptions: [Exception]) -> List<Exception> fails OutsideCalendar {
   nearby = runs.join(exceptions.map(exception => days_affected(exception)))
   open = open_minutes(week, exceptions, nearby)
+  days = with_evenings(open, changed_days(week, open, nearby))
 
+  // A long span is put back together only across these days. Otherwise one that reopens a
+  // round-the-clock week would run on until the next exception, or for ever.
+  to_tell = minutes_of(open, days)
+  tell(week, open, to_tell, days)
+}
+
+fn changed_days(week: Week, open: Timeline, nearby: [Run]) -> List<Int> {
   var changed = List<Int>()
   for days in nearby {
     for day in days.start..days.end {
@@ -33,15 +41,19 @@ pub fn find(week: Week, exceptions: [Exception]) -> List<Exception> fails Outsid
     }
   }
 
+  changed
+}
+
+fn with_evenings(open: Timeline, take changed: List<Int>) -> List<Int> {
   changed.append(evenings_that_lead_in(open, changed))
   changed.sort()
+  changed
+}
 
-  // A long span is put back together only across these days. Otherwise one that reopens a
-  // round-the-clock week would run on until the next exception, or for ever.
-  to_tell = minutes_of(open, changed)
-
+// Gives each of the days its spans in `to_tell`, unless its usual hours will do.
+fn tell(week: Week, open: Timeline, to_tell: Timeline, days: [Int]) -> List<Exception> {
   var found = List<Exception>()
-  for day in changed {
+  for day in days {
     date = date_of(day) else fail OutsideCalendar {}
     told = to_tell.told_on(day)
     if usual_hours_suffice(week, open, day, told) { continue }
