@@ -2,10 +2,15 @@
 //
 // The exceptions are first applied to the usual week, and the dates are then read off the open
 // minutes alone. So the way that the exceptions were written can't show in the result.
+part proofs/changes
+
 import time
+import ./meaning {
+  are_in_order, are_spans_of, day_of_date, day_of_minute, is_given, is_replaced, spans_have,
+}
 import ./runs { Run }
 import ./schedule { Exception, Span, minutes_per_day }
-import ./timeline { Timeline, place }
+import ./timeline { Timeline, place, place_all }
 import ./week { Week }
 
 // Days are counted from Monday, December 29, 1969, so that day 0 is a Monday as it is in a Week.
@@ -20,23 +25,63 @@ OutsideCalendar is Shown {
   }
 }
 
+pub spec fn is_open(week: Week, exceptions: [Exception], minute: Int) -> Bool {
+  meaning.is_open(exceptions, minute, at => week.has(at))
+}
+
 // Returns exceptions that give the same open minutes as these do. They're in order, with one for
 // each date, and none that the usual hours already describe.
 pub fn find(week: Week, exceptions: [Exception]) -> List<Exception> fails OutsideCalendar {
-  nearby = runs.join(exceptions.map(exception => days_affected(exception)))
+  claim if succeeds { are_in_order(result) }
+  claim if succeeds {
+    every minute: Int {
+      is_open(week, result, minute) == is_open(week, exceptions, minute)
+    }
+  }
+
+  nearby = days_near(exceptions)
   open = open_minutes(week, exceptions, nearby)
-  days = with_evenings(open, changed_days(week, open, nearby))
+  changed = changed_days(week, open, nearby)
+  proof finds_every_change(week, exceptions, nearby, open, changed)
+  days = with_evenings(open, changed)
 
   // A long span is put back together only across these days. Otherwise one that reopens a
   // round-the-clock week would run on until the next exception, or for ever.
   to_tell = minutes_of(open, days)
-  tell(week, open, to_tell, days)
+  found = tell(week, open, to_tell, days)
+  prove are_enough(days, open, week, exceptions)
+  prove every minute: Int {
+    is_open(week, found, minute) == is_open(week, exceptions, minute)
+  } by {
+    adds_no_minute(found, week, exceptions, open, to_tell, days, minute)
+    loses_no_minute(found, week, exceptions, open, to_tell, days, minute)
+  }
+
+  found
 }
 
 fn changed_days(week: Week, open: Timeline, nearby: [Run]) -> List<Int> {
+  proved require runs.is_joined(nearby)
+  claim is_rising(result)
+  claim every day: Int {
+    result.has(day) == (runs.covers(nearby, day) and not is_as_usual(week, day, at => open.has(at)))
+  }
+
   var changed = List<Int>()
-  for days in nearby {
+  for i, days in nearby {
+    invariant every other: Int {
+      changed.has(other)
+        == (runs.covers(nearby[..i], other) and not is_as_usual(week, other, at => open.has(at)))
+    }
+
     for day in days.start..days.end {
+      invariant every other in changed { other < day }
+      invariant every other: Int {
+        changed.has(other)
+          == ((runs.covers(nearby[..i], other) or days.start <= other < day)
+            and not is_as_usual(week, other, at => open.has(at)))
+      }
+
       if not usual_hours_suffice(week, open, day, open.belonging_to(day)) { changed.push(day) }
     }
   }
@@ -45,21 +90,39 @@ fn changed_days(week: Week, open: Timeline, nearby: [Run]) -> List<Int> {
 }
 
 fn with_evenings(open: Timeline, take changed: List<Int>) -> List<Int> {
+  proved require is_rising(changed)
+  claim is_rising(result)
+  claim every day in old changed { result.has(day) }
+  claim every day in result { (old changed).has(day) or (old changed).has(day + 1) }
+
   changed.append(evenings_that_lead_in(open, changed))
+  prove changed.all_distinct(day => day)
   changed.sort()
   changed
 }
 
 // Gives each of the days its spans in `to_tell`, unless its usual hours will do.
 fn tell(week: Week, open: Timeline, to_tell: Timeline, days: [Int]) -> List<Exception> {
+  proved require is_rising(days)
+  claim if succeeds { is_telling(result, week, open, to_tell, days) }
+
   var found = List<Exception>()
-  for day in days {
+  for i, day in days {
+    invariant is_telling(found, week, open, to_tell, days[..i])
+
     date = date_of(day) else fail OutsideCalendar {}
     told = to_tell.told_on(day)
+    prove if told.first() is some(span) {
+      to_tell.is_told_on(day, day * minutes_per_day + span.start)
+    }
+
+    prove are_usually_open(week, day, told) == tells_only_usual_hours(week, to_tell, day)
+    prove not is_replaced(found, day)
     if usual_hours_suffice(week, open, day, told) { continue }
 
     // A day within a long span may still need its usual hours canceled, but it isn't "closed".
     spans = if told.is_empty() { open.belonging_to(day) } else { told }
+    prove are_spans_to_tell(spans, open, to_tell, day)
     found.push(Exception { date, spans })
   }
 
@@ -93,16 +156,27 @@ fn alike_between(week: Week, since: time.Date, change: Exception) -> List<Except
 }
 
 fn minutes_of(open: Timeline, days: [Int]) -> Timeline {
-  Timeline.new(days.flat_map(day => open.belonging_to(day).map(span => place(span, day))))
+  claim is_part(result, open, days)
+
+  Timeline.new(days.flat_map(day => place_all(open.belonging_to(day), day)))
 }
 
 // A long span can begin with an evening's usual hours. This returns the days of those evenings, so
 // that such a span is told from its start, and not from the midnight after.
 fn evenings_that_lead_in(open: Timeline, changed: [Int]) -> List<Int> {
+  claim is_falling(result)
+  claim every day in result { changed.has(day + 1) and not changed.has(day) }
+
   // This goes backward, since a day that's added brings its morning too, which may carry the run
   // before it past midnight.
   var evenings = List<Int>()
-  for run in reverse minutes_of(open, changed).runs {
+  part = minutes_of(open, changed)
+  for i, run in reverse part.runs {
+    invariant every day in evenings {
+      every earlier in part.runs[..i] { earlier.start < (day + 1) * minutes_per_day }
+    }
+
+    proof run_starts_on_its_day(part, open, changed, run)
     if run.start % minutes_per_day != 0 { continue }
     ends_on_later_day = run.end - run.start > minutes_per_day and run.end % minutes_per_day != 0
     is_carried_on = evenings.last() is some(next)
@@ -119,12 +193,37 @@ fn evenings_that_lead_in(open: Timeline, changed: [Int]) -> List<Int> {
 }
 
 fn has_evening_to_midnight(open: Timeline, day: Int) -> Bool {
+  claim if result { open.belongs_to(day, (day + 1) * minutes_per_day - 1) }
+
   open.belonging_to(day).any(span => span.start > 0 and span.end == minutes_per_day)
+}
+
+fn days_near(exceptions: [Exception]) -> List<Run> {
+  claim runs.is_joined(result)
+  claim are_near(result, exceptions)
+  claim are_in_reach(result)
+
+  affected = exceptions.map(exception => days_affected(exception))
+  prove every i, exception in exceptions { has_margins(affected[i], exception) }
+  nearby = runs.join(affected)
+  prove every days in affected {
+    any run in nearby { run.start <= days.start and days.end <= run.end }
+  } by {
+    runs.one_run_covers(nearby, days)
+  }
+
+  prove every days in nearby {
+    runs.covers(affected, days.start) and runs.covers(affected, days.end - 1)
+  }
+
+  nearby
 }
 
 // An exception can change the minutes of its own day, of the next morning, and of any day that its
 // spans reach. Those can join or leave a run on the day to either side.
 fn days_affected(exception: Exception) -> Run {
+  claim has_margins(result, exception)
+
   day = day_of(exception.date)
   end = exception.spans.map(span => span.end).max() else 0
   last_changed = day + max(end / minutes_per_day, 1)
@@ -135,16 +234,23 @@ fn days_affected(exception: Exception) -> Run {
 // before them. That takes the minutes of a day on either side, and of the night that runs into the
 // first.
 fn open_minutes(week: Week, exceptions: [Exception], nearby: [Run]) -> Timeline {
-  var open = exceptions.flat_map(exception => {
-    exception.spans.map(span => place(span, day_of(exception.date)))
-  })
+  proved require are_in_reach(nearby)
+  claim is_right_near(result, week, exceptions, nearby)
+
+  var open = exceptions.flat_map(exception => place_all(exception.spans, day_of(exception.date)))
+  prove every minute: Int { runs.covers(open, minute) == is_given(exceptions, minute) }
 
   replaced = Set.of(exceptions.map(exception => day_of(exception.date)))
-  for days in nearby {
+  prove every day: Int { replaced.has(day) == is_replaced(exceptions, day) }
+  for i, days in nearby {
+    invariant is_laid_out(open, week, exceptions, other => is_needed(nearby[..i], other))
+
     for day in days.start - 3..days.end + 1 {
-      if not replaced.has(day) {
-        open.append(week.belonging_to(day).map(span => place(span, day)))
-      }
+      invariant is_laid_out(open, week, exceptions, other => {
+        is_needed(nearby[..i], other) or days.start - 3 <= other < day
+      })
+
+      if not replaced.has(day) { open.append(place_all(week.belonging_to(day), day)) }
     }
   }
 
@@ -154,14 +260,25 @@ fn open_minutes(week: Week, exceptions: [Exception], nearby: [Run]) -> Timeline 
 // True if a reader who goes by the day's usual hours misses none of these spans, and finds it open
 // whenever those say so.
 fn usual_hours_suffice(week: Week, open: Timeline, day: Int, spans: [Span]) -> Bool {
+  claim result
+    == (are_usually_open(week, day, spans) and keeps_usual_hours(week, day, at => open.has(at)))
+
   usual = week.belonging_to(day)
-  usual_day = Timeline.new(usual.map(span => place(span, 0)))
-  spans.all(span => usual_day.is_open_throughout(place(span, 0)))
+  usual_day = Timeline.new(place_all(usual, day))
+  spans.all(span => usual_day.is_open_throughout(place(span, day)))
     and usual.all(span => open.is_open_throughout(place(span, day)))
 }
 
-fn day_of(date: time.Date) -> Int { date.day_number() + days_before_1970 }
+fn day_of(date: time.Date) -> Int {
+  claim result == day_of_date(date)
+
+  date.day_number() + days_before_1970
+}
 
 fn date_of(day: Int) -> time.Date? {
+  claim if result is some(date) { day_of_date(date) == day } by {
+    time.date_round_trip_from_day(day - days_before_1970)
+  }
+
   time.Date.from_day_number(try time.DayNumber.of(day - days_before_1970))
 }

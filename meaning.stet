@@ -5,8 +5,10 @@
 // whether each minute is open.
 part proofs/meaning
 
-import ./schedule { Span, are_joined, minutes_per_day }
+import time
+import ./schedule { Exception, Span, are_joined, minutes_per_day }
 
+pub spec fn day_of_date(date: time.Date) -> Int { time.epoch_day(date) + 3 }
 pub spec fn day_of_minute(minute: Int) -> Int { minute.floor_div(minutes_per_day) }
 
 // True if one of these spans, which start on this day, has this minute.
@@ -43,4 +45,29 @@ pub spec fn are_spans_of(spans: [Span], day: Int, open: fn(Int) -> Bool) -> Bool
     and every minute in day * minutes_per_day..(day + 2) * minutes_per_day {
       spans_have(spans, day, minute) == belongs_to(day, minute, open)
     }
+}
+
+pub spec fn is_replaced(exceptions: [Exception], day: Int) -> Bool {
+  any exception in exceptions { day_of_date(exception.date) == day }
+}
+
+pub spec fn is_given(exceptions: [Exception], minute: Int) -> Bool {
+  any exception in exceptions {
+    spans_have(exception.spans, day_of_date(exception.date), minute)
+  }
+}
+
+// A minute is open if an exception gives it, or if it usually belongs to a day that has none.
+pub spec fn is_open(exceptions: [Exception], minute: Int, usual: fn(Int) -> Bool) -> Bool {
+  is_given(exceptions, minute)
+    or (usual(minute) and not is_replaced(exceptions, owner(minute, usual)))
+}
+
+// The exceptions go by date, and have no date twice.
+pub spec fn are_in_order(exceptions: [Exception]) -> Bool {
+  every j in 0..exceptions.size {
+    every i in 0..j {
+      day_of_date(exceptions[i].date) < day_of_date(exceptions[j].date)
+    }
+  }
 }

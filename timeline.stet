@@ -23,6 +23,14 @@ pub fn place(span: Span, day: Int) -> Run {
   Run { start: day * minutes_per_day + span.start, end: day * minutes_per_day + span.end }
 }
 
+pub fn place_all(spans: [Span], day: Int) -> List<Run> {
+  claim every minute: Int {
+    runs.covers(result, minute) == spans_have(spans, day, minute)
+  }
+
+  spans.map(span => place(span, day))
+}
+
 pub spec fn is_on(minute: Int, day: Int) -> Bool {
   day * minutes_per_day <= minute < (day + 1) * minutes_per_day
 }

@@ -53,3 +53,10 @@ proof fn night_shifts(minute: Int, days: Int, a: fn(Int) -> Bool, b: fn(Int) -> 
     prove is_stretch(start + offset, end + offset, b)
   }
 }
+
+// The minute before one of last night's belongs to the same night.
+pub proof fn last_night_leads_in(minute: Int, open: fn(Int) -> Bool) {
+  claim if is_in_last_night(minute, open) {
+    belongs_to(day_of_minute(minute) - 1, minute - 1, open)
+  }
+}

@@ -1,0 +1,290 @@
+// What each stage of `find` gives the next, and why that's enough.
+part of changes
+
+spec fn is_rising(days: [Int]) -> Bool {
+  every j in 0..days.size {
+    every i in 0..j { days[i] < days[j] }
+  }
+}
+
+// The days include all whose minutes the exception can change, and one more on each side.
+spec fn has_margins(days: Run, exception: Exception) -> Bool {
+  day = day_of_date(exception.date)
+  days.start < day and day + 2 < days.end and every span in exception.spans {
+    day * minutes_per_day + span.end <= (days.end - 1) * minutes_per_day
+  }
+}
+
+// The spans are within the day's usual hours.
+spec fn are_usually_open(week: Week, day: Int, spans: [Span]) -> Bool {
+  every span in spans {
+    every minute in day * minutes_per_day + span.start..day * minutes_per_day + span.end {
+      week.belongs_to(day, minute)
+    }
+  }
+}
+
+spec fn keeps_usual_hours(week: Week, day: Int, open: fn(Int) -> Bool) -> Bool {
+  every minute in day * minutes_per_day..(day + 2) * minutes_per_day {
+    if week.belongs_to(day, minute) { open(minute) }
+  }
+}
+
+// The day's usual hours are all open, and no others belong to it.
+spec fn is_as_usual(week: Week, day: Int, open: fn(Int) -> Bool) -> Bool {
+  keeps_usual_hours(week, day, open)
+    and every minute in day * minutes_per_day..(day + 2) * minutes_per_day {
+      if meaning.belongs_to(day, minute, open) { week.belongs_to(day, minute) }
+    }
+}
+
+spec fn is_falling(days: [Int]) -> Bool {
+  every j in 0..days.size {
+    every i in 0..j { days[i] > days[j] }
+  }
+}
+
+spec fn are_near(nearby: [Run], exceptions: [Exception]) -> Bool {
+  every exception in exceptions {
+    any days in nearby { has_margins(days, exception) }
+  }
+}
+
+// No span reaches further from the calendar than this, so these days' minutes fit in an Int.
+spec fn are_in_reach(nearby: [Run]) -> Bool {
+  every days in nearby { -10_000_000 < days.start and days.end < 10_000_000 }
+}
+
+spec fn is_needed(nearby: [Run], day: Int) -> Bool {
+  any days in nearby { days.start - 3 <= day <= days.end }
+}
+
+// The runs have the exceptions' minutes, and the usual ones of each day that's done and has none.
+spec fn is_laid_out(
+  open: [Run],
+  week: Week,
+  exceptions: [Exception],
+  is_done: fn(Int) -> Bool,
+) -> Bool {
+  every minute: Int {
+    runs.covers(open, minute)
+      == (is_given(exceptions, minute)
+        or (is_open(week, exceptions, minute)
+          and is_done(meaning.owner(minute, at => week.has(at)))))
+  }
+}
+
+spec fn is_right_near(open: Timeline, week: Week, exceptions: [Exception], nearby: [Run]) -> Bool {
+  every days in nearby {
+    every minute in (days.start - 2) * minutes_per_day..(days.end + 1) * minutes_per_day {
+      open.has(minute) == is_open(week, exceptions, minute)
+    }
+  }
+}
+
+// The timeline can stand in for the schedule in any question about this day.
+spec fn is_right_on(open: Timeline, week: Week, exceptions: [Exception], day: Int) -> Bool {
+  every minute in day * minutes_per_day..(day + 2) * minutes_per_day {
+    open.has(minute) == is_open(week, exceptions, minute)
+      and open.belongs_to(day, minute)
+        == meaning.belongs_to(day, minute, at => is_open(week, exceptions, at))
+  }
+}
+
+spec fn is_changed(week: Week, exceptions: [Exception], day: Int) -> Bool {
+  not is_as_usual(week, day, at => is_open(week, exceptions, at))
+}
+
+// Every day that's changed is among these, and the timeline is right on them all.
+spec fn are_enough(days: [Int], open: Timeline, week: Week, exceptions: [Exception]) -> Bool {
+  (every day in days { is_right_on(open, week, exceptions, day) })
+    and every day: Int { days.has(day) or not is_changed(week, exceptions, day) }
+}
+
+// `part` has just the open minutes that belong to these days.
+spec fn is_part(part: Timeline, open: Timeline, days: [Int]) -> Bool {
+  every minute: Int {
+    part.has(minute) == (open.has(minute) and days.has(meaning.owner(minute, at => open.has(at))))
+  }
+}
+
+spec fn tells_only_usual_hours(week: Week, to_tell: Timeline, day: Int) -> Bool {
+  every minute: Int {
+    if to_tell.is_told_on(day, minute) { week.belongs_to(day, minute) }
+  }
+}
+
+spec fn are_spans_to_tell(spans: [Span], open: Timeline, to_tell: Timeline, day: Int) -> Bool {
+  schedule.are_joined(spans)
+    and if any minute: Int { to_tell.is_told_on(day, minute) } {
+      every minute: Int {
+        spans_have(spans, day, minute) == to_tell.is_told_on(day, minute)
+      }
+    } else {
+      every minute: Int {
+        spans_have(spans, day, minute) == open.belongs_to(day, minute)
+      }
+    }
+}
+
+// `found` has each of the days whose usual hours won't do, with the spans to tell for it.
+spec fn is_telling(
+  found: [Exception],
+  week: Week,
+  open: Timeline,
+  to_tell: Timeline,
+  days: [Int],
+) -> Bool {
+  are_in_order(found)
+    and (every change in found {
+      days.has(day_of_date(change.date))
+        and are_spans_to_tell(change.spans, open, to_tell, day_of_date(change.date))
+    })
+    and every day in days {
+      is_replaced(found, day)
+        != (tells_only_usual_hours(week, to_tell, day)
+          and keeps_usual_hours(week, day, at => open.has(at)))
+    }
+}
+
+proof fn far_days_are_as_usual(week: Week, exceptions: [Exception], affected: [Run], day: Int) {
+  require are_near(affected, exceptions)
+  require not runs.covers(affected, day)
+  claim is_as_usual(week, day, at => is_open(week, exceptions, at))
+
+  prove every minute in (day - 1) * minutes_per_day..(day + 2) * minutes_per_day {
+    is_open(week, exceptions, minute) == week.has(minute)
+  }
+
+  prove every minute in day * minutes_per_day..(day + 2) * minutes_per_day {
+    meaning.belongs_to(day, minute, at => is_open(week, exceptions, at))
+      == week.belongs_to(day, minute)
+  } by {
+    meaning.belonging_is_local(day, minute, at => is_open(week, exceptions, at), at => week.has(at))
+  }
+}
+
+proof fn right_on_day(
+  open: Timeline,
+  week: Week,
+  exceptions: [Exception],
+  nearby: [Run],
+  day: Int,
+) {
+  require is_right_near(open, week, exceptions, nearby)
+  require runs.covers(nearby, day) or runs.covers(nearby, day + 1)
+  claim is_right_on(open, week, exceptions, day)
+
+  prove every minute in day * minutes_per_day..(day + 2) * minutes_per_day {
+    open.belongs_to(day, minute)
+      == meaning.belongs_to(day, minute, at => is_open(week, exceptions, at))
+  } by {
+    meaning.belonging_is_local(day, minute, at => open.has(at), at => is_open(week, exceptions, at))
+  }
+}
+
+// Looking only near the exceptions finds each changed day in the whole calendar.
+proof fn finds_every_change(
+  week: Week,
+  exceptions: [Exception],
+  nearby: [Run],
+  open: Timeline,
+  changed: [Int],
+) {
+  require are_near(nearby, exceptions), is_right_near(open, week, exceptions, nearby)
+  require every day: Int {
+    changed.has(day)
+      == (runs.covers(nearby, day) and not is_as_usual(week, day, at => open.has(at)))
+  }
+
+  claim every day: Int { changed.has(day) == is_changed(week, exceptions, day) } by {
+    if runs.covers(nearby, day) {
+      right_on_day(open, week, exceptions, nearby, day)
+    } else {
+      far_days_are_as_usual(week, exceptions, nearby, day)
+    }
+  }
+
+  claim every day in changed {
+    is_right_on(open, week, exceptions, day) and is_right_on(open, week, exceptions, day - 1)
+  } by {
+    right_on_day(open, week, exceptions, nearby, day)
+    right_on_day(open, week, exceptions, nearby, day - 1)
+  }
+}
+
+proof fn run_starts_on_its_day(part: Timeline, open: Timeline, days: [Int], run: Run) {
+  require is_part(part, open, days), part.runs.has(run)
+  claim days.has(day_of_minute(run.start)) and not part.has(run.start - 1)
+
+  timeline.run_is_stretch(part, run)
+  prove part.has(run.start)
+  meaning.last_night_leads_in(run.start, at => open.has(at))
+}
+
+// Each minute is told on one of the days that it was taken from.
+proof fn minute_is_told(part: Timeline, open: Timeline, days: [Int], minute: Int) {
+  require is_part(part, open, days), part.has(minute)
+  claim any day in days { part.is_told_on(day, minute) }
+
+  if part.runs.first_where(run => run.start <= minute < run.end) is some(run) {
+    if run.start % minutes_per_day == 0 and run.end % minutes_per_day == 0 {
+      // No night reaches the last minute of the next day.
+      last = (day_of_minute(minute) + 1) * minutes_per_day - 1
+      prove part.has(last) and open.belongs_to(day_of_minute(minute), last)
+      prove part.is_told_on(day_of_minute(minute), minute)
+    } else {
+      run_starts_on_its_day(part, open, days, run)
+      prove part.is_told_on(day_of_minute(run.start), minute)
+    }
+  }
+}
+
+proof fn adds_no_minute(
+  found: [Exception],
+  week: Week,
+  exceptions: [Exception],
+  open: Timeline,
+  to_tell: Timeline,
+  days: [Int],
+  minute: Int,
+) {
+  require Int.min_value() <= minute <= Int.max_value()
+  require are_enough(days, open, week, exceptions), is_part(to_tell, open, days)
+  require is_telling(found, week, open, to_tell, days)
+  claim if is_open(week, found, minute) { is_open(week, exceptions, minute) }
+
+  if is_given(found, minute) {
+    prove to_tell.has(minute)
+    prove is_right_on(open, week, exceptions, meaning.owner(minute, at => open.has(at)))
+  } else if is_open(week, found, minute) {
+    day = meaning.owner(minute, at => week.has(at))
+    prove days.has(day) or not is_changed(week, exceptions, day)
+    prove keeps_usual_hours(week, day, at => is_open(week, exceptions, at))
+  }
+}
+
+proof fn loses_no_minute(
+  found: [Exception],
+  week: Week,
+  exceptions: [Exception],
+  open: Timeline,
+  to_tell: Timeline,
+  days: [Int],
+  minute: Int,
+) {
+  require Int.min_value() <= minute <= Int.max_value()
+  require are_enough(days, open, week, exceptions), is_part(to_tell, open, days)
+  require is_telling(found, week, open, to_tell, days)
+  claim if is_open(week, exceptions, minute) { is_open(week, found, minute) }
+
+  owner = meaning.owner(minute, at => is_open(week, exceptions, at))
+  if not is_open(week, exceptions, minute) { return }
+  if days.has(owner) {
+    prove open.belongs_to(owner, minute)
+    minute_is_told(to_tell, open, days, minute)
+  } else {
+    prove not is_changed(week, exceptions, owner)
+    prove week.belongs_to(owner, minute)
+  }
+}
