@@ -34,6 +34,10 @@ pub spec fn is_open(week: Week, exceptions: [Exception], minute: Int) -> Bool {
 pub fn find(week: Week, exceptions: [Exception]) -> List<Exception> fails OutsideCalendar {
   claim if succeeds { are_in_order(result) }
   claim if succeeds {
+    every change in result { schedule.are_joined(change.spans) }
+  }
+
+  claim if succeeds {
     every minute: Int {
       is_open(week, result, minute) == is_open(week, exceptions, minute)
     }
@@ -129,11 +133,30 @@ fn tell(week: Week, open: Timeline, to_tell: Timeline, days: [Int]) -> List<Exce
   found
 }
 
+pub spec fn has_usual_hours(week: Week, exception: Exception) -> Bool {
+  are_spans_of(exception.spans, day_of_date(exception.date), at => week.has(at))
+}
+
+pub spec fn only_adds_usual_hours(filled: [Exception], week: Week, changes: [Exception]) -> Bool {
+  (every change in changes { filled.has(change) })
+    and every each in filled { changes.has(each) or has_usual_hours(week, each) }
+}
+
 // Adds the dates between two changes if they usually have the hours that both changes give. A
 // fortnight's closure is then one range of dates, and not one on each side of the weekend.
 pub fn fill_gaps(week: Week, changes: [Exception]) -> List<Exception> {
+  proved require are_in_order(changes)
+  claim are_in_order(result)
+  claim only_adds_usual_hours(result, week, changes)
+
   var filled = List<Exception>()
   for i, change in changes {
+    invariant are_in_order(filled)
+    invariant only_adds_usual_hours(filled, week, changes[..i])
+    invariant every done in filled {
+      i > 0 and day_of_date(done.date) <= day_of_date(changes[i - 1].date)
+    }
+
     if i > 0 and changes[i - 1].spans == change.spans {
       filled.append(alike_between(week, changes[i - 1].date, change))
     }
@@ -146,6 +169,12 @@ pub fn fill_gaps(week: Week, changes: [Exception]) -> List<Exception> {
 
 // Returns the dates between `since` and the change, or none of them if any usually has other hours.
 fn alike_between(week: Week, since: time.Date, change: Exception) -> List<Exception> {
+  claim are_in_order(result)
+  claim every each in result {
+    day_of_date(since) < day_of_date(each.date) < day_of_date(change.date)
+      and has_usual_hours(week, each)
+  }
+
   var alike = List<Exception>()
   for day in day_of(since) + 1..day_of(change.date) {
     if week.belonging_to(day) != change.spans { return [] }

@@ -1,5 +1,8 @@
 // The clauses about particular dates.
+part proofs/dated
+
 import time
+import ./meaning { are_in_order, day_of_date }
 import ./phrases
 import ./schedule { Exception, Span }
 import ./template { fill }
@@ -11,19 +14,119 @@ pub data DateRange { first: time.Date, last: time.Date }
 // Each of these dates has these spans in place of its usual ones. With no spans, they're closed.
 pub data DatedClause { dates: List<DateRange>, spans: List<Span>, text: Text }
 
-// Returns a clause for each set of dates that have the same spans. `changed` is in order, and has
-// no date twice.
-pub fn clauses(changed: [Exception], words: Wording) -> List<DatedClause> {
-  changed.group_by(change => change.spans).map((spans, group) => {
-    dates = ranges(group.map(change => change.date))
-    hours = phrases.hours(spans, words, later => name_later_date(dates, later, words))
-    DatedClause { dates, spans, text: phrases.clause(name_dates(dates, words), hours, words) }
-  })
+pub spec fn has_day(dates: [DateRange], day: Int) -> Bool {
+  any range in dates { day_of_date(range.first) <= day <= day_of_date(range.last) }
 }
 
-fn ranges(dates: [time.Date]) -> List<DateRange> {
+pub spec fn mention(all: [DatedClause], day: Int) -> Bool {
+  any one in all { has_day(one.dates, day) }
+}
+
+// True if a clause gives this minute, or if it usually belongs to a day that none mentions.
+pub spec fn say_open(all: [DatedClause], minute: Int, usual: fn(Int) -> Bool) -> Bool {
+  is_given = any one in all {
+    any day: Int {
+      has_day(one.dates, day) and meaning.spans_have(one.spans, day, minute)
+    }
+  }
+
+  is_given or (usual(minute) and not mention(all, meaning.owner(minute, usual)))
+}
+
+// The clauses have just the dates of these exceptions, each with its own spans.
+pub spec fn restate(all: [DatedClause], changed: [Exception]) -> Bool {
+  (every change in changed {
+    any one in all { one.spans == change.spans }
+  }) and every one in all { has_its_dates(one, changed) }
+}
+
+spec fn has_its_dates(one: DatedClause, changed: [Exception]) -> Bool {
+  every day: Int {
+    has_day(one.dates, day) == any change in changed {
+      day_of_date(change.date) == day and change.spans == one.spans
+    }
+  }
+}
+
+// Dates with equal hours are told together, and no date is told twice.
+pub spec fn are_grouped(all: [DatedClause]) -> Bool {
+  every j, one in all {
+    schedule.are_joined(one.spans) and are_apart(one.dates) and every i in 0..j {
+      all[i].spans != one.spans
+        and every day: Int { not (has_day(all[i].dates, day) and has_day(one.dates, day)) }
+    }
+  }
+}
+
+// The ranges are in order, with at least a day between any two.
+spec fn are_apart(dates: [DateRange]) -> Bool {
+  every j, range in dates {
+    day_of_date(range.first) <= day_of_date(range.last)
+      and every i in 0..j { day_of_date(dates[i].last) + 1 < day_of_date(range.first) }
+  }
+}
+
+// Returns a clause for each set of dates that have the same spans.
+pub fn clauses(changed: [Exception], words: Wording) -> List<DatedClause> {
+  proved require are_in_order(changed)
+  proved require every change in changed { schedule.are_joined(change.spans) }
+  claim restate(result, changed)
+  claim are_grouped(result)
+
+  groups = changed.group_by(change => change.spans)
+  prove every spans, group in groups {
+    are_in_order(group) and group == changed.filter(change => change.spans == spans)
+  }
+
+  all = groups.map((spans, group) => clause(group, spans, words))
+  spec entries = groups.entry_list()
+  prove every i, entry in entries { all[i].spans == entry.key }
+  prove every i, one in all { has_its_dates(one, changed) } by {
+    prove entries[i].value == changed.filter(change => change.spans == one.spans)
+    prove every day: Int {
+      has_day(one.dates, day) == meaning.is_replaced(entries[i].value, day)
+    }
+
+    group_has_its_dates(one, entries[i].value, changed)
+  }
+
+  prove every i, one in all { are_apart(one.dates) and schedule.are_joined(one.spans) } by {
+    prove changed.has(entries[i].value[0]) and entries[i].value[0].spans == one.spans
+  }
+
+  prove every j in 0..all.size {
+    every i in 0..j {
+      entries[i].key != entries[j].key and all[i].spans != all[j].spans
+    }
+  }
+
+  all
+}
+
+fn clause(group: [Exception], spans: [Span], words: Wording) -> DatedClause {
+  claim result.spans == spans
+  claim every day: Int {
+    has_day(result.dates, day) == meaning.is_replaced(group, day)
+  }
+
+  claim if are_in_order(group) { are_apart(result.dates) }
+
+  dates = ranges(group)
+  hours = phrases.hours(spans, words, later => name_later_date(dates, later, words))
+  DatedClause { dates, spans, text: phrases.clause(name_dates(dates, words), hours, words) }
+}
+
+fn ranges(group: [Exception]) -> List<DateRange> {
+  claim every day: Int { has_day(result, day) == meaning.is_replaced(group, day) }
+  claim if are_in_order(group) { are_apart(result) }
+
   var found = List<DateRange>()
-  for date in dates {
+  for i, Exception { date, .. } in group {
+    invariant every day: Int { has_day(found, day) == meaning.is_replaced(group[..i], day) }
+    invariant every range in found { day_of_date(range.first) <= day_of_date(range.last) }
+    invariant if found.last() is some(range) { i > 0 and range.last == group[i - 1].date }
+    invariant if are_in_order(group) { are_apart(found) }
+
     if found.last() is some(range) and time.days_between(range.last, date) == 1 {
       found[found.size - 1].last = date
     } else {

@@ -3,9 +3,12 @@
 
 pub module
 
+part proofs/hours
+
 import ./changes
 import ./dated
-import ./schedule
+import ./meaning
+import ./schedule { is_usually_open, minutes_per_week }
 import ./template
 import ./week { Week }
 import ./weekly
@@ -34,6 +37,16 @@ pub type OutsideCalendar = changes.OutsideCalendar
 // joins their texts, and is the wording's `closed` if there are none.
 pub data Description { text: Text, weekly: List<WeeklyClause>, dated: List<DatedClause> }
 
+// True if the caller's schedule has this minute, counted as meaning.stet says.
+spec fn is_open(intervals: [Interval], exceptions: [Exception], minute: Int) -> Bool {
+  meaning.is_open(exceptions, minute, at => is_usually_open(intervals, at))
+}
+
+// True if the clauses alone say that this minute is open.
+spec fn Description.says_open(self, minute: Int) -> Bool {
+  dated.say_open(@dated, minute, at => weekly.say_open(@weekly, at))
+}
+
 // Describes a schedule. Its intervals and exceptions can be in any order, and may touch, overlap or
 // repeat.
 pub fn describe(
@@ -43,8 +56,15 @@ pub fn describe(
 ) -> Description fails BadWording | OutsideCalendar {
   // The weekly clauses have exactly the minutes of the weekly intervals.
   claim if succeeds {
-    every minute in 0..schedule.minutes_per_week {
-      weekly.say_open(result.weekly, minute) == schedule.is_usually_open(intervals, minute)
+    every minute in 0..minutes_per_week {
+      weekly.say_open(result.weekly, minute) == is_usually_open(intervals, minute)
+    }
+  }
+
+  // All the clauses together have exactly the minutes of the schedule, on every date.
+  claim if succeeds {
+    every minute: Int {
+      result.says_open(minute) == is_open(intervals, exceptions, minute)
     }
   }
 
@@ -58,16 +78,25 @@ pub fn describe(
   }
 
   // Days with equal hours are told together, and no day is told twice.
-  claim if succeeds { weekly.are_grouped(result.weekly) }
+  claim if succeeds {
+    weekly.are_grouped(result.weekly) and dated.are_grouped(result.dated)
+  }
 
   wording.check(words)
-  describe_week(Week.new(intervals), exceptions, words)
+  week = Week.new(intervals)
+  prove every minute: Int {
+    changes.is_open(week, exceptions, minute) == is_open(intervals, exceptions, minute)
+  } by {
+    week_stands_for_intervals(week, intervals, exceptions, minute)
+  }
+
+  describe_week(week, exceptions, words)
 }
 
 // This is given a Week and not the intervals, so how those were written can't affect the words.
 fn describe_week(week: Week, exceptions: [Exception], words: Wording) -> Description {
   claim if succeeds {
-    every minute in 0..schedule.minutes_per_week {
+    every minute in 0..minutes_per_week {
       weekly.say_open(result.weekly, minute) == week.is_open(minute)
     }
   }
@@ -80,10 +109,28 @@ fn describe_week(week: Week, exceptions: [Exception], words: Wording) -> Descrip
     }
   }
 
-  claim if succeeds { weekly.are_grouped(result.weekly) }
+  claim if succeeds {
+    weekly.are_grouped(result.weekly) and dated.are_grouped(result.dated)
+  }
+
+  claim if succeeds {
+    every minute: Int {
+      result.says_open(minute) == changes.is_open(week, exceptions, minute)
+    }
+  }
 
   usual = weekly.clauses(week, words)
-  unusual = dated.clauses(changes.fill_gaps(week, changes.find(week, exceptions)), words)
+  found = changes.find(week, exceptions)
+  filled = changes.fill_gaps(week, found)
+  unusual = dated.clauses(filled, words)
+  prove every minute: Int {
+    dated.say_open(unusual, minute, at => weekly.say_open(usual, at))
+      == changes.is_open(week, found, minute)
+  } by {
+    changes.filling_keeps_minute(filled, week, found, minute)
+    clauses_keep_minute(usual, unusual, week, filled, minute)
+  }
+
   texts = usual.map(clause => clause.text) + unusual.map(clause => clause.text)
   text = if texts.is_empty() { words.closed } else { texts.join(words.clause_separator) }
   Description { text, weekly: usual, dated: unusual }

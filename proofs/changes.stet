@@ -288,3 +288,13 @@ proof fn loses_no_minute(
     prove week.belongs_to(owner, minute)
   }
 }
+
+pub proof fn filling_keeps_minute(
+  filled: [Exception],
+  week: Week,
+  found: [Exception],
+  minute: Int,
+) {
+  require are_in_order(filled), only_adds_usual_hours(filled, week, found)
+  claim is_open(week, filled, minute) == is_open(week, found, minute)
+}

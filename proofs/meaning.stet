@@ -60,3 +60,8 @@ pub proof fn last_night_leads_in(minute: Int, open: fn(Int) -> Bool) {
     belongs_to(day_of_minute(minute) - 1, minute - 1, open)
   }
 }
+
+pub proof fn owner_is_local(minute: Int, a: fn(Int) -> Bool, b: fn(Int) -> Bool) {
+  require every at in minute - 2 * minutes_per_day..minute + 2 * minutes_per_day { a(at) == b(at) }
+  claim a(minute) == b(minute) and owner(minute, a) == owner(minute, b)
+}
