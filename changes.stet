@@ -2,7 +2,7 @@
 //
 // The exceptions are first applied to the usual week, and the dates are then read off the open
 // minutes alone. So the way that the exceptions were written can't show in the result.
-part proofs/changes
+part proofs/changes, proofs/nights
 
 import time
 import ./meaning {
@@ -29,6 +29,19 @@ pub spec fn is_open(week: Week, exceptions: [Exception], minute: Int) -> Bool {
   meaning.is_open(exceptions, minute, at => week.has(at))
 }
 
+// The night is one span of its first date, or else that date isn't mentioned and it's a usual one.
+pub spec fn tells_night(told: [Exception], week: Week, start: Int, end: Int) -> Bool {
+  day = day_of_minute(start)
+  if not is_replaced(told, day) { return meaning.is_night(start, end, at => week.has(at)) }
+  any each in told {
+    day_of_date(each.date) == day and meaning.has_span(each.spans, day, start, end)
+  }
+}
+
+pub spec fn has_night(week: Week, exceptions: [Exception], start: Int, end: Int) -> Bool {
+  meaning.is_night(start, end, at => is_open(week, exceptions, at))
+}
+
 // Returns exceptions that give the same open minutes as these do. They're in order, with one for
 // each date, and none that the usual hours already describe.
 pub fn find(week: Week, exceptions: [Exception]) -> List<Exception> fails OutsideCalendar {
@@ -40,6 +53,14 @@ pub fn find(week: Week, exceptions: [Exception]) -> List<Exception> fails Outsid
   claim if succeeds {
     every minute: Int {
       is_open(week, result, minute) == is_open(week, exceptions, minute)
+    }
+  }
+
+  claim if succeeds {
+    every start: Int {
+      every end: Int {
+        if has_night(week, exceptions, start, end) { tells_night(result, week, start, end) }
+      }
     }
   }
 
@@ -59,6 +80,14 @@ pub fn find(week: Week, exceptions: [Exception]) -> List<Exception> fails Outsid
   } by {
     adds_no_minute(found, week, exceptions, open, to_tell, days, minute)
     loses_no_minute(found, week, exceptions, open, to_tell, days, minute)
+  }
+
+  prove every start: Int {
+    every end: Int {
+      if has_night(week, exceptions, start, end) { tells_night(found, week, start, end) }
+    }
+  } by {
+    night_is_told(found, week, exceptions, open, to_tell, days, start, end)
   }
 
   found

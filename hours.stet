@@ -7,8 +7,8 @@ part proofs/hours
 
 import ./changes
 import ./dated
-import ./meaning
-import ./schedule { is_usually_open, minutes_per_week }
+import ./meaning { has_span }
+import ./schedule { is_usually_open, minutes_per_day, minutes_per_week }
 import ./template
 import ./week { Week }
 import ./weekly
@@ -47,6 +47,21 @@ spec fn Description.says_open(self, minute: Int) -> Bool {
   dated.say_open(@dated, minute, at => weekly.say_open(@weekly, at))
 }
 
+// True if one span runs from just `start` to just `end`, under the day that it starts on. That's in
+// its date's clause if there is one, and otherwise in its weekday's.
+spec fn Description.tells_whole(self, start: Int, end: Int) -> Bool {
+  day = meaning.day_of_minute(start)
+  if dated.mention(@dated, day) {
+    any one in @dated {
+      dated.has_day(one.dates, day) and has_span(one.spans, day, start, end)
+    }
+  } else {
+    any one in @weekly {
+      one.days.has(Weekday.all[day.floor_mod(7)]) and has_span(one.spans, day, start, end)
+    }
+  }
+}
+
 // Describes a schedule. Its intervals and exceptions can be in any order, and may touch, overlap or
 // repeat.
 pub fn describe(
@@ -68,6 +83,17 @@ pub fn describe(
     }
   }
 
+  // Every night, on every date, is told in one piece under the day that it starts on.
+  claim if succeeds {
+    every start: Int {
+      every end: Int {
+        if meaning.is_night(start, end, at => is_open(intervals, exceptions, at)) {
+          result.tells_whole(start, end)
+        }
+      }
+    }
+  }
+
   // Each weekly span is in one piece, under the day that it starts on.
   claim if succeeds {
     every clause in result.weekly {
@@ -84,7 +110,7 @@ pub fn describe(
 
   wording.check(words)
   week = Week.new(intervals)
-  prove every minute: Int {
+  prove every minute in Int.min_value() - 1..Int.max_value() + 1 {
     changes.is_open(week, exceptions, minute) == is_open(intervals, exceptions, minute)
   } by {
     week_stands_for_intervals(week, intervals, exceptions, minute)
@@ -101,14 +127,7 @@ fn describe_week(week: Week, exceptions: [Exception], words: Wording) -> Descrip
     }
   }
 
-  claim if succeeds {
-    every clause in result.weekly {
-      every day in clause.days {
-        every span in clause.spans { week.is_in_one_piece(day, span) }
-      }
-    }
-  }
-
+  claim if succeeds { weekly.are_in_one_piece(result.weekly, week) }
   claim if succeeds {
     weekly.are_grouped(result.weekly) and dated.are_grouped(result.dated)
   }
@@ -116,6 +135,14 @@ fn describe_week(week: Week, exceptions: [Exception], words: Wording) -> Descrip
   claim if succeeds {
     every minute: Int {
       result.says_open(minute) == changes.is_open(week, exceptions, minute)
+    }
+  }
+
+  claim if succeeds {
+    every start: Int {
+      every end: Int {
+        if changes.has_night(week, exceptions, start, end) { result.tells_whole(start, end) }
+      }
     }
   }
 
@@ -133,5 +160,15 @@ fn describe_week(week: Week, exceptions: [Exception], words: Wording) -> Descrip
 
   texts = usual.map(clause => clause.text) + unusual.map(clause => clause.text)
   text = if texts.is_empty() { words.closed } else { texts.join(words.clause_separator) }
-  Description { text, weekly: usual, dated: unusual }
+  description = Description { text, weekly: usual, dated: unusual }
+  prove every start: Int {
+    every end: Int {
+      if changes.has_night(week, exceptions, start, end) { description.tells_whole(start, end) }
+    }
+  } by {
+    changes.filling_keeps_night(filled, week, found, start, end)
+    clauses_keep_night(description, week, filled, start, end)
+  }
+
+  description
 }

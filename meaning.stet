@@ -16,9 +16,22 @@ pub spec fn spans_have(spans: [Span], day: Int, minute: Int) -> Bool {
   any span in spans { span.start <= minute - day * minutes_per_day < span.end }
 }
 
+// True if one of these spans, which start on this day, runs from just `start` to just `end`.
+pub spec fn has_span(spans: [Span], day: Int, start: Int, end: Int) -> Bool {
+  any span in spans {
+    day * minutes_per_day + span.start == start and day * minutes_per_day + span.end == end
+  }
+}
+
 // It opens at `start`, and next closes at `end`.
 pub spec fn is_stretch(start: Int, end: Int, open: fn(Int) -> Bool) -> Bool {
   start < end and not open(start - 1) and not open(end) and every at in start..end { open(at) }
+}
+
+// A stretch of up to 24 hours that runs past midnight.
+pub spec fn is_night(start: Int, end: Int, open: fn(Int) -> Bool) -> Bool {
+  (day_of_minute(start) + 1) * minutes_per_day < end <= start + minutes_per_day
+    and is_stretch(start, end, open)
 }
 
 // The minute is in a stretch of up to 24 hours that began the day before.

@@ -23,6 +23,14 @@ pub spec fn say_open(all: [WeeklyClause], minute: Int) -> Bool {
   }
 }
 
+pub spec fn are_in_one_piece(all: [WeeklyClause], week: Week) -> Bool {
+  every one in all {
+    every day in one.days {
+      every span in one.spans { week.is_in_one_piece(day, span) }
+    }
+  }
+}
+
 // Days with equal hours are told together, and no day is told twice.
 pub spec fn are_grouped(all: [WeeklyClause]) -> Bool {
   every j, one in all {
@@ -41,11 +49,7 @@ pub fn clauses(week: Week, words: Wording) -> List<WeeklyClause> {
   }
 
   claim are_grouped(result)
-  claim every one in result {
-    every day in one.days {
-      every span in one.spans { week.is_in_one_piece(day, span) }
-    }
-  }
+  claim are_in_one_piece(result, week)
 
   told = Weekday.all.map(day => week.told_on(day))
   prove every day: Weekday { told[Int(day)] == week.told_on(day) }

@@ -44,3 +44,73 @@ proof fn clauses_keep_minute(
   day = meaning.owner(minute, at => week.has(at))
   prove dated.mention(unusual, day) == meaning.is_replaced(filled, day)
 }
+
+proof fn clauses_keep_night(
+  description: Description,
+  week: Week,
+  filled: [Exception],
+  start: Int,
+  end: Int,
+) {
+  require Int.min_value() <= start <= Int.max_value()
+  require every at in 0..minutes_per_week {
+    weekly.say_open(description.weekly, at) == week.is_open(at)
+  }
+
+  require weekly.are_in_one_piece(description.weekly, week)
+  require dated.restate(description.dated, filled), changes.tells_night(filled, week, start, end)
+  claim description.tells_whole(start, end)
+
+  day = meaning.day_of_minute(start)
+  prove dated.mention(description.dated, day) == meaning.is_replaced(filled, day)
+  if not meaning.is_replaced(filled, day) {
+    usual_night_is_told(description.weekly, week, start, end)
+  }
+}
+
+proof fn usual_night_is_told(usual: [WeeklyClause], week: Week, start: Int, end: Int) {
+  spec day = meaning.day_of_minute(start)
+
+  require every at in 0..minutes_per_week { weekly.say_open(usual, at) == week.is_open(at) }
+  require weekly.are_in_one_piece(usual, week), meaning.is_night(start, end, at => week.has(at))
+
+  claim any one in usual {
+    one.days.has(Weekday.all[day.floor_mod(7)]) and has_span(one.spans, day, start, end)
+  }
+
+  prove every at in start - 1..end + 1 { weekly.say_open(usual, at) == week.has(at) } by {
+    prove weekly.say_open(usual, at) == weekly.say_open(usual, at.floor_mod(minutes_per_week))
+  }
+
+  prove weekly.say_open(usual, start)
+    and not weekly.say_open(usual, start - 1)
+    and not weekly.say_open(usual, end)
+  prove every one in usual {
+    every weekday in one.days {
+      every span in one.spans {
+        if schedule.has_weekly(weekday, span, start) {
+          weekday == Weekday.all[day.floor_mod(7)] and has_span([span], day, start, end)
+        }
+      }
+    }
+  } by {
+    span_is_the_night(week, weekday, span, start, end)
+  }
+}
+
+proof fn span_is_the_night(week: Week, weekday: Weekday, span: Span, start: Int, end: Int) {
+  spec day = meaning.day_of_minute(start)
+
+  require week.is_in_one_piece(weekday, span), meaning.is_night(start, end, at => week.has(at))
+  require schedule.has_weekly(weekday, span, start)
+  require not schedule.has_weekly(weekday, span, start - 1),
+    not schedule.has_weekly(weekday, span, end)
+
+  claim weekday == Weekday.all[day.floor_mod(7)] and has_span([span], day, start, end)
+
+  midnight = Int(weekday) * minutes_per_day
+  prove start.floor_mod(minutes_per_week) == midnight + span.start
+  prove day.floor_mod(7) == Int(weekday) and start == day * minutes_per_day + span.start
+  prove not week.has(midnight + span.end)
+  prove not week.has(day * minutes_per_day + span.end)
+}

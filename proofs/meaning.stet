@@ -65,3 +65,40 @@ pub proof fn owner_is_local(minute: Int, a: fn(Int) -> Bool, b: fn(Int) -> Bool)
   require every at in minute - 2 * minutes_per_day..minute + 2 * minutes_per_day { a(at) == b(at) }
   claim a(minute) == b(minute) and owner(minute, a) == owner(minute, b)
 }
+
+pub proof fn night_belongs_to_first_day(start: Int, end: Int, open: fn(Int) -> Bool) {
+  require is_night(start, end, open)
+  claim every minute in start..end { belongs_to(day_of_minute(start), minute, open) }
+}
+
+// Only a night can give a day minutes on both sides of midnight.
+pub proof fn only_a_night_crosses(start: Int, end: Int, open: fn(Int) -> Bool) {
+  spec day = day_of_minute(start)
+
+  require (day + 1) * minutes_per_day < end <= start + minutes_per_day
+  require every minute in start..end { belongs_to(day, minute, open) }
+  require not belongs_to(day, start - 1, open), not belongs_to(day, end, open)
+
+  claim is_night(start, end, open)
+
+  midnight = (day + 1) * minutes_per_day
+  prove belongs_to(day, midnight, open) and is_in_last_night(midnight, open)
+  prove every from in midnight - minutes_per_day..midnight {
+    every to in midnight + 1..from + minutes_per_day + 1 {
+      if is_stretch(from, to, open) { from == start and to == end }
+    }
+  } by {
+    night_belongs_to_first_day(from, to, open)
+  }
+}
+
+pub proof fn stretch_is_one_span(spans: [Span], day: Int, start: Int, end: Int) {
+  require are_joined(spans), is_stretch(start, end, at => spans_have(spans, day, at))
+  claim has_span(spans, day, start, end)
+
+  midnight = day * minutes_per_day
+  prove spans_have(spans, day, start)
+  if spans.first_where(span => span.start <= start - midnight < span.end) is some(span) {
+    prove not spans_have(spans, day, midnight + span.end)
+  }
+}
