@@ -10,7 +10,7 @@ import ./meaning {
 }
 import ./runs { Run }
 import ./schedule { Exception, Span, minutes_per_day }
-import ./timeline { Timeline, place, place_all }
+import ./timeline { Timeline, is_whole, place, place_all }
 import ./week { Week }
 
 // Days are counted from Monday, December 29, 1969, so that day 0 is a Monday as it is in a Week.
@@ -42,6 +42,14 @@ pub spec fn has_night(week: Week, exceptions: [Exception], start: Int, end: Int)
   meaning.is_night(start, end, at => is_open(week, exceptions, at))
 }
 
+pub spec fn keep_their_starts(told: [Exception], week: Week, exceptions: [Exception]) -> Bool {
+  every each in told {
+    every span in each.spans {
+      meaning.keeps_its_start(span, day_of_date(each.date), at => is_open(week, exceptions, at))
+    }
+  }
+}
+
 // Returns exceptions that give the same open minutes as these do. They're in order, with one for
 // each date, and none that the usual hours already describe.
 pub fn find(week: Week, exceptions: [Exception]) -> List<Exception> fails OutsideCalendar {
@@ -64,11 +72,16 @@ pub fn find(week: Week, exceptions: [Exception]) -> List<Exception> fails Outsid
     }
   }
 
+  claim if succeeds { keep_their_starts(result, week, exceptions) }
+
   nearby = days_near(exceptions)
   open = open_minutes(week, exceptions, nearby)
   changed = changed_days(week, open, nearby)
   proof finds_every_change(week, exceptions, nearby, open, changed)
-  days = with_evenings(open, changed)
+  changed_minutes = minutes_of(open, changed)
+  evenings = evenings_that_lead_in(open, changed_minutes)
+  proof evenings_come_before_changes(evenings, open, changed_minutes, changed)
+  days = merge(changed, evenings)
 
   // A long span is put back together only across these days. Otherwise one that reopens a
   // round-the-clock week would run on until the next exception, or for ever.
@@ -90,6 +103,13 @@ pub fn find(week: Week, exceptions: [Exception]) -> List<Exception> fails Outsid
     night_is_told(found, week, exceptions, open, to_tell, days, start, end)
   }
 
+  prove every run in to_tell.runs { run_keeps_its_start(run, week, exceptions) } by {
+    long_run_keeps_its_start(
+      run, week, exceptions, open, changed, changed_minutes, evenings, days, to_tell,
+    )
+  }
+
+  proof long_spans_are_runs(found, week, exceptions, to_tell)
   found
 }
 
@@ -122,22 +142,25 @@ fn changed_days(week: Week, open: Timeline, nearby: [Run]) -> List<Int> {
   changed
 }
 
-fn with_evenings(open: Timeline, take changed: List<Int>) -> List<Int> {
-  proved require is_rising(changed)
+fn merge(changed: [Int], evenings: [Int]) -> List<Int> {
+  proved require is_rising(changed), is_falling(evenings)
+  proved require every day in evenings { not changed.has(day) }
   claim is_rising(result)
-  claim every day in old changed { result.has(day) }
-  claim every day in result { (old changed).has(day) or (old changed).has(day + 1) }
+  claim every day: Int { result.has(day) == (changed.has(day) or evenings.has(day)) }
 
-  changed.append(evenings_that_lead_in(open, changed))
-  prove changed.all_distinct(day => day)
-  changed.sort()
-  changed
+  var days = changed + evenings
+  prove days.all_distinct(day => day)
+  days.sort()
+  days
 }
 
 // Gives each of the days its spans in `to_tell`, unless its usual hours will do.
 fn tell(week: Week, open: Timeline, to_tell: Timeline, days: [Int]) -> List<Exception> {
   proved require is_rising(days)
   claim if succeeds { is_telling(result, week, open, to_tell, days) }
+  claim if succeeds {
+    every change in result { has_whole_runs(change, to_tell) }
+  }
 
   var found = List<Exception>()
   for i, day in days {
@@ -221,27 +244,36 @@ fn minutes_of(open: Timeline, days: [Int]) -> Timeline {
 
 // A long span can begin with an evening's usual hours. This returns the days of those evenings, so
 // that such a span is told from its start, and not from the midnight after.
-fn evenings_that_lead_in(open: Timeline, changed: [Int]) -> List<Int> {
+fn evenings_that_lead_in(open: Timeline, changed: Timeline) -> List<Int> {
   claim is_falling(result)
-  claim every day in result { changed.has(day + 1) and not changed.has(day) }
+  claim are_evenings(result, open, changed.runs)
 
   // This goes backward, since a day that's added brings its morning too, which may carry the run
   // before it past midnight.
   var evenings = List<Int>()
-  part = minutes_of(open, changed)
-  for i, run in reverse part.runs {
+  for i, run in reverse changed.runs {
     invariant every day in evenings {
-      every earlier in part.runs[..i] { earlier.start < (day + 1) * minutes_per_day }
+      every earlier in changed.runs[..i] { earlier.start < (day + 1) * minutes_per_day }
     }
 
-    proof run_starts_on_its_day(part, open, changed, run)
+    invariant is_falling(evenings)
+    invariant every day in evenings {
+      any later in changed.runs[i..] { later.start == (day + 1) * minutes_per_day }
+    }
+
+    invariant every later in changed.runs[i..] { has_its_evening(later, evenings, open) }
+
     if run.start % minutes_per_day != 0 { continue }
     ends_on_later_day = run.end - run.start > minutes_per_day and run.end % minutes_per_day != 0
     is_carried_on = evenings.last() is some(next)
       and run.end == next * minutes_per_day
       and open.is_open_throughout(Run { start: run.end, end: run.end + 1 })
 
+    prove every day in evenings { run.end < (day + 1) * minutes_per_day }
+    prove is_carried_on == joins_an_evening(run, evenings, open)
+
     day_before = run.start / minutes_per_day - 1
+    prove day_before == day_of_minute(run.start) - 1 and not evenings.has(day_before)
     if (ends_on_later_day or is_carried_on) and has_evening_to_midnight(open, day_before) {
       evenings.push(day_before)
     }
@@ -251,9 +283,11 @@ fn evenings_that_lead_in(open: Timeline, changed: [Int]) -> List<Int> {
 }
 
 fn has_evening_to_midnight(open: Timeline, day: Int) -> Bool {
-  claim if result { open.belongs_to(day, (day + 1) * minutes_per_day - 1) }
+  claim result == has_evening(open, day)
 
-  open.belonging_to(day).any(span => span.start > 0 and span.end == minutes_per_day)
+  spans = open.belonging_to(day)
+  proof evening_is_a_span(spans, open, day)
+  spans.any(span => span.start > 0 and span.end == minutes_per_day)
 }
 
 fn days_near(exceptions: [Exception]) -> List<Run> {

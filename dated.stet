@@ -33,6 +33,16 @@ pub spec fn say_open(all: [DatedClause], minute: Int, usual: fn(Int) -> Bool) ->
   is_given or (usual(minute) and not mention(all, meaning.owner(minute, usual)))
 }
 
+pub spec fn keep_their_starts(all: [DatedClause], open: fn(Int) -> Bool) -> Bool {
+  every one in all {
+    every span in one.spans {
+      every day: Int {
+        if has_day(one.dates, day) { meaning.keeps_its_start(span, day, open) }
+      }
+    }
+  }
+}
+
 // The clauses have just the dates of these exceptions, each with its own spans.
 pub spec fn restate(all: [DatedClause], changed: [Exception]) -> Bool {
   (every change in changed {

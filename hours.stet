@@ -94,6 +94,11 @@ pub fn describe(
     }
   }
 
+  // A dated span of over 24 hours starts when the place opens, or else after a whole open day.
+  claim if succeeds {
+    dated.keep_their_starts(result.dated, at => is_open(intervals, exceptions, at))
+  }
+
   // Each weekly span is in one piece, under the day that it starts on.
   claim if succeeds {
     every clause in result.weekly {
@@ -146,9 +151,14 @@ fn describe_week(week: Week, exceptions: [Exception], words: Wording) -> Descrip
     }
   }
 
+  claim if succeeds {
+    dated.keep_their_starts(result.dated, at => changes.is_open(week, exceptions, at))
+  }
+
   usual = weekly.clauses(week, words)
   found = changes.find(week, exceptions)
   filled = changes.fill_gaps(week, found)
+  prove changes.keep_their_starts(filled, week, exceptions)
   unusual = dated.clauses(filled, words)
   prove every minute: Int {
     dated.say_open(unusual, minute, at => weekly.say_open(usual, at))

@@ -54,7 +54,7 @@ pub spec fn belongs_to(day: Int, minute: Int, open: fn(Int) -> Bool) -> Bool {
 // The spans have just the minutes that belong to this day.
 pub spec fn are_spans_of(spans: [Span], day: Int, open: fn(Int) -> Bool) -> Bool {
   are_joined(spans)
-    and (every span in spans { span.end <= 2 * minutes_per_day })
+    and (every span in spans { span.end - span.start <= minutes_per_day })
     and every minute in day * minutes_per_day..(day + 2) * minutes_per_day {
       spans_have(spans, day, minute) == belongs_to(day, minute, open)
     }
@@ -83,4 +83,12 @@ pub spec fn are_in_order(exceptions: [Exception]) -> Bool {
       day_of_date(exceptions[i].date) < day_of_date(exceptions[j].date)
     }
   }
+}
+
+// A span of more than 24 hours begins when the place opens, or else after a whole open day.
+pub spec fn keeps_its_start(span: Span, day: Int, open: fn(Int) -> Bool) -> Bool {
+  start = day * minutes_per_day + span.start
+  span.end - span.start <= minutes_per_day
+    or not open(start - 1)
+    or (span.start == 0 and every at in start - minutes_per_day..start { open(at) })
 }

@@ -39,9 +39,12 @@ pub spec fn Timeline.is_told_on(self, day: Int, minute: Int) -> Bool {
   any run in @runs { run_is_told_on(run, day, minute) }
 }
 
+pub spec fn is_whole(run: Run) -> Bool {
+  run.start % minutes_per_day == 0 and run.end % minutes_per_day == 0
+}
+
 pub spec fn run_is_told_on(run: Run, day: Int, minute: Int) -> Bool {
-  is_whole = run.start % minutes_per_day == 0 and run.end % minutes_per_day == 0
-  run.start <= minute < run.end and is_on(if is_whole { minute } else { run.start }, day)
+  run.start <= minute < run.end and is_on(if is_whole(run) { minute } else { run.start }, day)
 }
 
 // Returns the spans that a description gives for this day.
@@ -52,6 +55,7 @@ pub fn Timeline.told_on(self, day: Int) -> List<Span> {
     span == whole_day or any run in @runs {
       run.start == day * minutes_per_day + span.start
         and run.end == day * minutes_per_day + span.end
+        and not is_whole(run)
     }
   }
 

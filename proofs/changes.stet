@@ -108,6 +108,34 @@ spec fn is_part(part: Timeline, open: Timeline, days: [Int]) -> Bool {
   }
 }
 
+// What belongs to the day stops at just the midnight that ends it, and isn't the whole day.
+spec fn has_evening(open: Timeline, day: Int) -> Bool {
+  midnight = (day + 1) * minutes_per_day
+  open.belongs_to(day, midnight - 1)
+    and not open.belongs_to(day, midnight)
+    and any minute in day * minutes_per_day..midnight { not open.belongs_to(day, minute) }
+}
+
+// The run goes on into the morning of a day that's told for its evening.
+spec fn joins_an_evening(run: Run, evenings: [Int], open: Timeline) -> Bool {
+  run.end % minutes_per_day == 0 and evenings.has(day_of_minute(run.end)) and open.has(run.end)
+}
+
+spec fn has_its_evening(run: Run, evenings: [Int], open: Timeline) -> Bool {
+  day = day_of_minute(run.start) - 1
+  ends_on_later_day = run.end - run.start > minutes_per_day and run.end % minutes_per_day != 0
+  run.start % minutes_per_day != 0
+    or evenings.has(day)
+      == (has_evening(open, day) and (ends_on_later_day or joins_an_evening(run, evenings, open)))
+}
+
+// Each of the evenings comes just before a changed run, and each run that needs one has it.
+spec fn are_evenings(evenings: [Int], open: Timeline, changed: [Run]) -> Bool {
+  (every run in changed { has_its_evening(run, evenings, open) }) and every day in evenings {
+    any run in changed { run.start == (day + 1) * minutes_per_day }
+  }
+}
+
 spec fn tells_only_usual_hours(week: Week, to_tell: Timeline, day: Int) -> Bool {
   every minute: Int {
     if to_tell.is_told_on(day, minute) { week.belongs_to(day, minute) }
@@ -220,6 +248,38 @@ proof fn run_starts_on_its_day(part: Timeline, open: Timeline, days: [Int], run:
   timeline.run_is_stretch(part, run)
   prove part.has(run.start)
   meaning.last_night_leads_in(run.start, at => open.has(at))
+}
+
+proof fn evening_is_a_span(spans: [Span], open: Timeline, day: Int) {
+  require are_spans_of(spans, day, at => open.has(at))
+  claim has_evening(open, day)
+    == any span in spans { span.start > 0 and span.end == minutes_per_day }
+
+  midnight = (day + 1) * minutes_per_day
+  prove open.belongs_to(day, midnight - 1) == spans_have(spans, day, midnight - 1)
+  prove open.belongs_to(day, midnight) == spans_have(spans, day, midnight)
+  prove every span in spans {
+    not spans_have(spans, day, day * minutes_per_day + span.start - 1)
+  }
+
+  prove every span in spans {
+    not open.belongs_to(day, day * minutes_per_day + span.start - 1)
+  }
+}
+
+proof fn evenings_come_before_changes(
+  evenings: [Int],
+  open: Timeline,
+  part: Timeline,
+  changed: [Int],
+) {
+  require is_part(part, open, changed), are_evenings(evenings, open, part.runs)
+  claim every day in evenings { changed.has(day + 1) and not changed.has(day) } by {
+    if part.runs.first_where(run => run.start == (day + 1) * minutes_per_day) is some(run) {
+      run_starts_on_its_day(part, open, changed, run)
+      prove has_evening(open, day)
+    }
+  }
 }
 
 // Each minute is told on one of the days that it was taken from.

@@ -102,3 +102,11 @@ pub proof fn stretch_is_one_span(spans: [Span], day: Int, start: Int, end: Int) 
     prove not spans_have(spans, day, midnight + span.end)
   }
 }
+
+pub proof fn owner_only_changes_at_midnight(minute: Int, open: fn(Int) -> Bool) {
+  claim if open(minute - 1) and open(minute) and owner(minute - 1, open) != owner(minute, open) {
+    minute == owner(minute, open) * minutes_per_day
+  }
+
+  last_night_leads_in(minute, open)
+}

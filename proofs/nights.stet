@@ -97,3 +97,109 @@ pub proof fn filling_keeps_night(
     meaning.stretch_is_one_span(added.spans, day, start, end)
   }
 }
+
+// Each span of more than 24 hours is one whole run.
+spec fn has_whole_runs(change: Exception, to_tell: Timeline) -> Bool {
+  midnight = day_of_date(change.date) * minutes_per_day
+  every span in change.spans {
+    span.end - span.start <= minutes_per_day or any run in to_tell.runs {
+      run.start == midnight + span.start and run.end == midnight + span.end and not is_whole(run)
+    }
+  }
+}
+
+spec fn run_keeps_its_start(run: Run, week: Week, exceptions: [Exception]) -> Bool {
+  run.end - run.start <= minutes_per_day
+    or is_whole(run)
+    or not is_open(week, exceptions, run.start - 1)
+    or (run.start % minutes_per_day == 0
+      and every at in run.start - minutes_per_day..run.start { is_open(week, exceptions, at) })
+}
+
+proof fn long_spans_are_runs(
+  found: [Exception],
+  week: Week,
+  exceptions: [Exception],
+  to_tell: Timeline,
+) {
+  require every change in found { has_whole_runs(change, to_tell) }
+  require every run in to_tell.runs { run_keeps_its_start(run, week, exceptions) }
+  claim keep_their_starts(found, week, exceptions)
+}
+
+proof fn long_run_keeps_its_start(
+  run: Run,
+  week: Week,
+  exceptions: [Exception],
+  open: Timeline,
+  changed: [Int],
+  changed_minutes: Timeline,
+  evenings: [Int],
+  days: [Int],
+  to_tell: Timeline,
+) {
+  require every day in changed { is_right_on(open, week, exceptions, day - 1) }
+  require is_part(changed_minutes, open, changed), is_part(to_tell, open, days)
+  require are_evenings(evenings, open, changed_minutes.runs)
+  require every day: Int { days.has(day) == (changed.has(day) or evenings.has(day)) }
+  require to_tell.runs.has(run)
+  require are_enough(days, open, week, exceptions)
+  claim run_keeps_its_start(run, week, exceptions)
+
+  if run.end - run.start <= minutes_per_day or is_whole(run) { return }
+  if not is_open(week, exceptions, run.start - 1) { return }
+
+  day = day_of_minute(run.start)
+  timeline.run_is_stretch(to_tell, run)
+  run_starts_on_its_day(to_tell, open, days, run)
+  prove is_right_on(open, week, exceptions, day)
+  meaning.owner_only_changes_at_midnight(run.start, at => open.has(at))
+  prove run.start == day * minutes_per_day
+
+  // Its first day is open throughout, so that day is told for a change and not for its evening.
+  prove every minute in run.start..run.start + minutes_per_day {
+    to_tell.has(minute) and open.has(minute)
+  }
+
+  prove every minute in run.start..run.start + minutes_per_day { open.belongs_to(day, minute) }
+  prove not has_evening(open, day)
+  prove changed.has(day)
+  prove open.belongs_to(day - 1, run.start - 1)
+  prove not evenings.has(day - 1)
+  evening_would_be_told(run, open, changed, changed_minutes, evenings, days, to_tell)
+  prove every minute in run.start - minutes_per_day..run.start { open.belongs_to(day - 1, minute) }
+}
+
+proof fn evening_would_be_told(
+  run: Run,
+  open: Timeline,
+  changed: [Int],
+  changed_minutes: Timeline,
+  evenings: [Int],
+  days: [Int],
+  to_tell: Timeline,
+) {
+  spec day = day_of_minute(run.start)
+
+  require is_part(changed_minutes, open, changed), is_part(to_tell, open, days)
+  require are_evenings(evenings, open, changed_minutes.runs)
+  require every each: Int { days.has(each) == (changed.has(each) or evenings.has(each)) }
+  require to_tell.runs.has(run), run.end - run.start > minutes_per_day, not is_whole(run)
+  require run.start == day * minutes_per_day, changed.has(day), open.belongs_to(day, run.start)
+
+  claim if has_evening(open, day - 1) { evenings.has(day - 1) }
+
+  timeline.run_is_stretch(to_tell, run)
+  prove changed_minutes.has(run.start)
+  prove not changed_minutes.has(run.start - 1) and not changed_minutes.has(run.end)
+  if changed_minutes.runs.first_where(first => first.start <= run.start < first.end)
+      is some(first) {
+    timeline.run_is_stretch(changed_minutes, first)
+    prove first.start == run.start and first.end <= run.end
+    if first.end < run.end {
+      prove to_tell.has(first.end) and changed_minutes.has(first.end - 1)
+      meaning.owner_only_changes_at_midnight(first.end, at => open.has(at))
+      prove joins_an_evening(first, evenings, open)
+    }
+  }
+}
