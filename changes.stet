@@ -2,14 +2,14 @@
 //
 // The exceptions are first applied to the usual week, and the dates are then read off the open
 // minutes alone. So the way that the exceptions were written can't show in the result.
-part proofs/changes, proofs/nights
+part proofs/changes, proofs/nights, proofs/same_dates
 
 import time
 import ./meaning {
   are_in_order, are_spans_of, day_of_date, day_of_minute, is_given, is_replaced, spans_have,
 }
 import ./runs { Run }
-import ./schedule { Exception, Span, minutes_per_day }
+import ./schedule { Exception, Interval, Span, is_usually_open, minutes_per_day, minutes_per_week }
 import ./timeline { Timeline, is_whole, place, place_all }
 import ./week { Week }
 
@@ -27,6 +27,10 @@ OutsideCalendar is Shown {
 
 pub spec fn is_open(week: Week, exceptions: [Exception], minute: Int) -> Bool {
   meaning.is_open(exceptions, minute, at => week.has(at))
+}
+
+pub spec fn have_same_minutes(week: Week, a: [Exception], b: [Exception]) -> Bool {
+  every minute: Int { is_open(week, a, minute) == is_open(week, b, minute) }
 }
 
 // The night is one span of its first date, or else that date isn't mentioned and it's a usual one.
@@ -50,29 +54,39 @@ pub spec fn keep_their_starts(told: [Exception], week: Week, exceptions: [Except
   }
 }
 
-// Returns exceptions that give the same open minutes as these do. They're in order, with one for
-// each date, and none that the usual hours already describe.
-pub fn find(week: Week, exceptions: [Exception]) -> List<Exception> fails OutsideCalendar {
-  claim if succeeds { are_in_order(result) }
-  claim if succeeds {
-    every change in result { schedule.are_joined(change.spans) }
-  }
-
-  claim if succeeds {
-    every minute: Int {
-      is_open(week, result, minute) == is_open(week, exceptions, minute)
-    }
-  }
-
-  claim if succeeds {
-    every start: Int {
+// With the usual week, `told` has the same minutes as the exceptions do, and cuts no night.
+pub spec fn are_faithful(told: [Exception], week: Week, exceptions: [Exception]) -> Bool {
+  have_same_minutes(week, told, exceptions)
+    and keep_their_starts(told, week, exceptions)
+    and every start: Int {
       every end: Int {
-        if has_night(week, exceptions, start, end) { tells_night(result, week, start, end) }
+        if has_night(week, exceptions, start, end) { tells_night(told, week, start, end) }
       }
     }
+}
+
+// Returns each date that a description mentions, with its spans.
+pub fn to_mention(week: Week, exceptions: [Exception]) -> List<Exception> fails OutsideCalendar {
+  claim if succeeds {
+    are_in_order(result) and every each in result { schedule.are_joined(each.spans) }
   }
 
-  claim if succeeds { keep_their_starts(result, week, exceptions) }
+  claim if succeeds { are_faithful(result, week, exceptions) }
+
+  found = find(week, exceptions)
+  filled = fill_gaps(week, found)
+  proof filling_is_faithful(filled, week, found, exceptions)
+  filled
+}
+
+// Returns exceptions that give the same open minutes as these do. They're in order, with one for
+// each date, and none that the usual hours already describe.
+fn find(week: Week, exceptions: [Exception]) -> List<Exception> fails OutsideCalendar {
+  claim if succeeds {
+    are_in_order(result) and every each in result { schedule.are_joined(each.spans) }
+  }
+
+  claim if succeeds { are_faithful(result, week, exceptions) }
 
   nearby = days_near(exceptions)
   open = open_minutes(week, exceptions, nearby)
@@ -185,18 +199,9 @@ fn tell(week: Week, open: Timeline, to_tell: Timeline, days: [Int]) -> List<Exce
   found
 }
 
-pub spec fn has_usual_hours(week: Week, exception: Exception) -> Bool {
-  are_spans_of(exception.spans, day_of_date(exception.date), at => week.has(at))
-}
-
-pub spec fn only_adds_usual_hours(filled: [Exception], week: Week, changes: [Exception]) -> Bool {
-  (every change in changes { filled.has(change) })
-    and every each in filled { changes.has(each) or has_usual_hours(week, each) }
-}
-
 // Adds the dates between two changes if they usually have the hours that both changes give. A
 // fortnight's closure is then one range of dates, and not one on each side of the weekend.
-pub fn fill_gaps(week: Week, changes: [Exception]) -> List<Exception> {
+fn fill_gaps(week: Week, changes: [Exception]) -> List<Exception> {
   proved require are_in_order(changes)
   claim are_in_order(result)
   claim only_adds_usual_hours(result, week, changes)

@@ -7,7 +7,7 @@ part proofs/hours
 
 import ./changes
 import ./dated
-import ./meaning { has_span }
+import ./meaning { has_span, is_scheduled }
 import ./schedule { is_usually_open, minutes_per_day, minutes_per_week }
 import ./template
 import ./week { Week }
@@ -36,11 +36,6 @@ pub type OutsideCalendar = changes.OutsideCalendar
 // The clauses read as the input does: a dated clause replaces the usual hours of its dates. `text`
 // joins their texts, and is the wording's `closed` if there are none.
 pub data Description { text: Text, weekly: List<WeeklyClause>, dated: List<DatedClause> }
-
-// True if the caller's schedule has this minute, counted as meaning.stet says.
-spec fn is_open(intervals: [Interval], exceptions: [Exception], minute: Int) -> Bool {
-  meaning.is_open(exceptions, minute, at => is_usually_open(intervals, at))
-}
 
 // True if the clauses alone say that this minute is open.
 spec fn Description.says_open(self, minute: Int) -> Bool {
@@ -79,7 +74,7 @@ pub fn describe(
   // All the clauses together have exactly the minutes of the schedule, on every date.
   claim if succeeds {
     every minute: Int {
-      result.says_open(minute) == is_open(intervals, exceptions, minute)
+      result.says_open(minute) == is_scheduled(intervals, exceptions, minute)
     }
   }
 
@@ -87,7 +82,7 @@ pub fn describe(
   claim if succeeds {
     every start: Int {
       every end: Int {
-        if meaning.is_night(start, end, at => is_open(intervals, exceptions, at)) {
+        if meaning.is_night(start, end, at => is_scheduled(intervals, exceptions, at)) {
           result.tells_whole(start, end)
         }
       }
@@ -96,7 +91,7 @@ pub fn describe(
 
   // A dated span of over 24 hours starts when the place opens, or else after a whole open day.
   claim if succeeds {
-    dated.keep_their_starts(result.dated, at => is_open(intervals, exceptions, at))
+    dated.keep_their_starts(result.dated, at => is_scheduled(intervals, exceptions, at))
   }
 
   // Each weekly span is in one piece, under the day that it starts on.
@@ -115,70 +110,27 @@ pub fn describe(
 
   wording.check(words)
   week = Week.new(intervals)
-  prove every minute in Int.min_value() - 1..Int.max_value() + 1 {
-    changes.is_open(week, exceptions, minute) == is_open(intervals, exceptions, minute)
-  } by {
-    week_stands_for_intervals(week, intervals, exceptions, minute)
-  }
-
-  describe_week(week, exceptions, words)
+  changed = changes.to_mention(week, exceptions)
+  description = put_into_words(week, changed, words)
+  proof clauses_keep_schedule(description, intervals, exceptions, week, changed)
+  description
 }
 
-// This is given a Week and not the intervals, so how those were written can't affect the words.
-fn describe_week(week: Week, exceptions: [Exception], words: Wording) -> Description {
-  claim if succeeds {
-    every minute in 0..minutes_per_week {
-      weekly.say_open(result.weekly, minute) == week.is_open(minute)
-    }
+// This isn't given the caller's own lists, so how those were written can't affect the words.
+fn put_into_words(week: Week, changed: [Exception], words: Wording) -> Description {
+  proved require meaning.are_in_order(changed)
+  proved require every change in changed { schedule.are_joined(change.spans) }
+  claim every minute in 0..minutes_per_week {
+    weekly.say_open(result.weekly, minute) == week.is_open(minute)
   }
 
-  claim if succeeds { weekly.are_in_one_piece(result.weekly, week) }
-  claim if succeeds {
-    weekly.are_grouped(result.weekly) and dated.are_grouped(result.dated)
-  }
-
-  claim if succeeds {
-    every minute: Int {
-      result.says_open(minute) == changes.is_open(week, exceptions, minute)
-    }
-  }
-
-  claim if succeeds {
-    every start: Int {
-      every end: Int {
-        if changes.has_night(week, exceptions, start, end) { result.tells_whole(start, end) }
-      }
-    }
-  }
-
-  claim if succeeds {
-    dated.keep_their_starts(result.dated, at => changes.is_open(week, exceptions, at))
-  }
+  claim weekly.are_in_one_piece(result.weekly, week)
+  claim dated.restate(result.dated, changed)
+  claim weekly.are_grouped(result.weekly) and dated.are_grouped(result.dated)
 
   usual = weekly.clauses(week, words)
-  found = changes.find(week, exceptions)
-  filled = changes.fill_gaps(week, found)
-  prove changes.keep_their_starts(filled, week, exceptions)
-  unusual = dated.clauses(filled, words)
-  prove every minute: Int {
-    dated.say_open(unusual, minute, at => weekly.say_open(usual, at))
-      == changes.is_open(week, found, minute)
-  } by {
-    changes.filling_keeps_minute(filled, week, found, minute)
-    clauses_keep_minute(usual, unusual, week, filled, minute)
-  }
-
+  unusual = dated.clauses(changed, words)
   texts = usual.map(clause => clause.text) + unusual.map(clause => clause.text)
   text = if texts.is_empty() { words.closed } else { texts.join(words.clause_separator) }
-  description = Description { text, weekly: usual, dated: unusual }
-  prove every start: Int {
-    every end: Int {
-      if changes.has_night(week, exceptions, start, end) { description.tells_whole(start, end) }
-    }
-  } by {
-    changes.filling_keeps_night(filled, week, found, start, end)
-    clauses_keep_night(description, week, filled, start, end)
-  }
-
-  description
+  Description { text, weekly: usual, dated: unusual }
 }

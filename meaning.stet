@@ -6,7 +6,7 @@
 part proofs/meaning
 
 import time
-import ./schedule { Exception, Span, are_joined, minutes_per_day }
+import ./schedule { Exception, Interval, Span, are_joined, minutes_per_day }
 
 pub spec fn day_of_date(date: time.Date) -> Int { time.epoch_day(date) + 3 }
 pub spec fn day_of_minute(minute: Int) -> Int { minute.floor_div(minutes_per_day) }
@@ -74,6 +74,11 @@ pub spec fn is_given(exceptions: [Exception], minute: Int) -> Bool {
 pub spec fn is_open(exceptions: [Exception], minute: Int, usual: fn(Int) -> Bool) -> Bool {
   is_given(exceptions, minute)
     or (usual(minute) and not is_replaced(exceptions, owner(minute, usual)))
+}
+
+// True if the caller's schedule is open in this minute.
+pub spec fn is_scheduled(intervals: [Interval], exceptions: [Exception], minute: Int) -> Bool {
+  is_open(exceptions, minute, at => schedule.is_usually_open(intervals, at))
 }
 
 // The exceptions go by date, and have no date twice.

@@ -175,6 +175,15 @@ spec fn is_telling(
     }
 }
 
+spec fn has_usual_hours(week: Week, exception: Exception) -> Bool {
+  are_spans_of(exception.spans, day_of_date(exception.date), at => week.has(at))
+}
+
+spec fn only_adds_usual_hours(filled: [Exception], week: Week, changes: [Exception]) -> Bool {
+  (every change in changes { filled.has(change) })
+    and every each in filled { changes.has(each) or has_usual_hours(week, each) }
+}
+
 proof fn far_days_are_as_usual(week: Week, exceptions: [Exception], affected: [Run], day: Int) {
   require are_near(affected, exceptions)
   require not runs.covers(affected, day)
@@ -349,12 +358,54 @@ proof fn loses_no_minute(
   }
 }
 
-pub proof fn filling_keeps_minute(
+proof fn filling_is_faithful(
   filled: [Exception],
   week: Week,
   found: [Exception],
-  minute: Int,
+  exceptions: [Exception],
 ) {
   require are_in_order(filled), only_adds_usual_hours(filled, week, found)
+  require are_faithful(found, week, exceptions)
+  claim are_faithful(filled, week, exceptions)
+
+  prove every minute: Int {
+    is_open(week, filled, minute) == is_open(week, found, minute)
+  } by {
+    filling_keeps_minute(filled, week, found, minute)
+  }
+
+  prove keep_their_starts(filled, week, exceptions)
+  prove every start: Int {
+    every end: Int {
+      if tells_night(found, week, start, end) { tells_night(filled, week, start, end) }
+    }
+  } by {
+    filling_keeps_night(filled, week, found, start, end)
+  }
+}
+
+proof fn filling_keeps_minute(filled: [Exception], week: Week, found: [Exception], minute: Int) {
+  require are_in_order(filled), only_adds_usual_hours(filled, week, found)
   claim is_open(week, filled, minute) == is_open(week, found, minute)
+}
+
+proof fn week_has_intervals(week: Week, intervals: [Interval], from: Int, to: Int) {
+  require every at in 0..minutes_per_week { week.is_open(at) == is_usually_open(intervals, at) }
+  claim every at in from..to { week.has(at) == is_usually_open(intervals, at) } by {
+    prove is_usually_open(intervals, at)
+      == is_usually_open(intervals, at.floor_mod(minutes_per_week))
+  }
+}
+
+pub proof fn week_stands_for_intervals(
+  week: Week,
+  intervals: [Interval],
+  exceptions: [Exception],
+  minute: Int,
+) {
+  require every at in 0..minutes_per_week { week.is_open(at) == is_usually_open(intervals, at) }
+  claim is_open(week, exceptions, minute) == meaning.is_scheduled(intervals, exceptions, minute)
+
+  week_has_intervals(week, intervals, minute - minutes_per_week, minute + minutes_per_week)
+  meaning.owner_is_local(minute, at => week.has(at), at => is_usually_open(intervals, at))
 }

@@ -1,25 +1,45 @@
-// Lemmas that carry the claims about a Week to the caller's intervals, and to the clauses.
+// Lemmas that carry the claims about a Week and its changed dates to the clauses.
 part of hours
 
-proof fn week_has_intervals(week: Week, intervals: [Interval], from: Int, to: Int) {
-  require every at in 0..minutes_per_week { week.is_open(at) == is_usually_open(intervals, at) }
-  claim every at in from..to { week.has(at) == is_usually_open(intervals, at) } by {
-    prove is_usually_open(intervals, at)
-      == is_usually_open(intervals, at.floor_mod(minutes_per_week))
-  }
-}
-
-proof fn week_stands_for_intervals(
-  week: Week,
+proof fn clauses_keep_schedule(
+  description: Description,
   intervals: [Interval],
   exceptions: [Exception],
-  minute: Int,
+  week: Week,
+  changed: [Exception],
 ) {
   require every at in 0..minutes_per_week { week.is_open(at) == is_usually_open(intervals, at) }
-  claim changes.is_open(week, exceptions, minute) == is_open(intervals, exceptions, minute)
+  require every at in 0..minutes_per_week {
+    weekly.say_open(description.weekly, at) == week.is_open(at)
+  }
 
-  week_has_intervals(week, intervals, minute - minutes_per_week, minute + minutes_per_week)
-  meaning.owner_is_local(minute, at => week.has(at), at => is_usually_open(intervals, at))
+  require weekly.are_in_one_piece(description.weekly, week)
+  require changes.are_faithful(changed, week, exceptions), dated.restate(description.dated, changed)
+  claim every minute: Int {
+    description.says_open(minute) == is_scheduled(intervals, exceptions, minute)
+  } by {
+    clauses_keep_minute(description.weekly, description.dated, week, changed, minute)
+  }
+
+  claim every start: Int {
+    every end: Int {
+      if meaning.is_night(start, end, at => is_scheduled(intervals, exceptions, at)) {
+        description.tells_whole(start, end)
+      }
+    }
+  } by {
+    prove changes.has_night(week, exceptions, start, end)
+    clauses_keep_night(description, week, changed, start, end)
+  }
+
+  claim dated.keep_their_starts(description.dated, at => is_scheduled(intervals, exceptions, at))
+
+  prove dated.keep_their_starts(description.dated, at => changes.is_open(week, exceptions, at))
+  prove every minute in Int.min_value() - 1..Int.max_value() + 1 {
+    changes.is_open(week, exceptions, minute) == is_scheduled(intervals, exceptions, minute)
+  } by {
+    changes.week_stands_for_intervals(week, intervals, exceptions, minute)
+  }
 }
 
 proof fn clauses_keep_minute(

@@ -110,3 +110,31 @@ pub proof fn owner_only_changes_at_midnight(minute: Int, open: fn(Int) -> Bool) 
 
   last_night_leads_in(minute, open)
 }
+
+pub proof fn joined_spans_are_unique(a: [Span], b: [Span], date: time.Date) {
+  spec day = day_of_date(date)
+
+  require are_joined(a), are_joined(b)
+  require every minute: Int { spans_have(a, day, minute) == spans_have(b, day, minute) }
+
+  claim a == b
+
+  prove every span in a { b.has(span) } by { has_same_span(a, b, day, span) }
+  prove every span in b { a.has(span) } by { has_same_span(b, a, day, span) }
+  same_members_sorted(a, b, (x, y) => x.start < y.start)
+}
+
+proof fn has_same_span(a: [Span], b: [Span], day: Int, span: Span) {
+  spec start = day * minutes_per_day + span.start
+  spec end = day * minutes_per_day + span.end
+
+  require are_joined(a), are_joined(b), a.has(span)
+  require every minute in start - 1..end + 1 {
+    spans_have(a, day, minute) == spans_have(b, day, minute)
+  }
+
+  claim b.has(span)
+
+  prove is_stretch(start, end, at => spans_have(a, day, at))
+  stretch_is_one_span(b, day, start, end)
+}

@@ -79,7 +79,7 @@ proof fn only_open_minutes_are_told(
   }
 }
 
-pub proof fn filling_keeps_night(
+proof fn filling_keeps_night(
   filled: [Exception],
   week: Week,
   found: [Exception],
