@@ -72,6 +72,9 @@ pub fn to_mention(week: Week, exceptions: [Exception]) -> List<Exception> fails 
   }
 
   claim if succeeds { are_faithful(result, week, exceptions) }
+  claim if fails {
+    any each in exceptions { not meaning.is_well_inside_calendar(each) }
+  }
 
   found = find(week, exceptions)
   filled = fill_gaps(week, found)
@@ -87,6 +90,9 @@ fn find(week: Week, exceptions: [Exception]) -> List<Exception> fails OutsideCal
   }
 
   claim if succeeds { are_faithful(result, week, exceptions) }
+  claim if fails {
+    any each in exceptions { not meaning.is_well_inside_calendar(each) }
+  }
 
   nearby = days_near(exceptions)
   open = open_minutes(week, exceptions, nearby)
@@ -171,6 +177,10 @@ fn merge(changed: [Int], evenings: [Int]) -> List<Int> {
 // Gives each of the days its spans in `to_tell`, unless its usual hours will do.
 fn tell(week: Week, open: Timeline, to_tell: Timeline, days: [Int]) -> List<Exception> {
   proved require is_rising(days)
+  claim if fails {
+    any day in days { not meaning.is_in_calendar(day) }
+  }
+
   claim if succeeds { is_telling(result, week, open, to_tell, days) }
   claim if succeeds {
     every change in result { has_whole_runs(change, to_tell) }
@@ -299,6 +309,9 @@ fn days_near(exceptions: [Exception]) -> List<Run> {
   claim runs.is_joined(result)
   claim are_near(result, exceptions)
   claim are_in_reach(result)
+  claim if every each in exceptions { meaning.is_well_inside_calendar(each) } {
+    every days in result { has_dates(days) }
+  }
 
   affected = exceptions.map(exception => days_affected(exception))
   prove every i, exception in exceptions { has_margins(affected[i], exception) }
@@ -320,6 +333,7 @@ fn days_near(exceptions: [Exception]) -> List<Run> {
 // spans reach. Those can join or leave a run on the day to either side.
 fn days_affected(exception: Exception) -> Run {
   claim has_margins(result, exception)
+  claim if meaning.is_well_inside_calendar(exception) { has_dates(result) }
 
   day = day_of(exception.date)
   end = exception.spans.map(span => span.end).max() else 0
@@ -373,6 +387,7 @@ fn day_of(date: time.Date) -> Int {
 }
 
 fn date_of(day: Int) -> time.Date? {
+  claim (result is not none) == meaning.is_in_calendar(day)
   claim if result is some(date) { day_of_date(date) == day } by {
     time.date_round_trip_from_day(day - days_before_1970)
   }

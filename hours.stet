@@ -38,7 +38,7 @@ pub type OutsideCalendar = changes.OutsideCalendar
 pub data Description { text: Text, weekly: List<WeeklyClause>, dated: List<DatedClause> }
 
 // True if the clauses alone say that this minute is open.
-spec fn Description.says_open(self, minute: Int) -> Bool {
+internal spec fn Description.says_open(self, minute: Int) -> Bool {
   dated.say_open(@dated, minute, at => weekly.say_open(@weekly, at))
 }
 
@@ -106,6 +106,12 @@ pub fn describe(
   // Days with equal hours are told together, and no day is told twice.
   claim if succeeds {
     weekly.are_grouped(result.weekly) and dated.are_grouped(result.dated)
+  }
+
+  // Only a flawed wording, or an exception at the very edge of the calendar, is refused.
+  claim (fails BadWording) == (wording.check(words) fails)
+  claim if fails OutsideCalendar(_) {
+    any each in exceptions { not meaning.is_well_inside_calendar(each) }
   }
 
   wording.check(words)

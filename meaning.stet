@@ -97,3 +97,17 @@ pub spec fn keeps_its_start(span: Span, day: Int, open: fn(Int) -> Bool) -> Bool
     or not open(start - 1)
     or (span.start == 0 and every at in start - minutes_per_day..start { open(at) })
 }
+
+pub spec fn is_in_calendar(day: Int) -> Bool {
+  first = day_of_date(time.Date { year: 0, month: 1, day: 1 })
+  last = day_of_date(time.Date { year: 9999, month: 12, day: 31 })
+  first <= day <= last
+}
+
+// The calendar has two days on either side of the exception's date, and one after each span's end.
+pub spec fn is_well_inside_calendar(exception: Exception) -> Bool {
+  day = day_of_date(exception.date)
+  is_in_calendar(day - 2)
+    and is_in_calendar(day + 2)
+    and every span in exception.spans { is_in_calendar(day + day_of_minute(span.end) + 1) }
+}

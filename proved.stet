@@ -1,8 +1,9 @@
-// Rules that compare two calls. This file is only here for its proofs, and users can't import it.
+// Rules that compare two calls, and harms that never happen. This file is only here for its proofs,
+// and users can't import it.
 import ./changes
 import ./hours { Exception, Interval, Wording, describe }
-import ./meaning { is_scheduled }
-import ./schedule { is_usually_open, minutes_per_week }
+import ./meaning { day_of_minute, is_given, is_replaced, is_scheduled }
+import ./schedule { is_usually_open, minutes_per_day, minutes_per_week }
 import ./week { Week }
 
 // However the weekly intervals are split, repeated or ordered, the description is the same.
@@ -57,5 +58,40 @@ pub proof fn same_schedule_same_words(
     }
 
     changes.same_minutes_same_dates(week_a, dates_a, dates_b)
+  }
+}
+
+// These don't use the rule for which day a minute belongs to, so they'd show a mistake in it.
+pub proof fn nobody_is_misled(
+  intervals: [Interval],
+  exceptions: [Exception],
+  words: Wording,
+  minute: Int,
+) {
+  spec day = day_of_minute(minute)
+
+  require meaning.is_in_calendar(day)
+
+  // Hours that were given for a date are never lost.
+  claim if describe(intervals, exceptions, words) returns told and is_given(exceptions, minute) {
+    told.says_open(minute)
+  }
+
+  // Apart from its own spans, an exception only affects its date and the next.
+  claim if describe(intervals, exceptions, words) returns told
+      and not is_given(exceptions, minute)
+      and not is_replaced(exceptions, day)
+      and not is_replaced(exceptions, day - 1) {
+    told.says_open(minute) == is_usually_open(intervals, minute)
+  }
+
+  // On a date whose hours were replaced, nobody is sent to the door at another time, unless it has
+  // stayed open since the evening of an ordinary day.
+  claim if describe(intervals, exceptions, words) returns told
+      and told.says_open(minute)
+      and is_replaced(exceptions, day)
+      and not is_given(exceptions, minute) {
+    not is_replaced(exceptions, day - 1)
+      and every at in day * minutes_per_day - 1..minute + 1 { is_usually_open(intervals, at) }
   }
 }

@@ -55,6 +55,11 @@ spec fn are_in_reach(nearby: [Run]) -> Bool {
   every days in nearby { -10_000_000 < days.start and days.end < 10_000_000 }
 }
 
+// The days have dates, and so does the evening before them.
+spec fn has_dates(days: Run) -> Bool {
+  meaning.is_in_calendar(days.start - 1) and meaning.is_in_calendar(days.end - 1)
+}
+
 spec fn is_needed(nearby: [Run], day: Int) -> Bool {
   any days in nearby { days.start - 3 <= day <= days.end }
 }
