@@ -169,7 +169,9 @@ fn name_range_with_year(range: DateRange, words: Wording) -> Text {
 fn name_range(range: DateRange, words: Wording) -> Text {
   DateRange { first, last } = range
   if first == last { return name_date(first, words) }
-  if words.range_in_month is some(form) and first.month == last.month {
+  if words.range_in_month is some(form)
+      and first.month == last.month
+      and not loses_year(form, words) {
     return fill(form, [
       ("first", name_day(first, words)),
       ("last", name_day(last, words)),
@@ -179,6 +181,14 @@ fn name_range(range: DateRange, words: Wording) -> Text {
   }
 
   from_to(name_date(first, words), name_date(last, words), words)
+}
+
+// A range with no year, among dates that have theirs, would be read as in another date's year.
+fn loses_year(range_in_month: Str, words: Wording) -> Bool {
+  year = `{year}`
+  words.date.contains(year)
+    and not words.with_year.contains(year)
+    and not range_in_month.contains(year)
 }
 
 fn from_to(first: Str, last: Str, words: Wording) -> Text {

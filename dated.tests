@@ -50,3 +50,11 @@ test "the month can come first, and the year can be left out" {
 
   expect closed("2027-07-04 2027-12-24 2027-12-25", words) == "July 4 and December 24–25"
 }
+
+test "a range within a month doesn't lose a year that's only written in `date`" {
+  dates = "2027-12-25 2027-12-26 2028-12-25"
+  words = Wording { date: `{day} {month} {year}`, with_year: `{dates}` }
+  expect closed(dates, words) == "25 December 2027 to 26 December 2027 and 25 December 2028"
+  expect closed(dates, Wording { ..words, range_in_month: `{first}–{last} {month} {year}` })
+    == "25–26 December 2027 and 25 December 2028"
+}

@@ -146,6 +146,14 @@ test "the English gives the minutes that were passed in" (seed: u64, style: Hour
   for given in model.random_schedules(seed) { expect reads_back(given, style) }
 }
 
+test "it reads back too if the year is in each date" (seed: u64) {
+  words = Wording { date: `{day} {month} {year}`, with_year: `{dates}` }
+  for given in model.random_schedules(seed) {
+    text = describe(given.intervals, given.exceptions, words).text
+    expect model.have_same_minutes(read_schedule(text, :padded), given)
+  }
+}
+
 test "every minute of the day reads back, as a start and as an end" {
   style = each(HourStyle.all)
   for start in 0..1440 {

@@ -34,7 +34,8 @@ pub data Wording {
   with_year: Text = `{dates} {year}`,
   date_range: Text = `{first} to {last}`,
 
-  // For a range within one month, which may have a `{year}`. If it's none, `date_range` is used.
+  // For a range within one month, which may have a `{year}`. If it's none, or would lose a year
+  // that only `date` has, `date_range` is used.
   range_in_month: Text? = `{first}–{last} {month}`,
 
   hour_style: HourStyle = :padded,
