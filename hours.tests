@@ -69,3 +69,23 @@ test "a huge span fills the week, but can't run off the calendar from a date" {
     [Exception { date: date("9999-01-01"), spans: [long] }],
   ) fails OutsideCalendar {}
 }
+
+type Few = Int where 0 <= it < 5
+type Length = Int where 0 < it <= 4 * 1440
+data EdgeException { is_late: Bool, day: Few, spans: List<(MinuteOfDay, Length)> }
+
+test "exceptions at the ends of the calendar never cause a panic" (
+  intervals: List<Interval>,
+  drawn: List<EdgeException>,
+) {
+  given = drawn.map(each => {
+    edge = date(if each.is_late { "9999-12-27" } else { "0000-01-01" })
+    Exception {
+      date: edge.plus_days(each.day) else panic("it's in the calendar"),
+      spans: each.spans.map(((start, length)) => Span { start, end: start + length }),
+    }
+  })
+
+  description = describe(intervals, given) catch OutsideCalendar(_) { return }
+  expect description.weekly == describe(intervals).weekly
+}

@@ -1,0 +1,18 @@
+// Describes the largest schedule there is, with an exception on every date of the calendar.
+import hours { Exception, Interval, Span, Weekday }
+import time
+
+fn main() -> u8 {
+  night = Span.parse("18:00-02:00")
+  intervals = Weekday.all.map(day => Interval { day, span: night })
+  first = time.Date { year: 0, month: 1, day: 1 }
+  dates = first.through(time.Date { year: 9999, month: 12, day: 31 })
+  late_night = Span.parse("20:00-04:00")
+  text = hours.describe(intervals, dates.map(date => Exception { date, spans: [late_night] })).text
+  if text != "every day 18:00–02:00; 1 January 0000 to 31 December 9999 20:00–04:00" {
+    Log.line("the description begins {text.first_bytes(200)}")
+    return 1
+  }
+
+  0
+}
