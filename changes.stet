@@ -107,29 +107,9 @@ fn find(week: Week, exceptions: [Exception]) -> List<Exception> fails OutsideCal
   // round-the-clock week would run on until the next exception, or for ever.
   to_tell = minutes_of(open, days)
   found = tell(week, open, to_tell, days)
-  prove are_enough(days, open, week, exceptions)
-  prove every minute: Int {
-    is_open(week, found, minute) == is_open(week, exceptions, minute)
-  } by {
-    adds_no_minute(found, week, exceptions, open, to_tell, days, minute)
-    loses_no_minute(found, week, exceptions, open, to_tell, days, minute)
-  }
-
-  prove every start: Int {
-    every end: Int {
-      if has_night(week, exceptions, start, end) { tells_night(found, week, start, end) }
-    }
-  } by {
-    night_is_told(found, week, exceptions, open, to_tell, days, start, end)
-  }
-
-  prove every run in to_tell.runs { run_keeps_its_start(run, week, exceptions) } by {
-    long_run_keeps_its_start(
-      run, week, exceptions, open, changed, changed_minutes, evenings, days, to_tell,
-    )
-  }
-
-  proof long_spans_are_runs(found, week, exceptions, to_tell)
+  proof telling_is_faithful(
+    found, week, exceptions, open, changed, changed_minutes, evenings, days, to_tell,
+  )
   found
 }
 
@@ -142,11 +122,6 @@ fn changed_days(week: Week, open: Timeline, nearby: [Run]) -> List<Int> {
 
   var changed = List<Int>()
   for i, days in nearby {
-    invariant every other: Int {
-      changed.has(other)
-        == (runs.covers(nearby[..i], other) and not is_as_usual(week, other, at => open.has(at)))
-    }
-
     for day in days.start..days.end {
       invariant every other in changed { other < day }
       invariant every other: Int {
@@ -169,7 +144,6 @@ fn merge(changed: [Int], evenings: [Int]) -> List<Int> {
   claim every day: Int { result.has(day) == (changed.has(day) or evenings.has(day)) }
 
   var days = changed + evenings
-  prove days.all_distinct(day => day)
   days.sort()
   days
 }
@@ -202,7 +176,6 @@ fn tell(week: Week, open: Timeline, to_tell: Timeline, days: [Int]) -> List<Exce
 
     // A day within a long span may still need its usual hours canceled, but it isn't "closed".
     spans = if told.is_empty() { open.belonging_to(day) } else { told }
-    prove are_spans_to_tell(spans, open, to_tell, day)
     found.push(Exception { date, spans })
   }
 
@@ -218,8 +191,6 @@ fn fill_gaps(week: Week, changes: [Exception]) -> List<Exception> {
 
   var filled = List<Exception>()
   for i, change in changes {
-    invariant are_in_order(filled)
-    invariant only_adds_usual_hours(filled, week, changes[..i])
     invariant every done in filled {
       i > 0 and day_of_date(done.date) <= day_of_date(changes[i - 1].date)
     }
@@ -267,10 +238,6 @@ fn evenings_that_lead_in(open: Timeline, changed: Timeline) -> List<Int> {
   // before it past midnight.
   var evenings = List<Int>()
   for i, run in reverse changed.runs {
-    invariant every day in evenings {
-      every earlier in changed.runs[..i] { earlier.start < (day + 1) * minutes_per_day }
-    }
-
     invariant is_falling(evenings)
     invariant every day in evenings {
       any later in changed.runs[i..] { later.start == (day + 1) * minutes_per_day }
@@ -284,11 +251,7 @@ fn evenings_that_lead_in(open: Timeline, changed: Timeline) -> List<Int> {
       and run.end == next * minutes_per_day
       and open.is_open_throughout(Run { start: run.end, end: run.end + 1 })
 
-    prove every day in evenings { run.end < (day + 1) * minutes_per_day }
-    prove is_carried_on == joins_an_evening(run, evenings, open)
-
     day_before = run.start / minutes_per_day - 1
-    prove day_before == day_of_minute(run.start) - 1 and not evenings.has(day_before)
     if (ends_on_later_day or is_carried_on) and has_evening_to_midnight(open, day_before) {
       evenings.push(day_before)
     }
@@ -314,7 +277,6 @@ fn days_near(exceptions: [Exception]) -> List<Run> {
   }
 
   affected = exceptions.map(exception => days_affected(exception))
-  prove every i, exception in exceptions { has_margins(affected[i], exception) }
   nearby = runs.join(affected)
   prove every days in affected {
     any run in nearby { run.start <= days.start and days.end <= run.end }
@@ -388,9 +350,7 @@ fn day_of(date: time.Date) -> Int {
 
 fn date_of(day: Int) -> time.Date? {
   claim (result is not none) == meaning.is_in_calendar(day)
-  claim if result is some(date) { day_of_date(date) == day } by {
-    time.date_round_trip_from_day(day - days_before_1970)
-  }
+  claim if result is some(date) { day_of_date(date) == day }
 
   time.Date.from_day_number(try time.DayNumber.of(day - days_before_1970))
 }

@@ -135,7 +135,6 @@ fn ranges(group: [Exception]) -> List<DateRange> {
     invariant every day: Int { has_day(found, day) == meaning.is_replaced(group[..i], day) }
     invariant every range in found { day_of_date(range.first) <= day_of_date(range.last) }
     invariant if found.last() is some(range) { i > 0 and range.last == group[i - 1].date }
-    invariant if are_in_order(group) { are_apart(found) }
 
     if found.last() is some(range) and time.days_between(range.last, date) == 1 {
       found[found.size - 1].last = date

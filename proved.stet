@@ -54,7 +54,6 @@ pub proof fn same_schedule_same_words(
       changes.is_open(week_a, dates_a, minute) == changes.is_open(week_a, dates_b, minute)
     } by {
       changes.week_stands_for_intervals(week_a, a, dates_a, minute)
-      changes.week_stands_for_intervals(week_a, b, dates_b, minute)
     }
 
     changes.same_minutes_same_dates(week_a, dates_a, dates_b)

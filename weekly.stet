@@ -52,7 +52,6 @@ pub fn clauses(week: Week, words: Wording) -> List<WeeklyClause> {
   claim are_in_one_piece(result, week)
 
   told = Weekday.all.map(day => week.told_on(day))
-  prove every day: Weekday { told[Int(day)] == week.told_on(day) }
   prove every spans in told { schedule.are_joined(spans) }
   group(told, words)
 }

@@ -194,6 +194,7 @@ proof fn far_days_are_as_usual(week: Week, exceptions: [Exception], affected: [R
   require not runs.covers(affected, day)
   claim is_as_usual(week, day, at => is_open(week, exceptions, at))
 
+  // No exception reaches the three days that decide what belongs to this one.
   prove every minute in (day - 1) * minutes_per_day..(day + 2) * minutes_per_day {
     is_open(week, exceptions, minute) == week.has(minute)
   }
@@ -216,13 +217,6 @@ proof fn right_on_day(
   require is_right_near(open, week, exceptions, nearby)
   require runs.covers(nearby, day) or runs.covers(nearby, day + 1)
   claim is_right_on(open, week, exceptions, day)
-
-  prove every minute in day * minutes_per_day..(day + 2) * minutes_per_day {
-    open.belongs_to(day, minute)
-      == meaning.belongs_to(day, minute, at => is_open(week, exceptions, at))
-  } by {
-    meaning.belonging_is_local(day, minute, at => open.has(at), at => is_open(week, exceptions, at))
-  }
 }
 
 // Looking only near the exceptions finds each changed day in the whole calendar.
@@ -249,9 +243,6 @@ proof fn finds_every_change(
 
   claim every day in changed {
     is_right_on(open, week, exceptions, day) and is_right_on(open, week, exceptions, day - 1)
-  } by {
-    right_on_day(open, week, exceptions, nearby, day)
-    right_on_day(open, week, exceptions, nearby, day - 1)
   }
 }
 
@@ -260,8 +251,6 @@ proof fn run_starts_on_its_day(part: Timeline, open: Timeline, days: [Int], run:
   claim days.has(day_of_minute(run.start)) and not part.has(run.start - 1)
 
   timeline.run_is_stretch(part, run)
-  prove part.has(run.start)
-  meaning.last_night_leads_in(run.start, at => open.has(at))
 }
 
 proof fn evening_is_a_span(spans: [Span], open: Timeline, day: Int) {
@@ -269,15 +258,8 @@ proof fn evening_is_a_span(spans: [Span], open: Timeline, day: Int) {
   claim has_evening(open, day)
     == any span in spans { span.start > 0 and span.end == minutes_per_day }
 
-  midnight = (day + 1) * minutes_per_day
-  prove open.belongs_to(day, midnight - 1) == spans_have(spans, day, midnight - 1)
-  prove open.belongs_to(day, midnight) == spans_have(spans, day, midnight)
   prove every span in spans {
     not spans_have(spans, day, day * minutes_per_day + span.start - 1)
-  }
-
-  prove every span in spans {
-    not open.belongs_to(day, day * minutes_per_day + span.start - 1)
   }
 }
 
@@ -288,12 +270,7 @@ proof fn evenings_come_before_changes(
   changed: [Int],
 ) {
   require is_part(part, open, changed), are_evenings(evenings, open, part.runs)
-  claim every day in evenings { changed.has(day + 1) and not changed.has(day) } by {
-    if part.runs.first_where(run => run.start == (day + 1) * minutes_per_day) is some(run) {
-      run_starts_on_its_day(part, open, changed, run)
-      prove has_evening(open, day)
-    }
-  }
+  claim every day in evenings { changed.has(day + 1) and not changed.has(day) }
 }
 
 // Each minute is told on one of the days that it was taken from.
@@ -302,14 +279,14 @@ proof fn minute_is_told(part: Timeline, open: Timeline, days: [Int], minute: Int
   claim any day in days { part.is_told_on(day, minute) }
 
   if part.runs.first_where(run => run.start <= minute < run.end) is some(run) {
-    if run.start % minutes_per_day == 0 and run.end % minutes_per_day == 0 {
-      // No night reaches the last minute of the next day.
-      last = (day_of_minute(minute) + 1) * minutes_per_day - 1
-      prove part.has(last) and open.belongs_to(day_of_minute(minute), last)
-      prove part.is_told_on(day_of_minute(minute), minute)
+    if is_whole(run) {
+      // No night reaches the last minute of the next day, so that minute's day is one of `days`.
+      prove open.belongs_to(
+        day_of_minute(minute),
+        (day_of_minute(minute) + 1) * minutes_per_day - 1,
+      )
     } else {
       run_starts_on_its_day(part, open, days, run)
-      prove part.is_told_on(day_of_minute(run.start), minute)
     }
   }
 }
@@ -330,11 +307,9 @@ proof fn adds_no_minute(
 
   if is_given(found, minute) {
     prove to_tell.has(minute)
-    prove is_right_on(open, week, exceptions, meaning.owner(minute, at => open.has(at)))
   } else if is_open(week, found, minute) {
     day = meaning.owner(minute, at => week.has(at))
     prove days.has(day) or not is_changed(week, exceptions, day)
-    prove keeps_usual_hours(week, day, at => is_open(week, exceptions, at))
   }
 }
 
@@ -355,12 +330,54 @@ proof fn loses_no_minute(
   owner = meaning.owner(minute, at => is_open(week, exceptions, at))
   if not is_open(week, exceptions, minute) { return }
   if days.has(owner) {
-    prove open.belongs_to(owner, minute)
     minute_is_told(to_tell, open, days, minute)
   } else {
-    prove not is_changed(week, exceptions, owner)
     prove week.belongs_to(owner, minute)
   }
+}
+
+// The parameters are the values that `find` works out, under the same names.
+proof fn telling_is_faithful(
+  found: [Exception],
+  week: Week,
+  exceptions: [Exception],
+  open: Timeline,
+  changed: [Int],
+  changed_minutes: Timeline,
+  evenings: [Int],
+  days: [Int],
+  to_tell: Timeline,
+) {
+  require every day in changed { is_right_on(open, week, exceptions, day - 1) }
+  require is_part(changed_minutes, open, changed), is_part(to_tell, open, days)
+  require are_evenings(evenings, open, changed_minutes.runs)
+  require every day: Int { days.has(day) == (changed.has(day) or evenings.has(day)) }
+  require are_enough(days, open, week, exceptions), is_telling(found, week, open, to_tell, days)
+  require every change in found { has_whole_runs(change, to_tell) }
+  claim are_faithful(found, week, exceptions)
+
+  prove every minute: Int {
+    is_open(week, found, minute) == is_open(week, exceptions, minute)
+  } by {
+    adds_no_minute(found, week, exceptions, open, to_tell, days, minute)
+    loses_no_minute(found, week, exceptions, open, to_tell, days, minute)
+  }
+
+  prove every start: Int {
+    every end: Int {
+      if has_night(week, exceptions, start, end) { tells_night(found, week, start, end) }
+    }
+  } by {
+    night_is_told(found, week, exceptions, open, to_tell, days, start, end)
+  }
+
+  prove every run in to_tell.runs { run_keeps_its_start(run, week, exceptions) } by {
+    long_run_keeps_its_start(
+      run, week, exceptions, open, changed, changed_minutes, evenings, days, to_tell,
+    )
+  }
+
+  proof long_spans_are_runs(found, week, exceptions, to_tell)
 }
 
 proof fn filling_is_faithful(
@@ -375,30 +392,14 @@ proof fn filling_is_faithful(
 
   prove every minute: Int {
     is_open(week, filled, minute) == is_open(week, found, minute)
-  } by {
-    filling_keeps_minute(filled, week, found, minute)
   }
 
-  prove keep_their_starts(filled, week, exceptions)
   prove every start: Int {
     every end: Int {
       if tells_night(found, week, start, end) { tells_night(filled, week, start, end) }
     }
   } by {
     filling_keeps_night(filled, week, found, start, end)
-  }
-}
-
-proof fn filling_keeps_minute(filled: [Exception], week: Week, found: [Exception], minute: Int) {
-  require are_in_order(filled), only_adds_usual_hours(filled, week, found)
-  claim is_open(week, filled, minute) == is_open(week, found, minute)
-}
-
-proof fn week_has_intervals(week: Week, intervals: [Interval], from: Int, to: Int) {
-  require every at in 0..minutes_per_week { week.is_open(at) == is_usually_open(intervals, at) }
-  claim every at in from..to { week.has(at) == is_usually_open(intervals, at) } by {
-    prove is_usually_open(intervals, at)
-      == is_usually_open(intervals, at.floor_mod(minutes_per_week))
   }
 }
 
@@ -411,6 +412,5 @@ pub proof fn week_stands_for_intervals(
   require every at in 0..minutes_per_week { week.is_open(at) == is_usually_open(intervals, at) }
   claim is_open(week, exceptions, minute) == meaning.is_scheduled(intervals, exceptions, minute)
 
-  week_has_intervals(week, intervals, minute - minutes_per_week, minute + minutes_per_week)
   meaning.owner_is_local(minute, at => week.has(at), at => is_usually_open(intervals, at))
 }

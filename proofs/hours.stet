@@ -28,7 +28,6 @@ proof fn clauses_keep_schedule(
       }
     }
   } by {
-    prove changes.has_night(week, exceptions, start, end)
     clauses_keep_night(description, week, changed, start, end)
   }
 
@@ -54,12 +53,6 @@ proof fn clauses_keep_minute(
   claim dated.say_open(unusual, minute, at => weekly.say_open(usual, at))
     == changes.is_open(week, filled, minute)
 
-  prove every at in minute - minutes_per_week..minute + minutes_per_week {
-    weekly.say_open(usual, at) == week.has(at)
-  } by {
-    prove weekly.say_open(usual, at) == weekly.say_open(usual, at.floor_mod(minutes_per_week))
-  }
-
   meaning.owner_is_local(minute, at => week.has(at), at => weekly.say_open(usual, at))
   day = meaning.owner(minute, at => week.has(at))
   prove dated.mention(unusual, day) == meaning.is_replaced(filled, day)
@@ -82,7 +75,6 @@ proof fn clauses_keep_night(
   claim description.tells_whole(start, end)
 
   day = meaning.day_of_minute(start)
-  prove dated.mention(description.dated, day) == meaning.is_replaced(filled, day)
   if not meaning.is_replaced(filled, day) {
     usual_night_is_told(description.weekly, week, start, end)
   }
@@ -98,9 +90,7 @@ proof fn usual_night_is_told(usual: [WeeklyClause], week: Week, start: Int, end:
     one.days.has(Weekday.all[day.floor_mod(7)]) and has_span(one.spans, day, start, end)
   }
 
-  prove every at in start - 1..end + 1 { weekly.say_open(usual, at) == week.has(at) } by {
-    prove weekly.say_open(usual, at) == weekly.say_open(usual, at.floor_mod(minutes_per_week))
-  }
+  prove every at in start - 1..end + 1 { weekly.say_open(usual, at) == week.has(at) }
 
   prove weekly.say_open(usual, start)
     and not weekly.say_open(usual, start - 1)
@@ -130,7 +120,5 @@ proof fn span_is_the_night(week: Week, weekday: Weekday, span: Span, start: Int,
 
   midnight = Int(weekday) * minutes_per_day
   prove start.floor_mod(minutes_per_week) == midnight + span.start
-  prove day.floor_mod(7) == Int(weekday) and start == day * minutes_per_day + span.start
-  prove not week.has(midnight + span.end)
   prove not week.has(day * minutes_per_day + span.end)
 }

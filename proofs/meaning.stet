@@ -23,15 +23,7 @@ pub proof fn belonging_shifts(
 
   claim belongs_to(day, minute, a) == belongs_to(day + days, minute + offset, b)
 
-  if day <= day_of_minute(minute) <= day + 1 {
-    prove day_of_minute(minute + offset) == day_of_minute(minute) + days
-    prove every at in (day - 1) * minutes_per_day + offset..(day + 2) * minutes_per_day + offset {
-      b(at) == a(at - offset)
-    }
-
-    night_shifts(minute, days, a, b)
-    night_shifts(minute + offset, -days, b, a)
-  }
+  if day <= day_of_minute(minute) <= day + 1 { night_shifts(minute + offset, -days, b, a) }
 }
 
 proof fn night_shifts(minute: Int, days: Int, a: fn(Int) -> Bool, b: fn(Int) -> Bool) {
@@ -43,22 +35,6 @@ proof fn night_shifts(minute: Int, days: Int, a: fn(Int) -> Bool, b: fn(Int) -> 
   }
 
   claim if is_in_last_night(minute, a) { is_in_last_night(minute + offset, b) }
-
-  prove every start in midnight - minutes_per_day..midnight {
-    every end in minute + 1..start + minutes_per_day + 1 {
-      if is_stretch(start, end, a) { is_in_last_night(minute + offset, b) }
-    }
-  } by {
-    prove every at in start + offset..end + offset { a(at - offset) and b(at) }
-    prove is_stretch(start + offset, end + offset, b)
-  }
-}
-
-// The minute before one of last night's belongs to the same night.
-pub proof fn last_night_leads_in(minute: Int, open: fn(Int) -> Bool) {
-  claim if is_in_last_night(minute, open) {
-    belongs_to(day_of_minute(minute) - 1, minute - 1, open)
-  }
 }
 
 pub proof fn owner_is_local(minute: Int, a: fn(Int) -> Bool, b: fn(Int) -> Bool) {
@@ -80,16 +56,6 @@ pub proof fn only_a_night_crosses(start: Int, end: Int, open: fn(Int) -> Bool) {
   require not belongs_to(day, start - 1, open), not belongs_to(day, end, open)
 
   claim is_night(start, end, open)
-
-  midnight = (day + 1) * minutes_per_day
-  prove belongs_to(day, midnight, open) and is_in_last_night(midnight, open)
-  prove every from in midnight - minutes_per_day..midnight {
-    every to in midnight + 1..from + minutes_per_day + 1 {
-      if is_stretch(from, to, open) { from == start and to == end }
-    }
-  } by {
-    night_belongs_to_first_day(from, to, open)
-  }
 }
 
 pub proof fn stretch_is_one_span(spans: [Span], day: Int, start: Int, end: Int) {
@@ -97,7 +63,6 @@ pub proof fn stretch_is_one_span(spans: [Span], day: Int, start: Int, end: Int) 
   claim has_span(spans, day, start, end)
 
   midnight = day * minutes_per_day
-  prove spans_have(spans, day, start)
   if spans.first_where(span => span.start <= start - midnight < span.end) is some(span) {
     prove not spans_have(spans, day, midnight + span.end)
   }
@@ -107,8 +72,6 @@ pub proof fn owner_only_changes_at_midnight(minute: Int, open: fn(Int) -> Bool) 
   claim if open(minute - 1) and open(minute) and owner(minute - 1, open) != owner(minute, open) {
     minute == owner(minute, open) * minutes_per_day
   }
-
-  last_night_leads_in(minute, open)
 }
 
 pub proof fn joined_spans_are_unique(a: [Span], b: [Span], date: time.Date) {
@@ -121,7 +84,6 @@ pub proof fn joined_spans_are_unique(a: [Span], b: [Span], date: time.Date) {
 
   prove every span in a { b.has(span) } by { has_same_span(a, b, day, span) }
   prove every span in b { a.has(span) } by { has_same_span(b, a, day, span) }
-  same_members_sorted(a, b, (x, y) => x.start < y.start)
 }
 
 proof fn has_same_span(a: [Span], b: [Span], day: Int, span: Span) {
@@ -135,6 +97,5 @@ proof fn has_same_span(a: [Span], b: [Span], day: Int, span: Span) {
 
   claim b.has(span)
 
-  prove is_stretch(start, end, at => spans_have(a, day, at))
   stretch_is_one_span(b, day, start, end)
 }

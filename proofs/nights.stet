@@ -21,21 +21,15 @@ proof fn night_is_told(
   meaning.night_belongs_to_first_day(start, end, at => is_open(week, exceptions, at))
   if days.has(day) {
     night_is_a_run(week, exceptions, open, to_tell, days, start, end)
-  } else {
-    prove not is_changed(week, exceptions, day)
   }
 
   if found.first_where(change => day_of_date(change.date) == day) is some(change) {
     prove to_tell.is_told_on(day, start)
-    prove every minute: Int {
-      spans_have(change.spans, day, minute) == to_tell.is_told_on(day, minute)
-    }
 
     time.epoch_day_round_trip(change.date)
     meaning.stretch_is_one_span(change.spans, day, start, end)
   } else {
     prove keeps_usual_hours(week, day, at => is_open(week, exceptions, at))
-    prove every minute in start..end { week.belongs_to(day, minute) }
     meaning.only_a_night_crosses(start, end, at => week.has(at))
   }
 }
@@ -57,12 +51,8 @@ proof fn night_is_a_run(
 
   claim meaning.is_stretch(start, end, at => to_tell.is_told_on(day, at))
 
-  meaning.night_belongs_to_first_day(start, end, at => is_open(week, exceptions, at))
-  prove every minute in start..end { open.belongs_to(day, minute) and to_tell.has(minute) }
   only_open_minutes_are_told(week, exceptions, open, to_tell, days, start - 1)
-  only_open_minutes_are_told(week, exceptions, open, to_tell, days, end)
   runs.one_run_covers(to_tell.runs, Run { start, end })
-  prove to_tell.runs.has(Run { start, end })
 }
 
 proof fn only_open_minutes_are_told(
@@ -74,9 +64,7 @@ proof fn only_open_minutes_are_told(
   minute: Int,
 ) {
   require are_enough(days, open, week, exceptions), is_part(to_tell, open, days)
-  claim if to_tell.has(minute) { is_open(week, exceptions, minute) } by {
-    prove is_right_on(open, week, exceptions, meaning.owner(minute, at => open.has(at)))
-  }
+  claim if to_tell.has(minute) { is_open(week, exceptions, minute) }
 }
 
 proof fn filling_keeps_night(
@@ -93,7 +81,6 @@ proof fn filling_keeps_night(
   if is_replaced(found, day) { return }
   if filled.first_where(each => day_of_date(each.date) == day) is some(added) {
     prove has_usual_hours(week, added)
-    meaning.night_belongs_to_first_day(start, end, at => week.has(at))
     meaning.stretch_is_one_span(added.spans, day, start, end)
   }
 }
@@ -150,10 +137,8 @@ proof fn long_run_keeps_its_start(
   if not is_open(week, exceptions, run.start - 1) { return }
 
   day = day_of_minute(run.start)
-  timeline.run_is_stretch(to_tell, run)
   run_starts_on_its_day(to_tell, open, days, run)
   prove is_right_on(open, week, exceptions, day)
-  meaning.owner_only_changes_at_midnight(run.start, at => open.has(at))
   prove run.start == day * minutes_per_day
 
   // Its first day is open throughout, so that day is told for a change and not for its evening.
@@ -164,10 +149,7 @@ proof fn long_run_keeps_its_start(
   prove every minute in run.start..run.start + minutes_per_day { open.belongs_to(day, minute) }
   prove not has_evening(open, day)
   prove changed.has(day)
-  prove open.belongs_to(day - 1, run.start - 1)
-  prove not evenings.has(day - 1)
   evening_would_be_told(run, open, changed, changed_minutes, evenings, days, to_tell)
-  prove every minute in run.start - minutes_per_day..run.start { open.belongs_to(day - 1, minute) }
 }
 
 proof fn evening_would_be_told(
@@ -191,15 +173,10 @@ proof fn evening_would_be_told(
 
   timeline.run_is_stretch(to_tell, run)
   prove changed_minutes.has(run.start)
-  prove not changed_minutes.has(run.start - 1) and not changed_minutes.has(run.end)
   if changed_minutes.runs.first_where(first => first.start <= run.start < first.end)
       is some(first) {
-    timeline.run_is_stretch(changed_minutes, first)
-    prove first.start == run.start and first.end <= run.end
     if first.end < run.end {
-      prove to_tell.has(first.end) and changed_minutes.has(first.end - 1)
       meaning.owner_only_changes_at_midnight(first.end, at => open.has(at))
-      prove joins_an_evening(first, evenings, open)
     }
   }
 }

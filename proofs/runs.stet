@@ -32,8 +32,6 @@ pub proof fn one_run_covers(runs: [Run], part: Run) {
   require is_joined(runs), every at in part.start..part.end { covers(runs, at) }
   claim any run in runs { run.start <= part.start and part.end <= run.end }
 
-  prove covers(runs, part.start)
-
   if runs.first_where(run => run.start <= part.start < run.end) is some(run) {
     has_gaps_around(runs, run)
   }

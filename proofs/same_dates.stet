@@ -14,9 +14,7 @@ pub proof fn same_minutes_same_dates(week: Week, a: [Exception], b: [Exception])
       and changed_days(week, open_b, near_b) returns changed_b {
     finds_every_change(week, a, near_a, open_a, changed)
     finds_every_change(week, b, near_b, open_b, changed_b)
-    prove every day: Int { is_changed(week, a, day) == is_changed(week, b, day) } by {
-      same_day(week, a, b, day)
-    }
+    prove every day: Int { is_changed(week, a, day) == is_changed(week, b, day) }
 
     same_days(changed, changed_b)
     prove every day in changed {
@@ -72,16 +70,12 @@ proof fn same_days(a: [Int], b: [Int]) {
   require is_rising(a), is_rising(b)
   require every day in a { b.has(day) }, every day in b { a.has(day) }
   claim identical(a, b)
-
-  same_members_sorted(a, b, (x, y) => x < y)
 }
 
 proof fn same_part(a: Timeline, b: Timeline, open_a: Timeline, open_b: Timeline, days: [Int]) {
   require is_part(a, open_a, days), is_part(b, open_b, days)
   require every day in days { agree_on(open_a, open_b, day) }
   claim identical(a, b)
-
-  prove every minute: Int { a.has(minute) == b.has(minute) }
 
   runs.joined_is_unique(a.runs, b.runs)
 }
@@ -103,9 +97,7 @@ proof fn same_evenings(
   claim every day: Int { a.has(day) == b.has(day) }
 
   prove every run in part.runs { agree_around(open_a, open_b, run) } by {
-    run_starts_on_its_day(part, open_a, changed, run)
     prove agree_on(open_a, open_b, day_of_minute(run.start) - 1)
-    prove part.has(run.end - 1)
     prove agree_on(open_a, open_b, meaning.owner(run.end - 1, at => open_a.has(at)))
   }
 
@@ -143,8 +135,6 @@ proof fn same_evenings_from(
     same_evenings_from(a, b, open_a, open_b, part, i + 1)
     run = part.runs[i]
     prove a.has(day_of_minute(run.end)) == b.has(day_of_minute(run.end))
-    prove has_its_evening(run, a, open_a) and has_its_evening(run, b, open_b)
-    prove same_evening_before(a, b, run)
   }
 }
 
@@ -161,24 +151,14 @@ proof fn same_telling(
   require every day in days { agree_on(open_a, open_b, day) }
   claim a == b
 
-  prove every day in days { is_replaced(a, day) == is_replaced(b, day) } by {
-    prove keeps_usual_hours(week, day, at => open_a.has(at))
-      == keeps_usual_hours(week, day, at => open_b.has(at))
-  }
-
   prove every one in a {
     every other in b {
       if day_of_date(one.date) == day_of_date(other.date) { one == other }
     }
   } by {
-    time.epoch_day_round_trip(one.date)
-    time.epoch_day_round_trip(other.date)
     prove agree_on(open_a, open_b, day_of_date(one.date))
     meaning.joined_spans_are_unique(one.spans, other.spans, one.date)
   }
-
-  prove every one in a { b.has(one) }
-  prove every other in b { a.has(other) }
 
   same_members_sorted(a, b, (x, y) => day_of_date(x.date) < day_of_date(y.date))
 }

@@ -4,8 +4,6 @@ part of timeline
 pub proof fn run_is_stretch(line: Timeline, run: Run) {
   require line.runs.has(run)
   claim is_stretch(run.start, run.end, at => line.has(at))
-
-  runs.has_gaps_around(line.runs, run)
 }
 
 pub proof fn owner_in_run(line: Timeline, run: Run, minute: Int) {

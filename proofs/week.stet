@@ -43,7 +43,6 @@ proof fn ends_within_a_week(week: Week, run: Run) {
   claim run.end - run.start < minutes_per_week
 
   runs.has_gaps_around(week.three_weeks.runs, run)
-  prove not week.is_open(run.start - 1 + minutes_per_week)
 }
 
 proof fn spans_come_again(week: Week, spans: [Span], day: Int) {
@@ -52,15 +51,10 @@ proof fn spans_come_again(week: Week, spans: [Span], day: Int) {
 
   weekday = day.floor_mod(7)
   offset = (day - weekday) * minutes_per_day
-  prove every at in -minutes_per_week..2 * minutes_per_week {
-    week.three_weeks.has(at) == week.has(at + offset)
-  }
 
   prove every minute in day * minutes_per_day..(day + 2) * minutes_per_day {
     meaning.spans_have(spans, day, minute) == week.belongs_to(day, minute)
   } by {
-    prove meaning.spans_have(spans, day, minute)
-      == meaning.spans_have(spans, weekday, minute - offset)
     meaning.belonging_shifts(
       weekday,
       minute - offset,
