@@ -45,5 +45,8 @@ SPEC.md leaves these open. Each is followed by the answer that the package gives
 - A span of 24 hours or more says which day it ends on, unless it's one whole day.
 - A dated span of more than 24 hours is told only across the dates that it changes. If it crosses
   midnight there, it takes in the usual evening that it begins with. A later date in it is mentioned
-  again only if it has other hours to give or to cancel.
+  again only if it has other hours to give or to cancel. Its first date is mentioned even if those
+  later ones repeat the rest of it.
+- If the wording has its `{year}` in `date` alone, a range within one month is written with
+  `date_range`, since `range_in_month` would lose the year.
 - A weekly span of a week or more means that it's always open.

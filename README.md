@@ -54,22 +54,44 @@ It fails with `BadWording` if a template lacks a placeholder or has an unknown o
 The clauses read as the input does: a dated clause replaces the usual hours of its dates.
 
 ## What's proved, and what's tested
-These are proved of the weekly clauses' `days` and `spans`, for any intervals and wording:
-- They have exactly the minutes of the weekly intervals.
-- Each span is in one piece, under the day that it starts on, apart from whole days that are told
-  one by one.
-- No two clauses have the same list of spans, and no day is in two.
+These are proved of the days, dates and spans in the clauses that `describe` returns, for any
+intervals, exceptions and wording:
+- **The same minutes.** The weekly clauses have exactly the minutes of the weekly intervals. With the
+  dated clauses, they have exactly the schedule's minutes on every date. So hours that you give for a
+  date are never lost, and a date that you close is open only for the end of the night before, or for
+  a span that another exception gives.
+- **A night is under the day that it starts on.** Any opening of up to 24 hours that runs past
+  midnight is one span, in the clause for its first date, or for that weekday if the date has none.
+- **So is a longer span, apart from whole days.** Each weekly span is in one piece, unless it's a
+  whole day. A dated span of over 24 hours starts when you open, or else at the midnight after a
+  whole open day.
+- **Equal hours are told together.** No two weekly clauses have the same hours, and nor do two dated
+  ones. No weekday or date is in two clauses, or twice in one.
 
-It's also proved that two lists of weekly intervals with the same minutes give the same description,
-words included, when the exceptions and the wording are the same. The proofs are about calls that
-return a description.
+These are proved of the whole call:
+- **The same words.** Two schedules with the same usual week, and the same open minutes on every
+  date, get the same description in the same wording, text included. It doesn't matter how their
+  intervals or exceptions were split, repeated or ordered.
+- **What's refused.** It fails with `OutsideCalendar` only if an exception is, or runs to, within two
+  days of an end of the calendar. It fails with `BadWording` just when its check of the templates
+  does, whatever the schedule. That check is only tested.
 
-These are only tested, on examples and on random schedules against a slow model:
-- The dated clauses have exactly the minutes that the exceptions leave open, keep a night under the
-  date that it starts on, and don't depend on how the exceptions were split or ordered.
-- The words say what the clauses say. A test reads them back into a schedule.
-- The shorter phrasing is chosen. Every set of weekdays is tried in English.
-- `describe` doesn't panic, and fails only for the two reasons above.
+The proofs say nothing of a call that panics, and the one about the same words compares two calls that
+both return a description. Their terms, such as which minutes an exception replaces, are defined in
+meaning.stet and schedule.stet. The claims are on `describe` and in proved.stet.
+
+These are only tested. The random schedules are checked against a slow model, and have exceptions
+around leap days and new years, weeks apart, and in the same month of different years.
+- The words say what the clauses say. Tests read random descriptions back into schedules, in a terse
+  code and in the default English on all three clocks.
+- The shorter phrasing is chosen. Every set of weekdays is tried in four wordings, with the week
+  starting on each day, and on both sides of a tie.
+- A date is mentioned only if its usual hours won't do, or to join two ranges.
+- Where a dated span of over 24 hours stops, and leaves the rest to other clauses. That has examples
+  only.
+- The order of the clauses, and of their weekdays.
+- `Span.parse`, and which templates are refused.
+- `describe` doesn't panic, even at the ends of the calendar or with an exception on every date.
 
 A week with a dozen exceptions takes well under a millisecond. The time and memory grow with the days
 that the exceptions cover: one on every date of 10,000 years takes 2 to 8 seconds and about 1 GB.
