@@ -62,8 +62,8 @@ intervals, exceptions and wording:
   a span that another exception gives.
 - **A night is under the day that it starts on.** Any opening of up to 24 hours that runs past
   midnight is one span, in the clause for its first date, or for that weekday if the date has none.
-- **So is a longer span, apart from whole days.** Each weekly span is in one piece, unless it's a
-  whole day. A dated span of over 24 hours starts when you open, or else at the midnight after a
+- **A longer span keeps its start.** Each weekly span is in one piece, unless it's a whole day. If a
+  dated clause has a span of over 24 hours, that starts when you open, or else at the midnight after a
   whole open day.
 - **Equal hours are told together.** No two weekly clauses have the same hours, and nor do two dated
   ones. No weekday or date is in two clauses, or twice in one.
@@ -87,8 +87,8 @@ around leap days and new years, weeks apart, and in the same month of different 
 - The shorter phrasing is chosen. Every set of weekdays is tried in four wordings, with the week
   starting on each day, and on both sides of a tie.
 - A date is mentioned only if its usual hours won't do, or to join two ranges.
-- Where a dated span of over 24 hours stops, and leaves the rest to other clauses. That has examples
-  only.
+- An opening of over 24 hours is one span across the dates that it changes, and isn't cut at each
+  midnight, unless it's made of whole days.
 - The order of the clauses, and of their weekdays.
 - `Span.parse`, and which templates are refused.
 - `describe` doesn't panic, even at the ends of the calendar or with an exception on every date.

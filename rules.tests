@@ -141,6 +141,26 @@ test "a dated span that crosses midnight starts when it opens, or after a whole 
   }
 }
 
+test "two dates don't cut an opening at midnight, unless both are whole days" (seed: u64) {
+  for given in random_schedules(seed) {
+    told = schedule_of(described(given)).exceptions
+    pieces = told.flat_map(each => {
+      day = day_of(each.date)
+      each.spans.map(span => (cell_of(day, span.start), cell_of(day, span.end)))
+    })
+
+    for (start, cut) in pieces {
+      for (_, end) in pieces.filter(next => next.0 == cut) {
+        are_whole_days = cut - start == cells_per_day and end - cut == cells_per_day
+
+        // A later date may repeat its part of a long span, to cancel its usual hours.
+        is_repeated = pieces.any(long => long.0 <= start and end <= long.1)
+        expect cut % cells_per_day == 0 and (are_whole_days or is_repeated)
+      }
+    }
+  }
+}
+
 test "a date is only mentioned if its usual hours won't do, or to join two ranges" (seed: u64) {
   for given in random_schedules(seed, 20) {
     description = described(given)
