@@ -70,6 +70,12 @@ test "a huge span fills the week, but can't run off the calendar from a date" {
   ) fails OutsideCalendar {}
 }
 
+test "an opening that's longer than any span can be is refused" {
+  set_time_limit(120s)
+  given = exceptions(["2027-01-01 09:00-17:00+3652424", "2028-01-01 09:00-17:00+3652424"])
+  expect describe([], given) fails OutsideCalendar {}
+}
+
 type Few = Int where 0 <= it < 5
 type Length = Int where 0 < it <= 4 * 1440
 data EdgeException { is_late: Bool, day: Few, spans: List<(MinuteOfDay, Length)> }
