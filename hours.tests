@@ -1,4 +1,5 @@
-import ./helpers { date, exceptions, on, workdays }
+import time
+import ./helpers { all_week, date, exceptions, on, workdays }
 
 test "the clauses are joined into one text" {
   given = on("mon tue wed thu fri", "13:00-17:00 09:00-12:00") + on("sat", "22:00-02:00")
@@ -74,6 +75,28 @@ test "an opening that's longer than any span can be is refused" {
   set_time_limit(120s)
   given = exceptions(["2027-01-01 09:00-17:00+3652424", "2028-01-01 09:00-17:00+3652424"])
   expect describe([], given) fails OutsideCalendar {}
+}
+
+test "an opening of any length is told if it ends within the calendar, and otherwise refused" {
+  set_time_limit(120s)
+  first = date(each("0000-01-01", "9999-12-20"))
+  to_the_end = (time.days_between(first, date("9999-12-31")) + 1) * 1440
+  span = Span { start: 540, end: each(to_the_end, 3_652_425 * 1440) }
+
+  // Usual hours or another exception can carry it further than any one span goes.
+  (usual_hours, other, is_carried_on) = each(
+    ("09:00-17:00", "9999-12-31 20:00-24:00", false),
+    ("09:00-17:00", "9999-12-31 20:00-04:00", true),
+    ("18:00-02:00", "9999-12-30", true),
+  )
+
+  usual = on(all_week, usual_hours)
+  given = exceptions([other]) + [Exception { date: first, spans: [span] }]
+  if span.end == to_the_end and not is_carried_on {
+    expect describe(usual, given).dated.map(clause => clause.spans) == [[span]]
+  } else {
+    expect describe(usual, given) fails OutsideCalendar {}
+  }
 }
 
 type Few = Int where 0 <= it < 5
