@@ -160,11 +160,14 @@ fn tell(week: Week, open: Timeline, to_tell: Timeline, days: [Int]) -> List<Exce
     every change in result { has_whole_runs(change, to_tell) }
   }
 
+  // This comes first, since a run that leaves the calendar may be too long for a Span.
+  if days.any(day => date_of(day) is none) { fail OutsideCalendar {} }
+
   var found = List<Exception>()
   for i, day in days {
     invariant is_telling(found, week, open, to_tell, days[..i])
 
-    date = date_of(day) else fail OutsideCalendar {}
+    date = date_of(day) else panic("the days were checked")
     told = to_tell.told_on(day)
     prove if told.first() is some(span) {
       to_tell.is_told_on(day, day * minutes_per_day + span.start)
