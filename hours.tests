@@ -35,6 +35,24 @@ test dates_alone {
   "9999-12-31 08:00-08:00+1"                          => "31 December 9999 08:00–08:00 the next day"
 }
 
+test "a long span is told whole under its first date, even if usual hours have part of it" {
+  (day, usual, given, told) = each(
+    ("fri", "18:00-06:00+3", "20:00-06:00+3", "20:00–27 December 2027 06:00"),
+    ("fri", "18:00-06:00+3", "18:00-09:00+3", "18:00–27 December 2027 09:00"),
+    (
+      "fri",
+      "18:00-06:00+3",
+      "9:00-9:30 18:00-06:00+3",
+      "09:00–09:30 and 18:00–27 December 2027 06:00",
+    ),
+    ("fri", "18:00-02:00", "18:00-20:00+1", "18:00–25 December 2027 20:00"),
+    ("sat", "00:00-24:00", "18:00-06:00+2", "18:00–26 December 2027 06:00"),
+  )
+
+  description = describe(on(day, usual), exceptions(["2027-12-24 {given}"]))
+  expect description.dated.map(clause => clause.text) == ["24 December 2027 {told}"]
+}
+
 fn dates_at_an_office(given: [Exception]) -> List<Text> {
   describe(on(workdays, "09:00-17:00"), given).dated.map(clause => clause.text)
 }
