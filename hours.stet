@@ -89,6 +89,22 @@ pub fn describe(
     }
   }
 
+  // So is every longer opening, apart from days that are open round the clock.
+  claim if succeeds {
+    every start: Int {
+      every end: Int {
+        if meaning.is_long(
+          start,
+          end,
+          at => is_scheduled(intervals, exceptions, at),
+          at => is_usually_open(intervals, at),
+        ) {
+          result.tells_whole(start, end)
+        }
+      }
+    }
+  }
+
   // A dated span of over 24 hours starts when the place opens, or else after a whole open day.
   claim if succeeds {
     dated.keep_their_starts(result.dated, at => is_scheduled(intervals, exceptions, at))

@@ -34,6 +34,23 @@ pub spec fn is_night(start: Int, end: Int, open: fn(Int) -> Bool) -> Bool {
     and is_stretch(start, end, open)
 }
 
+// These minutes are told one day at a time. Either they're whole days, or they have a whole day and
+// are all on dates that are usually open round the clock.
+pub spec fn goes_by_days(start: Int, end: Int, usual: fn(Int) -> Bool) -> Bool {
+  first_midnight = day_of_minute(start) * minutes_per_day
+  last_midnight = (day_of_minute(end - 1) + 1) * minutes_per_day
+  has_whole_day = day_of_minute(start - 1) + 1 < day_of_minute(end)
+  (start == first_midnight and end == last_midnight)
+    or (has_whole_day and every at in first_midnight..last_midnight { usual(at) })
+}
+
+// A stretch of over 24 hours that has to be told in one piece.
+pub spec fn is_long(start: Int, end: Int, open: fn(Int) -> Bool, usual: fn(Int) -> Bool) -> Bool {
+  end - start > minutes_per_day
+    and is_stretch(start, end, open)
+    and not goes_by_days(start, end, usual)
+}
+
 // The minute is in a stretch of up to 24 hours that began the day before.
 pub spec fn is_in_last_night(minute: Int, open: fn(Int) -> Bool) -> Bool {
   midnight = day_of_minute(minute) * minutes_per_day

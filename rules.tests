@@ -141,6 +141,38 @@ test "a dated span that crosses midnight starts when it opens, or after a whole 
   }
 }
 
+test "an opening that crosses midnight is one span of its first date, or is round the clock" (
+  seed: u64,
+) {
+  for given in random_schedules(seed) {
+    open = model.open_cells(given)
+    usual = model.usual_cells(given.intervals)
+    if usual.all(is_open => is_open) { continue }
+
+    told = schedule_of(described(given))
+    for day in model.days_around(given.exceptions + far_from(given.exceptions)) {
+      midnight = cell_of(day + 1, 0)
+      var start = midnight, end = midnight
+      while open.has(start - 1) { start -= 1 }
+      if start / cells_per_day != day { continue }
+      while open.has(end) { end += 1 }
+
+      is_whole_days = start % cells_per_day == 0 and end % cells_per_day == 0
+      is_round_the_clock = every cell in cell_of(day, 0)..end.round_up(cells_per_day) {
+        usual[cell % cells_per_week]
+      }
+
+      if end == midnight or is_whole_days or is_round_the_clock { continue }
+      span = model.span_of_cells(start, end - start)
+      if told.exceptions.first_where(each => each.date == date_of(day)) is some(dated) {
+        expect dated.spans.has(span)
+      } else {
+        expect told.intervals.has(Interval { day: Weekday.all[day % 7], span })
+      }
+    }
+  }
+}
+
 test "two dates don't cut an opening at midnight, unless both are whole days" (seed: u64) {
   for given in random_schedules(seed) {
     told = schedule_of(described(given)).exceptions
