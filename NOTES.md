@@ -11,14 +11,18 @@ SPEC.md leaves these open. Each is followed by the answer that the package gives
    are one long span, and that closing a day among them closes it from midnight and not from 08:00.
 2. **Is a span of whole days "crossing midnight"?** No. One that starts and ends at midnight is told
    as "Monday to Friday 24 hours". Any other is told under its first day, however long it is, as in
-   "Friday 18:00–Monday 06:00".
+   "Friday 18:00–Monday 06:00". But an opening that has a whole day, on dates that are all usually
+   open round the clock, is told only on the dates that change. So closing that Friday early gives
+   "24 December 2027 00:00–14:00", and not a span from Monday. In a week with no gap, such an opening
+   may have no first day at all.
 3. **What if a date is given twice?** Its spans are put together, since that's one way of splitting
    them. So a date that's given both as closed and with hours has those hours. In the same way, an
    exception's span that runs on into later dates is open on them, even if they're given as closed.
 
 ## Rules that must always hold
 1. The clauses cover exactly the minutes that I passed in: none is added, and none is lost.
-2. A night that runs past midnight is told under the day that it starts on, in one piece.
+2. An opening that runs past midnight is told under the day that it starts on, in one piece, apart
+   from the round-the-clock days of question 2.
 3. The same open minutes give the same words, however I split, repeated or ordered my intervals.
 4. Days with the same hours are told together, and no day is given hours twice.
 5. I get the shorter of the direct listing and "every day except …", in my own wording.
@@ -43,10 +47,11 @@ SPEC.md leaves these open. Each is followed by the answer that the package gives
 - An exception replaces all of its date's usual hours. So one for 20:00–24:00 and another for
   00:00–02:00 on the next date aren't a split of 20:00–02:00, which leaves the next date's hours alone.
 - A span of 24 hours or more says which day it ends on, unless it's one whole day.
-- A dated span of more than 24 hours is told only across the dates that it changes. If it crosses
-  midnight there, it takes in the usual evening that it begins with. A later date in it is mentioned
-  again only if it has other hours to give or to cancel. Its first date is mentioned even if those
-  later ones repeat the rest of it.
+- If an exception changes an opening of more than 24 hours, what's left of it is told under the date
+  that it starts on, even if that date wasn't given. A later date in it is mentioned again only if it
+  has other hours to give or to cancel. Its first date is mentioned even if those later ones repeat
+  the rest of it.
+- A date that's mentioned repeats its part of a usual span of more than 24 hours that ends on it.
 - If the wording has its `{year}` in `date` alone, a range within one month is written with
   `date_range`, since `range_in_month` would lose the year.
 - A weekly span of a week or more means that it's always open.

@@ -42,7 +42,8 @@ demo/main.stet is a longer program, with a twelve-hour clock and a German wordin
   wording.stet lists its fields and their placeholders.
 
 It fails with `BadWording` if a template lacks a placeholder or has an unknown one, and with
-`OutsideCalendar` if an exception changes a day outside the years 0 to 9999.
+`OutsideCalendar` if an exception changes a day outside the years 0 to 9999, or a date would need
+a span of over 24 hours that ends after them.
 
 ## What you get back
 | Field | What it holds |
@@ -62,9 +63,10 @@ intervals, exceptions and wording:
   a span that another exception gives.
 - **A night is under the day that it starts on.** Any opening of up to 24 hours that runs past
   midnight is one span, in the clause for its first date, or for that weekday if the date has none.
-- **A longer span keeps its start.** Each weekly span is in one piece, unless it's a whole day. If a
-  dated clause has a span of over 24 hours, that starts when you open, or else at the midnight after a
-  whole open day.
+- **So is a longer opening,** apart from two kinds that are told a day at a time: one that's made of
+  whole days, and one that has a whole day and lies on dates that are all usually open round the
+  clock. Each weekly span is in one piece, unless it's a whole day, and each dated span of over 24
+  hours starts when you open.
 - **Equal hours are told together.** No two weekly clauses have the same hours, and nor do two dated
   ones. No weekday or date is in two clauses, or twice in one.
 
@@ -72,9 +74,9 @@ These are proved of the whole call:
 - **The same words.** Two schedules with the same usual week, and the same open minutes on every
   date, get the same description in the same wording, text included. It doesn't matter how their
   intervals or exceptions were split, repeated or ordered.
-- **What's refused.** It fails with `OutsideCalendar` only if an exception is, or runs to, within two
-  days of an end of the calendar. It fails with `BadWording` just when its check of the templates
-  does, whatever the schedule. That check is only tested.
+- **What's refused.** It fails with `OutsideCalendar` only if an exception is in the calendar's
+  first week, or reaches its last 15 days. It fails with `BadWording` just when its check of the
+  templates does, whatever the schedule. That check is only tested.
 
 The proofs say nothing of a call that panics, and the one about the same words compares two calls that
 both return a description. Their terms, such as which minutes an exception replaces, are defined in
@@ -87,8 +89,7 @@ around leap days and new years, weeks apart, and in the same month of different 
 - The shorter phrasing is chosen. Every set of weekdays is tried in four wordings, with the week
   starting on each day, and on both sides of a tie.
 - A date is mentioned only if its usual hours won't do, or to join two ranges.
-- An opening of over 24 hours is one span across the dates that it changes, and isn't cut at each
-  midnight, unless it's made of whole days.
+- Whole days, and days that are usually open round the clock, are told a day at a time.
 - The order of the clauses, and of their weekdays.
 - `Span.parse`, and which templates are refused.
 - `describe` doesn't panic, even at the ends of the calendar or with an exception on every date.

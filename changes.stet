@@ -2,7 +2,7 @@
 //
 // The exceptions are first applied to the usual week, and the dates are then read off the open
 // minutes alone. So the way that the exceptions were written can't show in the result.
-part proofs/changes, proofs/nights, proofs/same_dates
+part proofs/changes, proofs/nearby, proofs/nights, proofs/same_dates
 
 import time
 import ./meaning {
@@ -10,11 +10,14 @@ import ./meaning {
 }
 import ./runs { Run }
 import ./schedule { Exception, Interval, Span, is_usually_open, minutes_per_day, minutes_per_week }
-import ./timeline { Timeline, is_whole, place, place_all }
-import ./week { Week }
+import ./timeline { Timeline, place, place_all }
+import ./week { Week, one_open_week_is_all }
 
 // Days are counted from Monday, December 29, 1969, so that day 0 is a Monday as it is in a Week.
 const days_before_1970 = 3
+
+// How many days the usual hours can carry an opening on. Any gap in them comes round within a week.
+const margin = 7
 
 // An exception changes the hours of a day before the year 0 or after 9999, which has no date.
 pub data OutsideCalendar {}
@@ -46,6 +49,19 @@ pub spec fn has_night(week: Week, exceptions: [Exception], start: Int, end: Int)
   meaning.is_night(start, end, at => is_open(week, exceptions, at))
 }
 
+// The same for a longer opening.
+pub spec fn tells_long(told: [Exception], week: Week, start: Int, end: Int) -> Bool {
+  day = day_of_minute(start)
+  if not is_replaced(told, day) { return is_usual(week, start, end) }
+  any each in told {
+    day_of_date(each.date) == day and meaning.has_span(each.spans, day, start, end)
+  }
+}
+
+pub spec fn has_long(week: Week, exceptions: [Exception], start: Int, end: Int) -> Bool {
+  is_long(week, start, end, at => is_open(week, exceptions, at))
+}
+
 pub spec fn keep_their_starts(told: [Exception], week: Week, exceptions: [Exception]) -> Bool {
   every each in told {
     every span in each.spans {
@@ -54,13 +70,18 @@ pub spec fn keep_their_starts(told: [Exception], week: Week, exceptions: [Except
   }
 }
 
-// With the usual week, `told` has the same minutes as the exceptions do, and cuts no night.
+// With the usual week, `told` has the same minutes as the exceptions do, and cuts no opening.
 pub spec fn are_faithful(told: [Exception], week: Week, exceptions: [Exception]) -> Bool {
   have_same_minutes(week, told, exceptions)
     and keep_their_starts(told, week, exceptions)
     and every start: Int {
       every end: Int {
         if has_night(week, exceptions, start, end) { tells_night(told, week, start, end) }
+      }
+    }
+    and every start: Int {
+      every end: Int {
+        if has_long(week, exceptions, start, end) { tells_long(told, week, start, end) }
       }
     }
 }
@@ -89,6 +110,7 @@ fn find(week: Week, exceptions: [Exception]) -> List<Exception> fails OutsideCal
     are_in_order(result) and every each in result { schedule.are_joined(each.spans) }
   }
 
+  claim if succeeds { tells_every_change(result, week, exceptions) }
   claim if succeeds { are_faithful(result, week, exceptions) }
   claim if fails {
     any each in exceptions { not meaning.is_well_inside_calendar(each) }
@@ -96,93 +118,129 @@ fn find(week: Week, exceptions: [Exception]) -> List<Exception> fails OutsideCal
 
   nearby = days_near(exceptions)
   open = open_minutes(week, exceptions, nearby)
-  changed = changed_days(week, open, nearby)
-  proof finds_every_change(week, exceptions, nearby, open, changed)
-  changed_minutes = minutes_of(open, changed)
-  evenings = evenings_that_lead_in(open, changed_minutes)
-  proof evenings_come_before_changes(evenings, open, changed_minutes, changed)
-  days = merge(changed, evenings)
-
-  // A long span is put back together only across these days. Otherwise one that reopens a
-  // round-the-clock week would run on until the next exception, or for ever.
-  to_tell = minutes_of(open, days)
-  found = tell(week, open, to_tell, days)
-  proof telling_is_faithful(
-    found, week, exceptions, open, changed, changed_minutes, evenings, days, to_tell,
-  )
+  proof stays_in_calendar(week, exceptions, nearby, open)
+  found = tell(week, open, nearby)
+  proof finds_every_change(found, week, exceptions, nearby, open)
+  proof telling_is_faithful(found, week, exceptions)
   found
 }
 
-fn changed_days(week: Week, open: Timeline, nearby: [Run]) -> List<Int> {
+// Gives each of the `nearby` days its spans, unless its usual hours will do.
+fn tell(week: Week, open: Timeline, nearby: [Run]) -> List<Exception> fails OutsideCalendar {
   proved require runs.is_joined(nearby)
-  claim is_rising(result)
-  claim every day: Int {
-    result.has(day) == (runs.covers(nearby, day) and not is_as_usual(week, day, at => open.has(at)))
-  }
-
-  var changed = List<Int>()
-  for i, days in nearby {
-    for day in days.start..days.end {
-      invariant every other in changed { other < day }
-      invariant every other: Int {
-        changed.has(other)
-          == ((runs.covers(nearby[..i], other) or days.start <= other < day)
-            and not is_as_usual(week, other, at => open.has(at)))
-      }
-
-      if not usual_hours_suffice(week, open, day, open.belonging_to(day)) { changed.push(day) }
+  claim if fails {
+    any days in nearby {
+      any day in days.start..days.end { leaves_calendar(week, day, at => open.has(at)) }
     }
   }
 
-  changed
-}
-
-fn merge(changed: [Int], evenings: [Int]) -> List<Int> {
-  proved require is_rising(changed), is_falling(evenings)
-  proved require every day in evenings { not changed.has(day) }
-  claim is_rising(result)
-  claim every day: Int { result.has(day) == (changed.has(day) or evenings.has(day)) }
-
-  var days = changed + evenings
-  days.sort()
-  days
-}
-
-// Gives each of the days its spans in `to_tell`, unless its usual hours will do.
-fn tell(week: Week, open: Timeline, to_tell: Timeline, days: [Int]) -> List<Exception> {
-  proved require is_rising(days)
-  claim if fails {
-    any day in days { not meaning.is_in_calendar(day) }
-  }
-
-  claim if succeeds { is_telling(result, week, open, to_tell, days) }
   claim if succeeds {
-    every change in result { has_whole_runs(change, to_tell) }
+    is_telling(result, week, at => open.has(at), day => runs.covers(nearby, day))
   }
-
-  // This comes first, since a run that leaves the calendar may be too long for a Span.
-  if days.any(day => date_of(day) is none) { fail OutsideCalendar {} }
 
   var found = List<Exception>()
-  for i, day in days {
-    invariant is_telling(found, week, open, to_tell, days[..i])
+  for i, days in nearby {
+    invariant is_telling(found, week, at => open.has(at), other => runs.covers(nearby[..i], other))
 
-    date = date_of(day) else panic("the days were checked")
-    told = to_tell.told_on(day)
-    prove if told.first() is some(span) {
-      to_tell.is_told_on(day, day * minutes_per_day + span.start)
+    for day in days.start..days.end {
+      invariant is_telling(
+        found,
+        week,
+        at => open.has(at),
+        other => { runs.covers(nearby[..i], other) or days.start <= other < day },
+      )
+
+      spans = spans_to_tell(week, open, day) else continue
+      found.push(Exception { date: date_of(day) else fail OutsideCalendar {}, spans })
     }
-
-    prove are_usually_open(week, day, told) == tells_only_usual_hours(week, to_tell, day)
-    prove not is_replaced(found, day)
-    if usual_hours_suffice(week, open, day, told) { continue }
-
-    // A day within a long span may still need its usual hours canceled, but it isn't "closed".
-    spans = if told.is_empty() { open.belonging_to(day) } else { told }
-    found.push(Exception { date, spans })
   }
 
   found
+}
+
+// Returns the spans that a dated clause gives for this day, or none if its usual hours will do.
+fn spans_to_tell(week: Week, open: Timeline, day: Int) -> List<Span>? fails OutsideCalendar {
+  claim if fails { leaves_calendar(week, day, at => open.has(at)) }
+  claim if succeeds {
+    (result is not none) == needs_mention(week, day, at => open.has(at))
+  }
+
+  claim if succeeds and result is some(spans) {
+    are_spans_to_tell(spans, week, day, at => open.has(at))
+  }
+
+  untold = not_told_earlier(week, open, day)
+  long = long_opening_from(week, open, day)
+  starts_unusual_opening = long is some(run) and not week.has_stretch(run)
+  proof untold_spans_are_minutes(untold, week, day, at => open.has(at))
+  if not starts_unusual_opening and usual_hours_suffice(week, open, day, untold) { return none }
+
+  if long is some(run) {
+    // This comes first, since a run that leaves the calendar may be too long for a Span.
+    if date_of(day) is none or date_of((run.end - 1).floor_div(minutes_per_day)) is none {
+      fail OutsideCalendar {}
+    }
+
+    whole = Span { start: run.start - day * minutes_per_day, end: run.end - day * minutes_per_day }
+    spans = untold.filter(span => span.end < whole.start) + [whole]
+    proof long_span_comes_last(spans, untold, whole, week, day, at => open.has(at))
+    return spans
+  }
+
+  // A day within a long span may still need its usual hours canceled, but it isn't "closed".
+  if untold.is_empty() { open.belonging_to(day) } else { untold }
+}
+
+// Returns the spans that belong to this day, apart from one that an earlier date's long span has.
+fn not_told_earlier(week: Week, open: Timeline, day: Int) -> List<Span> {
+  claim are_untold(result, week, day, at => open.has(at))
+
+  spans = open.belonging_to(day)
+  if long_opening_across(week, open, day * minutes_per_day) is some(run)
+      and not week.has_stretch(run) {
+    return spans.filter(span => span.start > 0)
+  }
+
+  spans
+}
+
+fn long_opening_from(week: Week, open: Timeline, day: Int) -> Run? {
+  claim every start: Int {
+    every end: Int {
+      (result is some(run) and run.start == start and run.end == end)
+        == (day_of_minute(start) == day and is_long(week, start, end, at => open.has(at)))
+    }
+  }
+
+  run = try long_opening_across(week, open, (day + 1) * minutes_per_day)
+  if run.start >= day * minutes_per_day { run } else { none }
+}
+
+// Returns the opening that crosses this midnight, if it's over 24 hours and is told in one piece.
+fn long_opening_across(week: Week, open: Timeline, midnight: Int) -> Run? {
+  claim every start: Int {
+    every end: Int {
+      (result is some(run) and run.start == start and run.end == end)
+        == (start < midnight < end and is_long(week, start, end, at => open.has(at)))
+    }
+  }
+
+  run = try open.run_across(midnight)
+  if run.end - run.start <= minutes_per_day or goes_by_days(week, run) { none } else { run }
+}
+
+// Days that are open round the clock are left to the weekly clauses. Otherwise an opening in a
+// week with no gap would run on until the next exception, or for ever.
+fn goes_by_days(week: Week, run: Run) -> Bool {
+  claim result == meaning.goes_by_days(run.start, run.end, at => week.has(at))
+
+  dates = Run {
+    start: run.start.round_down(minutes_per_day),
+    end: run.end.round_up(minutes_per_day),
+  }
+
+  has_whole_day = run.start.ceil_div(minutes_per_day) < run.end.floor_div(minutes_per_day)
+  run == dates or (has_whole_day and week.is_open_throughout(dates))
 }
 
 // Adds the dates between two changes if they usually have the hours that both changes give. A
@@ -198,8 +256,14 @@ fn fill_gaps(week: Week, changes: [Exception]) -> List<Exception> {
       i > 0 and day_of_date(done.date) <= day_of_date(changes[i - 1].date)
     }
 
+    invariant every done in changes[..i] { filled.has(done) }
+    invariant every each in filled { changes.has(each) or has_usual_hours(week, each) }
+    invariant every each in filled { changes.has(each) or is_like_its_neighbors(each, filled) }
+
     if i > 0 and changes[i - 1].spans == change.spans {
-      filled.append(alike_between(week, changes[i - 1].date, change))
+      alike = alike_between(week, changes[i - 1].date, change)
+      proof gap_is_filled(filled, changes[i - 1], alike, change)
+      filled.append(alike)
     }
 
     filled.push(change)
@@ -214,6 +278,11 @@ fn alike_between(week: Week, since: time.Date, change: Exception) -> List<Except
   claim every each in result {
     day_of_date(since) < day_of_date(each.date) < day_of_date(change.date)
       and has_usual_hours(week, each)
+      and each.spans == change.spans
+  }
+
+  claim result.is_empty() or every day in day_of_date(since) + 1..day_of_date(change.date) {
+    gives(result, day, change.spans)
   }
 
   var alike = List<Exception>()
@@ -223,52 +292,6 @@ fn alike_between(week: Week, since: time.Date, change: Exception) -> List<Except
   }
 
   alike
-}
-
-fn minutes_of(open: Timeline, days: [Int]) -> Timeline {
-  claim is_part(result, open, days)
-
-  Timeline.new(days.flat_map(day => place_all(open.belonging_to(day), day)))
-}
-
-// A long span can begin with an evening's usual hours. This returns the days of those evenings, so
-// that such a span is told from its start, and not from the midnight after.
-fn evenings_that_lead_in(open: Timeline, changed: Timeline) -> List<Int> {
-  claim is_falling(result)
-  claim are_evenings(result, open, changed.runs)
-
-  // This goes backward, since a day that's added brings its morning too, which may carry the run
-  // before it past midnight.
-  var evenings = List<Int>()
-  for i, run in reverse changed.runs {
-    invariant is_falling(evenings)
-    invariant every day in evenings {
-      any later in changed.runs[i..] { later.start == (day + 1) * minutes_per_day }
-    }
-
-    invariant every later in changed.runs[i..] { has_its_evening(later, evenings, open) }
-
-    if run.start % minutes_per_day != 0 { continue }
-    ends_on_later_day = run.end - run.start > minutes_per_day and run.end % minutes_per_day != 0
-    is_carried_on = evenings.last() is some(next)
-      and run.end == next * minutes_per_day
-      and open.is_open_throughout(Run { start: run.end, end: run.end + 1 })
-
-    day_before = run.start / minutes_per_day - 1
-    if (ends_on_later_day or is_carried_on) and has_evening_to_midnight(open, day_before) {
-      evenings.push(day_before)
-    }
-  }
-
-  evenings
-}
-
-fn has_evening_to_midnight(open: Timeline, day: Int) -> Bool {
-  claim result == has_evening(open, day)
-
-  spans = open.belonging_to(day)
-  proof evening_is_a_span(spans, open, day)
-  spans.any(span => span.start > 0 and span.end == minutes_per_day)
 }
 
 fn days_near(exceptions: [Exception]) -> List<Run> {
@@ -295,7 +318,7 @@ fn days_near(exceptions: [Exception]) -> List<Run> {
 }
 
 // An exception can change the minutes of its own day, of the next morning, and of any day that its
-// spans reach. Those can join or leave a run on the day to either side.
+// spans reach. Those can join or leave an opening that goes on into the days to either side.
 fn days_affected(exception: Exception) -> Run {
   claim has_margins(result, exception)
   claim if meaning.is_well_inside_calendar(exception) { has_dates(result) }
@@ -303,12 +326,11 @@ fn days_affected(exception: Exception) -> Run {
   day = day_of(exception.date)
   end = exception.spans.map(span => span.end).max() else 0
   last_changed = day + max(end / minutes_per_day, 1)
-  Run { start: day - 1, end: last_changed + 2 }
+  Run { start: day - margin, end: last_changed + 1 + margin }
 }
 
-// Returns a timeline that can say what belongs to each of the `nearby` days, and to the evening
-// before them. That takes the minutes of a day on either side, and of the night that runs into the
-// first.
+// Returns a timeline with both ends of each opening on the `nearby` days. That takes the minutes of
+// a week on either side, and of the night that runs into the first.
 fn open_minutes(week: Week, exceptions: [Exception], nearby: [Run]) -> Timeline {
   proved require are_in_reach(nearby)
   claim is_right_near(result, week, exceptions, nearby)
@@ -321,9 +343,9 @@ fn open_minutes(week: Week, exceptions: [Exception], nearby: [Run]) -> Timeline 
   for i, days in nearby {
     invariant is_laid_out(open, week, exceptions, other => is_needed(nearby[..i], other))
 
-    for day in days.start - 3..days.end + 1 {
+    for day in days.start - margin - 1..days.end + margin {
       invariant is_laid_out(open, week, exceptions, other => {
-        is_needed(nearby[..i], other) or days.start - 3 <= other < day
+        is_needed(nearby[..i], other) or days.start - margin - 1 <= other < day
       })
 
       if not replaced.has(day) { open.append(place_all(week.belonging_to(day), day)) }

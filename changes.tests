@@ -26,8 +26,10 @@ test "closing a date cancels its own night, and not the night before" {
 }
 
 test "closing a day in a longer span closes it from midnight to midnight" {
-  usual = each(on(all_week, "00:00-24:00"), on("fri", "18:00-06:00+3"), on("fri", "08:00-08:01+1"))
+  usual = each(on(all_week, "00:00-24:00"), on("fri", "08:00-08:01+1"))
   expect found(usual, ["2027-12-25"]) == exceptions(["2027-12-25"])
+  expect found(on("fri", "18:00-06:00+3"), ["2027-12-25"])
+    == exceptions(["2027-12-25", "2027-12-26 00:00-06:00+1"])
 }
 
 test "early hours that continue the night before are told under that night" {
@@ -39,8 +41,9 @@ test "a night that runs into the next day's usual hours is joined to them" {
   expect found(office(), ["2027-12-23 22:00-09:00"]) == exceptions(["2027-12-23 22:00-17:00"])
 }
 
-test "a night that's followed by a whole day is left as it usually is" {
-  expect found(bar(), ["2027-12-25 00:00-24:00"]) == exceptions(["2027-12-25 00:00-24:00"])
+test "a night that's followed by a whole day is one span with it" {
+  expect found(bar(), ["2027-12-25 00:00-24:00"])
+    == exceptions(["2027-12-24 18:00-24:00+1", "2027-12-25 00:00-24:00"])
 }
 
 test "a span of several dates is told under the first" {
@@ -53,6 +56,16 @@ test "a long span that ends on the day that another starts keeps its own first e
   usual = on("wed fri", "18:00-24:00") + on("fri", "00:00-06:00")
   expect found(usual, ["2027-12-23 00:00-24:00", "2027-12-25 00:00-06:00+1"])
     == exceptions(["2027-12-22 18:00-06:00+2", "2027-12-24 18:00-06:00+2"])
+}
+
+test "usual hours can carry an opening on for most of a week, each way" {
+  expect found(on("wed", "12:01-12:00+7"), ["2027-12-22 00:00-24:00"])
+    == exceptions(["2027-12-15 00:00-12:00 12:01-12:00+14"])
+}
+
+test "a date that ends a usual long span repeats its part of it" {
+  given = ["2027-12-27 00:00-06:00 09:00-12:00"]
+  expect found(on("fri", "18:00-06:00+3"), given) == exceptions(given)
 }
 
 test "whole dates are told one by one" {
@@ -76,6 +89,7 @@ test "a long span keeps its first date, even if the later ones repeat the rest o
 test "a span that runs on into usual hours round the clock stops where they take over" {
   given = ["2027-12-24 00:00-14:00", "2027-12-26 09:00-24:00"]
   expect found(on(all_week, "00:00-24:00"), given) == exceptions(given)
+  expect found(on(workdays, "00:00-24:00"), given[..1]) == exceptions(given[..1])
 }
 
 test "the first and last dates of the calendar can be exceptions" {
@@ -86,5 +100,7 @@ test "the first and last dates of the calendar can be exceptions" {
 test "hours that would need a date outside the calendar are refused" {
   expect found(bar(), ["0000-01-01 02:00-06:00"]) fails OutsideCalendar {}
   expect found(bar(), ["9999-12-31 20:00-04:00+2"]) fails OutsideCalendar {}
+  expect found(on("fri", "18:00-06:00+3"), ["0000-01-03 00:00-09:00"]) fails OutsideCalendar {}
+  expect found(on("fri", "18:00-06:00+3"), ["9999-12-31 20:00-24:00"]) fails OutsideCalendar {}
   expect "{OutsideCalendar {}}".ends_with("outside the years 0 to 9999")
 }

@@ -105,7 +105,7 @@ pub fn describe(
     }
   }
 
-  // A dated span of over 24 hours starts when the place opens, or else after a whole open day.
+  // A dated span of over 24 hours starts when the place opens.
   claim if succeeds {
     dated.keep_their_starts(result.dated, at => is_scheduled(intervals, exceptions, at))
   }

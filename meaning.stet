@@ -107,12 +107,9 @@ pub spec fn are_in_order(exceptions: [Exception]) -> Bool {
   }
 }
 
-// A span of more than 24 hours begins when the place opens, or else after a whole open day.
+// A span of more than 24 hours begins when the place opens.
 pub spec fn keeps_its_start(span: Span, day: Int, open: fn(Int) -> Bool) -> Bool {
-  start = day * minutes_per_day + span.start
-  span.end - span.start <= minutes_per_day
-    or not open(start - 1)
-    or (span.start == 0 and every at in start - minutes_per_day..start { open(at) })
+  span.end - span.start <= minutes_per_day or not open(day * minutes_per_day + span.start - 1)
 }
 
 pub spec fn is_in_calendar(day: Int) -> Bool {
@@ -121,10 +118,10 @@ pub spec fn is_in_calendar(day: Int) -> Bool {
   first <= day <= last
 }
 
-// The calendar has two days on either side of the exception's date, and one after each span's end.
+// The calendar has a week before the exception's date, and 15 days after it and each span's end.
 pub spec fn is_well_inside_calendar(exception: Exception) -> Bool {
   day = day_of_date(exception.date)
-  is_in_calendar(day - 2)
-    and is_in_calendar(day + 2)
-    and every span in exception.spans { is_in_calendar(day + day_of_minute(span.end) + 1) }
+  is_in_calendar(day - 7)
+    and is_in_calendar(day + 15)
+    and every span in exception.spans { is_in_calendar(day + day_of_minute(span.end) + 15) }
 }

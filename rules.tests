@@ -125,17 +125,12 @@ test "a date is told with all the minutes that belong to it, and no night but it
   }
 }
 
-test "a dated span that crosses midnight starts when it opens, or after a whole open day" (
-  seed: u64,
-) {
+test "a dated span that crosses midnight starts when it opens" (seed: u64) {
   for given in random_schedules(seed) {
     open = model.open_cells(given)
     for Exception { date, spans } in schedule_of(described(given)).exceptions {
       for span in spans.filter(span => span.end > 1440) {
-        start = cell_of(day_of(date), span.start)
-        is_after_whole_day = span.start == 0
-          and every cell in start - cells_per_day..start { open.has(cell) }
-        expect not open.has(start - 1) or is_after_whole_day
+        expect not open.has(cell_of(day_of(date), span.start) - 1)
       }
     }
   }

@@ -101,6 +101,18 @@ pub fn Timeline.is_open_throughout(self, minutes: Run) -> Bool {
   run.start <= minutes.start and minutes.end <= run.end
 }
 
+// Returns the run that has both this minute and the one before it.
+pub fn Timeline.run_across(self, minute: Int) -> Run? {
+  claim if result is some(run) {
+    run.start < minute < run.end and is_stretch(run.start, run.end, at => @has(at))
+  }
+
+  claim (result is not none) == (@has(minute - 1) and @has(minute))
+
+  run = try @during(minute, minute + 1).first()
+  if run.start < minute { run } else { none }
+}
+
 fn is_whole_days(run: Run) -> Bool {
   run.start % minutes_per_day == 0 and run.end % minutes_per_day == 0
 }

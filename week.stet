@@ -90,6 +90,30 @@ pub fn Week.belonging_to(self, day: Int) -> List<Span> {
   @three_weeks.belonging_to(day.floor_mod(7))
 }
 
+// True if it opens at just the start of these minutes, and next closes at just their end.
+pub fn Week.has_stretch(self, minutes: Run) -> Bool {
+  claim result == meaning.is_stretch(minutes.start, minutes.end, at => @has(at))
+
+  @is_open_throughout(minutes)
+    and not @is_open_throughout(Run { start: minutes.start - 1, end: minutes.start })
+    and not @is_open_throughout(Run { start: minutes.end, end: minutes.end + 1 })
+}
+
+// The minutes can be in any week, or in several.
+pub fn Week.is_open_throughout(self, minutes: Run) -> Bool {
+  claim result == every minute in minutes.start..minutes.end { @has(minute) }
+
+  start = minutes.start.floor_mod(minutes_per_week)
+  length = min(minutes.end - minutes.start, minutes_per_week)
+  prove every at in start..start + length {
+    if every minute in minutes.start..minutes.end { @has(minute) } { @is_open(at) }
+  } by {
+    prove @has(at - start + minutes.start)
+  }
+
+  @three_weeks.is_open_throughout(Run { start, end: start + length })
+}
+
 fn wrap_all(intervals: [Interval]) -> List<Run> {
   claim every minute: Int {
     covers(result, minute)

@@ -28,7 +28,27 @@ proof fn clauses_keep_schedule(
       }
     }
   } by {
-    clauses_keep_night(description, week, changed, start, end)
+    clauses_keep_opening(description, week, changed, start, end)
+  }
+
+  claim every start: Int {
+    every end: Int {
+      if meaning.is_long(
+        start,
+        end,
+        at => is_scheduled(intervals, exceptions, at),
+        at => is_usually_open(intervals, at),
+      ) {
+        description.tells_whole(start, end)
+      }
+    }
+  } by {
+    prove every at in start - minutes_per_day..end + minutes_per_day {
+      week.has(at) == is_usually_open(intervals, at)
+    }
+
+    prove changes.has_long(week, exceptions, start, end)
+    clauses_keep_opening(description, week, changed, start, end)
   }
 
   claim dated.keep_their_starts(description.dated, at => is_scheduled(intervals, exceptions, at))
@@ -58,7 +78,7 @@ proof fn clauses_keep_minute(
   prove dated.mention(unusual, day) == meaning.is_replaced(filled, day)
 }
 
-proof fn clauses_keep_night(
+proof fn clauses_keep_opening(
   description: Description,
   week: Week,
   filled: [Exception],
@@ -71,54 +91,82 @@ proof fn clauses_keep_night(
   }
 
   require weekly.are_in_one_piece(description.weekly, week)
-  require dated.restate(description.dated, filled), changes.tells_night(filled, week, start, end)
+  require dated.restate(description.dated, filled), changes.tells_long(filled, week, start, end)
+  require start % minutes_per_day != 0 or end % minutes_per_day != 0
   claim description.tells_whole(start, end)
 
   day = meaning.day_of_minute(start)
   if not meaning.is_replaced(filled, day) {
-    usual_night_is_told(description.weekly, week, start, end)
+    usual_opening_is_told(description.weekly, week, start, end)
   }
 }
 
-proof fn usual_night_is_told(usual: [WeeklyClause], week: Week, start: Int, end: Int) {
+proof fn usual_opening_is_told(usual: [WeeklyClause], week: Week, start: Int, end: Int) {
   spec day = meaning.day_of_minute(start)
 
   require every at in 0..minutes_per_week { weekly.say_open(usual, at) == week.is_open(at) }
-  require weekly.are_in_one_piece(usual, week), meaning.is_night(start, end, at => week.has(at))
+  require weekly.are_in_one_piece(usual, week), meaning.is_stretch(start, end, at => week.has(at))
+  require start % minutes_per_day != 0 or end % minutes_per_day != 0
 
   claim any one in usual {
     one.days.has(Weekday.all[day.floor_mod(7)]) and has_span(one.spans, day, start, end)
   }
 
-  prove every at in start - 1..end + 1 { weekly.say_open(usual, at) == week.has(at) }
+  // No whole day has this minute, since it's at an end that isn't a midnight.
+  edge = if start % minutes_per_day != 0 { start } else { end - 1 }
+  prove every at in edge - minutes_per_week..edge + minutes_per_week {
+    weekly.say_open(usual, at) == week.has(at)
+  }
 
-  prove weekly.say_open(usual, start)
-    and not weekly.say_open(usual, start - 1)
-    and not weekly.say_open(usual, end)
+  prove weekly.say_open(usual, edge)
   prove every one in usual {
     every weekday in one.days {
       every span in one.spans {
-        if schedule.has_weekly(weekday, span, start) {
+        if schedule.has_weekly(weekday, span, edge) {
           weekday == Weekday.all[day.floor_mod(7)] and has_span([span], day, start, end)
         }
       }
     }
   } by {
-    span_is_the_night(week, weekday, span, start, end)
+    prove every at in edge - minutes_per_week..edge + minutes_per_week {
+      if schedule.has_weekly(weekday, span, at) { week.has(at) }
+    } by {
+      prove weekly.say_open(usual, at)
+    }
+
+    span_is_the_opening(week, weekday, span, start, end, edge)
   }
 }
 
-proof fn span_is_the_night(week: Week, weekday: Weekday, span: Span, start: Int, end: Int) {
+proof fn span_is_the_opening(
+  week: Week,
+  weekday: Weekday,
+  span: Span,
+  start: Int,
+  end: Int,
+  edge: Int,
+) {
   spec day = meaning.day_of_minute(start)
 
-  require week.is_in_one_piece(weekday, span), meaning.is_night(start, end, at => week.has(at))
-  require schedule.has_weekly(weekday, span, start)
-  require not schedule.has_weekly(weekday, span, start - 1),
-    not schedule.has_weekly(weekday, span, end)
+  require week.is_in_one_piece(weekday, span), meaning.is_stretch(start, end, at => week.has(at))
+  require (edge == start and start % minutes_per_day != 0)
+    or (edge == end - 1 and end % minutes_per_day != 0)
+  require schedule.has_weekly(weekday, span, edge)
+  require every at in edge - minutes_per_week..edge + minutes_per_week {
+    if schedule.has_weekly(weekday, span, at) { week.has(at) }
+  }
 
   claim weekday == Weekday.all[day.floor_mod(7)] and has_span([span], day, start, end)
 
   midnight = Int(weekday) * minutes_per_day
-  prove start.floor_mod(minutes_per_week) == midnight + span.start
-  prove not week.has(day * minutes_per_day + span.end)
+  offset = (edge - midnight - span.start).floor_div(minutes_per_week) * minutes_per_week
+  from = offset + midnight + span.start
+  to = offset + midnight + span.end
+  prove from <= edge < to
+  prove every at in from..to { week.has(at) } by { prove schedule.has_weekly(weekday, span, at) }
+  prove start <= from and to <= end
+  prove span != schedule.whole_day
+  prove not week.has(from - 1)
+  prove not week.has(to)
+  prove start == from and to == end
 }

@@ -99,3 +99,8 @@ proof fn has_same_span(a: [Span], b: [Span], day: Int, span: Span) {
 
   stretch_is_one_span(b, day, start, end)
 }
+
+pub proof fn long_stretch_is_shared_out(start: Int, end: Int, open: fn(Int) -> Bool) {
+  require end - start > minutes_per_day, is_stretch(start, end, open)
+  claim every minute in start..end { belongs_to(day_of_minute(minute), minute, open) }
+}

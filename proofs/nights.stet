@@ -4,67 +4,83 @@ part of changes
 proof fn night_is_told(
   found: [Exception],
   week: Week,
-  exceptions: [Exception],
-  open: Timeline,
-  to_tell: Timeline,
-  days: [Int],
   start: Int,
   end: Int,
+  open: fn(Int) -> Bool,
 ) {
   require Int.min_value() <= start, end <= Int.max_value()
-  require are_enough(days, open, week, exceptions), is_part(to_tell, open, days)
-  require is_telling(found, week, open, to_tell, days)
-  require has_night(week, exceptions, start, end)
+  require is_telling(found, week, open, _ => true), meaning.is_night(start, end, open)
   claim tells_night(found, week, start, end)
 
   day = day_of_minute(start)
-  meaning.night_belongs_to_first_day(start, end, at => is_open(week, exceptions, at))
-  if days.has(day) {
-    night_is_a_run(week, exceptions, open, to_tell, days, start, end)
-  }
-
+  meaning.night_belongs_to_first_day(start, end, open)
+  prove every minute in start..end { is_untold(week, day, minute, open) }
   if found.first_where(change => day_of_date(change.date) == day) is some(change) {
-    prove to_tell.is_told_on(day, start)
-
-    time.epoch_day_round_trip(change.date)
-    meaning.stretch_is_one_span(change.spans, day, start, end)
+    prove is_untold(week, day, start, open)
+    told_stretch_is_a_span(change, week, start, end, open)
   } else {
-    prove keeps_usual_hours(week, day, at => is_open(week, exceptions, at))
+    prove not needs_mention(week, day, open)
     meaning.only_a_night_crosses(start, end, at => week.has(at))
   }
 }
 
-proof fn night_is_a_run(
-  week: Week,
-  exceptions: [Exception],
-  open: Timeline,
-  to_tell: Timeline,
-  days: [Int],
-  start: Int,
-  end: Int,
-) {
-  spec day = day_of_minute(start)
-
+proof fn long_is_told(found: [Exception], week: Week, start: Int, end: Int, open: fn(Int) -> Bool) {
   require Int.min_value() <= start, end <= Int.max_value()
-  require are_enough(days, open, week, exceptions), is_part(to_tell, open, days)
-  require has_night(week, exceptions, start, end), days.has(day)
+  require is_telling(found, week, open, _ => true), is_long(week, start, end, open)
+  claim tells_long(found, week, start, end)
 
-  claim meaning.is_stretch(start, end, at => to_tell.is_told_on(day, at))
-
-  only_open_minutes_are_told(week, exceptions, open, to_tell, days, start - 1)
-  runs.one_run_covers(to_tell.runs, Run { start, end })
+  day = day_of_minute(start)
+  if found.first_where(change => day_of_date(change.date) == day) is some(change) {
+    meaning.long_stretch_is_shared_out(start, end, open)
+    prove is_untold(week, day, start, open)
+    prove every minute in start..end { is_in_long_from(week, day, minute, open) }
+    told_stretch_is_a_span(change, week, start, end, open)
+  } else {
+    prove not needs_mention(week, day, open)
+  }
 }
 
-proof fn only_open_minutes_are_told(
+proof fn told_stretch_is_a_span(
+  change: Exception,
   week: Week,
-  exceptions: [Exception],
-  open: Timeline,
-  to_tell: Timeline,
-  days: [Int],
-  minute: Int,
+  start: Int,
+  end: Int,
+  open: fn(Int) -> Bool,
 ) {
-  require are_enough(days, open, week, exceptions), is_part(to_tell, open, days)
-  claim if to_tell.has(minute) { is_open(week, exceptions, minute) }
+  spec day = day_of_date(change.date)
+
+  require day == day_of_minute(start), end <= Int.max_value()
+  require are_spans_to_tell(change.spans, week, day, open), meaning.is_stretch(start, end, open)
+  require every minute in start..end { is_told_on(week, day, minute, open) }
+
+  claim meaning.has_span(change.spans, day, start, end)
+
+  time.epoch_day_round_trip(change.date)
+  prove not is_told_on(week, day, start - 1, open) and not is_told_on(week, day, end, open)
+  meaning.stretch_is_one_span(change.spans, day, start, end)
+}
+
+proof fn span_keeps_its_start(change: Exception, span: Span, week: Week, open: fn(Int) -> Bool) {
+  spec day = day_of_date(change.date)
+
+  require are_spans_to_tell(change.spans, week, day, open), change.spans.has(span)
+
+  claim meaning.keeps_its_start(span, day, open)
+
+  if span.end - span.start <= minutes_per_day { return }
+  time.epoch_day_round_trip(change.date)
+  start = day * minutes_per_day + span.start
+  midnight = (day + 1) * minutes_per_day
+  prove every minute in start..start + minutes_per_day + 1 { open(minute) } by {
+    prove spans_have(change.spans, day, minute)
+    prove is_told_on(week, day, minute, open)
+  }
+
+  prove not meaning.belongs_to(day, midnight, open)
+  prove spans_have(change.spans, day, midnight) and not spans_have(change.spans, day, start - 1)
+  prove is_told_on(week, day, midnight, open) and not is_told_on(week, day, start - 1, open)
+  prove is_in_long_from(week, day, midnight, open)
+    and not is_in_long_from(week, day, start - 1, open)
 }
 
 proof fn filling_keeps_night(
@@ -85,98 +101,54 @@ proof fn filling_keeps_night(
   }
 }
 
-// Each span of more than 24 hours is one whole run.
-spec fn has_whole_runs(change: Exception, to_tell: Timeline) -> Bool {
-  midnight = day_of_date(change.date) * minutes_per_day
-  every span in change.spans {
-    span.end - span.start <= minutes_per_day or any run in to_tell.runs {
-      run.start == midnight + span.start and run.end == midnight + span.end and not is_whole(run)
-    }
-  }
-}
-
-spec fn run_keeps_its_start(run: Run, week: Week, exceptions: [Exception]) -> Bool {
-  run.end - run.start <= minutes_per_day
-    or is_whole(run)
-    or not is_open(week, exceptions, run.start - 1)
-    or (run.start % minutes_per_day == 0
-      and every at in run.start - minutes_per_day..run.start { is_open(week, exceptions, at) })
-}
-
-proof fn long_spans_are_runs(
+// No long opening starts on a date that's added, since the dates on either side have the same
+// hours.
+proof fn filling_keeps_long(
+  filled: [Exception],
+  week: Week,
   found: [Exception],
-  week: Week,
   exceptions: [Exception],
-  to_tell: Timeline,
+  start: Int,
+  end: Int,
 ) {
-  require every change in found { has_whole_runs(change, to_tell) }
-  require every run in to_tell.runs { run_keeps_its_start(run, week, exceptions) }
-  claim keep_their_starts(found, week, exceptions)
+  require are_in_order(filled),
+    only_adds_usual_hours(filled, week, found),
+    have_same_minutes(week, filled, exceptions)
+  require has_long(week, exceptions, start, end), tells_long(found, week, start, end)
+  claim tells_long(filled, week, start, end)
+
+  day = day_of_minute(start)
+  if is_replaced(found, day) { return }
+  if filled.first_where(each => day_of_date(each.date) == day) is some(added) {
+    time.epoch_day_round_trip(added.date)
+    prove has_usual_hours(week, added) and is_like_its_neighbors(added, filled)
+    prove not is_open(week, filled, start - 1)
+      and is_open(week, filled, start - 1 + minutes_per_day)
+    gap_comes_again(filled, added, week, start, end)
+  }
 }
 
-proof fn long_run_keeps_its_start(
-  run: Run,
-  week: Week,
-  exceptions: [Exception],
-  open: Timeline,
-  changed: [Int],
-  changed_minutes: Timeline,
-  evenings: [Int],
-  days: [Int],
-  to_tell: Timeline,
-) {
-  require every day in changed { is_right_on(open, week, exceptions, day - 1) }
-  require is_part(changed_minutes, open, changed), is_part(to_tell, open, days)
-  require are_evenings(evenings, open, changed_minutes.runs)
-  require every day: Int { days.has(day) == (changed.has(day) or evenings.has(day)) }
-  require to_tell.runs.has(run)
-  require are_enough(days, open, week, exceptions)
-  claim run_keeps_its_start(run, week, exceptions)
+proof fn gap_comes_again(filled: [Exception], added: Exception, week: Week, start: Int, end: Int) {
+  spec day = day_of_date(added.date)
 
-  if run.end - run.start <= minutes_per_day or is_whole(run) { return }
-  if not is_open(week, exceptions, run.start - 1) { return }
+  require are_in_order(filled),
+    filled.has(added),
+    has_usual_hours(week, added),
+    is_like_its_neighbors(added, filled)
+  require day_of_minute(start) == day, end - start > minutes_per_day, is_usual(week, start, end)
+  require not is_given(filled, start - 1)
 
-  day = day_of_minute(run.start)
-  run_starts_on_its_day(to_tell, open, days, run)
-  prove is_right_on(open, week, exceptions, day)
-  prove run.start == day * minutes_per_day
+  claim not is_open(week, filled, start - 1 + minutes_per_day)
 
-  // Its first day is open throughout, so that day is told for a change and not for its evening.
-  prove every minute in run.start..run.start + minutes_per_day {
-    to_tell.has(minute) and open.has(minute)
+  again = start - 1 + minutes_per_day
+  meaning.long_stretch_is_shared_out(start, end, at => week.has(at))
+  prove spans_have(added.spans, day, (day + 1) * minutes_per_day - 1)
+  prove is_given(filled, day * minutes_per_day - 1)
+  prove not spans_have(added.spans, day, again) and not spans_have(added.spans, day + 1, again)
+  prove every each in filled { not spans_have(each.spans, day_of_date(each.date), again) } by {
+    prove not spans_have(each.spans, day_of_date(each.date), start - 1)
+    prove if day <= day_of_date(each.date) <= day + 1 { each.spans == added.spans }
   }
 
-  prove every minute in run.start..run.start + minutes_per_day { open.belongs_to(day, minute) }
-  prove not has_evening(open, day)
-  prove changed.has(day)
-  evening_would_be_told(run, open, changed, changed_minutes, evenings, days, to_tell)
-}
-
-proof fn evening_would_be_told(
-  run: Run,
-  open: Timeline,
-  changed: [Int],
-  changed_minutes: Timeline,
-  evenings: [Int],
-  days: [Int],
-  to_tell: Timeline,
-) {
-  spec day = day_of_minute(run.start)
-
-  require is_part(changed_minutes, open, changed), is_part(to_tell, open, days)
-  require are_evenings(evenings, open, changed_minutes.runs)
-  require every each: Int { days.has(each) == (changed.has(each) or evenings.has(each)) }
-  require to_tell.runs.has(run), run.end - run.start > minutes_per_day, not is_whole(run)
-  require run.start == day * minutes_per_day, changed.has(day), open.belongs_to(day, run.start)
-
-  claim if has_evening(open, day - 1) { evenings.has(day - 1) }
-
-  timeline.run_is_stretch(to_tell, run)
-  prove changed_minutes.has(run.start)
-  if changed_minutes.runs.first_where(first => first.start <= run.start < first.end)
-      is some(first) {
-    if first.end < run.end {
-      meaning.owner_only_changes_at_midnight(first.end, at => open.has(at))
-    }
-  }
+  prove is_replaced(filled, day) and is_replaced(filled, day + 1)
 }

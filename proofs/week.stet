@@ -64,3 +64,10 @@ proof fn spans_come_again(week: Week, spans: [Span], day: Int) {
     )
   }
 }
+
+pub proof fn one_open_week_is_all(week: Week, from: Int, minute: Int) {
+  require every at in from..from + minutes_per_week { week.has(at) }
+  claim week.has(minute)
+
+  prove week.has(from + (minute - from).floor_mod(minutes_per_week))
+}
