@@ -257,8 +257,6 @@ fn fill_gaps(week: Week, changes: [Exception]) -> List<Exception> {
     }
 
     invariant every done in changes[..i] { filled.has(done) }
-    invariant every each in filled { changes.has(each) or has_usual_hours(week, each) }
-    invariant every each in filled { changes.has(each) or is_like_its_neighbors(each, filled) }
 
     if i > 0 and changes[i - 1].spans == change.spans {
       alike = alike_between(week, changes[i - 1].date, change)

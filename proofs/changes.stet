@@ -222,7 +222,6 @@ proof fn long_span_comes_last(
 
   claim are_spans_to_tell(spans, week, day, open)
 
-  meaning.long_stretch_is_shared_out(start, end, open)
   prove is_untold(week, day, start, open)
   prove every minute: Int {
     is_in_long_from(week, day, minute, open) == (start <= minute < end)
@@ -230,9 +229,6 @@ proof fn long_span_comes_last(
 
   prove not spans_have(untold, day, start - 1)
     and not spans_have(untold, day, (day + 1) * minutes_per_day)
-  prove every span in untold {
-    span.end < whole.start or (whole.start <= span.start and span.end <= whole.end)
-  }
 
   prove every minute: Int {
     spans_have(spans, day, minute) == (spans_have(untold, day, minute) or start <= minute < end)
@@ -243,27 +239,6 @@ proof fn adds_no_minute(found: [Exception], week: Week, minute: Int, open: fn(In
   require Int.min_value() <= minute <= Int.max_value()
   require is_telling(found, week, open, _ => true)
   claim if is_open(week, found, minute) { open(minute) }
-
-  if found.first_where(change => spans_have(change.spans, day_of_date(change.date), minute))
-      is some(change) {
-    prove is_told_on(week, day_of_date(change.date), minute, open)
-  } else if is_open(week, found, minute) {
-    prove not needs_mention(week, meaning.owner(minute, at => week.has(at)), open)
-  }
-}
-
-proof fn told_is_given(
-  found: [Exception],
-  week: Week,
-  day: Int,
-  minute: Int,
-  open: fn(Int) -> Bool,
-) {
-  require Int.min_value() <= minute <= Int.max_value()
-  require is_telling(found, week, open, _ => true),
-    is_replaced(found, day),
-    is_told_on(week, day, minute, open)
-  claim is_given(found, minute)
 }
 
 proof fn loses_no_minute(found: [Exception], week: Week, minute: Int, open: fn(Int) -> Bool) {
@@ -285,13 +260,8 @@ proof fn loses_no_minute(found: [Exception], week: Week, minute: Int, open: fn(I
     } by {
       long_is_told(found, week, start, end, open)
     }
-  } else if is_replaced(found, day) {
-    prove is_untold(week, day, minute, open)
-    told_is_given(found, week, day, minute, open)
-  } else {
-    prove is_untold(week, day, minute, open)
+  } else if not is_replaced(found, day) {
     prove not needs_mention(week, day, open)
-    prove week.belongs_to(day, minute)
   }
 }
 

@@ -114,9 +114,6 @@ proof fn usual_opening_is_told(usual: [WeeklyClause], week: Week, start: Int, en
 
   // No whole day has this minute, since it's at an end that isn't a midnight.
   edge = if start % minutes_per_day != 0 { start } else { end - 1 }
-  prove every at in edge - minutes_per_week..edge + minutes_per_week {
-    weekly.say_open(usual, at) == week.has(at)
-  }
 
   prove weekly.say_open(usual, edge)
   prove every one in usual {
@@ -128,12 +125,6 @@ proof fn usual_opening_is_told(usual: [WeeklyClause], week: Week, start: Int, en
       }
     }
   } by {
-    prove every at in edge - minutes_per_week..edge + minutes_per_week {
-      if schedule.has_weekly(weekday, span, at) { week.has(at) }
-    } by {
-      prove weekly.say_open(usual, at)
-    }
-
     span_is_the_opening(week, weekday, span, start, end, edge)
   }
 }
@@ -167,6 +158,4 @@ proof fn span_is_the_opening(
   prove start <= from and to <= end
   prove span != schedule.whole_day
   prove not week.has(from - 1)
-  prove not week.has(to)
-  prove start == from and to == end
 }

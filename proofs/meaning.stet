@@ -42,11 +42,6 @@ pub proof fn owner_is_local(minute: Int, a: fn(Int) -> Bool, b: fn(Int) -> Bool)
   claim a(minute) == b(minute) and owner(minute, a) == owner(minute, b)
 }
 
-pub proof fn night_belongs_to_first_day(start: Int, end: Int, open: fn(Int) -> Bool) {
-  require is_night(start, end, open)
-  claim every minute in start..end { belongs_to(day_of_minute(start), minute, open) }
-}
-
 // Only a night can give a day minutes on both sides of midnight.
 pub proof fn only_a_night_crosses(start: Int, end: Int, open: fn(Int) -> Bool) {
   spec day = day_of_minute(start)
@@ -65,12 +60,6 @@ pub proof fn stretch_is_one_span(spans: [Span], day: Int, start: Int, end: Int) 
   midnight = day * minutes_per_day
   if spans.first_where(span => span.start <= start - midnight < span.end) is some(span) {
     prove not spans_have(spans, day, midnight + span.end)
-  }
-}
-
-pub proof fn owner_only_changes_at_midnight(minute: Int, open: fn(Int) -> Bool) {
-  claim if open(minute - 1) and open(minute) and owner(minute - 1, open) != owner(minute, open) {
-    minute == owner(minute, open) * minutes_per_day
   }
 }
 
@@ -98,9 +87,4 @@ proof fn has_same_span(a: [Span], b: [Span], day: Int, span: Span) {
   claim b.has(span)
 
   stretch_is_one_span(b, day, start, end)
-}
-
-pub proof fn long_stretch_is_shared_out(start: Int, end: Int, open: fn(Int) -> Bool) {
-  require end - start > minutes_per_day, is_stretch(start, end, open)
-  claim every minute in start..end { belongs_to(day_of_minute(minute), minute, open) }
 }

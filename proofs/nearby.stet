@@ -32,7 +32,6 @@ proof fn telling_is_local(week: Week, day: Int, a: fn(Int) -> Bool, b: fn(Int) -
       and is_untold(week, day, minute, a) == is_untold(week, day, minute, b)
   } by {
     meaning.belonging_is_local(day, minute, a, b)
-    prove is_told_earlier(week, day, minute, a) == is_told_earlier(week, day, minute, b)
   }
 
   prove every minute: Int {
@@ -99,7 +98,6 @@ proof fn far_days_are_as_usual(week: Week, exceptions: [Exception], nearby: [Run
   require are_near(nearby, exceptions), not runs.covers(nearby, day)
   claim not needs_mention(week, day, at => is_open(week, exceptions, at))
 
-  quiet_around(week, exceptions, nearby, day)
   agree_between(week, day, day + 1, day, at => is_open(week, exceptions, at), at => week.has(at))
   telling_is_local(week, day, at => is_open(week, exceptions, at), at => week.has(at))
 }
@@ -118,9 +116,6 @@ proof fn right_on_day(
   claim are_told_alike(week, day, at => is_open(week, exceptions, at), at => open.has(at))
 
   if nearby.first_where(days => days.start <= day < days.end) is some(days) {
-    runs.has_gaps_around(nearby, days)
-    quiet_around(week, exceptions, nearby, days.start - 1)
-    quiet_around(week, exceptions, nearby, days.end)
     agree_between(
       week,
       days.start,
@@ -165,8 +160,6 @@ proof fn finds_every_change(
       at => is_open(week, exceptions, at),
     )
   } by {
-    time.epoch_day_round_trip(change.date)
-    prove is_replaced(found, day_of_date(change.date))
     right_on_day(open, week, exceptions, nearby, day_of_date(change.date))
   }
 }
@@ -180,7 +173,6 @@ proof fn stays_in_calendar(week: Week, exceptions: [Exception], nearby: [Run], o
       if has_dates(days) { not leaves_calendar(week, day, at => open.has(at)) }
     }
   } by {
-    runs.has_gaps_around(nearby, days)
     quiet_around(week, exceptions, nearby, days.end)
     prove every start: Int {
       every end: Int {

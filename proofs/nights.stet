@@ -13,13 +13,10 @@ proof fn night_is_told(
   claim tells_night(found, week, start, end)
 
   day = day_of_minute(start)
-  meaning.night_belongs_to_first_day(start, end, open)
   prove every minute in start..end { is_untold(week, day, minute, open) }
   if found.first_where(change => day_of_date(change.date) == day) is some(change) {
-    prove is_untold(week, day, start, open)
     told_stretch_is_a_span(change, week, start, end, open)
   } else {
-    prove not needs_mention(week, day, open)
     meaning.only_a_night_crosses(start, end, at => week.has(at))
   }
 }
@@ -31,12 +28,8 @@ proof fn long_is_told(found: [Exception], week: Week, start: Int, end: Int, open
 
   day = day_of_minute(start)
   if found.first_where(change => day_of_date(change.date) == day) is some(change) {
-    meaning.long_stretch_is_shared_out(start, end, open)
     prove is_untold(week, day, start, open)
-    prove every minute in start..end { is_in_long_from(week, day, minute, open) }
     told_stretch_is_a_span(change, week, start, end, open)
-  } else {
-    prove not needs_mention(week, day, open)
   }
 }
 
@@ -56,7 +49,6 @@ proof fn told_stretch_is_a_span(
   claim meaning.has_span(change.spans, day, start, end)
 
   time.epoch_day_round_trip(change.date)
-  prove not is_told_on(week, day, start - 1, open) and not is_told_on(week, day, end, open)
   meaning.stretch_is_one_span(change.spans, day, start, end)
 }
 
@@ -71,16 +63,9 @@ proof fn span_keeps_its_start(change: Exception, span: Span, week: Week, open: f
   time.epoch_day_round_trip(change.date)
   start = day * minutes_per_day + span.start
   midnight = (day + 1) * minutes_per_day
-  prove every minute in start..start + minutes_per_day + 1 { open(minute) } by {
-    prove spans_have(change.spans, day, minute)
-    prove is_told_on(week, day, minute, open)
-  }
+  prove every minute in start..start + minutes_per_day + 1 { open(minute) }
 
-  prove not meaning.belongs_to(day, midnight, open)
-  prove spans_have(change.spans, day, midnight) and not spans_have(change.spans, day, start - 1)
   prove is_told_on(week, day, midnight, open) and not is_told_on(week, day, start - 1, open)
-  prove is_in_long_from(week, day, midnight, open)
-    and not is_in_long_from(week, day, start - 1, open)
 }
 
 proof fn filling_keeps_night(
@@ -121,9 +106,6 @@ proof fn filling_keeps_long(
   if is_replaced(found, day) { return }
   if filled.first_where(each => day_of_date(each.date) == day) is some(added) {
     time.epoch_day_round_trip(added.date)
-    prove has_usual_hours(week, added) and is_like_its_neighbors(added, filled)
-    prove not is_open(week, filled, start - 1)
-      and is_open(week, filled, start - 1 + minutes_per_day)
     gap_comes_again(filled, added, week, start, end)
   }
 }
@@ -139,16 +121,4 @@ proof fn gap_comes_again(filled: [Exception], added: Exception, week: Week, star
   require not is_given(filled, start - 1)
 
   claim not is_open(week, filled, start - 1 + minutes_per_day)
-
-  again = start - 1 + minutes_per_day
-  meaning.long_stretch_is_shared_out(start, end, at => week.has(at))
-  prove spans_have(added.spans, day, (day + 1) * minutes_per_day - 1)
-  prove is_given(filled, day * minutes_per_day - 1)
-  prove not spans_have(added.spans, day, again) and not spans_have(added.spans, day + 1, again)
-  prove every each in filled { not spans_have(each.spans, day_of_date(each.date), again) } by {
-    prove not spans_have(each.spans, day_of_date(each.date), start - 1)
-    prove if day <= day_of_date(each.date) <= day + 1 { each.spans == added.spans }
-  }
-
-  prove is_replaced(filled, day) and is_replaced(filled, day + 1)
 }

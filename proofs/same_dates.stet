@@ -14,10 +14,6 @@ proof fn same_day(week: Week, a: [Exception], b: [Exception], day: Int) {
   require have_same_minutes(week, a, b), meaning.is_in_calendar(day)
   claim are_told_alike(week, day, at => is_open(week, a, at), at => is_open(week, b, at))
 
-  prove every minute in Int.min_value() - 1..Int.max_value() + 1 {
-    is_open(week, a, minute) == is_open(week, b, minute)
-  }
-
   telling_is_local(week, day, at => is_open(week, a, at), at => is_open(week, b, at))
 }
 
@@ -56,10 +52,7 @@ proof fn has_same_change(
   claim found_b.has(change)
 
   day = day_of_date(change.date)
-  time.epoch_day_round_trip(change.date)
   same_day(week, a, b, day)
-  prove is_replaced(found_a, day)
-  prove is_replaced(found_b, day)
   if found_b.first_where(other => day_of_date(other.date) == day) is some(other) {
     meaning.joined_spans_are_unique(change.spans, other.spans, change.date)
   }
