@@ -72,15 +72,15 @@ intervals, exceptions and wording:
 
 These are proved of the whole call:
 - **The same words.** Two schedules with the same usual week, and the same open minutes on every
-  date, get the same description in the same wording, text included. It doesn't matter how their
-  intervals or exceptions were split, repeated or ordered.
+  date, get the same description in the same wording, text included, or are both refused. It doesn't
+  matter how their intervals or exceptions were split, repeated or ordered.
 - **What's refused.** It fails with `OutsideCalendar` only if an exception is in the calendar's
   first week, or reaches its last 15 days. It fails with `BadWording` just when its check of the
   templates does, whatever the schedule. That check is only tested.
 
-The proofs say nothing of a call that panics, and the one about the same words compares two calls that
-both return a description. Their terms, such as which minutes an exception replaces, are defined in
-meaning.stet and schedule.stet. The claims are on `describe` and in proved.stet.
+The proofs say nothing of a call that panics. Their terms, such as which minutes an exception
+replaces, are defined in meaning.stet and schedule.stet. The claims are on `describe` and in
+proved.stet.
 
 These are only tested. The random schedules are checked against a slow model, and have exceptions
 around leap days and new years, weeks apart, and in the same month of different years.

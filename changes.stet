@@ -110,6 +110,7 @@ fn find(week: Week, exceptions: [Exception]) -> List<Exception> fails OutsideCal
     are_in_order(result) and every each in result { schedule.are_joined(each.spans) }
   }
 
+  claim fails == has_refused_day(week, exceptions)
   claim if succeeds { tells_every_change(result, week, exceptions) }
   claim if succeeds { are_faithful(result, week, exceptions) }
   claim if fails {
@@ -119,6 +120,7 @@ fn find(week: Week, exceptions: [Exception]) -> List<Exception> fails OutsideCal
   nearby = days_near(exceptions)
   open = open_minutes(week, exceptions, nearby)
   proof stays_in_calendar(week, exceptions, nearby, open)
+  proof finds_every_refusal(week, exceptions, nearby, open)
   found = tell(week, open, nearby)
   proof finds_every_change(found, week, exceptions, nearby, open)
   proof telling_is_faithful(found, week, exceptions)
@@ -128,10 +130,8 @@ fn find(week: Week, exceptions: [Exception]) -> List<Exception> fails OutsideCal
 // Gives each of the `nearby` days its spans, unless its usual hours will do.
 fn tell(week: Week, open: Timeline, nearby: [Run]) -> List<Exception> fails OutsideCalendar {
   proved require runs.is_joined(nearby)
-  claim if fails {
-    any days in nearby {
-      any day in days.start..days.end { leaves_calendar(week, day, at => open.has(at)) }
-    }
+  claim fails == any day: Int {
+    runs.covers(nearby, day) and is_refused(week, day, at => open.has(at))
   }
 
   claim if succeeds {
@@ -141,6 +141,9 @@ fn tell(week: Week, open: Timeline, nearby: [Run]) -> List<Exception> fails Outs
   var found = List<Exception>()
   for i, days in nearby {
     invariant is_telling(found, week, at => open.has(at), other => runs.covers(nearby[..i], other))
+    invariant every day: Int {
+      if runs.covers(nearby[..i], day) { not is_refused(week, day, at => open.has(at)) }
+    }
 
     for day in days.start..days.end {
       invariant is_telling(
@@ -150,23 +153,25 @@ fn tell(week: Week, open: Timeline, nearby: [Run]) -> List<Exception> fails Outs
         other => { runs.covers(nearby[..i], other) or days.start <= other < day },
       )
 
-      spans = spans_to_tell(week, open, day) else continue
-      found.push(Exception { date: date_of(day) else fail OutsideCalendar {}, spans })
+      invariant every other in days.start..day { not is_refused(week, other, at => open.has(at)) }
+
+      if mention(week, open, day) is some(change) { found.push(change) }
     }
   }
 
   found
 }
 
-// Returns the spans that a dated clause gives for this day, or none if its usual hours will do.
-fn spans_to_tell(week: Week, open: Timeline, day: Int) -> List<Span>? fails OutsideCalendar {
-  claim if fails { leaves_calendar(week, day, at => open.has(at)) }
+// Returns this day's date and the spans to tell for it, or none if its usual hours will do.
+fn mention(week: Week, open: Timeline, day: Int) -> Exception? fails OutsideCalendar {
+  claim fails == is_refused(week, day, at => open.has(at))
   claim if succeeds {
     (result is not none) == needs_mention(week, day, at => open.has(at))
   }
 
-  claim if succeeds and result is some(spans) {
-    are_spans_to_tell(spans, week, day, at => open.has(at))
+  claim if succeeds and result is some(change) {
+    day_of_date(change.date) == day
+      and are_spans_to_tell(change.spans, week, day, at => open.has(at))
   }
 
   untold = not_told_earlier(week, open, day)
@@ -175,20 +180,19 @@ fn spans_to_tell(week: Week, open: Timeline, day: Int) -> List<Span>? fails Outs
   proof untold_spans_are_minutes(untold, week, day, at => open.has(at))
   if not starts_unusual_opening and usual_hours_suffice(week, open, day, untold) { return none }
 
+  date = date_of(day) else fail OutsideCalendar {}
   if long is some(run) {
     // This comes first, since a run that leaves the calendar may be too long for a Span.
-    if date_of(day) is none or date_of((run.end - 1).floor_div(minutes_per_day)) is none {
-      fail OutsideCalendar {}
-    }
+    if date_of((run.end - 1).floor_div(minutes_per_day)) is none { fail OutsideCalendar {} }
 
     whole = Span { start: run.start - day * minutes_per_day, end: run.end - day * minutes_per_day }
     spans = untold.filter(span => span.end < whole.start) + [whole]
     proof long_span_comes_last(spans, untold, whole, week, day, at => open.has(at))
-    return spans
+    return Exception { date, spans }
   }
 
   // A day within a long span may still need its usual hours canceled, but it isn't "closed".
-  if untold.is_empty() { open.belonging_to(day) } else { untold }
+  Exception { date, spans: if untold.is_empty() { open.belonging_to(day) } else { untold } }
 }
 
 // Returns the spans that belong to this day, apart from one that an earlier date's long span has.

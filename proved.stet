@@ -48,6 +48,9 @@ pub proof fn same_schedule_same_words(
     one == other
   }
 
+  // Nor is one way of writing it refused, if another is described.
+  claim if describe(a, dates_a, words) returns _ { not (describe(b, dates_b, words) fails) }
+
   if Week.new(a) returns week_a and Week.new(b) returns week_b {
     week.same_minutes_same_week(week_a, week_b)
     prove every minute: Int {

@@ -30,9 +30,11 @@ spec fn are_near(nearby: [Run], exceptions: [Exception]) -> Bool {
   }
 }
 
-// No span reaches further from the calendar than this, so these days' minutes fit in an Int.
+// No span reaches further from the calendar than this, so the days' minutes fit in an Int.
+const reach = 10_000_000
+
 spec fn are_in_reach(nearby: [Run]) -> Bool {
-  every days in nearby { -10_000_000 < days.start and days.end < 10_000_000 }
+  every days in nearby { -reach < days.start and days.end < reach }
 }
 
 spec fn has_dates(days: Run) -> Bool {
@@ -170,6 +172,14 @@ spec fn leaves_calendar(week: Week, day: Int, open: fn(Int) -> Bool) -> Bool {
         and not meaning.is_in_calendar(day_of_minute(end - 1))
     }
   }
+}
+
+spec fn is_refused(week: Week, day: Int, open: fn(Int) -> Bool) -> Bool {
+  needs_mention(week, day, open) and leaves_calendar(week, day, open)
+}
+
+spec fn has_refused_day(week: Week, exceptions: [Exception]) -> Bool {
+  any day in -reach..reach { is_refused(week, day, at => is_open(week, exceptions, at)) }
 }
 
 spec fn has_usual_hours(week: Week, exception: Exception) -> Bool {

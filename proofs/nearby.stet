@@ -18,9 +18,11 @@ spec fn agree_on(week: Week, day: Int, a: fn(Int) -> Bool, b: fn(Int) -> Bool) -
 }
 
 spec fn are_told_alike(week: Week, day: Int, a: fn(Int) -> Bool, b: fn(Int) -> Bool) -> Bool {
-  needs_mention(week, day, a) == needs_mention(week, day, b) and every minute: Int {
-    is_told_on(week, day, minute, a) == is_told_on(week, day, minute, b)
-  }
+  needs_mention(week, day, a) == needs_mention(week, day, b)
+    and leaves_calendar(week, day, a) == leaves_calendar(week, day, b)
+    and every minute: Int {
+      is_told_on(week, day, minute, a) == is_told_on(week, day, minute, b)
+    }
 }
 
 proof fn telling_is_local(week: Week, day: Int, a: fn(Int) -> Bool, b: fn(Int) -> Bool) {
@@ -161,6 +163,22 @@ proof fn finds_every_change(
     )
   } by {
     right_on_day(open, week, exceptions, nearby, day_of_date(change.date))
+  }
+}
+
+proof fn finds_every_refusal(week: Week, exceptions: [Exception], nearby: [Run], open: Timeline) {
+  require runs.is_joined(nearby),
+    are_near(nearby, exceptions),
+    is_right_near(open, week, exceptions, nearby)
+  claim every day: Int {
+    is_refused(week, day, at => is_open(week, exceptions, at))
+      == (runs.covers(nearby, day) and is_refused(week, day, at => open.has(at)))
+  } by {
+    if runs.covers(nearby, day) {
+      right_on_day(open, week, exceptions, nearby, day)
+    } else {
+      far_days_are_as_usual(week, exceptions, nearby, day)
+    }
   }
 }
 

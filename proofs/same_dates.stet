@@ -4,6 +4,14 @@ part of changes
 pub proof fn same_minutes_same_dates(week: Week, a: [Exception], b: [Exception]) {
   require have_same_minutes(week, a, b)
   claim if find(week, a) returns one and find(week, b) returns other { one == other }
+  claim (find(week, a) fails) == (find(week, b) fails)
+
+  prove every day in -reach..reach {
+    is_refused(week, day, at => is_open(week, a, at))
+      == is_refused(week, day, at => is_open(week, b, at))
+  } by {
+    same_day(week, a, b, day)
+  }
 
   if find(week, a) returns found_a and find(week, b) returns found_b {
     same_telling(found_a, found_b, week, a, b)
@@ -11,8 +19,12 @@ pub proof fn same_minutes_same_dates(week: Week, a: [Exception], b: [Exception])
 }
 
 proof fn same_day(week: Week, a: [Exception], b: [Exception], day: Int) {
-  require have_same_minutes(week, a, b), meaning.is_in_calendar(day)
+  require have_same_minutes(week, a, b), -reach <= day < reach
   claim are_told_alike(week, day, at => is_open(week, a, at), at => is_open(week, b, at))
+
+  prove every minute in Int.min_value() - 1..Int.max_value() + 1 {
+    is_open(week, a, minute) == is_open(week, b, minute)
+  }
 
   telling_is_local(week, day, at => is_open(week, a, at), at => is_open(week, b, at))
 }
