@@ -260,8 +260,6 @@ fn fill_gaps(week: Week, changes: [Exception]) -> List<Exception> {
       i > 0 and day_of_date(done.date) <= day_of_date(changes[i - 1].date)
     }
 
-    invariant every done in changes[..i] { filled.has(done) }
-
     if i > 0 and changes[i - 1].spans == change.spans {
       alike = alike_between(week, changes[i - 1].date, change)
       proof gap_is_filled(filled, changes[i - 1], alike, change)

@@ -115,7 +115,6 @@ proof fn usual_opening_is_told(usual: [WeeklyClause], week: Week, start: Int, en
   // No whole day has this minute, since it's at an end that isn't a midnight.
   edge = if start % minutes_per_day != 0 { start } else { end - 1 }
 
-  prove weekly.say_open(usual, edge)
   prove every one in usual {
     every weekday in one.days {
       every span in one.spans {
@@ -153,7 +152,6 @@ proof fn span_is_the_opening(
   offset = (edge - midnight - span.start).floor_div(minutes_per_week) * minutes_per_week
   from = offset + midnight + span.start
   to = offset + midnight + span.end
-  prove from <= edge < to
   prove every at in from..to { week.has(at) } by { prove schedule.has_weekly(weekday, span, at) }
   prove start <= from and to <= end
   prove span != schedule.whole_day
