@@ -9,6 +9,9 @@ SPEC.md leaves these open. Each is followed by the answer that the package gives
    belongs to each day that it touches, from midnight to midnight, so that closing one day of a
    round-the-clock week closes just that day. It follows that five shifts of 08:00–08:00 in a row
    are one long span, and that closing a day among them closes it from midnight and not from 08:00.
+   It also follows that closing the Friday of "Friday 18:00–Monday 06:00" leaves Saturday to Monday
+   open, and that giving that Friday a span that ends on Sunday changes nothing. The alternative is
+   for an exception to replace the whole of any span that's told under its day.
 2. **Is a span of whole days "crossing midnight"?** No. One that starts and ends at midnight is told
    as "Monday to Friday 24 hours". Any other is told under its first day, however long it is, as in
    "Friday 18:00–Monday 06:00". But an opening that has a whole day, on dates that are all usually
@@ -18,13 +21,23 @@ SPEC.md leaves these open. Each is followed by the answer that the package gives
 3. **What if a date is given twice?** Its spans are put together, since that's one way of splitting
    them. So a date that's given both as closed and with hours has those hours. In the same way, an
    exception's span that runs on into later dates is open on them, even if they're given as closed.
+4. **May a date be called "closed" while the night before runs into it?** Yes, since no span belongs
+   to it, even if that night lasts most of the day: "23 December 2027 20:00–24 December 2027 20:00;
+   24 December 2027 closed". The alternative is to repeat those hours under the second date.
+5. **May a date repeat part of an earlier date's long span?** Yes, if it has to be mentioned to cancel
+   its usual night: "24 December 2027 18:00–25 December 2027 24:00; 25 December 2027 24 hours". The
+   alternative is shorter: a dated span would replace the usual hours of every date that it reaches.
+   But the clauses would then no longer read as the input does.
+6. **What if the wording has no year, and the dates need one?** It's used as it is, so a closure from
+   30 December 2027 to 2 January 2029 reads "30 December to 2 January closed". The alternative is to
+   refuse such a wording when the dates are a year or more apart.
 
 ## Rules that must always hold
 1. The clauses cover exactly the minutes that I passed in: none is added, and none is lost.
 2. An opening that runs past midnight is told under the day that it starts on, in one piece, apart
    from the round-the-clock days of question 2.
 3. The same open minutes give the same words, however I split, repeated or ordered my intervals.
-4. Days with the same hours are told together, and no day is given hours twice.
+4. Days with the same hours are told together, and no day is in two clauses.
 5. I get the shorter of the direct listing and "every day except …", in my own wording.
 6. The words say what the clauses say, so a reader isn't sent to a closed door.
 
@@ -43,7 +56,6 @@ SPEC.md leaves these open. Each is followed by the answer that the package gives
   Past dates are mentioned like any others, since the package has no clock.
 - A date that wasn't given is mentioned if its night changes. Early hours on 1 January that continue
   the evening before are told under 31 December.
-- "Closed" means that no span belongs to the date. The night before may still run into it.
 - An exception replaces all of its date's usual hours. So one for 20:00–24:00 and another for
   00:00–02:00 on the next date aren't a split of 20:00–02:00, which leaves the next date's hours alone.
 - A span of 24 hours or more says which day it ends on, unless it's one whole day.
