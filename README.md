@@ -89,7 +89,7 @@ around leap days and new years, weeks apart, and in the same month of different 
 - The shorter phrasing is chosen. Every set of weekdays is tried in four wordings, with the week
   starting on each day, and on both sides of a tie.
 - A date is mentioned only if its usual hours won't do, or to join two ranges.
-- Whole days, and days that are usually open round the clock, are told a day at a time.
+- The two kinds of long opening that the proof leaves out are told a day at a time.
 - The order of the clauses, and of their weekdays.
 - `Span.parse`, and which templates are refused.
 - `describe` doesn't panic, even at the ends of the calendar or with an exception on every date.
