@@ -154,6 +154,33 @@ test "it reads back too if the year is in each date" (seed: u64) {
   }
 }
 
+// Writes in the years that a reader assumes, if the text has none. Each date is then within twelve
+// months of the earliest.
+fn assume_years(text: Str, earliest: time.Date) -> Text {
+  words = text.replace(",", " and").words().map(word => copy word)
+  if words.any(word => word.size == 4 and word.to_int() is not none) { return text }
+
+  var filled = List<Text>()
+  for i, word in words {
+    filled.push(word)
+    if not months.words().has(word) { continue }
+    day = number(words[i - 1].split_text("–").last() else panic("{word} has no day"))
+    has_passed = (position(word, months) + 1, day) < (Int(earliest.month), Int(earliest.day))
+    filled.push("{earliest.year + Int(has_passed)}")
+  }
+
+  filled.join(" ")
+}
+
+test "a wording with no year reads back, as the twelve months from its earliest date" (seed: u64) {
+  for given in model.year_long_schedules(seed) + model.random_schedules(seed, 20) {
+    told = describe(given.intervals, given.exceptions, Wording { with_year: `{dates}` })
+    first = told.dated.first() else continue
+    text = assume_years(told.text, first.dates[0].first)
+    expect model.have_same_minutes(read_schedule(text, :padded), given)
+  }
+}
+
 test "every minute of the day reads back, as a start and as an end" {
   style = each(HourStyle.all)
   for start in 0..1440 {

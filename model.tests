@@ -114,6 +114,30 @@ pub fn random_schedules(seed: u64, count: Size = 40) -> List<Schedule> {
   List.filled_by(count, _ => random_schedule(edit rng))
 }
 
+// The exceptions reach from a first date to within a few days of its first or second anniversary,
+// as single dates, as one range or as one span.
+pub fn year_long_schedules(seed: u64, count: Size = 20) -> List<Schedule> {
+  var rng = random.new(seed)
+  List.filled_by(count, _ => {
+    first = random_centers(edit rng)[0] + rng.between(-2, 1)
+    days = (if rng.chance(0.9) { 365 } else { 730 }) + rng.between(-3, 2)
+    spans = List.filled_by(rng.below(3), _ => random_span(edit rng))
+    other = random_span(edit rng)
+    given: List<(Int, List<Span>)> = match rng.below(5) {
+      0 => [(0, spans), (days, spans)]
+      1 => [(0, spans), (days, [other])]
+      2 => [(0, spans), (rng.below(days), [other]), (days, [other])]
+      3 => List.filled_by(days + 1, day => (day, spans))
+      else => [(0, [Span { ..other, end: other.end + (days - 1) * 1440 }]), (30, spans)]
+    }
+
+    Schedule {
+      intervals: random_schedule(edit rng).intervals,
+      exceptions: given.map(((day, hours)) => Exception { date: date_of(first + day), spans: hours }),
+    }
+  })
+}
+
 // Each random span is given to several days, since that's what makes groups and ranges.
 fn random_schedule(edit rng: random.Rng) -> Schedule {
   var intervals = List<Interval>(), exceptions = List<Exception>()
