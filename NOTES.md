@@ -28,9 +28,6 @@ SPEC.md leaves these open. Each is followed by the answer that the package gives
    its usual night: "24 December 2027 18:00–25 December 2027 24:00; 25 December 2027 24 hours". The
    alternative is shorter: a dated span would replace the usual hours of every date that it reaches.
    But the clauses would then no longer read as the input does.
-6. **What if the wording has no year, and the dates need one?** It's used as it is, so a closure from
-   30 December 2027 to 2 January 2029 reads "30 December to 2 January closed". The alternative is to
-   refuse such a wording when the dates are a year or more apart.
 
 ## Rules that must always hold
 1. The clauses cover exactly the minutes that I passed in: none is added, and none is lost.
@@ -40,6 +37,8 @@ SPEC.md leaves these open. Each is followed by the answer that the package gives
 4. Days with the same hours are told together, and no day is in two clauses.
 5. I get the shorter of the direct listing and "every day except …", in my own wording.
 6. The words say what the clauses say, so a reader isn't sent to a closed door.
+7. In one description, a day and month without a year never stand for two dates, and no range or span
+   reads as years shorter than it is.
 
 ## Other rules
 - The shorter phrasing is chosen for each weekly clause, by the characters that a person sees. A tie
@@ -66,4 +65,6 @@ SPEC.md leaves these open. Each is followed by the answer that the package gives
 - A date that's mentioned repeats its part of a usual span of more than 24 hours that ends on it.
 - If the wording has its `{year}` in `date` alone, a range within one month is written with
   `date_range`, since `range_in_month` would lose the year.
+- A `{year}` in `range_in_month` alone doesn't count as the wording having a year. So when the years
+  are needed, such a range has its year twice, as it would if `with_year` had one too.
 - A weekly span of a week or more means that it's always open.

@@ -45,6 +45,21 @@ It fails with `BadWording` if a template lacks a placeholder or has an unknown o
 `OutsideCalendar` if an exception changes a day outside the years 0 to 9999, or a date would need
 a span of over 24 hours that ends after them.
 
+## Text without years
+For a sign, set `with_year` to `{dates}`. The package has no clock, so **text without years speaks of
+the twelve months from its earliest date,** whatever today is. It's up to you to leave out dates that
+are past, or too far ahead.
+
+If the text names a date on or after the first anniversary of its earliest, and neither `date` nor
+`with_year` has `{year}`, the whole description is written with `with_needed_year` in place of
+`with_year`. That's `{dates} {year}` unless you change it.
+
+    24 December to 3 January closed
+    30 December 2027 to 2 January 2029 closed
+
+The anniversary of 29 February is 1 March. Only the dates that the text names count, in all its
+clauses together: both ends of each range, and a long span's last day where that's named.
+
 ## What you get back
 | Field | What it holds |
 |-|-|
@@ -86,6 +101,8 @@ These are only tested. The random schedules are checked against a slow model, an
 around leap days and new years, weeks apart, and in the same month of different years.
 - The words say what the clauses say. Tests read random descriptions back into schedules, in a terse
   code and in the default English on all three clocks.
+- Years are given just when they're needed, and text without them reads back as the twelve months from
+  its earliest date. Those schedules have dates, ranges and spans that end close to an anniversary.
 - The shorter phrasing is chosen. Every set of weekdays is tried in four wordings, with the week
   starting on each day, and on both sides of a tie.
 - A date is mentioned only if its usual hours won't do, or to join two ranges.

@@ -146,6 +146,23 @@ fn ranges(group: [Exception]) -> List<DateRange> {
   found
 }
 
+// True if the wording has no year, and the clauses name dates that are a year or more apart.
+pub fn lack_years(all: [DatedClause], words: Wording) -> Bool {
+  if has_year(words.date) or has_year(words.with_year) { return false }
+
+  named = all.flat_map(one => named_dates(one))
+  earliest = named.min() else return false
+
+  // From February 29, the twelfth whole month is up on March 1.
+  named.any(date => earliest.months_until(date) >= 12)
+}
+
+fn named_dates(one: DatedClause) -> List<time.Date> {
+  one.dates.map(range => range.first)
+    + one.dates.map(range => range.last)
+    + one.spans.filter_map(span => later_date(one.dates, try phrases.days_to_end(span)))
+}
+
 fn name_dates(dates: [DateRange], words: Wording) -> Text {
   year = dates[0].first.year
   if dates[dates.size - 1].last.year == year {
@@ -184,21 +201,25 @@ fn name_range(range: DateRange, words: Wording) -> Text {
 
 // A range with no year, among dates that have theirs, would be read as in another date's year.
 fn loses_year(range_in_month: Str, words: Wording) -> Bool {
-  year = `{year}`
-  words.date.contains(year)
-    and not words.with_year.contains(year)
-    and not range_in_month.contains(year)
+  has_year(words.date) and not has_year(words.with_year) and not has_year(range_in_month)
 }
+
+fn has_year(form: Str) -> Bool { form.contains(`{year}`) }
 
 fn from_to(first: Str, last: Str, words: Wording) -> Text {
   fill(words.date_range, [("first", first), ("last", last)])
 }
 
-// The day after December 31, 9999 has no name, so it's "the next day".
 fn name_later_date(dates: [DateRange], later: Int, words: Wording) -> Text? {
+  name_date_with_year(try later_date(dates, later), words)
+}
+
+// Returns the date to name for the end of a span, if its clause is about one date. The day after
+// December 31, 9999 has no name, so it's "the next day".
+fn later_date(dates: [DateRange], later: Int) -> time.Date? {
   [range] = dates else return none
   if range.first != range.last { return none }
-  name_date_with_year(try range.first.plus_days(later), words)
+  range.first.plus_days(later)
 }
 
 fn name_date_with_year(date: time.Date, words: Wording) -> Text {

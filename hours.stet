@@ -151,7 +151,11 @@ fn put_into_words(week: Week, changed: [Exception], words: Wording) -> Descripti
   claim weekly.are_grouped(result.weekly) and dated.are_grouped(result.dated)
 
   usual = weekly.clauses(week, words)
-  unusual = dated.clauses(changed, words)
+  var unusual = dated.clauses(changed, words)
+  if dated.lack_years(unusual, words) {
+    unusual = dated.clauses(changed, Wording { ..words, with_year: words.with_needed_year })
+  }
+
   texts = usual.map(clause => clause.text) + unusual.map(clause => clause.text)
   text = if texts.is_empty() { words.closed } else { texts.join(words.clause_separator) }
   Description { text, weekly: usual, dated: unusual }

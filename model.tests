@@ -133,7 +133,10 @@ pub fn year_long_schedules(seed: u64, count: Size = 20) -> List<Schedule> {
 
     Schedule {
       intervals: random_schedule(edit rng).intervals,
-      exceptions: given.map(((day, hours)) => Exception { date: date_of(first + day), spans: hours }),
+      exceptions: given.map(((day, hours)) => Exception {
+        date: date_of(first + day),
+        spans: hours,
+      }),
     }
   })
 }

@@ -26,14 +26,16 @@ pub fn hours(spans: [Span], words: Wording, name_day: fn(Int) -> Text?) -> Text 
   list(texts, words)
 }
 
-// A time alone would be read as the first such time after the start, so a span of 24 hours or more
-// needs its last day too.
+// Returns how many days after its first day the span ends, if the text has to say. A time alone
+// would be read as the first such time after the start, so that's for a span of 24 hours or more.
+pub fn days_to_end(span: Span) -> Int? {
+  if span.end - span.start < minutes_per_day { none } else { (span.end - 1) / minutes_per_day }
+}
+
 fn end_of(span: Span, words: Wording, name_day: fn(Int) -> Text?) -> Text {
   minute = span.end % minutes_per_day
   end = if minute == 0 { words.end_of_day } else { time(minute, words) }
-  if span.end - span.start < minutes_per_day { return end }
-
-  days_later = (span.end - 1) / minutes_per_day
+  days_later = days_to_end(span) else return end
   if name_day(days_later) is some(day) {
     fill(words.end_on_day, [("day", day), ("time", end)])
   } else if days_later == 1 {

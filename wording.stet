@@ -28,10 +28,11 @@ pub data Wording {
   days_of_month: [Text; 31]? = none,
 
   // `with_year` goes round all of a clause's dates if they're in one year, and otherwise round
-  // each. To write 2027-12-24, put `{year}` in `date` instead. Leave it out of both for no year at
-  // all.
+  // each. To write 2027-12-24, put `{year}` in `date` instead. Leave it out of both for no year.
+  // `with_needed_year` then stands in for `with_year` if the text names dates a year or more apart.
   date: Text = `{day} {month}`,
   with_year: Text = `{dates} {year}`,
+  with_needed_year: Text = `{dates} {year}`,
   date_range: Text = `{first} to {last}`,
 
   // For a range within one month, which may have a `{year}`. If it's none, or would lose a year
@@ -89,6 +90,7 @@ pub fn check(wording: Wording) fails BadWording {
   check_field("every_day_except", wording.every_day_except, ["days"])
   check_field("date", wording.date, ["day", "month"], ["year"])
   check_field("with_year", wording.with_year, ["dates"], ["year"])
+  check_field("with_needed_year", wording.with_needed_year, ["dates", "year"])
   check_field("date_range", wording.date_range, ["first", "last"])
   check_field("range_in_month", wording.range_in_month, ["first", "last", "month"], ["year"])
   check_field("span", wording.span, ["start", "end"])

@@ -20,6 +20,7 @@ test "every template is checked" {
     ("every_day_except", Wording { every_day_except: "" }),
     ("date", Wording { date: "" }),
     ("with_year", Wording { with_year: "" }),
+    ("with_needed_year", Wording { with_needed_year: "" }),
     ("date_range", Wording { date_range: "" }),
     ("range_in_month", Wording { range_in_month: "" }),
     ("span", Wording { span: "" }),

@@ -1,6 +1,8 @@
 // A wording with no year gets one when its dates need it.
+import time
 import ./helpers { date, exceptions, on, workdays }
-import ./hours { Exception, Wording, describe }
+import ./hours { BadWording, Exception, Wording, describe }
+import ./model { Schedule }
 
 const no_year = Wording { with_year: `{dates}` }
 
@@ -21,4 +23,102 @@ test "the same day of two years is told with its years" {
 test closure {
   "2027-12-30", "2029-01-02" => "30 December 2027 to 2 January 2029 closed"
   "2027-12-24", "2028-01-03" => "24 December to 3 January closed"
+}
+
+fn closed(dates: Str) -> Text { on_a_sign(exceptions(dates.words().list())) }
+
+// December 25, 2027 is a Saturday, so it isn't named.
+test closed {
+  "2027-03-01 2028-02-29" => "1 March and 29 February closed"
+  "2027-03-01 2028-03-01" => "1 March 2027 and 1 March 2028 closed"
+  "2028-02-29 2029-02-28" => "29 February and 28 February closed"
+  "2028-02-29 2029-03-01" => "29 February 2028 and 1 March 2029 closed"
+  "2027-12-25 2028-12-25" => "25 December closed"
+  "9999-01-01 9999-12-31" => "1 January and 31 December closed"
+  "0000-01-04 9999-12-28" => "4 January 0000 and 28 December 9999 closed"
+}
+
+fn dates_alone(given: Str) -> Text {
+  describe([], exceptions(given.split(',').list()), no_year).text
+}
+
+// A span's last day counts only where it's named.
+test dates_alone {
+  "2027-06-01 09:00-17:00+366"                        => "1 June 2027 09:00–1 June 2028 17:00"
+  "2027-06-01 09:00-24:00+365"                        => "1 June 09:00–31 May 24:00"
+  "2027-06-01 09:00-17:00,2028-05-31 08:00-08:00+1"   => "1 June 2027 09:00–17:00; 31 May 2028 08:00–1 June 2028 08:00"
+  "2027-06-01 09:00-17:00,2028-05-31 08:00-07:59"     => "1 June 09:00–17:00; 31 May 08:00–07:59"
+  "2027-06-01 20:00-04:00+2,2028-05-31 20:00-04:00+2" => "1 June and 31 May 20:00–04:00 2 days later"
+  "9999-01-01 09:00-17:00,9999-12-31 08:00-08:00+1"   => "1 January 09:00–17:00; 31 December 08:00–08:00 the next day"
+}
+
+test "the needed year has a template of its own" {
+  given = exceptions(["2027-03-26", "2027-05-03", "2028-04-14 09:00-12:00"])
+  expect on_a_sign(given, Wording { ..no_year, with_needed_year: `{dates} ({year})` })
+    == "26 March and 3 May (2027) closed; 14 April (2028) 09:00–12:00"
+}
+
+test "that template has to have the year, whatever the schedule" {
+  words = Wording { ..each(no_year, Wording {}), with_needed_year: `{dates}` }
+  expect describe([], [], words) fails BadWording {
+    field: "with_needed_year",
+    flaw: :missing("year"),
+  }
+}
+
+fn described(given: Schedule, words: Wording) -> hours.Description {
+  describe(given.intervals, given.exceptions, words)
+}
+
+// Reads the dates that are named off the text, in a wording that marks each one.
+fn names_an_anniversary(given: Schedule) -> Bool {
+  marked = Wording {
+    ..no_year,
+    months: ["1", "2", "3", "4", "5", "6", "7", "8", "9", "10", "11", "12"],
+    date: `<{year} {month} {day}>`,
+    range_in_month: none,
+  }
+
+  text = described(given, marked).text
+  named = text.split('<').list()[1..].map(rest => {
+    [year, month, day] = rest.cut('>').0.words().filter_map(word => word.to_int())
+      else panic("{rest} doesn't begin with a date")
+    time.Date { year, month, day }
+  })
+
+  first = named.min() else return false
+  anniversary = time.Date.of(first.year + 1, first.month, first.day)
+    else time.Date { year: first.year + 1, month: 3, day: 1 }
+  named.any(other => other >= anniversary)
+}
+
+test "the years are given just when the text reaches an anniversary, as `with_year` would" (
+  seed: u64,
+) {
+  words = Wording { with_year: `[{dates}]`, with_needed_year: `{dates} ({year})` }
+  for given in model.year_long_schedules(seed) + model.random_schedules(seed, 20) {
+    told = described(given, words)
+    if names_an_anniversary(given) {
+      expect told == described(given, Wording { with_year: `{dates} ({year})` })
+    } else {
+      // Every other part of this text is a year.
+      with_years = described(given, Wording { with_year: `[{dates}]|{year}|` }).text
+      expect told.text == with_years.split('|').list().chunks(2).map(parts => parts[0]).join("")
+    }
+  }
+}
+
+test "a wording that has a year never uses the needed one" (seed: u64, is_in_date: Bool) {
+  words = if is_in_date { Wording { ..no_year, date: `{day} {month} {year}` } } else { Wording {} }
+  other = Wording { ..words, with_needed_year: `{dates} ({year})` }
+  for given in model.year_long_schedules(seed) {
+    expect described(given, other) == described(given, words)
+  }
+}
+
+test "a year in `range_in_month` alone doesn't keep the other dates from getting theirs" {
+  words = Wording { ..no_year, range_in_month: `{first}–{last} {month} {year}` }
+  given = exceptions(["2027-12-27", "2028-12-27", "2028-12-28"])
+  expect on_a_sign(given, words)
+    == on_a_sign(given, Wording { ..words, with_year: words.with_needed_year })
 }
