@@ -39,6 +39,8 @@ SPEC.md leaves these open. Each is followed by the answer that the package gives
 6. The words say what the clauses say, so a reader isn't sent to a closed door.
 7. In one description, a day and month without a year never stand for two dates, and no range or span
    reads as years shorter than it is.
+8. The wording changes only the words and the choice of phrasing, never a clause's days, dates or
+   spans. Its `first_weekday` sets the order that the weekly clauses and their days come in.
 
 ## Other rules
 - The shorter phrasing is chosen for each weekly clause, by the characters that a person sees. A tie

@@ -89,6 +89,8 @@ These are proved of the whole call:
 - **The same words.** Two schedules with the same usual week, and the same open minutes on every
   date, get the same description in the same wording, text included, or are both refused. It doesn't
   matter how their intervals or exceptions were split, repeated or ordered.
+- **The wording changes only the words.** Any two wordings give a schedule clauses with the same days,
+  dates and spans, though `first_weekday` can reorder the weekly clauses and their days.
 - **What's refused.** It fails with `OutsideCalendar` only if an exception is in the calendar's
   first week, or reaches its last 15 days. It fails with `BadWording` just when its check of the
   templates does, whatever the schedule. That check is only tested.

@@ -76,14 +76,23 @@ spec fn are_apart(dates: [DateRange]) -> Bool {
   }
 }
 
+// These exceptions alone decide each clause's place, dates and spans.
+pub spec fn are_decided_by(all: [DatedClause], changed: [Exception]) -> Bool {
+  groups = by_spans(changed).entry_list()
+  all.size == groups.size and every i, one in all {
+    one.spans == groups[i].key and one.dates == ranges(groups[i].value)
+  }
+}
+
 // Returns a clause for each set of dates that have the same spans.
 pub fn clauses(changed: [Exception], words: Wording) -> List<DatedClause> {
   proved require are_in_order(changed)
   proved require every change in changed { schedule.are_joined(change.spans) }
   claim restate(result, changed)
   claim are_grouped(result)
+  claim are_decided_by(result, changed)
 
-  groups = changed.group_by(change => change.spans)
+  groups = by_spans(changed)
   prove every spans, group in groups {
     are_in_order(group) and group == changed.filter(change => change.spans == spans)
   }
@@ -113,8 +122,12 @@ pub fn clauses(changed: [Exception], words: Wording) -> List<DatedClause> {
   all
 }
 
+fn by_spans(changed: [Exception]) -> Map<List<Span>, List<Exception>> {
+  changed.group_by(change => change.spans)
+}
+
 fn clause(group: [Exception], spans: [Span], words: Wording) -> DatedClause {
-  claim result.spans == spans
+  claim result.spans == spans and result.dates == ranges(group)
   claim every day: Int {
     has_day(result.dates, day) == meaning.is_replaced(group, day)
   }

@@ -149,6 +149,7 @@ fn put_into_words(week: Week, changed: [Exception], words: Wording) -> Descripti
   claim weekly.are_in_one_piece(result.weekly, week)
   claim dated.restate(result.dated, changed)
   claim weekly.are_grouped(result.weekly) and dated.are_grouped(result.dated)
+  claim weekly.are_decided_by(result.weekly, week) and dated.are_decided_by(result.dated, changed)
 
   usual = weekly.clauses(week, words)
   var unusual = dated.clauses(changed, words)

@@ -1,10 +1,11 @@
 // Rules that compare two calls, and harms that never happen. This file is only here for its proofs,
 // and users can't import it.
 import ./changes
-import ./hours { Exception, Interval, Wording, describe }
+import ./hours { Exception, Interval, Weekday, Wording, describe }
 import ./meaning { day_of_minute, is_given, is_replaced, is_scheduled }
 import ./schedule { is_usually_open, minutes_per_day, minutes_per_week }
 import ./week { Week }
+import ./weekly
 
 // However the weekly intervals are split, repeated or ordered, the description is the same.
 pub proof fn same_minutes_same_words(
@@ -60,6 +61,33 @@ pub proof fn same_schedule_same_words(
     }
 
     changes.same_minutes_same_dates(week_a, dates_a, dates_b)
+  }
+}
+
+// The wording never changes a clause's days, dates or spans. Its first weekday can reorder the
+// weekly clauses and their days.
+pub proof fn wording_changes_only_words(
+  intervals: [Interval],
+  exceptions: [Exception],
+  a: Wording,
+  b: Wording,
+) {
+  claim if describe(intervals, exceptions, a) returns one
+      and describe(intervals, exceptions, b) returns other {
+    one.dated.size == other.dated.size and every i, clause in one.dated {
+      clause.dates == other.dated[i].dates and clause.spans == other.dated[i].spans
+    }
+  }
+
+  claim if describe(intervals, exceptions, a) returns one
+      and describe(intervals, exceptions, b) returns other {
+    every clause in one.weekly { weekly.has_same_clause(other.weekly, clause) }
+  }
+
+  if describe(intervals, exceptions, a) returns one
+      and describe(intervals, exceptions, b) returns other
+      and Week.new(intervals) returns usual {
+    weekly.same_week_same_clauses(one.weekly, other.weekly, usual)
   }
 }
 

@@ -1,4 +1,6 @@
 // The clauses about the usual week.
+part proofs/weekly
+
 import unicode
 import ./phrases
 import ./runs { Run }
@@ -40,6 +42,23 @@ pub spec fn are_grouped(all: [WeeklyClause]) -> Bool {
   }
 }
 
+// The week alone decides which clauses there are, and which days and spans each has.
+pub spec fn are_decided_by(all: [WeeklyClause], week: Week) -> Bool {
+  (every one in all { not one.days.is_empty() and not one.spans.is_empty() })
+    and every day: Weekday {
+      spans = week.told_on(day)
+      (spans.is_empty() or any one in all { one.days.has(day) })
+        and every one in all { one.days.has(day) == (one.spans == spans) }
+    }
+}
+
+// True if a clause has the same days as this one, in any order, and the same spans.
+pub spec fn has_same_clause(all: [WeeklyClause], one: WeeklyClause) -> Bool {
+  any other in all {
+    other.spans == one.spans and every day: Weekday { other.days.has(day) == one.days.has(day) }
+  }
+}
+
 // Returns a clause for each set of days that have the same spans. Days with none are left out.
 pub fn clauses(week: Week, words: Wording) -> List<WeeklyClause> {
   claim every minute in 0..minutes_per_week {
@@ -50,6 +69,7 @@ pub fn clauses(week: Week, words: Wording) -> List<WeeklyClause> {
 
   claim are_grouped(result)
   claim are_in_one_piece(result, week)
+  claim are_decided_by(result, week)
 
   told = Weekday.all.map(day => week.told_on(day))
   prove every spans in told { schedule.are_joined(spans) }
@@ -60,7 +80,8 @@ pub fn clauses(week: Week, words: Wording) -> List<WeeklyClause> {
 fn group(told: [List<Span>], words: Wording) -> List<WeeklyClause> {
   require told.size == 7
   claim every one in result {
-    every day in one.days { one.spans == told[Int(day)] }
+    not one.spans.is_empty()
+      and every day: Weekday { one.days.has(day) == (one.spans == told[Int(day)]) }
   }
 
   claim every one in result {
