@@ -1,38 +1,9 @@
 # Notes
 
-## Open questions
-SPEC.md leaves these open. Each is followed by the answer that the package gives today.
-
-1. **Which minutes does an exception replace?** The hours that belong to its date. Once touching
-   intervals are joined, a span of up to 24 hours belongs to the day that it starts on. So closing a
-   Saturday cancels Saturday night, and leaves Friday night running until 02:00. A longer span
-   belongs to each day that it touches, from midnight to midnight, so that closing one day of a
-   round-the-clock week closes just that day. It follows that five shifts of 08:00–08:00 in a row
-   are one long span, and that closing a day among them closes it from midnight and not from 08:00.
-   It also follows that closing the Friday of "Friday 18:00–Monday 06:00" leaves Saturday to Monday
-   open, and that giving that Friday a span that ends on Sunday changes nothing. The alternative is
-   for an exception to replace the whole of any span that's told under its day.
-2. **Is a span of whole days "crossing midnight"?** No. One that starts and ends at midnight is told
-   as "Monday to Friday 24 hours". Any other is told under its first day, however long it is, as in
-   "Friday 18:00–Monday 06:00". But an opening that has a whole day, on dates that are all usually
-   open round the clock, is told only on the dates that change. So closing that Friday early gives
-   "24 December 2027 00:00–14:00", and not a span from Monday. In a week with no gap, such an opening
-   may have no first day at all.
-3. **What if a date is given twice?** Its spans are put together, since that's one way of splitting
-   them. So a date that's given both as closed and with hours has those hours. In the same way, an
-   exception's span that runs on into later dates is open on them, even if they're given as closed.
-4. **May a date be called "closed" while the night before runs into it?** Yes, since no span belongs
-   to it, even if that night lasts most of the day: "23 December 2027 20:00–24 December 2027 20:00;
-   24 December 2027 closed". The alternative is to repeat those hours under the second date.
-5. **May a date repeat part of an earlier date's long span?** Yes, if it has to be mentioned to cancel
-   its usual night: "24 December 2027 18:00–25 December 2027 24:00; 25 December 2027 24 hours". The
-   alternative is shorter: a dated span would replace the usual hours of every date that it reaches.
-   But the clauses would then no longer read as the input does.
-
 ## Rules that must always hold
 1. The clauses cover exactly the minutes that I passed in: none is added, and none is lost.
 2. An opening that runs past midnight is told under the day that it starts on, in one piece, apart
-   from the round-the-clock days of question 2.
+   from the two kinds below that are told a day at a time.
 3. The same open minutes give the same words, however I split, repeated or ordered my intervals.
 4. Days with the same hours are told together, and no day is in two clauses.
 5. I get the shorter of the direct listing and "every day except …", in my own wording.
@@ -43,6 +14,21 @@ SPEC.md leaves these open. Each is followed by the answer that the package gives
    spans. Its `first_weekday` sets the order that the weekly clauses and their days come in.
 
 ## Other rules
+- An exception replaces the hours that belong to its date. Once touching intervals are joined, a span
+  of up to 24 hours belongs to the day that it starts on, and a longer one to each day that it touches,
+  from midnight to midnight. Five shifts of 08:00–08:00 in a row are one long span, so closing a day
+  among them closes it from midnight and not from 08:00.
+- Two kinds of long opening are told a day at a time. One starts and ends at midnight, as in "Monday to
+  Friday 24 hours". The other has a whole day and lies on dates that are all usually open round the
+  clock, and is told only on the dates that change. So closing that Friday early gives
+  "24 December 2027 00:00–14:00", and not a span from Monday.
+- If a date is given twice, its spans are put together, so one that's given both as closed and with
+  hours has those hours. An exception's span that runs on into later dates is open on them, even if
+  they're given as closed.
+- A date can be called "closed" while the night before runs into it, even for most of the day:
+  "23 December 2027 20:00–24 December 2027 20:00; 24 December 2027 closed".
+- A date repeats its part of an earlier date's long span if it has usual hours to cancel, and no others
+  to give: "24 December 2027 18:00–25 December 2027 24:00; 25 December 2027 24 hours".
 - The shorter phrasing is chosen for each weekly clause, by the characters that a person sees. A tie
   goes to the listing. So in English "Monday to Saturday" beats "every day except Sunday", unless the
   wording has no `weekday_range`.

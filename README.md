@@ -45,6 +45,39 @@ It fails with `BadWording` if a template lacks a placeholder or has an unknown o
 `OutsideCalendar` if an exception changes a day outside the years 0 to 9999, or a date would need
 a span of over 24 hours that ends after them.
 
+## Changing a long opening once
+**An exception on a long opening's first date leaves its later dates open.** If you close just the
+Friday of "Friday 18:00–Monday 06:00", it's still open from Saturday 00:00 to Monday 06:00. Nor does
+giving that Friday `18:00-06:00+2` end it on Sunday. The minutes can't tell a weekend window from a run
+of 24-hour shifts, and closing the Monday of "Monday 08:00–Saturday 08:00" mustn't close the week.
+
+So give an exception for each date whose hours change:
+
+```stet
+import time
+import local/hours { Exception, Interval, Span }
+
+fn december(day: time.Day) -> time.Date { time.Date { year: 2027, month: 12, day } }
+
+fn main() {
+  window = [Interval { day: :friday, span: Span.parse("18:00-06:00+3") }]
+
+  // To cancel it once, close all four dates, from Friday to Monday.
+  // Friday 18:00–Monday 06:00; 24–27 December 2027 closed
+  canceled = december(24).through(december(27)).map(date => Exception { date })
+  Console.print(hours.describe(window, canceled).text)
+
+  // To end it on Sunday at 06:00, give Sunday the hours that it keeps, and close Monday.
+  // Friday 18:00–Monday 06:00; 24 December 2027 18:00–26 December 2027 06:00;
+  // 26 December 2027 00:00–06:00; 27 December 2027 closed
+  sunday = Exception { date: december(26), spans: [Span.parse("00:00-06:00")] }
+  Console.print(hours.describe(window, [sunday, Exception { date: december(27) }]).text)
+}
+```
+
+An exception replaces all of its date's hours, so give again any others that the date should keep, such
+as Monday's 09:00–17:00.
+
 ## Text without years
 For a sign, set `with_year` to `{dates}`. The package has no clock, so **text without years speaks of
 the twelve months from its earliest date,** whatever today is. It's up to you to leave out dates that

@@ -53,6 +53,34 @@ test "a long span is told whole under its first date, even if usual hours have p
   expect description.dated.map(clause => clause.text) == ["24 December 2027 {told}"]
 }
 
+fn dates_told(days: Str, usual: Str, given: Str) -> Text {
+  description = describe(on(days, usual), exceptions(given.split(',').list()))
+  description.dated.map(clause => clause.text).join("; ")
+}
+
+fn weekend_window(given: Str) -> Text { dates_told("fri", "18:00-06:00+3", given) }
+
+test "an exception on a long opening's first date leaves its later dates open" {
+  expect weekend_window("2027-12-24")
+    == "24 December 2027 closed; 25 December 2027 00:00–27 December 2027 06:00"
+  expect weekend_window("2027-12-24 18:00-06:00+2") == ""
+  expect dates_told("mon", "08:00-08:00+5", "2027-12-20")
+    == "20 December 2027 closed; 21 December 2027 00:00–25 December 2027 08:00"
+}
+
+test "a weekend window can be canceled once, or ended on Sunday, as README.md shows" {
+  expect weekend_window("2027-12-24,2027-12-25,2027-12-26,2027-12-27")
+    == "24–27 December 2027 closed"
+  expect weekend_window("2027-12-26 00:00-06:00,2027-12-27")
+    == "24 December 2027 18:00–26 December 2027 06:00; 26 December 2027 00:00–06:00; "
+      + "27 December 2027 closed"
+}
+
+test "a date can be closed while the night before runs into it" {
+  expect dates_told("fri", "21:00-23:00", "2027-12-23 20:00-20:00+1,2027-12-24")
+    == "23 December 2027 20:00–24 December 2027 20:00; 24 December 2027 closed"
+}
+
 fn dates_at_an_office(given: [Exception]) -> List<Text> {
   describe(on(workdays, "09:00-17:00"), given).dated.map(clause => clause.text)
 }
