@@ -42,8 +42,7 @@ demo/main.stet is a longer program, with a twelve-hour clock and a German wordin
   wording.stet lists its fields and their placeholders.
 
 It fails with `BadWording` if a template lacks a placeholder or has an unknown one, and with
-`OutsideCalendar` if an exception changes a day outside the years 0 to 9999, or a date would need
-a span of over 24 hours that ends after them.
+`OutsideCalendar` only if a day that it would have to tell of is outside the years 0 to 9999.
 
 ## Changing a long opening once
 **An exception on a long opening's first date leaves its later dates open.** If you close just the
@@ -124,9 +123,11 @@ These are proved of the whole call:
   matter how their intervals or exceptions were split, repeated or ordered.
 - **The wording changes only the words.** Any two wordings give a schedule clauses with the same days,
   dates and spans, though `first_weekday` can reorder the weekly clauses and their days.
-- **What's refused.** It fails with `OutsideCalendar` only if an exception is in the calendar's
-  first week, or reaches its last 15 days. It fails with `BadWording` just when its check of the
-  templates does, whatever the schedule. That check is only tested.
+- **What's refused.** It fails with `BadWording` just when its check of the templates does, whatever
+  the schedule. That check is only tested. Otherwise it fails with `OutsideCalendar` just when a day
+  that it would have to tell of has no date. It has to tell of a day that loses usual hours, gains some
+  that no earlier date's long span has, or starts a long span that the usual week doesn't have. It also
+  has to tell of the last day of a span of over 24 hours that starts on such a day.
 
 The proofs say nothing of a call that panics. Their terms, such as which minutes an exception
 replaces, are defined in meaning.stet and schedule.stet. The claims are on `describe` and in

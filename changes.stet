@@ -86,6 +86,10 @@ pub spec fn are_faithful(told: [Exception], week: Week, exceptions: [Exception])
     }
 }
 
+pub spec fn has_refused_day(week: Week, exceptions: [Exception]) -> Bool {
+  meaning.lacks_a_date(at => is_open(week, exceptions, at), at => week.has(at))
+}
+
 // Returns each date that a description mentions, with its spans.
 pub fn to_mention(week: Week, exceptions: [Exception]) -> List<Exception> fails OutsideCalendar {
   claim if succeeds {
@@ -93,6 +97,7 @@ pub fn to_mention(week: Week, exceptions: [Exception]) -> List<Exception> fails 
   }
 
   claim if succeeds { are_faithful(result, week, exceptions) }
+  claim fails == has_refused_day(week, exceptions)
   claim if fails {
     any each in exceptions { not meaning.is_well_inside_calendar(each) }
   }
@@ -111,6 +116,10 @@ fn find(week: Week, exceptions: [Exception]) -> List<Exception> fails OutsideCal
   }
 
   claim fails == has_refused_day(week, exceptions)
+  claim if fails {
+    any day in -reach..reach { is_refused(week, day, at => is_open(week, exceptions, at)) }
+  }
+
   claim if succeeds { tells_every_change(result, week, exceptions) }
   claim if succeeds { are_faithful(result, week, exceptions) }
   claim if fails {

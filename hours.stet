@@ -124,14 +124,23 @@ pub fn describe(
     weekly.are_grouped(result.weekly) and dated.are_grouped(result.dated)
   }
 
-  // Only a flawed wording, or an exception at the very edge of the calendar, is refused.
+  // Only a flawed wording is refused, or a schedule that has to tell of a day with no date.
   claim (fails BadWording) == (wording.check(words) fails)
+  claim if not (fails BadWording) {
+    (fails OutsideCalendar) == meaning.lacks_a_date(
+      at => is_scheduled(intervals, exceptions, at),
+      at => is_usually_open(intervals, at),
+    )
+  }
+
+  // This doesn't use the rule for which days are told of, so it would show a mistake in it.
   claim if fails OutsideCalendar(_) {
     any each in exceptions { not meaning.is_well_inside_calendar(each) }
   }
 
   wording.check(words)
   week = Week.new(intervals)
+  proof changes.week_needs_same_dates(week, intervals, exceptions)
   changed = changes.to_mention(week, exceptions)
   description = put_into_words(week, changed, words)
   proof clauses_keep_schedule(description, intervals, exceptions, week, changed)

@@ -145,6 +145,12 @@ test "an opening of any length is told if it ends within the calendar, and other
   }
 }
 
+test "a date near the calendar's ends is refused only if its opening leaves the calendar" {
+  expect dates_at_an_office(exceptions(["0000-01-04", "9999-12-28"]))
+    == ["4 January 0000 and 28 December 9999 closed"]
+  expect describe(on("mon", "08:00-08:00+5"), exceptions(["9999-12-28"])) fails OutsideCalendar {}
+}
+
 type Few = Int where 0 <= it < 5
 type Length = Int where 0 < it <= 4 * 1440
 data EdgeException { is_late: Bool, day: Few, spans: List<(MinuteOfDay, Length)> }

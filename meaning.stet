@@ -112,6 +112,81 @@ pub spec fn keeps_its_start(span: Span, day: Int, open: fn(Int) -> Bool) -> Bool
   span.end - span.start <= minutes_per_day or not open(day * minutes_per_day + span.start - 1)
 }
 
+// A long opening that the usual week doesn't have.
+spec fn is_unusual_long(
+  start: Int,
+  end: Int,
+  open: fn(Int) -> Bool,
+  usual: fn(Int) -> Bool,
+) -> Bool {
+  is_long(start, end, open, usual) and not is_stretch(start, end, usual)
+}
+
+pub spec fn starts_unusual_long(day: Int, open: fn(Int) -> Bool, usual: fn(Int) -> Bool) -> Bool {
+  any start: Int {
+    any end: Int {
+      day_of_minute(start) == day and is_unusual_long(start, end, open, usual)
+    }
+  }
+}
+
+// The minute is in a long opening that an earlier date's clause has.
+pub spec fn is_told_earlier(
+  day: Int,
+  minute: Int,
+  open: fn(Int) -> Bool,
+  usual: fn(Int) -> Bool,
+) -> Bool {
+  any start: Int {
+    any end: Int {
+      start < day * minutes_per_day <= minute < end and is_unusual_long(start, end, open, usual)
+    }
+  }
+}
+
+pub spec fn is_untold(
+  day: Int,
+  minute: Int,
+  open: fn(Int) -> Bool,
+  usual: fn(Int) -> Bool,
+) -> Bool {
+  belongs_to(day, minute, open) and not is_told_earlier(day, minute, open, usual)
+}
+
+pub spec fn keeps_usual_hours(day: Int, open: fn(Int) -> Bool, usual: fn(Int) -> Bool) -> Bool {
+  every minute in day * minutes_per_day..(day + 2) * minutes_per_day {
+    if belongs_to(day, minute, usual) { open(minute) }
+  }
+}
+
+// A description has to tell of a day that starts an unusual long opening, loses any of its usual
+// hours, or gains some that no earlier date tells.
+pub spec fn needs_mention(day: Int, open: fn(Int) -> Bool, usual: fn(Int) -> Bool) -> Bool {
+  starts_unusual_long(day, open, usual)
+    or not keeps_usual_hours(day, open, usual)
+    or any minute in day * minutes_per_day..(day + 2) * minutes_per_day {
+      is_untold(day, minute, open, usual) and not belongs_to(day, minute, usual)
+    }
+}
+
+// The day has no date, or starts a long opening whose last day has none.
+pub spec fn leaves_calendar(day: Int, open: fn(Int) -> Bool, usual: fn(Int) -> Bool) -> Bool {
+  not is_in_calendar(day) or any start: Int {
+    any end: Int {
+      day_of_minute(start) == day
+        and is_long(start, end, open, usual)
+        and not is_in_calendar(day_of_minute(end - 1))
+    }
+  }
+}
+
+// A description would have to tell of a day that has no date.
+pub spec fn lacks_a_date(open: fn(Int) -> Bool, usual: fn(Int) -> Bool) -> Bool {
+  any day: Int {
+    needs_mention(day, open, usual) and leaves_calendar(day, open, usual)
+  }
+}
+
 pub spec fn is_in_calendar(day: Int) -> Bool {
   first = day_of_date(time.Date { year: 0, month: 1, day: 1 })
   last = day_of_date(time.Date { year: 9999, month: 12, day: 31 })

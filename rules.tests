@@ -1,6 +1,9 @@
 // Tries the rules in NOTES.md on random schedules.
 import random
-import ./hours { Description, Exception, Interval, Span, Weekday, Wording, describe }
+import time
+import ./hours {
+  Description, Exception, Interval, OutsideCalendar, Span, Weekday, Wording, describe,
+}
 import ./model {
   Schedule, cell_of, cells_per_day, cells_per_week, date_of, day_of, random_schedules,
 }
@@ -253,6 +256,35 @@ fn usual_spans(given: Schedule, day: Int) -> List<Span> {
   }
 
   spans
+}
+
+// Moving a schedule by whole weeks moves its description. So one that's made further inside the
+// calendar shows which days have to be told of.
+test "a schedule is refused just if it would have to tell of a day with no date" (seed: u64) {
+  first = day_of(time.Date { year: 0, month: 1, day: 1 })
+  last = day_of(time.Date { year: 9999, month: 12, day: 31 })
+  for given in random_schedules(seed, 20) {
+    days = given.exceptions.map(each => day_of(each.date)).sorted()
+    if days.is_empty() { continue }
+
+    told_of = schedule_of(described(given)).exceptions.flat_map(each => {
+      day = day_of(each.date)
+      long = each.spans.filter(span => span.end - span.start > 1440)
+      long.map(span => day + (span.end - 1) / 1440) + [day]
+    })
+
+    back = (first - days[0]).round_up(7)
+    forward = (last - days[days.size - 1]).round_down(7)
+    for shift in [back, back + 7, forward - 7, forward] {
+      moved =
+        given.exceptions.map(each => Exception { ..each, date: date_of(day_of(each.date) + shift) })
+      if told_of.all(day => first <= day + shift <= last) {
+        expect describe(given.intervals, moved) succeeds
+      } else {
+        expect describe(given.intervals, moved) fails OutsideCalendar {}
+      }
+    }
+  }
 }
 
 test "clauses, days and dates come in order" (seed: u64, first_weekday: Weekday) {

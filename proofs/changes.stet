@@ -19,9 +19,7 @@ spec fn are_usually_open(week: Week, day: Int, spans: [Span]) -> Bool {
 }
 
 spec fn keeps_usual_hours(week: Week, day: Int, open: fn(Int) -> Bool) -> Bool {
-  every minute in day * minutes_per_day..(day + 2) * minutes_per_day {
-    if week.belongs_to(day, minute) { open(minute) }
-  }
+  meaning.keeps_usual_hours(day, open, at => week.has(at))
 }
 
 spec fn are_near(nearby: [Run], exceptions: [Exception]) -> Bool {
@@ -76,19 +74,12 @@ spec fn is_usual(week: Week, start: Int, end: Int) -> Bool {
   meaning.is_stretch(start, end, at => week.has(at))
 }
 
-// The minute is in a long opening that an earlier date's clause has.
 spec fn is_told_earlier(week: Week, day: Int, minute: Int, open: fn(Int) -> Bool) -> Bool {
-  any start: Int {
-    any end: Int {
-      start < day * minutes_per_day <= minute < end
-        and is_long(week, start, end, open)
-        and not is_usual(week, start, end)
-    }
-  }
+  meaning.is_told_earlier(day, minute, open, at => week.has(at))
 }
 
 spec fn is_untold(week: Week, day: Int, minute: Int, open: fn(Int) -> Bool) -> Bool {
-  meaning.belongs_to(day, minute, open) and not is_told_earlier(week, day, minute, open)
+  meaning.is_untold(day, minute, open, at => week.has(at))
 }
 
 spec fn are_untold(spans: [Span], week: Week, day: Int, open: fn(Int) -> Bool) -> Bool {
@@ -109,21 +100,11 @@ spec fn is_in_long_from(week: Week, day: Int, minute: Int, open: fn(Int) -> Bool
 }
 
 spec fn starts_unusual_long(week: Week, day: Int, open: fn(Int) -> Bool) -> Bool {
-  any start: Int {
-    any end: Int {
-      day_of_minute(start) == day
-        and is_long(week, start, end, open)
-        and not is_usual(week, start, end)
-    }
-  }
+  meaning.starts_unusual_long(day, open, at => week.has(at))
 }
 
 spec fn needs_mention(week: Week, day: Int, open: fn(Int) -> Bool) -> Bool {
-  starts_unusual_long(week, day, open)
-    or not keeps_usual_hours(week, day, open)
-    or any minute in day * minutes_per_day..(day + 2) * minutes_per_day {
-      is_untold(week, day, minute, open) and not week.belongs_to(day, minute)
-    }
+  meaning.needs_mention(day, open, at => week.has(at))
 }
 
 // True if the day's spans have this minute, supposing that the day is mentioned.
@@ -163,23 +144,12 @@ spec fn tells_every_change(found: [Exception], week: Week, exceptions: [Exceptio
   is_telling(found, week, at => is_open(week, exceptions, at), _ => true)
 }
 
-// The day has no date, or starts a long opening whose last day has none.
 spec fn leaves_calendar(week: Week, day: Int, open: fn(Int) -> Bool) -> Bool {
-  not meaning.is_in_calendar(day) or any start: Int {
-    any end: Int {
-      day_of_minute(start) == day
-        and is_long(week, start, end, open)
-        and not meaning.is_in_calendar(day_of_minute(end - 1))
-    }
-  }
+  meaning.leaves_calendar(day, open, at => week.has(at))
 }
 
 spec fn is_refused(week: Week, day: Int, open: fn(Int) -> Bool) -> Bool {
   needs_mention(week, day, open) and leaves_calendar(week, day, open)
-}
-
-spec fn has_refused_day(week: Week, exceptions: [Exception]) -> Bool {
-  any day in -reach..reach { is_refused(week, day, at => is_open(week, exceptions, at)) }
 }
 
 spec fn has_usual_hours(week: Week, exception: Exception) -> Bool {
@@ -374,4 +344,25 @@ pub proof fn week_stands_for_intervals(
   claim is_open(week, exceptions, minute) == meaning.is_scheduled(intervals, exceptions, minute)
 
   meaning.owner_is_local(minute, at => week.has(at), at => is_usually_open(intervals, at))
+}
+
+pub proof fn week_needs_same_dates(week: Week, intervals: [Interval], exceptions: [Exception]) {
+  require every at in 0..minutes_per_week { week.is_open(at) == is_usually_open(intervals, at) }
+  claim has_refused_day(week, exceptions) == meaning.lacks_a_date(
+    at => meaning.is_scheduled(intervals, exceptions, at),
+    at => is_usually_open(intervals, at),
+  )
+
+  prove every minute in -meaning.far()..meaning.far() {
+    is_open(week, exceptions, minute) == meaning.is_scheduled(intervals, exceptions, minute)
+  } by {
+    week_stands_for_intervals(week, intervals, exceptions, minute)
+  }
+
+  meaning.same_minutes_need_same_dates(
+    at => is_open(week, exceptions, at),
+    at => week.has(at),
+    at => meaning.is_scheduled(intervals, exceptions, at),
+    at => is_usually_open(intervals, at),
+  )
 }

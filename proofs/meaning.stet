@@ -88,3 +88,56 @@ proof fn has_same_span(a: [Span], b: [Span], day: Int, span: Span) {
 
   stretch_is_one_span(b, day, start, end)
 }
+
+// Further than the minutes of any day that an Int can count.
+pub spec fn far() -> Int { (Int.max_value() + 9) * minutes_per_day }
+
+pub spec fn agree(a: fn(Int) -> Bool, b: fn(Int) -> Bool) -> Bool {
+  every at in -far()..far() { a(at) == b(at) }
+}
+
+pub proof fn same_minutes_need_same_dates(
+  a: fn(Int) -> Bool,
+  usual_a: fn(Int) -> Bool,
+  b: fn(Int) -> Bool,
+  usual_b: fn(Int) -> Bool,
+) {
+  require agree(a, b), agree(usual_a, usual_b)
+  claim lacks_a_date(a, usual_a) == lacks_a_date(b, usual_b)
+
+  prove every day: Int {
+    needs_mention(day, a, usual_a) == needs_mention(day, b, usual_b)
+      and leaves_calendar(day, a, usual_a) == leaves_calendar(day, b, usual_b)
+  } by {
+    same_minutes_need_same_day(day, a, usual_a, b, usual_b)
+  }
+}
+
+proof fn same_minutes_need_same_day(
+  day: Int,
+  a: fn(Int) -> Bool,
+  usual_a: fn(Int) -> Bool,
+  b: fn(Int) -> Bool,
+  usual_b: fn(Int) -> Bool,
+) {
+  require Int.min_value() <= day <= Int.max_value(), agree(a, b), agree(usual_a, usual_b)
+  claim needs_mention(day, a, usual_a) == needs_mention(day, b, usual_b)
+  claim leaves_calendar(day, a, usual_a) == leaves_calendar(day, b, usual_b)
+
+  prove every start: Int {
+    every end: Int {
+      is_long(start, end, a, usual_a) == is_long(start, end, b, usual_b)
+        and is_stretch(start, end, usual_a) == is_stretch(start, end, usual_b)
+    }
+  }
+
+  prove every minute in day * minutes_per_day..(day + 2) * minutes_per_day {
+    belongs_to(day, minute, usual_a) == belongs_to(day, minute, usual_b)
+      and is_untold(day, minute, a, usual_a) == is_untold(day, minute, b, usual_b)
+  } by {
+    belonging_is_local(day, minute, a, b)
+    belonging_is_local(day, minute, usual_a, usual_b)
+  }
+
+  prove starts_unusual_long(day, a, usual_a) == starts_unusual_long(day, b, usual_b)
+}
