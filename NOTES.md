@@ -5,7 +5,8 @@
 2. An opening that runs past midnight is told under the day that it starts on, in one piece, apart
    from the two kinds below that are told a day at a time.
 3. The same open minutes give the same words, however I split, repeated or ordered my intervals.
-4. Days with the same hours are told together, and no day is in two clauses.
+4. Days with the same hours are told together, and no day is in two clauses. A date inside an earlier
+   date's long span is mentioned only to give or cancel other hours, or to join two ranges.
 5. I get the shorter of the direct listing and "every day except …", in my own wording.
 6. The words say what the clauses say, so a reader isn't sent to a closed door.
 7. In one description, a day and month without a year never stand for two dates, and no range or span

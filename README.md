@@ -116,6 +116,10 @@ intervals, exceptions and wording:
   hours starts when you open.
 - **Equal hours are told together.** No two weekly clauses have the same hours, and nor do two dated
   ones. No weekday or date is in two clauses, or twice in one.
+- **No date is there just to repeat hours.** A date inside an earlier date's long span is mentioned
+  only to give or cancel other hours, or to join two ranges. So is any other date: it gives a minute
+  that's in neither its usual hours nor such a span, or it cancels a usual one, or its clause has its
+  usual hours and the dates on both sides.
 
 These are proved of the whole call:
 - **The same words.** Two schedules with the same usual week, and the same open minutes on every
@@ -130,8 +134,8 @@ These are proved of the whole call:
   has to tell of the last day of a span of over 24 hours that starts on such a day.
 
 The proofs say nothing of a call that panics. Their terms, such as which minutes an exception
-replaces, are defined in meaning.stet and schedule.stet. The claims are on `describe` and in
-proved.stet.
+replaces, are defined in meaning.stet and schedule.stet, and those about clauses in weekly.stet and
+dated.stet. The claims are on `describe` and in proved.stet.
 
 These are only tested. The random schedules are checked against a slow model, and have exceptions
 around leap days and new years, weeks apart, and in the same month of different years.
@@ -141,7 +145,7 @@ around leap days and new years, weeks apart, and in the same month of different 
   its earliest date. Those schedules have dates, ranges and spans that end close to an anniversary.
 - The shorter phrasing is chosen. Every set of weekdays is tried in four wordings, with the week
   starting on each day, and on both sides of a tie.
-- A date is mentioned only if its usual hours won't do, or to join two ranges.
+- Leaving out a date would change the minutes, unless it starts a long span or joins two ranges.
 - The two kinds of long opening that the proof leaves out are told a day at a time.
 - The order of the clauses, and of their weekdays.
 - `Span.parse`, and which templates are refused.

@@ -2,7 +2,7 @@
 //
 // The exceptions are first applied to the usual week, and the dates are then read off the open
 // minutes alone. So the way that the exceptions were written can't show in the result.
-part proofs/changes, proofs/nearby, proofs/nights, proofs/same_dates
+part proofs/changes, proofs/nearby, proofs/nights, proofs/repeats, proofs/same_dates
 
 import time
 import ./meaning {
@@ -86,6 +86,31 @@ pub spec fn are_faithful(told: [Exception], week: Week, exceptions: [Exception])
     }
 }
 
+// Each date gives or cancels other hours than an earlier date's long span has, or joins two ranges.
+pub spec fn are_all_needed(told: [Exception], week: Week, exceptions: [Exception]) -> Bool {
+  every each in told {
+    gives_other_hours(each, told, week)
+      or not keeps_usual_hours(week, day_of_date(each.date), at => is_open(week, exceptions, at))
+      or (has_usual_hours(week, each) and is_like_its_neighbors(each, told))
+  }
+}
+
+pub spec fn gives_other_hours(each: Exception, told: [Exception], week: Week) -> Bool {
+  day = day_of_date(each.date)
+  any minute: Int {
+    spans_have(each.spans, day, minute)
+      and not week.belongs_to(day, minute)
+      and not is_in_earlier_long(told, day, minute)
+  }
+}
+
+pub spec fn is_in_earlier_long(told: [Exception], day: Int, minute: Int) -> Bool {
+  any each in told {
+    day_of_date(each.date) < day
+      and meaning.long_spans_have(each.spans, day_of_date(each.date), minute)
+  }
+}
+
 pub spec fn has_refused_day(week: Week, exceptions: [Exception]) -> Bool {
   meaning.lacks_a_date(at => is_open(week, exceptions, at), at => week.has(at))
 }
@@ -97,6 +122,7 @@ pub fn to_mention(week: Week, exceptions: [Exception]) -> List<Exception> fails 
   }
 
   claim if succeeds { are_faithful(result, week, exceptions) }
+  claim if succeeds { are_all_needed(result, week, exceptions) }
   claim fails == has_refused_day(week, exceptions)
   claim if fails {
     any each in exceptions { not meaning.is_well_inside_calendar(each) }
@@ -105,6 +131,7 @@ pub fn to_mention(week: Week, exceptions: [Exception]) -> List<Exception> fails 
   found = find(week, exceptions)
   filled = fill_gaps(week, found)
   proof filling_is_faithful(filled, week, found, exceptions)
+  proof every_date_is_needed(filled, week, found, exceptions)
   filled
 }
 

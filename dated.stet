@@ -43,6 +43,50 @@ pub spec fn keep_their_starts(all: [DatedClause], open: fn(Int) -> Bool) -> Bool
   }
 }
 
+// A clause has this day for one of three reasons. It gives a minute that's neither among the day's
+// usual hours nor in an earlier date's long span, or it cancels one that's usual, or it joins two
+// ranges.
+pub spec fn is_needed(
+  all: [DatedClause],
+  one: DatedClause,
+  day: Int,
+  open: fn(Int) -> Bool,
+  usual: fn(Int) -> Bool,
+) -> Bool {
+  gives = any minute: Int {
+    meaning.spans_have(one.spans, day, minute)
+      and not meaning.belongs_to(day, minute, usual)
+      and not is_in_earlier_long(all, day, minute)
+  }
+
+  joins = has_day(one.dates, day - 1)
+    and has_day(one.dates, day + 1)
+    and meaning.are_spans_of(one.spans, day, usual)
+  gives or not meaning.keeps_usual_hours(day, open, usual) or joins
+}
+
+pub spec fn is_in_earlier_long(all: [DatedClause], day: Int, minute: Int) -> Bool {
+  any one in all {
+    any earlier: Int {
+      earlier < day
+        and has_day(one.dates, earlier)
+        and meaning.long_spans_have(one.spans, earlier, minute)
+    }
+  }
+}
+
+pub spec fn are_all_needed(
+  all: [DatedClause],
+  open: fn(Int) -> Bool,
+  usual: fn(Int) -> Bool,
+) -> Bool {
+  every one in all {
+    every day: Int {
+      if has_day(one.dates, day) { is_needed(all, one, day, open, usual) }
+    }
+  }
+}
+
 // The clauses have just the dates of these exceptions, each with its own spans.
 pub spec fn restate(all: [DatedClause], changed: [Exception]) -> Bool {
   (every change in changed {

@@ -5,6 +5,7 @@ pub module
 
 part proofs/hours
 
+import time
 import ./changes
 import ./dated
 import ./meaning { has_span, is_scheduled }
@@ -124,6 +125,15 @@ pub fn describe(
     weekly.are_grouped(result.weekly) and dated.are_grouped(result.dated)
   }
 
+  // No date is mentioned just to repeat its usual hours, or part of an earlier date's long span.
+  claim if succeeds {
+    dated.are_all_needed(
+      result.dated,
+      at => is_scheduled(intervals, exceptions, at),
+      at => is_usually_open(intervals, at),
+    )
+  }
+
   // Only a flawed wording is refused, or a schedule that has to tell of a day with no date.
   claim (fails BadWording) == (wording.check(words) fails)
   claim if not (fails BadWording) {
@@ -144,6 +154,7 @@ pub fn describe(
   changed = changes.to_mention(week, exceptions)
   description = put_into_words(week, changed, words)
   proof clauses_keep_schedule(description, intervals, exceptions, week, changed)
+  proof clauses_are_needed(description.dated, intervals, exceptions, week, changed)
   description
 }
 

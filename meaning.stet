@@ -16,6 +16,14 @@ pub spec fn spans_have(spans: [Span], day: Int, minute: Int) -> Bool {
   any span in spans { span.start <= minute - day * minutes_per_day < span.end }
 }
 
+// The same, for just the spans of over 24 hours.
+pub spec fn long_spans_have(spans: [Span], day: Int, minute: Int) -> Bool {
+  any span in spans {
+    span.end - span.start > minutes_per_day
+      and span.start <= minute - day * minutes_per_day < span.end
+  }
+}
+
 // True if one of these spans, which start on this day, runs from just `start` to just `end`.
 pub spec fn has_span(spans: [Span], day: Int, start: Int, end: Int) -> Bool {
   any span in spans {

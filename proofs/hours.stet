@@ -157,3 +157,72 @@ proof fn span_is_the_opening(
   prove span != schedule.whole_day
   prove not week.has(from - 1)
 }
+
+proof fn clauses_are_needed(
+  all: [DatedClause],
+  intervals: [Interval],
+  exceptions: [Exception],
+  week: Week,
+  changed: [Exception],
+) {
+  require every at in 0..minutes_per_week { week.is_open(at) == is_usually_open(intervals, at) }
+  require changes.are_all_needed(changed, week, exceptions), dated.restate(all, changed)
+  claim every one in all {
+    every day: Int {
+      if dated.has_day(one.dates, day) {
+        dated.is_needed(
+          all,
+          one,
+          day,
+          at => is_scheduled(intervals, exceptions, at),
+          at => is_usually_open(intervals, at),
+        )
+      }
+    }
+  } by {
+    clause_is_needed(all, one, day, exceptions, week, changed)
+    prove every minute in day * minutes_per_day..(day + 2) * minutes_per_day {
+      changes.is_open(week, exceptions, minute) == is_scheduled(intervals, exceptions, minute)
+        and week.belongs_to(day, minute)
+          == meaning.belongs_to(day, minute, at => is_usually_open(intervals, at))
+    } by {
+      changes.week_stands_for_intervals(week, intervals, exceptions, minute)
+      meaning.belonging_is_local(
+        day,
+        minute,
+        at => week.has(at),
+        at => is_usually_open(intervals, at),
+      )
+    }
+  }
+}
+
+proof fn clause_is_needed(
+  all: [DatedClause],
+  one: DatedClause,
+  day: Int,
+  exceptions: [Exception],
+  week: Week,
+  changed: [Exception],
+) {
+  require changes.are_all_needed(changed, week, exceptions), dated.restate(all, changed)
+  require all.has(one), dated.has_day(one.dates, day), Int.min_value() <= day <= Int.max_value()
+  claim dated.is_needed(
+    all,
+    one,
+    day,
+    at => changes.is_open(week, exceptions, at),
+    at => week.has(at),
+  )
+
+  prove every minute: Int {
+    if dated.is_in_earlier_long(all, day, minute) {
+      changes.is_in_earlier_long(changed, day, minute)
+    }
+  }
+
+  if changed.first_where(each => meaning.day_of_date(each.date) == day and each.spans == one.spans)
+      is some(change) {
+    time.epoch_day_round_trip(change.date)
+  }
+}
