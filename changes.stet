@@ -143,6 +143,8 @@ fn find(week: Week, exceptions: [Exception]) -> List<Exception> fails OutsideCal
   }
 
   claim fails == has_refused_day(week, exceptions)
+
+  // The refused day's minutes fit in an Int, so two schedules can be compared on it.
   claim if fails {
     any day in -reach..reach { is_refused(week, day, at => is_open(week, exceptions, at)) }
   }

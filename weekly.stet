@@ -72,7 +72,6 @@ pub fn clauses(week: Week, words: Wording) -> List<WeeklyClause> {
   claim are_decided_by(result, week)
 
   told = Weekday.all.map(day => week.told_on(day))
-  prove every spans in told { schedule.are_joined(spans) }
   group(told, words)
 }
 

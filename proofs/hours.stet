@@ -152,9 +152,7 @@ proof fn span_is_the_opening(
   offset = (edge - midnight - span.start).floor_div(minutes_per_week) * minutes_per_week
   from = offset + midnight + span.start
   to = offset + midnight + span.end
-  prove every at in from..to { week.has(at) } by { prove schedule.has_weekly(weekday, span, at) }
   prove start <= from and to <= end
-  prove span != schedule.whole_day
   prove not week.has(from - 1)
 }
 
@@ -186,7 +184,6 @@ proof fn clauses_are_needed(
         and week.belongs_to(day, minute)
           == meaning.belongs_to(day, minute, at => is_usually_open(intervals, at))
     } by {
-      changes.week_stands_for_intervals(week, intervals, exceptions, minute)
       meaning.belonging_is_local(
         day,
         minute,

@@ -22,19 +22,6 @@ pub proof fn belonging_shifts(
   }
 
   claim belongs_to(day, minute, a) == belongs_to(day + days, minute + offset, b)
-
-  if day <= day_of_minute(minute) <= day + 1 { night_shifts(minute + offset, -days, b, a) }
-}
-
-proof fn night_shifts(minute: Int, days: Int, a: fn(Int) -> Bool, b: fn(Int) -> Bool) {
-  spec offset = days * minutes_per_day
-  spec midnight = day_of_minute(minute) * minutes_per_day
-
-  require every at in midnight - minutes_per_day..midnight + minutes_per_day {
-    a(at) == b(at + offset)
-  }
-
-  claim if is_in_last_night(minute, a) { is_in_last_night(minute + offset, b) }
 }
 
 pub proof fn owner_is_local(minute: Int, a: fn(Int) -> Bool, b: fn(Int) -> Bool) {
@@ -138,6 +125,4 @@ proof fn same_minutes_need_same_day(
     belonging_is_local(day, minute, a, b)
     belonging_is_local(day, minute, usual_a, usual_b)
   }
-
-  prove starts_unusual_long(day, a, usual_a) == starts_unusual_long(day, b, usual_b)
 }

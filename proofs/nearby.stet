@@ -191,6 +191,7 @@ proof fn stays_in_calendar(week: Week, exceptions: [Exception], nearby: [Run], o
       if has_dates(days) { not leaves_calendar(week, day, at => open.has(at)) }
     }
   } by {
+    // The week after these days is as usual, which stops any opening.
     quiet_around(week, exceptions, nearby, days.end)
     prove every start: Int {
       every end: Int {
