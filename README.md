@@ -152,4 +152,4 @@ around leap days and new years, weeks apart, and in the same month of different 
 - `describe` doesn't panic, even at the ends of the calendar or with an exception on every date.
 
 A week with a dozen exceptions takes well under a millisecond. The time and memory grow with the days
-that the exceptions cover: one on every date of 10,000 years takes 2 to 8 seconds and about 1 GB.
+that the exceptions cover: one on every date of 10,000 years takes 2 to 8 seconds and 1 to 1.5 GB.

@@ -1,5 +1,5 @@
 // Describes the largest schedule there is, with an exception on every date of the calendar.
-import hours { Exception, Interval, Span, Weekday }
+import hours { Exception, Interval, Span, Weekday, Wording }
 import time
 
 fn main() -> u8 {
@@ -8,10 +8,13 @@ fn main() -> u8 {
   first = time.Date { year: 0, month: 1, day: 1 }
   dates = first.through(time.Date { year: 9999, month: 12, day: 31 })
   late_night = Span.parse("20:00-04:00")
-  text = hours.describe(intervals, dates.map(date => Exception { date, spans: [late_night] })).text
-  if text != "every day 18:00–02:00; 1 January 0000 to 31 December 9999 20:00–04:00" {
-    Log.line("the description begins {text.first_bytes(200)}")
-    return 1
+  exceptions = dates.map(date => Exception { date, spans: [late_night] })
+  for words in [Wording {}, Wording { with_year: `{dates}` }] {
+    text = hours.describe(intervals, exceptions, words).text
+    if text != "every day 18:00–02:00; 1 January 0000 to 31 December 9999 20:00–04:00" {
+      Log.line("the description begins {text.first_bytes(200)}")
+      return 1
+    }
   }
 
   0
