@@ -1,12 +1,21 @@
 # Notes
 
+## Open questions
+1. Does an edge cut a long span that both weeks have? If a season changes only the weekdays, and starts
+   in the middle of "Friday 18:00–Monday 06:00", that weekend is open just as both weeks say. I took it
+   that nothing is cut, so it gets no dated clause. It gets one if the two spans differ at all.
+
 ## Rules that must always hold
-1. The clauses cover exactly the minutes that I passed in: none is added, and none is lost.
-2. An opening that runs past midnight is told under the day that it starts on, in one piece, apart
-   from the two kinds below that are told a day at a time.
-3. The same open minutes give the same words, however I split, repeated or ordered my intervals.
+1. The clauses cover exactly the minutes that I passed in: none is added, and none is lost. With
+   seasons, those are the minutes that I'd get by giving each season's dates their hours as exceptions,
+   apart from dates that already have one.
+2. An opening that runs past midnight is told under the day that it starts on, in one piece, at a
+   season's edges too, apart from the three kinds below that are told a day at a time.
+3. The same usual week, the same week on every date and the same open minutes give the same words,
+   however I split, repeated or ordered my seasons, intervals and exceptions.
 4. Days with the same hours are told together, and no day is in two clauses. A date inside an earlier
-   date's long span is mentioned only to give or cancel other hours, or to join two ranges.
+   date's long span is mentioned only to give or cancel other hours, or to join two ranges. No date is
+   in two seasons' clauses.
 5. I get the shorter of the direct listing and "every day except …", in my own wording.
 6. The words say what the clauses say, so a reader isn't sent to a closed door.
 7. In one description, a day and month without a year never stand for two dates, and no range or span
@@ -19,10 +28,20 @@
   of up to 24 hours belongs to the day that it starts on, and a longer one to each day that it touches,
   from midnight to midnight. Five shifts of 08:00–08:00 in a row are one long span, so closing a day
   among them closes it from midnight and not from 08:00.
-- Two kinds of long opening are told a day at a time. One starts and ends at midnight, as in "Monday to
-  Friday 24 hours". The other has a whole day and lies on dates that are all usually open round the
-  clock, and is told only on the dates that change. So closing that Friday early gives
-  "24 December 2027 00:00–14:00", and not a span from Monday.
+- A date's week is its season's, if it has one with hours, and otherwise the usual week. Its usual hours
+  are those that belong to its weekday in that week. An edge is a midnight where the week changes.
+- Three kinds of long opening are told a day at a time. One starts and ends at midnight, as in "Monday
+  to Friday 24 hours". Another has a whole day and lies on dates that are all usually open round the
+  clock, each in its own week. The third has a whole day on a date whose week never closes. They're told
+  only on the dates that change. So closing that Friday early gives "24 December 2027 00:00–14:00", and
+  not a span from Monday.
+- Where an edge cuts a span that either week tells as over 24 hours, every open minute that's left of it
+  is in a dated clause. If it's in the night before, that night is told, even if it's a usual one.
+- An opening of over 24 hours that crosses an edge, and isn't told a day at a time, gets a dated clause
+  unless the week of each of its dates has that very span.
+- A season whose week is the usual one isn't told, but still can't share a date with a different week.
+- A season near the first or last date of the calendar fails with `OutsideCalendar` if its edge leaves
+  something to tell on a day that has no date.
 - If a date is given twice, its spans are put together, so one that's given both as closed and with
   hours has those hours. An exception's span that runs on into later dates is open on them, even if
   they're given as closed.
@@ -33,15 +52,18 @@
 - The shorter phrasing is chosen for each weekly clause, by the characters that a person sees. A tie
   goes to the listing. So in English "Monday to Saturday" beats "every day except Sunday", unless the
   wording has no `weekday_range`.
-- Weekly clauses come first, in the order of their first days, and then dated ones in the order of
-  their first dates.
-- Weekdays with no hours aren't listed. A schedule with no hours at all is "closed", with no clauses.
+- Weekly clauses come first, in the order of their first days. The seasons' follow, and then the dated
+  ones, each in the order of their first dates.
+- Weekdays with no hours aren't listed, except that a season ends by calling closed those that have
+  hours in the usual week and none in its own. A schedule with no hours at all is "closed", with no
+  clauses.
 - Three or more weekdays in a row make a range, which never wraps past the end of the wording's week.
   Two or more dates in a row make one.
 - A range of dates runs on through days that usually have the same hours, such as the weekend in a
-  fortnight's closure.
-- A date isn't mentioned if its usual hours already describe it, even if it was given as an exception.
-  Past dates are mentioned like any others, since the package has no clock.
+  fortnight's closure. A season's ranges have just its own dates.
+- A date isn't mentioned if its usual hours already describe it, even if it was given as an exception,
+  unless it has what an edge left of a long span.
+- Past dates are mentioned like any others, since the package has no clock.
 - A date that wasn't given is mentioned if its night changes. Early hours on 1 January that continue
   the evening before are told under 31 December.
 - An exception replaces all of its date's usual hours. So one for 20:00–24:00 and another for
