@@ -10,11 +10,8 @@ import ./meaning {
 }
 import ./runs { Run }
 import ./schedule { Exception, Interval, Span, is_usually_open, minutes_per_day, minutes_per_week }
-import ./timeline { Timeline, place, place_all }
+import ./timeline { Timeline, date_of, day_of, place, place_all }
 import ./week { Week, one_open_week_is_all }
-
-// Days are counted from Monday, December 29, 1969, so that day 0 is a Monday as it is in a Week.
-const days_before_1970 = 3
 
 // How many days the usual hours can carry an opening on. Any gap in them comes round within a week.
 const margin = 7
@@ -403,17 +400,4 @@ fn usual_hours_suffice(week: Week, open: Timeline, day: Int, spans: [Span]) -> B
   usual_day = Timeline.new(place_all(usual, day))
   spans.all(span => usual_day.is_open_throughout(place(span, day)))
     and usual.all(span => open.is_open_throughout(place(span, day)))
-}
-
-fn day_of(date: time.Date) -> Int {
-  claim result == day_of_date(date)
-
-  date.day_number() + days_before_1970
-}
-
-fn date_of(day: Int) -> time.Date? {
-  claim (result is not none) == meaning.is_in_calendar(day)
-  claim if result is some(date) { day_of_date(date) == day }
-
-  time.Date.from_day_number(try time.DayNumber.of(day - days_before_1970))
 }

@@ -1,6 +1,6 @@
 // Short ways to write a schedule in a test.
 import time
-import ./schedule { Exception, Interval, Span, Weekday }
+import ./schedule { Exception, Interval, Season, Span, Weekday }
 
 // Reads spans such as "09:00-12:00 13:00-17:00".
 pub fn spans(text: Str) -> List<Span> {
@@ -27,6 +27,12 @@ pub fn exception(text: Str) -> Exception {
 }
 
 pub fn exceptions(texts: [Str]) -> List<Exception> { texts.map(text => exception(text)) }
+
+// Makes a season from dates such as "2027-07-01 2027-08-31".
+pub fn season(dates: Str, intervals: [Interval] = []) -> Season {
+  [first, last] = dates.words().list() else panic("a season has two dates")
+  Season { first: date(first), last: date(last), intervals }
+}
 
 pub const workdays = "mon tue wed thu fri"
 pub const all_week = "mon tue wed thu fri sat sun"

@@ -50,6 +50,10 @@ pub spec fn is_in_one_piece(intervals: [Interval], day: Weekday, span: Span) -> 
 // A date whose usual hours are replaced by `spans`. With no spans, it's closed.
 pub data Exception { date: time.Date, spans: List<Span> = [] }
 
+// The dates from `first` to `last`, including both, have these intervals in place of the usual
+// ones. With no intervals, each of those dates is closed, as if by an exception.
+pub data Season { first: time.Date, last: time.Date, intervals: List<Interval> = [] }
+
 pub data BadSpan { given: Text }
 
 BadSpan is Shown {

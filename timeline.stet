@@ -1,9 +1,13 @@
 // A set of open minutes, and the spans that it has on each day. Day 0 begins at minute 0.
 part proofs/timeline
 
-import ./meaning { are_spans_of, day_of_minute, is_stretch, spans_have }
+import time
+import ./meaning { are_spans_of, day_of_date, day_of_minute, is_stretch, spans_have }
 import ./runs { Run }
 import ./schedule { Span, are_joined, minutes_per_day, whole_day }
+
+// Days are counted from Monday, December 29, 1969, so that day 0 is a Monday as it is in a Week.
+const days_before_1970 = 3
 
 pub type Timeline { pub readonly runs: List<Run> }
   claim runs.is_joined(@runs)
@@ -136,4 +140,17 @@ fn Timeline.during(self, from: Int, to: Int) -> [Run] {
 
   rest = @runs[@runs.partition_point(run => run.end <= from)..]
   rest[..rest.partition_point(run => run.start < to)]
+}
+
+pub fn day_of(date: time.Date) -> Int {
+  claim result == day_of_date(date)
+
+  date.day_number() + days_before_1970
+}
+
+pub fn date_of(day: Int) -> time.Date? {
+  claim (result is not none) == meaning.is_in_calendar(day)
+  claim if result is some(date) { day_of_date(date) == day }
+
+  time.Date.from_day_number(try time.DayNumber.of(day - days_before_1970))
 }

@@ -1,0 +1,90 @@
+// Which week each date goes by: its season's, or else the usual one.
+import time
+import ./meaning { day_of_date }
+import ./schedule { Interval, Season, is_usually_open, minutes_per_week }
+import ./timeline { day_of }
+import ./week { Week }
+
+// Each has the earliest date that it applies to.
+pub type BadSeason = reversed_dates(time.Date) | overlap(time.Date)
+
+BadSeason is Shown {
+  fn text(self) -> Text {
+    match self {
+      :reversed_dates(first) => "the season that starts on {first} ends before that date"
+      :overlap(date) => "two seasons with different hours both have {date}"
+    }
+  }
+}
+
+// The dates from `first` to `last`, including both, go by this week.
+pub data Period { first: time.Date, last: time.Date, week: Week }
+
+pub spec fn Period.has(self, day: Int) -> Bool { day_of_date(@first) <= day <= day_of_date(@last) }
+
+// The periods are in order and share no date, and any that touch have different weeks.
+pub spec fn are_joined(periods: [Period]) -> Bool {
+  every j, period in periods {
+    day_of_date(period.first) <= day_of_date(period.last) and every i in 0..j {
+      day_of_date(periods[i].last) + Int(periods[i].week == period.week) < day_of_date(period.first)
+    }
+  }
+}
+
+// The week changes at both ends of each period, so how the seasons were written doesn't show.
+pub type Weeks { pub readonly usual: Week, pub readonly periods: List<Period> }
+  claim are_joined(@periods)
+  claim every period in @periods { period.week != @usual }
+
+// True if this day's week is open in this minute, which can be on any day.
+pub spec fn Weeks.has(self, day: Int, minute: Int) -> Bool { @week_of(day).has(minute) }
+
+pub spec fn Weeks.week_of(self, day: Int) -> Week {
+  if @periods.first_where(period => period.has(day)) is some(period) { period.week } else { @usual }
+}
+
+// A season with no intervals has no week, so only its dates are checked.
+pub fn Weeks.new(intervals: [Interval], seasons: [Season]) -> Weeks fails BadSeason {
+  reversed = seasons.filter(season => day_of(season.last) < day_of(season.first))
+  if reversed.min_by(season => day_of(season.first)) is some(season) {
+    fail :reversed_dates(season.first)
+  }
+
+  with_hours = seasons.filter(season => not season.intervals.is_empty())
+  periods = join(with_hours.map(season => {
+    Period { first: season.first, last: season.last, week: Week.new(season.intervals) }
+  }))
+
+  // Those with the usual week are dropped last, since they can overlap another too.
+  usual = Week.new(intervals)
+  Weeks { periods: periods.filter(period => period.week != usual), usual }
+}
+
+// Sorts the periods, and makes one of any with the same week that touch or overlap.
+fn join(periods: [Period]) -> List<Period> fails BadSeason {
+  var sorted = copy periods
+  sorted.sort_by_int(period => day_of(period.first))
+
+  var joined = List<Period>()
+  for period in sorted {
+    if joined.last() is some(before) {
+      gap = day_of(period.first) - day_of(before.last) - 1
+      if gap < 0 and before.week != period.week { fail :overlap(period.first) }
+      if gap <= 0 and before.week == period.week {
+        if day_of(before.last) < day_of(period.last) { joined[joined.size - 1].last = period.last }
+        continue
+      }
+    }
+
+    joined.push(period)
+  }
+
+  joined
+}
+
+pub fn Weeks.on(self, day: Int) -> read Week {
+  claim result == @week_of(day)
+
+  at = @periods.partition_point(period => day_of(period.last) < day)
+  if at < @periods.size and day_of(@periods[at].first) <= day { @periods[at].week } else { @usual }
+}
