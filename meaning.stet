@@ -2,11 +2,12 @@
 // NOTES.md, and calls none of the code that it judges.
 //
 // Days and minutes are counted from Monday, December 29, 1969. A parameter such as `open` says
-// whether each minute is open.
+// whether each minute is open. `usual(day, minute)` says that of the week that a day goes by, as if
+// every day did.
 part proofs/meaning
 
 import time
-import ./schedule { Exception, Interval, Span, are_joined, minutes_per_day }
+import ./schedule { Exception, Interval, Span, are_joined, minutes_per_day, minutes_per_week }
 
 pub spec fn day_of_date(date: time.Date) -> Int { time.epoch_day(date) + 3 }
 pub spec fn day_of_minute(minute: Int) -> Int { minute.floor_div(minutes_per_day) }
@@ -118,6 +119,30 @@ pub spec fn are_in_order(exceptions: [Exception]) -> Bool {
 // A span of more than 24 hours begins when the place opens.
 pub spec fn keeps_its_start(span: Span, day: Int, open: fn(Int) -> Bool) -> Bool {
   span.end - span.start <= minutes_per_day or not open(day * minutes_per_day + span.start - 1)
+}
+
+// The week of each of its days has this very stretch.
+pub spec fn is_usual_stretch(start: Int, end: Int, usual: fn(Int, Int) -> Bool) -> Bool {
+  start < end and every day in day_of_minute(start)..day_of_minute(end - 1) + 1 {
+    is_stretch(start, end, at => usual(day, at))
+  }
+}
+
+// The weekly clauses tell this as one span, of over 24 hours.
+pub spec fn is_long_span(start: Int, end: Int, week: fn(Int) -> Bool) -> Bool {
+  end - start > minutes_per_day
+    and is_stretch(start, end, week)
+    and (start % minutes_per_day != 0 or end % minutes_per_day != 0)
+}
+
+// The minute is in a long span of its date's week, and an edge cuts that span.
+pub spec fn is_leftover(minute: Int, usual: fn(Int, Int) -> Bool) -> Bool {
+  day = day_of_minute(minute)
+  any start in minute - minutes_per_week..minute + 1 {
+    any end in minute + 1..start + minutes_per_week {
+      is_long_span(start, end, at => usual(day, at)) and not is_usual_stretch(start, end, usual)
+    }
+  }
 }
 
 // A long opening that the usual week doesn't have.

@@ -113,11 +113,26 @@ pub fn Timeline.run_across(self, minute: Int) -> Run? {
 
   claim (result is not none) == (@has(minute - 1) and @has(minute))
 
-  run = try @during(minute, minute + 1).first()
+  run = try @run_at(minute)
   if run.start < minute { run } else { none }
 }
 
-fn is_whole_days(run: Run) -> Bool {
+pub fn Timeline.run_at(self, minute: Int) -> Run? {
+  claim if result is some(run) { @runs.has(run) and run.start <= minute < run.end }
+  claim (result is not none) == @has(minute)
+
+  @during(minute, minute + 1).first()
+}
+
+// Returns the days that have any of these minutes.
+pub fn days_of(minutes: Run) -> Run {
+  Run {
+    start: minutes.start.floor_div(minutes_per_day),
+    end: minutes.end.ceil_div(minutes_per_day),
+  }
+}
+
+pub fn is_whole_days(run: Run) -> Bool {
   run.start % minutes_per_day == 0 and run.end % minutes_per_day == 0
 }
 

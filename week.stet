@@ -99,6 +99,20 @@ pub fn Week.has_stretch(self, minutes: Run) -> Bool {
     and not @is_open_throughout(Run { start: minutes.end, end: minutes.end + 1 })
 }
 
+// Returns the minutes of the span that has this one, in any week, if it's told as over 24 hours.
+pub fn Week.long_span_at(self, minute: Int) -> Run? {
+  monday = minute.round_down(minutes_per_week)
+  run = try @three_weeks.run_at(minute - monday)
+  if run.end - run.start <= minutes_per_day or timeline.is_whole_days(run) { return none }
+  Run { start: monday + run.start, end: monday + run.end }
+}
+
+pub fn Week.never_closes(self) -> Bool {
+  claim result == every minute in 0..minutes_per_week { @has(minute) }
+
+  @is_open_throughout(Run { start: 0, end: minutes_per_week })
+}
+
 // The minutes can be in any week, or in several.
 pub fn Week.is_open_throughout(self, minutes: Run) -> Bool {
   claim result == every minute in minutes.start..minutes.end { @has(minute) }

@@ -1,8 +1,9 @@
 // Which week each date goes by: its season's, or else the usual one.
 import time
 import ./meaning { day_of_date }
-import ./schedule { Interval, Season, is_usually_open, minutes_per_week }
-import ./timeline { day_of }
+import ./runs { Run }
+import ./schedule { Interval, Season, is_usually_open, minutes_per_day, minutes_per_week }
+import ./timeline { day_of, days_of }
 import ./week { Week }
 
 // Each has the earliest date that it applies to.
@@ -87,4 +88,33 @@ pub fn Weeks.on(self, day: Int) -> read Week {
 
   at = @periods.partition_point(period => day_of(period.last) < day)
   if at < @periods.size and day_of(@periods[at].first) <= day { @periods[at].week } else { @usual }
+}
+
+// True if the week of each of its days has this very opening. An edge within it then cuts nothing.
+pub fn Weeks.has_stretch(self, minutes: Run) -> Bool {
+  claim result == meaning.is_usual_stretch(minutes.start, minutes.end, (on, at) => @has(on, at))
+
+  days = days_of(minutes)
+  every day in days.start..days.end { @on(day).has_stretch(minutes) }
+}
+
+// True if any of these minutes is what an edge has left of a span of over 24 hours.
+pub fn Weeks.has_leftover(self, minutes: Run) -> Bool {
+  claim result == any minute in minutes.start..minutes.end {
+    meaning.is_leftover(minute, (on, at) => @has(on, at))
+  }
+
+  days = days_of(minutes)
+  any day in days.start..days.end {
+    // A long span reaches the start or the end of each of its days, so none lies between these.
+    @is_leftover(max(minutes.start, day * minutes_per_day))
+      or @is_leftover(min(minutes.end, (day + 1) * minutes_per_day) - 1)
+  }
+}
+
+fn Weeks.is_leftover(self, minute: Int) -> Bool {
+  claim result == meaning.is_leftover(minute, (on, at) => @has(on, at))
+
+  week = @on(minute.floor_div(minutes_per_day))
+  week.long_span_at(minute) is some(span) and not @has_stretch(span)
 }

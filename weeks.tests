@@ -1,4 +1,4 @@
-import ./helpers { date, on, season, workdays }
+import ./helpers { date, on, season, spans, workdays }
 
 fn office() -> List<Interval> { on(workdays, "09:00-17:00") }
 fn mornings() -> List<Interval> { on(workdays, "08:00-14:00") }
@@ -43,4 +43,28 @@ test "reversed dates are refused before any overlap, with the earliest first dat
 fn complaint(seasons: [Season]) -> Text {
   _ = Weeks.new(office(), seasons) catch e { return "{e}" }
   "nothing"
+}
+
+// The season starts on a Sunday, in the middle of the usual weekend window.
+fn weekends(day: Str, hours: Str) -> Weeks {
+  Weeks.new(on("fri", "18:00-06:00+3"), [season("2027-12-12 2028-01-12", on(day, hours))])
+}
+
+fn minutes(day: Str, span: Str) -> Run { timeline.place(spans(span)[0], day_of(date(day))) }
+
+test "an edge leaves part of a long span of either week" {
+  weeks = weekends("sat", "10:00-06:00+2")
+  expect weeks.has_leftover(minutes("2027-12-10", "18:00-18:01"))
+  expect weeks.has_leftover(minutes("2027-12-09", "22:00-18:01"))
+  expect weeks.has_leftover(minutes("2027-12-13", "05:59-09:00"))
+  expect not weeks.has_leftover(minutes("2027-12-09", "22:00-18:00"))
+  expect not weeks.has_leftover(minutes(each("2027-12-05", "2027-12-19"), "00:00-24:00"))
+  expect not weeks.has_stretch(minutes("2027-12-10", "18:00-06:00+3"))
+}
+
+test "it doesn't cut a span that both weeks have, or days that are told one by one" {
+  window = minutes("2027-12-10", "18:00-06:00+3")
+  both = weekends("fri", "09:00-12:00 18:00-06:00+3")
+  expect both.has_stretch(window) and not both.has_leftover(window)
+  expect not weekends("sat", "00:00-24:00+1").has_leftover(minutes("2027-12-12", "00:00-24:00"))
 }
