@@ -1,9 +1,9 @@
 // December 24 and 31, 2027 are Fridays.
-import ./helpers { all_week, exceptions, on, workdays }
-import ./schedule { Interval }
+import ./helpers { all_week, exceptions, on, season, workdays }
+import ./schedule { Interval, Season }
 
-fn found(usual: [Interval], given: [Str]) -> List<Exception> {
-  find(Week.new(usual), exceptions(given))
+fn found(usual: [Interval], given: [Str], seasons: [Season] = []) -> List<Exception> {
+  find(Weeks.new(usual, seasons), exceptions(given))
 }
 
 fn office() -> List<Interval> { on(workdays, "09:00-17:00") }
@@ -103,4 +103,51 @@ test "hours that would need a date outside the calendar are refused" {
   expect found(on("fri", "18:00-06:00+3"), ["0000-01-03 00:00-09:00"]) fails OutsideCalendar {}
   expect found(on("fri", "18:00-06:00+3"), ["9999-12-31 20:00-24:00"]) fails OutsideCalendar {}
   expect "{OutsideCalendar {}}".ends_with("outside the years 0 to 9999")
+}
+
+test "a date's usual hours are its season's" {
+  winter = season("2027-12-01 2027-12-31", on(workdays, "10:00-15:00"))
+  expect found(office(), ["2027-12-23 10:00-15:00", "2027-12-24 09:00-17:00"], [winter])
+    == exceptions(["2027-12-24 09:00-17:00"])
+}
+
+test "hours that join across an edge are told under the date that they start on" {
+  expect found(bar(), [], [season("2027-12-01 2027-12-31", on(all_week, "01:00-03:00"))])
+    == exceptions(["2027-11-30 18:00-03:00"])
+  expect found(office(), [], [season("2027-12-01 2027-12-30", on(all_week, "22:00-09:00"))])
+    == exceptions(["2027-12-30 22:00-17:00"])
+}
+
+fn window() -> List<Interval> { on("fri", "18:00-06:00+3") }
+
+test "what an edge leaves of either week's long span is told, even if it's whole days" {
+  expect found(window(), [], [season("2027-12-25 2027-12-26", office())])
+    == exceptions(["2027-12-24 18:00-24:00", "2027-12-27 00:00-06:00"])
+  expect found(office(), [], [season("2027-12-25 2027-12-26", window())])
+    == exceptions(["2027-12-25 00:00-24:00", "2027-12-26 00:00-24:00"])
+}
+
+test "a cut span is told a day at a time if it runs into a week that never closes" {
+  expect found(window(), [], [season("2027-12-26 2027-12-29", on(all_week, "00:00-24:00"))])
+    == exceptions(["2027-12-24 18:00-24:00", "2027-12-25 00:00-24:00"])
+}
+
+test "the end of a cut span is told with the night before, if that has all of it" {
+  expect found(on("sun", "22:00-08:00"), [], [season("2027-12-27 2027-12-29", window())])
+    == exceptions(["2027-12-26 22:00-08:00"])
+}
+
+test "an exception that gives back the rest of a cut span is told" {
+  given = ["2027-12-24 18:00-06:00+3"]
+  expect found([], given, [season("2027-12-21 2027-12-24", window())]) == exceptions(given)
+}
+
+test "a long span that both weeks have isn't told again at the edge" {
+  expect found(window(), [], [season("2027-12-26 2028-01-01", window() + office())]).is_empty()
+}
+
+test "a season can fill the calendar, unless that leaves something to tell outside it" {
+  ever = season("0000-01-01 9999-12-31", on(all_week, "20:00-04:00"))
+  expect found(bar(), [], [ever]).is_empty()
+  expect found(window(), [], [ever]) fails OutsideCalendar {}
 }

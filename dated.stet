@@ -23,14 +23,14 @@ pub spec fn mention(all: [DatedClause], day: Int) -> Bool {
 }
 
 // True if a clause gives this minute, or if it usually belongs to a day that none mentions.
-pub spec fn say_open(all: [DatedClause], minute: Int, usual: fn(Int) -> Bool) -> Bool {
+pub spec fn say_open(all: [DatedClause], minute: Int, usual: fn(Int, Int) -> Bool) -> Bool {
   is_given = any one in all {
     any day: Int {
       has_day(one.dates, day) and meaning.spans_have(one.spans, day, minute)
     }
   }
 
-  is_given or (usual(minute) and not mention(all, meaning.owner(minute, usual)))
+  is_given or meaning.is_kept(minute, usual, day => mention(all, day))
 }
 
 pub spec fn keep_their_starts(all: [DatedClause], open: fn(Int) -> Bool) -> Bool {
@@ -43,25 +43,25 @@ pub spec fn keep_their_starts(all: [DatedClause], open: fn(Int) -> Bool) -> Bool
   }
 }
 
-// A clause has this day for one of three reasons. It gives a minute that's neither among the day's
-// usual hours nor in an earlier date's long span, or it cancels one that's usual, or it joins two
-// ranges.
+// A clause has this day for one of three reasons. It gives a minute that's in no earlier date's
+// long span, and isn't among the day's usual hours or is left over at an edge. Or it cancels one
+// that's usual, or it joins two ranges.
 pub spec fn is_needed(
   all: [DatedClause],
   one: DatedClause,
   day: Int,
   open: fn(Int) -> Bool,
-  usual: fn(Int) -> Bool,
+  usual: fn(Int, Int) -> Bool,
 ) -> Bool {
   gives = any minute: Int {
     meaning.spans_have(one.spans, day, minute)
-      and not meaning.belongs_to(day, minute, usual)
+      and not meaning.goes_without_saying(day, minute, usual)
       and not is_in_earlier_long(all, day, minute)
   }
 
   joins = has_day(one.dates, day - 1)
     and has_day(one.dates, day + 1)
-    and meaning.are_spans_of(one.spans, day, usual)
+    and meaning.are_spans_of(one.spans, day, at => usual(day, at))
   gives or not meaning.keeps_usual_hours(day, open, usual) or joins
 }
 
@@ -78,7 +78,7 @@ pub spec fn is_in_earlier_long(all: [DatedClause], day: Int, minute: Int) -> Boo
 pub spec fn are_all_needed(
   all: [DatedClause],
   open: fn(Int) -> Bool,
-  usual: fn(Int) -> Bool,
+  usual: fn(Int, Int) -> Bool,
 ) -> Bool {
   every one in all {
     every day: Int {

@@ -13,6 +13,7 @@ import ./schedule { is_usually_open, minutes_per_day, minutes_per_week }
 import ./template
 import ./week { Week }
 import ./weekly
+import ./weeks { Weeks }
 import ./wording
 
 pub type Weekday = schedule.Weekday
@@ -40,7 +41,7 @@ pub data Description { text: Text, weekly: List<WeeklyClause>, dated: List<Dated
 
 // True if the clauses alone say that this minute is open.
 internal spec fn Description.says_open(self, minute: Int) -> Bool {
-  dated.say_open(@dated, minute, at => weekly.say_open(@weekly, at))
+  dated.say_open(@dated, minute, (_, at) => weekly.say_open(@weekly, at))
 }
 
 // True if one span runs from just `start` to just `end`, under the day that it starts on. That's in
@@ -98,7 +99,7 @@ pub fn describe(
           start,
           end,
           at => is_scheduled(intervals, exceptions, at),
-          at => is_usually_open(intervals, at),
+          (_, at) => is_usually_open(intervals, at),
         ) {
           result.tells_whole(start, end)
         }
@@ -130,7 +131,7 @@ pub fn describe(
     dated.are_all_needed(
       result.dated,
       at => is_scheduled(intervals, exceptions, at),
-      at => is_usually_open(intervals, at),
+      (_, at) => is_usually_open(intervals, at),
     )
   }
 
@@ -139,7 +140,7 @@ pub fn describe(
   claim if not (fails BadWording) {
     (fails OutsideCalendar) == meaning.lacks_a_date(
       at => is_scheduled(intervals, exceptions, at),
-      at => is_usually_open(intervals, at),
+      (_, at) => is_usually_open(intervals, at),
     )
   }
 
@@ -149,12 +150,12 @@ pub fn describe(
   }
 
   wording.check(words)
-  week = Week.new(intervals)
-  proof changes.week_needs_same_dates(week, intervals, exceptions)
-  changed = changes.to_mention(week, exceptions)
-  description = put_into_words(week, changed, words)
-  proof clauses_keep_schedule(description, intervals, exceptions, week, changed)
-  proof clauses_are_needed(description.dated, intervals, exceptions, week, changed)
+  weeks = Weeks.new(intervals, []) catch _ { panic("there are no seasons") }
+  proof changes.week_needs_same_dates(weeks, intervals, exceptions)
+  changed = changes.to_mention(weeks, exceptions)
+  description = put_into_words(weeks.usual, changed, words)
+  proof clauses_keep_schedule(description, intervals, exceptions, weeks, changed)
+  proof clauses_are_needed(description.dated, intervals, exceptions, weeks, changed)
   description
 }
 

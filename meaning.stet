@@ -43,18 +43,28 @@ pub spec fn is_night(start: Int, end: Int, open: fn(Int) -> Bool) -> Bool {
     and is_stretch(start, end, open)
 }
 
-// These minutes are told one day at a time. Either they're whole days, or they have a whole day and
-// are all on dates that are usually open round the clock.
-pub spec fn goes_by_days(start: Int, end: Int, usual: fn(Int) -> Bool) -> Bool {
+// These minutes are told one day at a time. They're whole days, or they have a whole day and are
+// all on dates that are usually open round the clock, or they have a whole day whose week never
+// closes.
+pub spec fn goes_by_days(start: Int, end: Int, usual: fn(Int, Int) -> Bool) -> Bool {
   first_midnight = day_of_minute(start) * minutes_per_day
   last_midnight = (day_of_minute(end - 1) + 1) * minutes_per_day
   has_whole_day = day_of_minute(start - 1) + 1 < day_of_minute(end)
   (start == first_midnight and end == last_midnight)
-    or (has_whole_day and every at in first_midnight..last_midnight { usual(at) })
+    or (has_whole_day
+      and every at in first_midnight..last_midnight { usual(day_of_minute(at), at) })
+    or any day in day_of_minute(start - 1) + 1..day_of_minute(end) {
+      every at in 0..minutes_per_week { usual(day, at) }
+    }
 }
 
 // A stretch of over 24 hours that has to be told in one piece.
-pub spec fn is_long(start: Int, end: Int, open: fn(Int) -> Bool, usual: fn(Int) -> Bool) -> Bool {
+pub spec fn is_long(
+  start: Int,
+  end: Int,
+  open: fn(Int) -> Bool,
+  usual: fn(Int, Int) -> Bool,
+) -> Bool {
   end - start > minutes_per_day
     and is_stretch(start, end, open)
     and not goes_by_days(start, end, usual)
@@ -77,6 +87,11 @@ pub spec fn belongs_to(day: Int, minute: Int, open: fn(Int) -> Bool) -> Bool {
   open(minute) and owner(minute, open) == day
 }
 
+// The minute is in this day's usual hours. At an edge, it can be in those of two days.
+pub spec fn is_usual_on(day: Int, minute: Int, usual: fn(Int, Int) -> Bool) -> Bool {
+  belongs_to(day, minute, at => usual(day, at))
+}
+
 // The spans have just the minutes that belong to this day.
 pub spec fn are_spans_of(spans: [Span], day: Int, open: fn(Int) -> Bool) -> Bool {
   are_joined(spans)
@@ -96,15 +111,21 @@ pub spec fn is_given(exceptions: [Exception], minute: Int) -> Bool {
   }
 }
 
+// The minute is in the usual hours of a day that isn't replaced.
+pub spec fn is_kept(minute: Int, usual: fn(Int, Int) -> Bool, replaced: fn(Int) -> Bool) -> Bool {
+  day = day_of_minute(minute)
+  (is_usual_on(day, minute, usual) and not replaced(day))
+    or (is_usual_on(day - 1, minute, usual) and not replaced(day - 1))
+}
+
 // A minute is open if an exception gives it, or if it usually belongs to a day that has none.
-pub spec fn is_open(exceptions: [Exception], minute: Int, usual: fn(Int) -> Bool) -> Bool {
-  is_given(exceptions, minute)
-    or (usual(minute) and not is_replaced(exceptions, owner(minute, usual)))
+pub spec fn is_open(exceptions: [Exception], minute: Int, usual: fn(Int, Int) -> Bool) -> Bool {
+  is_given(exceptions, minute) or is_kept(minute, usual, day => is_replaced(exceptions, day))
 }
 
 // True if the caller's schedule is open in this minute.
 pub spec fn is_scheduled(intervals: [Interval], exceptions: [Exception], minute: Int) -> Bool {
-  is_open(exceptions, minute, at => schedule.is_usually_open(intervals, at))
+  is_open(exceptions, minute, (_, at) => schedule.is_usually_open(intervals, at))
 }
 
 // The exceptions go by date, and have no date twice.
@@ -145,17 +166,21 @@ pub spec fn is_leftover(minute: Int, usual: fn(Int, Int) -> Bool) -> Bool {
   }
 }
 
-// A long opening that the usual week doesn't have.
+// A long opening that the week of one of its days doesn't have.
 spec fn is_unusual_long(
   start: Int,
   end: Int,
   open: fn(Int) -> Bool,
-  usual: fn(Int) -> Bool,
+  usual: fn(Int, Int) -> Bool,
 ) -> Bool {
-  is_long(start, end, open, usual) and not is_stretch(start, end, usual)
+  is_long(start, end, open, usual) and not is_usual_stretch(start, end, usual)
 }
 
-pub spec fn starts_unusual_long(day: Int, open: fn(Int) -> Bool, usual: fn(Int) -> Bool) -> Bool {
+pub spec fn starts_unusual_long(
+  day: Int,
+  open: fn(Int) -> Bool,
+  usual: fn(Int, Int) -> Bool,
+) -> Bool {
   any start: Int {
     any end: Int {
       day_of_minute(start) == day and is_unusual_long(start, end, open, usual)
@@ -168,7 +193,7 @@ pub spec fn is_told_earlier(
   day: Int,
   minute: Int,
   open: fn(Int) -> Bool,
-  usual: fn(Int) -> Bool,
+  usual: fn(Int, Int) -> Bool,
 ) -> Bool {
   any start: Int {
     any end: Int {
@@ -181,29 +206,38 @@ pub spec fn is_untold(
   day: Int,
   minute: Int,
   open: fn(Int) -> Bool,
-  usual: fn(Int) -> Bool,
+  usual: fn(Int, Int) -> Bool,
 ) -> Bool {
   belongs_to(day, minute, open) and not is_told_earlier(day, minute, open, usual)
 }
 
-pub spec fn keeps_usual_hours(day: Int, open: fn(Int) -> Bool, usual: fn(Int) -> Bool) -> Bool {
+pub spec fn keeps_usual_hours(
+  day: Int,
+  open: fn(Int) -> Bool,
+  usual: fn(Int, Int) -> Bool,
+) -> Bool {
   every minute in day * minutes_per_day..(day + 2) * minutes_per_day {
-    if belongs_to(day, minute, usual) { open(minute) }
+    if is_usual_on(day, minute, usual) { open(minute) }
   }
 }
 
+// The clauses of this day's week are enough to tell this minute.
+pub spec fn goes_without_saying(day: Int, minute: Int, usual: fn(Int, Int) -> Bool) -> Bool {
+  is_usual_on(day, minute, usual) and not is_leftover(minute, usual)
+}
+
 // A description has to tell of a day that starts an unusual long opening, loses any of its usual
-// hours, or gains some that no earlier date tells.
-pub spec fn needs_mention(day: Int, open: fn(Int) -> Bool, usual: fn(Int) -> Bool) -> Bool {
+// hours, or has some that no earlier date tells and that are gained or left over at an edge.
+pub spec fn needs_mention(day: Int, open: fn(Int) -> Bool, usual: fn(Int, Int) -> Bool) -> Bool {
   starts_unusual_long(day, open, usual)
     or not keeps_usual_hours(day, open, usual)
     or any minute in day * minutes_per_day..(day + 2) * minutes_per_day {
-      is_untold(day, minute, open, usual) and not belongs_to(day, minute, usual)
+      is_untold(day, minute, open, usual) and not goes_without_saying(day, minute, usual)
     }
 }
 
 // The day has no date, or starts a long opening whose last day has none.
-pub spec fn leaves_calendar(day: Int, open: fn(Int) -> Bool, usual: fn(Int) -> Bool) -> Bool {
+pub spec fn leaves_calendar(day: Int, open: fn(Int) -> Bool, usual: fn(Int, Int) -> Bool) -> Bool {
   not is_in_calendar(day) or any start: Int {
     any end: Int {
       day_of_minute(start) == day
@@ -214,7 +248,7 @@ pub spec fn leaves_calendar(day: Int, open: fn(Int) -> Bool, usual: fn(Int) -> B
 }
 
 // A description would have to tell of a day that has no date.
-pub spec fn lacks_a_date(open: fn(Int) -> Bool, usual: fn(Int) -> Bool) -> Bool {
+pub spec fn lacks_a_date(open: fn(Int) -> Bool, usual: fn(Int, Int) -> Bool) -> Bool {
   any day: Int {
     needs_mention(day, open, usual) and leaves_calendar(day, open, usual)
   }
@@ -226,10 +260,14 @@ pub spec fn is_in_calendar(day: Int) -> Bool {
   first <= day <= last
 }
 
-// The calendar has a week before the exception's date, and 15 days after it and each span's end.
+// The calendar has a week before this date, and 15 days after it.
+pub spec fn has_room_around(date: time.Date) -> Bool {
+  is_in_calendar(day_of_date(date) - 7) and is_in_calendar(day_of_date(date) + 15)
+}
+
+// It has that room around the exception's date, and 15 days after each span's end.
 pub spec fn is_well_inside_calendar(exception: Exception) -> Bool {
   day = day_of_date(exception.date)
-  is_in_calendar(day - 7)
-    and is_in_calendar(day + 15)
+  has_room_around(exception.date)
     and every span in exception.spans { is_in_calendar(day + day_of_minute(span.end) + 15) }
 }

@@ -6,6 +6,7 @@ import ./meaning { day_of_minute, is_given, is_replaced, is_scheduled }
 import ./schedule { is_usually_open, minutes_per_day, minutes_per_week }
 import ./week { Week }
 import ./weekly
+import ./weeks { Weeks }
 
 // However the weekly intervals are split, repeated or ordered, the description is the same.
 pub proof fn same_minutes_same_words(
@@ -52,8 +53,8 @@ pub proof fn same_schedule_same_words(
   // Nor is one way of writing it refused, if another is described.
   claim if describe(a, dates_a, words) returns _ { not (describe(b, dates_b, words) fails) }
 
-  if Week.new(a) returns week_a and Week.new(b) returns week_b {
-    week.same_minutes_same_week(week_a, week_b)
+  if Weeks.new(a, []) returns week_a and Weeks.new(b, []) returns week_b {
+    week.same_minutes_same_week(week_a.usual, week_b.usual)
     prove every minute: Int {
       changes.is_open(week_a, dates_a, minute) == changes.is_open(week_a, dates_b, minute)
     } by {

@@ -22,6 +22,12 @@ pub fn Timeline.new(open: [Run]) -> Timeline {
   Timeline { runs: runs.join(open) }
 }
 
+pub fn Timeline.filter(self, keep: pure fn(Run) -> Bool) -> Timeline {
+  claim result.runs == @runs.filter(keep)
+
+  Timeline { runs: @runs.filter(keep) }
+}
+
 // Returns the minutes of a span that starts on this day.
 pub fn place(span: Span, day: Int) -> Run {
   Run { start: day * minutes_per_day + span.start, end: day * minutes_per_day + span.end }

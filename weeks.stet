@@ -2,7 +2,7 @@
 import time
 import ./meaning { day_of_date }
 import ./runs { Run }
-import ./schedule { Interval, Season, is_usually_open, minutes_per_day, minutes_per_week }
+import ./schedule { Interval, Season, Span, is_usually_open, minutes_per_day, minutes_per_week }
 import ./timeline { day_of, days_of }
 import ./week { Week }
 
@@ -39,6 +39,10 @@ pub type Weeks { pub readonly usual: Week, pub readonly periods: List<Period> }
 
 // True if this day's week is open in this minute, which can be on any day.
 pub spec fn Weeks.has(self, day: Int, minute: Int) -> Bool { @week_of(day).has(minute) }
+
+pub spec fn Weeks.belongs_to(self, day: Int, minute: Int) -> Bool {
+  meaning.is_usual_on(day, minute, (on, at) => @has(on, at))
+}
 
 pub spec fn Weeks.week_of(self, day: Int) -> Week {
   if @periods.first_where(period => period.has(day)) is some(period) { period.week } else { @usual }
@@ -88,6 +92,13 @@ pub fn Weeks.on(self, day: Int) -> read Week {
 
   at = @periods.partition_point(period => day_of(period.last) < day)
   if at < @periods.size and day_of(@periods[at].first) <= day { @periods[at].week } else { @usual }
+}
+
+// Returns the day's usual hours.
+pub fn Weeks.belonging_to(self, day: Int) -> List<Span> {
+  claim meaning.are_spans_of(result, day, at => @has(day, at))
+
+  @on(day).belonging_to(day)
 }
 
 // True if the week of each of its days has this very opening. An edge within it then cuts nothing.

@@ -9,23 +9,31 @@ spec fn has_margins(days: Run, exception: Exception) -> Bool {
   }
 }
 
-// The spans are within the day's usual hours.
-spec fn are_usually_open(week: Week, day: Int, spans: [Span]) -> Bool {
+spec fn goes_without_saying(weeks: Weeks, day: Int, minute: Int) -> Bool {
+  meaning.goes_without_saying(day, minute, (on, at) => weeks.has(on, at))
+}
+
+spec fn go_without_saying(weeks: Weeks, day: Int, spans: [Span]) -> Bool {
   every span in spans {
     every minute in day * minutes_per_day + span.start..day * minutes_per_day + span.end {
-      week.belongs_to(day, minute)
+      goes_without_saying(weeks, day, minute)
     }
   }
 }
 
-spec fn keeps_usual_hours(week: Week, day: Int, open: fn(Int) -> Bool) -> Bool {
-  meaning.keeps_usual_hours(day, open, at => week.has(at))
+spec fn keeps_usual_hours(weeks: Weeks, day: Int, open: fn(Int) -> Bool) -> Bool {
+  meaning.keeps_usual_hours(day, open, (on, at) => weeks.has(on, at))
 }
 
-spec fn are_near(nearby: [Run], exceptions: [Exception]) -> Bool {
-  every exception in exceptions {
-    any days in nearby { has_margins(days, exception) }
+spec fn are_near(nearby: [Run], weeks: Weeks, exceptions: [Exception]) -> Bool {
+  (every exception in exceptions { is_near(nearby, exception) }) and every period in weeks.periods {
+    is_near(nearby, Exception { date: period.first })
+      and is_near(nearby, Exception { date: period.last })
   }
+}
+
+spec fn is_near(nearby: [Run], exception: Exception) -> Bool {
+  any days in nearby { has_margins(days, exception) }
 }
 
 // No span reaches further from the calendar than this, so the days' minutes fit in an Int.
@@ -46,114 +54,134 @@ spec fn is_needed(nearby: [Run], day: Int) -> Bool {
 // The runs have the exceptions' minutes, and the usual ones of each day that's done and has none.
 spec fn is_laid_out(
   open: [Run],
-  week: Week,
+  weeks: Weeks,
   exceptions: [Exception],
   is_done: fn(Int) -> Bool,
 ) -> Bool {
   every minute: Int {
     runs.covers(open, minute)
       == (is_given(exceptions, minute)
-        or (is_open(week, exceptions, minute)
-          and is_done(meaning.owner(minute, at => week.has(at)))))
+        or meaning.is_kept(
+          minute,
+          (on, at) => weeks.has(on, at),
+          day => is_replaced(exceptions, day) or not is_done(day),
+        ))
   }
 }
 
-spec fn is_right_near(open: Timeline, week: Week, exceptions: [Exception], nearby: [Run]) -> Bool {
+spec fn is_right_near(
+  open: Timeline,
+  weeks: Weeks,
+  exceptions: [Exception],
+  nearby: [Run],
+) -> Bool {
   every days in nearby {
     every minute in (days.start - margin) * minutes_per_day..(days.end + margin) * minutes_per_day {
-      open.has(minute) == is_open(week, exceptions, minute)
+      open.has(minute) == is_open(weeks, exceptions, minute)
     }
   }
 }
 
-spec fn is_long(week: Week, start: Int, end: Int, open: fn(Int) -> Bool) -> Bool {
-  meaning.is_long(start, end, open, at => week.has(at))
+spec fn is_long(weeks: Weeks, start: Int, end: Int, open: fn(Int) -> Bool) -> Bool {
+  meaning.is_long(start, end, open, (on, at) => weeks.has(on, at))
 }
 
-spec fn is_usual(week: Week, start: Int, end: Int) -> Bool {
-  meaning.is_stretch(start, end, at => week.has(at))
+// The timeline has just the openings of over 24 hours that are told in one piece.
+spec fn are_the_long(long: Timeline, weeks: Weeks, open: fn(Int) -> Bool) -> Bool {
+  (every run in long.runs { is_long(weeks, run.start, run.end, open) }) and every start: Int {
+    every end: Int {
+      if is_long(weeks, start, end, open) {
+        any run in long.runs { run.start == start and run.end == end }
+      }
+    }
+  }
 }
 
-spec fn is_told_earlier(week: Week, day: Int, minute: Int, open: fn(Int) -> Bool) -> Bool {
-  meaning.is_told_earlier(day, minute, open, at => week.has(at))
+spec fn is_usual(weeks: Weeks, start: Int, end: Int) -> Bool {
+  meaning.is_usual_stretch(start, end, (on, at) => weeks.has(on, at))
 }
 
-spec fn is_untold(week: Week, day: Int, minute: Int, open: fn(Int) -> Bool) -> Bool {
-  meaning.is_untold(day, minute, open, at => week.has(at))
+spec fn is_told_earlier(weeks: Weeks, day: Int, minute: Int, open: fn(Int) -> Bool) -> Bool {
+  meaning.is_told_earlier(day, minute, open, (on, at) => weeks.has(on, at))
 }
 
-spec fn are_untold(spans: [Span], week: Week, day: Int, open: fn(Int) -> Bool) -> Bool {
+spec fn is_untold(weeks: Weeks, day: Int, minute: Int, open: fn(Int) -> Bool) -> Bool {
+  meaning.is_untold(day, minute, open, (on, at) => weeks.has(on, at))
+}
+
+spec fn are_untold(spans: [Span], weeks: Weeks, day: Int, open: fn(Int) -> Bool) -> Bool {
   schedule.are_joined(spans)
     and (every span in spans { span.end - span.start <= minutes_per_day })
     and every minute in day * minutes_per_day..(day + 2) * minutes_per_day {
-      spans_have(spans, day, minute) == is_untold(week, day, minute, open)
+      spans_have(spans, day, minute) == is_untold(weeks, day, minute, open)
     }
 }
 
 // The minute is in a long opening that starts on this day.
-spec fn is_in_long_from(week: Week, day: Int, minute: Int, open: fn(Int) -> Bool) -> Bool {
+spec fn is_in_long_from(weeks: Weeks, day: Int, minute: Int, open: fn(Int) -> Bool) -> Bool {
   any start: Int {
     any end: Int {
-      day_of_minute(start) == day and start <= minute < end and is_long(week, start, end, open)
+      day_of_minute(start) == day and start <= minute < end and is_long(weeks, start, end, open)
     }
   }
 }
 
-spec fn starts_unusual_long(week: Week, day: Int, open: fn(Int) -> Bool) -> Bool {
-  meaning.starts_unusual_long(day, open, at => week.has(at))
+spec fn starts_unusual_long(weeks: Weeks, day: Int, open: fn(Int) -> Bool) -> Bool {
+  meaning.starts_unusual_long(day, open, (on, at) => weeks.has(on, at))
 }
 
-spec fn needs_mention(week: Week, day: Int, open: fn(Int) -> Bool) -> Bool {
-  meaning.needs_mention(day, open, at => week.has(at))
+spec fn needs_mention(weeks: Weeks, day: Int, open: fn(Int) -> Bool) -> Bool {
+  meaning.needs_mention(day, open, (on, at) => weeks.has(on, at))
 }
 
 // True if the day's spans have this minute, supposing that the day is mentioned.
-spec fn is_told_on(week: Week, day: Int, minute: Int, open: fn(Int) -> Bool) -> Bool {
+spec fn is_told_on(weeks: Weeks, day: Int, minute: Int, open: fn(Int) -> Bool) -> Bool {
   if any at in day * minutes_per_day..(day + 2) * minutes_per_day {
-    is_untold(week, day, at, open)
+    is_untold(weeks, day, at, open)
   } {
-    is_untold(week, day, minute, open) or is_in_long_from(week, day, minute, open)
+    is_untold(weeks, day, minute, open) or is_in_long_from(weeks, day, minute, open)
   } else {
     meaning.belongs_to(day, minute, open)
   }
 }
 
-spec fn are_spans_to_tell(spans: [Span], week: Week, day: Int, open: fn(Int) -> Bool) -> Bool {
+spec fn are_spans_to_tell(spans: [Span], weeks: Weeks, day: Int, open: fn(Int) -> Bool) -> Bool {
   schedule.are_joined(spans) and every minute: Int {
-    spans_have(spans, day, minute) == is_told_on(week, day, minute, open)
+    spans_have(spans, day, minute) == is_told_on(weeks, day, minute, open)
   }
 }
 
 // Of the days that are done, `found` has each whose usual hours won't do, with its spans.
 spec fn is_telling(
   found: [Exception],
-  week: Week,
+  weeks: Weeks,
   open: fn(Int) -> Bool,
   is_done: fn(Int) -> Bool,
 ) -> Bool {
   are_in_order(found)
     and (every change in found {
-      are_spans_to_tell(change.spans, week, day_of_date(change.date), open)
+      are_spans_to_tell(change.spans, weeks, day_of_date(change.date), open)
     })
     and every day: Int {
-      is_replaced(found, day) == (is_done(day) and needs_mention(week, day, open))
+      is_replaced(found, day) == (is_done(day) and needs_mention(weeks, day, open))
     }
 }
 
-spec fn tells_every_change(found: [Exception], week: Week, exceptions: [Exception]) -> Bool {
-  is_telling(found, week, at => is_open(week, exceptions, at), _ => true)
+spec fn tells_every_change(found: [Exception], weeks: Weeks, exceptions: [Exception]) -> Bool {
+  is_telling(found, weeks, at => is_open(weeks, exceptions, at), _ => true)
 }
 
-spec fn leaves_calendar(week: Week, day: Int, open: fn(Int) -> Bool) -> Bool {
-  meaning.leaves_calendar(day, open, at => week.has(at))
+spec fn leaves_calendar(weeks: Weeks, day: Int, open: fn(Int) -> Bool) -> Bool {
+  meaning.leaves_calendar(day, open, (on, at) => weeks.has(on, at))
 }
 
-spec fn is_refused(week: Week, day: Int, open: fn(Int) -> Bool) -> Bool {
-  needs_mention(week, day, open) and leaves_calendar(week, day, open)
+spec fn is_refused(weeks: Weeks, day: Int, open: fn(Int) -> Bool) -> Bool {
+  needs_mention(weeks, day, open) and leaves_calendar(weeks, day, open)
 }
 
-spec fn has_usual_hours(week: Week, exception: Exception) -> Bool {
-  are_spans_of(exception.spans, day_of_date(exception.date), at => week.has(at))
+spec fn has_usual_hours(weeks: Weeks, exception: Exception) -> Bool {
+  day = day_of_date(exception.date)
+  are_spans_of(exception.spans, day, at => weeks.has(day, at))
 }
 
 spec fn gives(all: [Exception], day: Int, spans: [Span]) -> Bool {
@@ -165,21 +193,21 @@ spec fn is_like_its_neighbors(each: Exception, all: [Exception]) -> Bool {
   gives(all, day - 1, each.spans) and gives(all, day + 1, each.spans)
 }
 
-spec fn only_adds_usual_hours(filled: [Exception], week: Week, changes: [Exception]) -> Bool {
+spec fn only_adds_usual_hours(filled: [Exception], weeks: Weeks, changes: [Exception]) -> Bool {
   (every change in changes { filled.has(change) }) and every each in filled {
-    changes.has(each) or (has_usual_hours(week, each) and is_like_its_neighbors(each, filled))
+    changes.has(each) or (has_usual_hours(weeks, each) and is_like_its_neighbors(each, filled))
   }
 }
 
-proof fn untold_spans_are_minutes(untold: [Span], week: Week, day: Int, open: fn(Int) -> Bool) {
-  require are_untold(untold, week, day, open)
-  claim are_usually_open(week, day, untold)
+proof fn untold_spans_are_minutes(untold: [Span], weeks: Weeks, day: Int, open: fn(Int) -> Bool) {
+  require are_untold(untold, weeks, day, open)
+  claim go_without_saying(weeks, day, untold)
     == every minute in day * minutes_per_day..(day + 2) * minutes_per_day {
-      if is_untold(week, day, minute, open) { week.belongs_to(day, minute) }
+      if is_untold(weeks, day, minute, open) { goes_without_saying(weeks, day, minute) }
     }
 
   claim if untold.first() is some(span) {
-    is_untold(week, day, day * minutes_per_day + span.start, open)
+    is_untold(weeks, day, day * minutes_per_day + span.start, open)
   }
 }
 
@@ -188,7 +216,7 @@ proof fn long_span_comes_last(
   spans: [Span],
   untold: [Span],
   whole: Span,
-  week: Week,
+  weeks: Weeks,
   day: Int,
   open: fn(Int) -> Bool,
 ) {
@@ -196,15 +224,15 @@ proof fn long_span_comes_last(
   spec end = day * minutes_per_day + whole.end
 
   require meaning.is_in_calendar(day),
-    are_untold(untold, week, day, open),
-    is_long(week, start, end, open)
+    are_untold(untold, weeks, day, open),
+    is_long(weeks, start, end, open)
   require spans == untold.filter(span => span.end < whole.start) + [whole]
 
-  claim are_spans_to_tell(spans, week, day, open)
+  claim are_spans_to_tell(spans, weeks, day, open)
 
-  prove is_untold(week, day, start, open)
+  prove is_untold(weeks, day, start, open)
   prove every minute: Int {
-    is_in_long_from(week, day, minute, open) == (start <= minute < end)
+    is_in_long_from(weeks, day, minute, open) == (start <= minute < end)
   }
 
   prove not spans_have(untold, day, start - 1)
@@ -215,69 +243,69 @@ proof fn long_span_comes_last(
   }
 }
 
-proof fn adds_no_minute(found: [Exception], week: Week, minute: Int, open: fn(Int) -> Bool) {
+proof fn adds_no_minute(found: [Exception], weeks: Weeks, minute: Int, open: fn(Int) -> Bool) {
   require Int.min_value() <= minute <= Int.max_value()
-  require is_telling(found, week, open, _ => true)
-  claim if is_open(week, found, minute) { open(minute) }
+  require is_telling(found, weeks, open, _ => true)
+  claim if is_open(weeks, found, minute) { open(minute) }
 }
 
-proof fn loses_no_minute(found: [Exception], week: Week, minute: Int, open: fn(Int) -> Bool) {
+proof fn loses_no_minute(found: [Exception], weeks: Weeks, minute: Int, open: fn(Int) -> Bool) {
   require Int.min_value() <= minute <= Int.max_value()
-  require is_telling(found, week, open, _ => true)
-  claim if open(minute) { is_open(week, found, minute) }
+  require is_telling(found, weeks, open, _ => true)
+  claim if open(minute) { is_open(weeks, found, minute) }
 
   if not open(minute) { return }
   day = meaning.owner(minute, open)
-  if is_told_earlier(week, day, minute, open) {
+  if is_told_earlier(weeks, day, minute, open) {
     prove every start: Int {
       every end: Int {
         if start <= minute < end
-            and is_long(week, start, end, open)
-            and not is_usual(week, start, end) {
+            and is_long(weeks, start, end, open)
+            and not is_usual(weeks, start, end) {
           is_given(found, minute)
         }
       }
     } by {
-      long_is_told(found, week, start, end, open)
+      long_is_told(found, weeks, start, end, open)
     }
   } else if not is_replaced(found, day) {
-    prove not needs_mention(week, day, open)
+    prove not needs_mention(weeks, day, open)
   }
 }
 
-proof fn telling_is_faithful(found: [Exception], week: Week, exceptions: [Exception]) {
-  require tells_every_change(found, week, exceptions)
-  claim are_faithful(found, week, exceptions)
+proof fn telling_is_faithful(found: [Exception], weeks: Weeks, exceptions: [Exception]) {
+  require tells_every_change(found, weeks, exceptions)
+  claim are_faithful(found, weeks, exceptions)
 
   prove every minute: Int {
-    is_open(week, found, minute) == is_open(week, exceptions, minute)
+    is_open(weeks, found, minute) == is_open(weeks, exceptions, minute)
   } by {
-    adds_no_minute(found, week, minute, at => is_open(week, exceptions, at))
-    loses_no_minute(found, week, minute, at => is_open(week, exceptions, at))
+    adds_no_minute(found, weeks, minute, at => is_open(weeks, exceptions, at))
+    loses_no_minute(found, weeks, minute, at => is_open(weeks, exceptions, at))
   }
 
   prove every start: Int {
     every end: Int {
-      if has_night(week, exceptions, start, end) { tells_night(found, week, start, end) }
+      if has_night(weeks, exceptions, start, end) { tells_night(found, weeks, start, end) }
     }
   } by {
-    night_is_told(found, week, start, end, at => is_open(week, exceptions, at))
+    night_is_told(found, weeks, start, end, at => is_open(weeks, exceptions, at))
   }
 
   prove every start: Int {
     every end: Int {
-      if has_long(week, exceptions, start, end) { tells_long(found, week, start, end) }
+      if has_long(weeks, exceptions, start, end) { tells_long(found, weeks, start, end) }
     }
   } by {
-    long_is_told(found, week, start, end, at => is_open(week, exceptions, at))
+    long_is_told(found, weeks, start, end, at => is_open(weeks, exceptions, at))
   }
 
   prove every change in found {
     every span in change.spans {
-      meaning.keeps_its_start(span, day_of_date(change.date), at => is_open(week, exceptions, at))
+      meaning.keeps_its_start(span, day_of_date(change.date), at => is_open(weeks, exceptions, at))
     }
   } by {
-    span_keeps_its_start(change, span, week, at => is_open(week, exceptions, at))
+    span_keeps_its_start(change, span, weeks, at => is_open(weeks, exceptions, at))
   }
 }
 
@@ -305,64 +333,72 @@ proof fn gap_is_filled(
 
 proof fn filling_is_faithful(
   filled: [Exception],
-  week: Week,
+  weeks: Weeks,
   found: [Exception],
   exceptions: [Exception],
 ) {
-  require are_in_order(filled), only_adds_usual_hours(filled, week, found)
-  require are_faithful(found, week, exceptions)
-  claim are_faithful(filled, week, exceptions)
+  require are_in_order(filled), only_adds_usual_hours(filled, weeks, found)
+  require are_faithful(found, weeks, exceptions)
+  claim are_faithful(filled, weeks, exceptions)
 
   prove every minute: Int {
-    is_open(week, filled, minute) == is_open(week, found, minute)
+    is_open(weeks, filled, minute) == is_open(weeks, found, minute)
   }
 
   prove every start: Int {
     every end: Int {
-      if tells_night(found, week, start, end) { tells_night(filled, week, start, end) }
+      if tells_night(found, weeks, start, end) { tells_night(filled, weeks, start, end) }
     }
   } by {
-    filling_keeps_night(filled, week, found, start, end)
+    filling_keeps_night(filled, weeks, found, start, end)
   }
 
   prove every start: Int {
     every end: Int {
-      if has_long(week, exceptions, start, end) { tells_long(filled, week, start, end) }
+      if has_long(weeks, exceptions, start, end) { tells_long(filled, weeks, start, end) }
     }
   } by {
-    filling_keeps_long(filled, week, found, exceptions, start, end)
+    filling_keeps_long(filled, weeks, found, exceptions, start, end)
   }
 }
 
 pub proof fn week_stands_for_intervals(
-  week: Week,
+  weeks: Weeks,
   intervals: [Interval],
   exceptions: [Exception],
   minute: Int,
 ) {
-  require every at in 0..minutes_per_week { week.is_open(at) == is_usually_open(intervals, at) }
-  claim is_open(week, exceptions, minute) == meaning.is_scheduled(intervals, exceptions, minute)
+  require every at in 0..minutes_per_week {
+    weeks.usual.is_open(at) == is_usually_open(intervals, at)
+  }
 
-  meaning.owner_is_local(minute, at => week.has(at), at => is_usually_open(intervals, at))
+  require weeks.periods.is_empty()
+  claim is_open(weeks, exceptions, minute) == meaning.is_scheduled(intervals, exceptions, minute)
+
+  meaning.owner_is_local(minute, at => weeks.usual.has(at), at => is_usually_open(intervals, at))
 }
 
-pub proof fn week_needs_same_dates(week: Week, intervals: [Interval], exceptions: [Exception]) {
-  require every at in 0..minutes_per_week { week.is_open(at) == is_usually_open(intervals, at) }
-  claim has_refused_day(week, exceptions) == meaning.lacks_a_date(
+pub proof fn week_needs_same_dates(weeks: Weeks, intervals: [Interval], exceptions: [Exception]) {
+  require every at in 0..minutes_per_week {
+    weeks.usual.is_open(at) == is_usually_open(intervals, at)
+  }
+
+  require weeks.periods.is_empty()
+  claim has_refused_day(weeks, exceptions) == meaning.lacks_a_date(
     at => meaning.is_scheduled(intervals, exceptions, at),
-    at => is_usually_open(intervals, at),
+    (_, at) => is_usually_open(intervals, at),
   )
 
   prove every minute in -meaning.far()..meaning.far() {
-    is_open(week, exceptions, minute) == meaning.is_scheduled(intervals, exceptions, minute)
+    is_open(weeks, exceptions, minute) == meaning.is_scheduled(intervals, exceptions, minute)
   } by {
-    week_stands_for_intervals(week, intervals, exceptions, minute)
+    week_stands_for_intervals(weeks, intervals, exceptions, minute)
   }
 
   meaning.same_minutes_need_same_dates(
-    at => is_open(week, exceptions, at),
-    at => week.has(at),
+    at => is_open(weeks, exceptions, at),
+    (on, at) => weeks.has(on, at),
     at => meaning.is_scheduled(intervals, exceptions, at),
-    at => is_usually_open(intervals, at),
+    (_, at) => is_usually_open(intervals, at),
   )
 }

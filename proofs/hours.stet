@@ -5,20 +5,24 @@ proof fn clauses_keep_schedule(
   description: Description,
   intervals: [Interval],
   exceptions: [Exception],
-  week: Week,
+  weeks: Weeks,
   changed: [Exception],
 ) {
-  require every at in 0..minutes_per_week { week.is_open(at) == is_usually_open(intervals, at) }
   require every at in 0..minutes_per_week {
-    weekly.say_open(description.weekly, at) == week.is_open(at)
+    weeks.usual.is_open(at) == is_usually_open(intervals, at)
   }
 
-  require weekly.are_in_one_piece(description.weekly, week)
-  require changes.are_faithful(changed, week, exceptions), dated.restate(description.dated, changed)
+  require every at in 0..minutes_per_week {
+    weekly.say_open(description.weekly, at) == weeks.usual.is_open(at)
+  }
+
+  require weekly.are_in_one_piece(description.weekly, weeks.usual)
+  require changes.are_faithful(changed, weeks, exceptions),
+    dated.restate(description.dated, changed)
   claim every minute: Int {
     description.says_open(minute) == is_scheduled(intervals, exceptions, minute)
   } by {
-    clauses_keep_minute(description.weekly, description.dated, week, changed, minute)
+    clauses_keep_minute(description.weekly, description.dated, weeks, changed, minute)
   }
 
   claim every start: Int {
@@ -28,7 +32,7 @@ proof fn clauses_keep_schedule(
       }
     }
   } by {
-    clauses_keep_opening(description, week, changed, start, end)
+    clauses_keep_opening(description, weeks, changed, start, end)
   }
 
   claim every start: Int {
@@ -37,67 +41,67 @@ proof fn clauses_keep_schedule(
         start,
         end,
         at => is_scheduled(intervals, exceptions, at),
-        at => is_usually_open(intervals, at),
+        (_, at) => is_usually_open(intervals, at),
       ) {
         description.tells_whole(start, end)
       }
     }
   } by {
     prove every at in start - minutes_per_day..end + minutes_per_day {
-      week.has(at) == is_usually_open(intervals, at)
+      weeks.usual.has(at) == is_usually_open(intervals, at)
     }
 
-    prove changes.has_long(week, exceptions, start, end)
-    clauses_keep_opening(description, week, changed, start, end)
+    prove changes.has_long(weeks, exceptions, start, end)
+    clauses_keep_opening(description, weeks, changed, start, end)
   }
 
   claim dated.keep_their_starts(description.dated, at => is_scheduled(intervals, exceptions, at))
 
-  prove dated.keep_their_starts(description.dated, at => changes.is_open(week, exceptions, at))
+  prove dated.keep_their_starts(description.dated, at => changes.is_open(weeks, exceptions, at))
   prove every minute in Int.min_value() - 1..Int.max_value() + 1 {
-    changes.is_open(week, exceptions, minute) == is_scheduled(intervals, exceptions, minute)
+    changes.is_open(weeks, exceptions, minute) == is_scheduled(intervals, exceptions, minute)
   } by {
-    changes.week_stands_for_intervals(week, intervals, exceptions, minute)
+    changes.week_stands_for_intervals(weeks, intervals, exceptions, minute)
   }
 }
 
 proof fn clauses_keep_minute(
   usual: [WeeklyClause],
   unusual: [DatedClause],
-  week: Week,
+  weeks: Weeks,
   filled: [Exception],
   minute: Int,
 ) {
-  require every at in 0..minutes_per_week { weekly.say_open(usual, at) == week.is_open(at) }
+  require every at in 0..minutes_per_week { weekly.say_open(usual, at) == weeks.usual.is_open(at) }
   require dated.restate(unusual, filled)
-  claim dated.say_open(unusual, minute, at => weekly.say_open(usual, at))
-    == changes.is_open(week, filled, minute)
+  claim dated.say_open(unusual, minute, (_, at) => weekly.say_open(usual, at))
+    == changes.is_open(weeks, filled, minute)
 
-  meaning.owner_is_local(minute, at => week.has(at), at => weekly.say_open(usual, at))
-  day = meaning.owner(minute, at => week.has(at))
+  meaning.owner_is_local(minute, at => weeks.usual.has(at), at => weekly.say_open(usual, at))
+  day = meaning.owner(minute, at => weeks.usual.has(at))
   prove dated.mention(unusual, day) == meaning.is_replaced(filled, day)
 }
 
 proof fn clauses_keep_opening(
   description: Description,
-  week: Week,
+  weeks: Weeks,
   filled: [Exception],
   start: Int,
   end: Int,
 ) {
   require Int.min_value() <= start <= Int.max_value()
   require every at in 0..minutes_per_week {
-    weekly.say_open(description.weekly, at) == week.is_open(at)
+    weekly.say_open(description.weekly, at) == weeks.usual.is_open(at)
   }
 
-  require weekly.are_in_one_piece(description.weekly, week)
-  require dated.restate(description.dated, filled), changes.tells_long(filled, week, start, end)
+  require weekly.are_in_one_piece(description.weekly, weeks.usual)
+  require dated.restate(description.dated, filled), changes.tells_long(filled, weeks, start, end)
   require start % minutes_per_day != 0 or end % minutes_per_day != 0
   claim description.tells_whole(start, end)
 
   day = meaning.day_of_minute(start)
   if not meaning.is_replaced(filled, day) {
-    usual_opening_is_told(description.weekly, week, start, end)
+    usual_opening_is_told(description.weekly, weeks.usual, start, end)
   }
 }
 
@@ -160,11 +164,14 @@ proof fn clauses_are_needed(
   all: [DatedClause],
   intervals: [Interval],
   exceptions: [Exception],
-  week: Week,
+  weeks: Weeks,
   changed: [Exception],
 ) {
-  require every at in 0..minutes_per_week { week.is_open(at) == is_usually_open(intervals, at) }
-  require changes.are_all_needed(changed, week, exceptions), dated.restate(all, changed)
+  require every at in 0..minutes_per_week {
+    weeks.usual.is_open(at) == is_usually_open(intervals, at)
+  }
+
+  require changes.are_all_needed(changed, weeks, exceptions), dated.restate(all, changed)
   claim every one in all {
     every day: Int {
       if dated.has_day(one.dates, day) {
@@ -173,21 +180,21 @@ proof fn clauses_are_needed(
           one,
           day,
           at => is_scheduled(intervals, exceptions, at),
-          at => is_usually_open(intervals, at),
+          (_, at) => is_usually_open(intervals, at),
         )
       }
     }
   } by {
-    clause_is_needed(all, one, day, exceptions, week, changed)
+    clause_is_needed(all, one, day, exceptions, weeks, changed)
     prove every minute in day * minutes_per_day..(day + 2) * minutes_per_day {
-      changes.is_open(week, exceptions, minute) == is_scheduled(intervals, exceptions, minute)
-        and week.belongs_to(day, minute)
+      changes.is_open(weeks, exceptions, minute) == is_scheduled(intervals, exceptions, minute)
+        and weeks.belongs_to(day, minute)
           == meaning.belongs_to(day, minute, at => is_usually_open(intervals, at))
     } by {
       meaning.belonging_is_local(
         day,
         minute,
-        at => week.has(at),
+        at => weeks.usual.has(at),
         at => is_usually_open(intervals, at),
       )
     }
@@ -199,17 +206,17 @@ proof fn clause_is_needed(
   one: DatedClause,
   day: Int,
   exceptions: [Exception],
-  week: Week,
+  weeks: Weeks,
   changed: [Exception],
 ) {
-  require changes.are_all_needed(changed, week, exceptions), dated.restate(all, changed)
+  require changes.are_all_needed(changed, weeks, exceptions), dated.restate(all, changed)
   require all.has(one), dated.has_day(one.dates, day), Int.min_value() <= day <= Int.max_value()
   claim dated.is_needed(
     all,
     one,
     day,
-    at => changes.is_open(week, exceptions, at),
-    at => week.has(at),
+    at => changes.is_open(weeks, exceptions, at),
+    (_, at) => weeks.usual.has(at),
   )
 
   prove every minute: Int {

@@ -83,13 +83,17 @@ pub spec fn agree(a: fn(Int) -> Bool, b: fn(Int) -> Bool) -> Bool {
   every at in -far()..far() { a(at) == b(at) }
 }
 
+pub spec fn weeks_agree(a: fn(Int, Int) -> Bool, b: fn(Int, Int) -> Bool) -> Bool {
+  every day in -far()..far() { agree(at => a(day, at), at => b(day, at)) }
+}
+
 pub proof fn same_minutes_need_same_dates(
   a: fn(Int) -> Bool,
-  usual_a: fn(Int) -> Bool,
+  usual_a: fn(Int, Int) -> Bool,
   b: fn(Int) -> Bool,
-  usual_b: fn(Int) -> Bool,
+  usual_b: fn(Int, Int) -> Bool,
 ) {
-  require agree(a, b), agree(usual_a, usual_b)
+  require agree(a, b), weeks_agree(usual_a, usual_b)
   claim lacks_a_date(a, usual_a) == lacks_a_date(b, usual_b)
 
   prove every day: Int {
@@ -103,26 +107,26 @@ pub proof fn same_minutes_need_same_dates(
 proof fn same_minutes_need_same_day(
   day: Int,
   a: fn(Int) -> Bool,
-  usual_a: fn(Int) -> Bool,
+  usual_a: fn(Int, Int) -> Bool,
   b: fn(Int) -> Bool,
-  usual_b: fn(Int) -> Bool,
+  usual_b: fn(Int, Int) -> Bool,
 ) {
-  require Int.min_value() <= day <= Int.max_value(), agree(a, b), agree(usual_a, usual_b)
+  require Int.min_value() <= day <= Int.max_value(), agree(a, b), weeks_agree(usual_a, usual_b)
   claim needs_mention(day, a, usual_a) == needs_mention(day, b, usual_b)
   claim leaves_calendar(day, a, usual_a) == leaves_calendar(day, b, usual_b)
 
   prove every start: Int {
     every end: Int {
       is_long(start, end, a, usual_a) == is_long(start, end, b, usual_b)
-        and is_stretch(start, end, usual_a) == is_stretch(start, end, usual_b)
+        and is_usual_stretch(start, end, usual_a) == is_usual_stretch(start, end, usual_b)
     }
   }
 
   prove every minute in day * minutes_per_day..(day + 2) * minutes_per_day {
-    belongs_to(day, minute, usual_a) == belongs_to(day, minute, usual_b)
+    is_usual_on(day, minute, usual_a) == is_usual_on(day, minute, usual_b)
       and is_untold(day, minute, a, usual_a) == is_untold(day, minute, b, usual_b)
   } by {
     belonging_is_local(day, minute, a, b)
-    belonging_is_local(day, minute, usual_a, usual_b)
+    belonging_is_local(day, minute, at => usual_a(day, at), at => usual_b(day, at))
   }
 }
