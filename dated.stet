@@ -203,11 +203,11 @@ fn ranges(group: [Exception]) -> List<DateRange> {
   found
 }
 
-// True if the wording has no year, and the clauses name dates that are a year or more apart.
-pub fn lack_years(all: [DatedClause], words: Wording) -> Bool {
+// True if the wording has no year, and the clauses and seasons name dates a year or more apart.
+pub fn lack_years(all: [DatedClause], seasons: [DateRange], words: Wording) -> Bool {
   if has_year(words.date) or has_year(words.with_year) { return false }
 
-  named = all.flat_map(one => named_dates(one))
+  named = all.flat_map(one => named_dates(one)) + ends(seasons)
   earliest = named.min() else return false
 
   // From February 29, the twelfth whole month is up on March 1.
@@ -215,12 +215,15 @@ pub fn lack_years(all: [DatedClause], words: Wording) -> Bool {
 }
 
 fn named_dates(one: DatedClause) -> List<time.Date> {
-  one.dates.map(range => range.first)
-    + one.dates.map(range => range.last)
+  ends(one.dates)
     + one.spans.filter_map(span => later_date(one.dates, try phrases.days_to_end(span)))
 }
 
-fn name_dates(dates: [DateRange], words: Wording) -> Text {
+fn ends(dates: [DateRange]) -> List<time.Date> {
+  dates.map(range => range.first) + dates.map(range => range.last)
+}
+
+pub fn name_dates(dates: [DateRange], words: Wording) -> Text {
   year = dates[0].first.year
   if dates[dates.size - 1].last.year == year {
     return with_year(phrases.list(dates.map(range => name_range(range, words)), words), year, words)

@@ -1,4 +1,4 @@
-// Describes weekly hours and dated exceptions in a short phrase, such as
+// Describes weekly hours, seasons and dated exceptions in a short phrase, such as
 // "every day except Wednesday 18:00–02:00; 24–26 December 2027 closed".
 
 pub module
@@ -8,8 +8,9 @@ part proofs/hours
 import time
 import ./changes
 import ./dated
-import ./meaning { has_span, is_scheduled }
+import ./meaning { has_span, is_scheduled, week_has }
 import ./schedule { is_usually_open, minutes_per_day, minutes_per_week }
+import ./seasonal
 import ./template
 import ./week { Week }
 import ./weekly
@@ -23,6 +24,8 @@ pub type Span = schedule.Span
 pub type BadSpan = schedule.BadSpan
 pub type Interval = schedule.Interval
 pub type Exception = schedule.Exception
+pub type Season = schedule.Season
+pub type BadSeason = weeks.BadSeason
 
 pub type Wording = wording.Wording
 pub type HourStyle = wording.HourStyle
@@ -31,13 +34,20 @@ pub type Flaw = template.Flaw
 
 pub type WeeklyClause = weekly.WeeklyClause
 pub type Phrasing = weekly.Phrasing
+pub type SeasonClause = seasonal.SeasonClause
 pub type DatedClause = dated.DatedClause
 pub type DateRange = dated.DateRange
 pub type OutsideCalendar = changes.OutsideCalendar
 
-// The clauses read as the input does: a dated clause replaces the usual hours of its dates. `text`
-// joins their texts, and is the wording's `closed` if there are none.
-pub data Description { text: Text, weekly: List<WeeklyClause>, dated: List<DatedClause> }
+// The clauses read as the input does: a season's replaces the usual week on its dates, and a dated
+// one replaces the hours of its own. `text` joins their texts, and is the wording's `closed` if
+// there are none.
+pub data Description {
+  text: Text,
+  weekly: List<WeeklyClause>,
+  seasons: List<SeasonClause> = [],
+  dated: List<DatedClause>,
+}
 
 // True if the clauses alone say that this minute is open.
 internal spec fn Description.says_open(self, minute: Int) -> Bool {
@@ -66,6 +76,27 @@ pub fn describe(
   exceptions: [Exception] = [],
   words: Wording = Wording {},
 ) -> Description fails BadWording | OutsideCalendar {
+  // By these, all that's claimed of `describe_with_seasons` holds here too.
+  claim if succeeds {
+    result == describe_with_seasons(intervals, [], exceptions, words)
+  }
+
+  claim fails == (describe_with_seasons(intervals, [], exceptions, words) fails)
+  claim (fails BadWording) == (wording.check(words) fails)
+
+  describe_with_seasons(intervals, [], exceptions, words) catch BadSeason(_) {
+    panic("there are no seasons")
+  }
+}
+
+// The same, with other weekly hours between some dates. It's a function of its own so that callers
+// with no seasons don't have to handle `BadSeason`.
+pub fn describe_with_seasons(
+  intervals: [Interval],
+  seasons: [Season],
+  exceptions: [Exception] = [],
+  words: Wording = Wording {},
+) -> Description fails BadWording | BadSeason | OutsideCalendar {
   // The weekly clauses have exactly the minutes of the weekly intervals.
   claim if succeeds {
     every minute in 0..minutes_per_week {
@@ -76,7 +107,7 @@ pub fn describe(
   // All the clauses together have exactly the minutes of the schedule, on every date.
   claim if succeeds {
     every minute: Int {
-      result.says_open(minute) == is_scheduled(intervals, exceptions, minute)
+      result.says_open(minute) == is_scheduled(intervals, seasons, exceptions, minute)
     }
   }
 
@@ -84,7 +115,7 @@ pub fn describe(
   claim if succeeds {
     every start: Int {
       every end: Int {
-        if meaning.is_night(start, end, at => is_scheduled(intervals, exceptions, at)) {
+        if meaning.is_night(start, end, at => is_scheduled(intervals, seasons, exceptions, at)) {
           result.tells_whole(start, end)
         }
       }
@@ -98,8 +129,8 @@ pub fn describe(
         if meaning.is_long(
           start,
           end,
-          at => is_scheduled(intervals, exceptions, at),
-          (_, at) => is_usually_open(intervals, at),
+          at => is_scheduled(intervals, seasons, exceptions, at),
+          (on, at) => week_has(intervals, seasons, on, at),
         ) {
           result.tells_whole(start, end)
         }
@@ -109,7 +140,7 @@ pub fn describe(
 
   // A dated span of over 24 hours starts when the place opens.
   claim if succeeds {
-    dated.keep_their_starts(result.dated, at => is_scheduled(intervals, exceptions, at))
+    dated.keep_their_starts(result.dated, at => is_scheduled(intervals, seasons, exceptions, at))
   }
 
   // Each weekly span is in one piece, under the day that it starts on.
@@ -130,8 +161,8 @@ pub fn describe(
   claim if succeeds {
     dated.are_all_needed(
       result.dated,
-      at => is_scheduled(intervals, exceptions, at),
-      (_, at) => is_usually_open(intervals, at),
+      at => is_scheduled(intervals, seasons, exceptions, at),
+      (on, at) => week_has(intervals, seasons, on, at),
     )
   }
 
@@ -139,8 +170,8 @@ pub fn describe(
   claim (fails BadWording) == (wording.check(words) fails)
   claim if not (fails BadWording) {
     (fails OutsideCalendar) == meaning.lacks_a_date(
-      at => is_scheduled(intervals, exceptions, at),
-      (_, at) => is_usually_open(intervals, at),
+      at => is_scheduled(intervals, seasons, exceptions, at),
+      (on, at) => week_has(intervals, seasons, on, at),
     )
   }
 
@@ -150,35 +181,40 @@ pub fn describe(
   }
 
   wording.check(words)
-  weeks = Weeks.new(intervals, []) catch _ { panic("there are no seasons") }
+  weeks = Weeks.new(intervals, seasons)
   proof changes.week_needs_same_dates(weeks, intervals, exceptions)
   changed = changes.to_mention(weeks, exceptions)
-  description = put_into_words(weeks.usual, changed, words)
+  description = put_into_words(weeks, changed, words)
   proof clauses_keep_schedule(description, intervals, exceptions, weeks, changed)
   proof clauses_are_needed(description.dated, intervals, exceptions, weeks, changed)
   description
 }
 
 // This isn't given the caller's own lists, so how those were written can't affect the words.
-fn put_into_words(week: Week, changed: [Exception], words: Wording) -> Description {
+fn put_into_words(weeks: Weeks, changed: [Exception], words: Wording) -> Description {
   proved require meaning.are_in_order(changed)
   proved require every change in changed { schedule.are_joined(change.spans) }
   claim every minute in 0..minutes_per_week {
-    weekly.say_open(result.weekly, minute) == week.is_open(minute)
+    weekly.say_open(result.weekly, minute) == weeks.usual.is_open(minute)
   }
 
-  claim weekly.are_in_one_piece(result.weekly, week)
+  claim weekly.are_in_one_piece(result.weekly, weeks.usual)
   claim dated.restate(result.dated, changed)
   claim weekly.are_grouped(result.weekly) and dated.are_grouped(result.dated)
-  claim weekly.are_decided_by(result.weekly, week) and dated.are_decided_by(result.dated, changed)
+  claim weekly.are_decided_by(result.weekly, weeks.usual)
+    and dated.are_decided_by(result.dated, changed)
 
-  usual = weekly.clauses(week, words)
-  var unusual = dated.clauses(changed, words)
-  if dated.lack_years(unusual, words) {
-    unusual = dated.clauses(changed, Wording { ..words, with_year: words.with_needed_year })
+  usual = weekly.clauses(weeks.usual, words)
+  var seasons = seasonal.clauses(weeks, words), unusual = dated.clauses(changed, words)
+  if dated.lack_years(unusual, seasons.flat_map(clause => clause.dates), words) {
+    with_years = Wording { ..words, with_year: words.with_needed_year }
+    seasons = seasonal.clauses(weeks, with_years)
+    unusual = dated.clauses(changed, with_years)
   }
 
-  texts = usual.map(clause => clause.text) + unusual.map(clause => clause.text)
+  texts = usual.map(clause => clause.text)
+    + seasons.map(clause => clause.text)
+    + unusual.map(clause => clause.text)
   text = if texts.is_empty() { words.closed } else { texts.join(words.clause_separator) }
-  Description { text, weekly: usual, dated: unusual }
+  Description { text, weekly: usual, seasons, dated: unusual }
 }

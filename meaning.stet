@@ -7,7 +7,9 @@
 part proofs/meaning
 
 import time
-import ./schedule { Exception, Interval, Span, are_joined, minutes_per_day, minutes_per_week }
+import ./schedule {
+  Exception, Interval, Season, Span, are_joined, minutes_per_day, minutes_per_week,
+}
 
 pub spec fn day_of_date(date: time.Date) -> Int { time.epoch_day(date) + 3 }
 pub spec fn day_of_minute(minute: Int) -> Int { minute.floor_div(minutes_per_day) }
@@ -123,9 +125,33 @@ pub spec fn is_open(exceptions: [Exception], minute: Int, usual: fn(Int, Int) ->
   is_given(exceptions, minute) or is_kept(minute, usual, day => is_replaced(exceptions, day))
 }
 
+pub spec fn is_in_season(season: Season, day: Int) -> Bool {
+  day_of_date(season.first) <= day <= day_of_date(season.last)
+}
+
+pub spec fn gives_week(season: Season, day: Int) -> Bool {
+  is_in_season(season, day) and not season.intervals.is_empty()
+}
+
+// True if this day's week is open in this minute. That's its season's week, or else the usual one.
+pub spec fn week_has(intervals: [Interval], seasons: [Season], day: Int, minute: Int) -> Bool {
+  if any season in seasons { gives_week(season, day) } {
+    any season in seasons {
+      gives_week(season, day) and schedule.is_usually_open(season.intervals, minute)
+    }
+  } else {
+    schedule.is_usually_open(intervals, minute)
+  }
+}
+
 // True if the caller's schedule is open in this minute.
-pub spec fn is_scheduled(intervals: [Interval], exceptions: [Exception], minute: Int) -> Bool {
-  is_open(exceptions, minute, (_, at) => schedule.is_usually_open(intervals, at))
+pub spec fn is_scheduled(
+  intervals: [Interval],
+  seasons: [Season],
+  exceptions: [Exception],
+  minute: Int,
+) -> Bool {
+  is_open(exceptions, minute, (on, at) => week_has(intervals, seasons, on, at))
 }
 
 // The exceptions go by date, and have no date twice.

@@ -43,7 +43,7 @@ pub proof fn same_schedule_same_words(
   }
 
   require every minute: Int {
-    is_scheduled(a, dates_a, minute) == is_scheduled(b, dates_b, minute)
+    is_scheduled(a, [], dates_a, minute) == is_scheduled(b, [], dates_b, minute)
   }
 
   claim if describe(a, dates_a, words) returns one and describe(b, dates_b, words) returns other {

@@ -75,6 +75,14 @@ pub fn clauses(week: Week, words: Wording) -> List<WeeklyClause> {
   group(told, words)
 }
 
+// Returns a clause with no spans, if hours belong to some days in the usual week and not in this.
+pub fn closed_clause(week: Week, usual: Week, words: Wording) -> WeeklyClause? {
+  days = days_in_order(words).filter(day => has_hours(usual, day) and not has_hours(week, day))
+  if days.is_empty() { none } else { clause(days, [], words) }
+}
+
+fn has_hours(week: Week, day: Weekday) -> Bool { not week.belonging_to(Int(day)).is_empty() }
+
 // `told` has the spans of each day, from Monday.
 fn group(told: [List<Span>], words: Wording) -> List<WeeklyClause> {
   require told.size == 7

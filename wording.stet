@@ -66,6 +66,9 @@ pub data Wording {
 
   clause: Text = `{days} {hours}`,
   clause_separator: Text = "; ",
+
+  // A season's `{hours}` are its weekly clauses, joined by `clause_separator`.
+  season: Text = `{dates} ({hours})`,
 }
 
 // One of a Wording's templates has a flaw.
@@ -98,6 +101,7 @@ pub fn check(wording: Wording) fails BadWording {
   check_field("end_next_day", wording.end_next_day, ["time"])
   check_field("end_days_later", wording.end_days_later, ["time", "count"])
   check_field("clause", wording.clause, ["days", "hours"])
+  check_field("season", wording.season, ["dates", "hours"])
 }
 
 fn check_field(field: Str, text: Str?, required: [Str], optional: [Str] = []) fails BadWording {

@@ -28,6 +28,7 @@ test "every template is checked" {
     ("end_next_day", Wording { end_next_day: "" }),
     ("end_days_later", Wording { end_days_later: "" }),
     ("clause", Wording { clause: "" }),
+    ("season", Wording { season: `{hours}` }),
   )
 
   expect complaint(wording).starts_with("the wording's {field} needs")

@@ -373,7 +373,8 @@ pub proof fn week_stands_for_intervals(
   }
 
   require weeks.periods.is_empty()
-  claim is_open(weeks, exceptions, minute) == meaning.is_scheduled(intervals, exceptions, minute)
+  claim is_open(weeks, exceptions, minute)
+    == meaning.is_scheduled(intervals, [], exceptions, minute)
 
   meaning.owner_is_local(minute, at => weeks.usual.has(at), at => is_usually_open(intervals, at))
 }
@@ -385,12 +386,12 @@ pub proof fn week_needs_same_dates(weeks: Weeks, intervals: [Interval], exceptio
 
   require weeks.periods.is_empty()
   claim has_refused_day(weeks, exceptions) == meaning.lacks_a_date(
-    at => meaning.is_scheduled(intervals, exceptions, at),
+    at => meaning.is_scheduled(intervals, [], exceptions, at),
     (_, at) => is_usually_open(intervals, at),
   )
 
   prove every minute in -meaning.far()..meaning.far() {
-    is_open(weeks, exceptions, minute) == meaning.is_scheduled(intervals, exceptions, minute)
+    is_open(weeks, exceptions, minute) == meaning.is_scheduled(intervals, [], exceptions, minute)
   } by {
     week_stands_for_intervals(weeks, intervals, exceptions, minute)
   }
@@ -398,7 +399,7 @@ pub proof fn week_needs_same_dates(weeks: Weeks, intervals: [Interval], exceptio
   meaning.same_minutes_need_same_dates(
     at => is_open(weeks, exceptions, at),
     (on, at) => weeks.has(on, at),
-    at => meaning.is_scheduled(intervals, exceptions, at),
+    at => meaning.is_scheduled(intervals, [], exceptions, at),
     (_, at) => is_usually_open(intervals, at),
   )
 }

@@ -20,14 +20,14 @@ proof fn clauses_keep_schedule(
   require changes.are_faithful(changed, weeks, exceptions),
     dated.restate(description.dated, changed)
   claim every minute: Int {
-    description.says_open(minute) == is_scheduled(intervals, exceptions, minute)
+    description.says_open(minute) == is_scheduled(intervals, [], exceptions, minute)
   } by {
     clauses_keep_minute(description.weekly, description.dated, weeks, changed, minute)
   }
 
   claim every start: Int {
     every end: Int {
-      if meaning.is_night(start, end, at => is_scheduled(intervals, exceptions, at)) {
+      if meaning.is_night(start, end, at => is_scheduled(intervals, [], exceptions, at)) {
         description.tells_whole(start, end)
       }
     }
@@ -40,7 +40,7 @@ proof fn clauses_keep_schedule(
       if meaning.is_long(
         start,
         end,
-        at => is_scheduled(intervals, exceptions, at),
+        at => is_scheduled(intervals, [], exceptions, at),
         (_, at) => is_usually_open(intervals, at),
       ) {
         description.tells_whole(start, end)
@@ -55,11 +55,14 @@ proof fn clauses_keep_schedule(
     clauses_keep_opening(description, weeks, changed, start, end)
   }
 
-  claim dated.keep_their_starts(description.dated, at => is_scheduled(intervals, exceptions, at))
+  claim dated.keep_their_starts(
+    description.dated,
+    at => is_scheduled(intervals, [], exceptions, at),
+  )
 
   prove dated.keep_their_starts(description.dated, at => changes.is_open(weeks, exceptions, at))
   prove every minute in Int.min_value() - 1..Int.max_value() + 1 {
-    changes.is_open(weeks, exceptions, minute) == is_scheduled(intervals, exceptions, minute)
+    changes.is_open(weeks, exceptions, minute) == is_scheduled(intervals, [], exceptions, minute)
   } by {
     changes.week_stands_for_intervals(weeks, intervals, exceptions, minute)
   }
@@ -179,7 +182,7 @@ proof fn clauses_are_needed(
           all,
           one,
           day,
-          at => is_scheduled(intervals, exceptions, at),
+          at => is_scheduled(intervals, [], exceptions, at),
           (_, at) => is_usually_open(intervals, at),
         )
       }
@@ -187,7 +190,7 @@ proof fn clauses_are_needed(
   } by {
     clause_is_needed(all, one, day, exceptions, weeks, changed)
     prove every minute in day * minutes_per_day..(day + 2) * minutes_per_day {
-      changes.is_open(weeks, exceptions, minute) == is_scheduled(intervals, exceptions, minute)
+      changes.is_open(weeks, exceptions, minute) == is_scheduled(intervals, [], exceptions, minute)
         and weeks.belongs_to(day, minute)
           == meaning.belongs_to(day, minute, at => is_usually_open(intervals, at))
     } by {
