@@ -7,6 +7,7 @@ part proofs/hours
 
 import time
 import ./changes
+import ./closures
 import ./dated
 import ./meaning { has_span, is_scheduled, week_has }
 import ./schedule { is_usually_open, minutes_per_day, minutes_per_week }
@@ -183,7 +184,15 @@ pub fn describe_with_seasons(
   wording.check(words)
   weeks = Weeks.new(intervals, seasons)
   proof changes.week_needs_same_dates(weeks, intervals, exceptions)
-  changed = changes.to_mention(weeks, exceptions)
+  closed = closures.as_exceptions(seasons)
+
+  // There may be millions of exceptions, so they're only copied if there's something to add.
+  changed = if closed.is_empty() {
+    changes.to_mention(weeks, exceptions)
+  } else {
+    changes.to_mention(weeks, closed + exceptions)
+  }
+
   description = put_into_words(weeks, changed, words)
   proof clauses_keep_schedule(description, intervals, exceptions, weeks, changed)
   proof clauses_are_needed(description.dated, intervals, exceptions, weeks, changed)

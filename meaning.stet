@@ -133,6 +133,10 @@ pub spec fn gives_week(season: Season, day: Int) -> Bool {
   is_in_season(season, day) and not season.intervals.is_empty()
 }
 
+pub spec fn is_closed(seasons: [Season], day: Int) -> Bool {
+  any season in seasons { is_in_season(season, day) and season.intervals.is_empty() }
+}
+
 // True if this day's week is open in this minute. That's its season's week, or else the usual one.
 pub spec fn week_has(intervals: [Interval], seasons: [Season], day: Int, minute: Int) -> Bool {
   if any season in seasons { gives_week(season, day) } {
@@ -151,7 +155,12 @@ pub spec fn is_scheduled(
   exceptions: [Exception],
   minute: Int,
 ) -> Bool {
-  is_open(exceptions, minute, (on, at) => week_has(intervals, seasons, on, at))
+  is_given(exceptions, minute)
+    or is_kept(
+      minute,
+      (on, at) => week_has(intervals, seasons, on, at),
+      day => is_replaced(exceptions, day) or is_closed(seasons, day),
+    )
 }
 
 // The exceptions go by date, and have no date twice.

@@ -23,6 +23,20 @@ test "a season follows the usual week, however it's given" {
   expect describe_with_seasons(office(), [summer(), september]) == told
 }
 
+test "an exception beats a season, and so does a season with no intervals" {
+  given = exceptions(["2027-07-05 09:00-17:00", "2027-07-06 08:00-14:00", "2027-12-27"])
+  expect describe_with_seasons(office(), [summer(), season("2027-08-02 2027-08-13")], given).text
+    == with_summer + "; 5 July 2027 09:00–17:00; 2–13 August and 27 December 2027 closed"
+}
+
+test "seasons with no intervals give the description that closing their dates would" {
+  closures = [season("2027-08-09 2027-08-15"), season("2027-07-31 2027-08-10")]
+  closed = date("2027-07-31").through(date("2027-08-15")).map(date => Exception { date })
+  given = exceptions(["2027-08-04 10:00-12:00"])
+  usual = each(office(), window())
+  expect describe_with_seasons(usual, closures, given) == describe(usual, closed + given)
+}
+
 test "seasons with the same week share a clause, which says which days it closes" {
   quiet = on("tue wed thu fri", "10:00-16:00") + on("sun", "10:00-13:00")
   given = [summer(), season("2027-10-01 2027-10-31", quiet), season("2027-04-01 2027-04-30", quiet)]
