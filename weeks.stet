@@ -105,6 +105,7 @@ pub fn Weeks.belonging_to(self, day: Int) -> List<Span> {
 pub fn Weeks.has_stretch(self, minutes: Run) -> Bool {
   claim result == meaning.is_usual_stretch(minutes.start, minutes.end, (on, at) => @has(on, at))
 
+  if @periods.is_empty() { return @usual.has_stretch(minutes) }
   days = days_of(minutes)
   every day in days.start..days.end { @on(day).has_stretch(minutes) }
 }
@@ -115,6 +116,7 @@ pub fn Weeks.has_leftover(self, minutes: Run) -> Bool {
     meaning.is_leftover(minute, (on, at) => @has(on, at))
   }
 
+  if @periods.is_empty() { return false }
   days = days_of(minutes)
   any day in days.start..days.end {
     // A long span reaches the start or the end of each of its days, so none lies between these.
