@@ -39,6 +39,8 @@
   is in a dated clause. If it's in the night before, that night is told, even if it's a usual one.
 - An opening of over 24 hours that crosses an edge, and isn't told a day at a time, gets a dated clause
   unless the week of each of its dates has that very span.
+- In an opening that's told a day at a time, a date is called "24 hours" if it takes both its own hours
+  and the night before, from across an edge, to fill it.
 - A season whose week is the usual one isn't told, but still can't share a date with a different week.
 - A season near the first or last date of the calendar fails with `OutsideCalendar` if its edge leaves
   something to tell on a day that has no date.

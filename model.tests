@@ -5,7 +5,7 @@
 // cut each day into cells, and the model says whether each cell is open.
 import random
 import time
-import ./schedule { Exception, Interval, Span, Weekday }
+import ./schedule { Exception, Interval, Season, Span, Weekday }
 
 const cell_starts = [0, 1, 120, 540, 1080, 1439]
 pub const cells_per_day = 6
@@ -14,7 +14,11 @@ pub const cells_per_week = 42
 // Day 0 is the calendar's first Monday.
 const monday = time.Date { year: 0, month: 1, day: 3 }
 
-pub data Schedule { intervals: List<Interval>, exceptions: List<Exception> }
+pub data Schedule {
+  intervals: List<Interval>,
+  exceptions: List<Exception>,
+  seasons: List<Season> = [],
+}
 
 pub fn date_of(day: Int) -> time.Date { monday.plus_days(day) else panic("it's in the calendar") }
 pub fn day_of(date: time.Date) -> Int { time.days_between(monday, date) }
@@ -54,15 +58,35 @@ fn owner(cell: Int, is_open: fn(Int) -> Bool) -> Int {
   (if end - first > cells_per_day { cell } else { first }).floor_div(cells_per_day)
 }
 
-// A schedule's open cells, over the whole calendar.
-pub type OpenCells { usual: List<Bool>, replaced_days: Set<Int>, given: Set<Int> }
+// A schedule's open cells, over the whole calendar. `weeks` has the first day, the last day and the
+// cells of each season with hours.
+pub type OpenCells {
+  usual: List<Bool>,
+  weeks: List<(Int, Int, List<Bool>)>,
+  replaced_days: Set<Int>,
+  given: Set<Int>,
+}
 
 pub fn open_cells(schedule: Schedule) -> OpenCells {
+  var weeks = List<(Int, Int, List<Bool>)>(), replaced = schedule.exceptions.map(each => each.date)
+  for Season { first, last, intervals } in schedule.seasons {
+    if intervals.is_empty() {
+      replaced.append(first.through(last))
+    } else {
+      weeks.push((day_of(first), day_of(last), usual_cells(intervals)))
+    }
+  }
+
   OpenCells {
     usual: usual_cells(schedule.intervals),
-    replaced_days: Set.of(schedule.exceptions.map(each => day_of(each.date))),
+    weeks,
+    replaced_days: Set.of(replaced.map(date => day_of(date))),
     given: Set.of(schedule.exceptions.flat_map(each => cells_of(day_of(each.date), each.spans))),
   }
+}
+
+pub fn OpenCells.week_on(self, day: Int) -> [Bool] {
+  if @weeks.first_where(week => week.0 <= day <= week.1) is some(week) { week.2 } else { @usual }
 }
 
 pub fn cells_of(day: Int, spans: [Span]) -> List<Int> {
@@ -75,7 +99,9 @@ pub fn cells_of(day: Int, spans: [Span]) -> List<Int> {
 }
 
 pub fn OpenCells.has(self, cell: Int) -> Bool {
-  @given.has(cell) or (@usual_owner(cell) is some(day) and not @replaced_days.has(day))
+  @given.has(cell) or any day in cell / cells_per_day - 1..=cell / cells_per_day {
+    @is_usual_on(day, cell) and not @replaced_days.has(day)
+  }
 }
 
 // The day that a cell belongs to, or none if it's closed.
@@ -83,10 +109,16 @@ pub fn OpenCells.owner(self, cell: Int) -> Int? {
   if @has(cell) { owner(cell, other => @has(other)) } else { none }
 }
 
-// The same, if there were no exceptions.
-pub fn OpenCells.usual_owner(self, cell: Int) -> Int? {
-  if not @usual[cell % cells_per_week] { return none }
-  owner(cell, other => @usual[other % cells_per_week])
+// True if the cell belongs to this day in the day's own week.
+pub fn OpenCells.is_usual_on(self, day: Int, cell: Int) -> Bool {
+  week = @week_on(day)
+  week[cell % cells_per_week] and owner(cell, other => week[other % cells_per_week]) == day
+}
+
+// The schedule's exceptions, and one for the first and last date of each season.
+pub fn landmarks(schedule: Schedule) -> List<Exception> {
+  ends = schedule.seasons.flat_map(season => [season.first, season.last])
+  schedule.exceptions + ends.map(date => Exception { date })
 }
 
 // The days that the exceptions are on or reach, and three on either side, in order.
@@ -100,11 +132,16 @@ pub fn days_around(exceptions: [Exception]) -> List<Int> {
   days.keys().sorted()
 }
 
-// Any day that isn't near an exception of either schedule goes by the usual week alone.
+// Any day that isn't near an exception or a season of either schedule goes by the usual week alone.
 pub fn have_same_minutes(a: Schedule, b: Schedule) -> Bool {
   in_a = open_cells(a)
   in_b = open_cells(b)
-  in_a.usual == in_b.usual and days_around(a.exceptions + b.exceptions).all(day => {
+  var days = Set.of(days_around(landmarks(a) + landmarks(b)))
+  for season in a.seasons + b.seasons {
+    for day in day_of(season.first)..=day_of(season.last) { days.add(day) }
+  }
+
+  in_a.usual == in_b.usual and days.all(day => {
     every cell in cell_of(day, 0)..cell_of(day + 1, 0) { in_a.has(cell) == in_b.has(cell) }
   })
 }
@@ -112,6 +149,41 @@ pub fn have_same_minutes(a: Schedule, b: Schedule) -> Bool {
 pub fn random_schedules(seed: u64, count: Size = 40) -> List<Schedule> {
   var rng = random.new(seed)
   List.filled_by(count, _ => random_schedule(edit rng))
+}
+
+// The seasons are short and lie among the exceptions. They often touch, and often have the same
+// week as another, or some of its spans.
+pub fn seasonal_schedules(seed: u64, count: Size = 20) -> List<Schedule> {
+  var rng = random.new(seed)
+  List.filled_by(count, _ => {
+    var schedule = random_schedule(edit rng)
+    var weeks: List<List<Interval>> = [schedule.intervals]
+    var day =
+      (schedule.exceptions.first().map(each => day_of(each.date)) else 740_000) - rng.below(12)
+    for _ in 0..rng.between(1, 5) {
+      known = copy weeks[rng.below(weeks.size)]
+      intervals = match rng.below(4) {
+        0 => known
+        1 => known + random_intervals(edit rng).first_items(1)
+        else => random_intervals(edit rng)
+      }
+
+      last = day + rng.below(if rng.chance(0.1) { 40 } else { 8 })
+      schedule.seasons.push(Season { first: date_of(day), last: date_of(last), intervals })
+      weeks.push(intervals)
+
+      // The next season overlaps one with no intervals.
+      gaps = [0, 0, 0, 1, rng.below(30), rng.between(350, 365)]
+      if not intervals.is_empty() { day = last + 1 + gaps[rng.below(gaps.size)] }
+    }
+
+    schedule
+  })
+}
+
+// Returns this many schedules without seasons, and half as many with them.
+pub fn mixed_schedules(seed: u64, count: Size = 40) -> List<Schedule> {
+  random_schedules(seed, count) + seasonal_schedules(seed, count / 2)
 }
 
 // The exceptions reach from a first date to within a few days of its first or second anniversary,
@@ -142,12 +214,19 @@ pub fn year_long_schedules(seed: u64, count: Size = 20) -> List<Schedule> {
 }
 
 // Each random span is given to several days, since that's what makes groups and ranges.
-fn random_schedule(edit rng: random.Rng) -> Schedule {
-  var intervals = List<Interval>(), exceptions = List<Exception>()
+fn random_intervals(edit rng: random.Rng) -> List<Interval> {
+  var intervals = List<Interval>()
   for _ in 0..rng.below(4) {
     span = random_span(edit rng)
     for day in rng.sample(Weekday.all, rng.between(1, 7)) { intervals.push(Interval { day, span }) }
   }
+
+  intervals
+}
+
+fn random_schedule(edit rng: random.Rng) -> Schedule {
+  intervals = random_intervals(edit rng)
+  var exceptions = List<Exception>()
 
   // The exceptions crowd into ten days around each of a few dates, so that they often meet.
   centers = random_centers(edit rng)

@@ -2,21 +2,33 @@
 import random
 import time
 import ./hours {
-  Description, Exception, Interval, OutsideCalendar, Span, Weekday, Wording, describe,
+  Description, Exception, Interval, OutsideCalendar, Season, Span, Weekday, WeeklyClause, Wording,
+  describe, describe_with_seasons,
 }
 import ./model {
-  Schedule, cell_of, cells_per_day, cells_per_week, date_of, day_of, random_schedules,
+  Schedule, cell_of, cells_per_day, cells_per_week, date_of, day_of, landmarks, mixed_schedules,
+  random_schedules, seasonal_schedules,
 }
 
 fn described(schedule: Schedule) -> Description {
-  describe(schedule.intervals, schedule.exceptions)
+  describe_with_seasons(schedule.intervals, schedule.seasons, schedule.exceptions)
+}
+
+fn intervals_of(clauses: [WeeklyClause]) -> List<Interval> {
+  clauses.flat_map(clause => {
+    clause.days.flat_map(day => clause.spans.map(span => Interval { day, span }))
+  })
 }
 
 fn schedule_of(description: Description) -> Schedule {
-  var intervals = List<Interval>(), exceptions = List<Exception>()
-  for clause in description.weekly {
-    for day in clause.days {
-      intervals.append(clause.spans.map(span => Interval { day, span }))
+  var seasons = List<Season>(), exceptions = List<Exception>()
+  for clause in description.seasons {
+    for range in clause.dates {
+      seasons.push(Season {
+        first: range.first,
+        last: range.last,
+        intervals: intervals_of(clause.weekly),
+      })
     }
   }
 
@@ -25,11 +37,11 @@ fn schedule_of(description: Description) -> Schedule {
     exceptions.append(dates.map(date => Exception { date, spans: clause.spans }))
   }
 
-  Schedule { intervals, exceptions }
+  Schedule { intervals: intervals_of(description.weekly), exceptions, seasons }
 }
 
 test "the clauses cover exactly the minutes that were given" (seed: u64) {
-  for given in random_schedules(seed) {
+  for given in mixed_schedules(seed) {
     expect model.have_same_minutes(schedule_of(described(given)), given)
   }
 }
@@ -63,10 +75,10 @@ fn interval_of_cell(cell: Int) -> Interval {
 }
 
 test "the same minutes give the same words, even if every date is spelled out" (seed: u64) {
-  for given in random_schedules(seed) {
+  for given in mixed_schedules(seed) {
     open = model.open_cells(given)
     var exceptions = List<Exception>()
-    days = model.days_around(given.exceptions + far_from(given.exceptions))
+    days = model.days_around(landmarks(given) + far_from(landmarks(given)))
     for day in days {
       var spans = List<Span>()
       for cell in day * cells_per_day..(day + 1) * cells_per_day {
@@ -109,7 +121,7 @@ test "a weekly span is told in one piece, unless it's made of whole days" (seed:
 }
 
 test "a date is told with all the minutes that belong to it, and no night but its own" (seed: u64) {
-  for given in random_schedules(seed) {
+  for given in mixed_schedules(seed) {
     open = model.open_cells(given)
     told = schedule_of(described(given)).exceptions
     for Exception { date, spans } in told {
@@ -129,7 +141,7 @@ test "a date is told with all the minutes that belong to it, and no night but it
 }
 
 test "a dated span that crosses midnight starts when it opens" (seed: u64) {
-  for given in random_schedules(seed) {
+  for given in mixed_schedules(seed) {
     open = model.open_cells(given)
     for Exception { date, spans } in schedule_of(described(given)).exceptions {
       for span in spans.filter(span => span.end > 1440) {
@@ -142,22 +154,20 @@ test "a dated span that crosses midnight starts when it opens" (seed: u64) {
 test "an opening that crosses midnight is one span of its first date, or is round the clock" (
   seed: u64,
 ) {
-  for given in random_schedules(seed) {
+  for given in mixed_schedules(seed) {
     open = model.open_cells(given)
-    usual = model.usual_cells(given.intervals)
-    if usual.all(is_open => is_open) { continue }
-
     told = schedule_of(described(given))
-    for day in model.days_around(given.exceptions + far_from(given.exceptions)) {
+    for day in model.days_around(landmarks(given) + far_from(landmarks(given))) {
       midnight = cell_of(day + 1, 0)
       var start = midnight, end = midnight
-      while open.has(start - 1) { start -= 1 }
+      while start >= cell_of(day, 0) and open.has(start - 1) { start -= 1 }
       if start / cells_per_day != day { continue }
-      while open.has(end) { end += 1 }
+      while open.has(end) and not ends_endless_day(open, start, end) { end += 1 }
+      if ends_endless_day(open, start, end) { continue }
 
       is_whole_days = start % cells_per_day == 0 and end % cells_per_day == 0
       is_round_the_clock = every cell in cell_of(day, 0)..end.round_up(cells_per_day) {
-        usual[cell % cells_per_week]
+        open.week_on(cell / cells_per_day)[cell % cells_per_week]
       }
 
       if end == midnight or is_whole_days or is_round_the_clock { continue }
@@ -165,10 +175,20 @@ test "an opening that crosses midnight is one span of its first date, or is roun
       if told.exceptions.first_where(each => each.date == date_of(day)) is some(dated) {
         expect dated.spans.has(span)
       } else {
-        expect told.intervals.has(Interval { day: Weekday.all[day % 7], span })
+        season =
+          told.seasons.first_where(each => each.first <= date_of(day) and date_of(day) <= each.last)
+        week = if season is some(found) { found.intervals } else { told.intervals }
+        expect week.has(Interval { day: Weekday.all[day % 7], span })
       }
     }
   }
+}
+
+// True if these cells end with a whole day whose week never closes.
+fn ends_endless_day(open: model.OpenCells, start: Int, end: Int) -> Bool {
+  end % cells_per_day == 0
+    and end - start >= cells_per_day
+    and open.week_on(end / cells_per_day - 1).all(is_open => is_open)
 }
 
 test "two dates don't cut an opening at midnight, unless both are whole days" (seed: u64) {
@@ -192,9 +212,10 @@ test "two dates don't cut an opening at midnight, unless both are whole days" (s
 }
 
 test "a date is only mentioned if its usual hours won't do, or to join two ranges" (seed: u64) {
-  for given in random_schedules(seed, 20) {
+  for given in mixed_schedules(seed, 20) {
     description = described(given)
     told = schedule_of(description)
+    leftovers = leftover_cells(given)
     for clause in description.dated {
       // No day's usual hours have a span this long, and it has to be told under its first date even
       // if the later dates repeat the rest of it.
@@ -202,6 +223,10 @@ test "a date is only mentioned if its usual hours won't do, or to join two range
 
       for range in clause.dates {
         for date in range.first.through(range.last) {
+          cells = model.cells_of(day_of(date), clause.spans)
+          if cells.any(cell => leftovers.has(cell)) { continue }
+          if clause.spans.any(span => joins_across_edge(given, day_of(date), span)) { continue }
+
           without = Schedule {
             ..told,
             exceptions: told.exceptions.filter(each => each.date != date),
@@ -217,6 +242,17 @@ test "a date is only mentioned if its usual hours won't do, or to join two range
   }
 }
 
+// Hours that join across an edge are one opening, even if the two weeks have all its minutes. So
+// it's told as a night, or if it goes by days, as a whole day that takes in the night before.
+fn joins_across_edge(given: Schedule, day: Int, span: Span) -> Bool {
+  if usual_spans(given, day).has(span) { return false }
+  open = model.open_cells(given)
+  if span.end > 1440 { return open.week_on(day) != open.week_on(day + 1) }
+  span == Span { start: 0, end: 1440 }
+    and open.week_on(day - 1) != open.week_on(day)
+    and open.is_usual_on(day - 1, cell_of(day, 0))
+}
+
 test "exceptions that repeat the usual hours aren't mentioned" (seed: u64) {
   for given in random_schedules(seed) {
     repeats = given.exceptions.map(each => {
@@ -229,7 +265,7 @@ test "exceptions that repeat the usual hours aren't mentioned" (seed: u64) {
 }
 
 test "a range of dates only breaks at a day with other hours" (seed: u64) {
-  for given in random_schedules(seed) {
+  for given in mixed_schedules(seed) {
     description = described(given)
     mentioned = schedule_of(description).exceptions.map(each => day_of(each.date))
     for clause in description.dated {
@@ -247,7 +283,7 @@ fn usual_spans(given: Schedule, day: Int) -> List<Span> {
   open = model.open_cells(given)
   var spans = List<Span>(), count = 0
   for cell in cell_of(day, 0)..cell_of(day + 2, 0) {
-    if open.usual_owner(cell) == day {
+    if open.is_usual_on(day, cell) {
       count += 1
     } else if count > 0 {
       spans.push(model.span_of_cells(cell - count, count))
@@ -301,7 +337,7 @@ test "clauses, days and dates come in order" (seed: u64, first_weekday: Weekday)
 }
 
 test "days with the same hours share a clause, and no day is in two" (seed: u64) {
-  for given in random_schedules(seed) {
+  for given in mixed_schedules(seed) {
     description = described(given)
     expect has_no_repeats(description.weekly.map(clause => clause.spans))
     expect has_no_repeats(description.dated.map(clause => clause.spans))
@@ -311,3 +347,113 @@ test "days with the same hours share a clause, and no day is in two" (seed: u64)
 }
 
 fn has_no_repeats<T: Key + Copy>(items: [T]) -> Bool { Set.of(items).size == items.size }
+
+test "seasons have the minutes that their dates' hours would, as exceptions" (seed: u64) {
+  for given in seasonal_schedules(seed) {
+    // Closures go first, since they count as exceptions.
+    var exceptions = copy given.exceptions
+    for season in given.seasons.sorted_by(each => each.intervals.size) {
+      week = Schedule { intervals: season.intervals, exceptions: [] }
+      for date in season.first.through(season.last) {
+        if exceptions.any(each => each.date == date) { continue }
+        exceptions.push(Exception { date, spans: usual_spans(week, day_of(date)) })
+      }
+    }
+
+    spelled_out = schedule_of(describe(given.intervals, exceptions))
+    expect model.have_same_minutes(schedule_of(described(given)), spelled_out)
+  }
+}
+
+test "seasons can be split, repeated and shuffled, and the words stay the same" (seed: u64) {
+  var rng = random.new(seed)
+  for given in seasonal_schedules(seed) {
+    var other = Schedule { ..given, seasons: [] }
+    for season in given.seasons {
+      var intervals = List<Interval>()
+      for cell, is_open in model.usual_cells(season.intervals) {
+        if is_open { intervals.push(interval_of_cell(cell)) }
+      }
+
+      for date in season.first.through(season.last) {
+        if intervals.is_empty() {
+          other.exceptions.push(Exception { date })
+        } else {
+          other.seasons.push(Season { first: date, last: date, intervals })
+        }
+      }
+
+      if rng.chance(0.3) { other.seasons.push(season) }
+    }
+
+    rng.shuffle(edit other.seasons)
+    expect described(other) == described(given)
+  }
+}
+
+test "each other week has one clause, in order, with its whole week and its closed days" (
+  seed: u64,
+) {
+  for given in seasonal_schedules(seed) {
+    told = described(given).seasons
+    weeks = told.map(clause => intervals_of(clause.weekly)) + [given.intervals]
+    dates = told.map(clause => clause.dates.flat_map(range => range.first.through(range.last)))
+    expect has_no_repeats(weeks.map(week => model.usual_cells(week)))
+    expect has_no_repeats(dates.flat_map(each => each))
+    expect dates.is_sorted() and dates.all(each => each.is_sorted())
+
+    for i, clause in told {
+      open = describe(weeks[i]).weekly
+      closed =
+        Weekday.all.filter(day => has_hours(given.intervals, day) and not has_hours(weeks[i], day))
+      expect clause.weekly[..open.size] == open
+      expect clause.weekly.size == open.size + Int(not closed.is_empty())
+      expect clause.weekly[open.size..].all(last => last.days == closed and last.spans.is_empty())
+    }
+  }
+}
+
+fn has_hours(intervals: [Interval], day: Weekday) -> Bool {
+  not usual_spans(Schedule { intervals, exceptions: [] }, 7 + Int(day)).is_empty()
+}
+
+test "all that's left open of a long span at an edge is in dated clauses" (seed: u64) {
+  for given in seasonal_schedules(seed) {
+    open = model.open_cells(given)
+    exceptions = schedule_of(described(given)).exceptions
+    dated = model.open_cells(Schedule { intervals: [], exceptions })
+    for cell in leftover_cells(given) { expect dated.has(cell) == open.has(cell) }
+  }
+}
+
+// Goes through the edges, and finds the long spans that one side has and the other doesn't.
+fn leftover_cells(given: Schedule) -> Set<Int> {
+  open = model.open_cells(given)
+  var cells = Set<Int>()
+  for edge in given.seasons.flat_map(season => [day_of(season.first), day_of(season.last) + 1]) {
+    before = long_span_across(open.week_on(edge - 1), edge)
+    after = long_span_across(open.week_on(edge), edge)
+    if before == after { continue }
+    for span in [before, after] {
+      (start, end) = span else continue
+      for cell in start..end {
+        if long_span_across(open.week_on(cell / cells_per_day), edge) == span { cells.add(cell) }
+      }
+    }
+  }
+
+  cells
+}
+
+// The cells of a span that the week tells as over 24 hours, and that runs into this day.
+fn long_span_across(week: [Bool], day: Int) -> (Int, Int)? {
+  if week.all(is_open => is_open) { return none }
+  midnight = cell_of(day, 0)
+  var start = midnight, end = midnight
+  while week[(start - 1) % cells_per_week] { start -= 1 }
+  while week[end % cells_per_week] { end += 1 }
+
+  is_whole_days = start % cells_per_day == 0 and end % cells_per_day == 0
+  if is_whole_days or end - start <= cells_per_day { return none }
+  if start < midnight < end { (start, end) } else { none }
+}
