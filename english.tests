@@ -1,6 +1,6 @@
 // Reads the default wording back as a person would, on each kind of clock.
 import time
-import ./hours { Exception, HourStyle, Interval, Span, Weekday, Wording, describe }
+import ./hours { Exception, HourStyle, Interval, Season, Span, Weekday, Wording, describe }
 import ./model { Schedule }
 
 // These are written out again, so that a slip in the default names shows.
@@ -22,7 +22,17 @@ fn english(hour_style: HourStyle) -> Wording {
 fn read_schedule(text: Str, style: HourStyle) -> Schedule {
   var schedule = Schedule { intervals: [], exceptions: [] }
   if text == "closed" { return schedule }
-  for clause in text.split_text("; ") {
+  for clause in clauses(text) {
+    (dates, rest) = clause.cut_text(" (")
+    if rest is some(week) {
+      intervals = read_schedule(week.trim_suffix(")"), style).intervals
+      for date in read_dates(dates) {
+        schedule.seasons.push(Season { first: date, last: date, intervals })
+      }
+
+      continue
+    }
+
     (days, hours) = days_and_hours(clause)
     if days[0].is_digit() {
       for date in read_dates(days) {
@@ -38,6 +48,20 @@ fn read_schedule(text: Str, style: HourStyle) -> Schedule {
   }
 
   schedule
+}
+
+// Splits the text at each separator that's outside a season's parentheses.
+fn clauses(text: Str) -> List<Text> {
+  var found = List<Text>()
+  for part in text.split_text("; ") {
+    if found.last() is some(last) and last.has('(') and not last.has(')') {
+      found[found.size - 1].add("; {part}")
+    } else {
+      found.push(part)
+    }
+  }
+
+  found
 }
 
 fn days_and_hours(clause: Str) -> (Text, Text) {
@@ -137,19 +161,23 @@ fn position(name: Str, names: Str) -> Int {
 
 fn number(text: Str) -> Int { text.to_int() else panic("{text} isn't a number") }
 
+fn described(given: Schedule, words: Wording) -> hours.Description {
+  hours.describe_with_seasons(given.intervals, given.seasons, given.exceptions, words)
+}
+
 fn reads_back(given: Schedule, style: HourStyle) -> Bool {
-  text = describe(given.intervals, given.exceptions, english(style)).text
+  text = described(given, english(style)).text
   model.have_same_minutes(read_schedule(text, style), given)
 }
 
 test "the English gives the minutes that were passed in" (seed: u64, style: HourStyle) {
-  for given in model.random_schedules(seed) { expect reads_back(given, style) }
+  for given in model.mixed_schedules(seed) { expect reads_back(given, style) }
 }
 
 test "it reads back too if the year is in each date" (seed: u64) {
   words = Wording { date: `{day} {month} {year}`, with_year: `{dates}` }
-  for given in model.random_schedules(seed) {
-    text = describe(given.intervals, given.exceptions, words).text
+  for given in model.mixed_schedules(seed) {
+    text = described(given, words).text
     expect model.have_same_minutes(read_schedule(text, :padded), given)
   }
 }
@@ -173,10 +201,11 @@ fn assume_years(text: Str, earliest: time.Date) -> Text {
 }
 
 test "a wording with no year reads back, as the twelve months from its earliest date" (seed: u64) {
-  for given in model.year_long_schedules(seed) + model.random_schedules(seed, 20) {
-    told = describe(given.intervals, given.exceptions, Wording { with_year: `{dates}` })
-    first = told.dated.first() else continue
-    text = assume_years(told.text, first.dates[0].first)
+  for given in model.year_long_schedules(seed) + model.mixed_schedules(seed, 20) {
+    told = described(given, Wording { with_year: `{dates}` })
+    ranges = told.seasons.flat_map(each => each.dates) + told.dated.flat_map(each => each.dates)
+    earliest = ranges.map(range => range.first).min() else continue
+    text = assume_years(told.text, earliest)
     expect model.have_same_minutes(read_schedule(text, :padded), given)
   }
 }

@@ -67,7 +67,7 @@ test "that template has to have the year, whatever the schedule" {
 }
 
 fn described(given: Schedule, words: Wording) -> hours.Description {
-  describe(given.intervals, given.exceptions, words)
+  hours.describe_with_seasons(given.intervals, given.seasons, given.exceptions, words)
 }
 
 // Reads the dates that are named off the text, in a wording that marks each one.
@@ -96,7 +96,7 @@ test "the years are given just when the text reaches an anniversary, as `with_ye
   seed: u64,
 ) {
   words = Wording { with_year: `[{dates}]`, with_needed_year: `{dates} ({year})` }
-  for given in model.year_long_schedules(seed) + model.random_schedules(seed, 20) {
+  for given in model.year_long_schedules(seed) + model.mixed_schedules(seed, 20) {
     told = described(given, words)
     if names_an_anniversary(given) {
       expect told == described(given, Wording { with_year: `{dates} ({year})` })
