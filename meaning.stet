@@ -8,7 +8,7 @@ part proofs/meaning
 
 import time
 import ./schedule {
-  Exception, Interval, Season, Span, are_joined, minutes_per_day, minutes_per_week,
+  Exception, Interval, Season, Span, are_joined, is_usually_open, minutes_per_day, minutes_per_week,
 }
 
 pub spec fn day_of_date(date: time.Date) -> Int { time.epoch_day(date) + 3 }
@@ -141,11 +141,30 @@ pub spec fn is_closed(seasons: [Season], day: Int) -> Bool {
 pub spec fn week_has(intervals: [Interval], seasons: [Season], day: Int, minute: Int) -> Bool {
   if any season in seasons { gives_week(season, day) } {
     any season in seasons {
-      gives_week(season, day) and schedule.is_usually_open(season.intervals, minute)
+      gives_week(season, day) and is_usually_open(season.intervals, minute)
     }
   } else {
-    schedule.is_usually_open(intervals, minute)
+    is_usually_open(intervals, minute)
   }
+}
+
+pub spec fn is_reversed(season: Season) -> Bool {
+  day_of_date(season.last) < day_of_date(season.first)
+}
+
+// Two seasons give this day different weeks.
+pub spec fn has_two_weeks(seasons: [Season], day: Int) -> Bool {
+  any one in seasons {
+    any other in seasons {
+      gives_week(one, day) and gives_week(other, day) and any at in 0..minutes_per_week {
+        is_usually_open(one.intervals, at) != is_usually_open(other.intervals, at)
+      }
+    }
+  }
+}
+
+pub spec fn are_bad(seasons: [Season]) -> Bool {
+  (any season in seasons { is_reversed(season) }) or any day: Int { has_two_weeks(seasons, day) }
 }
 
 // True if the caller's schedule is open in this minute.

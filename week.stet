@@ -101,8 +101,23 @@ pub fn Week.has_stretch(self, minutes: Run) -> Bool {
 
 // Returns the minutes of the span that has this one, in any week, if it's told as over 24 hours.
 pub fn Week.long_span_at(self, minute: Int) -> Run? {
+  claim if result is some(span) {
+    span.start <= minute < span.end
+      and span.end - span.start < minutes_per_week
+      and meaning.is_long_span(span.start, span.end, at => @has(at))
+  }
+
+  claim if result is none {
+    every start in minute - minutes_per_week..minute + 1 {
+      every end in minute + 1..start + minutes_per_week {
+        not meaning.is_long_span(start, end, at => @has(at))
+      }
+    }
+  }
+
   monday = minute.round_down(minutes_per_week)
   run = try @three_weeks.run_at(minute - monday)
+  proof run_is_in_every_week(self, run, monday)
   if run.end - run.start <= minutes_per_day or timeline.is_whole_days(run) { return none }
   Run { start: monday + run.start, end: monday + run.end }
 }

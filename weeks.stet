@@ -1,6 +1,8 @@
 // Which week each date goes by: its season's, or else the usual one.
+part proofs/weeks
+
 import time
-import ./meaning { day_of_date }
+import ./meaning { day_of_date, has_two_weeks, is_reversed, week_has }
 import ./runs { Run }
 import ./schedule { Interval, Season, Span, is_usually_open, minutes_per_day, minutes_per_week }
 import ./timeline { day_of, days_of }
@@ -14,6 +16,24 @@ BadSeason is Shown {
     match self {
       :reversed_dates(first) => "the season that starts on {first} ends before that date"
       :overlap(date) => "two seasons with different hours both have {date}"
+    }
+  }
+}
+
+pub spec fn is_first_flaw(flaw: BadSeason, seasons: [Season]) -> Bool {
+  match flaw {
+    :reversed_dates(first) => {
+      (any season in seasons { is_reversed(season) and season.first == first })
+        and every season in seasons {
+          if is_reversed(season) { day_of_date(first) <= day_of_date(season.first) }
+        }
+    }
+    :overlap(date) => {
+      (every season in seasons { not is_reversed(season) })
+        and has_two_weeks(seasons, day_of_date(date))
+        and every day: Int {
+          if day < day_of_date(date) { not has_two_weeks(seasons, day) }
+        }
     }
   }
 }
@@ -48,30 +68,85 @@ pub spec fn Weeks.week_of(self, day: Int) -> Week {
   if @periods.first_where(period => period.has(day)) is some(period) { period.week } else { @usual }
 }
 
+// These are the weeks that the caller's lists give.
+pub spec fn Weeks.stand_for(self, intervals: [Interval], seasons: [Season]) -> Bool {
+  is_week_of(@usual, intervals)
+    and meaning.weeks_agree(
+      (on, at) => @has(on, at),
+      (on, at) => week_has(intervals, seasons, on, at),
+    )
+}
+
+spec fn is_week_of(week: Week, intervals: [Interval]) -> Bool {
+  every at in 0..minutes_per_week { week.is_open(at) == is_usually_open(intervals, at) }
+}
+
 // A season with no intervals has no week, so only its dates are checked.
 pub fn Weeks.new(intervals: [Interval], seasons: [Season]) -> Weeks fails BadSeason {
+  claim fails == meaning.are_bad(seasons)
+  claim if fails BadSeason(flaw) { is_first_flaw(flaw, seasons) }
+  claim if succeeds { result.stand_for(intervals, seasons) }
+  claim if succeeds {
+    every period in result.periods {
+      (any season in seasons { season.first == period.first })
+        and any season in seasons { season.last == period.last }
+    }
+  }
+
   reversed = seasons.filter(season => day_of(season.last) < day_of(season.first))
   if reversed.min_by(season => day_of(season.first)) is some(season) {
     fail :reversed_dates(season.first)
   }
 
-  with_hours = seasons.filter(season => not season.intervals.is_empty())
-  periods = join(with_hours.map(season => {
-    Period { first: season.first, last: season.last, week: Week.new(season.intervals) }
-  }))
+  given = periods_of(seasons)
+  proof periods_clash_as_seasons_do(given, seasons)
+  periods = join(given)
 
   // Those with the usual week are dropped last, since they can overlap another too.
   usual = Week.new(intervals)
-  Weeks { periods: periods.filter(period => period.week != usual), usual }
+  weeks = Weeks { periods: periods.filter(period => period.week != usual), usual }
+  proof weeks_stand_for_seasons(weeks, periods, given, intervals, seasons)
+  weeks
+}
+
+fn periods_of(seasons: [Season]) -> List<Period> {
+  claim are_periods_of(result, seasons)
+
+  seasons.filter(season => not season.intervals.is_empty()).map(season => period_of(season))
+}
+
+fn period_of(season: Season) -> Period {
+  claim is_period_of(result, season)
+
+  Period { first: season.first, last: season.last, week: Week.new(season.intervals) }
 }
 
 // Sorts the periods, and makes one of any with the same week that touch or overlap.
 fn join(periods: [Period]) -> List<Period> fails BadSeason {
+  proved require every period in periods { day_of_date(period.first) <= day_of_date(period.last) }
+  claim if succeeds {
+    are_joined(result) and are_within(result, periods) and are_within(periods, result)
+  }
+
+  claim if succeeds {
+    have_ends_of(result, periods) and every day: Int { not clash(periods, day) }
+  }
+
+  claim if fails BadSeason(flaw) {
+    flaw is :overlap(date) and clash(periods, day_of_date(date)) and every day: Int {
+      if day < day_of_date(date) { not clash(periods, day) }
+    }
+  }
+
   var sorted = copy periods
   sorted.sort_by_int(period => day_of(period.first))
 
   var joined = List<Period>()
-  for period in sorted {
+  for i, period in sorted {
+    invariant are_joined(joined) and have_ends_of(joined, sorted[..i])
+    invariant are_within(joined, sorted[..i])
+    invariant are_within(sorted[..i], joined)
+
     if joined.last() is some(before) {
       gap = day_of(period.first) - day_of(before.last) - 1
       if gap < 0 and before.week != period.week { fail :overlap(period.first) }
@@ -117,6 +192,7 @@ pub fn Weeks.has_leftover(self, minutes: Run) -> Bool {
   }
 
   if @periods.is_empty() { return false }
+  proof leftover_reaches_an_end(self, minutes)
   days = days_of(minutes)
   any day in days.start..days.end {
     // A long span reaches the start or the end of each of its days, so none lies between these.

@@ -83,8 +83,11 @@ pub spec fn agree(a: fn(Int) -> Bool, b: fn(Int) -> Bool) -> Bool {
   every at in -far()..far() { a(at) == b(at) }
 }
 
+// This goes further, since whether a minute is open depends on the days around it.
 pub spec fn weeks_agree(a: fn(Int, Int) -> Bool, b: fn(Int, Int) -> Bool) -> Bool {
-  every day in -far()..far() { agree(at => a(day, at), at => b(day, at)) }
+  every day in -far()..far() {
+    every at in -2 * far()..2 * far() { a(day, at) == b(day, at) }
+  }
 }
 
 pub proof fn same_minutes_need_same_dates(

@@ -71,3 +71,24 @@ pub proof fn one_open_week_is_all(week: Week, from: Int, minute: Int) {
 
   prove week.has(from + (minute - from).floor_mod(minutes_per_week))
 }
+
+// A run in the middle week is a stretch of every week, unless there's no gap.
+proof fn run_is_in_every_week(week: Week, run: Run, monday: Int) {
+  require week.three_weeks.runs.has(run), 0 < run.end, run.start < minutes_per_week
+  require monday % minutes_per_week == 0
+  claim if run.end - run.start < minutes_per_week {
+    meaning.is_stretch(monday + run.start, monday + run.end, at => week.has(at))
+  } else {
+    run.start == -minutes_per_week and run.end == 2 * minutes_per_week
+  }
+
+  runs.has_gaps_around(week.three_weeks.runs, run)
+  if run.end - run.start < minutes_per_week {
+    prove every at in monday + run.start - 1..monday + run.end + 1 {
+      week.has(at) == week.is_open(at - monday)
+    }
+  } else {
+    prove week.is_open(run.start - 1 + minutes_per_week)
+      and week.is_open(run.end - minutes_per_week)
+  }
+}
