@@ -180,9 +180,7 @@ fn tell(weeks: Weeks, open: Timeline, nearby: [Run]) -> List<Exception> fails Ou
     is_telling(result, weeks, at => open.has(at), day => runs.covers(nearby, day))
   }
 
-  // This looks at each day of an opening, so it's done once for each, and not for each of its days.
-  long = open.filter(run => is_long_opening(weeks, run))
-
+  long = long_openings(weeks, open)
   var found = List<Exception>()
   for i, days in nearby {
     invariant is_telling(found, weeks, at => open.has(at), other => runs.covers(nearby[..i], other))
@@ -249,7 +247,16 @@ fn not_told_earlier(weeks: Weeks, open: Timeline, long: Timeline, day: Int) -> L
 
   spans = open.belonging_to(day)
   if long.run_across(day * minutes_per_day) is some(run) and not weeks.has_stretch(run) {
+    proof long_span_comes_first(spans, run, weeks, day, at => open.has(at))
     return spans.filter(span => span.start > 0)
+  }
+
+  prove every start: Int {
+    every end: Int {
+      if start < day * minutes_per_day < end and is_long(weeks, start, end, at => open.has(at)) {
+        is_usual(weeks, start, end)
+      }
+    }
   }
 
   spans
@@ -261,9 +268,13 @@ fn opening_from(long: Timeline, day: Int) -> Run? {
   if run.start >= day * minutes_per_day { run } else { none }
 }
 
-// True if the opening is over 24 hours and is told in one piece.
-fn is_long_opening(weeks: Weeks, run: Run) -> Bool {
-  run.end - run.start > minutes_per_day and not goes_by_days(weeks, run)
+// Returns the openings that are over 24 hours and are told in one piece. Deciding that takes a look
+// at each of an opening's days, so it mustn't be done again for every day.
+fn long_openings(weeks: Weeks, open: Timeline) -> Timeline {
+  claim are_the_long(result, weeks, at => open.has(at))
+
+  proof timeline.stretches_are_runs(open)
+  open.filter(run => run.end - run.start > minutes_per_day and not goes_by_days(weeks, run))
 }
 
 // Days that are open round the clock are left to the weekly clauses. Otherwise an opening in a

@@ -113,7 +113,7 @@ pub spec fn are_grouped(all: [DatedClause]) -> Bool {
 }
 
 // The ranges are in order, with at least a day between any two.
-spec fn are_apart(dates: [DateRange]) -> Bool {
+pub spec fn are_apart(dates: [DateRange]) -> Bool {
   every j, range in dates {
     day_of_date(range.first) <= day_of_date(range.last)
       and every i in 0..j { day_of_date(dates[i].last) + 1 < day_of_date(range.first) }

@@ -15,7 +15,7 @@ import ./seasonal
 import ./template
 import ./week { Week }
 import ./weekly
-import ./weeks { Weeks }
+import ./weeks { Weeks, is_first_flaw }
 import ./wording
 
 pub type Weekday = schedule.Weekday
@@ -50,13 +50,19 @@ pub data Description {
   dated: List<DatedClause>,
 }
 
+// The weekly clauses that a reader goes by on this day.
+internal spec fn Description.week_on(self, day: Int) -> [WeeklyClause] {
+  season = @seasons.first_where(one => dated.has_day(one.dates, day)) else return @weekly
+  season.weekly
+}
+
 // True if the clauses alone say that this minute is open.
 internal spec fn Description.says_open(self, minute: Int) -> Bool {
-  dated.say_open(@dated, minute, (_, at) => weekly.say_open(@weekly, at))
+  dated.say_open(@dated, minute, (on, at) => weekly.say_open(@week_on(on), at))
 }
 
 // True if one span runs from just `start` to just `end`, under the day that it starts on. That's in
-// its date's clause if there is one, and otherwise in its weekday's.
+// its date's clause if there is one, and otherwise in its weekday's, in that date's week.
 spec fn Description.tells_whole(self, start: Int, end: Int) -> Bool {
   day = meaning.day_of_minute(start)
   if dated.mention(@dated, day) {
@@ -64,7 +70,7 @@ spec fn Description.tells_whole(self, start: Int, end: Int) -> Bool {
       dated.has_day(one.dates, day) and has_span(one.spans, day, start, end)
     }
   } else {
-    any one in @weekly {
+    any one in @week_on(day) {
       one.days.has(Weekday.all[day.floor_mod(7)]) and has_span(one.spans, day, start, end)
     }
   }
@@ -102,6 +108,15 @@ pub fn describe_with_seasons(
   claim if succeeds {
     every minute in 0..minutes_per_week {
       weekly.say_open(result.weekly, minute) == is_usually_open(intervals, minute)
+    }
+  }
+
+  // Each date is told its own week, which is its season's if it has one.
+  claim if succeeds {
+    every day: Int {
+      every minute in 0..minutes_per_week {
+        weekly.say_open(result.week_on(day), minute) == week_has(intervals, seasons, day, minute)
+      }
     }
   }
 
@@ -158,6 +173,12 @@ pub fn describe_with_seasons(
     weekly.are_grouped(result.weekly) and dated.are_grouped(result.dated)
   }
 
+  // So are seasons with the same minutes, and none is told that has the usual week.
+  claim if succeeds {
+    seasonal.are_grouped(result.seasons)
+      and every season in result.seasons { seasonal.differ(season.weekly, result.weekly) }
+  }
+
   // No date is mentioned just to repeat its usual hours, or part of an earlier date's long span.
   claim if succeeds {
     dated.are_all_needed(
@@ -167,9 +188,12 @@ pub fn describe_with_seasons(
     )
   }
 
-  // Only a flawed wording is refused, or a schedule that has to tell of a day with no date.
+  // Only a flawed wording is refused, or else a bad season, or else a schedule that has to tell of
+  // a day with no date.
   claim (fails BadWording) == (wording.check(words) fails)
-  claim if not (fails BadWording) {
+  claim if not (fails BadWording) { (fails BadSeason) == meaning.are_bad(seasons) }
+  claim if fails BadSeason(flaw) { is_first_flaw(flaw, seasons) }
+  claim if not (fails BadWording) and not (fails BadSeason) {
     (fails OutsideCalendar) == meaning.lacks_a_date(
       at => is_scheduled(intervals, seasons, exceptions, at),
       (on, at) => week_has(intervals, seasons, on, at),
@@ -177,14 +201,13 @@ pub fn describe_with_seasons(
   }
 
   // This doesn't use the rule for which days are told of, so it would show a mistake in it.
-  claim if fails OutsideCalendar(_) {
-    any each in exceptions { not meaning.is_well_inside_calendar(each) }
-  }
+  claim if fails OutsideCalendar(_) { not meaning.are_well_inside_calendar(seasons, exceptions) }
 
   wording.check(words)
   weeks = Weeks.new(intervals, seasons)
-  proof changes.week_needs_same_dates(weeks, intervals, exceptions)
   closed = closures.as_exceptions(seasons)
+  spec all = if closed.is_empty() { exceptions } else { closed + exceptions }
+  proof weeks_stand_for_schedule(weeks, all, closed, intervals, seasons, exceptions)
 
   // There may be millions of exceptions, so they're only copied if there's something to add.
   changed = if closed.is_empty() {
@@ -194,8 +217,15 @@ pub fn describe_with_seasons(
   }
 
   description = put_into_words(weeks, changed, words)
-  proof clauses_keep_schedule(description, intervals, exceptions, weeks, changed)
-  proof clauses_are_needed(description.dated, intervals, exceptions, weeks, changed)
+  proof clauses_keep_schedule(
+    description,
+    weeks,
+    all,
+    changed,
+    at => is_scheduled(intervals, seasons, exceptions, at),
+    (on, at) => week_has(intervals, seasons, on, at),
+  )
+  proof seasonal.none_is_the_usual_week(description.seasons, description.weekly, weeks)
   description
 }
 
@@ -203,15 +233,12 @@ pub fn describe_with_seasons(
 fn put_into_words(weeks: Weeks, changed: [Exception], words: Wording) -> Description {
   proved require meaning.are_in_order(changed)
   proved require every change in changed { schedule.are_joined(change.spans) }
-  claim every minute in 0..minutes_per_week {
-    weekly.say_open(result.weekly, minute) == weeks.usual.is_open(minute)
-  }
-
-  claim weekly.are_in_one_piece(result.weekly, weeks.usual)
+  claim result.tells_weeks(weeks)
   claim dated.restate(result.dated, changed)
   claim weekly.are_grouped(result.weekly) and dated.are_grouped(result.dated)
-  claim weekly.are_decided_by(result.weekly, weeks.usual)
-    and dated.are_decided_by(result.dated, changed)
+  claim seasonal.are_grouped(result.seasons) and seasonal.are_decided_by(result.seasons, weeks)
+  claim weekly.are_decided_by(result.weekly, weeks.usual, weeks.usual)
+  claim dated.are_decided_by(result.dated, changed)
 
   usual = weekly.clauses(weeks.usual, words)
   var seasons = seasonal.clauses(weeks, words), unusual = dated.clauses(changed, words)

@@ -325,3 +325,9 @@ pub spec fn is_well_inside_calendar(exception: Exception) -> Bool {
   has_room_around(exception.date)
     and every span in exception.spans { is_in_calendar(day + day_of_minute(span.end) + 15) }
 }
+
+pub spec fn are_well_inside_calendar(seasons: [Season], exceptions: [Exception]) -> Bool {
+  (every season in seasons {
+    has_room_around(season.first) and has_room_around(season.last)
+  }) and every each in exceptions { is_well_inside_calendar(each) }
+}

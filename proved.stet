@@ -1,10 +1,11 @@
 // Rules that compare two calls, and harms that never happen. This file is only here for its proofs,
 // and users can't import it.
 import ./changes
-import ./hours { Exception, Interval, Weekday, Wording, describe }
-import ./meaning { day_of_minute, is_given, is_replaced, is_scheduled }
+import ./closures
+import ./hours { Exception, Interval, Season, Wording, describe, describe_with_seasons }
+import ./meaning { day_of_minute, is_given, is_closed, is_replaced, is_scheduled, week_has }
 import ./schedule { is_usually_open, minutes_per_day, minutes_per_week }
-import ./week { Week }
+import ./seasonal
 import ./weekly
 import ./weeks { Weeks }
 
@@ -24,8 +25,8 @@ pub proof fn same_minutes_same_words(
     one == other
   }
 
-  if Week.new(a) returns week_a and Week.new(b) returns week_b {
-    week.same_minutes_same_week(week_a, week_b)
+  if Weeks.new(a, []) returns weeks_a and Weeks.new(b, []) returns weeks_b {
+    weeks.same_minutes_same_weeks(weeks_a, weeks_b)
   }
 }
 
@@ -53,15 +54,57 @@ pub proof fn same_schedule_same_words(
   // Nor is one way of writing it refused, if another is described.
   claim if describe(a, dates_a, words) returns _ { not (describe(b, dates_b, words) fails) }
 
-  if Weeks.new(a, []) returns week_a and Weeks.new(b, []) returns week_b {
-    week.same_minutes_same_week(week_a.usual, week_b.usual)
+  same_seasons_same_words(a, [], dates_a, b, [], dates_b, words)
+}
+
+// With seasons, that also takes the same week on every date.
+pub proof fn same_seasons_same_words(
+  a: [Interval],
+  seasons_a: [Season],
+  dates_a: [Exception],
+  b: [Interval],
+  seasons_b: [Season],
+  dates_b: [Exception],
+  words: Wording,
+) {
+  require every minute in 0..minutes_per_week {
+    is_usually_open(a, minute) == is_usually_open(b, minute) and every day: Int {
+      week_has(a, seasons_a, day, minute) == week_has(b, seasons_b, day, minute)
+    }
+  }
+
+  require every minute: Int {
+    is_scheduled(a, seasons_a, dates_a, minute) == is_scheduled(b, seasons_b, dates_b, minute)
+  }
+
+  claim if describe_with_seasons(a, seasons_a, dates_a, words) returns one
+      and describe_with_seasons(b, seasons_b, dates_b, words) returns other {
+    one == other
+  }
+
+  claim if describe_with_seasons(a, seasons_a, dates_a, words) returns _
+      and not meaning.are_bad(seasons_b) {
+    not (describe_with_seasons(b, seasons_b, dates_b, words) fails)
+  }
+
+  if Weeks.new(a, seasons_a) returns weeks_a
+      and Weeks.new(b, seasons_b) returns weeks_b
+      and closures.as_exceptions(seasons_a) returns closed_a
+      and closures.as_exceptions(seasons_b) returns closed_b {
+    weeks.same_minutes_same_weeks(weeks_a, weeks_b)
     prove every minute: Int {
-      changes.is_open(week_a, dates_a, minute) == changes.is_open(week_a, dates_b, minute)
+      changes.is_open(weeks_a, closed_a + dates_a, minute)
+        == changes.is_open(weeks_a, closed_b + dates_b, minute)
     } by {
-      changes.week_stands_for_intervals(week_a, a, dates_a, minute)
+      hours.weeks_keep_minute(weeks_a, closed_a, a, seasons_a, dates_a, minute)
+      hours.weeks_keep_minute(weeks_b, closed_b, b, seasons_b, dates_b, minute)
     }
 
-    changes.same_minutes_same_dates(week_a, dates_a, dates_b)
+    all_a = if closed_a.is_empty() { dates_a } else { closed_a + dates_a }
+    all_b = if closed_b.is_empty() { dates_b } else { closed_b + dates_b }
+    if max(all_a.size, all_b.size) <= Size.max_items() {
+      changes.same_minutes_same_dates(weeks_a, all_a, all_b)
+    }
   }
 }
 
@@ -69,26 +112,33 @@ pub proof fn same_schedule_same_words(
 // weekly clauses and their days.
 pub proof fn wording_changes_only_words(
   intervals: [Interval],
+  seasons: [Season],
   exceptions: [Exception],
   a: Wording,
   b: Wording,
 ) {
-  claim if describe(intervals, exceptions, a) returns one
-      and describe(intervals, exceptions, b) returns other {
+  claim if describe_with_seasons(intervals, seasons, exceptions, a) returns one
+      and describe_with_seasons(intervals, seasons, exceptions, b) returns other {
     one.dated.size == other.dated.size and every i, clause in one.dated {
       clause.dates == other.dated[i].dates and clause.spans == other.dated[i].spans
     }
   }
 
-  claim if describe(intervals, exceptions, a) returns one
-      and describe(intervals, exceptions, b) returns other {
+  claim if describe_with_seasons(intervals, seasons, exceptions, a) returns one
+      and describe_with_seasons(intervals, seasons, exceptions, b) returns other {
     every clause in one.weekly { weekly.has_same_clause(other.weekly, clause) }
   }
 
-  if describe(intervals, exceptions, a) returns one
-      and describe(intervals, exceptions, b) returns other
-      and Week.new(intervals) returns usual {
-    weekly.same_week_same_clauses(one.weekly, other.weekly, usual)
+  claim if describe_with_seasons(intervals, seasons, exceptions, a) returns one
+      and describe_with_seasons(intervals, seasons, exceptions, b) returns other {
+    seasonal.are_the_same(one.seasons, other.seasons)
+  }
+
+  if describe_with_seasons(intervals, seasons, exceptions, a) returns one
+      and describe_with_seasons(intervals, seasons, exceptions, b) returns other
+      and Weeks.new(intervals, seasons) returns weeks {
+    weekly.same_week_same_clauses(one.weekly, other.weekly, weeks.usual, weeks.usual)
+    seasonal.same_weeks_same_clauses(one.seasons, other.seasons, weeks)
   }
 }
 
@@ -124,5 +174,83 @@ pub proof fn nobody_is_misled(
       and not is_given(exceptions, minute) {
     not is_replaced(exceptions, day - 1)
       and every at in day * minutes_per_day - 1..minute + 1 { is_usually_open(intervals, at) }
+  }
+
+  no_seasons_no_edges(intervals, exceptions, minute, minute)
+  prove if describe(intervals, exceptions, words) returns told {
+    told.says_open(minute) == is_scheduled(intervals, [], exceptions, minute)
+  }
+}
+
+// Nor do these, which are about a date with no exception on it or on the day before.
+pub proof fn no_season_misleads(
+  intervals: [Interval],
+  seasons: [Season],
+  exceptions: [Exception],
+  words: Wording,
+  minute: Int,
+) {
+  spec day = day_of_minute(minute)
+
+  require meaning.is_in_calendar(day), not is_given(exceptions, minute)
+  require every on in day - 1..day + 1 {
+    not is_replaced(exceptions, on) and not is_closed(seasons, on)
+  }
+
+  // Nobody is sent to the door unless the date's week is open, or it has stayed open since the
+  // evening before, in that day's week.
+  claim if describe_with_seasons(intervals, seasons, exceptions, words) returns told
+      and told.says_open(minute) {
+    week_has(intervals, seasons, day, minute) or every at in day * minutes_per_day - 1..minute + 1 {
+      week_has(intervals, seasons, day - 1, at)
+    }
+  }
+
+  // After a season's first date, it's open just when the season's intervals say.
+  claim if describe_with_seasons(intervals, seasons, exceptions, words) returns told {
+    every season in seasons {
+      if meaning.gives_week(season, day - 1) and meaning.gives_week(season, day) {
+        told.says_open(minute) == is_usually_open(season.intervals, minute)
+      }
+    }
+  }
+
+  prove every season in seasons {
+    if not meaning.are_bad(seasons)
+        and meaning.gives_week(season, day - 1)
+        and meaning.gives_week(season, day) {
+      is_scheduled(intervals, seasons, exceptions, minute)
+        == is_usually_open(season.intervals, minute)
+    }
+  } by {
+    meaning.season_gives_its_hours(intervals, seasons, season, day - 1, minute)
+    meaning.season_gives_its_hours(intervals, seasons, season, day, minute)
+  }
+}
+
+// With no seasons there are no edges, so the claims' terms are about the usual week alone.
+pub proof fn no_seasons_no_edges(
+  intervals: [Interval],
+  exceptions: [Exception],
+  start: Int,
+  end: Int,
+) {
+  claim is_scheduled(intervals, [], exceptions, start)
+    == (is_given(exceptions, start)
+      or (is_usually_open(intervals, start)
+        and not is_replaced(
+          exceptions,
+          meaning.owner(start, at => is_usually_open(intervals, at)),
+        )))
+
+  claim not meaning.is_leftover(start, (on, at) => week_has(intervals, [], on, at))
+  claim meaning.is_usual_stretch(start, end, (on, at) => week_has(intervals, [], on, at))
+    == meaning.is_stretch(start, end, at => is_usually_open(intervals, at))
+
+  // A week that never closes is round the clock on every date, so it adds no kind of long opening.
+  claim if every at in 0..minutes_per_week { is_usually_open(intervals, at) } {
+    is_usually_open(intervals, start)
+  } by {
+    prove is_usually_open(intervals, start.floor_mod(minutes_per_week))
   }
 }

@@ -114,7 +114,9 @@ pub fn Timeline.is_open_throughout(self, minutes: Run) -> Bool {
 // Returns the run that has both this minute and the one before it.
 pub fn Timeline.run_across(self, minute: Int) -> Run? {
   claim if result is some(run) {
-    run.start < minute < run.end and is_stretch(run.start, run.end, at => @has(at))
+    @runs.has(run)
+      and run.start < minute < run.end
+      and is_stretch(run.start, run.end, at => @has(at))
   }
 
   claim (result is not none) == (@has(minute - 1) and @has(minute))

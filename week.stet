@@ -90,6 +90,13 @@ pub fn Week.belonging_to(self, day: Int) -> List<Span> {
   @three_weeks.belonging_to(day.floor_mod(7))
 }
 
+// True if any hours belong to this day.
+pub fn Week.has_hours(self, day: Weekday) -> Bool {
+  claim result or @told_on(day).is_empty()
+
+  not @three_weeks.belonging_to(Int(day)).is_empty()
+}
+
 // True if it opens at just the start of these minutes, and next closes at just their end.
 pub fn Week.has_stretch(self, minutes: Run) -> Bool {
   claim result == meaning.is_stretch(minutes.start, minutes.end, at => @has(at))

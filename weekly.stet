@@ -1,4 +1,4 @@
-// The clauses about the usual week.
+// The clauses about the usual week, or a season's.
 part proofs/weekly
 
 import unicode
@@ -42,14 +42,20 @@ pub spec fn are_grouped(all: [WeeklyClause]) -> Bool {
   }
 }
 
-// The week alone decides which clauses there are, and which days and spans each has.
-pub spec fn are_decided_by(all: [WeeklyClause], week: Week) -> Bool {
-  (every one in all { not one.days.is_empty() and not one.spans.is_empty() })
-    and every day: Weekday {
-      spans = week.told_on(day)
-      (spans.is_empty() or any one in all { one.days.has(day) })
-        and every one in all { one.days.has(day) == (one.spans == spans) }
-    }
+// The clauses have just this week's minutes, and cut no opening.
+pub spec fn tell(all: [WeeklyClause], week: Week) -> Bool {
+  are_in_one_piece(all, week)
+    and every at in 0..minutes_per_week { say_open(all, at) == week.is_open(at) }
+}
+
+// This week and the usual one decide which clauses there are, and which days and spans each has.
+pub spec fn are_decided_by(all: [WeeklyClause], week: Week, usual: Week) -> Bool {
+  (every one in all { not one.days.is_empty() }) and every day: Weekday {
+    spans = week.told_on(day)
+    is_told = not spans.is_empty() or loses_hours(day, week, usual)
+    (not is_told or any one in all { one.days.has(day) })
+      and every one in all { one.days.has(day) == (is_told and one.spans == spans) }
+  }
 }
 
 // True if a clause has the same days as this one, in any order, and the same spans.
@@ -69,19 +75,28 @@ pub fn clauses(week: Week, words: Wording) -> List<WeeklyClause> {
 
   claim are_grouped(result)
   claim are_in_one_piece(result, week)
-  claim are_decided_by(result, week)
+  claim are_decided_by(result, week, week) and every one in result { not one.spans.is_empty() }
 
   told = Weekday.all.map(day => week.told_on(day))
   group(told, words)
 }
 
-// Returns a clause with no spans, if hours belong to some days in the usual week and not in this.
-pub fn closed_clause(week: Week, usual: Week, words: Wording) -> WeeklyClause? {
-  days = days_in_order(words).filter(day => has_hours(usual, day) and not has_hours(week, day))
-  if days.is_empty() { none } else { clause(days, [], words) }
+// The same for a season. If some days lose all their usual hours, a last clause calls them closed.
+pub fn season_clauses(week: Week, usual: Week, words: Wording) -> List<WeeklyClause> {
+  claim tell(result, week)
+  claim are_grouped(result)
+  claim are_decided_by(result, week, usual)
+
+  var all = clauses(week, words)
+  closed = days_in_order(words).filter(day => loses_hours(day, week, usual))
+  prove every day in closed { week.told_on(day).is_empty() }
+  if not closed.is_empty() { all.push(clause(closed, [], words)) }
+  all
 }
 
-fn has_hours(week: Week, day: Weekday) -> Bool { not week.belonging_to(Int(day)).is_empty() }
+fn loses_hours(day: Weekday, week: Week, usual: Week) -> Bool {
+  usual.has_hours(day) and not week.has_hours(day)
+}
 
 // `told` has the spans of each day, from Monday.
 fn group(told: [List<Span>], words: Wording) -> List<WeeklyClause> {

@@ -192,13 +192,29 @@ pub fn Weeks.has_leftover(self, minutes: Run) -> Bool {
   }
 
   if @periods.is_empty() { return false }
-  proof leftover_reaches_an_end(self, minutes)
   days = days_of(minutes)
-  any day in days.start..days.end {
-    // A long span reaches the start or the end of each of its days, so none lies between these.
-    @is_leftover(max(minutes.start, day * minutes_per_day))
-      or @is_leftover(min(minutes.end, (day + 1) * minutes_per_day) - 1)
+  for day in days.start..days.end {
+    invariant every minute in minutes.start..min(minutes.end, day * minutes_per_day) {
+      not meaning.is_leftover(minute, (on, at) => @has(on, at))
+    }
+
+    if @has_leftover_on(day, minutes) { return true }
   }
+
+  false
+}
+
+// A long span reaches the start or the end of each of its days, so two minutes are enough to try.
+fn Weeks.has_leftover_on(self, day: Int, minutes: Run) -> Bool {
+  proved require minutes.start < (day + 1) * minutes_per_day and day * minutes_per_day < minutes.end
+  claim result == any minute in minutes.start..minutes.end {
+    meaning.day_of_minute(minute) == day and meaning.is_leftover(minute, (on, at) => @has(on, at))
+  }
+
+  first = max(minutes.start, day * minutes_per_day)
+  last = min(minutes.end, (day + 1) * minutes_per_day) - 1
+  proof leftover_reaches_an_end(first, last, (on, at) => @has(on, at))
+  @is_leftover(first) or @is_leftover(last)
 }
 
 fn Weeks.is_leftover(self, minute: Int) -> Bool {

@@ -211,6 +211,36 @@ proof fn untold_spans_are_minutes(untold: [Span], weeks: Weeks, day: Int, open: 
   }
 }
 
+// An earlier date's long span has the day's span from midnight, and no other.
+proof fn long_span_comes_first(
+  spans: [Span],
+  run: Run,
+  weeks: Weeks,
+  day: Int,
+  open: fn(Int) -> Bool,
+) {
+  spec midnight = day * minutes_per_day
+
+  require are_spans_of(spans, day, open), run.start < midnight < run.end
+  require is_long(weeks, run.start, run.end, open), not is_usual(weeks, run.start, run.end)
+
+  claim are_untold(spans.filter(span => span.start > 0), weeks, day, open)
+
+  prove every minute in midnight..midnight + 2 * minutes_per_day {
+    is_told_earlier(weeks, day, minute, open) == (minute < run.end)
+  }
+
+  end = min(run.end, midnight + minutes_per_day)
+  prove every minute in midnight..run.end {
+    meaning.belongs_to(day, minute, open) == (minute < end)
+  }
+
+  meaning.stretch_is_one_span(spans, day, midnight, end)
+  prove every span in spans {
+    if span.start == 0 { midnight + span.end == end } else { run.end < midnight + span.start }
+  }
+}
+
 // The long span takes the place of its own first evening, which is the last of the day's spans.
 proof fn long_span_comes_last(
   spans: [Span],
@@ -343,6 +373,8 @@ proof fn filling_is_faithful(
 
   prove every minute: Int {
     is_open(weeks, filled, minute) == is_open(weeks, found, minute)
+  } by {
+    filling_keeps_minute(filled, weeks, found, minute)
   }
 
   prove every start: Int {
@@ -362,44 +394,17 @@ proof fn filling_is_faithful(
   }
 }
 
-pub proof fn week_stands_for_intervals(
-  weeks: Weeks,
-  intervals: [Interval],
-  exceptions: [Exception],
-  minute: Int,
-) {
-  require every at in 0..minutes_per_week {
-    weeks.usual.is_open(at) == is_usually_open(intervals, at)
+proof fn filling_keeps_minute(filled: [Exception], weeks: Weeks, found: [Exception], minute: Int) {
+  require are_in_order(filled), only_adds_usual_hours(filled, weeks, found)
+  claim is_open(weeks, filled, minute) == is_open(weeks, found, minute)
+
+  prove every each in filled {
+    day = day_of_date(each.date)
+    found.has(each)
+      or (not is_replaced(found, day)
+        and spans_have(each.spans, day, minute) == weeks.belongs_to(day, minute))
   }
 
-  require weeks.periods.is_empty()
-  claim is_open(weeks, exceptions, minute)
-    == meaning.is_scheduled(intervals, [], exceptions, minute)
-
-  meaning.owner_is_local(minute, at => weeks.usual.has(at), at => is_usually_open(intervals, at))
-}
-
-pub proof fn week_needs_same_dates(weeks: Weeks, intervals: [Interval], exceptions: [Exception]) {
-  require every at in 0..minutes_per_week {
-    weeks.usual.is_open(at) == is_usually_open(intervals, at)
-  }
-
-  require weeks.periods.is_empty()
-  claim has_refused_day(weeks, exceptions) == meaning.lacks_a_date(
-    at => meaning.is_scheduled(intervals, [], exceptions, at),
-    (_, at) => is_usually_open(intervals, at),
-  )
-
-  prove every minute in -meaning.far()..meaning.far() {
-    is_open(weeks, exceptions, minute) == meaning.is_scheduled(intervals, [], exceptions, minute)
-  } by {
-    week_stands_for_intervals(weeks, intervals, exceptions, minute)
-  }
-
-  meaning.same_minutes_need_same_dates(
-    at => is_open(weeks, exceptions, at),
-    (on, at) => weeks.has(on, at),
-    at => meaning.is_scheduled(intervals, [], exceptions, at),
-    (_, at) => is_usually_open(intervals, at),
-  )
+  prove if is_open(weeks, found, minute) { is_open(weeks, filled, minute) }
+  prove if is_given(filled, minute) { is_open(weeks, found, minute) }
 }

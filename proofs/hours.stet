@@ -1,88 +1,190 @@
-// Lemmas that carry the claims about a Week and its changed dates to the clauses.
+// Lemmas that carry the claims about the weeks and their changed dates to the clauses.
 part of hours
+
+spec fn Description.tells_weeks(self, weeks: Weeks) -> Bool {
+  weekly.tell(@weekly, weeks.usual) and seasonal.restate(@seasons, weeks.periods)
+}
+
+// The weeks and exceptions have these open minutes, and these usual ones.
+spec fn stand_for(
+  weeks: Weeks,
+  exceptions: [Exception],
+  open: fn(Int) -> Bool,
+  usual: fn(Int, Int) -> Bool,
+) -> Bool {
+  meaning.weeks_agree((on, at) => weeks.has(on, at), usual)
+    and meaning.agree(at => changes.is_open(weeks, exceptions, at), open)
+}
+
+proof fn weeks_stand_for_schedule(
+  weeks: Weeks,
+  all: [Exception],
+  closed: [Exception],
+  intervals: [Interval],
+  seasons: [Season],
+  exceptions: [Exception],
+) {
+  require weeks.stand_for(intervals, seasons),
+    closures.stand_for(closed, seasons),
+    all == closed + exceptions
+  claim meaning.agree(
+    at => changes.is_open(weeks, all, at),
+    at => is_scheduled(intervals, seasons, exceptions, at),
+  )
+  claim changes.has_refused_day(weeks, all) == meaning.lacks_a_date(
+    at => is_scheduled(intervals, seasons, exceptions, at),
+    (on, at) => week_has(intervals, seasons, on, at),
+  )
+
+  claim if meaning.are_well_inside_calendar(seasons, exceptions) {
+    every each in all { meaning.is_well_inside_calendar(each) }
+  }
+
+  prove every each in closed { meaning.is_closed(seasons, meaning.day_of_date(each.date)) } by {
+    closures.close_just_their_dates(closed, seasons, meaning.day_of_date(each.date))
+  }
+
+  prove every minute in -meaning.far()..meaning.far() {
+    changes.is_open(weeks, all, minute) == is_scheduled(intervals, seasons, exceptions, minute)
+  } by {
+    weeks_keep_minute(weeks, closed, intervals, seasons, exceptions, minute)
+  }
+
+  meaning.same_minutes_need_same_dates(
+    at => changes.is_open(weeks, all, at),
+    (on, at) => weeks.has(on, at),
+    at => is_scheduled(intervals, seasons, exceptions, at),
+    (on, at) => week_has(intervals, seasons, on, at),
+  )
+}
+
+internal proof fn weeks_keep_minute(
+  weeks: Weeks,
+  closed: [Exception],
+  intervals: [Interval],
+  seasons: [Season],
+  exceptions: [Exception],
+  minute: Int,
+) {
+  require weeks.stand_for(intervals, seasons), closures.stand_for(closed, seasons)
+  require -meaning.far() <= minute < meaning.far()
+  claim changes.is_open(weeks, closed + exceptions, minute)
+    == is_scheduled(intervals, seasons, exceptions, minute)
+
+  prove meaning.is_given(closed + exceptions, minute) == meaning.is_given(exceptions, minute)
+  prove every day in meaning.day_of_minute(minute) - 1..meaning.day_of_minute(minute) + 1 {
+    weeks.belongs_to(day, minute)
+        == meaning.is_usual_on(day, minute, (on, at) => week_has(intervals, seasons, on, at))
+      and meaning.is_replaced(closed + exceptions, day)
+        == (meaning.is_replaced(exceptions, day) or meaning.is_closed(seasons, day))
+  } by {
+    closures.close_just_their_dates(closed, seasons, day)
+    meaning.usual_is_local(
+      day,
+      minute,
+      (on, at) => weeks.has(on, at),
+      (on, at) => week_has(intervals, seasons, on, at),
+    )
+  }
+}
 
 proof fn clauses_keep_schedule(
   description: Description,
-  intervals: [Interval],
-  exceptions: [Exception],
   weeks: Weeks,
+  exceptions: [Exception],
   changed: [Exception],
+  open: fn(Int) -> Bool,
+  usual: fn(Int, Int) -> Bool,
 ) {
-  require every at in 0..minutes_per_week {
-    weeks.usual.is_open(at) == is_usually_open(intervals, at)
-  }
-
-  require every at in 0..minutes_per_week {
-    weekly.say_open(description.weekly, at) == weeks.usual.is_open(at)
-  }
-
-  require weekly.are_in_one_piece(description.weekly, weeks.usual)
-  require changes.are_faithful(changed, weeks, exceptions),
-    dated.restate(description.dated, changed)
-  claim every minute: Int {
-    description.says_open(minute) == is_scheduled(intervals, [], exceptions, minute)
+  require stand_for(weeks, exceptions, open, usual)
+  require description.tells_weeks(weeks), dated.restate(description.dated, changed)
+  require changes.are_faithful(changed, weeks, exceptions)
+  require changes.are_all_needed(changed, weeks, exceptions)
+  claim every day: Int {
+    every minute in 0..minutes_per_week {
+      weekly.say_open(description.week_on(day), minute) == usual(day, minute)
+    }
   } by {
-    clauses_keep_minute(description.weekly, description.dated, weeks, changed, minute)
+    clauses_keep_week(description, weeks, day)
+  }
+
+  claim every minute: Int { description.says_open(minute) == open(minute) } by {
+    clauses_keep_minute(description, weeks, changed, minute)
   }
 
   claim every start: Int {
     every end: Int {
-      if meaning.is_night(start, end, at => is_scheduled(intervals, [], exceptions, at)) {
-        description.tells_whole(start, end)
-      }
+      if meaning.is_night(start, end, open) { description.tells_whole(start, end) }
     }
   } by {
+    prove changes.has_night(weeks, exceptions, start, end)
+    prove changes.tells_night(changed, weeks, start, end)
     clauses_keep_opening(description, weeks, changed, start, end)
   }
 
   claim every start: Int {
     every end: Int {
-      if meaning.is_long(
-        start,
-        end,
-        at => is_scheduled(intervals, [], exceptions, at),
-        (_, at) => is_usually_open(intervals, at),
-      ) {
-        description.tells_whole(start, end)
-      }
+      if meaning.is_long(start, end, open, usual) { description.tells_whole(start, end) }
     }
   } by {
-    prove every at in start - minutes_per_day..end + minutes_per_day {
-      weeks.usual.has(at) == is_usually_open(intervals, at)
-    }
-
+    meaning.same_minutes_same_long(
+      start,
+      end,
+      at => changes.is_open(weeks, exceptions, at),
+      (on, at) => weeks.has(on, at),
+      open,
+      usual,
+    )
     prove changes.has_long(weeks, exceptions, start, end)
     clauses_keep_opening(description, weeks, changed, start, end)
   }
 
-  claim dated.keep_their_starts(
-    description.dated,
-    at => is_scheduled(intervals, [], exceptions, at),
-  )
+  claim dated.keep_their_starts(description.dated, open) by {
+    prove dated.keep_their_starts(description.dated, at => changes.is_open(weeks, exceptions, at))
+  }
 
-  prove dated.keep_their_starts(description.dated, at => changes.is_open(weeks, exceptions, at))
-  prove every minute in Int.min_value() - 1..Int.max_value() + 1 {
-    changes.is_open(weeks, exceptions, minute) == is_scheduled(intervals, [], exceptions, minute)
-  } by {
-    changes.week_stands_for_intervals(weeks, intervals, exceptions, minute)
+  claim dated.are_all_needed(description.dated, open, usual) by {
+    clauses_are_needed(description.dated, weeks, exceptions, changed, open, usual)
   }
 }
 
+proof fn clauses_keep_week(description: Description, weeks: Weeks, day: Int) {
+  require description.tells_weeks(weeks)
+  claim weekly.tell(description.week_on(day), weeks.week_of(day))
+
+  seasonal.day_has_its_week(description.seasons, weeks, day)
+}
+
 proof fn clauses_keep_minute(
-  usual: [WeeklyClause],
-  unusual: [DatedClause],
+  description: Description,
   weeks: Weeks,
   filled: [Exception],
   minute: Int,
 ) {
-  require every at in 0..minutes_per_week { weekly.say_open(usual, at) == weeks.usual.is_open(at) }
-  require dated.restate(unusual, filled)
-  claim dated.say_open(unusual, minute, (_, at) => weekly.say_open(usual, at))
-    == changes.is_open(weeks, filled, minute)
+  require description.tells_weeks(weeks), dated.restate(description.dated, filled)
+  require Int.min_value() <= minute <= Int.max_value()
+  claim description.says_open(minute) == changes.is_open(weeks, filled, minute)
 
-  meaning.owner_is_local(minute, at => weeks.usual.has(at), at => weekly.say_open(usual, at))
-  day = meaning.owner(minute, at => weeks.usual.has(at))
-  prove dated.mention(unusual, day) == meaning.is_replaced(filled, day)
+  prove every day in meaning.day_of_minute(minute) - 1..meaning.day_of_minute(minute) + 1 {
+    weeks.belongs_to(day, minute) == meaning.is_usual_on(
+      day,
+      minute,
+      (on, at) => weekly.say_open(description.week_on(on), at),
+    ) and dated.mention(description.dated, day) == meaning.is_replaced(filled, day)
+  } by {
+    clauses_keep_week(description, weeks, day)
+    weekly.every_week_is_told(
+      description.week_on(day),
+      weeks.week_of(day),
+      (day - 1) * minutes_per_day,
+    )
+    meaning.usual_is_local(
+      day,
+      minute,
+      (on, at) => weeks.has(on, at),
+      (on, at) => weekly.say_open(description.week_on(on), at),
+    )
+  }
 }
 
 proof fn clauses_keep_opening(
@@ -93,18 +195,17 @@ proof fn clauses_keep_opening(
   end: Int,
 ) {
   require Int.min_value() <= start <= Int.max_value()
-  require every at in 0..minutes_per_week {
-    weekly.say_open(description.weekly, at) == weeks.usual.is_open(at)
-  }
-
-  require weekly.are_in_one_piece(description.weekly, weeks.usual)
-  require dated.restate(description.dated, filled), changes.tells_long(filled, weeks, start, end)
+  require description.tells_weeks(weeks), dated.restate(description.dated, filled)
+  require changes.tells_night(filled, weeks, start, end)
+    or changes.tells_long(filled, weeks, start, end)
   require start % minutes_per_day != 0 or end % minutes_per_day != 0
   claim description.tells_whole(start, end)
 
   day = meaning.day_of_minute(start)
+  prove dated.mention(description.dated, day) == meaning.is_replaced(filled, day)
   if not meaning.is_replaced(filled, day) {
-    usual_opening_is_told(description.weekly, weeks.usual, start, end)
+    clauses_keep_week(description, weeks, day)
+    usual_opening_is_told(description.week_on(day), weeks.week_of(day), start, end)
   }
 }
 
@@ -165,41 +266,26 @@ proof fn span_is_the_opening(
 
 proof fn clauses_are_needed(
   all: [DatedClause],
-  intervals: [Interval],
-  exceptions: [Exception],
   weeks: Weeks,
+  exceptions: [Exception],
   changed: [Exception],
+  open: fn(Int) -> Bool,
+  usual: fn(Int, Int) -> Bool,
 ) {
-  require every at in 0..minutes_per_week {
-    weeks.usual.is_open(at) == is_usually_open(intervals, at)
-  }
-
+  require stand_for(weeks, exceptions, open, usual)
   require changes.are_all_needed(changed, weeks, exceptions), dated.restate(all, changed)
   claim every one in all {
     every day: Int {
-      if dated.has_day(one.dates, day) {
-        dated.is_needed(
-          all,
-          one,
-          day,
-          at => is_scheduled(intervals, [], exceptions, at),
-          (_, at) => is_usually_open(intervals, at),
-        )
-      }
+      if dated.has_day(one.dates, day) { dated.is_needed(all, one, day, open, usual) }
     }
   } by {
     clause_is_needed(all, one, day, exceptions, weeks, changed)
-    prove every minute in day * minutes_per_day..(day + 2) * minutes_per_day {
-      changes.is_open(weeks, exceptions, minute) == is_scheduled(intervals, [], exceptions, minute)
-        and weeks.belongs_to(day, minute)
-          == meaning.belongs_to(day, minute, at => is_usually_open(intervals, at))
+    prove every minute in -meaning.far()..meaning.far() {
+      weeks.belongs_to(day, minute) == meaning.is_usual_on(day, minute, usual)
+        and meaning.goes_without_saying(day, minute, (on, at) => weeks.has(on, at))
+          == meaning.goes_without_saying(day, minute, usual)
     } by {
-      meaning.belonging_is_local(
-        day,
-        minute,
-        at => weeks.usual.has(at),
-        at => is_usually_open(intervals, at),
-      )
+      meaning.same_weeks_same_usual_hours(day, minute, (on, at) => weeks.has(on, at), usual)
     }
   }
 }
@@ -219,7 +305,7 @@ proof fn clause_is_needed(
     one,
     day,
     at => changes.is_open(weeks, exceptions, at),
-    (_, at) => weeks.usual.has(at),
+    (on, at) => weeks.has(on, at),
   )
 
   prove every minute: Int {
@@ -231,5 +317,14 @@ proof fn clause_is_needed(
   if changed.first_where(each => meaning.day_of_date(each.date) == day and each.spans == one.spans)
       is some(change) {
     time.epoch_day_round_trip(change.date)
+    prove changes.gives_other_hours(change, changed, weeks)
+      or not meaning.keeps_usual_hours(
+        day,
+        at => changes.is_open(weeks, exceptions, at),
+        (on, at) => weeks.has(on, at),
+      )
+      or (meaning.are_spans_of(one.spans, day, at => weeks.has(day, at))
+        and dated.has_day(one.dates, day - 1)
+        and dated.has_day(one.dates, day + 1))
   }
 }

@@ -76,6 +76,64 @@ proof fn has_same_span(a: [Span], b: [Span], day: Int, span: Span) {
   stretch_is_one_span(b, day, start, end)
 }
 
+pub proof fn nothing_is_before_calendar(exceptions: [Exception], minute: Int) {
+  spec day = day_of_minute(minute)
+
+  claim if minute < Int.min_value() {
+    not is_given(exceptions, minute)
+      and not is_replaced(exceptions, day)
+      and not is_replaced(exceptions, day - 1)
+  }
+
+  prove every each in exceptions { is_in_calendar(day_of_date(each.date)) } by {
+    time.epoch_day_round_trip(each.date)
+  }
+}
+
+// A day's usual hours depend only on its own week, around that day.
+pub proof fn usual_is_local(
+  day: Int,
+  minute: Int,
+  a: fn(Int, Int) -> Bool,
+  b: fn(Int, Int) -> Bool,
+) {
+  require every at in (day - 1) * minutes_per_day..(day + 2) * minutes_per_day {
+    a(day, at) == b(day, at)
+  }
+
+  claim is_usual_on(day, minute, a) == is_usual_on(day, minute, b)
+
+  belonging_is_local(day, minute, at => a(day, at), at => b(day, at))
+}
+
+pub proof fn season_gives_its_hours(
+  intervals: [Interval],
+  seasons: [Season],
+  season: Season,
+  day: Int,
+  minute: Int,
+) {
+  require seasons.has(season), gives_week(season, day), not has_two_weeks(seasons, day)
+  claim is_usual_on(day, minute, (on, at) => week_has(intervals, seasons, on, at))
+    == belongs_to(day, minute, at => is_usually_open(season.intervals, at))
+
+  prove every at in (day - 1) * minutes_per_day..(day + 2) * minutes_per_day {
+    week_has(intervals, seasons, day, at) == is_usually_open(season.intervals, at)
+  } by {
+    prove every other in seasons {
+      is_usually_open(other.intervals, at)
+        == is_usually_open(other.intervals, at.floor_mod(minutes_per_week))
+    }
+  }
+
+  belonging_is_local(
+    day,
+    minute,
+    at => week_has(intervals, seasons, day, at),
+    at => is_usually_open(season.intervals, at),
+  )
+}
+
 // Further than the minutes of any day that an Int can count.
 pub spec fn far() -> Int { (Int.max_value() + 9) * minutes_per_day }
 
@@ -87,6 +145,28 @@ pub spec fn agree(a: fn(Int) -> Bool, b: fn(Int) -> Bool) -> Bool {
 pub spec fn weeks_agree(a: fn(Int, Int) -> Bool, b: fn(Int, Int) -> Bool) -> Bool {
   every day in -far()..far() {
     every at in -2 * far()..2 * far() { a(day, at) == b(day, at) }
+  }
+}
+
+pub proof fn same_weeks_same_usual_hours(
+  day: Int,
+  minute: Int,
+  a: fn(Int, Int) -> Bool,
+  b: fn(Int, Int) -> Bool,
+) {
+  require Int.min_value() <= day <= Int.max_value(), weeks_agree(a, b)
+  claim is_usual_on(day, minute, a) == is_usual_on(day, minute, b)
+  claim goes_without_saying(day, minute, a) == goes_without_saying(day, minute, b)
+
+  usual_is_local(day, minute, a, b)
+  if is_usual_on(day, minute, a) {
+    own = day_of_minute(minute)
+    prove every start in minute - minutes_per_week..minute + 1 {
+      every end in minute + 1..start + minutes_per_week {
+        is_stretch(start, end, at => a(own, at)) == is_stretch(start, end, at => b(own, at))
+          and is_usual_stretch(start, end, a) == is_usual_stretch(start, end, b)
+      }
+    }
   }
 }
 
@@ -123,13 +203,32 @@ proof fn same_minutes_need_same_day(
       is_long(start, end, a, usual_a) == is_long(start, end, b, usual_b)
         and is_usual_stretch(start, end, usual_a) == is_usual_stretch(start, end, usual_b)
     }
+  } by {
+    same_minutes_same_long(start, end, a, usual_a, b, usual_b)
   }
 
   prove every minute in day * minutes_per_day..(day + 2) * minutes_per_day {
     is_usual_on(day, minute, usual_a) == is_usual_on(day, minute, usual_b)
+      and goes_without_saying(day, minute, usual_a) == goes_without_saying(day, minute, usual_b)
       and is_untold(day, minute, a, usual_a) == is_untold(day, minute, b, usual_b)
   } by {
     belonging_is_local(day, minute, a, b)
-    belonging_is_local(day, minute, at => usual_a(day, at), at => usual_b(day, at))
+    same_weeks_same_usual_hours(day, minute, usual_a, usual_b)
   }
+}
+
+pub proof fn same_minutes_same_long(
+  start: Int,
+  end: Int,
+  a: fn(Int) -> Bool,
+  usual_a: fn(Int, Int) -> Bool,
+  b: fn(Int) -> Bool,
+  usual_b: fn(Int, Int) -> Bool,
+) {
+  require Int.min_value() <= start,
+    end <= Int.max_value(),
+    agree(a, b),
+    weeks_agree(usual_a, usual_b)
+  claim is_long(start, end, a, usual_a) == is_long(start, end, b, usual_b)
+  claim is_usual_stretch(start, end, usual_a) == is_usual_stretch(start, end, usual_b)
 }

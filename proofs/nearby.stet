@@ -113,6 +113,33 @@ proof fn far_days_are_as_usual(weeks: Weeks, exceptions: [Exception], nearby: [R
     at => weeks.has(day, at),
   )
   telling_is_local(weeks, day, at => is_open(weeks, exceptions, at), at => weeks.has(day, at))
+  week_needs_no_mention(weeks, day)
+}
+
+// Each of the day's long spans is under a week, so it lies on days that have the same week.
+proof fn week_needs_no_mention(weeks: Weeks, day: Int) {
+  require every other in day - margin..day + 1 + margin {
+    weeks.week_of(other) == weeks.week_of(day)
+  }
+
+  claim not needs_mention(weeks, day, at => weeks.has(day, at))
+
+  midnight = day * minutes_per_day
+  prove every start: Int {
+    every end: Int {
+      if day_of_minute(start) == day and meaning.is_stretch(start, end, at => weeks.has(day, at)) {
+        is_usual(weeks, start, end)
+      }
+    }
+  } by {
+    prove not weeks.has(day, start - 1 + minutes_per_week)
+  }
+
+  prove every minute in midnight..midnight + 2 * minutes_per_day {
+    if weeks.belongs_to(day, minute) { goes_without_saying(weeks, day, minute) }
+  } by {
+    cases day_of_minute(minute) == day
+  }
 }
 
 proof fn right_on_day(

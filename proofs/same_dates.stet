@@ -24,6 +24,9 @@ proof fn same_day(weeks: Weeks, a: [Exception], b: [Exception], day: Int) {
 
   prove every minute in Int.min_value() - 1..Int.max_value() + 1 {
     is_open(weeks, a, minute) == is_open(weeks, b, minute)
+  } by {
+    meaning.nothing_is_before_calendar(a, minute)
+    meaning.nothing_is_before_calendar(b, minute)
   }
 
   telling_is_local(weeks, day, at => is_open(weeks, a, at), at => is_open(weeks, b, at))

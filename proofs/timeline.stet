@@ -13,3 +13,17 @@ pub proof fn owner_in_run(line: Timeline, run: Run, minute: Int) {
 
   run_is_stretch(line, run)
 }
+
+pub proof fn stretches_are_runs(line: Timeline) {
+  claim every start: Int {
+    every end: Int {
+      if is_stretch(start, end, at => line.has(at)) {
+        any run in line.runs { run.start == start and run.end == end }
+      }
+    }
+  } by {
+    if line.runs.first_where(run => run.start <= start < run.end) is some(run) {
+      run_is_stretch(line, run)
+    }
+  }
+}

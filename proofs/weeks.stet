@@ -141,15 +141,11 @@ proof fn period_is_longest(weeks: Weeks, period: Period) {
   time.epoch_day_round_trip(period.last)
 }
 
-proof fn leftover_reaches_an_end(weeks: Weeks, minutes: Run) {
-  claim every minute in minutes.start..minutes.end {
-    day = meaning.day_of_minute(minute)
-    if meaning.is_leftover(minute, (on, at) => weeks.has(on, at)) {
-      meaning.is_leftover(max(minutes.start, day * minutes_per_day), (on, at) => weeks.has(on, at))
-        or meaning.is_leftover(
-          min(minutes.end, (day + 1) * minutes_per_day) - 1,
-          (on, at) => weeks.has(on, at),
-        )
+proof fn leftover_reaches_an_end(first: Int, last: Int, usual: fn(Int, Int) -> Bool) {
+  require meaning.day_of_minute(first) == meaning.day_of_minute(last)
+  claim every minute in first..last + 1 {
+    if meaning.is_leftover(minute, usual) {
+      meaning.is_leftover(first, usual) or meaning.is_leftover(last, usual)
     }
   }
 }
