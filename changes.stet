@@ -87,6 +87,15 @@ pub spec fn are_faithful(told: [Exception], weeks: Weeks, exceptions: [Exception
     }
 }
 
+pub spec fn give_leftovers(told: [Exception], weeks: Weeks, exceptions: [Exception]) -> Bool {
+  every minute: Int {
+    if is_open(weeks, exceptions, minute)
+        and meaning.is_leftover(minute, (on, at) => weeks.has(on, at)) {
+      is_given(told, minute)
+    }
+  }
+}
+
 // Each date gives or cancels other hours than an earlier date's long span has, or joins two ranges.
 pub spec fn are_all_needed(told: [Exception], weeks: Weeks, exceptions: [Exception]) -> Bool {
   every each in told {
@@ -131,6 +140,7 @@ pub fn to_mention(weeks: Weeks, exceptions: [Exception]) -> List<Exception> fail
 
   claim if succeeds { are_faithful(result, weeks, exceptions) }
   claim if succeeds { are_all_needed(result, weeks, exceptions) }
+  claim if succeeds { give_leftovers(result, weeks, exceptions) }
   claim fails == has_refused_day(weeks, exceptions)
   claim if fails { not are_well_inside_calendar(weeks, exceptions) }
 
@@ -138,6 +148,7 @@ pub fn to_mention(weeks: Weeks, exceptions: [Exception]) -> List<Exception> fail
   filled = fill_gaps(weeks, found)
   proof filling_is_faithful(filled, weeks, found, exceptions)
   proof every_date_is_needed(filled, weeks, found, exceptions)
+  proof every_leftover_is_given(filled, weeks, found, exceptions)
   filled
 }
 

@@ -22,15 +22,27 @@ pub spec fn mention(all: [DatedClause], day: Int) -> Bool {
   any one in all { has_day(one.dates, day) }
 }
 
-// True if a clause gives this minute, or if it usually belongs to a day that none mentions.
-pub spec fn say_open(all: [DatedClause], minute: Int, usual: fn(Int, Int) -> Bool) -> Bool {
-  is_given = any one in all {
+pub spec fn give(all: [DatedClause], minute: Int) -> Bool {
+  any one in all {
     any day: Int {
       has_day(one.dates, day) and meaning.spans_have(one.spans, day, minute)
     }
   }
+}
 
-  is_given or meaning.is_kept(minute, usual, day => mention(all, day))
+// True if a clause gives this minute, or if it usually belongs to a day that none mentions.
+pub spec fn say_open(all: [DatedClause], minute: Int, usual: fn(Int, Int) -> Bool) -> Bool {
+  give(all, minute) or meaning.is_kept(minute, usual, day => mention(all, day))
+}
+
+pub spec fn give_leftovers(
+  all: [DatedClause],
+  open: fn(Int) -> Bool,
+  usual: fn(Int, Int) -> Bool,
+) -> Bool {
+  every minute: Int {
+    if open(minute) and meaning.is_leftover(minute, usual) { give(all, minute) }
+  }
 }
 
 pub spec fn keep_their_starts(all: [DatedClause], open: fn(Int) -> Bool) -> Bool {

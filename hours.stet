@@ -159,6 +159,15 @@ pub fn describe_with_seasons(
     dated.keep_their_starts(result.dated, at => is_scheduled(intervals, seasons, exceptions, at))
   }
 
+  // All that an edge leaves open of a span of over 24 hours is in dated clauses.
+  claim if succeeds {
+    dated.give_leftovers(
+      result.dated,
+      at => is_scheduled(intervals, seasons, exceptions, at),
+      (on, at) => week_has(intervals, seasons, on, at),
+    )
+  }
+
   // Each weekly span is in one piece, under the day that it starts on.
   claim if succeeds {
     every clause in result.weekly {

@@ -283,6 +283,9 @@ proof fn loses_no_minute(found: [Exception], weeks: Weeks, minute: Int, open: fn
   require Int.min_value() <= minute <= Int.max_value()
   require is_telling(found, weeks, open, _ => true)
   claim if open(minute) { is_open(weeks, found, minute) }
+  claim if open(minute) and meaning.is_leftover(minute, (on, at) => weeks.has(on, at)) {
+    is_given(found, minute)
+  }
 
   if not open(minute) { return }
   day = meaning.owner(minute, open)
@@ -407,4 +410,23 @@ proof fn filling_keeps_minute(filled: [Exception], weeks: Weeks, found: [Excepti
 
   prove if is_open(weeks, found, minute) { is_open(weeks, filled, minute) }
   prove if is_given(filled, minute) { is_open(weeks, found, minute) }
+}
+
+proof fn every_leftover_is_given(
+  filled: [Exception],
+  weeks: Weeks,
+  found: [Exception],
+  exceptions: [Exception],
+) {
+  require tells_every_change(found, weeks, exceptions), every change in found { filled.has(change) }
+  claim give_leftovers(filled, weeks, exceptions)
+
+  prove every minute: Int {
+    if is_open(weeks, exceptions, minute)
+        and meaning.is_leftover(minute, (on, at) => weeks.has(on, at)) {
+      is_given(found, minute)
+    }
+  } by {
+    loses_no_minute(found, weeks, minute, at => is_open(weeks, exceptions, at))
+  }
 }

@@ -99,6 +99,7 @@ proof fn clauses_keep_schedule(
   require stand_for(weeks, exceptions, open, usual)
   require description.tells_weeks(weeks), dated.restate(description.dated, changed)
   require changes.are_faithful(changed, weeks, exceptions)
+  require changes.give_leftovers(changed, weeks, exceptions)
   require changes.are_all_needed(changed, weeks, exceptions)
   claim every day: Int {
     every minute in 0..minutes_per_week {
@@ -141,6 +142,17 @@ proof fn clauses_keep_schedule(
 
   claim dated.keep_their_starts(description.dated, open) by {
     prove dated.keep_their_starts(description.dated, at => changes.is_open(weeks, exceptions, at))
+  }
+
+  claim dated.give_leftovers(description.dated, open, usual) by {
+    prove every minute: Int {
+      if open(minute) and meaning.is_leftover(minute, usual) {
+        dated.give(description.dated, minute)
+      }
+    } by {
+      meaning.same_weeks_same_leftovers(minute, (on, at) => weeks.has(on, at), usual)
+      prove meaning.is_given(changed, minute)
+    }
   }
 
   claim dated.are_all_needed(description.dated, open, usual) by {

@@ -159,13 +159,22 @@ pub proof fn same_weeks_same_usual_hours(
   claim goes_without_saying(day, minute, a) == goes_without_saying(day, minute, b)
 
   usual_is_local(day, minute, a, b)
-  if is_usual_on(day, minute, a) {
-    own = day_of_minute(minute)
-    prove every start in minute - minutes_per_week..minute + 1 {
-      every end in minute + 1..start + minutes_per_week {
-        is_stretch(start, end, at => a(own, at)) == is_stretch(start, end, at => b(own, at))
-          and is_usual_stretch(start, end, a) == is_usual_stretch(start, end, b)
-      }
+  if is_usual_on(day, minute, a) { same_weeks_same_leftovers(minute, a, b) }
+}
+
+pub proof fn same_weeks_same_leftovers(
+  minute: Int,
+  a: fn(Int, Int) -> Bool,
+  b: fn(Int, Int) -> Bool,
+) {
+  require -far() <= minute < far(), weeks_agree(a, b)
+  claim is_leftover(minute, a) == is_leftover(minute, b)
+
+  day = day_of_minute(minute)
+  prove every start in minute - minutes_per_week..minute + 1 {
+    every end in minute + 1..start + minutes_per_week {
+      is_stretch(start, end, at => a(day, at)) == is_stretch(start, end, at => b(day, at))
+        and is_usual_stretch(start, end, a) == is_usual_stretch(start, end, b)
     }
   }
 }
