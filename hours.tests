@@ -170,3 +170,22 @@ test "exceptions at the ends of the calendar never cause a panic" (
   description = describe(intervals, given) catch OutsideCalendar(_) { return }
   expect description.weekly == describe(intervals).weekly
 }
+
+test "seasons at the ends of the calendar never cause a panic" (
+  intervals: List<Interval>,
+  drawn: List<EdgeException>,
+) {
+  seasons = drawn.map(each => {
+    edge = date(if each.is_late { "9999-12-27" } else { "0000-01-01" })
+    day = edge.plus_days(each.day) else panic("it's in the calendar")
+    spans = each.spans.map(((start, length)) => Span { start, end: start + length })
+    Season { first: day, last: day, intervals: spans.map(span => Interval { day: :friday, span }) }
+  })
+
+  description = describe_with_seasons(intervals, seasons) catch e {
+    expect e is not BadWording(_)
+    return
+  }
+
+  expect description.weekly == describe(intervals).weekly
+}
