@@ -1,10 +1,11 @@
 # hours
-A Stet package that puts weekly hours and dated exceptions into a short phrase, and returns the
-phrase's clauses as data too.
+A Stet package that puts weekly hours, seasons and dated exceptions into a short phrase, and returns
+the phrase's clauses as data too.
 
     Monday to Friday 09:00–12:00 and 13:00–17:00; 2–13 August 2027 closed
     every day except Wednesday 18:00–02:00; 31 December 2027 20:00–05:30
     Friday 18:00–Monday 06:00
+    every day 18:00–02:00; 1–31 July 2027 (every day 20:00–04:00)
 
 Add it to your program with `stet add PATH local/hours`, where PATH is this folder.
 
@@ -43,6 +44,43 @@ demo/main.stet is a longer program, with a twelve-hour clock and a German wordin
 
 It fails with `BadWording` if a template lacks a placeholder or has an unknown one, and with
 `OutsideCalendar` only if a day that it would have to tell of is outside the years 0 to 9999.
+
+## Seasons
+A `Season` has other weekly hours from its first date to its last, including both. Pass them to
+`describe_with_seasons`, after the usual intervals and before any exceptions and wording.
+
+```stet
+import time
+import local/hours { Interval, Season, Span, Weekday }
+
+fn on(month: time.Month, day: time.Day) -> time.Date { time.Date { year: 2027, month, day } }
+fn workdays(span: Span) -> List<Interval> { Weekday.all[..5].map(day => Interval { day, span }) }
+
+fn main() {
+  office = workdays(Span.parse("09:00-17:00"))
+  early = workdays(Span.parse("08:00-14:00"))
+  summer = Season { first: on(7, 1), last: on(8, 31), intervals: early }
+  closure = Season { first: on(8, 2), last: on(8, 13) }
+
+  // Monday to Friday 09:00–17:00; 1 July to 31 August 2027 (Monday to Friday 08:00–14:00);
+  // 2–13 August 2027 closed
+  Console.print(hours.describe_with_seasons(office, [summer, closure]).text)
+}
+```
+
+- **Seasons don't repeat yearly.** Give one for each year. Those with the same week share a clause, and
+  one with the usual week isn't told.
+- **Exceptions are never turned into seasons,** however regular they are. An exception beats a season.
+- **A season with no intervals** closes each of its dates, just as exceptions would. It may overlap any
+  other.
+- **At a season's edges,** a night runs to its end, and a span of more than 24 hours is cut at
+  midnight. If it was told as one span, dated clauses tell what's left of it: "6–24 December 2027
+  (Friday 18:00–Monday 06:00); 6 December 2027 00:00–06:00; 24 December 2027 18:00–24:00". Hours that
+  join across an edge are one opening.
+
+It can also fail with `BadSeason`, which comes after `BadWording` and before `OutsideCalendar`. That's
+`:reversed_dates(first)` if a season ends before it starts, and otherwise `:overlap(date)` if two with
+different weeks share a date. Each has the earliest such date.
 
 ## Changing a long opening once
 **An exception on a long opening's first date leaves its later dates open.** If you close just the
@@ -90,66 +128,82 @@ If the text names a date on or after the first anniversary of its earliest, and 
     30 December 2027 to 2 January 2029 closed
 
 The anniversary of 29 February is 1 March. Only the dates that the text names count, in all its
-clauses together: both ends of each range, and a long span's last day where that's named.
+clauses together: both ends of each range, a season's too, and a long span's last day where that's
+named.
 
 ## What you get back
 | Field | What it holds |
 |-|-|
 | `text` | The whole description |
 | `weekly` | A clause for each set of days with equal hours: its `days`, `spans`, `phrasing` and `text`. `days` has the days that are open then, even if the text says "every day except …" |
+| `seasons` | A clause for each other week: its `dates` (as ranges), its `weekly` clauses and `text`. If it closes days that usually have hours, its last weekly clause has those days and no spans |
 | `dated` | A clause for each set of dates with equal hours: its `dates` (as ranges), `spans` and `text` |
 
-The clauses read as the input does: a dated clause replaces the usual hours of its dates.
+The clauses read as the input does: a season's replaces the usual week on its dates, and a dated one
+replaces the hours of its own.
 
 ## What's proved, and what's tested
-These are proved of the days, dates and spans in the clauses that `describe` returns, for any
-intervals, exceptions and wording:
-- **The same minutes.** The weekly clauses have exactly the minutes of the weekly intervals. With the
-  dated clauses, they have exactly the schedule's minutes on every date. So hours that you give for a
-  date are never lost, and a date that you close is open only for the end of the night before, or for
-  a span that another exception gives.
+These are proved of the days, dates and spans in the clauses that `describe` and
+`describe_with_seasons` return, for any intervals, seasons, exceptions and wording. A date's usual hours
+are its season's, if it has one.
+- **The same minutes.** The weekly clauses have exactly the minutes of the weekly intervals, and each
+  date in a season is told exactly that season's week. With the dated clauses, they have exactly the
+  schedule's minutes on every date. So hours that you give for a date are never lost, and a date that
+  you close is open only for the end of the night before, or for a span that another exception gives.
 - **A night is under the day that it starts on.** Any opening of up to 24 hours that runs past
-  midnight is one span, in the clause for its first date, or for that weekday if the date has none.
-- **So is a longer opening,** apart from two kinds that are told a day at a time: one that's made of
-  whole days, and one that has a whole day and lies on dates that are all usually open round the
-  clock. Each weekly span is in one piece, unless it's a whole day, and each dated span of over 24
-  hours starts when you open.
-- **Equal hours are told together.** No two weekly clauses have the same hours, and nor do two dated
-  ones. No weekday or date is in two clauses, or twice in one.
+  midnight is one span, in the clause for its first date, or else for that weekday in that date's week.
+- **So is a longer opening,** apart from three kinds that are told a day at a time: one that's made of
+  whole days, one that has a whole day and lies on dates that are all usually open round the clock, and
+  one that has a whole day on a date whose week never closes. Each span of the usual week is in one
+  piece, unless it's a whole day, and each dated span of over 24 hours starts when you open.
+- **What an edge leaves of a long span is in dated clauses,** every open minute of it. A span that both
+  weeks have doesn't count as cut.
+- **Equal hours are told together.** No two clauses of one week have the same hours, and nor do two
+  dated ones. No two seasons' clauses have the same week, and none has the usual one. No weekday is told
+  twice in a week, and no date twice among the seasons, or among the dated clauses.
 - **No date is there just to repeat hours.** A date inside an earlier date's long span is mentioned
   only to give or cancel other hours, or to join two ranges. So is any other date: it gives a minute
-  that's in neither its usual hours nor such a span, or it cancels a usual one, or its clause has its
-  usual hours and the dates on both sides.
+  that's in no such span, and that it doesn't usually have or that an edge has left. Or it cancels a
+  usual one, or its clause has its usual hours and the dates on both sides.
 
 These are proved of the whole call:
-- **The same words.** Two schedules with the same usual week, and the same open minutes on every
-  date, get the same description in the same wording, text included, or are both refused. It doesn't
-  matter how their intervals or exceptions were split, repeated or ordered.
+- **The same words.** Two schedules with the same usual week, and the same week and open minutes on
+  every date, get the same description in the same wording, text included, or are both refused, unless
+  one has a bad season. It doesn't matter how their intervals, seasons or exceptions were split,
+  repeated or ordered.
 - **The wording changes only the words.** Any two wordings give a schedule clauses with the same days,
   dates and spans, though `first_weekday` can reorder the weekly clauses and their days.
 - **What's refused.** It fails with `BadWording` just when its check of the templates does, whatever
-  the schedule. That check is only tested. Otherwise it fails with `OutsideCalendar` just when a day
-  that it would have to tell of has no date. It has to tell of a day that loses usual hours, gains some
-  that no earlier date's long span has, or starts a long span that the usual week doesn't have. It also
-  has to tell of the last day of a span of over 24 hours that starts on such a day.
+  the schedule. That check is only tested. Otherwise it fails with `BadSeason` just as said above, with
+  that reason and date. Otherwise it fails with `OutsideCalendar` just when a day that it would have to
+  tell of has no date. It has to tell of a day that loses usual hours, or starts a long span that the
+  week of one of its dates doesn't have, or has hours that are new or left by an edge and are in no
+  earlier date's long span. It also has to tell of the last day of a span of over 24 hours that starts
+  on such a day.
 
 The proofs say nothing of a call that panics. Their terms, such as which minutes an exception
-replaces, are defined in meaning.stet and schedule.stet, and those about clauses in weekly.stet and
-dated.stet. The claims are on `describe` and in proved.stet.
+replaces, are defined in meaning.stet and schedule.stet, and those about clauses in weekly.stet,
+seasonal.stet and dated.stet. The claims are in hours.stet and proved.stet.
 
 These are only tested. The random schedules are checked against a slow model, and have exceptions
-around leap days and new years, weeks apart, and in the same month of different years.
-- The words say what the clauses say. Tests read random descriptions back into schedules, in a terse
-  code and in the default English on all three clocks.
+around leap days and new years, weeks apart, and in the same month of different years. Their seasons are
+short, often touch, and lie among the exceptions.
+- The words say what the clauses say. Tests read random descriptions back into schedules, in the
+  default English on all three clocks, and without seasons in a terse code.
+- Giving each season's dates their hours as exceptions gets clauses with the same minutes.
+- Which days a season calls closed. It's proved that its clauses still have just its week's minutes.
 - Years are given just when they're needed, and text without them reads back as the twelve months from
   its earliest date. Those schedules have dates, ranges and spans that end close to an anniversary.
 - The shorter phrasing is chosen. Every set of weekdays is tried in four wordings, with the week
   starting on each day, and on both sides of a tie.
-- Leaving out a date would change the minutes, unless it starts a long span or joins two ranges.
-- The two kinds of long opening that the proof leaves out are told a day at a time.
+- Leaving out a date would change the minutes, unless it starts a long span, joins two ranges, or has
+  hours that an edge cuts or joins.
+- The three kinds of long opening that the proof leaves out are told a day at a time.
 - The order of the clauses, and of their weekdays.
 - `Span.parse`, and which templates are refused.
-- `describe` doesn't panic, even at the ends of the calendar or with an exception on every date.
+- A call doesn't panic, even at the ends of the calendar or with an exception on every date.
 
 A week with a dozen exceptions takes well under a millisecond. The time and memory grow with the days
 that the exceptions cover: one on every date of 10,000 years takes 2 to 8 seconds and 1 to 1.5 GB.
+A season with no intervals costs what its exceptions would. With hours, the cost goes by how many
+there are: a separate one on every date takes about 10 seconds and 1.8 GB.

@@ -17,7 +17,8 @@ import ./weeks { Weeks }
 // How many days the usual hours can carry an opening on. Any gap in them comes round within a week.
 const margin = 7
 
-// An exception changes the hours of a day before the year 0 or after 9999, which has no date.
+// An exception, or a season's edge, changes the hours of a day before the year 0 or after 9999,
+// which has no date.
 pub data OutsideCalendar {}
 
 OutsideCalendar is Shown {
