@@ -194,22 +194,8 @@ fn tell(weeks: Weeks, open: Timeline, nearby: [Run]) -> List<Exception> fails Ou
 
   long = long_openings(weeks, open)
   var found = List<Exception>()
-  for i, days in nearby {
-    invariant is_telling(found, weeks, at => open.has(at), other => runs.covers(nearby[..i], other))
-    invariant every day: Int {
-      if runs.covers(nearby[..i], day) { not is_refused(weeks, day, at => open.has(at)) }
-    }
-
+  for days in nearby {
     for day in days.start..days.end {
-      invariant is_telling(
-        found,
-        weeks,
-        at => open.has(at),
-        other => { runs.covers(nearby[..i], other) or days.start <= other < day },
-      )
-
-      invariant every other in days.start..day { not is_refused(weeks, other, at => open.has(at)) }
-
       if mention(weeks, open, long, day) is some(change) { found.push(change) }
     }
   }
@@ -261,14 +247,6 @@ fn not_told_earlier(weeks: Weeks, open: Timeline, long: Timeline, day: Int) -> L
   if long.run_across(day * minutes_per_day) is some(run) and not weeks.has_stretch(run) {
     proof long_span_comes_first(spans, run, weeks, day, at => open.has(at))
     return spans.filter(span => span.start > 0)
-  }
-
-  prove every start: Int {
-    every end: Int {
-      if start < day * minutes_per_day < end and is_long(weeks, start, end, at => open.has(at)) {
-        is_usual(weeks, start, end)
-      }
-    }
   }
 
   spans

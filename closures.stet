@@ -21,8 +21,6 @@ pub fn as_exceptions(seasons: [Season]) -> List<Exception> {
 
   var found = List<Exception>()
   for i, days in joined {
-    invariant every day: Int { is_replaced(found, day) == runs.covers(joined[..i], day) }
-
     for day in days.start..days.end {
       invariant every other: Int {
         is_replaced(found, other) == (runs.covers(joined[..i], other) or days.start <= other < day)

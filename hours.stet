@@ -234,6 +234,7 @@ pub fn describe_with_seasons(
     at => is_scheduled(intervals, seasons, exceptions, at),
     (on, at) => week_has(intervals, seasons, on, at),
   )
+  proof spans_are_in_one_piece(description.weekly, weeks.usual, intervals)
   proof seasonal.none_is_the_usual_week(description.seasons, description.weekly, weeks)
   description
 }

@@ -144,7 +144,6 @@ fn join(periods: [Period]) -> List<Period> fails BadSeason {
   var joined = List<Period>()
   for i, period in sorted {
     invariant are_joined(joined) and have_ends_of(joined, sorted[..i])
-    invariant are_within(joined, sorted[..i])
     invariant are_within(sorted[..i], joined)
 
     if joined.last() is some(before) {
@@ -213,7 +212,6 @@ fn Weeks.has_leftover_on(self, day: Int, minutes: Run) -> Bool {
 
   first = max(minutes.start, day * minutes_per_day)
   last = min(minutes.end, (day + 1) * minutes_per_day) - 1
-  proof leftover_reaches_an_end(first, last, (on, at) => @has(on, at))
   @is_leftover(first) or @is_leftover(last)
 }
 

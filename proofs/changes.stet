@@ -231,14 +231,7 @@ proof fn long_span_comes_first(
   }
 
   end = min(run.end, midnight + minutes_per_day)
-  prove every minute in midnight..run.end {
-    meaning.belongs_to(day, minute, open) == (minute < end)
-  }
-
   meaning.stretch_is_one_span(spans, day, midnight, end)
-  prove every span in spans {
-    if span.start == 0 { midnight + span.end == end } else { run.end < midnight + span.start }
-  }
 }
 
 // The long span takes the place of its own first evening, which is the last of the day's spans.
@@ -301,8 +294,6 @@ proof fn loses_no_minute(found: [Exception], weeks: Weeks, minute: Int, open: fn
     } by {
       long_is_told(found, weeks, start, end, open)
     }
-  } else if not is_replaced(found, day) {
-    prove not needs_mention(weeks, day, open)
   }
 }
 
@@ -313,6 +304,7 @@ proof fn telling_is_faithful(found: [Exception], weeks: Weeks, exceptions: [Exce
   prove every minute: Int {
     is_open(weeks, found, minute) == is_open(weeks, exceptions, minute)
   } by {
+    // These are the two halves of rule 1.
     adds_no_minute(found, weeks, minute, at => is_open(weeks, exceptions, at))
     loses_no_minute(found, weeks, minute, at => is_open(weeks, exceptions, at))
   }
@@ -407,9 +399,6 @@ proof fn filling_keeps_minute(filled: [Exception], weeks: Weeks, found: [Excepti
       or (not is_replaced(found, day)
         and spans_have(each.spans, day, minute) == weeks.belongs_to(day, minute))
   }
-
-  prove if is_open(weeks, found, minute) { is_open(weeks, filled, minute) }
-  prove if is_given(filled, minute) { is_open(weeks, found, minute) }
 }
 
 proof fn every_leftover_is_given(

@@ -44,12 +44,6 @@ proof fn weeks_stand_for_schedule(
     closures.close_just_their_dates(closed, seasons, meaning.day_of_date(each.date))
   }
 
-  prove every minute in -meaning.far()..meaning.far() {
-    changes.is_open(weeks, all, minute) == is_scheduled(intervals, seasons, exceptions, minute)
-  } by {
-    weeks_keep_minute(weeks, closed, intervals, seasons, exceptions, minute)
-  }
-
   meaning.same_minutes_need_same_dates(
     at => changes.is_open(weeks, all, at),
     (on, at) => weeks.has(on, at),
@@ -71,7 +65,6 @@ internal proof fn weeks_keep_minute(
   claim changes.is_open(weeks, closed + exceptions, minute)
     == is_scheduled(intervals, seasons, exceptions, minute)
 
-  prove meaning.is_given(closed + exceptions, minute) == meaning.is_given(exceptions, minute)
   prove every day in meaning.day_of_minute(minute) - 1..meaning.day_of_minute(minute) + 1 {
     weeks.belongs_to(day, minute)
         == meaning.is_usual_on(day, minute, (on, at) => week_has(intervals, seasons, on, at))
@@ -119,7 +112,6 @@ proof fn clauses_keep_schedule(
     }
   } by {
     prove changes.has_night(weeks, exceptions, start, end)
-    prove changes.tells_night(changed, weeks, start, end)
     clauses_keep_opening(description, weeks, changed, start, end)
   }
 
@@ -140,9 +132,7 @@ proof fn clauses_keep_schedule(
     clauses_keep_opening(description, weeks, changed, start, end)
   }
 
-  claim dated.keep_their_starts(description.dated, open) by {
-    prove dated.keep_their_starts(description.dated, at => changes.is_open(weeks, exceptions, at))
-  }
+  claim dated.keep_their_starts(description.dated, open)
 
   claim dated.give_leftovers(description.dated, open, usual) by {
     prove every minute: Int {
@@ -157,6 +147,16 @@ proof fn clauses_keep_schedule(
 
   claim dated.are_all_needed(description.dated, open, usual) by {
     clauses_are_needed(description.dated, weeks, exceptions, changed, open, usual)
+  }
+}
+
+proof fn spans_are_in_one_piece(all: [WeeklyClause], week: Week, intervals: [Interval]) {
+  require every at in 0..minutes_per_week { week.is_open(at) == is_usually_open(intervals, at) }
+  require weekly.are_in_one_piece(all, week)
+  claim every one in all {
+    every day in one.days {
+      every span in one.spans { schedule.is_in_one_piece(intervals, day, span) }
+    }
   }
 }
 
@@ -214,7 +214,6 @@ proof fn clauses_keep_opening(
   claim description.tells_whole(start, end)
 
   day = meaning.day_of_minute(start)
-  prove dated.mention(description.dated, day) == meaning.is_replaced(filled, day)
   if not meaning.is_replaced(filled, day) {
     clauses_keep_week(description, weeks, day)
     usual_opening_is_told(description.week_on(day), weeks.week_of(day), start, end)

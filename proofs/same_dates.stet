@@ -22,6 +22,7 @@ proof fn same_day(weeks: Weeks, a: [Exception], b: [Exception], day: Int) {
   require have_same_minutes(weeks, a, b), -reach <= day < reach
   claim are_told_alike(weeks, day, at => is_open(weeks, a, at), at => is_open(weeks, b, at))
 
+  // A stretch looks at the minute before its start, which `have_same_minutes` may not cover.
   prove every minute in Int.min_value() - 1..Int.max_value() + 1 {
     is_open(weeks, a, minute) == is_open(weeks, b, minute)
   } by {

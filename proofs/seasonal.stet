@@ -33,10 +33,6 @@ pub proof fn day_has_its_week(all: [SeasonClause], weeks: Weeks, day: Int) {
   }
 
   claim weeks.week_of(day) == weeks.usual or any one in all { has_day(one.dates, day) }
-
-  prove every period in weeks.periods {
-    if period.has(day) { period.week == weeks.week_of(day) }
-  }
 }
 
 pub proof fn none_is_the_usual_week(all: [SeasonClause], usual: [WeeklyClause], weeks: Weeks) {

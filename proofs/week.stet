@@ -83,12 +83,4 @@ proof fn run_is_in_every_week(week: Week, run: Run, monday: Int) {
   }
 
   runs.has_gaps_around(week.three_weeks.runs, run)
-  if run.end - run.start < minutes_per_week {
-    prove every at in monday + run.start - 1..monday + run.end + 1 {
-      week.has(at) == week.is_open(at - monday)
-    }
-  } else {
-    prove week.is_open(run.start - 1 + minutes_per_week)
-      and week.is_open(run.end - minutes_per_week)
-  }
 }

@@ -122,9 +122,6 @@ proof fn has_same_period(a: Weeks, b: Weeks, period: Period) {
     prove day_of_date(other.first) == day_of_date(period.first)
     prove day_of_date(other.last) == day_of_date(period.last)
     time.epoch_day_round_trip(period.first)
-    time.epoch_day_round_trip(period.last)
-    time.epoch_day_round_trip(other.first)
-    time.epoch_day_round_trip(other.last)
   }
 }
 
@@ -136,16 +133,4 @@ proof fn period_is_longest(weeks: Weeks, period: Period) {
 
   claim meaning.is_in_calendar(first) and meaning.is_in_calendar(last)
   claim meaning.is_stretch(first, last + 1, day => weeks.week_of(day) == period.week)
-
-  time.epoch_day_round_trip(period.first)
-  time.epoch_day_round_trip(period.last)
-}
-
-proof fn leftover_reaches_an_end(first: Int, last: Int, usual: fn(Int, Int) -> Bool) {
-  require meaning.day_of_minute(first) == meaning.day_of_minute(last)
-  claim every minute in first..last + 1 {
-    if meaning.is_leftover(minute, usual) {
-      meaning.is_leftover(first, usual) or meaning.is_leftover(last, usual)
-    }
-  }
 }
