@@ -1,16 +1,18 @@
 # Notes
 
 ## Open questions
-1. Does an edge cut a long span that both weeks have? If a season changes only the weekdays, and starts
-   in the middle of "Friday 18:00–Monday 06:00", that weekend is open just as both weeks say. I took it
-   that nothing is cut, so it gets no dated clause. It gets one if the two spans differ at all.
+1. Should a range that ended before today stay while its hours still bear on today? The ticket leaves it
+   out, but that can break rules 1 and 2 below. Leaving out "12 January 08:00–08:00 the next day" on the
+   13th loses that morning, and leaving out a bar's "12 January closed" sends a reader there at 01:00. I
+   kept the rules, so in just those cases the range stays. The other rules say when.
 
 ## Rules that must always hold
 1. The clauses cover exactly the minutes that I passed in: none is added, and none is lost. With
    seasons, those are the minutes that I'd get by giving each season's dates their hours as exceptions,
-   apart from dates that already have one.
+   apart from dates that already have one. If I pass today's date, that's from the start of today.
 2. An opening that runs past midnight is told under the day that it starts on, in one piece, at a
-   season's edges too, apart from the three kinds below that are told a day at a time.
+   season's edges too, apart from the three kinds below that are told a day at a time. If I pass
+   today's date, that's each opening that isn't over when today starts.
 3. The same usual week, the same week on every date and the same open minutes give the same words,
    however I split, repeated or ordered my seasons, intervals and exceptions.
 4. Days with the same hours are told together, and no day is in two clauses. A date inside an earlier
@@ -22,6 +24,8 @@
    reads as years shorter than it is.
 8. The wording changes only the words and the choice of phrasing, never a clause's days, dates or
    spans. Its `first_weekday` sets the order that the weekly clauses and their days come in.
+9. Passing today's date only leaves things out. Each range that's still told has the ends and the hours
+   that it has without it, and what's refused is the same.
 
 ## Other rules
 - An exception replaces the hours that belong to its date. Once touching intervals are joined, a span
@@ -37,6 +41,9 @@
   not a span from Monday.
 - Where an edge cuts a span that either week tells as over 24 hours, every open minute that's left of it
   is in a dated clause. If it's in the night before, that night is told, even if it's a usual one.
+- An edge doesn't cut a long span that both weeks have. If a season changes only the weekdays, and starts
+  in the middle of "Friday 18:00–Monday 06:00", that weekend gets no dated clause. It gets one if the two
+  spans differ at all.
 - An opening of over 24 hours that crosses an edge, and isn't told a day at a time, gets a dated clause
   unless the week of each of its dates has that very span.
 - In an opening that's told a day at a time, a date is called "24 hours" if it takes both its own hours
@@ -65,7 +72,14 @@
   fortnight's closure. A season's ranges have just its own dates.
 - A date isn't mentioned if its usual hours already describe it, even if it was given as an exception,
   unless it has what an edge left of a long span.
-- Past dates are mentioned like any others, since the package has no clock.
+- The package has no clock, so past dates are mentioned like any others unless I pass today's date. Then
+  a range that ended before today is left out, of the seasons' clauses and the dated ones, and one that
+  has today stays whole. What's left is ordered and worded from the dates that it still has.
+- A range that has ended stays if an opening that's told under its last date runs into today. It goes if
+  the weekly hours that take its place tell an opening under that date, up to the same end.
+- A range that ended yesterday also stays if the night that would take its place has a minute of today
+  that's closed. If a season and a dated range both ended yesterday, only the dated one can stay.
+- For needed years, only the dates that are still named count, and today counts as one of them.
 - A date that wasn't given is mentioned if its night changes. Early hours on 1 January that continue
   the evening before are told under 31 December.
 - An exception replaces all of its date's usual hours. So one for 20:00–24:00 and another for
