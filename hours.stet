@@ -10,9 +10,11 @@ import ./changes
 import ./closures
 import ./dated
 import ./meaning { has_span, is_scheduled, week_has }
+import ./past
 import ./schedule { is_usually_open, minutes_per_day, minutes_per_week }
 import ./seasonal
 import ./template
+import ./timeline { day_of }
 import ./week { Week }
 import ./weekly
 import ./weeks { Weeks, is_first_flaw }
@@ -77,21 +79,22 @@ spec fn Description.tells_whole(self, start: Int, end: Int) -> Bool {
 }
 
 // Describes a schedule. Its intervals and exceptions can be in any order, and may touch, overlap or
-// repeat.
+// repeat. If today's date is given, the dates that are past are left out.
 pub fn describe(
   intervals: [Interval],
   exceptions: [Exception] = [],
   words: Wording = Wording {},
+  today: time.Date? = none,
 ) -> Description fails BadWording | OutsideCalendar {
   // By these, all that's claimed of `describe_with_seasons` holds here too.
   claim if succeeds {
-    result == describe_with_seasons(intervals, [], exceptions, words)
+    result == describe_with_seasons(intervals, [], exceptions, words, today)
   }
 
-  claim fails == (describe_with_seasons(intervals, [], exceptions, words) fails)
+  claim fails == (describe_with_seasons(intervals, [], exceptions, words, today) fails)
   claim (fails BadWording) == (wording.check(words) fails)
 
-  describe_with_seasons(intervals, [], exceptions, words) catch BadSeason(_) {
+  describe_with_seasons(intervals, [], exceptions, words, today) catch BadSeason(_) {
     panic("there are no seasons")
   }
 }
@@ -103,6 +106,7 @@ pub fn describe_with_seasons(
   seasons: [Season],
   exceptions: [Exception] = [],
   words: Wording = Wording {},
+  today: time.Date? = none,
 ) -> Description fails BadWording | BadSeason | OutsideCalendar {
   // The weekly clauses have exactly the minutes of the weekly intervals.
   claim if succeeds {
@@ -223,6 +227,10 @@ pub fn describe_with_seasons(
     changes.to_mention(weeks, exceptions)
   } else {
     changes.to_mention(weeks, closed + exceptions)
+  }
+
+  if today is some(date) {
+    return put_into_words(weeks, past.leave_out(changed, day_of(date)), words)
   }
 
   description = put_into_words(weeks, changed, words)
