@@ -230,7 +230,8 @@ pub fn describe_with_seasons(
   }
 
   if today is some(date) {
-    return put_into_words(weeks, past.leave_out(changed, day_of(date)), words)
+    rest = past.leave_out(weeks, changed, day_of(date))
+    return put_into_words(rest.weeks, rest.changed, words)
   }
 
   description = put_into_words(weeks, changed, words)

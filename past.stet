@@ -1,11 +1,17 @@
 // Leaves out what's past, before it's put into words.
 import ./schedule { Exception }
 import ./timeline { day_of }
+import ./weeks { Weeks }
 
-// Returns the dates that are still mentioned today.
-pub fn leave_out(changed: [Exception], today: Int) -> List<Exception> {
+// What's still told of a schedule.
+pub data Rest { weeks: Weeks, changed: List<Exception> }
+
+pub fn leave_out(weeks: Weeks, changed: [Exception], today: Int) -> Rest {
   first = start_of_range(changed, today)
-  changed.filter(change => first <= day_of(change.date))
+  Rest {
+    weeks: weeks.since(today),
+    changed: changed.filter(change => first <= day_of(change.date)),
+  }
 }
 
 // Returns the first day of the range of dates that has this one, or else the day itself.

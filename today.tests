@@ -1,10 +1,15 @@
 // Passing today's date, as a caller sees it.
-import ./helpers { date, exceptions, on, workdays }
-import ./hours { Description, Interval, OutsideCalendar, describe }
+import ./helpers { date, exceptions, on, season, workdays }
+import ./hours {
+  BadSeason, Description, Exception, Interval, OutsideCalendar, Season, describe,
+  describe_with_seasons,
+}
 
 const usually = "Monday to Friday 09:00–17:00"
+const in_summer = "1 July to 31 August 2027 (Monday to Friday 08:00–14:00)"
 
 fn office() -> List<Interval> { on(workdays, "09:00-17:00") }
+fn summer() -> Season { season("2027-07-01 2027-08-31", on(workdays, "08:00-14:00")) }
 
 fn holidays(today: Str) -> Text {
   closed = exceptions(["2026-12-25", "2027-01-01", "2027-03-26", "2027-12-27"])
@@ -55,4 +60,43 @@ test "a day before the calendar is still refused" {
     given,
     today: date("2027-01-07"),
   ) fails OutsideCalendar {}
+}
+
+test "a season and a closure go by their clauses' ranges, however they were given" {
+  july = Season { ..summer(), last: date("2027-07-31") }
+  august = Season { ..summer(), first: date("2027-08-01") }
+  var seasons: List<Season> = each([summer()], [july, august]), closed = List<Exception>()
+  if each(true, false) {
+    seasons.push(season("2027-08-02 2027-08-13"))
+  } else {
+    days = date("2027-08-02").through(date("2027-08-13")).filter(day => day.day is not 7 | 8)
+    closed = days.map(date => Exception { date })
+  }
+
+  (today, text) = each(
+    ("2027-08-09", "{usually}; {in_summer}; 2–13 August 2027 closed"),
+    ("2027-08-13", "{usually}; {in_summer}; 2–13 August 2027 closed"),
+    ("2027-08-14", "{usually}; {in_summer}"),
+    ("2027-08-31", "{usually}; {in_summer}"),
+    ("2027-09-01", "{usually}"),
+  )
+
+  expect describe_with_seasons(office(), seasons, closed, today: date(today)).text == text
+}
+
+test "the seasons' clauses are ordered by the dates that they still have" {
+  quiet = on(workdays, "10:00-16:00")
+  given = [summer(), season("2027-04-01 2027-04-30", quiet), season("2027-10-01 2027-10-31", quiet)]
+  expect describe_with_seasons(office(), given, today: date("2027-05-01")).text
+    == "{usually}; {in_summer}; 1–31 October 2027 (Monday to Friday 10:00–16:00)"
+}
+
+test "an overlap that's past is still refused" {
+  given = [summer(), season("2027-08-30 2027-09-30", on("sat", "10:00-12:00"))]
+  _ = describe_with_seasons(office(), given, today: date("2027-12-01")) catch BadSeason(flaw) {
+    expect flaw == :overlap(date("2027-08-30"))
+    return
+  }
+
+  panic("it was described")
 }

@@ -161,6 +161,11 @@ fn join(periods: [Period]) -> List<Period> fails BadSeason {
   joined
 }
 
+// Returns the weeks without the periods that ended before this day.
+pub fn Weeks.since(self, day: Int) -> Weeks {
+  Weeks { usual: @usual, periods: @periods.filter(period => day <= day_of(period.last)) }
+}
+
 pub fn Weeks.on(self, day: Int) -> read Week {
   claim result == @week_of(day)
 
