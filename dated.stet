@@ -216,10 +216,17 @@ fn ranges(group: [Exception]) -> List<DateRange> {
 }
 
 // True if the wording has no year, and the clauses and seasons name dates a year or more apart.
-pub fn lack_years(all: [DatedClause], seasons: [DateRange], words: Wording) -> Bool {
+// Today counts as one of them.
+pub fn lack_years(
+  all: [DatedClause],
+  seasons: [DateRange],
+  today: time.Date?,
+  words: Wording,
+) -> Bool {
   if has_year(words.date) or has_year(words.with_year) { return false }
 
-  named = all.flat_map(one => named_dates(one)) + ends(seasons)
+  var named = all.flat_map(one => named_dates(one)) + ends(seasons)
+  if today is some(date) { named.push(date) }
   earliest = named.min() else return false
 
   // From February 29, the twelfth whole month is up on March 1.

@@ -231,10 +231,10 @@ pub fn describe_with_seasons(
 
   if today is some(date) {
     rest = past.leave_out(weeks, changed, day_of(date))
-    return put_into_words(rest.weeks, rest.changed, words)
+    return put_into_words(rest.weeks, rest.changed, words, today)
   }
 
-  description = put_into_words(weeks, changed, words)
+  description = put_into_words(weeks, changed, words, today)
   proof clauses_keep_schedule(
     description,
     weeks,
@@ -249,7 +249,12 @@ pub fn describe_with_seasons(
 }
 
 // This isn't given the caller's own lists, so how those were written can't affect the words.
-fn put_into_words(weeks: Weeks, changed: [Exception], words: Wording) -> Description {
+fn put_into_words(
+  weeks: Weeks,
+  changed: [Exception],
+  words: Wording,
+  today: time.Date?,
+) -> Description {
   proved require meaning.are_in_order(changed)
   proved require every change in changed { schedule.are_joined(change.spans) }
   claim result.tells_weeks(weeks)
@@ -261,7 +266,7 @@ fn put_into_words(weeks: Weeks, changed: [Exception], words: Wording) -> Descrip
 
   usual = weekly.clauses(weeks.usual, words)
   var seasons = seasonal.clauses(weeks, words), unusual = dated.clauses(changed, words)
-  if dated.lack_years(unusual, seasons.flat_map(clause => clause.dates), words) {
+  if dated.lack_years(unusual, seasons.flat_map(clause => clause.dates), today, words) {
     with_years = Wording { ..words, with_year: words.with_needed_year }
     seasons = seasonal.clauses(weeks, with_years)
     unusual = dated.clauses(changed, with_years)

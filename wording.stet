@@ -30,6 +30,7 @@ pub data Wording {
   // `with_year` goes round all of a clause's dates if they're in one year, and otherwise round
   // each. To write 2027-12-24, put `{year}` in `date` instead. Leave it out of both for no year.
   // `with_needed_year` then stands in for `with_year` if the text names dates a year or more apart.
+  // Today's date counts as one of them, if it's passed.
   date: Text = `{day} {month}`,
   with_year: Text = `{dates} {year}`,
   with_needed_year: Text = `{dates} {year}`,

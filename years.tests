@@ -66,6 +66,23 @@ test "that template has to have the year, whatever the schedule" {
   }
 }
 
+fn closed_as_of(dates: Str, today: Str) -> Text {
+  given = exceptions(dates.words().list())
+  describe(on(workdays, "09:00-17:00"), given, no_year, date(today)).text
+}
+
+// Today counts as a date that's named, and those that are left out don't.
+test closed_as_of {
+  "2026-01-01 2027-03-26", "2027-01-07" => "Monday to Friday 09:00–17:00; 26 March closed"
+  "2028-01-07", "2027-01-07"            => "Monday to Friday 09:00–17:00; 7 January 2028 closed"
+  "2028-01-07", "2027-01-08"            => "Monday to Friday 09:00–17:00; 7 January closed"
+}
+
+test "a range that has today in it still counts from its own first date" {
+  expect closed_as_of("2027-01-06 2027-01-07 2028-01-06", "2027-01-07")
+    .ends_with("; 6–7 January 2027 and 6 January 2028 closed")
+}
+
 fn described(given: Schedule, words: Wording) -> hours.Description {
   hours.describe_with_seasons(given.intervals, given.seasons, given.exceptions, words)
 }
