@@ -1,5 +1,5 @@
 // Passing today's date, as a caller sees it.
-import ./helpers { date, exceptions, on, season, workdays }
+import ./helpers { all_week, date, exceptions, on, season, workdays }
 import ./hours {
   BadSeason, Description, Exception, Interval, OutsideCalendar, Season, describe,
   describe_with_seasons,
@@ -99,4 +99,69 @@ test "an overlap that's past is still refused" {
   }
 
   panic("it was described")
+}
+
+test "a date stays while its span runs into today" {
+  expect shifts("2027-01-13") == shifts("2027-01-07")
+  expect shifts("2027-01-14") == shifts("2027-02-01")
+}
+
+// Returns what follows the weekly clauses.
+fn still_told(usual: [Interval], seasons: [Season], given: Str, today: Str) -> Text {
+  dates = exceptions(given.split(',').filter(text => not text.is_empty()))
+  told = describe_with_seasons(usual, seasons, dates, today: date(today))
+  (told.seasons.map(clause => clause.text) + told.dated.map(clause => clause.text)).join("; ")
+}
+
+fn bar() -> List<Interval> { on(all_week, "18:00-02:00") }
+fn bar_on_the_13th(given: Str) -> Text { still_told(bar(), [], given, "2027-01-13") }
+
+// Yesterday stays just if its night ends at another time than the usual one would.
+test bar_on_the_13th {
+  "2027-01-12"                        => "12 January 2027 closed"
+  "2027-01-08,2027-01-11,2027-01-12"  => "11–12 January 2027 closed"
+  "2027-01-12 18:00-01:00"            => "12 January 2027 18:00–01:00"
+  "2027-01-12 18:00-04:00"            => "12 January 2027 18:00–04:00"
+  "2027-01-12 20:00-02:00"            => ""
+  "2027-01-11 18:00-04:00"            => ""
+  "2027-01-12,2027-01-13 00:00-03:00" => "13 January 2027 00:00–03:00"
+}
+
+fn weekend_window(given: Str, today: Str) -> Text {
+  still_told(on("fri", "18:00-06:00+3"), [], given, today)
+}
+
+// A long span stays until it's over, unless the weekly one tells the rest of it.
+test weekend_window {
+  "2027-12-24 18:00-09:00+3", "2027-12-27" => "24 December 2027 18:00–27 December 2027 09:00"
+  "2027-12-24 18:00-09:00+3", "2027-12-28" => ""
+  "2027-12-24 20:00-06:00+3", "2027-12-25" => ""
+  "2027-12-24", "2027-12-26"               => "25 December 2027 00:00–27 December 2027 06:00"
+  "2027-12-20 18:00-24:00+1", "2027-12-22" => ""
+}
+
+test "a long span stays if its later dates would tell it in pieces, or lose part of it" {
+  given =
+    each("2027-12-26 00:00-06:00,2027-12-27", "2027-12-24 20:00-06:00+3,2027-12-27 09:00-12:00")
+  expect weekend_window(given, each("2027-12-25", "2027-12-26"))
+    == weekend_window(given, "2027-12-01")
+}
+
+fn bar_after_july(hours: Str, given: Str) -> Text {
+  still_told(bar(), [season("2027-07-01 2027-07-31", on(all_week, hours))], given, "2027-08-01")
+}
+
+// So does a season, unless its last date has hours of its own.
+test bar_after_july {
+  "20:00-04:00", ""                       => "1–31 July 2027 (every day 20:00–04:00)"
+  "12:00-22:00", ""                       => "1–31 July 2027 (every day 12:00–22:00)"
+  "20:00-02:00", ""                       => ""
+  "20:00-04:00", "2027-07-31"             => "31 July 2027 closed"
+  "20:00-04:00", "2027-07-31 18:00-02:00" => ""
+}
+
+test "today can be the first or the last date of the calendar" {
+  given = "0000-01-01,9999-12-30"
+  expect still_told(bar(), [], given, "0000-01-01") == "1 January 0000 and 30 December 9999 closed"
+  expect still_told(bar(), [], given, "9999-12-31") == "30 December 9999 closed"
 }
