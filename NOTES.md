@@ -76,7 +76,8 @@
   a range that ended before today is left out, of the seasons' clauses and the dated ones, and one that
   has today stays whole. What's left is ordered and worded from the dates that it still has.
 - A range that has ended stays if an opening that's told under its last date runs into today. It goes if
-  the weekly hours that take its place tell an opening under that date, up to the same end.
+  the weekly hours that take its place tell an opening under that date, up to the same end, that no edge
+  cuts. A season doesn't stay for a span of over 24 hours that today's week has too.
 - A range that ended yesterday also stays if the night that would take its place has a minute of today
   that's closed. If a season and a dated range both ended yesterday, only the dated one can stay.
 - For needed years, only the dates that are still named count, and today counts as one of them.

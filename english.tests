@@ -161,8 +161,8 @@ fn position(name: Str, names: Str) -> Int {
 
 fn number(text: Str) -> Int { text.to_int() else panic("{text} isn't a number") }
 
-fn described(given: Schedule, words: Wording) -> hours.Description {
-  hours.describe_with_seasons(given.intervals, given.seasons, given.exceptions, words)
+fn described(given: Schedule, words: Wording, today: time.Date? = none) -> hours.Description {
+  hours.describe_with_seasons(given.intervals, given.seasons, given.exceptions, words, today)
 }
 
 fn reads_back(given: Schedule, style: HourStyle) -> Bool {
@@ -207,6 +207,18 @@ test "a wording with no year reads back, as the twelve months from its earliest 
     earliest = ranges.map(range => range.first).min() else continue
     text = assume_years(told.text, earliest)
     expect model.have_same_minutes(read_schedule(text, :padded), given)
+  }
+}
+
+test "with today's date, it reads back from today, and no year is misread" (seed: u64) {
+  schedules = model.year_long_schedules(seed, 4) + model.mixed_schedules(seed, 10)
+  for (given, day) in model.with_todays(schedules, seed) {
+    today = model.date_of(day)
+    told = described(given, Wording { with_year: `{dates}` }, today)
+    ranges = told.seasons.flat_map(each => each.dates) + told.dated.flat_map(each => each.dates)
+    earliest = ranges.map(range => range.first).filter(first => first < today).min() else today
+    text = assume_years(told.text, earliest)
+    expect model.have_same_minutes(read_schedule(text, :padded), given, from: day)
   }
 }
 

@@ -133,7 +133,8 @@ pub fn days_around(exceptions: [Exception]) -> List<Int> {
 }
 
 // Any day that isn't near an exception or a season of either schedule goes by the usual week alone.
-pub fn have_same_minutes(a: Schedule, b: Schedule) -> Bool {
+// The days before `from` aren't compared.
+pub fn have_same_minutes(a: Schedule, b: Schedule, from: Int = Int.min_value()) -> Bool {
   in_a = open_cells(a)
   in_b = open_cells(b)
   var days = Set.of(days_around(landmarks(a) + landmarks(b)))
@@ -142,7 +143,8 @@ pub fn have_same_minutes(a: Schedule, b: Schedule) -> Bool {
   }
 
   in_a.usual == in_b.usual and days.all(day => {
-    every cell in cell_of(day, 0)..cell_of(day + 1, 0) { in_a.has(cell) == in_b.has(cell) }
+    day < from
+      or every cell in cell_of(day, 0)..cell_of(day + 1, 0) { in_a.has(cell) == in_b.has(cell) }
   })
 }
 
@@ -184,6 +186,20 @@ pub fn seasonal_schedules(seed: u64, count: Size = 20) -> List<Schedule> {
 // Returns this many schedules without seasons, and half as many with them.
 pub fn mixed_schedules(seed: u64, count: Size = 40) -> List<Schedule> {
   random_schedules(seed, count) + seasonal_schedules(seed, count / 2)
+}
+
+// Returns the schedules with a few days each to take as today. Most are just after an exception or
+// a season's edge.
+pub fn with_todays(schedules: [Schedule], seed: u64) -> List<(Schedule, Int)> {
+  var rng = random.new(seed), found = List<(Schedule, Int)>()
+  for schedule in schedules {
+    for mark in rng.sample(landmarks(schedule), min(3, landmarks(schedule).size)) {
+      offsets = [0, 1, 1, 1, 2, 3, rng.between(-5, 10), -rng.between(355, 370)]
+      found.push((schedule, day_of(mark.date) + offsets[rng.below(offsets.size)]))
+    }
+  }
+
+  found
 }
 
 // The exceptions reach from a first date to within a few days of its first or second anniversary,

@@ -2,16 +2,16 @@
 import random
 import time
 import ./hours {
-  Description, Exception, Interval, OutsideCalendar, Season, Span, Weekday, WeeklyClause, Wording,
-  describe, describe_with_seasons,
+  DateRange, Description, Exception, Interval, OutsideCalendar, Season, Span, Weekday, WeeklyClause,
+  Wording, describe, describe_with_seasons,
 }
 import ./model {
   Schedule, cell_of, cells_per_day, cells_per_week, date_of, day_of, landmarks, mixed_schedules,
-  random_schedules, seasonal_schedules,
+  random_schedules, seasonal_schedules, with_todays,
 }
 
-fn described(schedule: Schedule) -> Description {
-  describe_with_seasons(schedule.intervals, schedule.seasons, schedule.exceptions)
+fn described(schedule: Schedule, today: time.Date? = none) -> Description {
+  describe_with_seasons(schedule.intervals, schedule.seasons, schedule.exceptions, today: today)
 }
 
 fn intervals_of(clauses: [WeeklyClause]) -> List<Interval> {
@@ -456,4 +456,93 @@ fn long_span_across(week: [Bool], day: Int) -> (Int, Int)? {
   is_whole_days = start % cells_per_day == 0 and end % cells_per_day == 0
   if is_whole_days or end - start <= cells_per_day { return none }
   if start < midnight < end { (start, end) } else { none }
+}
+
+test "from today on, the clauses cover exactly the minutes that were given" (seed: u64) {
+  for (given, today) in with_todays(mixed_schedules(seed, 20), seed) {
+    expect model.have_same_minutes(schedule_of(described(given, date_of(today))), given, today)
+  }
+}
+
+// A range of dates, with a dated clause's spans or a season's weekly clauses.
+data ToldRange { dates: DateRange, spans: List<Span> = [], weekly: List<WeeklyClause> = [] }
+
+fn ranges_of(told: Description) -> List<ToldRange> {
+  told.seasons.flat_map(one => one.dates.map(dates => ToldRange { dates, weekly: one.weekly }))
+    + told.dated.flat_map(one => one.dates.map(dates => ToldRange { dates, spans: one.spans }))
+}
+
+test "today's date only leaves out ranges that have ended, and the rest come in order" (seed: u64) {
+  for (given, today) in with_todays(mixed_schedules(seed, 20), seed) {
+    whole = described(given)
+    told = described(given, date_of(today))
+    expect told.weekly == whole.weekly
+    expect ranges_of(told).all(range => ranges_of(whole).has(range))
+    expect ranges_of(whole)
+      .all(range => day_of(range.dates.last) < today or ranges_of(told).has(range))
+
+    for clauses in [told.seasons.map(one => one.dates), told.dated.map(one => one.dates)] {
+      firsts = clauses.map(dates => dates.map(range => range.first))
+      expect firsts.is_sorted() and firsts.all(each => each.is_sorted() and not each.is_empty())
+    }
+  }
+}
+
+test "an opening that's under way is still told under its first day, up to its end" (seed: u64) {
+  for (given, today) in with_todays(mixed_schedules(seed, 20), seed) {
+    told = schedule_of(described(given, date_of(today)))
+    expect keeps_opening(told, schedule_of(described(given)), today)
+  }
+}
+
+test "a range that has ended only stays for today's minutes, or for that opening" (seed: u64) {
+  for (given, today) in with_todays(mixed_schedules(seed, 20), seed) {
+    whole = schedule_of(described(given))
+    description = described(given, date_of(today))
+    for range in ranges_of(description).filter(range => day_of(range.dates.last) < today) {
+      var without = schedule_of(description)
+      if range.weekly.is_empty() {
+        without.exceptions.retain(each => not (range.dates.first <= each.date <= range.dates.last))
+      } else {
+        without.seasons.retain(each => each.first != range.dates.first)
+      }
+
+      expect not model.have_same_minutes(without, given, today)
+        or not keeps_opening(without, whole, today)
+    }
+  }
+}
+
+// If `whole` has a dated span or a weekly night for an opening that runs into today, `told` has one
+// under the same day, with the same end. A longer weekly span is in today's week, which never goes.
+fn keeps_opening(told: Schedule, whole: Schedule, today: Int) -> Bool {
+  open = model.open_cells(whole)
+  firsts = whole.exceptions.map(each => day_of(each.date)) + [today - 1]
+  firsts.filter(day => day < today).all(day => {
+    (dated_spans(whole, day) else usual_spans(whole, day)).all(span => {
+      end = cell_of(day, span.end)
+      is_under_way =
+        cell_of(today, 0) < end and not open.has(cell_of(day, span.start) - 1) and not open.has(end)
+
+      not is_under_way
+        or (dated_spans(told, day) else weekly_spans(told, day)).any(other => other.end == span.end)
+    })
+  })
+}
+
+fn dated_spans(told: Schedule, day: Int) -> List<Span>? {
+  told.exceptions.first_where(each => each.date == date_of(day))?.spans
+}
+
+// The day's usual hours, and a long span that starts on it, if no edge cuts that.
+fn weekly_spans(told: Schedule, day: Int) -> List<Span> {
+  open = model.open_cells(told)
+  usual = usual_spans(told, day)
+  (start, end) = long_span_across(open.week_on(day), day + 1) else return usual
+  is_uncut = every on in day..end.ceil_div(cells_per_day) {
+    long_span_across(open.week_on(on), day + 1) == (start, end)
+  }
+
+  if not is_uncut or start / cells_per_day != day { return usual }
+  usual + [model.span_of_cells(start, end - start)]
 }

@@ -165,3 +165,16 @@ test "today can be the first or the last date of the calendar" {
   expect still_told(bar(), [], given, "0000-01-01") == "1 January 0000 and 30 December 9999 closed"
   expect still_told(bar(), [], given, "9999-12-31") == "30 December 9999 closed"
 }
+
+test "a long span stays if the weekly ones would be cut at an edge" {
+  longer = [season("2027-12-25 2028-01-20", on("fri", "18:00-09:00+3"))]
+  expect still_told(on("fri", "18:00-06:00+3"), longer, "", "2027-12-26")
+    .contains("; 24 December 2027 18:00–27 December 2027 09:00")
+}
+
+test "an edge doesn't cut a long span that both weeks have, so the season that ended goes" {
+  window = on("fri", "18:00-06:00+3")
+  seasons = [season("2027-12-01 2027-12-24", window + on("wed", "10:00-12:00"))]
+  expect describe_with_seasons(window, seasons).dated.is_empty()
+  expect describe_with_seasons(window, seasons, today: date("2027-12-25")) == describe(window)
+}
