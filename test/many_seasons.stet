@@ -22,5 +22,13 @@ fn main() -> u8 {
     return 1
   }
 
+  // Near the end, one season is left, and that opening is still under way.
+  today = time.Date { year: 9999, month: 12, day: 1 }
+  rest = hours.describe_with_seasons([], seasons, [always], today: today)
+  if rest.seasons != told.seasons.last_items(1) or rest.dated != told.dated {
+    Log.line("on {today} it ends {rest.text.last_bytes(200)}")
+    return 1
+  }
+
   0
 }
