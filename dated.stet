@@ -22,6 +22,11 @@ pub spec fn mention(all: [DatedClause], day: Int) -> Bool {
   any one in all { has_day(one.dates, day) }
 }
 
+// True if a clause has this very range, with these spans.
+pub spec fn tell_range(all: [DatedClause], range: DateRange, spans: [Span]) -> Bool {
+  any one in all { one.spans == spans and one.dates.has(range) }
+}
+
 pub spec fn give(all: [DatedClause], minute: Int) -> Bool {
   any one in all {
     any day: Int {

@@ -9,7 +9,7 @@ import time
 import ./changes
 import ./closures
 import ./dated
-import ./meaning { has_span, is_scheduled, week_has }
+import ./meaning { day_of_minute, has_span, is_scheduled, week_has }
 import ./past
 import ./schedule { is_usually_open, minutes_per_day, minutes_per_week }
 import ./seasonal
@@ -78,6 +78,46 @@ spec fn Description.tells_whole(self, start: Int, end: Int) -> Bool {
   }
 }
 
+// A description speaks for every day, unless it's given today's date.
+spec fn speaks_for(day: Int, today: time.Date?) -> Bool {
+  if today is some(date) { meaning.day_of_date(date) <= day } else { true }
+}
+
+// It has some of the whole description's ranges, each with the same ends and hours. Those include
+// every range that didn't end before today.
+internal spec fn Description.is_left_of(self, whole: Description, today: Int) -> Bool {
+  opaque
+  @has_ranges_of(whole, today) and whole.has_ranges_of(self, Int.min_value())
+}
+
+spec fn Description.has_ranges_of(self, other: Description, from: Int) -> Bool {
+  (every one in other.seasons {
+    every range in one.dates {
+      if from <= meaning.day_of_date(range.last) {
+        seasonal.tell_range(@seasons, range, one.weekly)
+      }
+    }
+  })
+    and every one in other.dated {
+      every range in one.dates {
+        if from <= meaning.day_of_date(range.last) { dated.tell_range(@dated, range, one.spans) }
+      }
+    }
+}
+
+// No range ended before yesterday, unless it has a span that runs into today.
+spec fn Description.is_current(self, today: Int) -> Bool {
+  (every one in @seasons {
+    every range in one.dates { today - 1 <= meaning.day_of_date(range.last) }
+  })
+    and every one in @dated {
+      every range in one.dates {
+        last = meaning.day_of_date(range.last)
+        today - 1 <= last or meaning.spans_have(one.spans, last, today * minutes_per_day)
+      }
+    }
+}
+
 // Describes a schedule. Its intervals and exceptions can be in any order, and may touch, overlap or
 // repeat. If today's date is given, the dates that are past are left out.
 pub fn describe(
@@ -118,24 +158,33 @@ pub fn describe_with_seasons(
   // Each date is told its own week, which is its season's if it has one.
   claim if succeeds {
     every day: Int {
-      every minute in 0..minutes_per_week {
-        weekly.say_open(result.week_on(day), minute) == week_has(intervals, seasons, day, minute)
+      if speaks_for(day, today) {
+        every minute in 0..minutes_per_week {
+          weekly.say_open(result.week_on(day), minute) == week_has(intervals, seasons, day, minute)
+        }
       }
     }
   }
 
-  // All the clauses together have exactly the minutes of the schedule, on every date.
+  // All the clauses together have exactly the minutes of the schedule, on each date they speak for.
   claim if succeeds {
     every minute: Int {
-      result.says_open(minute) == is_scheduled(intervals, seasons, exceptions, minute)
+      if speaks_for(day_of_minute(minute), today) {
+        result.says_open(minute) == is_scheduled(intervals, seasons, exceptions, minute)
+      }
     }
   }
 
-  // Every night, on every date, is told in one piece under the day that it starts on.
+  // Every night, on those dates, is told in one piece under the day that it starts on.
   claim if succeeds {
     every start: Int {
       every end: Int {
-        if meaning.is_night(start, end, at => is_scheduled(intervals, seasons, exceptions, at)) {
+        if speaks_for(day_of_minute(start), today)
+            and meaning.is_night(
+              start,
+              end,
+              at => is_scheduled(intervals, seasons, exceptions, at),
+            ) {
           result.tells_whole(start, end)
         }
       }
@@ -146,12 +195,13 @@ pub fn describe_with_seasons(
   claim if succeeds {
     every start: Int {
       every end: Int {
-        if meaning.is_long(
-          start,
-          end,
-          at => is_scheduled(intervals, seasons, exceptions, at),
-          (on, at) => week_has(intervals, seasons, on, at),
-        ) {
+        if speaks_for(day_of_minute(start), today)
+            and meaning.is_long(
+              start,
+              end,
+              at => is_scheduled(intervals, seasons, exceptions, at),
+              (on, at) => week_has(intervals, seasons, on, at),
+            ) {
           result.tells_whole(start, end)
         }
       }
@@ -164,7 +214,7 @@ pub fn describe_with_seasons(
   }
 
   // All that an edge leaves open of a span of over 24 hours is in dated clauses.
-  claim if succeeds {
+  claim if succeeds and today is none {
     dated.give_leftovers(
       result.dated,
       at => is_scheduled(intervals, seasons, exceptions, at),
@@ -201,6 +251,9 @@ pub fn describe_with_seasons(
     )
   }
 
+  // What's past is left out.
+  claim if succeeds and today is some(date) { result.is_current(meaning.day_of_date(date)) }
+
   // Only a flawed wording is refused, or else a bad season, or else a schedule that has to tell of
   // a day with no date.
   claim (fails BadWording) == (wording.check(words) fails)
@@ -231,7 +284,20 @@ pub fn describe_with_seasons(
 
   if today is some(date) {
     rest = past.leave_out(weeks, changed, day_of(date))
-    return put_into_words(rest.weeks, rest.changed, words, today)
+    told = put_into_words(rest.weeks, rest.changed, words, today)
+    proof clauses_keep_the_rest(
+      told,
+      rest,
+      weeks,
+      all,
+      changed,
+      meaning.day_of_date(date),
+      at => is_scheduled(intervals, seasons, exceptions, at),
+      (on, at) => week_has(intervals, seasons, on, at),
+    )
+    proof spans_are_in_one_piece(told.weekly, weeks.usual, intervals)
+    proof seasonal.none_is_the_usual_week(told.seasons, told.weekly, rest.weeks)
+    return told
   }
 
   description = put_into_words(weeks, changed, words, today)
@@ -263,6 +329,7 @@ fn put_into_words(
   claim seasonal.are_grouped(result.seasons) and seasonal.are_decided_by(result.seasons, weeks)
   claim weekly.are_decided_by(result.weekly, weeks.usual, weeks.usual)
   claim dated.are_decided_by(result.dated, changed)
+  claim result.tells(weeks, changed) and result.weekly == weekly.clauses(weeks.usual, words)
 
   usual = weekly.clauses(weeks.usual, words)
   var seasons = seasonal.clauses(weeks, words), unusual = dated.clauses(changed, words)

@@ -1,11 +1,16 @@
 // Rules that compare two calls, and harms that never happen. This file is only here for its proofs,
 // and users can't import it.
+import time
 import ./changes
 import ./closures
 import ./hours { Exception, Interval, Season, Wording, describe, describe_with_seasons }
-import ./meaning { day_of_minute, is_given, is_closed, is_replaced, is_scheduled, week_has }
+import ./meaning {
+  day_of_date, day_of_minute, is_given, is_closed, is_replaced, is_scheduled, week_has,
+}
+import ./past
 import ./schedule { is_usually_open, minutes_per_day, minutes_per_week }
 import ./seasonal
+import ./timeline
 import ./weekly
 import ./weeks { Weeks }
 
@@ -15,13 +20,14 @@ pub proof fn same_minutes_same_words(
   b: [Interval],
   exceptions: [Exception],
   words: Wording,
+  today: time.Date?,
 ) {
   require every minute in 0..minutes_per_week {
     is_usually_open(a, minute) == is_usually_open(b, minute)
   }
 
-  claim if describe(a, exceptions, words) returns one
-      and describe(b, exceptions, words) returns other {
+  claim if describe(a, exceptions, words, today) returns one
+      and describe(b, exceptions, words, today) returns other {
     one == other
   }
 
@@ -38,6 +44,7 @@ pub proof fn same_schedule_same_words(
   b: [Interval],
   dates_b: [Exception],
   words: Wording,
+  today: time.Date?,
 ) {
   require every minute in 0..minutes_per_week {
     is_usually_open(a, minute) == is_usually_open(b, minute)
@@ -47,14 +54,17 @@ pub proof fn same_schedule_same_words(
     is_scheduled(a, [], dates_a, minute) == is_scheduled(b, [], dates_b, minute)
   }
 
-  claim if describe(a, dates_a, words) returns one and describe(b, dates_b, words) returns other {
+  claim if describe(a, dates_a, words, today) returns one
+      and describe(b, dates_b, words, today) returns other {
     one == other
   }
 
   // Nor is one way of writing it refused, if another is described.
-  claim if describe(a, dates_a, words) returns _ { not (describe(b, dates_b, words) fails) }
+  claim if describe(a, dates_a, words, today) returns _ {
+    not (describe(b, dates_b, words, today) fails)
+  }
 
-  same_seasons_same_words(a, [], dates_a, b, [], dates_b, words)
+  same_seasons_same_words(a, [], dates_a, b, [], dates_b, words, today)
 }
 
 // With seasons, that also takes the same week on every date.
@@ -66,6 +76,7 @@ pub proof fn same_seasons_same_words(
   seasons_b: [Season],
   dates_b: [Exception],
   words: Wording,
+  today: time.Date?,
 ) {
   require every minute in 0..minutes_per_week {
     is_usually_open(a, minute) == is_usually_open(b, minute) and every day: Int {
@@ -77,14 +88,14 @@ pub proof fn same_seasons_same_words(
     is_scheduled(a, seasons_a, dates_a, minute) == is_scheduled(b, seasons_b, dates_b, minute)
   }
 
-  claim if describe_with_seasons(a, seasons_a, dates_a, words) returns one
-      and describe_with_seasons(b, seasons_b, dates_b, words) returns other {
+  claim if describe_with_seasons(a, seasons_a, dates_a, words, today) returns one
+      and describe_with_seasons(b, seasons_b, dates_b, words, today) returns other {
     one == other
   }
 
-  claim if describe_with_seasons(a, seasons_a, dates_a, words) returns _
+  claim if describe_with_seasons(a, seasons_a, dates_a, words, today) returns _
       and not meaning.are_bad(seasons_b) {
-    not (describe_with_seasons(b, seasons_b, dates_b, words) fails)
+    not (describe_with_seasons(b, seasons_b, dates_b, words, today) fails)
   }
 
   if Weeks.new(a, seasons_a) returns weeks_a
@@ -104,6 +115,7 @@ pub proof fn same_seasons_same_words(
     all_b = if closed_b.is_empty() { dates_b } else { closed_b + dates_b }
     if max(all_a.size, all_b.size) <= Size.max_items() {
       changes.same_minutes_same_dates(weeks_a, all_a, all_b)
+      prove (changes.to_mention(weeks_a, all_a) fails) == (changes.to_mention(weeks_a, all_b) fails)
     }
   }
 }
@@ -116,29 +128,107 @@ pub proof fn wording_changes_only_words(
   exceptions: [Exception],
   a: Wording,
   b: Wording,
+  today: time.Date?,
 ) {
-  claim if describe_with_seasons(intervals, seasons, exceptions, a) returns one
-      and describe_with_seasons(intervals, seasons, exceptions, b) returns other {
+  claim if describe_with_seasons(intervals, seasons, exceptions, a, today) returns one
+      and describe_with_seasons(intervals, seasons, exceptions, b, today) returns other {
     one.dated.size == other.dated.size and every i, clause in one.dated {
       clause.dates == other.dated[i].dates and clause.spans == other.dated[i].spans
     }
   }
 
-  claim if describe_with_seasons(intervals, seasons, exceptions, a) returns one
-      and describe_with_seasons(intervals, seasons, exceptions, b) returns other {
+  claim if describe_with_seasons(intervals, seasons, exceptions, a, today) returns one
+      and describe_with_seasons(intervals, seasons, exceptions, b, today) returns other {
     every clause in one.weekly { weekly.has_same_clause(other.weekly, clause) }
   }
 
-  claim if describe_with_seasons(intervals, seasons, exceptions, a) returns one
-      and describe_with_seasons(intervals, seasons, exceptions, b) returns other {
+  claim if describe_with_seasons(intervals, seasons, exceptions, a, today) returns one
+      and describe_with_seasons(intervals, seasons, exceptions, b, today) returns other {
     seasonal.are_the_same(one.seasons, other.seasons)
   }
 
-  if describe_with_seasons(intervals, seasons, exceptions, a) returns one
-      and describe_with_seasons(intervals, seasons, exceptions, b) returns other
+  if describe_with_seasons(intervals, seasons, exceptions, a, today) returns one
+      and describe_with_seasons(intervals, seasons, exceptions, b, today) returns other
       and Weeks.new(intervals, seasons) returns weeks {
     weekly.same_week_same_clauses(one.weekly, other.weekly, weeks.usual, weeks.usual)
-    seasonal.same_weeks_same_clauses(one.seasons, other.seasons, weeks)
+    if closures.as_exceptions(seasons) returns closed {
+      all = if closed.is_empty() { exceptions } else { closed + exceptions }
+      if all.size <= Size.max_items() and changes.to_mention(weeks, all) returns changed {
+        tells_changes(intervals, seasons, exceptions, a, today)
+        tells_changes(intervals, seasons, exceptions, b, today)
+        if today is none { hours.same_changes_same_clauses(one, other, weeks, changed) }
+        if today is some(date)
+            and past.leave_out(weeks, changed, timeline.day_of(date)) returns rest {
+          hours.same_changes_same_clauses(one, other, rest.weeks, rest.changed)
+        }
+      }
+    }
+  }
+}
+
+// What a call puts into words.
+proof fn tells_changes(
+  intervals: [Interval],
+  seasons: [Season],
+  exceptions: [Exception],
+  words: Wording,
+  today: time.Date?,
+) {
+  claim if describe_with_seasons(intervals, seasons, exceptions, words, today) returns told
+      and Weeks.new(intervals, seasons) returns weeks
+      and closures.as_exceptions(seasons) returns closed {
+    all = if closed.is_empty() { exceptions } else { closed + exceptions }
+    if all.size <= Size.max_items() and changes.to_mention(weeks, all) returns changed {
+      (if today is none { told.tells(weeks, changed) })
+        and if today is some(date)
+            and past.leave_out(weeks, changed, timeline.day_of(date)) returns rest {
+              told.tells(rest.weeks, rest.changed)
+            }
+    }
+  } by {
+    cases today is none
+    if closures.as_exceptions(seasons) returns closed { cases closed.is_empty() }
+  }
+}
+
+// Passing today's date only leaves things out, and only ranges that ended before it.
+pub proof fn today_only_leaves_out(
+  intervals: [Interval],
+  seasons: [Season],
+  exceptions: [Exception],
+  words: Wording,
+  today: time.Date,
+) {
+  claim if describe_with_seasons(intervals, seasons, exceptions, words) returns whole
+      and describe_with_seasons(intervals, seasons, exceptions, words, today) returns told {
+    told.is_left_of(whole, day_of_date(today))
+  }
+
+  if describe_with_seasons(intervals, seasons, exceptions, words) returns whole
+      and describe_with_seasons(intervals, seasons, exceptions, words, today) returns told
+      and Weeks.new(intervals, seasons) returns weeks
+      and closures.as_exceptions(seasons) returns closed {
+    all = if closed.is_empty() { exceptions } else { closed + exceptions }
+    if all.size <= Size.max_items()
+        and changes.to_mention(weeks, all) returns changed
+        and past.leave_out(weeks, changed, timeline.day_of(today)) returns rest {
+      tells_changes(intervals, seasons, exceptions, words, none)
+      tells_changes(intervals, seasons, exceptions, words, today)
+      hours.clauses_are_only_left_out(told, whole, rest, weeks, changed, day_of_date(today))
+    }
+  }
+}
+
+pub proof fn today_keeps_weekly_clauses(
+  intervals: [Interval],
+  seasons: [Season],
+  exceptions: [Exception],
+  words: Wording,
+  today: time.Date,
+) {
+  claim if describe_with_seasons(intervals, seasons, exceptions, words) returns whole
+      and describe_with_seasons(intervals, seasons, exceptions, words, today) returns told {
+    told.weekly == whole.weekly
   }
 }
 

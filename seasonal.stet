@@ -2,6 +2,7 @@
 part proofs/seasonal
 
 import ./dated { DateRange, has_day }
+import ./meaning
 import ./schedule { minutes_per_week }
 import ./template { fill }
 import ./week { Week }
@@ -25,6 +26,11 @@ pub spec fn are_grouped(all: [SeasonClause]) -> Bool {
 
 pub spec fn differ(a: [WeeklyClause], b: [WeeklyClause]) -> Bool {
   any at in 0..minutes_per_week { weekly.say_open(a, at) != weekly.say_open(b, at) }
+}
+
+// True if a clause has this very range, with the same minutes as this week has.
+pub spec fn tell_range(all: [SeasonClause], range: DateRange, week: [WeeklyClause]) -> Bool {
+  any one in all { not differ(one.weekly, week) and one.dates.has(range) }
 }
 
 // The weeks alone decide each clause's place, dates, days and spans.

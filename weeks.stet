@@ -163,6 +163,16 @@ fn join(periods: [Period]) -> List<Period> fails BadSeason {
 
 // Returns the weeks without the periods that ended before this day.
 pub fn Weeks.since(self, day: Int) -> Weeks {
+  claim result.usual == @usual
+  claim every period in result.periods { @periods.has(period) and day <= day_of_date(period.last) }
+  claim every period in @periods {
+    if day <= day_of_date(period.last) { result.periods.has(period) }
+  }
+
+  claim every on: Int {
+    if day <= on { result.week_of(on) == @week_of(on) }
+  }
+
   Weeks { usual: @usual, periods: @periods.filter(period => day <= day_of(period.last)) }
 }
 

@@ -184,7 +184,7 @@ spec fn has_usual_hours(weeks: Weeks, exception: Exception) -> Bool {
   are_spans_of(exception.spans, day, at => weeks.has(day, at))
 }
 
-spec fn gives(all: [Exception], day: Int, spans: [Span]) -> Bool {
+pub spec fn gives(all: [Exception], day: Int, spans: [Span]) -> Bool {
   any each in all { day_of_date(each.date) == day and each.spans == spans }
 }
 

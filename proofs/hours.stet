@@ -150,6 +150,156 @@ proof fn clauses_keep_schedule(
   }
 }
 
+// The same from today on, for the clauses that are left.
+proof fn clauses_keep_the_rest(
+  description: Description,
+  rest: past.Rest,
+  weeks: Weeks,
+  exceptions: [Exception],
+  changed: [Exception],
+  today: Int,
+  open: fn(Int) -> Bool,
+  usual: fn(Int, Int) -> Bool,
+) {
+  require stand_for(weeks, exceptions, open, usual),
+    meaning.are_in_order(changed),
+    meaning.is_in_calendar(today)
+  require description.tells_weeks(rest.weeks), dated.restate(description.dated, rest.changed)
+  require dated.are_grouped(description.dated)
+  require changes.are_faithful(changed, weeks, exceptions)
+  require changes.are_all_needed(changed, weeks, exceptions)
+  require meaning.are_in_order(rest.changed),
+    rest.is_part_of(weeks, changed, today),
+    past.agree_from(weeks, rest.weeks, today)
+  require rest.has_whole_ranges(changed),
+    rest.is_current(today),
+    rest.keeps_minutes(weeks, changed, today)
+  claim every day: Int {
+    if today <= day {
+      every minute in 0..minutes_per_week {
+        weekly.say_open(description.week_on(day), minute) == usual(day, minute)
+      }
+    }
+  } by {
+    clauses_keep_week(description, rest.weeks, day)
+  }
+
+  claim every minute: Int {
+    if today <= day_of_minute(minute) { description.says_open(minute) == open(minute) }
+  } by {
+    clauses_keep_minute(description, rest.weeks, rest.changed, minute)
+  }
+
+  claim every start: Int {
+    every end: Int {
+      if today <= day_of_minute(start) and meaning.is_night(start, end, open) {
+        description.tells_whole(start, end)
+      }
+    }
+  } by {
+    prove changes.has_night(weeks, exceptions, start, end)
+    past.keeps_later_opening(rest, weeks, changed, today, start, end)
+    clauses_keep_opening(description, rest.weeks, rest.changed, start, end)
+  }
+
+  claim every start: Int {
+    every end: Int {
+      if today <= day_of_minute(start) and meaning.is_long(start, end, open, usual) {
+        description.tells_whole(start, end)
+      }
+    }
+  } by {
+    meaning.same_minutes_same_long(
+      start,
+      end,
+      at => changes.is_open(weeks, exceptions, at),
+      (on, at) => weeks.has(on, at),
+      open,
+      usual,
+    )
+    prove changes.has_long(weeks, exceptions, start, end)
+    past.keeps_later_opening(rest, weeks, changed, today, start, end)
+    clauses_keep_opening(description, rest.weeks, rest.changed, start, end)
+  }
+
+  claim dated.keep_their_starts(description.dated, open)
+
+  claim dated.are_all_needed(description.dated, open, usual) by {
+    past.rest_is_needed(rest, weeks, exceptions, changed)
+    clauses_are_needed(description.dated, weeks, exceptions, rest.changed, open, usual)
+  }
+
+  claim description.is_current(today) by { clauses_are_current(description, rest, today) }
+}
+
+// These are the clauses of these weeks and dates, in some wording.
+internal spec fn Description.tells(self, weeks: Weeks, changed: [Exception]) -> Bool {
+  opaque
+  @tells_weeks(weeks)
+    and dated.restate(@dated, changed)
+    and dated.are_grouped(@dated)
+    and meaning.are_in_order(changed)
+    and dated.are_decided_by(@dated, changed)
+    and seasonal.are_decided_by(@seasons, weeks)
+}
+
+internal proof fn same_changes_same_clauses(
+  one: Description,
+  other: Description,
+  weeks: Weeks,
+  changed: [Exception],
+) {
+  require one.tells(weeks, changed), other.tells(weeks, changed)
+  claim seasonal.are_the_same(one.seasons, other.seasons)
+  claim one.dated.size == other.dated.size and every i, clause in one.dated {
+    clause.dates == other.dated[i].dates and clause.spans == other.dated[i].spans
+  }
+
+  seasonal.same_weeks_same_clauses(one.seasons, other.seasons, weeks)
+}
+
+internal proof fn clauses_are_only_left_out(
+  told: Description,
+  whole: Description,
+  rest: past.Rest,
+  weeks: Weeks,
+  changed: [Exception],
+  today: Int,
+) {
+  require told.tells(rest.weeks, rest.changed), whole.tells(weeks, changed)
+  require rest.is_part_of(weeks, changed, today), rest.has_whole_ranges(changed)
+  claim told.is_left_of(whole, today)
+
+  past.dated_are_only_left_out(told.dated, whole.dated, rest, weeks, changed, today)
+  seasonal.same_periods_same_ranges(
+    told.seasons,
+    rest.weeks.periods,
+    whole.seasons,
+    weeks.periods,
+    Int.min_value(),
+  )
+  seasonal.same_periods_same_ranges(
+    whole.seasons, weeks.periods, told.seasons, rest.weeks.periods, today,
+  )
+}
+
+proof fn clauses_are_current(description: Description, rest: past.Rest, today: Int) {
+  require description.tells_weeks(rest.weeks), dated.restate(description.dated, rest.changed)
+  require dated.are_grouped(description.dated),
+    rest.is_current(today),
+    meaning.are_in_order(rest.changed)
+  claim description.is_current(today)
+
+  prove every one in description.dated {
+    every range in one.dates {
+      last = meaning.day_of_date(range.last)
+      today - 1 <= last or meaning.spans_have(one.spans, last, today * minutes_per_day)
+    }
+  } by {
+    past.is_whole_range(description.dated, rest.changed, one, range)
+  }
+}
+
 proof fn spans_are_in_one_piece(all: [WeeklyClause], week: Week, intervals: [Interval]) {
   require every at in 0..minutes_per_week { week.is_open(at) == is_usually_open(intervals, at) }
   require weekly.are_in_one_piece(all, week)

@@ -63,3 +63,32 @@ pub proof fn same_weeks_same_clauses(a: [SeasonClause], b: [SeasonClause], weeks
     }
   }
 }
+
+// The ranges of `a` that end on this day or later are in `b` too, if their periods are.
+pub proof fn same_periods_same_ranges(
+  a: [SeasonClause],
+  periods_a: [Period],
+  b: [SeasonClause],
+  periods_b: [Period],
+  day: Int,
+) {
+  require restate(a, periods_a), restate(b, periods_b)
+  require every period in periods_a {
+    if day <= meaning.day_of_date(period.last) { periods_b.has(period) }
+  }
+
+  claim every one in a {
+    every range in one.dates {
+      if day <= meaning.day_of_date(range.last) { tell_range(b, range, one.weekly) }
+    }
+  } by {
+    if periods_a.first_where(
+      period => are_its_dates(range, period) and weekly.tell(one.weekly, period.week)
+    ) is some(period) {
+      prove periods_b.has(period)
+      if b.first_where(other => is_about(other, period.week, periods_b)) is some(other) {
+        prove other.dates.has(range) and not differ(other.weekly, one.weekly)
+      }
+    }
+  }
+}
