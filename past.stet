@@ -231,6 +231,8 @@ fn start_of_range(changed: [Exception], day: Int) -> Int {
   var at = find_day(changed, day) else return day
   while at > 0 and are_in_one_range(changed[at - 1], changed[at]) {
     invariant day_of_date(changed[at].date) <= day
+
+    // The dates from here to the day are all in its range.
     invariant every on in day_of_date(changed[at].date)..day { runs_on(changed, on) }
 
     at -= 1

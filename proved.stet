@@ -185,9 +185,6 @@ proof fn tells_changes(
               told.tells(rest.weeks, rest.changed)
             }
     }
-  } by {
-    cases today is none
-    if closures.as_exceptions(seasons) returns closed { cases closed.is_empty() }
   }
 }
 

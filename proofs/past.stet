@@ -89,24 +89,7 @@ proof fn ranges_stay_whole(
   } by {
     on = day_of_date(change.date)
     prove is_replaced(rest.changed, on)
-    prove today - 1 <= on or runs_on(changed, on) or ends_range_and_runs_into(changed, on, today)
-    if runs_on(changed, on) {
-      prove is_replaced(rest.changed, on + 1)
-      prove runs_on(rest.changed, on)
-    }
-  }
-
-  prove every day: Int {
-    if runs_on(changed, day) {
-      is_replaced(rest.changed, day) == is_replaced(rest.changed, day + 1)
-    }
-  } by {
-    prove meaning.is_in_calendar(day)
-      and is_replaced(changed, day)
-      and is_replaced(changed, day + 1)
-    prove if runs.covers(ranges, day + 1) { runs.covers(ranges, day) }
-    prove if runs.covers(ranges, day) { runs.covers(ranges, day + 1) or first <= day + 1 }
-    prove first != day + 1
+    if runs_on(changed, on) { prove is_replaced(rest.changed, on + 1) }
   }
 }
 
@@ -230,9 +213,6 @@ pub proof fn keeps_later_opening(
   claim if changes.tells_long(changed, weeks, start, end) {
     changes.tells_long(rest.changed, rest.weeks, start, end)
   }
-
-  prove is_replaced(rest.changed, day) == is_replaced(changed, day)
-  prove rest.weeks.week_of(day) == weeks.week_of(day)
 }
 
 pub proof fn rest_is_needed(
@@ -274,15 +254,10 @@ pub proof fn is_whole_range(
 
   first = day_of_date(range.first)
   last = day_of_date(range.last)
-  prove dated.has_day(one.dates, first) and dated.has_day(one.dates, last)
   prove not dated.has_day(one.dates, first - 1) and not dated.has_day(one.dates, last + 1)
   prove meaning.is_in_calendar(first) and meaning.is_in_calendar(last)
-  prove every day: Int {
-    dated.has_day(one.dates, day) == changes.gives(changed, day, one.spans)
-  }
 
   prove not changes.gives(changed, first - 1, one.spans)
-  prove not changes.gives(changed, last + 1, one.spans)
   prove every day in first..last + 1 { changes.gives(changed, day, one.spans) } by {
     prove dated.has_day(one.dates, day)
   }
@@ -306,16 +281,6 @@ proof fn neighbors_stay(rest: Rest, changed: [Exception], day: Int, spans: [Span
   claim changes.gives(rest.changed, day + 1, spans) == changes.gives(changed, day + 1, spans)
 
   prove meaning.is_in_calendar(day) and is_replaced(rest.changed, day)
-
-  if changes.gives(changed, day - 1, spans) {
-    prove runs_on(changed, day - 1)
-    prove is_replaced(rest.changed, day - 1)
-  }
-
-  if changes.gives(changed, day + 1, spans) {
-    prove runs_on(changed, day)
-    prove is_replaced(rest.changed, day + 1)
-  }
 }
 
 // Each range that's left is one of the whole description's, and so is each that hasn't ended.
@@ -337,7 +302,6 @@ pub proof fn dated_are_only_left_out(
     is_whole_range(told, rest.changed, one, range)
     neighbors_stay(rest, changed, day_of_date(range.first), one.spans)
     neighbors_stay(rest, changed, day_of_date(range.last), one.spans)
-    range_is_told(whole, changed, range, one.spans)
   }
 
   claim every one in whole {
@@ -375,13 +339,7 @@ proof fn range_is_told(all: [DatedClause], changed: [Exception], range: DateRang
     if one.dates.first_where(other => day_of_date(other.first) <= first <= day_of_date(other.last))
         is some(other) {
       is_whole_range(all, changed, one, other)
-      prove day_of_date(other.first) == first
-      prove day_of_date(other.last) == day_of_date(range.last)
       time.epoch_day_round_trip(range.first)
-      time.epoch_day_round_trip(range.last)
-      time.epoch_day_round_trip(other.first)
-      time.epoch_day_round_trip(other.last)
-      prove other == range
     }
   }
 }
