@@ -41,13 +41,15 @@ demo/main.stet is a longer program, with a twelve-hour clock and a German wordin
   midnight.
 - **A `Wording`,** which has every word, name and separator. It's English unless you change it.
   wording.stet lists its fields and their placeholders.
+- **Today's date,** if you want the dates that are past left out.
 
 It fails with `BadWording` if a template lacks a placeholder or has an unknown one, and with
 `OutsideCalendar` only if a day that it would have to tell of is outside the years 0 to 9999.
 
 ## Seasons
 A `Season` has other weekly hours from its first date to its last, including both. Pass them to
-`describe_with_seasons`, after the usual intervals and before any exceptions and wording.
+`describe_with_seasons`, after the usual intervals and before any exceptions, wording and
+today's date.
 
 ```stet
 import time
@@ -81,6 +83,37 @@ fn main() {
 It can also fail with `BadSeason`, which comes after `BadWording` and before `OutsideCalendar`. That's
 `:reversed_dates(first)` if a season ends before it starts, and otherwise `:overlap(date)` if two with
 different weeks share a date. Each has the earliest such date.
+
+## Leaving out what's past
+The package has no clock, so pass `today` to `describe` or `describe_with_seasons`. It's the date on
+the place's own wall. The description then speaks only for that day and later ones.
+
+```stet
+import time
+import local/hours { Exception, Interval, Span, Weekday }
+
+fn on(month: time.Month, day: time.Day) -> time.Date { time.Date { year: 2027, month, day } }
+
+fn main() {
+  office = Weekday.all[..5].map(day => Interval { day, span: Span.parse("09:00-17:00") })
+  holidays = [on(1, 1), on(3, 26), on(12, 27)].map(date => Exception { date })
+
+  // Monday to Friday 09:00–17:00; 26 March and 27 December 2027 closed
+  Console.print(hours.describe(office, holidays, today: on(1, 7)).text)
+
+  // Monday to Friday 09:00–17:00
+  Console.print(hours.describe(office, holidays, today: on(12, 28)).text)
+}
+```
+
+- **A range that ended before today is left out,** of the seasons' clauses and the dated ones, in the
+  data as in the text. That goes by the clauses' ranges, however you gave the dates. One that has today
+  in it stays whole, and a clause with no dates left goes.
+- **It stays while today's hours depend on it.** "12 January 2027 20:00–04:00" is still told on the
+  13th, and a longer span until its last day, unless the weekly hours tell the same end for it. So is
+  "12 January 2027 closed" if that night usually runs past midnight, and a season whose last night ends
+  today at another time than the usual one would.
+- **What's refused stays the same,** even if the flaw is in the past.
 
 ## Changing a long opening once
 **An exception on a long opening's first date leaves its later dates open.** If you close just the
@@ -116,9 +149,9 @@ An exception replaces all of its date's hours, so give again any others that the
 as Monday's 09:00–17:00.
 
 ## Text without years
-For a sign, set `with_year` to `{dates}`. The package has no clock, so **text without years speaks of
-the twelve months from its earliest date,** whatever today is. It's up to you to leave out dates that
-are past, or too far ahead.
+For a sign, set `with_year` to `{dates}`, and pass today's date. **Text without years speaks of the
+twelve months from its earliest date,** and today counts as one of its dates if you pass it. So a closure
+that's a year or more ahead gets its year.
 
 If the text names a date on or after the first anniversary of its earliest, and neither `date` nor
 `with_year` has `{year}`, the whole description is written with `with_needed_year` in place of
@@ -129,7 +162,7 @@ If the text names a date on or after the first anniversary of its earliest, and 
 
 The anniversary of 29 February is 1 March. Only the dates that the text names count, in all its
 clauses together: both ends of each range, a season's too, and a long span's last day where that's
-named.
+named. Dates that are left out as past don't count.
 
 ## What you get back
 | Field | What it holds |
@@ -145,7 +178,8 @@ replaces the hours of its own.
 ## What's proved, and what's tested
 These are proved of the days, dates and spans in the clauses that `describe` and
 `describe_with_seasons` return, for any intervals, seasons, exceptions and wording. A date's usual hours
-are its season's, if it has one.
+are its season's, if it has one. If you pass today's date, the first three are about the dates from today
+on and the openings that start on them, and the one about edges isn't proved.
 - **The same minutes.** The weekly clauses have exactly the minutes of the weekly intervals, and each
   date in a season is told exactly that season's week. With the dated clauses, they have exactly the
   schedule's minutes on every date. So hours that you give for a date are never lost, and a date that
@@ -168,18 +202,21 @@ are its season's, if it has one.
 
 These are proved of the whole call:
 - **The same words.** Two schedules with the same usual week, and the same week and open minutes on
-  every date, get the same description in the same wording, text included, or are both refused, unless
-  one has a bad season. It doesn't matter how their intervals, seasons or exceptions were split,
-  repeated or ordered.
+  every date, get the same description in the same wording and with the same `today`, text included,
+  or are both refused, unless one has a bad season. It doesn't matter how their intervals, seasons or
+  exceptions were split, repeated or ordered.
 - **The wording changes only the words.** Any two wordings give a schedule clauses with the same days,
   dates and spans, though `first_weekday` can reorder the weekly clauses and their days.
+- **Today's date only leaves things out.** The weekly clauses are the same, and each range that's told
+  has the ends and the hours that it has without it. Every range that ends today or later is told. None
+  is told that ended before yesterday, unless it has a span that runs into today.
 - **What's refused.** It fails with `BadWording` just when its check of the templates does, whatever
   the schedule. That check is only tested. Otherwise it fails with `BadSeason` just as said above, with
   that reason and date. Otherwise it fails with `OutsideCalendar` just when a day that it would have to
   tell of has no date. It has to tell of a day that loses usual hours, or starts a long span that the
   week of one of its dates doesn't have, or has hours that are new or left by an edge and are in no
   earlier date's long span. It also has to tell of the last day of a span of over 24 hours that starts
-  on such a day.
+  on such a day. Today's date makes no difference to any of that.
 
 The proofs say nothing of a call that panics. Their terms, such as which minutes an exception
 replaces, are defined in meaning.stet and schedule.stet, and those about clauses in weekly.stet,
@@ -193,11 +230,14 @@ short, often touch, and lie among the exceptions.
 - Giving each season's dates their hours as exceptions gets clauses with the same minutes.
 - Which days a season calls closed. It's proved that its clauses still have just its week's minutes.
 - Years are given just when they're needed, and text without them reads back as the twelve months from
-  its earliest date. Those schedules have dates, ranges and spans that end close to an anniversary.
+  its earliest date, or from today if that's earlier. Those schedules have dates, ranges and spans that
+  end close to an anniversary.
 - The shorter phrasing is chosen. Every set of weekdays is tried in four wordings, with the week
   starting on each day, and on both sides of a tie.
 - Leaving out a date would change the minutes, unless it starts a long span, joins two ranges, or has
   hours that an edge cuts or joins.
+- With today's date, an opening that's under way is still told under its first day, up to its end. A
+  range that has ended, even yesterday, stays only for that or for the minutes from today on.
 - The three kinds of long opening that the proof leaves out are told a day at a time.
 - The order of the clauses, and of their weekdays.
 - `Span.parse`, and which templates are refused.
@@ -206,4 +246,5 @@ short, often touch, and lie among the exceptions.
 A week with a dozen exceptions takes well under a millisecond. The time and memory grow with the days
 that the exceptions cover: one on every date of 10,000 years takes 2 to 8 seconds and 1 to 1.5 GB.
 A season with no intervals costs what its exceptions would. With hours, the cost goes by how many
-there are: a separate one on every date takes about 10 seconds and 1.8 GB.
+there are: a separate one on every date takes about 10 seconds and 1.8 GB. Dates that are past cost
+about as much when they're left out.
