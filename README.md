@@ -177,46 +177,52 @@ replaces the hours of its own.
 
 ## What's proved, and what's tested
 These are proved of the days, dates and spans in the clauses that `describe` and
-`describe_with_seasons` return, for any intervals, seasons, exceptions and wording. A date's usual hours
-are its season's, if it has one. If you pass today's date, the first three are about the dates from today
-on and the openings that start on them, and the one about edges isn't proved.
+`describe_with_seasons` return, for any intervals, seasons, exceptions and wording. That the text says
+the same is only tested. A date's usual hours are its season's, if it has one, and "long" means over 24
+hours.
 - **The same minutes.** The weekly clauses have exactly the minutes of the weekly intervals, and each
   date in a season is told exactly that season's week. With the dated clauses, they have exactly the
-  schedule's minutes on every date. So hours that you give for a date are never lost, and a date that
-  you close is open only for the end of the night before, or for a span that another exception gives.
+  schedule's minutes on every date. So hours that you give for a date are never lost. A date that you
+  close is open only for the end of the night before, which can be most of the day, or for a span that
+  another exception gives.
 - **A night is under the day that it starts on.** Any opening of up to 24 hours that runs past
   midnight is one span, in the clause for its first date, or else for that weekday in that date's week.
-- **So is a longer opening,** apart from three kinds that are told a day at a time: one that's made of
-  whole days, one that has a whole day and lies on dates that are all usually open round the clock, and
-  one that has a whole day on a date whose week never closes. Each span of the usual week is in one
-  piece, unless it's a whole day, and each dated span of over 24 hours starts when you open.
-- **What an edge leaves of a long span is in dated clauses,** every open minute of it. A span that both
-  weeks have doesn't count as cut.
+- **So is a long opening,** apart from three kinds: one that's made of whole days, one that has a whole
+  day and lies on dates that are all usually open round the clock, and one that has a whole day on a
+  date whose week never closes. Each span of the usual week is in one piece, unless it's a whole day,
+  and each long dated span starts when you open.
+- **What a season's edge leaves of a long span is in dated clauses,** every open minute of it. That
+  doesn't go for a span that both weeks have, or for whole days, as in "Monday to Friday 24 hours".
 - **Equal hours are told together.** No two clauses of one week have the same hours, and nor do two
   dated ones. No two seasons' clauses have the same week, and none has the usual one. No weekday is told
   twice in a week, and no date twice among the seasons, or among the dated clauses.
-- **No date is there just to repeat hours.** A date inside an earlier date's long span is mentioned
-  only to give or cancel other hours, or to join two ranges. So is any other date: it gives a minute
-  that's in no such span, and that it doesn't usually have or that an edge has left. Or it cancels a
-  usual one, or its clause has its usual hours and the dates on both sides.
+- **No date is there just to repeat hours.** Each date in a dated clause loses some usual hours, joins
+  two ranges, or has hours that are new or left by an edge. Hours that an earlier date's long span
+  already tells don't count.
+
+Those proofs have two limits, and REVIEWS.md has a case of each that could mislead a reader:
+- **They read a long weekly span date by date.** "Friday 18:00–Saturday 22:00; 24 December 2027 closed"
+  counts as saying that Saturday the 25th is open until 22:00, though no clause names that date.
+- **If you pass today's date, they start at today.** The minutes are proved from then on, and so are the
+  openings that start then or later. How an opening that's already under way is told isn't proved, and
+  nor is the rule about edges.
 
 These are proved of the whole call:
-- **The same words.** Two schedules with the same usual week, and the same week and open minutes on
-  every date, get the same description in the same wording and with the same `today`, text included,
-  or are both refused, unless one has a bad season. It doesn't matter how their intervals, seasons or
-  exceptions were split, repeated or ordered.
+- **The same words.** It doesn't matter how you split, repeat or order your intervals, seasons and
+  exceptions, as long as no season is refused. Two schedules with the same usual week, and the same week
+  and open minutes on every date, get the same description, text included, or are both refused. That's
+  with the same wording and `today`.
 - **The wording changes only the words.** Any two wordings give a schedule clauses with the same days,
   dates and spans, though `first_weekday` can reorder the weekly clauses and their days.
 - **Today's date only leaves things out.** The weekly clauses are the same, and each range that's told
   has the ends and the hours that it has without it. Every range that ends today or later is told. None
   is told that ended before yesterday, unless it has a span that runs into today.
-- **What's refused.** It fails with `BadWording` just when its check of the templates does, whatever
-  the schedule. That check is only tested. Otherwise it fails with `BadSeason` just as said above, with
-  that reason and date. Otherwise it fails with `OutsideCalendar` just when a day that it would have to
-  tell of has no date. It has to tell of a day that loses usual hours, or starts a long span that the
-  week of one of its dates doesn't have, or has hours that are new or left by an edge and are in no
-  earlier date's long span. It also has to tell of the last day of a span of over 24 hours that starts
-  on such a day. Today's date makes no difference to any of that.
+- **What's refused.** It fails for just these reasons, in this order, whatever today's date is:
+  - `BadWording`, when its check of the templates fails. That check is only tested.
+  - `BadSeason`, with the reason and date given under "Seasons".
+  - `OutsideCalendar`, when a day that needs a dated clause, or the last day of a long span in such a
+    clause, is outside the years 0 to 9999. That never happens if your dates and their spans keep clear
+    of the calendar's first and last months.
 
 The proofs say nothing of a call that panics. Their terms, such as which minutes an exception
 replaces, are defined in meaning.stet and schedule.stet, and those about clauses in weekly.stet,
@@ -236,8 +242,9 @@ short, often touch, and lie among the exceptions.
   starting on each day, and on both sides of a tie.
 - Leaving out a date would change the minutes, unless it starts a long span, joins two ranges, or has
   hours that an edge cuts or joins.
-- With today's date, an opening that's under way is still told under its first day, up to its end. A
-  range that has ended, even yesterday, stays only for that or for the minutes from today on.
+- With today's date, a night or a dated span that's under way is still told under its first day, up to
+  its end. A range that has ended, even yesterday, stays only for that or for the minutes from today on.
+  A long weekly span isn't tested, and can lose its first day if that was in a season that has ended.
 - The three kinds of long opening that the proof leaves out are told a day at a time.
 - The order of the clauses, and of their weekdays.
 - `Span.parse`, and which templates are refused.
