@@ -48,3 +48,43 @@ These follow the written rules, but could hurt a user.
 - **A season that's meant to have no end can be refused.** With Friday `18:00-06:00+3` as the usual week,
   a season of office hours up to 31 December 9999 fails with `OutsideCalendar`. The message blames "an
   exception", though there's none.
+
+## 8 January 2027, at 19a0bc9
+I looked where the review above didn't: at shipping a program that imports the package, and at wordings
+other than English. For 40,000 random schedules, each in a random wording, the text was just what a
+separate model wrote from the clauses, with their order, shorter phrasing and years. I moved today's date
+through 26 days of 8,000 more, and no range that had gone came back. Without today's date, 30,000 got the
+same answers as at f735d88, as quickly. No odd text made `Span.parse` panic. The code hasn't changed, so
+the two bugs above are still open.
+
+### Bugs
+1. **A program that adds the package and calls `describe` can't be released.**
+   - Input: run `stet new app tool`, and in it `stet add PATH local/hours`. Remove the starter's test/ and
+     what's in src/, save README.md's first example as src/main.stet, and run `stet release`.
+   - Right answer: out/main is built. SPEC.md asks for "a package that other programs import", and this
+     is README.md's own way to do it.
+   - It exited with 1 and built nothing: "deps/local.hours/dated.stet:151: not proved: its proof doesn't
+     get past `check`, and Stet can't say why." The program's `stet prove` fails the same way, even with
+     `--thorough`. So does a release of README.md's seasons example, and one with `--fresh` of a `main`
+     that only prints `hours.describe([]).text`.
+   - The gate doesn't show it. The package's own `stet prove --thorough` and `stet release` pass, as does
+     a release of demo/main.stet. So do an importer's `stet check`, `build`, `run` and `prove deps`.
+   - That smallest program is released with the package at d7ac45a or fa9d5ed, but not at 1f456a4. All
+     this was with Stet 20270105-b000e3838, which says that it "may be a gap in Stet".
+
+### For the owner to decide
+These follow the written rules, but could hurt a user.
+- **Giving a holiday more hours can take some away.** Support has weekdays `17:00-09:00` and weekends
+  `09:00-09:00+1`. Give Monday 27 December 2027 the weekend's hours, and 00:00–09:00 that morning is
+  lost: "24 December 2027 17:00–26 December 2027 24:00; 27 December 2027 09:00–28 December 2027 09:00".
+  The same exception on Wednesday the 29th keeps its morning.
+- **An exception that's stored cut at midnight cancels the next evening.** A bar with 18:00–02:00 gives
+  31 December `20:00-24:00` and 1 January `00:00-05:00`, and gets "31 December 2027 20:00–05:00; 1 January
+  2028 closed". The demo stores its weekly hours cut that way, and only NOTES.md gives this case.
+- **A season can call a weekday both open and closed.** Usually every day 09:00–17:00, with a season of
+  Friday `20:00-20:00+1`, gives "(Friday 20:00–Saturday 20:00; every day except Friday closed)".
+- **A `{year}` in `range_in_month` alone can put a date in the wrong year.** With `with_year` as `{dates}`
+  and that as `{first}–{last} {month} {year}`, closing an office on 24 December 2027 and 3–4 January 2028
+  gives "24 December and 3–4 January 2028 closed".
+- **"Closed until further notice" is costly.** A season with no intervals from 1 March 2027 to
+  31 December 9999 takes 0.5 to 1 second and 430 MB on each call, for one short clause.
