@@ -26,6 +26,7 @@
    spans. Its `first_weekday` sets the order that the weekly clauses and their days come in.
 9. Passing today's date only leaves things out. Each range that's still told has the ends and the hours
    that it has without it, and what's refused is the same.
+10. A program that imports the package as README.md shows can be released.
 
 ## Other rules
 - An exception replaces the hours that belong to its date. Once touching intervals are joined, a span

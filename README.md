@@ -249,6 +249,7 @@ short, often touch, and lie among the exceptions.
 - The order of the clauses, and of their weekdays.
 - `Span.parse`, and which templates are refused.
 - A call doesn't panic, even at the ends of the calendar or with an exception on every date.
+- A new program that adds the package can be released, with each example above as its main.
 
 A week with a dozen exceptions takes well under a millisecond. The time and memory grow with the days
 that the exceptions cover: one on every date of 10,000 years takes 2 to 8 seconds and 1 to 1.5 GB.

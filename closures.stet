@@ -10,7 +10,7 @@ pub spec fn stand_for(closed: [Exception], seasons: [Season]) -> Bool {
 }
 
 // Returns an exception for each date that they close, once however many seasons have it.
-pub fn as_exceptions(seasons: [Season]) -> List<Exception> {
+internal fn as_exceptions(seasons: [Season]) -> List<Exception> {
   proved require every season in seasons { not is_reversed(season) }
   claim stand_for(result, seasons)
 

@@ -146,7 +146,7 @@ pub spec fn are_decided_by(all: [DatedClause], changed: [Exception]) -> Bool {
 }
 
 // Returns a clause for each set of dates that have the same spans.
-pub fn clauses(changed: [Exception], words: Wording) -> List<DatedClause> {
+internal fn clauses(changed: [Exception], words: Wording) -> List<DatedClause> {
   proved require are_in_order(changed)
   proved require every change in changed { schedule.are_joined(change.spans) }
   claim restate(result, changed)

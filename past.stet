@@ -74,7 +74,7 @@ pub spec fn Rest.keeps_minutes(self, weeks: Weeks, changed: [Exception], today: 
   }
 }
 
-pub fn leave_out(weeks: Weeks, changed: [Exception], today: Int) -> Rest {
+internal fn leave_out(weeks: Weeks, changed: [Exception], today: Int) -> Rest {
   proved require are_in_order(changed), meaning.is_in_calendar(today)
   claim are_in_order(result.changed) and result.is_part_of(weeks, changed, today)
   claim agree_from(weeks, result.weeks, today)
