@@ -34,6 +34,16 @@ test "what isn't a span is refused" {
   expect Span.parse(text) fails BadSpan { .. }
 }
 
+test "a time zone's offset isn't taken for days" {
+  offset = each("+0100", "+1000", "+01", "+00")
+  expect Span.parse("09:00-17:00{offset}") fails BadSpan { .. }
+}
+
+test "a count of days ends the span that many days later" {
+  days = each(0, 1, 10, 999)
+  expect Span.parse("09:00-17:00+{days}") == Span { start: 540, end: 1020 + days * 1440 }
+}
+
 test "a refusal shows what was given" {
   expect "{BadSpan { given: "9-5" }}".starts_with("\"9-5\" isn't a span")
 }
