@@ -44,6 +44,19 @@ test "a count of days ends the span that many days later" {
   expect Span.parse("09:00-17:00+{days}") == Span { start: 540, end: 1020 + days * 1440 }
 }
 
+test "of all counts of up to five digits, just the plain numbers from 0 to 999 are read" {
+  var accepted = List<(Text, Int)>()
+  for width in 1..=5 {
+    for number in 0..10.pow(width) {
+      count = number.zero_pad(width)
+      span = Span.parse("09:00-17:00+{count}") catch BadSpan(_) { continue }
+      accepted.push((count, span.end))
+    }
+  }
+
+  expect accepted == List.filled_by(1000, days => ("{days}", 1020 + days * 1440))
+}
+
 test "a refusal shows what was given" {
   expect "{BadSpan { given: "9-5" }}".starts_with("\"9-5\" isn't a span")
 }
