@@ -33,8 +33,10 @@ demo/main.stet is a longer program, with a twelve-hour clock and a German wordin
 ## What you pass to `describe`
 - **Intervals,** each a weekday and a `Span`. They can be in any order, and may touch, overlap or
   repeat. `Span.parse` reads `09:00-17:00`, `22:00-02:00`, `00:00-24:00`, or `18:00-06:00+3` for one
-  that ends three days later. `Span.of(1320, 1560)` takes minutes from the first midnight. Times are
-  what the clock on the wall shows, so there are no time zones or clock changes.
+  that ends three days later. That count has one to three digits and no leading zero, apart from `+0`.
+  `Span.of(1320, 1560)` takes minutes from the first midnight, and can make a longer span. Times are
+  what the clock on the wall shows, so there are no time zones or clock changes. An offset such as
+  `+0100` or `+01` fails with `BadSpan`, but **`+10` is always ten days.**
 - **Exceptions,** each a date and the spans that replace its usual hours. With no spans, it's closed.
   A night belongs to the day that it starts on, so closing a Saturday cancels Saturday night and
   leaves Friday night alone. A span of more than 24 hours loses just that date, from midnight to

@@ -119,7 +119,8 @@ test "a huge span fills the week, but can't run off the calendar from a date" {
 
 test "an opening that's longer than any span can be is refused" {
   set_time_limit(120s)
-  given = exceptions(["2027-01-01 09:00-17:00+3652424", "2028-01-01 09:00-17:00+3652424"])
+  span = Span { start: 540, end: 3_652_424 * 1440 + 1020 }
+  given = ["2027-01-01", "2028-01-01"].map(day => Exception { date: date(day), spans: [span] })
   expect describe([], given) fails OutsideCalendar {}
 }
 

@@ -79,8 +79,15 @@ fn read_span(text: Str) -> Span? {
   (from, to) = times.cut('-')
   start = try read_time(from)
   end = try read_time(try to)
-  days_later = if later is some(digits) { try read_number(digits) } else { Int(end < start) }
+  days_later = if later is some(digits) { try read_days(digits) } else { Int(end < start) }
   Span.of(start, end + days_later * minutes_per_day)
+}
+
+// Reads a count from 0 to 999. Four digits or a leading zero, as in "+1000" or "+01", are more
+// likely a time zone's offset.
+fn read_days(digits: Str) -> u32? {
+  if digits.size > 3 or (digits.size > 1 and digits.starts_with("0")) { return none }
+  read_number(digits)
 }
 
 // Reads a time from 0:00 to 24:00, as minutes since midnight.

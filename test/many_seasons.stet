@@ -14,7 +14,7 @@ fn main() -> u8 {
     }
   })
 
-  always = Exception { date: first, spans: [Span.parse("09:00-17:00+3652424")] }
+  always = Exception { date: first, spans: [Span { start: 540, end: 3_652_424 * 1440 + 1020 }] }
   told = hours.describe_with_seasons([], seasons, [always])
   if told.seasons.size != seasons.size
       or not told.text.ends_with("); 1 January 0000 09:00–31 December 9999 17:00") {
