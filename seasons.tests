@@ -161,6 +161,19 @@ test "a bad season is refused before a day outside the calendar" {
   expect refusal(window(), [last_year, season("2027-12-09 2027-12-01")]) is not none
 }
 
+test "a season with no end is refused for its edge, unless it ends in 9998" {
+  expect with_season(window(), "2027-07-01 9998-12-31", office())
+    == "Friday 18:00–Monday 06:00; 1 July 2027 to 31 December 9998 (Monday to Friday 09:00–17:00; "
+      + "Saturday and Sunday closed)"
+
+  message = with_season(window(), "2027-07-01 9999-12-31", office()) catch OutsideCalendar(e) {
+    "{e}"
+  }
+
+  expect message
+    == "an exception or a season's edge changes the hours of a day outside the years 0 to 9999"
+}
+
 fn refusal(usual: [Interval], seasons: [Season]) -> hours.BadSeason? {
   _ = describe_with_seasons(usual, seasons) catch hours.BadSeason(flaw) { return flaw }
   none
