@@ -74,6 +74,8 @@ fn main() {
 
 - **Seasons don't repeat yearly.** Give one for each year. Those with the same week share a clause, and
   one with the usual week isn't told.
+- **If a season has no end, end it in 9998.** An edge at the end of 9999 can change the hours of a day
+  that has no date, which fails with `OutsideCalendar`.
 - **Exceptions are never turned into seasons,** however regular they are. An exception beats a season.
 - **A season with no intervals** closes each of its dates, just as exceptions would. It may overlap any
   other.

@@ -23,7 +23,7 @@ pub data OutsideCalendar {}
 
 OutsideCalendar is Shown {
   fn text(self) -> Text {
-    "an exception changes the hours of a day outside the years 0 to 9999"
+    "an exception or a season's edge changes the hours of a day outside the years 0 to 9999"
   }
 }
 
