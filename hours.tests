@@ -1,5 +1,5 @@
 import time
-import ./helpers { all_week, date, exceptions, on, workdays }
+import ./helpers { all_week, date, exceptions, on, season, workdays }
 
 test "the clauses are joined into one text" {
   given = on("mon tue wed thu fri", "13:00-17:00 09:00-12:00") + on("sat", "22:00-02:00")
@@ -74,6 +74,30 @@ test "a weekend window can be canceled once, or ended on Sunday, as README.md sh
   expect weekend_window("2027-12-26 00:00-06:00,2027-12-27")
     == "24 December 2027 18:00–26 December 2027 06:00; 26 December 2027 00:00–06:00; "
       + "27 December 2027 closed"
+}
+
+fn from_friday(usual: Str, given: Str) -> Text { dates_told("fri", usual, given) }
+
+// All that's left of a long span is told, before the cut and after it.
+test from_friday {
+  "18:00-22:00+1", "2027-12-24" => "24 December 2027 closed; 25 December 2027 00:00–22:00"
+  "18:00-22:00+1", "2027-12-25" => "24 December 2027 18:00–24:00; 25 December 2027 closed"
+  "18:00-24:00+2", "2027-12-24" => "24 December 2027 closed; 25–26 December 2027 24 hours"
+}
+
+test "the end of a long span is told, whether exceptions or a season close the rest" {
+  (seasons, given): (List<Season>, List<Exception>) = each(
+    ([], exceptions(["2027-12-24", "2027-12-25", "2027-12-26"])),
+    ([season("2027-12-24 2027-12-26")], []),
+  )
+
+  expect describe_with_seasons(on("fri", "18:00-06:00+3"), seasons, given).text
+    == "Friday 18:00–Monday 06:00; 24–26 December 2027 closed; 27 December 2027 00:00–06:00"
+}
+
+test "a week's whole days aren't a long span, and nor is one of just 24 hours" {
+  expect dates_told(workdays, "00:00-24:00", "2027-12-22") == "22 December 2027 closed"
+  expect from_friday("20:00-20:00+1", "2027-12-24") == "24 December 2027 closed"
 }
 
 test "a date can be closed while the night before runs into it" {

@@ -178,3 +178,8 @@ test "an edge doesn't cut a long span that both weeks have, so the season that e
   expect describe_with_seasons(window, seasons).dated.is_empty()
   expect describe_with_seasons(window, seasons, today: date("2027-12-25")) == describe(window)
 }
+
+test "what's left of a long span is still told once its closed first day has gone" {
+  told = describe(on("fri", "18:00-22:00+1"), exceptions(["2027-12-24"]), today: date("2027-12-25"))
+  expect told.text == "Friday 18:00–Saturday 22:00; 25 December 2027 00:00–22:00"
+}
