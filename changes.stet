@@ -91,7 +91,7 @@ pub spec fn are_faithful(told: [Exception], weeks: Weeks, exceptions: [Exception
 pub spec fn give_leftovers(told: [Exception], weeks: Weeks, exceptions: [Exception]) -> Bool {
   every minute: Int {
     if is_open(weeks, exceptions, minute)
-        and meaning.is_leftover(minute, (on, at) => weeks.has(on, at)) {
+        and is_leftover(weeks, minute, at => is_open(weeks, exceptions, at)) {
       is_given(told, minute)
     }
   }
@@ -100,17 +100,17 @@ pub spec fn give_leftovers(told: [Exception], weeks: Weeks, exceptions: [Excepti
 // Each date gives or cancels other hours than an earlier date's long span has, or joins two ranges.
 pub spec fn are_all_needed(told: [Exception], weeks: Weeks, exceptions: [Exception]) -> Bool {
   every each in told {
-    gives_other_hours(each, told, weeks)
+    gives_other_hours(each, told, weeks, at => is_open(weeks, exceptions, at))
       or not keeps_usual_hours(weeks, day_of_date(each.date), at => is_open(weeks, exceptions, at))
       or (has_usual_hours(weeks, each) and is_like_its_neighbors(each, told))
   }
 }
 
-pub spec fn gives_other_hours(each: Exception, told: [Exception], weeks: Weeks) -> Bool {
+pub spec fn gives_other_hours(each: Exception, told: [Exception], weeks: Weeks, open: fn(Int) -> Bool) -> Bool {
   day = day_of_date(each.date)
   any minute: Int {
     spans_have(each.spans, day, minute)
-      and not goes_without_saying(weeks, day, minute)
+      and not goes_without_saying(weeks, day, minute, open)
       and not is_in_earlier_long(told, day, minute)
   }
 }
@@ -399,7 +399,7 @@ fn open_minutes(weeks: Weeks, exceptions: [Exception], nearby: [Run]) -> Timelin
 // whenever those say so, and can't take what an edge has left of a long span for all of it.
 fn usual_hours_suffice(weeks: Weeks, open: Timeline, day: Int, spans: [Span]) -> Bool {
   claim result
-    == (go_without_saying(weeks, day, spans) and keeps_usual_hours(weeks, day, at => open.has(at)))
+    == (go_without_saying(weeks, day, spans, at => open.has(at)) and keeps_usual_hours(weeks, day, at => open.has(at)))
 
   usual = weeks.belonging_to(day)
   usual_day = Timeline.new(place_all(usual, day))

@@ -46,7 +46,7 @@ pub spec fn give_leftovers(
   usual: fn(Int, Int) -> Bool,
 ) -> Bool {
   every minute: Int {
-    if open(minute) and meaning.is_leftover(minute, usual) { give(all, minute) }
+    if open(minute) and meaning.is_leftover(minute, open, usual) { give(all, minute) }
   }
 }
 
@@ -61,7 +61,7 @@ pub spec fn keep_their_starts(all: [DatedClause], open: fn(Int) -> Bool) -> Bool
 }
 
 // A clause has this day for one of three reasons. It gives a minute that's in no earlier date's
-// long span, and isn't among the day's usual hours or is left over at an edge. Or it cancels one
+// long span, and isn't among the day's usual hours or is left over from a cut. Or it cancels one
 // that's usual, or it joins two ranges.
 pub spec fn is_needed(
   all: [DatedClause],
@@ -72,7 +72,7 @@ pub spec fn is_needed(
 ) -> Bool {
   gives = any minute: Int {
     meaning.spans_have(one.spans, day, minute)
-      and not meaning.goes_without_saying(day, minute, usual)
+      and not meaning.goes_without_saying(day, minute, open, usual)
       and not is_in_earlier_long(all, day, minute)
   }
 

@@ -213,7 +213,7 @@ pub fn describe_with_seasons(
     dated.keep_their_starts(result.dated, at => is_scheduled(intervals, seasons, exceptions, at))
   }
 
-  // All that an edge leaves open of a span of over 24 hours is in dated clauses.
+  // All that an edge or an exception leaves open of a span of over 24 hours is in dated clauses.
   claim if succeeds and today is none {
     dated.give_leftovers(
       result.dated,

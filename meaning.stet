@@ -210,12 +210,17 @@ pub spec fn is_long_span(start: Int, end: Int, week: fn(Int) -> Bool) -> Bool {
     and (start % minutes_per_day != 0 or end % minutes_per_day != 0)
 }
 
-// The minute is in a long span of its date's week, and an edge cuts that span.
-pub spec fn is_leftover(minute: Int, usual: fn(Int, Int) -> Bool) -> Bool {
+// An edge cuts this weekly span, or exceptions close part of it.
+pub spec fn is_cut(start: Int, end: Int, open: fn(Int) -> Bool, usual: fn(Int, Int) -> Bool) -> Bool {
+  not is_usual_stretch(start, end, usual) or any at in start..end { not open(at) }
+}
+
+// The minute is in a long span of its date's week, and that span is cut.
+pub spec fn is_leftover(minute: Int, open: fn(Int) -> Bool, usual: fn(Int, Int) -> Bool) -> Bool {
   day = day_of_minute(minute)
   any start in minute - minutes_per_week..minute + 1 {
     any end in minute + 1..start + minutes_per_week {
-      is_long_span(start, end, at => usual(day, at)) and not is_usual_stretch(start, end, usual)
+      is_long_span(start, end, at => usual(day, at)) and is_cut(start, end, open, usual)
     }
   }
 }
@@ -276,17 +281,17 @@ pub spec fn keeps_usual_hours(
 }
 
 // The clauses of this day's week are enough to tell this minute.
-pub spec fn goes_without_saying(day: Int, minute: Int, usual: fn(Int, Int) -> Bool) -> Bool {
-  is_usual_on(day, minute, usual) and not is_leftover(minute, usual)
+pub spec fn goes_without_saying(day: Int, minute: Int, open: fn(Int) -> Bool, usual: fn(Int, Int) -> Bool) -> Bool {
+  is_usual_on(day, minute, usual) and not is_leftover(minute, open, usual)
 }
 
 // A description has to tell of a day that starts an unusual long opening, loses any of its usual
-// hours, or has some that no earlier date tells and that are gained or left over at an edge.
+// hours, or has some that no earlier date tells and that are gained or left over from a cut.
 pub spec fn needs_mention(day: Int, open: fn(Int) -> Bool, usual: fn(Int, Int) -> Bool) -> Bool {
   starts_unusual_long(day, open, usual)
     or not keeps_usual_hours(day, open, usual)
     or any minute in day * minutes_per_day..(day + 2) * minutes_per_day {
-      is_untold(day, minute, open, usual) and not goes_without_saying(day, minute, usual)
+      is_untold(day, minute, open, usual) and not goes_without_saying(day, minute, open, usual)
     }
 }
 

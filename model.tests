@@ -132,16 +132,22 @@ pub fn days_around(exceptions: [Exception]) -> List<Int> {
   days.keys().sorted()
 }
 
-// Any day that isn't near an exception or a season of either schedule goes by the usual week alone.
+// Any day that isn't among these is far from the exceptions and seasons, so it goes by the usual week
+// alone.
+pub fn unusual_days(schedule: Schedule) -> Set<Int> {
+  var days = Set.of(days_around(landmarks(schedule)))
+  for season in schedule.seasons {
+    for day in day_of(season.first)..=day_of(season.last) { days.add(day) }
+  }
+
+  days
+}
+
 // The days before `from` aren't compared.
 pub fn have_same_minutes(a: Schedule, b: Schedule, from: Int = Int.min_value()) -> Bool {
   in_a = open_cells(a)
   in_b = open_cells(b)
-  var days = Set.of(days_around(landmarks(a) + landmarks(b)))
-  for season in a.seasons + b.seasons {
-    for day in day_of(season.first)..=day_of(season.last) { days.add(day) }
-  }
-
+  days = unusual_days(a).union(unusual_days(b))
   in_a.usual == in_b.usual and days.all(day => {
     day < from
       or every cell in cell_of(day, 0)..cell_of(day + 1, 0) { in_a.has(cell) == in_b.has(cell) }
@@ -186,6 +192,41 @@ pub fn seasonal_schedules(seed: u64, count: Size = 20) -> List<Schedule> {
 // Returns this many schedules without seasons, and half as many with them.
 pub fn mixed_schedules(seed: u64, count: Size = 40) -> List<Schedule> {
   random_schedules(seed, count) + seasonal_schedules(seed, count / 2)
+}
+
+// The weeks are made from the same few spans, of up to a week, which often share a start or an end.
+// The seasons and exceptions all lie within a few days, so they cut those spans in several places.
+pub fn long_span_schedules(seed: u64, count: Size = 20) -> List<Schedule> {
+  var rng = random.new(seed)
+  List.filled_by(count, _ => {
+    center = 740_000 + rng.below(7)
+    start = cell_of(center, 0) + rng.below(cells_per_day)
+    end = start + rng.between(3, if rng.chance(0.2) { cells_per_week } else { 4 * cells_per_day })
+    cells = [(start, end), (start, end), (start + 1, end), (start, end - 1), (start - 8, end - 2)]
+    spans = cells.map(((from, to)) => {
+      Interval { day: Weekday.all[from / cells_per_day % 7], span: span_of_cells(from, to - from) }
+    })
+
+    var schedule = Schedule { intervals: week_with_one_of(spans, edit rng), exceptions: [] }
+    var day = center + rng.between(-3, 2)
+    for _ in 0..rng.below(4) {
+      last = day + rng.below(4)
+      intervals = week_with_one_of(spans, edit rng)
+      schedule.seasons.push(Season { first: date_of(day), last: date_of(last), intervals })
+      day = last + 1 + Int(rng.chance(0.2))
+    }
+
+    schedule.exceptions = List.filled_by(rng.below(4), _ => Exception {
+      date: date_of(center + rng.between(-2, 4)),
+      spans: List.filled_by(rng.below(2), _ => random_span(edit rng)),
+    })
+
+    schedule
+  })
+}
+
+fn week_with_one_of(spans: [Interval], edit rng: random.Rng) -> List<Interval> {
+  rng.sample(spans, Int(rng.chance(0.8))) + random_intervals(edit rng).first_items(1)
 }
 
 // Returns the schedules with a few days each to take as today. Most are just after an exception or

@@ -6,8 +6,8 @@ import ./hours {
   Wording, describe, describe_with_seasons,
 }
 import ./model {
-  Schedule, cell_of, cells_per_day, cells_per_week, date_of, day_of, landmarks, mixed_schedules,
-  random_schedules, seasonal_schedules, with_todays,
+  Schedule, cell_of, cells_per_day, cells_per_week, date_of, day_of, landmarks, long_span_schedules,
+  mixed_schedules, random_schedules, seasonal_schedules, with_todays,
 }
 
 fn described(schedule: Schedule, today: time.Date? = none) -> Description {
@@ -212,7 +212,7 @@ test "two dates don't cut an opening at midnight, unless both are whole days" (s
 }
 
 test "a date is only mentioned if its usual hours won't do, or to join two ranges" (seed: u64) {
-  for given in mixed_schedules(seed, 20) {
+  for given in mixed_schedules(seed, 20) + long_span_schedules(seed, 10) {
     description = described(given)
     told = schedule_of(description)
     leftovers = leftover_cells(given)
@@ -417,8 +417,8 @@ fn has_hours(intervals: [Interval], day: Weekday) -> Bool {
   not usual_spans(Schedule { intervals, exceptions: [] }, 7 + Int(day)).is_empty()
 }
 
-test "all that's left open of a long span at an edge is in dated clauses" (seed: u64) {
-  for given in seasonal_schedules(seed) {
+test "all that's left open of a long span that's cut is in dated clauses" (seed: u64) {
+  for given in mixed_schedules(seed) + long_span_schedules(seed) {
     open = model.open_cells(given)
     exceptions = schedule_of(described(given)).exceptions
     dated = model.open_cells(Schedule { intervals: [], exceptions })
@@ -426,8 +426,10 @@ test "all that's left open of a long span at an edge is in dated clauses" (seed:
   }
 }
 
+fn leftover_cells(given: Schedule) -> Set<Int> { cut_by_edges(given).union(closed_in_part(given)) }
+
 // Goes through the edges, and finds the long spans that one side has and the other doesn't.
-fn leftover_cells(given: Schedule) -> Set<Int> {
+fn cut_by_edges(given: Schedule) -> Set<Int> {
   open = model.open_cells(given)
   var cells = Set<Int>()
   for edge in given.seasons.flat_map(season => [day_of(season.first), day_of(season.last) + 1]) {
@@ -443,6 +445,29 @@ fn leftover_cells(given: Schedule) -> Set<Int> {
   }
 
   cells
+}
+
+// Finds the long spans that no edge cuts, but that have a closed cell.
+fn closed_in_part(given: Schedule) -> Set<Int> {
+  open = model.open_cells(given)
+  var cells = Set<Int>()
+  for day in model.unusual_days(given) {
+    (start, end) = uncut_span_across(open, day) else continue
+    if every cell in start..end { open.has(cell) } { continue }
+    for cell in start..end { cells.add(cell) }
+  }
+
+  cells
+}
+
+// The cells of a long span that runs into this day, if the week of each of its days has it.
+fn uncut_span_across(open: model.OpenCells, day: Int) -> (Int, Int)? {
+  (start, end) = try long_span_across(open.week_on(day), day)
+  for on in start / cells_per_day..end.ceil_div(cells_per_day) {
+    if long_span_across(open.week_on(on), day) != (start, end) { return none }
+  }
+
+  (start, end)
 }
 
 // The cells of a span that the week tells as over 24 hours, and that runs into this day.
@@ -536,13 +561,8 @@ fn dated_spans(told: Schedule, day: Int) -> List<Span>? {
 
 // The day's usual hours, and a long span that starts on it, if no edge cuts that.
 fn weekly_spans(told: Schedule, day: Int) -> List<Span> {
-  open = model.open_cells(told)
   usual = usual_spans(told, day)
-  (start, end) = long_span_across(open.week_on(day), day + 1) else return usual
-  is_uncut = every on in day..end.ceil_div(cells_per_day) {
-    long_span_across(open.week_on(on), day + 1) == (start, end)
-  }
-
-  if not is_uncut or start / cells_per_day != day { return usual }
+  (start, end) = uncut_span_across(model.open_cells(told), day + 1) else return usual
+  if start / cells_per_day != day { return usual }
   usual + [model.span_of_cells(start, end - start)]
 }

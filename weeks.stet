@@ -202,14 +202,14 @@ pub fn Weeks.has_stretch(self, minutes: Run) -> Bool {
 // True if any of these minutes is what an edge has left of a span of over 24 hours.
 pub fn Weeks.has_leftover(self, minutes: Run) -> Bool {
   claim result == any minute in minutes.start..minutes.end {
-    meaning.is_leftover(minute, (on, at) => @has(on, at))
+    meaning.is_leftover(minute, _ => true, (on, at) => @has(on, at))
   }
 
   if @periods.is_empty() { return false }
   days = days_of(minutes)
   for day in days.start..days.end {
     invariant every minute in minutes.start..min(minutes.end, day * minutes_per_day) {
-      not meaning.is_leftover(minute, (on, at) => @has(on, at))
+      not meaning.is_leftover(minute, _ => true, (on, at) => @has(on, at))
     }
 
     if @has_leftover_on(day, minutes) { return true }
@@ -222,7 +222,7 @@ pub fn Weeks.has_leftover(self, minutes: Run) -> Bool {
 fn Weeks.has_leftover_on(self, day: Int, minutes: Run) -> Bool {
   proved require minutes.start < (day + 1) * minutes_per_day and day * minutes_per_day < minutes.end
   claim result == any minute in minutes.start..minutes.end {
-    meaning.day_of_minute(minute) == day and meaning.is_leftover(minute, (on, at) => @has(on, at))
+    meaning.day_of_minute(minute) == day and meaning.is_leftover(minute, _ => true, (on, at) => @has(on, at))
   }
 
   first = max(minutes.start, day * minutes_per_day)
@@ -231,7 +231,7 @@ fn Weeks.has_leftover_on(self, day: Int, minutes: Run) -> Bool {
 }
 
 fn Weeks.is_leftover(self, minute: Int) -> Bool {
-  claim result == meaning.is_leftover(minute, (on, at) => @has(on, at))
+  claim result == meaning.is_leftover(minute, _ => true, (on, at) => @has(on, at))
 
   week = @on(minute.floor_div(minutes_per_day))
   week.long_span_at(minute) is some(span) and not @has_stretch(span)

@@ -9,14 +9,18 @@ spec fn has_margins(days: Run, exception: Exception) -> Bool {
   }
 }
 
-spec fn goes_without_saying(weeks: Weeks, day: Int, minute: Int) -> Bool {
-  meaning.goes_without_saying(day, minute, (on, at) => weeks.has(on, at))
+pub spec fn is_leftover(weeks: Weeks, minute: Int, open: fn(Int) -> Bool) -> Bool {
+  meaning.is_leftover(minute, open, (on, at) => weeks.has(on, at))
 }
 
-spec fn go_without_saying(weeks: Weeks, day: Int, spans: [Span]) -> Bool {
+spec fn goes_without_saying(weeks: Weeks, day: Int, minute: Int, open: fn(Int) -> Bool) -> Bool {
+  meaning.goes_without_saying(day, minute, open, (on, at) => weeks.has(on, at))
+}
+
+spec fn go_without_saying(weeks: Weeks, day: Int, spans: [Span], open: fn(Int) -> Bool) -> Bool {
   every span in spans {
     every minute in day * minutes_per_day + span.start..day * minutes_per_day + span.end {
-      goes_without_saying(weeks, day, minute)
+      goes_without_saying(weeks, day, minute, open)
     }
   }
 }
@@ -201,9 +205,9 @@ spec fn only_adds_usual_hours(filled: [Exception], weeks: Weeks, changes: [Excep
 
 proof fn untold_spans_are_minutes(untold: [Span], weeks: Weeks, day: Int, open: fn(Int) -> Bool) {
   require are_untold(untold, weeks, day, open)
-  claim go_without_saying(weeks, day, untold)
+  claim go_without_saying(weeks, day, untold, open)
     == every minute in day * minutes_per_day..(day + 2) * minutes_per_day {
-      if is_untold(weeks, day, minute, open) { goes_without_saying(weeks, day, minute) }
+      if is_untold(weeks, day, minute, open) { goes_without_saying(weeks, day, minute, open) }
     }
 
   claim if untold.first() is some(span) {
@@ -276,7 +280,7 @@ proof fn loses_no_minute(found: [Exception], weeks: Weeks, minute: Int, open: fn
   require Int.min_value() <= minute <= Int.max_value()
   require is_telling(found, weeks, open, _ => true)
   claim if open(minute) { is_open(weeks, found, minute) }
-  claim if open(minute) and meaning.is_leftover(minute, (on, at) => weeks.has(on, at)) {
+  claim if open(minute) and is_leftover(weeks, minute, open) {
     is_given(found, minute)
   }
 
@@ -412,7 +416,7 @@ proof fn every_leftover_is_given(
 
   prove every minute: Int {
     if is_open(weeks, exceptions, minute)
-        and meaning.is_leftover(minute, (on, at) => weeks.has(on, at)) {
+        and is_leftover(weeks, minute, at => is_open(weeks, exceptions, at)) {
       is_given(found, minute)
     }
   } by {

@@ -151,31 +151,60 @@ pub spec fn weeks_agree(a: fn(Int, Int) -> Bool, b: fn(Int, Int) -> Bool) -> Boo
 pub proof fn same_weeks_same_usual_hours(
   day: Int,
   minute: Int,
-  a: fn(Int, Int) -> Bool,
-  b: fn(Int, Int) -> Bool,
+  a: fn(Int) -> Bool,
+  usual_a: fn(Int, Int) -> Bool,
+  b: fn(Int) -> Bool,
+  usual_b: fn(Int, Int) -> Bool,
 ) {
-  require Int.min_value() <= day <= Int.max_value(), weeks_agree(a, b)
-  claim is_usual_on(day, minute, a) == is_usual_on(day, minute, b)
-  claim goes_without_saying(day, minute, a) == goes_without_saying(day, minute, b)
+  require Int.min_value() <= day <= Int.max_value(), agree(a, b), weeks_agree(usual_a, usual_b)
+  claim is_usual_on(day, minute, usual_a) == is_usual_on(day, minute, usual_b)
+  claim goes_without_saying(day, minute, a, usual_a) == goes_without_saying(day, minute, b, usual_b)
 
-  usual_is_local(day, minute, a, b)
-  if is_usual_on(day, minute, a) { same_weeks_same_leftovers(minute, a, b) }
+  usual_is_local(day, minute, usual_a, usual_b)
+  if is_usual_on(day, minute, usual_a) { same_minutes_same_leftovers(minute, a, usual_a, b, usual_b) }
 }
 
-pub proof fn same_weeks_same_leftovers(
+pub proof fn same_minutes_same_leftovers(
   minute: Int,
-  a: fn(Int, Int) -> Bool,
-  b: fn(Int, Int) -> Bool,
+  a: fn(Int) -> Bool,
+  usual_a: fn(Int, Int) -> Bool,
+  b: fn(Int) -> Bool,
+  usual_b: fn(Int, Int) -> Bool,
 ) {
-  require -far() <= minute < far(), weeks_agree(a, b)
-  claim is_leftover(minute, a) == is_leftover(minute, b)
+  require -far() + minutes_per_week <= minute < far() - minutes_per_week
+  require agree(a, b), weeks_agree(usual_a, usual_b)
+  claim is_leftover(minute, a, usual_a) == is_leftover(minute, b, usual_b)
 
   day = day_of_minute(minute)
   prove every start in minute - minutes_per_week..minute + 1 {
     every end in minute + 1..start + minutes_per_week {
-      is_stretch(start, end, at => a(day, at)) == is_stretch(start, end, at => b(day, at))
-        and is_usual_stretch(start, end, a) == is_usual_stretch(start, end, b)
+      is_stretch(start, end, at => usual_a(day, at)) == is_stretch(start, end, at => usual_b(day, at))
+        and is_cut(start, end, a, usual_a) == is_cut(start, end, b, usual_b)
     }
+  }
+}
+
+// A long span is under a week. One that has a minute of the day's night may reach further, but is
+// cut at an end of that night.
+pub proof fn leftover_is_local(
+  day: Int,
+  minute: Int,
+  a: fn(Int) -> Bool,
+  b: fn(Int) -> Bool,
+  usual: fn(Int, Int) -> Bool,
+) {
+  require every at in (day - 7) * minutes_per_day..(day + 8) * minutes_per_day { a(at) == b(at) }
+  require belongs_to(day, minute, a)
+  claim is_leftover(minute, a, usual) == is_leftover(minute, b, usual)
+
+  prove every start in minute - minutes_per_week..minute + 1 {
+    every end in minute + 1..start + minutes_per_week {
+      if end - start > minutes_per_day {
+        (every at in start..end { a(at) }) == every at in start..end { b(at) }
+      }
+    }
+  } by {
+    cases is_in_last_night(minute, a)
   }
 }
 
@@ -218,11 +247,11 @@ proof fn same_minutes_need_same_day(
 
   prove every minute in day * minutes_per_day..(day + 2) * minutes_per_day {
     is_usual_on(day, minute, usual_a) == is_usual_on(day, minute, usual_b)
-      and goes_without_saying(day, minute, usual_a) == goes_without_saying(day, minute, usual_b)
+      and goes_without_saying(day, minute, a, usual_a) == goes_without_saying(day, minute, b, usual_b)
       and is_untold(day, minute, a, usual_a) == is_untold(day, minute, b, usual_b)
   } by {
     belonging_is_local(day, minute, a, b)
-    same_weeks_same_usual_hours(day, minute, usual_a, usual_b)
+    same_weeks_same_usual_hours(day, minute, a, usual_a, b, usual_b)
   }
 }
 

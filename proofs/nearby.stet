@@ -9,9 +9,9 @@ spec fn is_as_usual(weeks: Weeks, from_day: Int, to_day: Int, open: fn(Int) -> B
     }
 }
 
-// The two have the same minutes around this day, and the same long openings on it.
+// The two have the same minutes within a week of this day, and the same long openings on it.
 spec fn agree_on(weeks: Weeks, day: Int, a: fn(Int) -> Bool, b: fn(Int) -> Bool) -> Bool {
-  (every at in (day - 1) * minutes_per_day..(day + 2) * minutes_per_day { a(at) == b(at) })
+  (every at in (day - margin) * minutes_per_day..(day + 1 + margin) * minutes_per_day { a(at) == b(at) })
     and every start: Int {
       every end: Int {
         if start < (day + 1) * minutes_per_day and day * minutes_per_day < end {
@@ -38,6 +38,14 @@ proof fn telling_is_local(weeks: Weeks, day: Int, a: fn(Int) -> Bool, b: fn(Int)
       and is_untold(weeks, day, minute, a) == is_untold(weeks, day, minute, b)
   } by {
     meaning.belonging_is_local(day, minute, a, b)
+  }
+
+  prove every minute in day * minutes_per_day..(day + 2) * minutes_per_day {
+    if meaning.belongs_to(day, minute, a) {
+      is_leftover(weeks, minute, a) == is_leftover(weeks, minute, b)
+    }
+  } by {
+    meaning.leftover_is_local(day, minute, a, b, (on, at) => weeks.has(on, at))
   }
 
   prove every minute: Int {
@@ -136,7 +144,7 @@ proof fn week_needs_no_mention(weeks: Weeks, day: Int) {
   }
 
   prove every minute in midnight..midnight + 2 * minutes_per_day {
-    if weeks.belongs_to(day, minute) { goes_without_saying(weeks, day, minute) }
+    if weeks.belongs_to(day, minute) { goes_without_saying(weeks, day, minute, at => weeks.has(day, at)) }
   } by {
     cases day_of_minute(minute) == day
   }

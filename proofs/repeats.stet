@@ -11,7 +11,7 @@ proof fn every_date_is_needed(
   claim are_all_needed(filled, weeks, exceptions)
 
   prove every change in found {
-    gives_other_hours(change, filled, weeks)
+    gives_other_hours(change, filled, weeks, at => is_open(weeks, exceptions, at))
       or not keeps_usual_hours(
         weeks,
         day_of_date(change.date),
@@ -34,7 +34,7 @@ proof fn change_is_needed(
   require is_telling(found, weeks, open, _ => true), only_adds_usual_hours(filled, weeks, found)
   require found.has(change)
 
-  claim gives_other_hours(change, filled, weeks) or not keeps_usual_hours(weeks, day, open)
+  claim gives_other_hours(change, filled, weeks, open) or not keeps_usual_hours(weeks, day, open)
 
   if not keeps_usual_hours(weeks, day, open) { return }
   time.epoch_day_round_trip(change.date)
@@ -59,7 +59,7 @@ proof fn change_is_needed(
 // The day has this minute to tell, and its week's clauses aren't enough for it.
 spec fn is_gained(weeks: Weeks, day: Int, minute: Int, open: fn(Int) -> Bool) -> Bool {
   (is_untold(weeks, day, minute, open) or is_in_long_from(weeks, day, minute, open))
-    and not goes_without_saying(weeks, day, minute)
+    and not goes_without_saying(weeks, day, minute, open)
 }
 
 proof fn day_gains_a_minute(weeks: Weeks, day: Int, open: fn(Int) -> Bool) {
