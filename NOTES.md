@@ -27,6 +27,7 @@
 9. Passing today's date only leaves things out. Each range that's still told has the ends and the hours
    that it has without it, and what's refused is the same.
 10. A program that imports the package as README.md shows can be released.
+11. Someone who reads a long weekly span whole is told where it's cut and what's left of it.
 
 ## Other rules
 - An exception replaces the hours that belong to its date. Once touching intervals are joined, a span
@@ -38,10 +39,11 @@
 - Three kinds of long opening are told a day at a time. One starts and ends at midnight, as in "Monday
   to Friday 24 hours". Another has a whole day and lies on dates that are all usually open round the
   clock, each in its own week. The third has a whole day on a date whose week never closes. They're told
-  only on the dates that change. So closing that Friday early gives "24 December 2027 00:00–14:00", and
-  not a span from Monday.
-- Where an edge cuts a span that either week tells as over 24 hours, every open minute that's left of it
-  is in a dated clause. If it's in the night before, that night is told, even if it's a usual one.
+  only on the dates that change, or that have what's left of a long span. So closing that Friday early
+  gives "24 December 2027 00:00–14:00", and not a span from Monday.
+- Where an edge cuts a span that either week tells as over 24 hours, or exceptions close part of one,
+  every open minute that's left of it is in a dated clause. If it's in the night before, that night is
+  told, even if it's a usual one.
 - An edge doesn't cut a long span that both weeks have. If a season changes only the weekdays, and starts
   in the middle of "Friday 18:00–Monday 06:00", that weekend gets no dated clause. It gets one if the two
   spans differ at all.
@@ -51,7 +53,7 @@
   and the night before, from across an edge, to fill it.
 - A season whose week is the usual one isn't told, but still can't share a date with a different week.
 - A season near the first or last date of the calendar fails with `OutsideCalendar` if its edge leaves
-  something to tell on a day that has no date.
+  something to tell on a day that has no date. So does an exception that leaves part of a long span there.
 - If a date is given twice, its spans are put together, so one that's given both as closed and with
   hours has those hours. An exception's span that runs on into later dates is open on them, even if
   they're given as closed.
@@ -72,7 +74,7 @@
 - A range of dates runs on through days that usually have the same hours, such as the weekend in a
   fortnight's closure. A season's ranges have just its own dates.
 - A date isn't mentioned if its usual hours already describe it, even if it was given as an exception,
-  unless it has what an edge left of a long span.
+  unless it has what's left of a long span that's cut.
 - The package has no clock, so past dates are mentioned like any others unless I pass today's date. Then
   a range that ended before today is left out, of the seasons' clauses and the dated ones, and one that
   has today stays whole. What's left is ordered and worded from the dates that it still has.

@@ -124,6 +124,8 @@ fn main() {
 Friday of "Friday 18:00–Monday 06:00", it's still open from Saturday 00:00 to Monday 06:00. Nor does
 giving that Friday `18:00-06:00+2` end it on Sunday. The minutes can't tell a weekend window from a run
 of 24-hour shifts, and closing the Monday of "Monday 08:00–Saturday 08:00" mustn't close the week.
+Dated clauses tell all that's left, before the cut and after it: "Friday 18:00–Saturday 22:00;
+24 December 2027 closed; 25 December 2027 00:00–22:00".
 
 So give an exception for each date whose hours change:
 
@@ -195,21 +197,19 @@ hours.
   day and lies on dates that are all usually open round the clock, and one that has a whole day on a
   date whose week never closes. Each span of the usual week is in one piece, unless it's a whole day,
   and each long dated span starts when you open.
-- **What a season's edge leaves of a long span is in dated clauses,** every open minute of it. That
-  doesn't go for a span that both weeks have, or for whole days, as in "Monday to Friday 24 hours".
+- **What an exception or a season's edge leaves of a long span is in dated clauses,** every open minute
+  of it. An edge doesn't cut a span that both weeks have, and a week's whole days, as in "Monday to
+  Friday 24 hours", aren't a long span.
 - **Equal hours are told together.** No two clauses of one week have the same hours, and nor do two
   dated ones. No two seasons' clauses have the same week, and none has the usual one. No weekday is told
   twice in a week, and no date twice among the seasons, or among the dated clauses.
 - **No date is there just to repeat hours.** Each date in a dated clause loses some usual hours, joins
-  two ranges, or has hours that are new or left by an edge. Hours that an earlier date's long span
-  already tells don't count.
+  two ranges, or has hours that are new or left of a long span that's cut. Hours that an earlier date's
+  long span already tells don't count.
 
-Those proofs have two limits, and REVIEWS.md has a case of each that could mislead a reader:
-- **They read a long weekly span date by date.** "Friday 18:00–Saturday 22:00; 24 December 2027 closed"
-  counts as saying that Saturday the 25th is open until 22:00, though no clause names that date.
-- **If you pass today's date, they start at today.** The minutes are proved from then on, and so are the
-  openings that start then or later. How an opening that's already under way is told isn't proved, and
-  nor is the rule about edges.
+**If you pass today's date, those proofs start at today.** The minutes are proved from then on, and so
+are the openings that start then or later. How an opening that's already under way is told isn't proved,
+and nor is the rule about what's left of a long span.
 
 These are proved of the whole call:
 - **The same words.** It doesn't matter how you split, repeat or order your intervals, seasons and
@@ -245,7 +245,7 @@ short, often touch, and lie among the exceptions.
 - The shorter phrasing is chosen. Every set of weekdays is tried in four wordings, with the week
   starting on each day, and on both sides of a tie.
 - Leaving out a date would change the minutes, unless it starts a long span, joins two ranges, or has
-  hours that an edge cuts or joins.
+  hours that an edge joins or a cut leaves.
 - With today's date, a night or a dated span that's under way is still told under its first day, up to
   its end. A range that has ended, even yesterday, stays only for that or for the minutes from today on.
   A long weekly span isn't tested, and can lose its first day if that was in a season that has ended.

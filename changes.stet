@@ -106,7 +106,12 @@ pub spec fn are_all_needed(told: [Exception], weeks: Weeks, exceptions: [Excepti
   }
 }
 
-pub spec fn gives_other_hours(each: Exception, told: [Exception], weeks: Weeks, open: fn(Int) -> Bool) -> Bool {
+pub spec fn gives_other_hours(
+  each: Exception,
+  told: [Exception],
+  weeks: Weeks,
+  open: fn(Int) -> Bool,
+) -> Bool {
   day = day_of_date(each.date)
   any minute: Int {
     spans_have(each.spans, day, minute)
@@ -396,14 +401,15 @@ fn open_minutes(weeks: Weeks, exceptions: [Exception], nearby: [Run]) -> Timelin
 }
 
 // True if a reader who goes by the day's usual hours misses none of these spans, finds it open
-// whenever those say so, and can't take what an edge has left of a long span for all of it.
+// whenever those say so, and can't take what's left of a long span for all of it.
 fn usual_hours_suffice(weeks: Weeks, open: Timeline, day: Int, spans: [Span]) -> Bool {
   claim result
-    == (go_without_saying(weeks, day, spans, at => open.has(at)) and keeps_usual_hours(weeks, day, at => open.has(at)))
+    == (go_without_saying(weeks, day, spans, at => open.has(at))
+      and keeps_usual_hours(weeks, day, at => open.has(at)))
 
   usual = weeks.belonging_to(day)
   usual_day = Timeline.new(place_all(usual, day))
   spans.all(span => usual_day.is_open_throughout(place(span, day)))
     and usual.all(span => open.is_open_throughout(place(span, day)))
-    and not spans.any(span => weeks.has_leftover(place(span, day)))
+    and not spans.any(span => weeks.has_leftover(place(span, day), open))
 }

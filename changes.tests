@@ -26,10 +26,11 @@ test "closing a date cancels its own night, and not the night before" {
 }
 
 test "closing a day in a longer span closes it from midnight to midnight" {
-  usual = each(on(all_week, "00:00-24:00"), on("fri", "08:00-08:01+1"))
-  expect found(usual, ["2027-12-25"]) == exceptions(["2027-12-25"])
+  expect found(on(all_week, "00:00-24:00"), ["2027-12-25"]) == exceptions(["2027-12-25"])
+  expect found(on("fri", "08:00-08:01+1"), ["2027-12-25"])
+    == exceptions(["2027-12-24 08:00-24:00", "2027-12-25"])
   expect found(on("fri", "18:00-06:00+3"), ["2027-12-25"])
-    == exceptions(["2027-12-25", "2027-12-26 00:00-06:00+1"])
+    == exceptions(["2027-12-24 18:00-24:00", "2027-12-25", "2027-12-26 00:00-06:00+1"])
 }
 
 test "early hours that continue the night before are told under that night" {
@@ -92,6 +93,12 @@ test "a span that runs on into usual hours round the clock stops where they take
   expect found(on(workdays, "00:00-24:00"), given[..1]) == exceptions(given[..1])
 }
 
+test "what's left in the middle of a long span is told a day at a time" {
+  given = ["2027-12-24", "2027-12-26 00:00-14:00", "2027-12-27"]
+  expect found(window(), given)
+    == exceptions(["2027-12-24", "2027-12-25 00:00-24:00", "2027-12-26 00:00-14:00", "2027-12-27"])
+}
+
 test "the first and last dates of the calendar can be exceptions" {
   given = ["0000-01-01", "9999-12-31 20:00-04:00"]
   expect found(bar(), given) == exceptions(given)
@@ -102,6 +109,7 @@ test "hours that would need a date outside the calendar are refused" {
   expect found(bar(), ["9999-12-31 20:00-04:00+2"]) fails OutsideCalendar {}
   expect found(on("fri", "18:00-06:00+3"), ["0000-01-03 00:00-09:00"]) fails OutsideCalendar {}
   expect found(on("fri", "18:00-06:00+3"), ["9999-12-31 20:00-24:00"]) fails OutsideCalendar {}
+  expect found(on("fri", "18:00-22:00+1"), ["9999-12-31"]) fails OutsideCalendar {}
   expect "{OutsideCalendar {}}".ends_with("outside the years 0 to 9999")
 }
 

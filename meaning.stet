@@ -211,7 +211,12 @@ pub spec fn is_long_span(start: Int, end: Int, week: fn(Int) -> Bool) -> Bool {
 }
 
 // An edge cuts this weekly span, or exceptions close part of it.
-pub spec fn is_cut(start: Int, end: Int, open: fn(Int) -> Bool, usual: fn(Int, Int) -> Bool) -> Bool {
+pub spec fn is_cut(
+  start: Int,
+  end: Int,
+  open: fn(Int) -> Bool,
+  usual: fn(Int, Int) -> Bool,
+) -> Bool {
   not is_usual_stretch(start, end, usual) or any at in start..end { not open(at) }
 }
 
@@ -281,7 +286,12 @@ pub spec fn keeps_usual_hours(
 }
 
 // The clauses of this day's week are enough to tell this minute.
-pub spec fn goes_without_saying(day: Int, minute: Int, open: fn(Int) -> Bool, usual: fn(Int, Int) -> Bool) -> Bool {
+pub spec fn goes_without_saying(
+  day: Int,
+  minute: Int,
+  open: fn(Int) -> Bool,
+  usual: fn(Int, Int) -> Bool,
+) -> Bool {
   is_usual_on(day, minute, usual) and not is_leftover(minute, open, usual)
 }
 

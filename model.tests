@@ -132,8 +132,8 @@ pub fn days_around(exceptions: [Exception]) -> List<Int> {
   days.keys().sorted()
 }
 
-// Any day that isn't among these is far from the exceptions and seasons, so it goes by the usual week
-// alone.
+// Any day that isn't among these is far from the exceptions and seasons, so it goes by the usual
+// week alone.
 pub fn unusual_days(schedule: Schedule) -> Set<Int> {
   var days = Set.of(days_around(landmarks(schedule)))
   for season in schedule.seasons {

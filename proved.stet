@@ -331,7 +331,11 @@ pub proof fn no_seasons_no_edges(
         )))
 
   // Nothing is left over unless a usual minute is closed.
-  claim not meaning.is_leftover(start, at => is_usually_open(intervals, at), (on, at) => week_has(intervals, [], on, at))
+  claim not meaning.is_leftover(
+    start,
+    at => is_usually_open(intervals, at),
+    (on, at) => week_has(intervals, [], on, at),
+  )
 
   claim meaning.is_usual_stretch(start, end, (on, at) => week_has(intervals, [], on, at))
     == meaning.is_stretch(start, end, at => is_usually_open(intervals, at))

@@ -191,8 +191,9 @@ fn ends_endless_day(open: model.OpenCells, start: Int, end: Int) -> Bool {
     and open.week_on(end / cells_per_day - 1).all(is_open => is_open)
 }
 
-test "two dates don't cut an opening at midnight, unless both are whole days" (seed: u64) {
+test "two dates don't cut an opening at midnight, unless it's told a day at a time" (seed: u64) {
   for given in random_schedules(seed) {
+    leftovers = leftover_cells(given)
     told = schedule_of(described(given)).exceptions
     pieces = told.flat_map(each => {
       day = day_of(each.date)
@@ -205,7 +206,16 @@ test "two dates don't cut an opening at midnight, unless both are whole days" (s
 
         // A later date may repeat its part of a long span, to cancel its usual hours.
         is_repeated = pieces.any(long => long.0 <= start and end <= long.1)
-        expect cut % cells_per_day == 0 and (are_whole_days or is_repeated)
+
+        // What's left of a long span goes by days if it has a whole one, and lies on dates that are
+        // usually open round the clock.
+        is_left_by_days = leftovers.has(cut)
+          and max(cut - start, end - cut) == cells_per_day
+          and every day in cut / cells_per_day - 1..=cut / cells_per_day {
+            usual_spans(given, day) == [Span { start: 0, end: 1440 }]
+          }
+
+        expect cut % cells_per_day == 0 and (are_whole_days or is_repeated or is_left_by_days)
       }
     }
   }

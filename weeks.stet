@@ -5,7 +5,7 @@ import time
 import ./meaning { day_of_date, has_two_weeks, is_reversed, week_has }
 import ./runs { Run }
 import ./schedule { Interval, Season, Span, is_usually_open, minutes_per_day, minutes_per_week }
-import ./timeline { day_of, days_of }
+import ./timeline { Timeline, day_of, days_of }
 import ./week { Week }
 
 // Each has the earliest date that it applies to.
@@ -199,40 +199,42 @@ pub fn Weeks.has_stretch(self, minutes: Run) -> Bool {
   every day in days.start..days.end { @on(day).has_stretch(minutes) }
 }
 
-// True if any of these minutes is what an edge has left of a span of over 24 hours.
-pub fn Weeks.has_leftover(self, minutes: Run) -> Bool {
+// True if any of these minutes is in a span of over 24 hours that an edge cuts, or that isn't open
+// throughout.
+pub fn Weeks.has_leftover(self, minutes: Run, open: Timeline) -> Bool {
   claim result == any minute in minutes.start..minutes.end {
-    meaning.is_leftover(minute, _ => true, (on, at) => @has(on, at))
+    meaning.is_leftover(minute, at => open.has(at), (on, at) => @has(on, at))
   }
 
-  if @periods.is_empty() { return false }
   days = days_of(minutes)
   for day in days.start..days.end {
     invariant every minute in minutes.start..min(minutes.end, day * minutes_per_day) {
-      not meaning.is_leftover(minute, _ => true, (on, at) => @has(on, at))
+      not meaning.is_leftover(minute, at => open.has(at), (on, at) => @has(on, at))
     }
 
-    if @has_leftover_on(day, minutes) { return true }
+    if @has_leftover_on(day, minutes, open) { return true }
   }
 
   false
 }
 
 // A long span reaches the start or the end of each of its days, so two minutes are enough to try.
-fn Weeks.has_leftover_on(self, day: Int, minutes: Run) -> Bool {
+fn Weeks.has_leftover_on(self, day: Int, minutes: Run, open: Timeline) -> Bool {
   proved require minutes.start < (day + 1) * minutes_per_day and day * minutes_per_day < minutes.end
   claim result == any minute in minutes.start..minutes.end {
-    meaning.day_of_minute(minute) == day and meaning.is_leftover(minute, _ => true, (on, at) => @has(on, at))
+    meaning.day_of_minute(minute) == day
+      and meaning.is_leftover(minute, at => open.has(at), (on, at) => @has(on, at))
   }
 
   first = max(minutes.start, day * minutes_per_day)
   last = min(minutes.end, (day + 1) * minutes_per_day) - 1
-  @is_leftover(first) or @is_leftover(last)
+  @is_leftover(first, open) or @is_leftover(last, open)
 }
 
-fn Weeks.is_leftover(self, minute: Int) -> Bool {
-  claim result == meaning.is_leftover(minute, _ => true, (on, at) => @has(on, at))
+fn Weeks.is_leftover(self, minute: Int, open: Timeline) -> Bool {
+  claim result == meaning.is_leftover(minute, at => open.has(at), (on, at) => @has(on, at))
 
   week = @on(minute.floor_div(minutes_per_day))
-  week.long_span_at(minute) is some(span) and not @has_stretch(span)
+  span = week.long_span_at(minute) else return false
+  not @has_stretch(span) or not open.is_open_throughout(span)
 }

@@ -54,17 +54,31 @@ fn minutes(day: Str, span: Str) -> Run { timeline.place(spans(span)[0], day_of(d
 
 test "an edge leaves part of a long span of either week" {
   weeks = weekends("sat", "10:00-06:00+2")
-  expect weeks.has_leftover(minutes("2027-12-10", "18:00-18:01"))
-  expect weeks.has_leftover(minutes("2027-12-09", "22:00-18:01"))
-  expect weeks.has_leftover(minutes("2027-12-13", "05:59-09:00"))
-  expect not weeks.has_leftover(minutes("2027-12-09", "22:00-18:00"))
-  expect not weeks.has_leftover(minutes(each("2027-12-05", "2027-12-19"), "00:00-24:00"))
+  expect weeks.has_leftover(minutes("2027-12-10", "18:00-18:01"), all_december())
+  expect weeks.has_leftover(minutes("2027-12-09", "22:00-18:01"), all_december())
+  expect weeks.has_leftover(minutes("2027-12-13", "05:59-09:00"), all_december())
+  expect not weeks.has_leftover(minutes("2027-12-09", "22:00-18:00"), all_december())
+  expect not weeks.has_leftover(
+    minutes(each("2027-12-05", "2027-12-19"), "00:00-24:00"),
+    all_december(),
+  )
   expect not weeks.has_stretch(minutes("2027-12-10", "18:00-06:00+3"))
 }
 
 test "it doesn't cut a span that both weeks have, or days that are told one by one" {
   window = minutes("2027-12-10", "18:00-06:00+3")
   both = weekends("fri", "09:00-12:00 18:00-06:00+3")
-  expect both.has_stretch(window) and not both.has_leftover(window)
-  expect not weekends("sat", "00:00-24:00+1").has_leftover(minutes("2027-12-12", "00:00-24:00"))
+  expect both.has_stretch(window) and not both.has_leftover(window, all_december())
+  expect not weekends("sat", "00:00-24:00+1")
+    .has_leftover(minutes("2027-12-12", "00:00-24:00"), all_december())
 }
+
+test "all of a long span is left over if one of its minutes is closed" {
+  weeks = Weeks.new(on("fri", "18:00-06:00+3"), [])
+  saturday = minutes("2027-12-11", "09:00-10:00")
+  open = minutes("2027-12-10", each("18:01-06:00+3", "18:00-05:59+3"))
+  expect weeks.has_leftover(saturday, Timeline.new([open]))
+  expect not weeks.has_leftover(saturday, Timeline.new([minutes("2027-12-10", "18:00-06:00+3")]))
+}
+
+fn all_december() -> Timeline { Timeline.new([minutes("2027-12-01", "00:00-24:00+30")]) }

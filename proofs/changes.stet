@@ -280,9 +280,7 @@ proof fn loses_no_minute(found: [Exception], weeks: Weeks, minute: Int, open: fn
   require Int.min_value() <= minute <= Int.max_value()
   require is_telling(found, weeks, open, _ => true)
   claim if open(minute) { is_open(weeks, found, minute) }
-  claim if open(minute) and is_leftover(weeks, minute, open) {
-    is_given(found, minute)
-  }
+  claim if open(minute) and is_leftover(weeks, minute, open) { is_given(found, minute) }
 
   if not open(minute) { return }
   day = meaning.owner(minute, open)

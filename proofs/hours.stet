@@ -140,7 +140,13 @@ proof fn clauses_keep_schedule(
         dated.give(description.dated, minute)
       }
     } by {
-      meaning.same_minutes_same_leftovers(minute, at => changes.is_open(weeks, exceptions, at), (on, at) => weeks.has(on, at), open, usual)
+      meaning.same_minutes_same_leftovers(
+        minute,
+        at => changes.is_open(weeks, exceptions, at),
+        (on, at) => weeks.has(on, at),
+        open,
+        usual,
+      )
       prove meaning.is_given(changed, minute)
     }
   }
@@ -443,10 +449,21 @@ proof fn clauses_are_needed(
     clause_is_needed(all, one, day, exceptions, weeks, changed)
     prove every minute in -meaning.far()..meaning.far() {
       weeks.belongs_to(day, minute) == meaning.is_usual_on(day, minute, usual)
-        and meaning.goes_without_saying(day, minute, at => changes.is_open(weeks, exceptions, at), (on, at) => weeks.has(on, at))
-          == meaning.goes_without_saying(day, minute, open, usual)
+        and meaning.goes_without_saying(
+          day,
+          minute,
+          at => changes.is_open(weeks, exceptions, at),
+          (on, at) => weeks.has(on, at),
+        ) == meaning.goes_without_saying(day, minute, open, usual)
     } by {
-      meaning.same_weeks_same_usual_hours(day, minute, at => changes.is_open(weeks, exceptions, at), (on, at) => weeks.has(on, at), open, usual)
+      meaning.same_weeks_same_usual_hours(
+        day,
+        minute,
+        at => changes.is_open(weeks, exceptions, at),
+        (on, at) => weeks.has(on, at),
+        open,
+        usual,
+      )
     }
   }
 }
@@ -478,7 +495,12 @@ proof fn clause_is_needed(
   if changed.first_where(each => meaning.day_of_date(each.date) == day and each.spans == one.spans)
       is some(change) {
     time.epoch_day_round_trip(change.date)
-    prove changes.gives_other_hours(change, changed, weeks, at => changes.is_open(weeks, exceptions, at))
+    prove changes.gives_other_hours(
+      change,
+      changed,
+      weeks,
+      at => changes.is_open(weeks, exceptions, at),
+    )
       or not meaning.keeps_usual_hours(
         day,
         at => changes.is_open(weeks, exceptions, at),

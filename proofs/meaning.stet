@@ -161,7 +161,9 @@ pub proof fn same_weeks_same_usual_hours(
   claim goes_without_saying(day, minute, a, usual_a) == goes_without_saying(day, minute, b, usual_b)
 
   usual_is_local(day, minute, usual_a, usual_b)
-  if is_usual_on(day, minute, usual_a) { same_minutes_same_leftovers(minute, a, usual_a, b, usual_b) }
+  if is_usual_on(day, minute, usual_a) {
+    same_minutes_same_leftovers(minute, a, usual_a, b, usual_b)
+  }
 }
 
 pub proof fn same_minutes_same_leftovers(
@@ -178,7 +180,8 @@ pub proof fn same_minutes_same_leftovers(
   day = day_of_minute(minute)
   prove every start in minute - minutes_per_week..minute + 1 {
     every end in minute + 1..start + minutes_per_week {
-      is_stretch(start, end, at => usual_a(day, at)) == is_stretch(start, end, at => usual_b(day, at))
+      is_stretch(start, end, at => usual_a(day, at))
+          == is_stretch(start, end, at => usual_b(day, at))
         and is_cut(start, end, a, usual_a) == is_cut(start, end, b, usual_b)
     }
   }
@@ -247,7 +250,8 @@ proof fn same_minutes_need_same_day(
 
   prove every minute in day * minutes_per_day..(day + 2) * minutes_per_day {
     is_usual_on(day, minute, usual_a) == is_usual_on(day, minute, usual_b)
-      and goes_without_saying(day, minute, a, usual_a) == goes_without_saying(day, minute, b, usual_b)
+      and goes_without_saying(day, minute, a, usual_a)
+        == goes_without_saying(day, minute, b, usual_b)
       and is_untold(day, minute, a, usual_a) == is_untold(day, minute, b, usual_b)
   } by {
     belonging_is_local(day, minute, a, b)

@@ -11,7 +11,9 @@ spec fn is_as_usual(weeks: Weeks, from_day: Int, to_day: Int, open: fn(Int) -> B
 
 // The two have the same minutes within a week of this day, and the same long openings on it.
 spec fn agree_on(weeks: Weeks, day: Int, a: fn(Int) -> Bool, b: fn(Int) -> Bool) -> Bool {
-  (every at in (day - margin) * minutes_per_day..(day + 1 + margin) * minutes_per_day { a(at) == b(at) })
+  (every at in (day - margin) * minutes_per_day..(day + 1 + margin) * minutes_per_day {
+    a(at) == b(at)
+  })
     and every start: Int {
       every end: Int {
         if start < (day + 1) * minutes_per_day and day * minutes_per_day < end {
@@ -144,7 +146,9 @@ proof fn week_needs_no_mention(weeks: Weeks, day: Int) {
   }
 
   prove every minute in midnight..midnight + 2 * minutes_per_day {
-    if weeks.belongs_to(day, minute) { goes_without_saying(weeks, day, minute, at => weeks.has(day, at)) }
+    if weeks.belongs_to(day, minute) {
+      goes_without_saying(weeks, day, minute, at => weeks.has(day, at))
+    }
   } by {
     cases day_of_minute(minute) == day
   }

@@ -235,8 +235,18 @@ pub proof fn rest_is_needed(
   }
 
   prove every each in rest.changed {
-    if changes.gives_other_hours(each, changed, weeks, at => changes.is_open(weeks, exceptions, at)) {
-      changes.gives_other_hours(each, rest.changed, weeks, at => changes.is_open(weeks, exceptions, at))
+    if changes.gives_other_hours(
+      each,
+      changed,
+      weeks,
+      at => changes.is_open(weeks, exceptions, at),
+    ) {
+      changes.gives_other_hours(
+        each,
+        rest.changed,
+        weeks,
+        at => changes.is_open(weeks, exceptions, at),
+      )
     }
   }
 }
