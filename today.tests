@@ -173,13 +173,82 @@ test "a long span stays if the weekly ones would be cut at an edge" {
 }
 
 test "an edge doesn't cut a long span that both weeks have, so the season that ended goes" {
-  window = on("fri", "18:00-06:00+3")
-  seasons = [season("2027-12-01 2027-12-24", window + on("wed", "10:00-12:00"))]
-  expect describe_with_seasons(window, seasons).dated.is_empty()
-  expect describe_with_seasons(window, seasons, today: date("2027-12-25")) == describe(window)
+  seasons = [season("2027-12-01 2027-12-24", window() + on("wed", "10:00-12:00"))]
+  expect describe_with_seasons(window(), seasons).dated.is_empty()
+  expect describe_with_seasons(window(), seasons, today: date("2027-12-25")) == describe(window())
 }
 
 test "what's left of a long span is still told once its closed first day has gone" {
   told = describe(on("fri", "18:00-22:00+1"), exceptions(["2027-12-24"]), today: date("2027-12-25"))
   expect told.text == "Friday 18:00–Saturday 22:00; 25 December 2027 00:00–22:00"
+}
+
+test "the first day of a long span stays while the span would run into a closed date" {
+  expect still_told(on("fri", "18:00-22:00+1"), [], "2027-12-25", "2027-12-25")
+    == "24 December 2027 18:00–24:00; 25 December 2027 closed"
+}
+
+fn window() -> List<Interval> { on("fri", "18:00-06:00+3") }
+
+test "a season that's still told keeps the date that cuts its long span" {
+  july = [season("2027-07-01 2027-07-31", window())]
+  expect still_told(bar(), july, "", each("2027-07-31", "2027-08-01"))
+    == "1–31 July 2027 (Friday 18:00–Monday 06:00; Tuesday to Thursday closed); "
+      + "30 July 2027 18:00–31 July 2027 24:00"
+  expect still_told(bar(), july, "", "2027-08-02") == ""
+}
+
+const in_winter =
+  "25 December 2027 to 31 January 2028 (Saturday and Sunday 09:00–17:00; Monday and Friday closed)"
+
+fn window_in_winter(given: Str, today: Str) -> Text {
+  still_told(
+    window(),
+    [season("2027-12-25 2028-01-31", on("sat sun", "09:00-17:00"))],
+    given,
+    today,
+  )
+}
+
+// The clause that has a cut span's start stays until the whole span would be over.
+test window_in_winter {
+  "", "2027-12-25"                         => "{in_winter}; 24 December 2027 18:00–24:00"
+  "", "2027-12-26"                         => "{in_winter}; 24 December 2027 18:00–24:00"
+  "", "2027-12-27"                         => "{in_winter}; 24 December 2027 18:00–24:00"
+  "", "2027-12-28"                         => in_winter
+  "2027-12-23 10:00-24:00+1", "2027-12-27" => "{in_winter}; 23 December 2027 10:00–24 December 2027 24:00"
+  "2027-12-23 10:00-24:00+1", "2027-12-28" => in_winter
+}
+
+test "a season stays for an opening that's under way, even if today's week has the same span" {
+  seasons = [
+    season("2027-12-03 2027-12-24", window()),
+    season("2027-12-25 2028-01-31", window() + on("wed", "10:00-12:00")),
+  ]
+
+  usual = on("fri", "22:00-02:00")
+  second = "25 December 2027 to 31 January 2028 (Wednesday 10:00–12:00; Friday 18:00–Monday 06:00)"
+  expect still_told(usual, seasons, "", each("2027-12-25", "2027-12-26", "2027-12-27"))
+    == "3–24 December 2027 (Friday 18:00–Monday 06:00); {second}"
+  expect still_told(usual, seasons, "", "2027-12-28") == second
+}
+
+test "of two seasons that have ended, just the one with a cut span's first day stays" {
+  seasons = [
+    season("2027-12-01 2027-12-24", office()),
+    season("2027-12-25 2027-12-26", on("sat", "10:00-12:00")),
+  ]
+
+  expect still_told(window(), seasons, "2027-12-27", "2027-12-27")
+    == "1–24 December 2027 ({usually}; Saturday and Sunday closed); 27 December 2027 closed"
+
+  // If that day has hours of its own, they stay in its season's place.
+  expect still_told(window(), seasons, "2027-12-24 09:00-12:00,2027-12-27", "2027-12-27")
+    == "24 December 2027 09:00–12:00; 27 December 2027 closed"
+}
+
+test "a range stays whole if a cut span would start in the middle of it" {
+  given = "2027-12-23 10:00-12:00,2027-12-24 10:00-12:00,2027-12-25 10:00-12:00,2027-12-27"
+  expect weekend_window(given, "2027-12-27")
+    == "23–25 December 2027 10:00–12:00; 27 December 2027 closed"
 }
