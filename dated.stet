@@ -50,6 +50,29 @@ pub spec fn give_leftovers(
   }
 }
 
+// The same from today on, apart from an opening that's under way and whose first date has gone.
+pub spec fn give_leftovers_from(
+  all: [DatedClause],
+  today: Int,
+  open: fn(Int) -> Bool,
+  usual: fn(Int, Int) -> Bool,
+) -> Bool {
+  opaque
+  every minute: Int {
+    if today <= meaning.day_of_minute(minute)
+        and open(minute)
+        and meaning.is_leftover(minute, open, usual) {
+      give(all, minute) or any start: Int {
+        any end: Int {
+          meaning.is_under_way(start, end, today, open, usual)
+            and minute < end
+            and not mention(all, meaning.day_of_minute(start))
+        }
+      }
+    }
+  }
+}
+
 pub spec fn keep_their_starts(all: [DatedClause], open: fn(Int) -> Bool) -> Bool {
   every one in all {
     every span in one.spans {

@@ -83,6 +83,41 @@ spec fn speaks_for(day: Int, today: time.Date?) -> Bool {
   if today is some(date) { meaning.day_of_date(date) <= day } else { true }
 }
 
+// Each opening that's under way is one span under the day that it started on, up to its end. That
+// may be a weekly span that starts at another time, since those minutes are past.
+spec fn Description.tells_what_is_under_way(
+  self,
+  today: Int,
+  open: fn(Int) -> Bool,
+  usual: fn(Int, Int) -> Bool,
+) -> Bool {
+  opaque
+  every start: Int {
+    every end: Int {
+      if meaning.is_under_way(start, end, today, open, usual) {
+        any from: Int {
+          day_of_minute(from) == day_of_minute(start) and @tells_whole(from, end)
+        }
+      }
+    }
+  }
+}
+
+// If a long weekly span has a closed minute, from this day on, then a dated clause has its first
+// date, or has its start in an earlier date's span.
+spec fn Description.tells_cuts(self, since: Int, open: fn(Int) -> Bool) -> Bool {
+  opaque
+  every start: Int {
+    every end: Int {
+      day = day_of_minute(start)
+      if meaning.is_long_span(start, end, at => weekly.say_open(@week_on(day), at))
+          and meaning.has_closed_minute(start, end, since, open) {
+        dated.mention(@dated, day) or dated.give(@dated, start)
+      }
+    }
+  }
+}
+
 // It has some of the whole description's ranges, each with the same ends and hours. Those include
 // every range that didn't end before today.
 internal spec fn Description.is_left_of(self, whole: Description, today: Int) -> Bool {
@@ -208,6 +243,15 @@ pub fn describe_with_seasons(
     }
   }
 
+  // An opening that's under way today is still told under its first day, up to its end.
+  claim if succeeds and today is some(date) {
+    result.tells_what_is_under_way(
+      meaning.day_of_date(date),
+      at => is_scheduled(intervals, seasons, exceptions, at),
+      (on, at) => week_has(intervals, seasons, on, at),
+    )
+  }
+
   // A dated span of over 24 hours starts when the place opens.
   claim if succeeds {
     dated.keep_their_starts(result.dated, at => is_scheduled(intervals, seasons, exceptions, at))
@@ -219,6 +263,25 @@ pub fn describe_with_seasons(
       result.dated,
       at => is_scheduled(intervals, seasons, exceptions, at),
       (on, at) => week_has(intervals, seasons, on, at),
+    )
+  }
+
+  // That's so from today on too, unless a weekly span now tells it, as the opening that's under
+  // way.
+  claim if succeeds and today is some(date) {
+    dated.give_leftovers_from(
+      result.dated,
+      meaning.day_of_date(date),
+      at => is_scheduled(intervals, seasons, exceptions, at),
+      (on, at) => week_has(intervals, seasons, on, at),
+    )
+  }
+
+  // Someone who reads a long weekly span whole isn't sent to a closed door.
+  claim if succeeds {
+    result.tells_cuts(
+      if today is some(date) { meaning.day_of_date(date) } else { Int.min_value() },
+      at => is_scheduled(intervals, seasons, exceptions, at),
     )
   }
 

@@ -72,6 +72,23 @@ pub spec fn is_long(
     and not goes_by_days(start, end, usual)
 }
 
+// A night or a long opening that started before today, and isn't over when today starts.
+pub spec fn is_under_way(
+  start: Int,
+  end: Int,
+  today: Int,
+  open: fn(Int) -> Bool,
+  usual: fn(Int, Int) -> Bool,
+) -> Bool {
+  start < today * minutes_per_day < end
+    and (is_night(start, end, open) or is_long(start, end, open, usual))
+}
+
+// One of these minutes is closed, on the day `since` or a later one.
+pub spec fn has_closed_minute(start: Int, end: Int, since: Int, open: fn(Int) -> Bool) -> Bool {
+  any at in start..end { since * minutes_per_day <= at and not open(at) }
+}
+
 // The minute is in a stretch of up to 24 hours that began the day before.
 pub spec fn is_in_last_night(minute: Int, open: fn(Int) -> Bool) -> Bool {
   midnight = day_of_minute(minute) * minutes_per_day

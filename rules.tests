@@ -493,8 +493,12 @@ fn long_span_across(week: [Bool], day: Int) -> (Int, Int)? {
   if start < midnight < end { (start, end) } else { none }
 }
 
+fn schedules_and_todays(seed: u64) -> List<(Schedule, Int)> {
+  with_todays(mixed_schedules(seed, 20) + long_span_schedules(seed), seed)
+}
+
 test "from today on, the clauses cover exactly the minutes that were given" (seed: u64) {
-  for (given, today) in with_todays(mixed_schedules(seed, 20), seed) {
+  for (given, today) in schedules_and_todays(seed) {
     expect model.have_same_minutes(schedule_of(described(given, date_of(today))), given, today)
   }
 }
@@ -508,7 +512,7 @@ fn ranges_of(told: Description) -> List<ToldRange> {
 }
 
 test "today's date only leaves out ranges that have ended, and the rest come in order" (seed: u64) {
-  for (given, today) in with_todays(mixed_schedules(seed, 20), seed) {
+  for (given, today) in schedules_and_todays(seed) {
     whole = described(given)
     told = described(given, date_of(today))
     expect told.weekly == whole.weekly
@@ -524,14 +528,40 @@ test "today's date only leaves out ranges that have ended, and the rest come in 
 }
 
 test "an opening that's under way is still told under its first day, up to its end" (seed: u64) {
-  for (given, today) in with_todays(mixed_schedules(seed, 20), seed) {
+  for (given, today) in schedules_and_todays(seed) {
     told = schedule_of(described(given, date_of(today)))
     expect keeps_opening(told, schedule_of(described(given)), today)
   }
 }
 
-test "a range that has ended only stays for today's minutes, or for that opening" (seed: u64) {
-  for (given, today) in with_todays(mixed_schedules(seed, 20), seed) {
+test "a long weekly span that's read whole promises no closed minute from today on" (seed: u64) {
+  for (given, today) in schedules_and_todays(seed) {
+    expect not promises_closed_cell(schedule_of(described(given, date_of(today))), given, today)
+  }
+}
+
+// True if `told` has a long weekly span with a cell from today on that's closed, and no dated
+// clause has that span's first date or its start.
+fn promises_closed_cell(told: Schedule, given: Schedule, today: Int) -> Bool {
+  open = model.open_cells(given)
+  weeks = model.open_cells(told)
+  dated = model.open_cells(Schedule { intervals: [], exceptions: told.exceptions })
+  for day in today - 10..today + 10 {
+    (start, end) = long_span_across(weeks.week_on(day), day + 1) else continue
+    if start / cells_per_day != day or dated_spans(told, day) is not none or dated.has(start) {
+      continue
+    }
+
+    if any cell in max(start, cell_of(today, 0))..end { not open.has(cell) } { return true }
+  }
+
+  false
+}
+
+test "a range that has ended only stays for today's minutes, that opening or such a span" (
+  seed: u64,
+) {
+  for (given, today) in schedules_and_todays(seed) {
     whole = schedule_of(described(given))
     description = described(given, date_of(today))
     for range in ranges_of(description).filter(range => day_of(range.dates.last) < today) {
@@ -544,13 +574,18 @@ test "a range that has ended only stays for today's minutes, or for that opening
 
       expect not model.have_same_minutes(without, given, today)
         or not keeps_opening(without, whole, today)
+        or promises_closed_cell(without, given, today)
     }
   }
 }
 
-// If `whole` has a dated span or a weekly night for an opening that runs into today, `told` has one
-// under the same day, with the same end. A longer weekly span is in today's week, which never goes.
+// If `whole` has a span for an opening that runs into today, `told` has one under the same day,
+// with the same end.
 fn keeps_opening(told: Schedule, whole: Schedule, today: Int) -> Bool {
+  keeps_dated_span_or_night(told, whole, today) and keeps_long_weekly_span(told, whole, today)
+}
+
+fn keeps_dated_span_or_night(told: Schedule, whole: Schedule, today: Int) -> Bool {
   open = model.open_cells(whole)
   firsts = whole.exceptions.map(each => day_of(each.date)) + [today - 1]
   firsts.filter(day => day < today).all(day => {
@@ -563,6 +598,19 @@ fn keeps_opening(told: Schedule, whole: Schedule, today: Int) -> Bool {
         or (dated_spans(told, day) else weekly_spans(told, day)).any(other => other.end == span.end)
     })
   })
+}
+
+fn keeps_long_weekly_span(told: Schedule, whole: Schedule, today: Int) -> Bool {
+  open = model.open_cells(whole)
+  (start, end) = uncut_span_across(open, today) else return true
+  day = start / cells_per_day
+  is_the_opening = every cell in start - 1..=end { open.has(cell) == (start <= cell < end) }
+  if not is_the_opening or dated_spans(whole, day) is not none { return true }
+
+  (from, to) = long_span_across(model.open_cells(told).week_on(day), today)
+    else return usual_spans(told, day).any(night => cell_of(day, night.end) == end)
+
+  from / cells_per_day == day and to == end
 }
 
 fn dated_spans(told: Schedule, day: Int) -> List<Span>? {
