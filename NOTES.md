@@ -1,10 +1,10 @@
 # Notes
 
 ## Open questions
-1. Should a range that ended before today stay while its hours still bear on today? The ticket leaves it
-   out, but that can break rules 1 and 2 below. Leaving out "12 January 08:00–08:00 the next day" on the
-   13th loses that morning, and leaving out a bar's "12 January closed" sends a reader there at 01:00. I
-   kept the rules, so in just those cases the range stays. The other rules say when.
+1. Should a past date stay if its long span has the start of a weekly one that's cut? The ticket keeps a
+   range if such a span would start "on one of its dates". With "Friday 18:00–Monday 06:00", the only
+   clause that tells where a weekend stops can be Thursday's "23 December 2027 10:00–24 December 2027
+   24:00". I count the Friday as one of its dates, since leaving it out would break rule 11 below.
 
 ## Rules that must always hold
 1. The clauses cover exactly the minutes that I passed in: none is added, and none is lost. With
@@ -27,7 +27,8 @@
 9. Passing today's date only leaves things out. Each range that's still told has the ends and the hours
    that it has without it, and what's refused is the same.
 10. A program that imports the package as README.md shows can be released.
-11. Someone who reads a long weekly span whole is told where it's cut and what's left of it.
+11. Someone who reads a long weekly span whole is told where it's cut and what's left of it. If I pass
+    today's date, that's so wherever it bears on today or later.
 
 ## Other rules
 - An exception replaces the hours that belong to its date. Once touching intervals are joined, a span
@@ -78,11 +79,14 @@
 - The package has no clock, so past dates are mentioned like any others unless I pass today's date. Then
   a range that ended before today is left out, of the seasons' clauses and the dated ones, and one that
   has today stays whole. What's left is ordered and worded from the dates that it still has.
-- A range that has ended stays if an opening that's told under its last date runs into today. It goes if
-  the weekly hours that take its place tell an opening under that date, up to the same end, that no edge
-  cuts. A season doesn't stay for a span of over 24 hours that today's week has too.
-- A range that ended yesterday also stays if the night that would take its place has a minute of today
-  that's closed. If a season and a dated range both ended yesterday, only the dated one can stay.
+- A range that has ended stays if an opening that's told under one of its dates runs into today, even if
+  today's week has the same span. It goes if the weekly hours that take its place tell an opening under
+  that date, up to the same end. A long span that an edge cuts can only do that for another long weekly
+  span.
+- A range that has ended also stays if a weekly span would otherwise start on one of its dates, and have
+  a minute from today on that's closed. That's a night or a long span, of the usual week or of a season
+  that's still told.
+- A season never stays for a date that's in a dated range. Only the dated one can.
 - For needed years, only the dates that are still named count, and today counts as one of them.
 - A date that wasn't given is mentioned if its night changes. Early hours on 1 January that continue
   the evening before are told under 31 December.

@@ -97,6 +97,30 @@ pub spec fn give_leftovers(told: [Exception], weeks: Weeks, exceptions: [Excepti
   }
 }
 
+// Each open minute is told under its own date, unless it's in last night's opening or in an earlier
+// date's long one.
+pub spec fn tell_each_day(told: [Exception], weeks: Weeks, open: fn(Int) -> Bool) -> Bool {
+  opaque
+  every minute: Int {
+    if open(minute) { tell_minute(told, weeks, minute, open) }
+  }
+}
+
+pub spec fn tell_minute(
+  told: [Exception],
+  weeks: Weeks,
+  minute: Int,
+  open: fn(Int) -> Bool,
+) -> Bool {
+  day = day_of_minute(minute)
+  meaning.is_in_last_night(minute, open)
+    or is_told_earlier(weeks, day, minute, open)
+    or (not is_replaced(told, day) and goes_without_saying(weeks, day, minute, open))
+    or any each in told {
+      day_of_date(each.date) == day and spans_have(each.spans, day, minute)
+    }
+}
+
 // Each date gives or cancels other hours than an earlier date's long span has, or joins two ranges.
 pub spec fn are_all_needed(told: [Exception], weeks: Weeks, exceptions: [Exception]) -> Bool {
   every each in told {
@@ -147,6 +171,10 @@ pub fn to_mention(weeks: Weeks, exceptions: [Exception]) -> List<Exception> fail
   claim if succeeds { are_faithful(result, weeks, exceptions) }
   claim if succeeds { are_all_needed(result, weeks, exceptions) }
   claim if succeeds { give_leftovers(result, weeks, exceptions) }
+  claim if succeeds {
+    tell_each_day(result, weeks, at => is_open(weeks, exceptions, at))
+  }
+
   claim fails == has_refused_day(weeks, exceptions)
   claim if fails { not are_well_inside_calendar(weeks, exceptions) }
 
@@ -155,6 +183,7 @@ pub fn to_mention(weeks: Weeks, exceptions: [Exception]) -> List<Exception> fail
   proof filling_is_faithful(filled, weeks, found, exceptions)
   proof every_date_is_needed(filled, weeks, found, exceptions)
   proof every_leftover_is_given(filled, weeks, found, exceptions)
+  proof each_day_is_told(filled, weeks, found, at => is_open(weeks, exceptions, at))
   filled
 }
 
@@ -376,7 +405,7 @@ fn days_affected(exception: Exception) -> Run {
 
 // Returns a timeline with both ends of each opening on the `nearby` days. That takes the minutes of
 // a week on either side, and of the night that runs into the first.
-fn open_minutes(weeks: Weeks, exceptions: [Exception], nearby: [Run]) -> Timeline {
+internal fn open_minutes(weeks: Weeks, exceptions: [Exception], nearby: [Run]) -> Timeline {
   proved require are_in_reach(nearby)
   claim is_right_near(result, weeks, exceptions, nearby)
 

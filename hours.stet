@@ -140,15 +140,21 @@ spec fn Description.has_ranges_of(self, other: Description, from: Int) -> Bool {
     }
 }
 
-// No range ended before yesterday, unless it has a span that runs into today.
-spec fn Description.is_current(self, today: Int) -> Bool {
+// Each range that has ended could bear on today.
+spec fn Description.is_current(
+  self,
+  today: Int,
+  usual_week: fn(Int) -> Bool,
+  usual: fn(Int, Int) -> Bool,
+) -> Bool {
   (every one in @seasons {
-    every range in one.dates { today - 1 <= meaning.day_of_date(range.last) }
+    every range in one.dates {
+      meaning.could_bear_on(today, meaning.day_of_date(range.last), [], usual_week, usual)
+    }
   })
     and every one in @dated {
       every range in one.dates {
-        last = meaning.day_of_date(range.last)
-        today - 1 <= last or meaning.spans_have(one.spans, last, today * minutes_per_day)
+        meaning.could_bear_on(today, meaning.day_of_date(range.last), one.spans, usual_week, usual)
       }
     }
 }
@@ -315,7 +321,13 @@ pub fn describe_with_seasons(
   }
 
   // What's past is left out.
-  claim if succeeds and today is some(date) { result.is_current(meaning.day_of_date(date)) }
+  claim if succeeds and today is some(date) {
+    result.is_current(
+      meaning.day_of_date(date),
+      at => is_usually_open(intervals, at),
+      (on, at) => week_has(intervals, seasons, on, at),
+    )
+  }
 
   // Only a flawed wording is refused, or else a bad season, or else a schedule that has to tell of
   // a day with no date.

@@ -220,11 +220,40 @@ pub spec fn is_usual_stretch(start: Int, end: Int, usual: fn(Int, Int) -> Bool) 
   }
 }
 
-// The weekly clauses tell this as one span, of over 24 hours.
+// The weekly clauses tell this as one span, and not as whole days.
+pub spec fn is_span(start: Int, end: Int, week: fn(Int) -> Bool) -> Bool {
+  is_stretch(start, end, week) and (start % minutes_per_day != 0 or end % minutes_per_day != 0)
+}
+
 pub spec fn is_long_span(start: Int, end: Int, week: fn(Int) -> Bool) -> Bool {
-  end - start > minutes_per_day
-    and is_stretch(start, end, week)
-    and (start % minutes_per_day != 0 or end % minutes_per_day != 0)
+  end - start > minutes_per_day and is_span(start, end, week)
+}
+
+// A range that ends on the day `last`, with these spans, isn't over before this minute.
+pub spec fn reaches(last: Int, spans: [Span], minute: Int) -> Bool {
+  day_of_minute(minute) <= last or any span in spans { minute < last * minutes_per_day + span.end }
+}
+
+// The range reaches yesterday's date, today's first minute, or the start of a long span that runs
+// into today. That span is the usual week's, which is `weekly`, or that of its first day's own
+// week.
+pub spec fn could_bear_on(
+  today: Int,
+  last: Int,
+  spans: [Span],
+  weekly: fn(Int) -> Bool,
+  usual: fn(Int, Int) -> Bool,
+) -> Bool {
+  opaque
+  midnight = today * minutes_per_day
+  today - 1 <= last
+    or reaches(last, spans, midnight)
+    or any start in midnight - minutes_per_week..midnight {
+      reaches(last, spans, start) and any end in midnight + 1..start + minutes_per_week {
+        is_long_span(start, end, weekly)
+          or is_long_span(start, end, at => usual(day_of_minute(start), at))
+      }
+    }
 }
 
 // An edge cuts this weekly span, or exceptions close part of it.

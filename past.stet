@@ -1,7 +1,8 @@
 // Leaves out what's past, before it's put into words.
 //
-// A night or a longer span is told under the day that it starts on, so a day that's past can still
-// say when the place closes today. Its range stays if the weekly hours wouldn't say the same.
+// People read a span whole, from the day that it starts on. So a day that's past can still say when
+// the place closes today, or that a weekly span doesn't apply. Its range stays if the weekly hours
+// wouldn't say the same.
 part proofs/past
 
 import time
@@ -9,15 +10,13 @@ import ./changes
 import ./dated { DateRange, DatedClause }
 import ./meaning { are_in_order, day_of_date, day_of_minute, is_replaced, spans_have }
 import ./runs { Run }
-import ./schedule { Exception, Span, minutes_per_day }
-import ./timeline { day_of, days_of }
+import ./schedule { Exception, Span, minutes_per_day, minutes_per_week }
+import ./timeline { Timeline, day_of, days_of, is_long }
+import ./week { Week }
 import ./weeks { Weeks }
 
 // What's still told of a schedule.
 pub data Rest { weeks: Weeks, changed: List<Exception> }
-
-// The hours of this day, or the last of them, end at this minute.
-data Closing { day: Int, end: Int }
 
 // The minute is in this day's hours, which are its usual ones unless it's mentioned.
 spec fn gives(weeks: Weeks, changed: [Exception], day: Int, minute: Int) -> Bool {
@@ -55,23 +54,13 @@ pub spec fn Rest.has_whole_ranges(self, changed: [Exception]) -> Bool {
   }
 }
 
-// No range ended before yesterday, unless it has a span that runs into today.
-pub spec fn Rest.is_current(self, today: Int) -> Bool {
-  (every period in @weeks.periods { today - 1 <= day_of_date(period.last) })
+// Each range that has ended could bear on today.
+pub spec fn Rest.is_current(self, weeks: Weeks, today: Int) -> Bool {
+  (every period in @weeks.periods { could_bear_on(weeks, today, day_of_date(period.last), []) })
     and every change in @changed {
       day = day_of_date(change.date)
-      today - 1 <= day
-        or runs_on(@changed, day)
-        or spans_have(change.spans, day, today * minutes_per_day)
+      runs_on(@changed, day) or could_bear_on(weeks, today, day, change.spans)
     }
-}
-
-pub spec fn Rest.keeps_minutes(self, weeks: Weeks, changed: [Exception], today: Int) -> Bool {
-  every minute: Int {
-    if today <= day_of_minute(minute) {
-      changes.is_open(@weeks, @changed, minute) == changes.is_open(weeks, changed, minute)
-    }
-  }
 }
 
 internal fn leave_out(weeks: Weeks, changed: [Exception], today: Int) -> Rest {
@@ -79,119 +68,99 @@ internal fn leave_out(weeks: Weeks, changed: [Exception], today: Int) -> Rest {
   claim are_in_order(result.changed) and result.is_part_of(weeks, changed, today)
   claim agree_from(weeks, result.weeks, today)
   claim result.has_whole_ranges(changed)
-  claim result.is_current(today)
-  claim result.keeps_minutes(weeks, changed, today)
+  claim result.is_current(weeks, today)
+  claim result.has_what_is_needed(weeks, changed, today)
 
-  later = weeks.since(today)
-  spec instead = later
-  needed = days_needed(weeks, later, changed, today)
-  ranges = needed.map(day => Run { start: start_of_range(changed, day), end: day + 1 })
-  first = start_of_range(changed, today)
-  kept = changed.filter(change => {
+  // The seasons are settled first, since a date that's left out goes by those that stay.
+  open = open_around(weeks, changed, today)
+  told = seasons_left(weeks, changed, open, today)
+  needed = dates_needed(told, changed, open, today)
+  Rest { weeks: told, changed: ranges_left(changed, needed, today) }
+}
+
+// Returns a timeline that has the open minutes of a week on either side of today.
+fn open_around(weeks: Weeks, changed: [Exception], today: Int) -> Timeline {
+  near = changed.filter(change => {
     day = day_of(change.date)
-    first <= day or ranges.any(days => days.start <= day < days.end)
+    day <= today + 7 and (today - 8) * minutes_per_day <= end_of(change.spans, day)
   })
 
+  changes.open_minutes(weeks, near, [Run { start: today, end: today + 1 }])
+}
+
+// A weekly span is under a week long, so only these days can start one that runs into today.
+fn week_before(today: Int) -> List<Int> { List.filled_by(7, i => today - 7 + i) }
+
+// Returns the weeks without the seasons that have ended, apart from those that today depends on.
+fn seasons_left(weeks: Weeks, changed: [Exception], open: Timeline, today: Int) -> Weeks {
   // A date that's mentioned doesn't go by its season.
-  yesterday = today - 1
-  needs_season = needed.has(yesterday) and find_day(changed, yesterday) is none
-  rest = Rest { weeks: if needs_season { weeks.since(yesterday) } else { later }, changed: kept }
-  prove every day: Int {
-    is_replaced(rest.changed, day)
-      == (is_replaced(changed, day) and (first <= day or runs.covers(ranges, day)))
-  }
+  needed = week_before(today).filter(day => {
+    needs_season(weeks, open, day, today) and find_day(changed, day) is none
+  })
 
-  prove rest.is_part_of(weeks, changed, today)
-  proof ranges_stay_whole(rest, changed, needed, ranges, first, today)
-  prove rest.has_needed_days(weeks, instead, changed, needed, today)
-  prove every minute: Int {
-    if today <= day_of_minute(minute) {
-      changes.is_open(rest.weeks, rest.changed, minute) == changes.is_open(weeks, changed, minute)
-    }
-  } by {
-    needed_days_keep_minute(rest, weeks, instead, changed, needed, today, minute)
-  }
-
-  rest
+  weeks.since(today, needed)
 }
 
-// Returns the days before today that the weekly hours can't stand in for. `later` has the weeks
-// without the seasons that have ended.
-fn days_needed(weeks: Weeks, later: Weeks, changed: [Exception], today: Int) -> List<Int> {
-  proved require are_in_order(changed), agree_from(weeks, later, today)
-  claim every day in result {
-    day == today - 1 or ends_range_and_runs_into(changed, day, today)
-  }
+// True if the usual week would promise a closed minute from this day, or wouldn't tell an opening
+// that's under way as the day's own week does.
+fn needs_season(weeks: Weeks, open: Timeline, day: Int, today: Int) -> Bool {
+  if misleading_span(weeks.usual, open, day, today) is not none { return true }
 
-  claim every minute: Int {
-    if today <= day_of_minute(minute) { suffice(result, weeks, later, changed, today, minute) }
-  }
+  opening = span_into(weeks.on(day), day, today) else return false
+  if open.run_at(today * minutes_per_day) != opening { return false }
+  usual = span_into(weeks.usual, day, today) else return true
 
-  last = last_to_close(weeks, changed, today)
-  own_end = open_until(weeks, changed, today)
-  var needed = List<Int>()
-
-  // It tells the opening that's under way, unless today's own hours go on for longer.
-  is_under_way = today * minutes_per_day < last.end and own_end <= last.end
-  if is_under_way and not closes_as_usual(later, changed, last, today) { needed.push(last.day) }
-
-  prove every minute in today * minutes_per_day..last.end {
-    gives(weeks, changed, today, minute)
-      or gives(weeks, changed, day_of_minute(minute), minute)
-      or (last.day == today - 1 and later.belongs_to(today - 1, minute))
-      or needed.has(last.day)
-  } by {
-    same_week_same_hours(weeks, later, day_of_minute(minute), minute)
-  }
-
-  // Without yesterday, a night that it canceled or cut short would come back.
-  yesterday = today - 1
-  if max(last.end, own_end) < end_of(later.belonging_to(yesterday), yesterday) {
-    needed.push(yesterday)
-  }
-
-  needed
+  // An edge would cut a long span at midnight, so it can't stand in for a night.
+  usual.end != opening.end or (is_long(usual) and not is_long(opening))
 }
 
-// Of the days before today, returns the one whose hours end last. A dated one wins a tie.
-fn last_to_close(weeks: Weeks, changed: [Exception], today: Int) -> Closing {
-  proved require are_in_order(changed)
-  claim result.day < today and closes_last(result, weeks, changed, today)
-  claim if result.day < today - 1 and today * minutes_per_day < result.end {
-    ends_range_and_runs_into(changed, result.day, today)
-  }
+// Returns the dates before today that the `told` weeks can't stand in for.
+fn dates_needed(told: Weeks, changed: [Exception], open: Timeline, today: Int) -> List<Exception> {
+  misleading = week_before(today).filter_map(day => misleading_span(told.on(day), open, day, today))
+  cuts = misleading.filter_map(span => changed.last_where(change => has_start_of(change, span)))
+  cuts + changed.filter(change => tells_closing(change, told, changed, today))
+}
 
-  night = Closing { day: today - 1, end: end_of(hours_on(weeks, changed, today - 1), today - 1) }
-  past = changed[..changed.partition_point(change => day_of(change.date) < today)]
-  change = past.max_by(each => end_of(each.spans, day_of(each.date))) else return night
+// Returns the week's span that starts on this day and runs into today.
+fn span_into(week: Week, day: Int, today: Int) -> Run? {
+  span = try week.span_at(today * minutes_per_day)
+  if days_of(span).start == day { span } else { none }
+}
+
+// The same, if it promises a closed minute from today on.
+fn misleading_span(week: Week, open: Timeline, day: Int, today: Int) -> Run? {
+  span = try span_into(week, day, today)
+  if open.is_open_throughout(Run { ..span, start: today * minutes_per_day }) { none } else { span }
+}
+
+// True if the span starts on this date, or on a later one while this date's hours still go on.
+fn has_start_of(change: Exception, span: Run) -> Bool {
   day = day_of(change.date)
+  day * minutes_per_day <= span.start < max((day + 1) * minutes_per_day, end_of(change.spans, day))
+}
+
+// True if this date's hours run into today, and the `told` weeks don't say when they end.
+fn tells_closing(change: Exception, told: Weeks, changed: [Exception], today: Int) -> Bool {
+  proved require are_in_order(changed)
+
+  day = day_of(change.date)
+  if today <= day { return false }
   end = end_of(change.spans, day)
-  if end < night.end { night } else { Closing { day, end } }
+  today * minutes_per_day < end and not closes_as_usual(told, changed, day, end, today)
 }
 
 // True if the weeks tell a night or a longer span under that same day, with that same end.
-fn closes_as_usual(weeks: Weeks, changed: [Exception], closing: Closing, today: Int) -> Bool {
-  proved require are_in_order(changed), closing.day < today
-  claim if result {
-    every minute in today * minutes_per_day..closing.end {
-      (closing.day == today - 1 and weeks.belongs_to(today - 1, minute))
-        or gives(weeks, changed, day_of_minute(minute), minute)
-    }
-  }
+fn closes_as_usual(weeks: Weeks, changed: [Exception], day: Int, end: Int, today: Int) -> Bool {
+  proved require are_in_order(changed)
 
-  Closing { day, end } = closing
-  if end_of(weeks.belonging_to(day), day) == end { return true }
-
-  span = weeks.on(day).long_span_at(end - 1) else return false
-  days = days_of(span)
+  span = span_into(weeks.on(day), day, today) else return false
+  if span.end != end { return false }
+  if not is_long(span) { return true }
 
   // A later date that's mentioned may not repeat its part of it.
-  days.start == day
-    and span.end == end
-    and weeks.has_stretch(span)
-    and every on in today..days.end {
-      min(end, (on + 1) * minutes_per_day) <= open_until(weeks, changed, on)
-    }
+  weeks.has_stretch(span) and every on in today..days_of(span).end {
+    min(end, (on + 1) * minutes_per_day) <= open_until(weeks, changed, on)
+  }
 }
 
 // Returns the first minute from this day's start that its own hours don't have.
@@ -223,22 +192,27 @@ fn hours_on(weeks: Weeks, changed: [Exception], day: Int) -> List<Span> {
   if find_day(changed, day) is some(at) { changed[at].spans } else { weeks.belonging_to(day) }
 }
 
-// Returns the first day of the range of dates that has this one, or else the day itself.
-fn start_of_range(changed: [Exception], day: Int) -> Int {
+// Returns the ranges that haven't ended, and those that have a `needed` date.
+fn ranges_left(changed: [Exception], needed: [Exception], today: Int) -> List<Exception> {
   proved require are_in_order(changed)
-  claim starts_range(changed, result, day)
 
-  var at = find_day(changed, day) else return day
-  while at > 0 and are_in_one_range(changed[at - 1], changed[at]) {
-    invariant day_of_date(changed[at].date) <= day
+  first = range_around(changed, today).start
+  ranges = needed.map(change => range_around(changed, day_of(change.date)))
+  changed.filter(change => {
+    day = day_of(change.date)
+    first <= day or ranges.any(days => days.start <= day < days.end)
+  })
+}
 
-    // The dates from here to the day are all in its range.
-    invariant every on in day_of_date(changed[at].date)..day { runs_on(changed, on) }
+// Returns the range of dates that has this day, or else just the day.
+fn range_around(changed: [Exception], day: Int) -> Run {
+  proved require are_in_order(changed)
 
-    at -= 1
-  }
-
-  day_of(changed[at].date)
+  at = find_day(changed, day) else return Run { start: day, end: day + 1 }
+  var first = at, last = at
+  while first > 0 and are_in_one_range(changed[first - 1], changed[first]) { first -= 1 }
+  while last + 1 < changed.size and are_in_one_range(changed[last], changed[last + 1]) { last += 1 }
+  Run { start: day_of(changed[first].date), end: day_of(changed[last].date) + 1 }
 }
 
 fn are_in_one_range(one: Exception, next: Exception) -> Bool {

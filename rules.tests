@@ -536,26 +536,28 @@ test "an opening that's under way is still told under its first day, up to its e
 
 test "a long weekly span that's read whole promises no closed minute from today on" (seed: u64) {
   for (given, today) in schedules_and_todays(seed) {
-    expect not promises_closed_cell(schedule_of(described(given, date_of(today))), given, today)
+    told = schedule_of(described(given, date_of(today)))
+    expect false_starts(told, given, today).all(start => is_dated(told, start))
   }
 }
 
-// True if `told` has a long weekly span with a cell from today on that's closed, and no dated
-// clause has that span's first date or its start.
-fn promises_closed_cell(told: Schedule, given: Schedule, today: Int) -> Bool {
+// The first cells of the long weekly spans in `told` that have a closed cell from today on, and
+// start on a date that has no dated clause.
+fn false_starts(told: Schedule, given: Schedule, today: Int) -> List<Int> {
   open = model.open_cells(given)
   weeks = model.open_cells(told)
-  dated = model.open_cells(Schedule { intervals: [], exceptions: told.exceptions })
+  var starts = List<Int>()
   for day in today - 10..today + 10 {
     (start, end) = long_span_across(weeks.week_on(day), day + 1) else continue
-    if start / cells_per_day != day or dated_spans(told, day) is not none or dated.has(start) {
-      continue
-    }
-
-    if any cell in max(start, cell_of(today, 0))..end { not open.has(cell) } { return true }
+    if start / cells_per_day != day or dated_spans(told, day) is not none { continue }
+    if any cell in max(start, cell_of(today, 0))..end { not open.has(cell) } { starts.push(start) }
   }
 
-  false
+  starts
+}
+
+fn is_dated(told: Schedule, cell: Int) -> Bool {
+  model.open_cells(Schedule { intervals: [], exceptions: told.exceptions }).has(cell)
 }
 
 test "a range that has ended only stays for today's minutes, that opening or such a span" (
@@ -574,7 +576,10 @@ test "a range that has ended only stays for today's minutes, that opening or suc
 
       expect not model.have_same_minutes(without, given, today)
         or not keeps_opening(without, whole, today)
-        or promises_closed_cell(without, given, today)
+        or false_starts(without, given, today).any(start => {
+          range.dates.first <= date_of(start / cells_per_day) <= range.dates.last
+            or not is_dated(without, start)
+        })
     }
   }
 }

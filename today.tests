@@ -247,6 +247,12 @@ test "of two seasons that have ended, just the one with a cut span's first day s
     == "24 December 2027 09:00–12:00; 27 December 2027 closed"
 }
 
+test "the night before a cut span goes if the span's own date stays" {
+  given = "2027-12-23 22:00-09:00,2027-12-24,2027-12-26"
+  expect still_told(on("fri", "06:00-06:00+2"), [], given, "2027-12-26")
+    == "24 December and 26 December 2027 closed"
+}
+
 test "a range stays whole if a cut span would start in the middle of it" {
   given = "2027-12-23 10:00-12:00,2027-12-24 10:00-12:00,2027-12-25 10:00-12:00,2027-12-27"
   expect weekend_window(given, "2027-12-27")

@@ -106,7 +106,30 @@ pub fn Week.has_stretch(self, minutes: Run) -> Bool {
     and not @is_open_throughout(Run { start: minutes.end, end: minutes.end + 1 })
 }
 
-// Returns the minutes of the span that has this one, in any week, if it's told as over 24 hours.
+// Returns the minutes of the span that has this one, in any week, unless it's told as whole days.
+pub fn Week.span_at(self, minute: Int) -> Run? {
+  claim if result is some(span) {
+    span.start <= minute < span.end
+      and span.end - span.start < minutes_per_week
+      and meaning.is_span(span.start, span.end, at => @has(at))
+  }
+
+  claim if result is none {
+    every start in minute - minutes_per_week..minute + 1 {
+      every end in minute + 1..start + minutes_per_week {
+        not meaning.is_span(start, end, at => @has(at))
+      }
+    }
+  }
+
+  monday = minute.round_down(minutes_per_week)
+  run = try @three_weeks.run_at(minute - monday)
+  proof run_is_in_every_week(self, run, monday)
+  if timeline.is_whole_days(run) { return none }
+  Run { start: monday + run.start, end: monday + run.end }
+}
+
+// The same, if that span is over 24 hours.
 pub fn Week.long_span_at(self, minute: Int) -> Run? {
   claim if result is some(span) {
     span.start <= minute < span.end
@@ -122,11 +145,8 @@ pub fn Week.long_span_at(self, minute: Int) -> Run? {
     }
   }
 
-  monday = minute.round_down(minutes_per_week)
-  run = try @three_weeks.run_at(minute - monday)
-  proof run_is_in_every_week(self, run, monday)
-  if run.end - run.start <= minutes_per_day or timeline.is_whole_days(run) { return none }
-  Run { start: monday + run.start, end: monday + run.end }
+  span = try @span_at(minute)
+  if timeline.is_long(span) { span } else { none }
 }
 
 pub fn Week.never_closes(self) -> Bool {

@@ -161,19 +161,30 @@ fn join(periods: [Period]) -> List<Period> fails BadSeason {
   joined
 }
 
-// Returns the weeks without the periods that ended before this day.
-pub fn Weeks.since(self, day: Int) -> Weeks {
+// Returns the weeks without the periods that ended before this day, unless they have a `needed`
+// one.
+pub fn Weeks.since(self, day: Int, needed: [Int]) -> Weeks {
   claim result.usual == @usual
-  claim every period in result.periods { @periods.has(period) and day <= day_of_date(period.last) }
+  claim every period in result.periods {
+    @periods.has(period)
+      and (day <= day_of_date(period.last) or any on in needed { period.has(on) })
+  }
+
   claim every period in @periods {
     if day <= day_of_date(period.last) { result.periods.has(period) }
   }
 
   claim every on: Int {
-    if day <= on { result.week_of(on) == @week_of(on) }
+    result.week_of(on) == @week_of(on)
+      or (on < day and not needed.has(on) and result.week_of(on) == @usual)
   }
 
-  Weeks { usual: @usual, periods: @periods.filter(period => day <= day_of(period.last)) }
+  periods = @periods.filter(period => {
+    last = day_of(period.last)
+    day <= last or needed.any(on => day_of(period.first) <= on <= last)
+  })
+
+  Weeks { usual: @usual, periods }
 }
 
 pub fn Weeks.on(self, day: Int) -> read Week {

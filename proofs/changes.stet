@@ -421,3 +421,19 @@ proof fn every_leftover_is_given(
     loses_no_minute(found, weeks, minute, at => is_open(weeks, exceptions, at))
   }
 }
+
+proof fn each_day_is_told(
+  filled: [Exception],
+  weeks: Weeks,
+  found: [Exception],
+  open: fn(Int) -> Bool,
+) {
+  require is_telling(found, weeks, open, _ => true), only_adds_usual_hours(filled, weeks, found)
+  claim tell_each_day(filled, weeks, open)
+
+  prove every minute: Int {
+    if open(minute) { tell_minute(filled, weeks, minute, open) }
+  } by {
+    prove tell_minute(found, weeks, minute, open)
+  }
+}

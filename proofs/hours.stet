@@ -178,8 +178,8 @@ proof fn clauses_keep_the_rest(
     rest.is_part_of(weeks, changed, today),
     past.agree_from(weeks, rest.weeks, today)
   require rest.has_whole_ranges(changed),
-    rest.is_current(today),
-    rest.keeps_minutes(weeks, changed, today)
+    rest.is_current(weeks, today),
+    rest.has_what_is_needed(weeks, changed, today)
   claim every day: Int {
     if today <= day {
       every minute in 0..minutes_per_week {
@@ -234,8 +234,6 @@ proof fn clauses_keep_the_rest(
     past.rest_is_needed(rest, weeks, exceptions, changed)
     clauses_are_needed(description.dated, weeks, exceptions, rest.changed, open, usual)
   }
-
-  claim description.is_current(today) by { clauses_are_current(description, rest, today) }
 }
 
 // These are the clauses of these weeks and dates, in some wording.
@@ -287,23 +285,6 @@ internal proof fn clauses_are_only_left_out(
   seasonal.same_periods_same_ranges(
     whole.seasons, weeks.periods, told.seasons, rest.weeks.periods, today,
   )
-}
-
-proof fn clauses_are_current(description: Description, rest: past.Rest, today: Int) {
-  require description.tells_weeks(rest.weeks), dated.restate(description.dated, rest.changed)
-  require dated.are_grouped(description.dated),
-    rest.is_current(today),
-    meaning.are_in_order(rest.changed)
-  claim description.is_current(today)
-
-  prove every one in description.dated {
-    every range in one.dates {
-      last = meaning.day_of_date(range.last)
-      today - 1 <= last or meaning.spans_have(one.spans, last, today * minutes_per_day)
-    }
-  } by {
-    past.is_whole_range(description.dated, rest.changed, one, range)
-  }
 }
 
 proof fn spans_are_in_one_piece(all: [WeeklyClause], week: Week, intervals: [Interval]) {

@@ -7,108 +7,18 @@ pub spec fn agree_from(weeks: Weeks, later: Weeks, today: Int) -> Bool {
   }
 }
 
-spec fn starts_range(changed: [Exception], first: Int, day: Int) -> Bool {
-  first <= day
-    and not runs_on(changed, first - 1)
-    and every on in first..day { runs_on(changed, on) }
+spec fn could_bear_on(weeks: Weeks, today: Int, last: Int, spans: [Span]) -> Bool {
+  meaning.could_bear_on(
+    today,
+    last,
+    spans,
+    at => weeks.usual.has(at),
+    (on, at) => weeks.has(on, at),
+  )
 }
 
-spec fn ends_range_and_runs_into(changed: [Exception], day: Int, today: Int) -> Bool {
-  day < today and not runs_on(changed, day) and any change in changed {
-    day_of_date(change.date) == day and spans_have(change.spans, day, today * minutes_per_day)
-  }
-}
-
-// From today on, this day has every minute up to its end, and no past day has a later one.
-spec fn closes_last(last: Closing, weeks: Weeks, changed: [Exception], today: Int) -> Bool {
-  (every minute in today * minutes_per_day..last.end { gives(weeks, changed, last.day, minute) })
-    and every minute: Int {
-      if today <= day_of_minute(minute) and is_carried_over(weeks, changed, today, minute) {
-        minute < last.end
-      }
-    }
-}
-
-// A day before today has this minute.
-spec fn is_carried_over(weeks: Weeks, changed: [Exception], today: Int, minute: Int) -> Bool {
-  gives(weeks, changed, today - 1, minute) or any change in changed {
-    day_of_date(change.date) < today and spans_have(change.spans, day_of_date(change.date), minute)
-  }
-}
-
-// With just these past days, this minute isn't lost, and last night's usual hours don't add it.
-spec fn suffice(
-  needed: [Int],
-  weeks: Weeks,
-  later: Weeks,
-  changed: [Exception],
-  today: Int,
-  minute: Int,
-) -> Bool {
-  is_carried = is_carried_over(weeks, changed, today, minute)
-  is_own =
-    gives(weeks, changed, today, minute) or gives(weeks, changed, day_of_minute(minute), minute)
-  is_usual = later.belongs_to(today - 1, minute)
-  (not is_carried
-      or is_own
-      or (is_usual and gives(weeks, changed, today - 1, minute))
-      or any day in needed { gives(weeks, changed, day, minute) })
-    and (not is_usual or is_carried or is_own or needed.has(today - 1))
-}
-
-proof fn ranges_stay_whole(
-  rest: Rest,
-  changed: [Exception],
-  needed: [Int],
-  ranges: [Run],
-  first: Int,
-  today: Int,
-) {
-  require are_in_order(changed), every change in rest.changed { changed.has(change) }
-  require meaning.is_in_calendar(today), starts_range(changed, first, today)
-  require every day in needed {
-    day == today - 1 or ends_range_and_runs_into(changed, day, today)
-  }
-
-  require ranges.size == needed.size,
-    every i, days in ranges {
-      days.end == needed[i] + 1 and starts_range(changed, days.start, needed[i])
-    }
-
-  require every day: Int {
-    is_replaced(rest.changed, day)
-      == (is_replaced(changed, day) and (first <= day or runs.covers(ranges, day)))
-  }
-
-  claim rest.has_whole_ranges(changed)
-  claim every change in rest.changed {
-    day = day_of_date(change.date)
-    today - 1 <= day
-      or runs_on(rest.changed, day)
-      or spans_have(change.spans, day, today * minutes_per_day)
-  } by {
-    on = day_of_date(change.date)
-    prove is_replaced(rest.changed, on)
-    if runs_on(changed, on) { prove is_replaced(rest.changed, on + 1) }
-  }
-}
-
-// Today's minutes and later ones are carried over from the past, or else come from today on.
-proof fn is_carried_or_given(weeks: Weeks, changed: [Exception], today: Int, minute: Int) {
-  require today <= day_of_minute(minute)
-  claim changes.is_open(weeks, changed, minute)
-    == (is_carried_over(weeks, changed, today, minute)
-      or is_given_from(weeks, changed, today, minute))
-}
-
-spec fn is_given_from(weeks: Weeks, changed: [Exception], today: Int, minute: Int) -> Bool {
-  day = day_of_minute(minute)
-  gives(weeks, changed, day, minute)
-    or (today < day and gives(weeks, changed, day - 1, minute))
-    or any change in changed {
-      today <= day_of_date(change.date)
-        and spans_have(change.spans, day_of_date(change.date), minute)
-    }
+pub spec fn Rest.has_what_is_needed(self, weeks: Weeks, changed: [Exception], today: Int) -> Bool {
+  @is_part_of(weeks, changed, today)
 }
 
 proof fn same_day_same_hours(
@@ -131,66 +41,6 @@ proof fn same_week_same_hours(a: Weeks, b: Weeks, day: Int, minute: Int) {
   claim a.belongs_to(day, minute) == b.belongs_to(day, minute)
 
   meaning.usual_is_local(day, minute, (on, at) => a.has(on, at), (on, at) => b.has(on, at))
-}
-
-// Each needed day has its hours, and otherwise yesterday goes by the weeks that are left.
-spec fn Rest.has_needed_days(
-  self,
-  weeks: Weeks,
-  later: Weeks,
-  changed: [Exception],
-  needed: [Int],
-  today: Int,
-) -> Bool {
-  needs_season = needed.has(today - 1) and not is_replaced(changed, today - 1)
-  @weeks.week_of(today - 1) == (if needs_season { weeks } else { later }).week_of(today - 1)
-    and every day in needed {
-      (day == today - 1 or (day < today and is_replaced(changed, day)))
-        and is_replaced(@changed, day) == is_replaced(changed, day)
-    }
-}
-
-proof fn needed_days_keep_minute(
-  rest: Rest,
-  weeks: Weeks,
-  later: Weeks,
-  changed: [Exception],
-  needed: [Int],
-  today: Int,
-  minute: Int,
-) {
-  spec day = day_of_minute(minute)
-
-  require meaning.is_in_calendar(today), today <= day, minute <= Int.max_value()
-  require are_in_order(changed),
-    rest.is_part_of(weeks, changed, today),
-    agree_from(weeks, rest.weeks, today)
-  require rest.has_needed_days(weeks, later, changed, needed, today)
-  require suffice(needed, weeks, later, changed, today, minute)
-
-  claim changes.is_open(rest.weeks, rest.changed, minute) == changes.is_open(weeks, changed, minute)
-
-  is_carried_or_given(weeks, changed, today, minute)
-  is_carried_or_given(rest.weeks, rest.changed, today, minute)
-  same_day_same_hours(rest, weeks, changed, day, minute)
-  if today < day { same_day_same_hours(rest, weeks, changed, day - 1, minute) }
-  prove is_given_from(rest.weeks, rest.changed, today, minute)
-    == is_given_from(weeks, changed, today, minute)
-  prove if gives(weeks, changed, today, minute) { is_given_from(weeks, changed, today, minute) }
-
-  prove every on in needed {
-    if gives(weeks, changed, on, minute) {
-      is_carried_over(rest.weeks, rest.changed, today, minute)
-    }
-  } by {
-    same_day_same_hours(rest, weeks, changed, on, minute)
-  }
-
-  if needed.has(today - 1) or is_replaced(rest.changed, today - 1) {
-    same_day_same_hours(rest, weeks, changed, today - 1, minute)
-  } else {
-    same_week_same_hours(rest.weeks, later, today - 1, minute)
-  }
 }
 
 pub proof fn keeps_later_opening(
