@@ -11,7 +11,8 @@ import ./timeline { Timeline }
 
 // The timeline has the weeks before and after too, so that Sunday night joins Monday morning as any
 // other night would.
-pub type Week { three_weeks: Timeline }
+pub type Week { three_weeks: Timeline, pub readonly has_long_span: Bool }
+  claim @has_long_span == @three_weeks.runs.any(run => is_long_span(run))
   claim every run in @three_weeks.runs {
     -minutes_per_week <= run.start and run.end <= 2 * minutes_per_week
   }
@@ -50,7 +51,7 @@ pub fn Week.new(intervals: [Interval]) -> Week {
     covers(three_weeks.runs, run.start) and covers(three_weeks.runs, run.end - 1)
   }
 
-  Week { three_weeks }
+  Week { has_long_span: three_weeks.runs.any(run => is_long_span(run)), three_weeks }
 }
 
 // Returns the spans that a description gives for this day.
@@ -146,8 +147,10 @@ pub fn Week.long_span_at(self, minute: Int) -> Run? {
   }
 
   span = try @span_at(minute)
-  if timeline.is_long(span) { span } else { none }
+  if is_long_span(span) { span } else { none }
 }
+
+fn is_long_span(run: Run) -> Bool { timeline.is_long(run) and not timeline.is_whole_days(run) }
 
 pub fn Week.never_closes(self) -> Bool {
   claim result == every minute in 0..minutes_per_week { @has(minute) }

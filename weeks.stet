@@ -217,6 +217,16 @@ pub fn Weeks.has_leftover(self, minutes: Run, open: Timeline) -> Bool {
     meaning.is_leftover(minute, at => open.has(at), (on, at) => @has(on, at))
   }
 
+  if @periods.is_empty() and not @usual.has_long_span {
+    prove every minute in minutes.start..minutes.end {
+      not meaning.is_leftover(minute, at => open.has(at), (on, at) => @has(on, at))
+    } by {
+      week.has_no_long_span_at(@usual, minute)
+    }
+
+    return false
+  }
+
   days = days_of(minutes)
   for day in days.start..days.end {
     invariant every minute in minutes.start..min(minutes.end, day * minutes_per_day) {

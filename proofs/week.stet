@@ -84,3 +84,17 @@ proof fn run_is_in_every_week(week: Week, run: Run, monday: Int) {
 
   runs.has_gaps_around(week.three_weeks.runs, run)
 }
+
+pub proof fn has_no_long_span_at(week: Week, minute: Int) {
+  require not week.has_long_span
+  claim every start in minute - minutes_per_week..minute + 1 {
+    every end in minute + 1..start + minutes_per_week {
+      not meaning.is_long_span(start, end, at => week.has(at))
+    }
+  }
+
+  within = minute.floor_mod(minutes_per_week)
+  if week.three_weeks.runs.first_where(run => run.start <= within < run.end) is some(run) {
+    run_is_in_every_week(week, run, minute - within)
+  }
+}
