@@ -60,6 +60,15 @@ pub spec fn tells_long(told: [Exception], weeks: Weeks, start: Int, end: Int) ->
   }
 }
 
+// It's one span of its first date, or else of that date's week, which an edge may cut later on.
+pub spec fn tells_span(told: [Exception], weeks: Weeks, start: Int, end: Int) -> Bool {
+  day = day_of_minute(start)
+  if not is_replaced(told, day) { return meaning.is_span(start, end, at => weeks.has(day, at)) }
+  any each in told {
+    day_of_date(each.date) == day and meaning.has_span(each.spans, day, start, end)
+  }
+}
+
 pub spec fn has_long(weeks: Weeks, exceptions: [Exception], start: Int, end: Int) -> Bool {
   is_long(weeks, start, end, at => is_open(weeks, exceptions, at))
 }

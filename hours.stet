@@ -360,6 +360,7 @@ pub fn describe_with_seasons(
   if today is some(date) {
     rest = past.leave_out(weeks, changed, day_of(date))
     told = put_into_words(rest.weeks, rest.changed, words, today)
+    proof past.rest_keeps_minutes(rest, weeks, all, changed, meaning.day_of_date(date))
     proof clauses_keep_the_rest(
       told,
       rest,
@@ -368,6 +369,24 @@ pub fn describe_with_seasons(
       changed,
       meaning.day_of_date(date),
       at => is_scheduled(intervals, seasons, exceptions, at),
+      (on, at) => week_has(intervals, seasons, on, at),
+    )
+    proof clauses_tell_what_began(
+      told,
+      rest,
+      weeks,
+      all,
+      changed,
+      meaning.day_of_date(date),
+      at => is_scheduled(intervals, seasons, exceptions, at),
+      (on, at) => week_has(intervals, seasons, on, at),
+    )
+    proof clauses_are_current(
+      told,
+      rest,
+      weeks,
+      intervals,
+      meaning.day_of_date(date),
       (on, at) => week_has(intervals, seasons, on, at),
     )
     proof spans_are_in_one_piece(told.weekly, weeks.usual, intervals)
@@ -383,6 +402,13 @@ pub fn describe_with_seasons(
     changed,
     at => is_scheduled(intervals, seasons, exceptions, at),
     (on, at) => week_has(intervals, seasons, on, at),
+  )
+  proof clauses_tell_cuts(
+    description,
+    weeks,
+    all,
+    changed,
+    at => is_scheduled(intervals, seasons, exceptions, at),
   )
   proof spans_are_in_one_piece(description.weekly, weeks.usual, intervals)
   proof seasonal.none_is_the_usual_week(description.seasons, description.weekly, weeks)

@@ -3,7 +3,7 @@
 // People read a span whole, from the day that it starts on. So a day that's past can still say when
 // the place closes today, or that a weekly span doesn't apply. Its range stays if the weekly hours
 // wouldn't say the same.
-part proofs/past
+part proofs/past, proofs/needed, proofs/under_way
 
 import time
 import ./changes
@@ -14,6 +14,9 @@ import ./schedule { Exception, Span, minutes_per_day, minutes_per_week }
 import ./timeline { Timeline, day_of, days_of, is_long }
 import ./week { Week }
 import ./weeks { Weeks }
+
+// A weekly span is shorter than this, so one that runs into today lies within this many days of it.
+const days_per_week = 7
 
 // What's still told of a schedule.
 pub data Rest { weeks: Weeks, changed: List<Exception> }
@@ -63,6 +66,20 @@ pub spec fn Rest.is_current(self, weeks: Weeks, today: Int) -> Bool {
     }
 }
 
+pub spec fn Rest.keeps_minutes(self, weeks: Weeks, changed: [Exception], today: Int) -> Bool {
+  every minute: Int {
+    if today <= day_of_minute(minute) {
+      changes.is_open(@weeks, @changed, minute) == changes.is_open(weeks, changed, minute)
+    }
+  }
+}
+
+// Each past day that has gone is one that the weeks that are left can stand in for.
+pub spec fn Rest.has_what_is_needed(self, weeks: Weeks, changed: [Exception], today: Int) -> Bool {
+  opaque
+  any open: Timeline { @has_what_is_needed_for(open, weeks, changed, today) }
+}
+
 internal fn leave_out(weeks: Weeks, changed: [Exception], today: Int) -> Rest {
   proved require are_in_order(changed), meaning.is_in_calendar(today)
   claim are_in_order(result.changed) and result.is_part_of(weeks, changed, today)
@@ -74,29 +91,69 @@ internal fn leave_out(weeks: Weeks, changed: [Exception], today: Int) -> Rest {
   // The seasons are settled first, since a date that's left out goes by those that stay.
   open = open_around(weeks, changed, today)
   told = seasons_left(weeks, changed, open, today)
-  needed = dates_needed(told, changed, open, today)
-  Rest { weeks: told, changed: ranges_left(changed, needed, today) }
+  needed = dates_with_cuts(told, changed, open, today) + dates_under_way(told, changed, today)
+  rest = Rest { weeks: told, changed: ranges_left(changed, needed, today) }
+  proof rest_is_current(rest, weeks, changed, needed, open, today)
+  prove rest.has_what_is_needed_for(open, weeks, changed, today)
+  rest
 }
 
 // Returns a timeline that has the open minutes of a week on either side of today.
 fn open_around(weeks: Weeks, changed: [Exception], today: Int) -> Timeline {
+  proved require meaning.is_in_calendar(today)
+  claim is_right_around(result, weeks, changed, today)
+
   near = changed.filter(change => {
     day = day_of(change.date)
-    day <= today + 7 and (today - 8) * minutes_per_day <= end_of(change.spans, day)
+    day <= today + days_per_week
+      and (today - days_per_week - 1) * minutes_per_day <= end_of(change.spans, day)
   })
+
+  prove every minute in (today - days_per_week) * minutes_per_day
+      ..(today + 1 + days_per_week) * minutes_per_day {
+    changes.is_open(weeks, near, minute) == changes.is_open(weeks, changed, minute)
+  } by {
+    prove meaning.is_given(near, minute) == meaning.is_given(changed, minute)
+    prove is_replaced(near, day_of_minute(minute)) == is_replaced(changed, day_of_minute(minute))
+    prove is_replaced(near, day_of_minute(minute) - 1)
+      == is_replaced(changed, day_of_minute(minute) - 1)
+  }
 
   changes.open_minutes(weeks, near, [Run { start: today, end: today + 1 }])
 }
 
-// A weekly span is under a week long, so only these days can start one that runs into today.
-fn week_before(today: Int) -> List<Int> { List.filled_by(7, i => today - 7 + i) }
-
 // Returns the weeks without the seasons that have ended, apart from those that today depends on.
 fn seasons_left(weeks: Weeks, changed: [Exception], open: Timeline, today: Int) -> Weeks {
-  // A date that's mentioned doesn't go by its season.
-  needed = week_before(today).filter(day => {
-    needs_season(weeks, open, day, today) and find_day(changed, day) is none
-  })
+  proved require meaning.is_in_calendar(today)
+  claim result.usual == weeks.usual and agree_from(weeks, result, today)
+  claim every period in weeks.periods {
+    if today <= day_of_date(period.last) { result.periods.has(period) }
+  }
+
+  claim every period in result.periods {
+    weeks.periods.has(period) and could_bear_on(weeks, today, day_of_date(period.last), [])
+  }
+
+  claim has_needed_seasons(result, weeks, changed, open, today)
+
+  var needed = List<Int>()
+  for day in today - days_per_week..today {
+    invariant every on in needed { could_bear_on(weeks, today, on, []) }
+    invariant every on in today - days_per_week..day {
+      needed.has(on) or is_replaced(changed, on) or usual_week_will_do(weeks, open, on, today)
+    }
+
+    // A date that's mentioned doesn't go by its season.
+    if needs_season(weeks, open, day, today) and find_day(changed, day) is none { needed.push(day) }
+  }
+
+  prove every day in needed {
+    every last: Int {
+      if day <= last { could_bear_on(weeks, today, last, []) }
+    }
+  } by {
+    later_end_bears_too(weeks, today, day, last, [])
+  }
 
   weeks.since(today, needed)
 }
@@ -104,44 +161,144 @@ fn seasons_left(weeks: Weeks, changed: [Exception], open: Timeline, today: Int) 
 // True if the usual week would promise a closed minute from this day, or wouldn't tell an opening
 // that's under way as the day's own week does.
 fn needs_season(weeks: Weeks, open: Timeline, day: Int, today: Int) -> Bool {
+  proved require day < today
+  claim if result { could_bear_on(weeks, today, day, []) }
+  claim result or usual_week_will_do(weeks, open, day, today)
+
+  proof spans_bear_on_today(weeks, day, today)
   if misleading_span(weeks.usual, open, day, today) is not none { return true }
 
   opening = span_into(weeks.on(day), day, today) else return false
-  if open.run_at(today * minutes_per_day) != opening { return false }
+  if not open.has_run(opening) { return false }
   usual = span_into(weeks.usual, day, today) else return true
 
   // An edge would cut a long span at midnight, so it can't stand in for a night.
   usual.end != opening.end or (is_long(usual) and not is_long(opening))
 }
 
-// Returns the dates before today that the `told` weeks can't stand in for.
-fn dates_needed(told: Weeks, changed: [Exception], open: Timeline, today: Int) -> List<Exception> {
-  misleading = week_before(today).filter_map(day => misleading_span(told.on(day), open, day, today))
-  cuts = misleading.filter_map(span => changed.last_where(change => has_start_of(change, span)))
-  cuts + changed.filter(change => tells_closing(change, told, changed, today))
+// Returns the dates that keep the `told` weeks' spans from promising a closed minute.
+fn dates_with_cuts(
+  told: Weeks,
+  changed: [Exception],
+  open: Timeline,
+  today: Int,
+) -> List<Exception> {
+  proved require are_in_order(changed), meaning.is_in_calendar(today)
+  claim every change in result {
+    changed.has(change) and has_reason(change, told, changed, open, today)
+  }
+
+  claim has_cuts(result, told, changed, open, today)
+
+  var found = List<Exception>()
+  for day in today - days_per_week..today {
+    invariant every change in found {
+      changed.has(change) and has_reason(change, told, changed, open, today)
+    }
+
+    invariant every on in today - days_per_week..day {
+      needs_no_date(told, changed, open, on, today)
+        or any change in found { has_cut(change, told, changed, open, on, today) }
+    }
+
+    if date_with_cut(told, changed, open, day, today) is some(change) { found.push(change) }
+  }
+
+  found
+}
+
+// Returns the one for a span that starts on this day.
+fn date_with_cut(
+  told: Weeks,
+  changed: [Exception],
+  open: Timeline,
+  day: Int,
+  today: Int,
+) -> Exception? {
+  proved require are_in_order(changed), day < today
+  claim if result is some(change) {
+    changed.has(change)
+      and has_reason(change, told, changed, open, today)
+      and has_cut(change, told, changed, open, day, today)
+  } else {
+    needs_no_date(told, changed, open, day, today)
+  }
+
+  date_with_start(changed, try misleading_span(told.on(day), open, day, today))
+}
+
+// Returns the dates before today whose hours run into it, unless the `told` weeks say when they
+// end.
+fn dates_under_way(told: Weeks, changed: [Exception], today: Int) -> List<Exception> {
+  proved require are_in_order(changed)
+  claim every change in result { changed.has(change) and is_still_open(change, today) }
+  claim has_closings(result, told, changed, today)
+
+  changed.filter(change => tells_closing(change, told, changed, today))
 }
 
 // Returns the week's span that starts on this day and runs into today.
 fn span_into(week: Week, day: Int, today: Int) -> Run? {
+  proved require day < today
+  claim if result is some(span) {
+    day_of_minute(span.start) == day and runs_into(week, span.start, span.end, today)
+  }
+
+  claim every start: Int {
+    every end: Int {
+      if day_of_minute(start) == day and runs_into(week, start, end, today) {
+        result is some(span) and span.start == start and span.end == end
+      }
+    }
+  }
+
   span = try week.span_at(today * minutes_per_day)
   if days_of(span).start == day { span } else { none }
 }
 
 // The same, if it promises a closed minute from today on.
 fn misleading_span(week: Week, open: Timeline, day: Int, today: Int) -> Run? {
+  proved require day < today
+  claim if result is some(span) {
+    day_of_minute(span.start) == day and misleads(week, span.start, span.end, open, today)
+  }
+
+  claim every start: Int {
+    every end: Int {
+      if day_of_minute(start) == day and misleads(week, start, end, open, today) {
+        result is some(span) and span.start == start and span.end == end
+      }
+    }
+  }
+
   span = try span_into(week, day, today)
   if open.is_open_throughout(Run { ..span, start: today * minutes_per_day }) { none } else { span }
 }
 
-// True if the span starts on this date, or on a later one while this date's hours still go on.
-fn has_start_of(change: Exception, span: Run) -> Bool {
-  day = day_of(change.date)
-  day * minutes_per_day <= span.start < max((day + 1) * minutes_per_day, end_of(change.spans, day))
+// Returns the span's first date if that's mentioned, or else an earlier one whose hours have its
+// start.
+fn date_with_start(changed: [Exception], span: Run) -> Exception? {
+  proved require are_in_order(changed)
+  claim if result is some(change) {
+    changed.has(change) and has_start(change, changed, span.start)
+  } else {
+    not is_replaced(changed, day_of_minute(span.start))
+      and not meaning.is_given(changed, span.start)
+  }
+
+  first = days_of(span).start
+  if find_day(changed, first) is some(at) { return changed[at] }
+  changed.first_where(change => {
+    day = day_of(change.date)
+    day < first and span.start < end_of(change.spans, day)
+  })
 }
 
 // True if this date's hours run into today, and the `told` weeks don't say when they end.
 fn tells_closing(change: Exception, told: Weeks, changed: [Exception], today: Int) -> Bool {
   proved require are_in_order(changed)
+  claim if result { is_still_open(change, today) }
+  claim result or not is_still_open(change, today) or weeks_will_do(told, change, changed, today)
 
   day = day_of(change.date)
   if today <= day { return false }
@@ -152,6 +309,12 @@ fn tells_closing(change: Exception, told: Weeks, changed: [Exception], today: In
 // True if the weeks tell a night or a longer span under that same day, with that same end.
 fn closes_as_usual(weeks: Weeks, changed: [Exception], day: Int, end: Int, today: Int) -> Bool {
   proved require are_in_order(changed)
+  proved require day < today
+  claim if result {
+    any start: Int {
+      day_of_minute(start) == day and stands_in(weeks, changed, start, end, today)
+    }
+  }
 
   span = span_into(weeks.on(day), day, today) else return false
   if span.end != end { return false }
@@ -195,23 +358,57 @@ fn hours_on(weeks: Weeks, changed: [Exception], day: Int) -> List<Span> {
 // Returns the ranges that haven't ended, and those that have a `needed` date.
 fn ranges_left(changed: [Exception], needed: [Exception], today: Int) -> List<Exception> {
   proved require are_in_order(changed)
+  proved require every change in needed { changed.has(change) }
+  claim are_in_order(result) and every change in result { changed.has(change) }
+  claim every change in changed {
+    if today <= day_of_date(change.date) or needed.has(change) { result.has(change) }
+  }
+
+  claim every day: Int {
+    if runs_on(changed, day) { is_replaced(result, day) == is_replaced(result, day + 1) }
+  }
+
+  claim every change in result { leads_to_need(change, result, needed, today) }
 
   first = range_around(changed, today).start
   ranges = needed.map(change => range_around(changed, day_of(change.date)))
-  changed.filter(change => {
+  kept = changed.filter(change => {
     day = day_of(change.date)
     first <= day or ranges.any(days => days.start <= day < days.end)
   })
+
+  prove every day: Int {
+    is_replaced(kept, day)
+      == (is_replaced(changed, day) and (first <= day or runs.covers(ranges, day)))
+  }
+
+  proof ranges_stay_whole(kept, changed, needed, ranges, first, today)
+  kept
 }
 
 // Returns the range of dates that has this day, or else just the day.
 fn range_around(changed: [Exception], day: Int) -> Run {
   proved require are_in_order(changed)
+  claim is_range_around(changed, result, day)
 
   at = find_day(changed, day) else return Run { start: day, end: day + 1 }
   var first = at, last = at
-  while first > 0 and are_in_one_range(changed[first - 1], changed[first]) { first -= 1 }
-  while last + 1 < changed.size and are_in_one_range(changed[last], changed[last + 1]) { last += 1 }
+  while first > 0 and are_in_one_range(changed[first - 1], changed[first]) {
+    invariant day_of_date(changed[first].date) <= day
+
+    // The dates from here to the day are all in its range.
+    invariant every on in day_of_date(changed[first].date)..day { runs_on(changed, on) }
+
+    first -= 1
+  }
+
+  while last + 1 < changed.size and are_in_one_range(changed[last], changed[last + 1]) {
+    invariant day <= day_of_date(changed[last].date) and changed[last].spans == changed[at].spans
+    invariant every on in day..day_of_date(changed[last].date) { runs_on(changed, on) }
+
+    last += 1
+  }
+
   Run { start: day_of(changed[first].date), end: day_of(changed[last].date) + 1 }
 }
 
@@ -220,5 +417,11 @@ fn are_in_one_range(one: Exception, next: Exception) -> Bool {
 }
 
 fn find_day(changed: [Exception], day: Int) -> Size? {
+  claim if result is some(at) {
+    at < changed.size and day_of_date(changed[at].date) == day
+  } else {
+    not is_replaced(changed, day)
+  }
+
   changed.find_where(change => day_of(change.date) == day)
 }

@@ -124,6 +124,15 @@ pub fn Timeline.run_across(self, minute: Int) -> Run? {
   if run.start < minute { run } else { none }
 }
 
+// True if it opens at just the start of these minutes, and next closes at just their end.
+pub fn Timeline.has_run(self, minutes: Run) -> Bool {
+  claim result == is_stretch(minutes.start, minutes.end, at => @has(at))
+
+  run = @run_at(minutes.start) else return false
+  proof run_is_stretch(self, run)
+  run == minutes
+}
+
 pub fn Timeline.run_at(self, minute: Int) -> Run? {
   claim if result is some(run) { @runs.has(run) and run.start <= minute < run.end }
   claim (result is not none) == @has(minute)

@@ -177,9 +177,7 @@ proof fn clauses_keep_the_rest(
   require meaning.are_in_order(rest.changed),
     rest.is_part_of(weeks, changed, today),
     past.agree_from(weeks, rest.weeks, today)
-  require rest.has_whole_ranges(changed),
-    rest.is_current(weeks, today),
-    rest.has_what_is_needed(weeks, changed, today)
+  require rest.has_whole_ranges(changed), rest.keeps_minutes(weeks, changed, today)
   claim every day: Int {
     if today <= day {
       every minute in 0..minutes_per_week {
@@ -236,6 +234,204 @@ proof fn clauses_keep_the_rest(
   }
 }
 
+proof fn clauses_tell_what_began(
+  description: Description,
+  rest: past.Rest,
+  weeks: Weeks,
+  exceptions: [Exception],
+  changed: [Exception],
+  today: Int,
+  open: fn(Int) -> Bool,
+  usual: fn(Int, Int) -> Bool,
+) {
+  require stand_for(weeks, exceptions, open, usual)
+  require description.tells_weeks(rest.weeks), dated.restate(description.dated, rest.changed)
+  require rest.is_rest_of(weeks, exceptions, changed, today)
+  require rest.has_what_is_needed(weeks, changed, today)
+  claim description.tells_what_is_under_way(today, open, usual) by {
+    prove every start: Int {
+      every end: Int {
+        if meaning.is_under_way(start, end, today, open, usual) {
+          any from: Int {
+            day_of_minute(from) == day_of_minute(start) and description.tells_whole(from, end)
+          }
+        }
+      }
+    } by {
+      same_opening_is_under_way(weeks, exceptions, start, end, today, open, usual)
+      past.keeps_opening_under_way(rest, weeks, exceptions, changed, today, start, end)
+      prove every from: Int {
+        if changes.tells_span(rest.changed, rest.weeks, from, end) {
+          description.tells_whole(from, end)
+        }
+      } by {
+        clauses_keep_opening(description, rest.weeks, rest.changed, from, end)
+      }
+    }
+  }
+
+  claim dated.give_leftovers_from(description.dated, today, open, usual) by {
+    clauses_give_leftovers(description.dated, rest, weeks, exceptions, changed, today, open, usual)
+  }
+
+  claim description.tells_cuts(today, open) by {
+    prove every start: Int {
+      every end: Int {
+        if is_cut(rest.weeks, start, end, today, open) { has_start(rest.changed, start) }
+      }
+    } by {
+      past.keeps_cut(rest, weeks, exceptions, changed, today, start, end)
+    }
+
+    clauses_keep_cuts(description, rest.weeks, rest.changed, today, open)
+  }
+}
+
+proof fn same_opening_is_under_way(
+  weeks: Weeks,
+  exceptions: [Exception],
+  start: Int,
+  end: Int,
+  today: Int,
+  open: fn(Int) -> Bool,
+  usual: fn(Int, Int) -> Bool,
+) {
+  require stand_for(weeks, exceptions, open, usual),
+    Int.min_value() <= start,
+    end <= Int.max_value()
+  claim past.is_under_way(weeks, exceptions, start, end, today)
+    == meaning.is_under_way(start, end, today, open, usual)
+
+  meaning.same_minutes_same_long(
+    start,
+    end,
+    at => changes.is_open(weeks, exceptions, at),
+    (on, at) => weeks.has(on, at),
+    open,
+    usual,
+  )
+}
+
+proof fn clauses_give_leftovers(
+  all: [DatedClause],
+  rest: past.Rest,
+  weeks: Weeks,
+  exceptions: [Exception],
+  changed: [Exception],
+  today: Int,
+  open: fn(Int) -> Bool,
+  usual: fn(Int, Int) -> Bool,
+) {
+  require stand_for(weeks, exceptions, open, usual), dated.restate(all, rest.changed)
+  require rest.is_rest_of(weeks, exceptions, changed, today)
+  claim dated.give_leftovers_from(all, today, open, usual)
+
+  prove every minute: Int {
+    if today <= day_of_minute(minute)
+        and open(minute)
+        and meaning.is_leftover(minute, open, usual) {
+      dated.give(all, minute) or rest.leaves_to_weeks(weeks, exceptions, today, minute)
+    }
+  } by {
+    meaning.same_minutes_same_leftovers(
+      minute,
+      at => changes.is_open(weeks, exceptions, at),
+      (on, at) => weeks.has(on, at),
+      open,
+      usual,
+    )
+    past.keeps_leftover(rest, weeks, exceptions, changed, today, minute)
+  }
+
+  prove every start: Int {
+    every end: Int {
+      if past.is_under_way(weeks, exceptions, start, end, today) {
+        meaning.is_under_way(start, end, today, open, usual)
+      }
+    }
+  } by {
+    same_opening_is_under_way(weeks, exceptions, start, end, today, open, usual)
+  }
+
+  prove every day: Int {
+    dated.mention(all, day) == meaning.is_replaced(rest.changed, day)
+  }
+}
+
+spec fn is_cut(weeks: Weeks, start: Int, end: Int, since: Int, open: fn(Int) -> Bool) -> Bool {
+  meaning.is_long_span(start, end, at => weeks.has(day_of_minute(start), at))
+    and meaning.has_closed_minute(start, end, since, open)
+}
+
+spec fn has_start(changed: [Exception], start: Int) -> Bool {
+  meaning.is_replaced(changed, day_of_minute(start)) or meaning.is_given(changed, start)
+}
+
+proof fn clauses_tell_cuts(
+  description: Description,
+  weeks: Weeks,
+  exceptions: [Exception],
+  changed: [Exception],
+  open: fn(Int) -> Bool,
+) {
+  require meaning.agree(at => changes.is_open(weeks, exceptions, at), open)
+  require description.tells_weeks(weeks), dated.restate(description.dated, changed)
+  require changes.have_same_minutes(weeks, changed, exceptions),
+    changes.give_leftovers(changed, weeks, exceptions)
+  claim description.tells_cuts(Int.min_value(), open)
+
+  prove every start: Int {
+    every end: Int {
+      if is_cut(weeks, start, end, Int.min_value(), open) { has_start(changed, start) }
+    }
+  } by {
+    changes.cut_is_told(changed, weeks, exceptions, start, end, start)
+  }
+
+  clauses_keep_cuts(description, weeks, changed, Int.min_value(), open)
+}
+
+proof fn clauses_keep_cuts(
+  description: Description,
+  weeks: Weeks,
+  changed: [Exception],
+  since: Int,
+  open: fn(Int) -> Bool,
+) {
+  require description.tells_weeks(weeks), dated.restate(description.dated, changed)
+  require every start: Int {
+    every end: Int {
+      if is_cut(weeks, start, end, since, open) { has_start(changed, start) }
+    }
+  }
+
+  claim description.tells_cuts(since, open)
+
+  prove every start: Int {
+    every end: Int {
+      if meaning.is_long_span(
+        start,
+        end,
+        at => weekly.say_open(description.week_on(day_of_minute(start)), at),
+      ) and meaning.has_closed_minute(start, end, since, open) {
+        dated.mention(description.dated, day_of_minute(start))
+          or dated.give(description.dated, start)
+      }
+    }
+  } by {
+    day = day_of_minute(start)
+    clauses_keep_week(description, weeks, day)
+    prove every at in start - 1..end + 1 {
+      weekly.say_open(description.week_on(day), at) == weeks.has(day, at)
+    } by {
+      weekly.every_week_is_told(description.week_on(day), weeks.week_of(day), at)
+    }
+
+    prove is_cut(weeks, start, end, since, open)
+    prove has_start(changed, start)
+  }
+}
+
 // These are the clauses of these weeks and dates, in some wording.
 internal spec fn Description.tells(self, weeks: Weeks, changed: [Exception]) -> Bool {
   opaque
@@ -285,6 +481,83 @@ internal proof fn clauses_are_only_left_out(
   seasonal.same_periods_same_ranges(
     whole.seasons, weeks.periods, told.seasons, rest.weeks.periods, today,
   )
+}
+
+proof fn clauses_are_current(
+  description: Description,
+  rest: past.Rest,
+  weeks: Weeks,
+  intervals: [Interval],
+  today: Int,
+  usual: fn(Int, Int) -> Bool,
+) {
+  require description.tells_weeks(rest.weeks), dated.restate(description.dated, rest.changed)
+  require dated.are_grouped(description.dated),
+    rest.is_current(weeks, today),
+    meaning.are_in_order(rest.changed)
+  require meaning.is_in_calendar(today), meaning.weeks_agree((on, at) => weeks.has(on, at), usual)
+  require every at in 0..minutes_per_week {
+    weeks.usual.is_open(at) == is_usually_open(intervals, at)
+  }
+
+  claim description.is_current(today, at => is_usually_open(intervals, at), usual)
+
+  prove every one in description.seasons {
+    every range in one.dates {
+      meaning.could_bear_on(
+        today,
+        meaning.day_of_date(range.last),
+        [],
+        at => is_usually_open(intervals, at),
+        usual,
+      )
+    }
+  } by {
+    bears_on_today(weeks, intervals, today, meaning.day_of_date(range.last), [], usual)
+  }
+
+  prove every one in description.dated {
+    every range in one.dates {
+      meaning.could_bear_on(
+        today,
+        meaning.day_of_date(range.last),
+        one.spans,
+        at => is_usually_open(intervals, at),
+        usual,
+      )
+    }
+  } by {
+    past.is_whole_range(description.dated, rest.changed, one, range)
+    bears_on_today(weeks, intervals, today, meaning.day_of_date(range.last), one.spans, usual)
+  }
+}
+
+proof fn bears_on_today(
+  weeks: Weeks,
+  intervals: [Interval],
+  today: Int,
+  last: Int,
+  spans: [Span],
+  usual: fn(Int, Int) -> Bool,
+) {
+  require meaning.is_in_calendar(today), meaning.weeks_agree((on, at) => weeks.has(on, at), usual)
+  require every at in 0..minutes_per_week {
+    weeks.usual.is_open(at) == is_usually_open(intervals, at)
+  }
+
+  require meaning.could_bear_on(
+    today,
+    last,
+    spans,
+    at => weeks.usual.has(at),
+    (on, at) => weeks.has(on, at),
+  )
+  claim meaning.could_bear_on(today, last, spans, at => is_usually_open(intervals, at), usual)
+
+  prove every at: Int { weeks.usual.has(at) == is_usually_open(intervals, at) } by {
+    prove is_usually_open(intervals, at)
+      == is_usually_open(intervals, at.floor_mod(minutes_per_week))
+  }
 }
 
 proof fn spans_are_in_one_piece(all: [WeeklyClause], week: Week, intervals: [Interval]) {
@@ -345,9 +618,7 @@ proof fn clauses_keep_opening(
 ) {
   require Int.min_value() <= start <= Int.max_value()
   require description.tells_weeks(weeks), dated.restate(description.dated, filled)
-  require changes.tells_night(filled, weeks, start, end)
-    or changes.tells_long(filled, weeks, start, end)
-  require start % minutes_per_day != 0 or end % minutes_per_day != 0
+  require changes.tells_span(filled, weeks, start, end)
   claim description.tells_whole(start, end)
 
   day = meaning.day_of_minute(start)

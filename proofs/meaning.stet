@@ -274,3 +274,15 @@ pub proof fn same_minutes_same_long(
   claim is_long(start, end, a, usual_a) == is_long(start, end, b, usual_b)
   claim is_usual_stretch(start, end, usual_a) == is_usual_stretch(start, end, usual_b)
 }
+
+pub proof fn cut_span_is_left_over(
+  start: Int,
+  end: Int,
+  minute: Int,
+  open: fn(Int) -> Bool,
+  usual: fn(Int, Int) -> Bool,
+) {
+  require start <= minute < end < start + minutes_per_week, is_cut(start, end, open, usual)
+  require is_long_span(start, end, at => usual(day_of_minute(minute), at))
+  claim is_leftover(minute, open, usual)
+}

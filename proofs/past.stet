@@ -7,18 +7,67 @@ pub spec fn agree_from(weeks: Weeks, later: Weeks, today: Int) -> Bool {
   }
 }
 
-spec fn could_bear_on(weeks: Weeks, today: Int, last: Int, spans: [Span]) -> Bool {
-  meaning.could_bear_on(
-    today,
-    last,
-    spans,
-    at => weeks.usual.has(at),
-    (on, at) => weeks.has(on, at),
-  )
+spec fn starts_range(changed: [Exception], first: Int, day: Int) -> Bool {
+  first <= day
+    and not runs_on(changed, first - 1)
+    and every on in first..day { runs_on(changed, on) }
 }
 
-pub spec fn Rest.has_what_is_needed(self, weeks: Weeks, changed: [Exception], today: Int) -> Bool {
-  @is_part_of(weeks, changed, today)
+spec fn is_range_around(changed: [Exception], days: Run, day: Int) -> Bool {
+  starts_range(changed, days.start, day)
+    and day < days.end
+    and not runs_on(changed, days.end - 1)
+    and (every on in day..days.end - 1 { runs_on(changed, on) })
+    and every change in changed {
+      if day_of_date(change.date) == day { changes.gives(changed, days.end - 1, change.spans) }
+    }
+}
+
+// If this date ends a range before today, it has the hours of a needed one that's no later.
+spec fn leads_to_need(
+  change: Exception,
+  kept: [Exception],
+  needed: [Exception],
+  today: Int,
+) -> Bool {
+  day = day_of_date(change.date)
+  today <= day
+    or runs_on(kept, day)
+    or any one in needed { day_of_date(one.date) <= day and one.spans == change.spans }
+}
+
+proof fn ranges_stay_whole(
+  kept: [Exception],
+  changed: [Exception],
+  needed: [Exception],
+  ranges: [Run],
+  first: Int,
+  today: Int,
+) {
+  require are_in_order(changed), every change in kept { changed.has(change) }
+  require starts_range(changed, first, today), every change in needed { changed.has(change) }
+  require ranges.size == needed.size,
+    every i, days in ranges { is_range_around(changed, days, day_of_date(needed[i].date)) }
+
+  require every day: Int {
+    is_replaced(kept, day)
+      == (is_replaced(changed, day) and (first <= day or runs.covers(ranges, day)))
+  }
+
+  claim every day: Int {
+    if runs_on(changed, day) { is_replaced(kept, day) == is_replaced(kept, day + 1) }
+  }
+
+  claim every i, change in needed { kept.has(change) } by {
+    prove ranges[i].start <= day_of_date(change.date) < ranges[i].end
+    prove is_replaced(kept, day_of_date(change.date))
+  }
+
+  claim every change in kept { leads_to_need(change, kept, needed, today) } by {
+    on = day_of_date(change.date)
+    prove is_replaced(kept, on)
+    if runs_on(changed, on) { prove is_replaced(kept, on + 1) }
+  }
 }
 
 proof fn same_day_same_hours(

@@ -72,7 +72,9 @@ proof fn weeks_stand_for_seasons(
   claim weeks.stand_for(intervals, seasons)
 
   prove every day in -meaning.far()..meaning.far() {
-    meaning.agree(at => weeks.has(day, at), at => week_has(intervals, seasons, day, at))
+    every at in -2 * meaning.far()..2 * meaning.far() {
+      weeks.has(day, at) == week_has(intervals, seasons, day, at)
+    }
   } by {
     prove every period in joined {
       if period.has(day) { period.week == weeks.week_of(day) }
@@ -88,6 +90,29 @@ proof fn weeks_stand_for_seasons(
 
     prove weeks.week_of(day) == weeks.usual
       or any season in seasons { meaning.gives_week(season, day) }
+
+    week_has_minute(weeks.week_of(day), intervals, seasons, day, at)
+  }
+}
+
+proof fn week_has_minute(
+  week: Week,
+  intervals: [Interval],
+  seasons: [Season],
+  day: Int,
+  minute: Int,
+) {
+  require every season in seasons {
+    if meaning.gives_week(season, day) { is_week_of(week, season.intervals) }
+  }
+
+  require is_week_of(week, intervals) or any season in seasons { meaning.gives_week(season, day) }
+  claim week.has(minute) == week_has(intervals, seasons, day, minute)
+
+  within = minute.floor_mod(minutes_per_week)
+  prove is_usually_open(intervals, minute) == is_usually_open(intervals, within)
+  prove every season in seasons {
+    is_usually_open(season.intervals, minute) == is_usually_open(season.intervals, within)
   }
 }
 
