@@ -5,6 +5,26 @@ part of meaning
 pub proof fn belonging_is_local(day: Int, minute: Int, a: fn(Int) -> Bool, b: fn(Int) -> Bool) {
   require every at in (day - 1) * minutes_per_day..(day + 2) * minutes_per_day { a(at) == b(at) }
   claim belongs_to(day, minute, a) == belongs_to(day, minute, b)
+
+  // Any night that has one of this day's minutes, or the next day's, lies within those three.
+  if day <= day_of_minute(minute) <= day + 1 {
+    midnight = day_of_minute(minute) * minutes_per_day
+    prove every start in midnight - minutes_per_day..midnight {
+      every end in minute + 1..start + minutes_per_day + 1 {
+        is_stretch(start, end, a) == is_stretch(start, end, b)
+      }
+    } by {
+      stretch_is_local(start, end, a, b)
+    }
+
+    prove is_in_last_night(minute, a) == is_in_last_night(minute, b)
+    prove a(minute) == b(minute)
+  }
+}
+
+proof fn stretch_is_local(start: Int, end: Int, a: fn(Int) -> Bool, b: fn(Int) -> Bool) {
+  require every at in start - 1..end + 1 { a(at) == b(at) }
+  claim is_stretch(start, end, a) == is_stretch(start, end, b)
 }
 
 // The same, where `b` has the hours of `a` some days later.
@@ -273,6 +293,12 @@ pub proof fn same_minutes_same_long(
     weeks_agree(usual_a, usual_b)
   claim is_long(start, end, a, usual_a) == is_long(start, end, b, usual_b)
   claim is_usual_stretch(start, end, usual_a) == is_usual_stretch(start, end, usual_b)
+
+  // A long opening has these two parts.
+  if start < end {
+    stretch_is_local(start, end, a, b)
+    prove goes_by_days(start, end, usual_a) == goes_by_days(start, end, usual_b)
+  }
 }
 
 pub proof fn cut_span_is_left_over(

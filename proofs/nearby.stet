@@ -168,6 +168,19 @@ proof fn right_on_day(
   claim are_told_alike(weeks, day, at => is_open(weeks, exceptions, at), at => open.has(at))
 
   if nearby.first_where(days => days.start <= day < days.end) is some(days) {
+    // The days just outside this run aren't near anything, so a week on each side is as usual.
+    prove is_as_usual(weeks, days.start - margin, days.start, at => is_open(weeks, exceptions, at))
+        and is_as_usual(
+          weeks,
+          days.end,
+          days.end + margin,
+          at => is_open(weeks, exceptions, at),
+        ) by {
+      runs.has_gaps_around(nearby, days)
+      quiet_around(weeks, exceptions, nearby, days.start - 1)
+      quiet_around(weeks, exceptions, nearby, days.end)
+    }
+
     agree_between(
       weeks,
       days.start,
