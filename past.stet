@@ -112,11 +112,6 @@ fn open_around(weeks: Weeks, changed: [Exception], today: Int) -> Timeline {
   prove every minute in (today - days_per_week) * minutes_per_day
       ..(today + 1 + days_per_week) * minutes_per_day {
     changes.is_open(weeks, near, minute) == changes.is_open(weeks, changed, minute)
-  } by {
-    prove meaning.is_given(near, minute) == meaning.is_given(changed, minute)
-    prove is_replaced(near, day_of_minute(minute)) == is_replaced(changed, day_of_minute(minute))
-    prove is_replaced(near, day_of_minute(minute) - 1)
-      == is_replaced(changed, day_of_minute(minute) - 1)
   }
 
   changes.open_minutes(weeks, near, [Run { start: today, end: today + 1 }])
@@ -145,14 +140,6 @@ fn seasons_left(weeks: Weeks, changed: [Exception], open: Timeline, today: Int) 
 
     // A date that's mentioned doesn't go by its season.
     if needs_season(weeks, open, day, today) and find_day(changed, day) is none { needed.push(day) }
-  }
-
-  prove every day in needed {
-    every last: Int {
-      if day <= last { could_bear_on(weeks, today, last, []) }
-    }
-  } by {
-    later_end_bears_too(weeks, today, day, last, [])
   }
 
   weeks.since(today, needed)
@@ -192,15 +179,6 @@ fn dates_with_cuts(
 
   var found = List<Exception>()
   for day in today - days_per_week..today {
-    invariant every change in found {
-      changed.has(change) and has_reason(change, told, changed, open, today)
-    }
-
-    invariant every on in today - days_per_week..day {
-      needs_no_date(told, changed, open, on, today)
-        or any change in found { has_cut(change, told, changed, open, on, today) }
-    }
-
     if date_with_cut(told, changed, open, day, today) is some(change) { found.push(change) }
   }
 
@@ -377,11 +355,6 @@ fn ranges_left(changed: [Exception], needed: [Exception], today: Int) -> List<Ex
     first <= day or ranges.any(days => days.start <= day < days.end)
   })
 
-  prove every day: Int {
-    is_replaced(kept, day)
-      == (is_replaced(changed, day) and (first <= day or runs.covers(ranges, day)))
-  }
-
   proof ranges_stay_whole(kept, changed, needed, ranges, first, today)
   kept
 }
@@ -394,8 +367,6 @@ fn range_around(changed: [Exception], day: Int) -> Run {
   at = find_day(changed, day) else return Run { start: day, end: day + 1 }
   var first = at, last = at
   while first > 0 and are_in_one_range(changed[first - 1], changed[first]) {
-    invariant day_of_date(changed[first].date) <= day
-
     // The dates from here to the day are all in its range.
     invariant every on in day_of_date(changed[first].date)..day { runs_on(changed, on) }
 

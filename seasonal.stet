@@ -89,7 +89,6 @@ pub fn clauses(weeks: Weeks, words: Wording) -> List<SeasonClause> {
       and any period in weeks.periods { period.week == entries[i].key }
   } by {
     group_has_its_dates(one, entries[i].key, entries[i].value, weeks)
-    prove weeks.periods.has(entries[i].value[0]) and entries[i].value[0].week == entries[i].key
   }
 
   prove every j, one in all {

@@ -129,7 +129,6 @@ pub fn Timeline.has_run(self, minutes: Run) -> Bool {
   claim result == is_stretch(minutes.start, minutes.end, at => @has(at))
 
   run = @run_at(minutes.start) else return false
-  proof run_is_stretch(self, run)
   run == minutes
 }
 

@@ -128,7 +128,6 @@ proof fn clauses_keep_schedule(
       open,
       usual,
     )
-    prove changes.has_long(weeks, exceptions, start, end)
     clauses_keep_opening(description, weeks, changed, start, end)
   }
 
@@ -528,6 +527,8 @@ proof fn clauses_are_current(
     }
   } by {
     past.is_whole_range(description.dated, rest.changed, one, range)
+
+    // So its last date ends a range, and bears on today as a season's does.
     bears_on_today(weeks, intervals, today, meaning.day_of_date(range.last), one.spans, usual)
   }
 }

@@ -176,7 +176,6 @@ proof fn right_on_day(
           days.end + margin,
           at => is_open(weeks, exceptions, at),
         ) by {
-      runs.has_gaps_around(nearby, days)
       quiet_around(weeks, exceptions, nearby, days.start - 1)
       quiet_around(weeks, exceptions, nearby, days.end)
     }

@@ -207,9 +207,6 @@ proof fn spans_bear_on_today(weeks: Weeks, day: Int, today: Int) {
         could_bear_on(weeks, today, day, [])
       }
     }
-  } by {
-    prove meaning.reaches(day, [], start)
-    cases end - start > minutes_per_day
   }
 }
 

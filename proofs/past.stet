@@ -166,10 +166,7 @@ pub proof fn is_whole_range(
   prove not dated.has_day(one.dates, first - 1) and not dated.has_day(one.dates, last + 1)
   prove meaning.is_in_calendar(first) and meaning.is_in_calendar(last)
 
-  prove not changes.gives(changed, first - 1, one.spans)
-  prove every day in first..last + 1 { changes.gives(changed, day, one.spans) } by {
-    prove dated.has_day(one.dates, day)
-  }
+  prove every day in first..last + 1 { changes.gives(changed, day, one.spans) }
 }
 
 pub spec fn has_range(changed: [Exception], range: DateRange, spans: [Span]) -> Bool {

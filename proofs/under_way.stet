@@ -223,7 +223,6 @@ proof fn night_has_minute(told: Weeks, today: Int, start: Int, end: Int, minute:
   claim told.belongs_to(today - 1, minute)
 
   prove day_of_minute(minute) == today
-  prove meaning.is_in_last_night(minute, at => told.has(today - 1, at))
 }
 
 proof fn loses_no_minute(
@@ -301,9 +300,7 @@ pub proof fn keeps_opening_under_way(
   if changed.first_where(each => day_of_date(each.date) == day) is some(change) {
     prove meaning.has_span(change.spans, day, start, end)
     closing_stays(rest, weeks, changed, today, change)
-    if rest.changed.has(change) {
-      prove changes.tells_span(rest.changed, rest.weeks, start, end)
-    } else {
+    if not rest.changed.has(change) {
       prove not is_replaced(rest.changed, day)
       prove not changes.is_open(weeks, changed, end)
       prove not spans_have(change.spans, day, end)
@@ -340,7 +337,6 @@ pub proof fn keeps_leftover(
     or rest.leaves_to_weeks(weeks, exceptions, today, minute)
 
   if meaning.is_given(rest.changed, minute) { return }
-  prove meaning.is_given(changed, minute)
   if changed.first_where(each => spans_have(each.spans, day_of_date(each.date), minute))
       is some(change) {
     time.epoch_day_round_trip(change.date)
@@ -360,7 +356,6 @@ pub proof fn keeps_leftover(
         }
       }
     } by {
-      prove is_under_way(weeks, exceptions, start, end, today)
       prove changes.tells_night(changed, weeks, start, end)
         or changes.tells_long(changed, weeks, start, end)
       prove not is_replaced(rest.changed, day_of_minute(start))
@@ -392,8 +387,6 @@ proof fn is_in_an_opening(weeks: Weeks, exceptions: [Exception], minute: Int) {
         and (changes.has_night(weeks, exceptions, start, end)
           or changes.has_long(weeks, exceptions, start, end))
     }
-  } by {
-    cases meaning.is_in_last_night(minute, at => changes.is_open(weeks, exceptions, at))
   }
 }
 

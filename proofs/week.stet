@@ -102,6 +102,4 @@ pub proof fn has_no_long_span_at(week: Week, minute: Int) {
 pub proof fn stretch_is_under_a_week(week: Week, start: Int, end: Int) {
   require meaning.is_stretch(start, end, at => week.has(at))
   claim end - start < minutes_per_week
-
-  prove not week.has(start - 1 + minutes_per_week)
 }

@@ -84,13 +84,6 @@ proof fn weeks_stand_for_seasons(
       if period.has(day) { period.week == weeks.week_of(day) }
     }
 
-    prove every season in seasons {
-      if meaning.gives_week(season, day) { is_week_of(weeks.week_of(day), season.intervals) }
-    }
-
-    prove weeks.week_of(day) == weeks.usual
-      or any season in seasons { meaning.gives_week(season, day) }
-
     week_has_minute(weeks.week_of(day), intervals, seasons, day, at)
   }
 }
@@ -108,12 +101,6 @@ proof fn week_has_minute(
 
   require is_week_of(week, intervals) or any season in seasons { meaning.gives_week(season, day) }
   claim week.has(minute) == week_has(intervals, seasons, day, minute)
-
-  within = minute.floor_mod(minutes_per_week)
-  prove is_usually_open(intervals, minute) == is_usually_open(intervals, within)
-  prove every season in seasons {
-    is_usually_open(season.intervals, minute) == is_usually_open(season.intervals, within)
-  }
 }
 
 // However the seasons were written, the same week on every date gives the same periods.
