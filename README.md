@@ -117,6 +117,12 @@ fn main() {
   13th, and a longer span until its last day, unless the weekly hours tell the same end for it. So is
   "12 January 2027 closed" if that night usually runs past midnight, and a season whose last night ends
   today at another time than the usual one would.
+- **People read a long weekly span whole,** from the day that it starts on. So a range also stays if
+  such a span would otherwise start on one of its dates, and promise a closed minute from today on. With
+  "Friday 18:00–Monday 06:00" and the rest of that weekend closed, "24 December 2027 18:00–24:00" is told
+  until the 27th. That goes for the usual week's spans, and those of a season that's still told.
+- **A season stays for an opening that's under way,** if it has that opening's first day and the usual
+  week wouldn't tell the same end. That's so even if today's week has the same span.
 - **What's refused stays the same,** even if the flaw is in the past.
 
 ## Changing a long opening once
@@ -200,6 +206,8 @@ hours.
 - **What an exception or a season's edge leaves of a long span is in dated clauses,** every open minute
   of it. An edge doesn't cut a span that both weeks have, and a week's whole days, as in "Monday to
   Friday 24 hours", aren't a long span.
+- **A long weekly span can be read whole.** If it has a minute that's closed, then a dated clause has its
+  first date, or has its start in an earlier date's span.
 - **Equal hours are told together.** No two clauses of one week have the same hours, and nor do two
   dated ones. No two seasons' clauses have the same week, and none has the usual one. No weekday is told
   twice in a week, and no date twice among the seasons, or among the dated clauses.
@@ -207,9 +215,11 @@ hours.
   two ranges, or has hours that are new or left of a long span that's cut. Hours that an earlier date's
   long span already tells don't count.
 
-**If you pass today's date, those proofs start at today.** The minutes are proved from then on, and so
-are the openings that start then or later. How an opening that's already under way is told isn't proved,
-and nor is the rule about what's left of a long span.
+**If you pass today's date, those proofs start at today.** They cover the minutes from then on, open or
+closed, and the openings that start then or later. A night or a long opening that's already under way is
+proved to be one span under its first day, up to its end, apart from the same three kinds. If its date
+has been left out, a weekly span tells it, and may give another start. That's the one case where what's
+left of a long span, from today on, isn't in a dated clause.
 
 These are proved of the whole call:
 - **The same words.** It doesn't matter how you split, repeat or order your intervals, seasons and
@@ -220,7 +230,8 @@ These are proved of the whole call:
   dates and spans, though `first_weekday` can reorder the weekly clauses and their days.
 - **Today's date only leaves things out.** The weekly clauses are the same, and each range that's told
   has the ends and the hours that it has without it. Every range that ends today or later is told. None
-  is told that ended before yesterday, unless it has a span that runs into today.
+  is told that ended before yesterday, unless it has a span that runs into today, or lasts until the
+  start of a long weekly span that does.
 - **What's refused.** It fails for just these reasons, in this order, whatever today's date is:
   - `BadWording`, when its check of the templates fails. That check is only tested.
   - `BadSeason`, with the reason and date given under "Seasons".
@@ -246,9 +257,8 @@ short, often touch, and lie among the exceptions.
   starting on each day, and on both sides of a tie.
 - Leaving out a date would change the minutes, unless it starts a long span, joins two ranges, or has
   hours that an edge joins or a cut leaves.
-- With today's date, a night or a dated span that's under way is still told under its first day, up to
-  its end. A range that has ended, even yesterday, stays only for that or for the minutes from today on.
-  A long weekly span isn't tested, and can lose its first day if that was in a season that has ended.
+- A range that has ended, even yesterday, stays only for the minutes from today on, for an opening that's
+  under way, or for a long weekly span that would promise a closed minute.
 - The three kinds of long opening that the proof leaves out are told a day at a time.
 - The order of the clauses, and of their weekdays.
 - `Span.parse`, and which templates are refused.
