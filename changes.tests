@@ -1,13 +1,10 @@
 // December 24 and 31, 2027 are Fridays.
-import ./helpers { all_week, exceptions, on, season, workdays }
+import ./helpers { all_week, bar, exceptions, office, on, season, window, workdays }
 import ./schedule { Interval, Season }
 
 fn found(usual: [Interval], given: [Str], seasons: [Season] = []) -> List<Exception> {
   find(Weeks.new(usual, seasons), exceptions(given))
 }
-
-fn office() -> List<Interval> { on(workdays, "09:00-17:00") }
-fn bar() -> List<Interval> { on(all_week, "18:00-02:00") }
 
 test "a date's spans are joined, however many entries they came in" {
   given = ["2027-12-31", "2027-12-24 10:00-12:00", "2027-12-24", "2027-12-24 09:00-10:00"]
@@ -29,7 +26,7 @@ test "closing a day in a longer span closes it from midnight to midnight" {
   expect found(on(all_week, "00:00-24:00"), ["2027-12-25"]) == exceptions(["2027-12-25"])
   expect found(on("fri", "08:00-08:01+1"), ["2027-12-25"])
     == exceptions(["2027-12-24 08:00-24:00", "2027-12-25"])
-  expect found(on("fri", "18:00-06:00+3"), ["2027-12-25"])
+  expect found(window(), ["2027-12-25"])
     == exceptions(["2027-12-24 18:00-24:00", "2027-12-25", "2027-12-26 00:00-06:00+1"])
 }
 
@@ -66,7 +63,7 @@ test "usual hours can carry an opening on for most of a week, each way" {
 
 test "a date that ends a usual long span repeats its part of it" {
   given = ["2027-12-27 00:00-06:00 09:00-12:00"]
-  expect found(on("fri", "18:00-06:00+3"), given) == exceptions(given)
+  expect found(window(), given) == exceptions(given)
 }
 
 test "whole dates are told one by one" {
@@ -107,8 +104,8 @@ test "the first and last dates of the calendar can be exceptions" {
 test "hours that would need a date outside the calendar are refused" {
   expect found(bar(), ["0000-01-01 02:00-06:00"]) fails OutsideCalendar {}
   expect found(bar(), ["9999-12-31 20:00-04:00+2"]) fails OutsideCalendar {}
-  expect found(on("fri", "18:00-06:00+3"), ["0000-01-03 00:00-09:00"]) fails OutsideCalendar {}
-  expect found(on("fri", "18:00-06:00+3"), ["9999-12-31 20:00-24:00"]) fails OutsideCalendar {}
+  expect found(window(), ["0000-01-03 00:00-09:00"]) fails OutsideCalendar {}
+  expect found(window(), ["9999-12-31 20:00-24:00"]) fails OutsideCalendar {}
   expect found(on("fri", "18:00-22:00+1"), ["9999-12-31"]) fails OutsideCalendar {}
   expect "{OutsideCalendar {}}".ends_with("outside the years 0 to 9999")
 }
@@ -125,8 +122,6 @@ test "hours that join across an edge are told under the date that they start on"
   expect found(office(), [], [season("2027-12-01 2027-12-30", on(all_week, "22:00-09:00"))])
     == exceptions(["2027-12-30 22:00-17:00"])
 }
-
-fn window() -> List<Interval> { on("fri", "18:00-06:00+3") }
 
 test "what an edge leaves of either week's long span is told, even if it's whole days" {
   expect found(window(), [], [season("2027-12-25 2027-12-26", office())])

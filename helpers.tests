@@ -1,6 +1,9 @@
-// Short ways to write a schedule in a test.
+// Short ways to write a schedule in a test, and the schedules that many tests use.
 import time
 import ./schedule { Exception, Interval, Season, Span, Weekday }
+
+pub const workdays = "mon tue wed thu fri"
+pub const all_week = "mon tue wed thu fri sat sun"
 
 // Reads spans such as "09:00-12:00 13:00-17:00".
 pub fn spans(text: Str) -> List<Span> {
@@ -34,5 +37,11 @@ pub fn season(dates: Str, intervals: [Interval] = []) -> Season {
   Season { first: date(first), last: date(last), intervals }
 }
 
-pub const workdays = "mon tue wed thu fri"
-pub const all_week = "mon tue wed thu fri sat sun"
+pub fn office() -> List<Interval> { on(workdays, "09:00-17:00") }
+pub fn bar() -> List<Interval> { on(all_week, "18:00-02:00") }
+
+// A maintenance window, from Friday evening to Monday morning.
+pub fn window() -> List<Interval> { on("fri", "18:00-06:00+3") }
+
+// The office's earlier hours.
+pub fn summer() -> Season { season("2027-07-01 2027-08-31", on(workdays, "08:00-14:00")) }

@@ -1,5 +1,5 @@
 import time
-import ./helpers { all_week, date, exceptions, on, season, workdays }
+import ./helpers { all_week, date, exceptions, office, on, season, window, workdays }
 
 test "the clauses are joined into one text" {
   given = on("mon tue wed thu fri", "13:00-17:00 09:00-12:00") + on("sat", "22:00-02:00")
@@ -17,7 +17,7 @@ test "a flawed wording is refused, even if this schedule wouldn't need that temp
 
 test "dates follow the usual week" {
   given = exceptions(["2027-12-31 09:00-12:00", "2027-12-27", "2027-12-24 09:00-12:00"])
-  expect describe(on(workdays, "09:00-17:00"), given).text
+  expect describe(office(), given).text
     == "Monday to Friday 09:00–17:00; 24 December and 31 December 2027 09:00–12:00; "
       + "27 December 2027 closed"
 }
@@ -58,20 +58,19 @@ fn dates_told(days: Str, usual: Str, given: Str) -> Text {
   description.dated.map(clause => clause.text).join("; ")
 }
 
-fn weekend_window(given: Str) -> Text { dates_told("fri", "18:00-06:00+3", given) }
+fn window_dates(given: Str) -> Text { dates_told("fri", "18:00-06:00+3", given) }
 
 test "an exception on a long opening's first date leaves its later dates open" {
-  expect weekend_window("2027-12-24")
+  expect window_dates("2027-12-24")
     == "24 December 2027 closed; 25 December 2027 00:00–27 December 2027 06:00"
-  expect weekend_window("2027-12-24 18:00-06:00+2") == ""
+  expect window_dates("2027-12-24 18:00-06:00+2") == ""
   expect dates_told("mon", "08:00-08:00+5", "2027-12-20")
     == "20 December 2027 closed; 21 December 2027 00:00–25 December 2027 08:00"
 }
 
 test "a weekend window can be canceled once, or ended on Sunday, as README.md shows" {
-  expect weekend_window("2027-12-24,2027-12-25,2027-12-26,2027-12-27")
-    == "24–27 December 2027 closed"
-  expect weekend_window("2027-12-26 00:00-06:00,2027-12-27")
+  expect window_dates("2027-12-24,2027-12-25,2027-12-26,2027-12-27") == "24–27 December 2027 closed"
+  expect window_dates("2027-12-26 00:00-06:00,2027-12-27")
     == "24 December 2027 18:00–26 December 2027 06:00; 26 December 2027 00:00–06:00; "
       + "27 December 2027 closed"
 }
@@ -91,7 +90,7 @@ test "the end of a long span is told, whether exceptions or a season close the r
     ([season("2027-12-24 2027-12-26")], []),
   )
 
-  expect describe_with_seasons(on("fri", "18:00-06:00+3"), seasons, given).text
+  expect describe_with_seasons(window(), seasons, given).text
     == "Friday 18:00–Monday 06:00; 24–26 December 2027 closed; 27 December 2027 00:00–06:00"
 }
 
@@ -106,7 +105,7 @@ test "a date can be closed while the night before runs into it" {
 }
 
 fn dates_at_an_office(given: [Exception]) -> List<Text> {
-  describe(on(workdays, "09:00-17:00"), given).dated.map(clause => clause.text)
+  describe(office(), given).dated.map(clause => clause.text)
 }
 
 test "a closure runs on through days that are closed anyway" {

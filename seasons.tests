@@ -1,13 +1,9 @@
 // Seasons, as a caller sees them.
-import ./helpers { all_week, date, exceptions, on, season, spans, workdays }
+import ./helpers { all_week, date, exceptions, office, on, season, spans, summer, window, workdays }
 import ./hours {
   BadWording, DateRange, Exception, Interval, OutsideCalendar, Season, WeeklyClause, Wording,
   describe, describe_with_seasons,
 }
-
-fn office() -> List<Interval> { on(workdays, "09:00-17:00") }
-fn summer() -> Season { season("2027-07-01 2027-08-31", on(workdays, "08:00-14:00")) }
-fn window() -> List<Interval> { on("fri", "18:00-06:00+3") }
 
 const with_summer =
   "Monday to Friday 09:00–17:00; 1 July to 31 August 2027 (Monday to Friday 08:00–14:00)"
@@ -117,17 +113,17 @@ test "what an edge leaves of a long span is told under its dates" {
       + "24 December 2027 18:00–25 December 2027 24:00"
 }
 
-fn on_a_sign(seasons: [Season], closed: [Str]) -> Text {
+fn seasons_on_a_sign(seasons: [Season], closed: [Str]) -> Text {
   words = Wording { with_year: `{dates}` }
   describe_with_seasons(office(), seasons, exceptions(closed), words).text
 }
 
 test "a season's dates count toward needed years" {
-  expect on_a_sign([summer()], ["2028-06-30"])
+  expect seasons_on_a_sign([summer()], ["2028-06-30"])
     == "Monday to Friday 09:00–17:00; 1 July to 31 August (Monday to Friday 08:00–14:00); "
       + "30 June closed"
-  expect on_a_sign([summer()], ["2028-07-03"]) == with_summer + "; 3 July 2028 closed"
-  expect on_a_sign([Season { ..summer(), last: date("2028-07-01") }], [])
+  expect seasons_on_a_sign([summer()], ["2028-07-03"]) == with_summer + "; 3 July 2028 closed"
+  expect seasons_on_a_sign([Season { ..summer(), last: date("2028-07-01") }], [])
     .contains("; 1 July 2027 to 1 July 2028 (")
 }
 

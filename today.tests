@@ -1,5 +1,5 @@
 // Passing today's date, as a caller sees it.
-import ./helpers { all_week, date, exceptions, on, season, workdays }
+import ./helpers { all_week, bar, date, exceptions, office, on, season, summer, window, workdays }
 import ./hours {
   BadSeason, Description, Exception, Interval, OutsideCalendar, Season, describe,
   describe_with_seasons,
@@ -7,9 +7,6 @@ import ./hours {
 
 const usually = "Monday to Friday 09:00–17:00"
 const in_summer = "1 July to 31 August 2027 (Monday to Friday 08:00–14:00)"
-
-fn office() -> List<Interval> { on(workdays, "09:00-17:00") }
-fn summer() -> Season { season("2027-07-01 2027-08-31", on(workdays, "08:00-14:00")) }
 
 fn holidays(today: Str) -> Text {
   closed = exceptions(["2026-12-25", "2027-01-01", "2027-03-26", "2027-12-27"])
@@ -113,7 +110,6 @@ fn still_told(usual: [Interval], seasons: [Season], given: Str, today: Str) -> T
   (told.seasons.map(clause => clause.text) + told.dated.map(clause => clause.text)).join("; ")
 }
 
-fn bar() -> List<Interval> { on(all_week, "18:00-02:00") }
 fn bar_on_the_13th(given: Str) -> Text { still_told(bar(), [], given, "2027-01-13") }
 
 // Yesterday stays just if its night ends at another time than the usual one would.
@@ -127,12 +123,10 @@ test bar_on_the_13th {
   "2027-01-12,2027-01-13 00:00-03:00" => "13 January 2027 00:00–03:00"
 }
 
-fn weekend_window(given: Str, today: Str) -> Text {
-  still_told(on("fri", "18:00-06:00+3"), [], given, today)
-}
+fn window_as_of(given: Str, today: Str) -> Text { still_told(window(), [], given, today) }
 
 // A long span stays until it's over, unless the weekly one tells the rest of it.
-test weekend_window {
+test window_as_of {
   "2027-12-24 18:00-09:00+3", "2027-12-27" => "24 December 2027 18:00–27 December 2027 09:00"
   "2027-12-24 18:00-09:00+3", "2027-12-28" => ""
   "2027-12-24 20:00-06:00+3", "2027-12-25" => ""
@@ -143,8 +137,7 @@ test weekend_window {
 test "a long span stays if its later dates would tell it in pieces, or lose part of it" {
   given =
     each("2027-12-26 00:00-06:00,2027-12-27", "2027-12-24 20:00-06:00+3,2027-12-27 09:00-12:00")
-  expect weekend_window(given, each("2027-12-25", "2027-12-26"))
-    == weekend_window(given, "2027-12-01")
+  expect window_as_of(given, each("2027-12-25", "2027-12-26")) == window_as_of(given, "2027-12-01")
 }
 
 fn bar_after_july(hours: Str, given: Str) -> Text {
@@ -168,7 +161,7 @@ test "today can be the first or the last date of the calendar" {
 
 test "a long span stays if the weekly ones would be cut at an edge" {
   longer = [season("2027-12-25 2028-01-20", on("fri", "18:00-09:00+3"))]
-  expect still_told(on("fri", "18:00-06:00+3"), longer, "", "2027-12-26")
+  expect still_told(window(), longer, "", "2027-12-26")
     .contains("; 24 December 2027 18:00–27 December 2027 09:00")
 }
 
@@ -187,8 +180,6 @@ test "the first day of a long span stays while the span would run into a closed 
   expect still_told(on("fri", "18:00-22:00+1"), [], "2027-12-25", "2027-12-25")
     == "24 December 2027 18:00–24:00; 25 December 2027 closed"
 }
-
-fn window() -> List<Interval> { on("fri", "18:00-06:00+3") }
 
 test "a season that's still told keeps the date that cuts its long span" {
   july = [season("2027-07-01 2027-07-31", window())]
@@ -255,6 +246,6 @@ test "the night before a cut span goes if the span's own date stays" {
 
 test "a range stays whole if a cut span would start in the middle of it" {
   given = "2027-12-23 10:00-12:00,2027-12-24 10:00-12:00,2027-12-25 10:00-12:00,2027-12-27"
-  expect weekend_window(given, "2027-12-27")
+  expect window_as_of(given, "2027-12-27")
     == "23–25 December 2027 10:00–12:00; 27 December 2027 closed"
 }

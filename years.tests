@@ -1,22 +1,22 @@
 // A wording with no year gets one when its dates need it.
 import time
-import ./helpers { date, exceptions, on, workdays }
+import ./helpers { date, exceptions, office, on, workdays }
 import ./hours { BadWording, Exception, Wording, describe }
 import ./model { Schedule }
 
 const no_year = Wording { with_year: `{dates}` }
 
-fn on_a_sign(given: [Exception], words: Wording = no_year) -> Text {
-  text = describe(on(workdays, "09:00-17:00"), given, words).text
+fn dates_on_a_sign(given: [Exception], words: Wording = no_year) -> Text {
+  text = describe(office(), given, words).text
   text.strip_prefix("Monday to Friday 09:00–17:00; ") else panic("{text} lacks the usual hours")
 }
 
 fn closure(first: Str, last: Str) -> Text {
-  on_a_sign(date(first).through(date(last)).map(date => Exception { date }))
+  dates_on_a_sign(date(first).through(date(last)).map(date => Exception { date }))
 }
 
 test "the same day of two years is told with its years" {
-  expect on_a_sign(exceptions(["2027-12-27", "2028-12-27 10:00-12:00"]))
+  expect dates_on_a_sign(exceptions(["2027-12-27", "2028-12-27 10:00-12:00"]))
     == "27 December 2027 closed; 27 December 2028 10:00–12:00"
 }
 
@@ -25,10 +25,10 @@ test closure {
   "2027-12-24", "2028-01-03" => "24 December to 3 January closed"
 }
 
-fn closed(dates: Str) -> Text { on_a_sign(exceptions(dates.words().list())) }
+fn closed_on_a_sign(dates: Str) -> Text { dates_on_a_sign(exceptions(dates.words().list())) }
 
 // December 25, 2027 is a Saturday, so it isn't named.
-test closed {
+test closed_on_a_sign {
   "2027-03-01 2028-02-29" => "1 March and 29 February closed"
   "2027-03-01 2028-03-01" => "1 March 2027 and 1 March 2028 closed"
   "2028-02-29 2029-02-28" => "29 February and 28 February closed"
@@ -38,12 +38,12 @@ test closed {
   "0000-01-04 9999-12-28" => "4 January 0000 and 28 December 9999 closed"
 }
 
-fn dates_alone(given: Str) -> Text {
+fn dates_alone_on_a_sign(given: Str) -> Text {
   describe([], exceptions(given.split(',').list()), no_year).text
 }
 
 // A span's last day counts only where it's named.
-test dates_alone {
+test dates_alone_on_a_sign {
   "2027-06-01 09:00-17:00+366"                        => "1 June 2027 09:00–1 June 2028 17:00"
   "2027-06-01 09:00-24:00+365"                        => "1 June 09:00–31 May 24:00"
   "2027-06-01 09:00-17:00,2028-05-31 08:00-08:00+1"   => "1 June 2027 09:00–17:00; 31 May 2028 08:00–1 June 2028 08:00"
@@ -54,7 +54,7 @@ test dates_alone {
 
 test "the needed year has a template of its own" {
   given = exceptions(["2027-03-26", "2027-05-03", "2028-04-14 09:00-12:00"])
-  expect on_a_sign(given, Wording { ..no_year, with_needed_year: `{dates} ({year})` })
+  expect dates_on_a_sign(given, Wording { ..no_year, with_needed_year: `{dates} ({year})` })
     == "26 March and 3 May (2027) closed; 14 April (2028) 09:00–12:00"
 }
 
@@ -68,7 +68,7 @@ test "that template has to have the year, whatever the schedule" {
 
 fn closed_as_of(dates: Str, today: Str) -> Text {
   given = exceptions(dates.words().list())
-  describe(on(workdays, "09:00-17:00"), given, no_year, date(today)).text
+  describe(office(), given, no_year, date(today)).text
 }
 
 // Today counts as a date that's named, and those that are left out don't.
@@ -136,6 +136,6 @@ test "a wording that has a year never uses the needed one" (seed: u64, is_in_dat
 test "a year in `range_in_month` alone doesn't keep the other dates from getting theirs" {
   words = Wording { ..no_year, range_in_month: `{first}–{last} {month} {year}` }
   given = exceptions(["2027-12-27", "2028-12-27", "2028-12-28"])
-  expect on_a_sign(given, words)
-    == on_a_sign(given, Wording { ..words, with_year: words.with_needed_year })
+  expect dates_on_a_sign(given, words)
+    == dates_on_a_sign(given, Wording { ..words, with_year: words.with_needed_year })
 }
