@@ -26,13 +26,13 @@ test "a schedule can have dates alone" {
   expect describe([], exceptions(["2027-03-06 22:00-02:00"])).text == "6 March 2027 22:00–02:00"
 }
 
-fn dates_alone(given: Str) -> Text { describe([], exceptions(given.split(',').list())).text }
+fn dates_alone(given: [Str]) -> Text { describe([], exceptions(given)).text }
 
 test dates_alone {
-  "2027-12-31 18:00-06:00+2"                          => "31 December 2027 18:00–2 January 2028 06:00"
-  "2027-12-24 18:00-24:00+1"                          => "24 December 2027 18:00–25 December 2027 24:00"
-  "2027-03-06 20:00-04:00+2,2027-04-03 20:00-04:00+2" => "6 March and 3 April 2027 20:00–04:00 2 days later"
-  "9999-12-31 08:00-08:00+1"                          => "31 December 9999 08:00–08:00 the next day"
+  ["2027-12-31 18:00-06:00+2"]                             => "31 December 2027 18:00–2 January 2028 06:00"
+  ["2027-12-24 18:00-24:00+1"]                             => "24 December 2027 18:00–25 December 2027 24:00"
+  ["2027-03-06 20:00-04:00+2", "2027-04-03 20:00-04:00+2"] => "6 March and 3 April 2027 20:00–04:00 2 days later"
+  ["9999-12-31 08:00-08:00+1"]                             => "31 December 9999 08:00–08:00 the next day"
 }
 
 test "a long span is told whole under its first date, even if usual hours have part of it" {
@@ -53,35 +53,36 @@ test "a long span is told whole under its first date, even if usual hours have p
   expect description.dated.map(clause => clause.text) == ["24 December 2027 {told}"]
 }
 
-fn dates_told(days: Str, usual: Str, given: Str) -> Text {
-  description = describe(on(days, usual), exceptions(given.split(',').list()))
+fn dates_told(days: Str, usual: Str, given: [Str]) -> Text {
+  description = describe(on(days, usual), exceptions(given))
   description.dated.map(clause => clause.text).join("; ")
 }
 
-fn window_dates(given: Str) -> Text { dates_told("fri", "18:00-06:00+3", given) }
+fn window_dates(given: [Str]) -> Text { dates_told("fri", "18:00-06:00+3", given) }
 
 test "an exception on a long opening's first date leaves its later dates open" {
-  expect window_dates("2027-12-24")
+  expect window_dates(["2027-12-24"])
     == "24 December 2027 closed; 25 December 2027 00:00–27 December 2027 06:00"
-  expect window_dates("2027-12-24 18:00-06:00+2") == ""
-  expect dates_told("mon", "08:00-08:00+5", "2027-12-20")
+  expect window_dates(["2027-12-24 18:00-06:00+2"]) == ""
+  expect dates_told("mon", "08:00-08:00+5", ["2027-12-20"])
     == "20 December 2027 closed; 21 December 2027 00:00–25 December 2027 08:00"
 }
 
 test "a weekend window can be canceled once, or ended on Sunday, as README.md shows" {
-  expect window_dates("2027-12-24,2027-12-25,2027-12-26,2027-12-27") == "24–27 December 2027 closed"
-  expect window_dates("2027-12-26 00:00-06:00,2027-12-27")
+  expect window_dates(["2027-12-24", "2027-12-25", "2027-12-26", "2027-12-27"])
+    == "24–27 December 2027 closed"
+  expect window_dates(["2027-12-26 00:00-06:00", "2027-12-27"])
     == "24 December 2027 18:00–26 December 2027 06:00; 26 December 2027 00:00–06:00; "
       + "27 December 2027 closed"
 }
 
-fn from_friday(usual: Str, given: Str) -> Text { dates_told("fri", usual, given) }
+fn from_friday(usual: Str, given: [Str]) -> Text { dates_told("fri", usual, given) }
 
 // All that's left of a long span is told, before the cut and after it.
 test from_friday {
-  "18:00-22:00+1", "2027-12-24" => "24 December 2027 closed; 25 December 2027 00:00–22:00"
-  "18:00-22:00+1", "2027-12-25" => "24 December 2027 18:00–24:00; 25 December 2027 closed"
-  "18:00-24:00+2", "2027-12-24" => "24 December 2027 closed; 25–26 December 2027 24 hours"
+  "18:00-22:00+1", ["2027-12-24"] => "24 December 2027 closed; 25 December 2027 00:00–22:00"
+  "18:00-22:00+1", ["2027-12-25"] => "24 December 2027 18:00–24:00; 25 December 2027 closed"
+  "18:00-24:00+2", ["2027-12-24"] => "24 December 2027 closed; 25–26 December 2027 24 hours"
 }
 
 test "the end of a long span is told, whether exceptions or a season close the rest" {
@@ -95,12 +96,12 @@ test "the end of a long span is told, whether exceptions or a season close the r
 }
 
 test "a week's whole days aren't a long span, and nor is one of just 24 hours" {
-  expect dates_told(workdays, "00:00-24:00", "2027-12-22") == "22 December 2027 closed"
-  expect from_friday("20:00-20:00+1", "2027-12-24") == "24 December 2027 closed"
+  expect dates_told(workdays, "00:00-24:00", ["2027-12-22"]) == "22 December 2027 closed"
+  expect from_friday("20:00-20:00+1", ["2027-12-24"]) == "24 December 2027 closed"
 }
 
 test "a date can be closed while the night before runs into it" {
-  expect dates_told("fri", "21:00-23:00", "2027-12-23 20:00-20:00+1,2027-12-24")
+  expect dates_told("fri", "21:00-23:00", ["2027-12-23 20:00-20:00+1", "2027-12-24"])
     == "23 December 2027 20:00–24 December 2027 20:00; 24 December 2027 closed"
 }
 

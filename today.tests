@@ -104,64 +104,66 @@ test "a date stays while its span runs into today" {
 }
 
 // Returns what follows the weekly clauses.
-fn still_told(usual: [Interval], seasons: [Season], given: Str, today: Str) -> Text {
-  dates = exceptions(given.split(',').filter(text => not text.is_empty()))
-  told = describe_with_seasons(usual, seasons, dates, today: date(today))
+fn still_told(usual: [Interval], seasons: [Season], given: [Str], today: Str) -> Text {
+  told = describe_with_seasons(usual, seasons, exceptions(given), today: date(today))
   (told.seasons.map(clause => clause.text) + told.dated.map(clause => clause.text)).join("; ")
 }
 
-fn bar_on_the_13th(given: Str) -> Text { still_told(bar(), [], given, "2027-01-13") }
+fn bar_on_the_13th(given: [Str]) -> Text { still_told(bar(), [], given, "2027-01-13") }
 
 // Yesterday stays just if its night ends at another time than the usual one would.
 test bar_on_the_13th {
-  "2027-01-12"                        => "12 January 2027 closed"
-  "2027-01-08,2027-01-11,2027-01-12"  => "11–12 January 2027 closed"
-  "2027-01-12 18:00-01:00"            => "12 January 2027 18:00–01:00"
-  "2027-01-12 18:00-04:00"            => "12 January 2027 18:00–04:00"
-  "2027-01-12 20:00-02:00"            => ""
-  "2027-01-11 18:00-04:00"            => ""
-  "2027-01-12,2027-01-13 00:00-03:00" => "13 January 2027 00:00–03:00"
+  ["2027-01-12"]                             => "12 January 2027 closed"
+  ["2027-01-08", "2027-01-11", "2027-01-12"] => "11–12 January 2027 closed"
+  ["2027-01-12 18:00-01:00"]                 => "12 January 2027 18:00–01:00"
+  ["2027-01-12 18:00-04:00"]                 => "12 January 2027 18:00–04:00"
+  ["2027-01-12 20:00-02:00"]                 => ""
+  ["2027-01-11 18:00-04:00"]                 => ""
+  ["2027-01-12", "2027-01-13 00:00-03:00"]   => "13 January 2027 00:00–03:00"
 }
 
-fn window_as_of(given: Str, today: Str) -> Text { still_told(window(), [], given, today) }
+fn window_as_of(given: [Str], today: Str) -> Text { still_told(window(), [], given, today) }
 
 // A long span stays until it's over, unless the weekly one tells the rest of it.
 test window_as_of {
-  "2027-12-24 18:00-09:00+3", "2027-12-27" => "24 December 2027 18:00–27 December 2027 09:00"
-  "2027-12-24 18:00-09:00+3", "2027-12-28" => ""
-  "2027-12-24 20:00-06:00+3", "2027-12-25" => ""
-  "2027-12-24", "2027-12-26"               => "25 December 2027 00:00–27 December 2027 06:00"
-  "2027-12-20 18:00-24:00+1", "2027-12-22" => ""
+  ["2027-12-24 18:00-09:00+3"], "2027-12-27" => "24 December 2027 18:00–27 December 2027 09:00"
+  ["2027-12-24 18:00-09:00+3"], "2027-12-28" => ""
+  ["2027-12-24 20:00-06:00+3"], "2027-12-25" => ""
+  ["2027-12-24"], "2027-12-26"               => "25 December 2027 00:00–27 December 2027 06:00"
+  ["2027-12-20 18:00-24:00+1"], "2027-12-22" => ""
 }
 
 test "a long span stays if its later dates would tell it in pieces, or lose part of it" {
-  given =
-    each("2027-12-26 00:00-06:00,2027-12-27", "2027-12-24 20:00-06:00+3,2027-12-27 09:00-12:00")
+  given = each(
+    ["2027-12-26 00:00-06:00", "2027-12-27"],
+    ["2027-12-24 20:00-06:00+3", "2027-12-27 09:00-12:00"],
+  )
+
   expect window_as_of(given, each("2027-12-25", "2027-12-26")) == window_as_of(given, "2027-12-01")
 }
 
-fn bar_after_july(hours: Str, given: Str) -> Text {
+fn bar_after_july(hours: Str, given: [Str]) -> Text {
   still_told(bar(), [season("2027-07-01 2027-07-31", on(all_week, hours))], given, "2027-08-01")
 }
 
 // So does a season, unless its last date has hours of its own.
 test bar_after_july {
-  "20:00-04:00", ""                       => "1–31 July 2027 (every day 20:00–04:00)"
-  "12:00-22:00", ""                       => "1–31 July 2027 (every day 12:00–22:00)"
-  "20:00-02:00", ""                       => ""
-  "20:00-04:00", "2027-07-31"             => "31 July 2027 closed"
-  "20:00-04:00", "2027-07-31 18:00-02:00" => ""
+  "20:00-04:00", []                         => "1–31 July 2027 (every day 20:00–04:00)"
+  "12:00-22:00", []                         => "1–31 July 2027 (every day 12:00–22:00)"
+  "20:00-02:00", []                         => ""
+  "20:00-04:00", ["2027-07-31"]             => "31 July 2027 closed"
+  "20:00-04:00", ["2027-07-31 18:00-02:00"] => ""
 }
 
 test "today can be the first or the last date of the calendar" {
-  given = "0000-01-01,9999-12-30"
+  given = ["0000-01-01", "9999-12-30"]
   expect still_told(bar(), [], given, "0000-01-01") == "1 January 0000 and 30 December 9999 closed"
   expect still_told(bar(), [], given, "9999-12-31") == "30 December 9999 closed"
 }
 
 test "a long span stays if the weekly ones would be cut at an edge" {
   longer = [season("2027-12-25 2028-01-20", on("fri", "18:00-09:00+3"))]
-  expect still_told(window(), longer, "", "2027-12-26")
+  expect still_told(window(), longer, [], "2027-12-26")
     .contains("; 24 December 2027 18:00–27 December 2027 09:00")
 }
 
@@ -177,22 +179,22 @@ test "what's left of a long span is still told once its closed first day has gon
 }
 
 test "the first day of a long span stays while the span would run into a closed date" {
-  expect still_told(on("fri", "18:00-22:00+1"), [], "2027-12-25", "2027-12-25")
+  expect still_told(on("fri", "18:00-22:00+1"), [], ["2027-12-25"], "2027-12-25")
     == "24 December 2027 18:00–24:00; 25 December 2027 closed"
 }
 
 test "a season that's still told keeps the date that cuts its long span" {
   july = [season("2027-07-01 2027-07-31", window())]
-  expect still_told(bar(), july, "", each("2027-07-31", "2027-08-01"))
+  expect still_told(bar(), july, [], each("2027-07-31", "2027-08-01"))
     == "1–31 July 2027 (Friday 18:00–Monday 06:00; Tuesday to Thursday closed); "
       + "30 July 2027 18:00–31 July 2027 24:00"
-  expect still_told(bar(), july, "", "2027-08-02") == ""
+  expect still_told(bar(), july, [], "2027-08-02") == ""
 }
 
 const in_winter =
   "25 December 2027 to 31 January 2028 (Saturday and Sunday 09:00–17:00; Monday and Friday closed)"
 
-fn window_in_winter(given: Str, today: Str) -> Text {
+fn window_in_winter(given: [Str], today: Str) -> Text {
   still_told(
     window(),
     [season("2027-12-25 2028-01-31", on("sat sun", "09:00-17:00"))],
@@ -203,12 +205,12 @@ fn window_in_winter(given: Str, today: Str) -> Text {
 
 // The clause that has a cut span's start stays until the whole span would be over.
 test window_in_winter {
-  "", "2027-12-25"                         => "{in_winter}; 24 December 2027 18:00–24:00"
-  "", "2027-12-26"                         => "{in_winter}; 24 December 2027 18:00–24:00"
-  "", "2027-12-27"                         => "{in_winter}; 24 December 2027 18:00–24:00"
-  "", "2027-12-28"                         => in_winter
-  "2027-12-23 10:00-24:00+1", "2027-12-27" => "{in_winter}; 23 December 2027 10:00–24 December 2027 24:00"
-  "2027-12-23 10:00-24:00+1", "2027-12-28" => in_winter
+  [], "2027-12-25"                           => "{in_winter}; 24 December 2027 18:00–24:00"
+  [], "2027-12-26"                           => "{in_winter}; 24 December 2027 18:00–24:00"
+  [], "2027-12-27"                           => "{in_winter}; 24 December 2027 18:00–24:00"
+  [], "2027-12-28"                           => in_winter
+  ["2027-12-23 10:00-24:00+1"], "2027-12-27" => "{in_winter}; 23 December 2027 10:00–24 December 2027 24:00"
+  ["2027-12-23 10:00-24:00+1"], "2027-12-28" => in_winter
 }
 
 test "a season stays for an opening that's under way, even if today's week has the same span" {
@@ -219,9 +221,9 @@ test "a season stays for an opening that's under way, even if today's week has t
 
   usual = on("fri", "22:00-02:00")
   second = "25 December 2027 to 31 January 2028 (Wednesday 10:00–12:00; Friday 18:00–Monday 06:00)"
-  expect still_told(usual, seasons, "", each("2027-12-25", "2027-12-26", "2027-12-27"))
+  expect still_told(usual, seasons, [], each("2027-12-25", "2027-12-26", "2027-12-27"))
     == "3–24 December 2027 (Friday 18:00–Monday 06:00); {second}"
-  expect still_told(usual, seasons, "", "2027-12-28") == second
+  expect still_told(usual, seasons, [], "2027-12-28") == second
 }
 
 test "of two seasons that have ended, just the one with a cut span's first day stays" {
@@ -230,22 +232,27 @@ test "of two seasons that have ended, just the one with a cut span's first day s
     season("2027-12-25 2027-12-26", on("sat", "10:00-12:00")),
   ]
 
-  expect still_told(window(), seasons, "2027-12-27", "2027-12-27")
+  expect still_told(window(), seasons, ["2027-12-27"], "2027-12-27")
     == "1–24 December 2027 ({usually}; Saturday and Sunday closed); 27 December 2027 closed"
 
   // If that day has hours of its own, they stay in its season's place.
-  expect still_told(window(), seasons, "2027-12-24 09:00-12:00,2027-12-27", "2027-12-27")
+  expect still_told(window(), seasons, ["2027-12-24 09:00-12:00", "2027-12-27"], "2027-12-27")
     == "24 December 2027 09:00–12:00; 27 December 2027 closed"
 }
 
 test "the night before a cut span goes if the span's own date stays" {
-  given = "2027-12-23 22:00-09:00,2027-12-24,2027-12-26"
+  given = ["2027-12-23 22:00-09:00", "2027-12-24", "2027-12-26"]
   expect still_told(on("fri", "06:00-06:00+2"), [], given, "2027-12-26")
     == "24 December and 26 December 2027 closed"
 }
 
 test "a range stays whole if a cut span would start in the middle of it" {
-  given = "2027-12-23 10:00-12:00,2027-12-24 10:00-12:00,2027-12-25 10:00-12:00,2027-12-27"
+  given = [
+    "2027-12-23 10:00-12:00",
+    "2027-12-24 10:00-12:00",
+    "2027-12-25 10:00-12:00",
+    "2027-12-27",
+  ]
   expect window_as_of(given, "2027-12-27")
     == "23–25 December 2027 10:00–12:00; 27 December 2027 closed"
 }

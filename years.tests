@@ -25,31 +25,29 @@ test closure {
   "2027-12-24", "2028-01-03" => "24 December to 3 January closed"
 }
 
-fn closed_on_a_sign(dates: Str) -> Text { dates_on_a_sign(exceptions(dates.words().list())) }
+fn closed_on_a_sign(dates: [Str]) -> Text { dates_on_a_sign(exceptions(dates)) }
 
 // December 25, 2027 is a Saturday, so it isn't named.
 test closed_on_a_sign {
-  "2027-03-01 2028-02-29" => "1 March and 29 February closed"
-  "2027-03-01 2028-03-01" => "1 March 2027 and 1 March 2028 closed"
-  "2028-02-29 2029-02-28" => "29 February and 28 February closed"
-  "2028-02-29 2029-03-01" => "29 February 2028 and 1 March 2029 closed"
-  "2027-12-25 2028-12-25" => "25 December closed"
-  "9999-01-01 9999-12-31" => "1 January and 31 December closed"
-  "0000-01-04 9999-12-28" => "4 January 0000 and 28 December 9999 closed"
+  ["2027-03-01", "2028-02-29"] => "1 March and 29 February closed"
+  ["2027-03-01", "2028-03-01"] => "1 March 2027 and 1 March 2028 closed"
+  ["2028-02-29", "2029-02-28"] => "29 February and 28 February closed"
+  ["2028-02-29", "2029-03-01"] => "29 February 2028 and 1 March 2029 closed"
+  ["2027-12-25", "2028-12-25"] => "25 December closed"
+  ["9999-01-01", "9999-12-31"] => "1 January and 31 December closed"
+  ["0000-01-04", "9999-12-28"] => "4 January 0000 and 28 December 9999 closed"
 }
 
-fn dates_alone_on_a_sign(given: Str) -> Text {
-  describe([], exceptions(given.split(',').list()), no_year).text
-}
+fn dates_alone_on_a_sign(given: [Str]) -> Text { describe([], exceptions(given), no_year).text }
 
 // A span's last day counts only where it's named.
 test dates_alone_on_a_sign {
-  "2027-06-01 09:00-17:00+366"                        => "1 June 2027 09:00–1 June 2028 17:00"
-  "2027-06-01 09:00-24:00+365"                        => "1 June 09:00–31 May 24:00"
-  "2027-06-01 09:00-17:00,2028-05-31 08:00-08:00+1"   => "1 June 2027 09:00–17:00; 31 May 2028 08:00–1 June 2028 08:00"
-  "2027-06-01 09:00-17:00,2028-05-31 08:00-07:59"     => "1 June 09:00–17:00; 31 May 08:00–07:59"
-  "2027-06-01 20:00-04:00+2,2028-05-31 20:00-04:00+2" => "1 June and 31 May 20:00–04:00 2 days later"
-  "9999-01-01 09:00-17:00,9999-12-31 08:00-08:00+1"   => "1 January 09:00–17:00; 31 December 08:00–08:00 the next day"
+  ["2027-06-01 09:00-17:00+366"]                           => "1 June 2027 09:00–1 June 2028 17:00"
+  ["2027-06-01 09:00-24:00+365"]                           => "1 June 09:00–31 May 24:00"
+  ["2027-06-01 09:00-17:00", "2028-05-31 08:00-08:00+1"]   => "1 June 2027 09:00–17:00; 31 May 2028 08:00–1 June 2028 08:00"
+  ["2027-06-01 09:00-17:00", "2028-05-31 08:00-07:59"]     => "1 June 09:00–17:00; 31 May 08:00–07:59"
+  ["2027-06-01 20:00-04:00+2", "2028-05-31 20:00-04:00+2"] => "1 June and 31 May 20:00–04:00 2 days later"
+  ["9999-01-01 09:00-17:00", "9999-12-31 08:00-08:00+1"]   => "1 January 09:00–17:00; 31 December 08:00–08:00 the next day"
 }
 
 test "the needed year has a template of its own" {
@@ -66,20 +64,19 @@ test "that template has to have the year, whatever the schedule" {
   }
 }
 
-fn closed_as_of(dates: Str, today: Str) -> Text {
-  given = exceptions(dates.words().list())
-  describe(office(), given, no_year, date(today)).text
+fn closed_as_of(dates: [Str], today: Str) -> Text {
+  describe(office(), exceptions(dates), no_year, date(today)).text
 }
 
 // Today counts as a date that's named, and those that are left out don't.
 test closed_as_of {
-  "2026-01-01 2027-03-26", "2027-01-07" => "Monday to Friday 09:00–17:00; 26 March closed"
-  "2028-01-07", "2027-01-07"            => "Monday to Friday 09:00–17:00; 7 January 2028 closed"
-  "2028-01-07", "2027-01-08"            => "Monday to Friday 09:00–17:00; 7 January closed"
+  ["2026-01-01", "2027-03-26"], "2027-01-07" => "Monday to Friday 09:00–17:00; 26 March closed"
+  ["2028-01-07"], "2027-01-07"               => "Monday to Friday 09:00–17:00; 7 January 2028 closed"
+  ["2028-01-07"], "2027-01-08"               => "Monday to Friday 09:00–17:00; 7 January closed"
 }
 
 test "a range that has today in it still counts from its own first date" {
-  expect closed_as_of("2027-01-06 2027-01-07 2028-01-06", "2027-01-07")
+  expect closed_as_of(["2027-01-06", "2027-01-07", "2028-01-06"], "2027-01-07")
     .ends_with("; 6–7 January 2027 and 6 January 2028 closed")
 }
 
