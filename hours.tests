@@ -1,5 +1,5 @@
 import time
-import ./helpers { all_week, date, exceptions, office, on, season, window, workdays }
+import ./helpers { all_week, bar, date, exceptions, office, on, season, window, workdays }
 
 test "the clauses are joined into one text" {
   given = on("mon tue wed thu fri", "13:00-17:00 09:00-12:00") + on("sat", "22:00-02:00")
@@ -103,6 +103,23 @@ test "a week's whole days aren't a long span, and nor is one of just 24 hours" {
 test "a date can be closed while the night before runs into it" {
   expect dates_told("fri", "21:00-23:00", ["2027-12-23 20:00-20:00+1", "2027-12-24"])
     == "23 December 2027 20:00–24 December 2027 20:00; 24 December 2027 closed"
+}
+
+test "an exception on a long span's last date cancels that morning, unless it's given again" {
+  support = on(workdays, "17:00-09:00") + on("sat sun", "09:00-09:00+1")
+  usually = "Monday to Thursday 17:00–09:00; Friday 17:00–Monday 09:00"
+  expect describe(support, exceptions(["2027-12-27 09:00-09:00+1"])).text
+    == "{usually}; 24 December 2027 17:00–26 December 2027 24:00; "
+      + "27 December 2027 09:00–28 December 2027 09:00"
+  expect describe(support, exceptions(["2027-12-27 00:00-09:00+1"])).text
+    == "{usually}; 24 December 2027 17:00–28 December 2027 09:00"
+}
+
+test "an exception that's cut at midnight cancels the next evening, and a whole one doesn't" {
+  expect describe(bar(), exceptions(["2027-12-31 20:00-24:00", "2028-01-01 00:00-05:00"])).text
+    == "every day 18:00–02:00; 31 December 2027 20:00–05:00; 1 January 2028 closed"
+  expect describe(bar(), exceptions(["2027-12-31 20:00-05:00"])).text
+    == "every day 18:00–02:00; 31 December 2027 20:00–05:00"
 }
 
 fn dates_at_an_office(given: [Exception]) -> List<Text> {

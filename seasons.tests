@@ -76,6 +76,13 @@ test "a weekday is closed if a night runs into it, but not if a longer span does
     .ends_with("(Monday to Friday 09:00–17:00; Saturday and Sunday closed)")
 }
 
+test "a season calls a weekday closed even if a night of 24 hours ends on it" {
+  friday = on("fri", "20:00-20:00+1")
+  expect with_season(on(all_week, "09:00-17:00"), "2027-07-01 2027-07-31", friday)
+    == "every day 09:00–17:00; 1–31 July 2027 (Friday 20:00–Saturday 20:00; "
+      + "every day except Friday closed)"
+}
+
 fn daily(usual: Str, dates: Str, hours: Str) -> Text {
   with_season(on(all_week, usual), dates, on(all_week, hours))
 }

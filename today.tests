@@ -256,3 +256,16 @@ test "a range stays whole if a cut span would start in the middle of it" {
   expect window_as_of(given, "2027-12-27")
     == "23–25 December 2027 10:00–12:00; 27 December 2027 closed"
 }
+
+test "a long span that's cut twice loses each piece once nothing depends on it" {
+  usual = on("mon", "08:00-08:00+5")
+  closed = exceptions(["2027-12-21", "2027-12-23"])
+  week = "Monday 08:00–Saturday 08:00"
+  start = "20 December 2027 08:00–24:00"
+  end = "24 December 2027 00:00–25 December 2027 08:00"
+  expect describe(usual, closed).text
+    == "{week}; {start}; 21 December and 23 December 2027 closed; 22 December 2027 24 hours; {end}"
+  expect describe(usual, closed, today: date("2027-12-23")).text
+    == "{week}; {start}; 23 December 2027 closed; {end}"
+  expect describe(usual, closed, today: date("2027-12-24")).text == "{week}; {end}"
+}

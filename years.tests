@@ -1,6 +1,6 @@
 // A wording with no year gets one when its dates need it.
 import time
-import ./helpers { date, exceptions, office, on, workdays }
+import ./helpers { bar, date, exceptions, office, on, season, summer, workdays }
 import ./hours { BadWording, Exception, Wording, describe }
 import ./model { Schedule }
 
@@ -78,6 +78,30 @@ test closed_as_of {
 test "a range that has today in it still counts from its own first date" {
   expect closed_as_of(["2027-01-06", "2027-01-07", "2028-01-06"], "2027-01-07")
     .ends_with("; 6–7 January 2027 and 6 January 2028 closed")
+}
+
+fn bar_sign_on_the_13th(given: [Str]) -> Text {
+  describe(bar(), exceptions(given), no_year, date("2027-01-13")).text
+}
+
+// Last night's date looks like next year's, unless both are named.
+test bar_sign_on_the_13th {
+  ["2027-01-12 18:00-04:00"]                           => "every day 18:00–02:00; 12 January 18:00–04:00"
+  ["2028-01-12 18:00-04:00"]                           => "every day 18:00–02:00; 12 January 18:00–04:00"
+  ["2027-01-12 18:00-04:00", "2028-01-12 18:00-04:00"] => "every day 18:00–02:00; 12 January 2027 and 12 January 2028 18:00–04:00"
+}
+
+fn two_summers_as_of(today: Str) -> Text {
+  summers = [summer(), season("2028-07-01 2028-08-31", summer().intervals)]
+  hours.describe_with_seasons(office(), summers, [], no_year, date(today)).text
+}
+
+test "two summers have their years until the first is past" {
+  expect two_summers_as_of("2027-08-31")
+    == "Monday to Friday 09:00–17:00; 1 July to 31 August 2027 and 1 July to 31 August 2028 "
+      + "(Monday to Friday 08:00–14:00)"
+  expect two_summers_as_of("2027-09-01")
+    == "Monday to Friday 09:00–17:00; 1 July to 31 August (Monday to Friday 08:00–14:00)"
 }
 
 fn described(given: Schedule, words: Wording) -> hours.Description {
