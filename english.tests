@@ -1,5 +1,6 @@
 // Reads the default wording back as a person would, on each kind of clock.
 import time
+import ./generators { mixed_schedules, with_todays, year_long_schedules }
 import ./hours { Exception, HourStyle, Interval, Season, Span, Weekday, Wording, describe }
 import ./model { Schedule }
 
@@ -171,12 +172,12 @@ fn reads_back(given: Schedule, style: HourStyle) -> Bool {
 }
 
 test "the English gives the minutes that were passed in" (seed: u64, style: HourStyle) {
-  for given in model.mixed_schedules(seed) { expect reads_back(given, style) }
+  for given in mixed_schedules(seed) { expect reads_back(given, style) }
 }
 
 test "it reads back too if the year is in each date" (seed: u64) {
   words = Wording { date: `{day} {month} {year}`, with_year: `{dates}` }
-  for given in model.mixed_schedules(seed) {
+  for given in mixed_schedules(seed) {
     text = described(given, words).text
     expect model.have_same_minutes(read_schedule(text, :padded), given)
   }
@@ -201,7 +202,7 @@ fn assume_years(text: Str, earliest: time.Date) -> Text {
 }
 
 test "a wording with no year reads back, as the twelve months from its earliest date" (seed: u64) {
-  for given in model.year_long_schedules(seed) + model.mixed_schedules(seed, 20) {
+  for given in year_long_schedules(seed) + mixed_schedules(seed, 20) {
     told = described(given, Wording { with_year: `{dates}` })
     ranges = told.seasons.flat_map(each => each.dates) + told.dated.flat_map(each => each.dates)
     earliest = ranges.map(range => range.first).min() else continue
@@ -211,8 +212,8 @@ test "a wording with no year reads back, as the twelve months from its earliest 
 }
 
 test "with today's date, it reads back from today, and no year is misread" (seed: u64) {
-  schedules = model.year_long_schedules(seed, 4) + model.mixed_schedules(seed, 10)
-  for (given, day) in model.with_todays(schedules, seed) {
+  schedules = year_long_schedules(seed, 4) + mixed_schedules(seed, 10)
+  for (given, day) in with_todays(schedules, seed) {
     today = model.date_of(day)
     told = described(given, Wording { with_year: `{dates}` }, today)
     ranges = told.seasons.flat_map(each => each.dates) + told.dated.flat_map(each => each.dates)

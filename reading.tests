@@ -1,5 +1,6 @@
 // Tests the text alone: a reader turns it back into a schedule.
 import time
+import ./generators { random_schedules }
 import ./hours { Exception, Interval, Span, Weekday, Wording, describe }
 import ./model { Schedule }
 
@@ -93,7 +94,7 @@ fn read_date(text: Str) -> time.Date {
 }
 
 test "the words alone give the minutes that were passed in" (seed: u64, first_weekday: Weekday) {
-  for given in model.random_schedules(seed) {
+  for given in random_schedules(seed) {
     text = describe(given.intervals, given.exceptions, code(first_weekday)).text
     expect model.have_same_minutes(read_schedule(text), given)
   }

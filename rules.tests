@@ -1,14 +1,14 @@
 // Tries the rules in NOTES.md on random schedules.
 import random
 import time
+import ./generators {
+  long_span_schedules, mixed_schedules, random_schedules, seasonal_schedules, with_todays,
+}
 import ./hours {
   DateRange, Description, Exception, Interval, OutsideCalendar, Season, Span, Weekday, WeeklyClause,
   Wording, describe, describe_with_seasons,
 }
-import ./model {
-  Schedule, cell_of, cells_per_day, cells_per_week, date_of, day_of, landmarks, long_span_schedules,
-  mixed_schedules, random_schedules, seasonal_schedules, with_todays,
-}
+import ./model { Schedule, cell_of, cells_per_day, cells_per_week, date_of, day_of, landmarks }
 
 fn described(schedule: Schedule, today: time.Date? = none) -> Description {
   describe_with_seasons(schedule.intervals, schedule.seasons, schedule.exceptions, today: today)

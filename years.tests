@@ -1,5 +1,6 @@
 // A wording with no year gets one when its dates need it.
 import time
+import ./generators { mixed_schedules, year_long_schedules }
 import ./helpers { bar, date, exceptions, office, on, season, summer, workdays }
 import ./hours { BadWording, Exception, Wording, describe }
 import ./model { Schedule }
@@ -134,7 +135,7 @@ test "the years are given just when the text reaches an anniversary, as `with_ye
   seed: u64,
 ) {
   words = Wording { with_year: `[{dates}]`, with_needed_year: `{dates} ({year})` }
-  for given in model.year_long_schedules(seed) + model.mixed_schedules(seed, 20) {
+  for given in year_long_schedules(seed) + mixed_schedules(seed, 20) {
     told = described(given, words)
     if names_an_anniversary(given) {
       expect told == described(given, Wording { with_year: `{dates} ({year})` })
@@ -149,7 +150,7 @@ test "the years are given just when the text reaches an anniversary, as `with_ye
 test "a wording that has a year never uses the needed one" (seed: u64, is_in_date: Bool) {
   words = if is_in_date { Wording { ..no_year, date: `{day} {month} {year}` } } else { Wording {} }
   other = Wording { ..words, with_needed_year: `{dates} ({year})` }
-  for given in model.year_long_schedules(seed) {
+  for given in year_long_schedules(seed) {
     expect described(given, other) == described(given, words)
   }
 }
