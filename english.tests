@@ -1,6 +1,7 @@
 // Reads the default wording back as a person would, on each kind of clock.
 import time
 import ./generators { mixed_schedules, with_todays, year_long_schedules }
+import ./helpers { described }
 import ./hours { Exception, HourStyle, Interval, Season, Span, Weekday, Wording, describe }
 import ./model { Schedule }
 
@@ -161,10 +162,6 @@ fn position(name: Str, names: Str) -> Int {
 }
 
 fn number(text: Str) -> Int { text.to_int() else panic("{text} isn't a number") }
-
-fn described(given: Schedule, words: Wording, today: time.Date? = none) -> hours.Description {
-  hours.describe_with_seasons(given.intervals, given.seasons, given.exceptions, words, today)
-}
 
 fn reads_back(given: Schedule, style: HourStyle) -> Bool {
   text = described(given, english(style)).text

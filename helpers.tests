@@ -1,6 +1,7 @@
 // Short ways to write a schedule in a test, and the schedules that many tests use.
 import time
-import ./schedule { Exception, Interval, Season, Span, Weekday }
+import ./hours { Description, Exception, Interval, Season, Span, Weekday, Wording }
+import ./model { Schedule }
 
 pub const workdays = "mon tue wed thu fri"
 pub const all_week = "mon tue wed thu fri sat sun"
@@ -35,6 +36,14 @@ pub fn exceptions(texts: [Str]) -> List<Exception> { texts.map(text => exception
 pub fn season(dates: Str, intervals: [Interval] = []) -> Season {
   [first, last] = dates.words().list() else panic("a season has two dates")
   Season { first: date(first), last: date(last), intervals }
+}
+
+pub fn described(
+  given: Schedule,
+  words: Wording = Wording {},
+  today: time.Date? = none,
+) -> Description {
+  hours.describe_with_seasons(given.intervals, given.seasons, given.exceptions, words, today)
 }
 
 pub fn office() -> List<Interval> { on(workdays, "09:00-17:00") }

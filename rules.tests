@@ -4,15 +4,12 @@ import time
 import ./generators {
   long_span_schedules, mixed_schedules, random_schedules, seasonal_schedules, with_todays,
 }
+import ./helpers { described }
 import ./hours {
   DateRange, Description, Exception, Interval, OutsideCalendar, Season, Span, Weekday, WeeklyClause,
   Wording, describe, describe_with_seasons,
 }
 import ./model { Schedule, cell_of, cells_per_day, cells_per_week, date_of, day_of, landmarks }
-
-fn described(schedule: Schedule, today: time.Date? = none) -> Description {
-  describe_with_seasons(schedule.intervals, schedule.seasons, schedule.exceptions, today: today)
-}
 
 fn intervals_of(clauses: [WeeklyClause]) -> List<Interval> {
   clauses.flat_map(clause => {
@@ -499,7 +496,11 @@ fn schedules_and_todays(seed: u64) -> List<(Schedule, Int)> {
 
 test "from today on, the clauses cover exactly the minutes that were given" (seed: u64) {
   for (given, today) in schedules_and_todays(seed) {
-    expect model.have_same_minutes(schedule_of(described(given, date_of(today))), given, today)
+    expect model.have_same_minutes(
+      schedule_of(described(given, today: date_of(today))),
+      given,
+      today,
+    )
   }
 }
 
@@ -514,7 +515,7 @@ fn ranges_of(told: Description) -> List<ToldRange> {
 test "today's date only leaves out ranges that have ended, and the rest come in order" (seed: u64) {
   for (given, today) in schedules_and_todays(seed) {
     whole = described(given)
-    told = described(given, date_of(today))
+    told = described(given, today: date_of(today))
     expect told.weekly == whole.weekly
     expect ranges_of(told).all(range => ranges_of(whole).has(range))
     expect ranges_of(whole)
@@ -529,14 +530,14 @@ test "today's date only leaves out ranges that have ended, and the rest come in 
 
 test "an opening that's under way is still told under its first day, up to its end" (seed: u64) {
   for (given, today) in schedules_and_todays(seed) {
-    told = schedule_of(described(given, date_of(today)))
+    told = schedule_of(described(given, today: date_of(today)))
     expect keeps_opening(told, schedule_of(described(given)), today)
   }
 }
 
 test "a long weekly span that's read whole promises no closed minute from today on" (seed: u64) {
   for (given, today) in schedules_and_todays(seed) {
-    told = schedule_of(described(given, date_of(today)))
+    told = schedule_of(described(given, today: date_of(today)))
     expect false_starts(told, given, today).all(start => is_dated(told, start))
   }
 }
@@ -565,7 +566,7 @@ test "a range that has ended only stays for today's minutes, that opening or suc
 ) {
   for (given, today) in schedules_and_todays(seed) {
     whole = schedule_of(described(given))
-    description = described(given, date_of(today))
+    description = described(given, today: date_of(today))
     for range in ranges_of(description).filter(range => day_of(range.dates.last) < today) {
       var without = schedule_of(description)
       if range.weekly.is_empty() {

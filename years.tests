@@ -1,7 +1,7 @@
 // A wording with no year gets one when its dates need it.
 import time
 import ./generators { mixed_schedules, year_long_schedules }
-import ./helpers { bar, date, exceptions, office, on, season, summer, workdays }
+import ./helpers { bar, date, described, exceptions, office, on, season, summer, workdays }
 import ./hours { BadWording, Exception, Wording, describe }
 import ./model { Schedule }
 
@@ -103,10 +103,6 @@ test "two summers have their years until the first is past" {
       + "(Monday to Friday 08:00–14:00)"
   expect two_summers_as_of("2027-09-01")
     == "Monday to Friday 09:00–17:00; 1 July to 31 August (Monday to Friday 08:00–14:00)"
-}
-
-fn described(given: Schedule, words: Wording) -> hours.Description {
-  hours.describe_with_seasons(given.intervals, given.seasons, given.exceptions, words)
 }
 
 // Reads the dates that are named off the text, in a wording that marks each one.
