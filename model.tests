@@ -1,5 +1,5 @@
-// A slow model of which minutes a schedule has open. It's written from README.md and NOTES.md, and
-// shares only types with the package.
+// A slow model of which minutes a schedule has open, and which of its long spans are cut. It's
+// written from README.md and NOTES.md, and shares only types with the package.
 //
 // Every random span starts and ends at one of a few times of day, so spans often touch. Those times
 // cut each day into cells, and the model says whether each cell is open.
@@ -35,6 +35,10 @@ pub fn cell_of(day: Int, minute: Int) -> Int {
 pub fn span_of_cells(first: Int, count: Int) -> Span {
   within_day = first % cells_per_day
   Span { start: minute_of(within_day), end: minute_of(within_day + count) }
+}
+
+pub fn interval_of_cell(cell: Int) -> Interval {
+  Interval { day: Weekday.all[cell / cells_per_day % 7], span: span_of_cells(cell, 1) }
 }
 
 pub fn usual_cells(intervals: [Interval]) -> List<Bool> {
@@ -151,4 +155,102 @@ pub fn have_same_minutes(a: Schedule, b: Schedule, from: Int = Int.min_value()) 
     day < from
       or every cell in cell_of(day, 0)..cell_of(day + 1, 0) { in_a.has(cell) == in_b.has(cell) }
   })
+}
+
+// The spans that would belong to a day if there were no exceptions.
+pub fn usual_spans(given: Schedule, day: Int) -> List<Span> {
+  open = open_cells(given)
+  var spans = List<Span>(), count = 0
+  for cell in cell_of(day, 0)..cell_of(day + 2, 0) {
+    if open.is_usual_on(day, cell) {
+      count += 1
+    } else if count > 0 {
+      spans.push(span_of_cells(cell - count, count))
+      count = 0
+    }
+  }
+
+  spans
+}
+
+pub fn has_hours(intervals: [Interval], day: Weekday) -> Bool {
+  not usual_spans(Schedule { intervals, exceptions: [] }, 7 + Int(day)).is_empty()
+}
+
+// True if these cells end with a whole day whose week never closes.
+pub fn ends_endless_day(open: OpenCells, start: Int, end: Int) -> Bool {
+  end % cells_per_day == 0
+    and end - start >= cells_per_day
+    and open.week_on(end / cells_per_day - 1).all(is_open => is_open)
+}
+
+// Hours that join across an edge are one opening, even if the two weeks have all its minutes. So
+// it's told as a night, or if it goes by days, as a whole day that takes in the night before.
+pub fn joins_across_edge(given: Schedule, day: Int, span: Span) -> Bool {
+  if usual_spans(given, day).has(span) { return false }
+  open = open_cells(given)
+  if span.end > 1440 { return open.week_on(day) != open.week_on(day + 1) }
+  span == Span { start: 0, end: 1440 }
+    and open.week_on(day - 1) != open.week_on(day)
+    and open.is_usual_on(day - 1, cell_of(day, 0))
+}
+
+// The cells of a span that the week tells as over 24 hours, and that runs into this day.
+pub fn long_span_across(week: [Bool], day: Int) -> (Int, Int)? {
+  if week.all(is_open => is_open) { return none }
+  midnight = cell_of(day, 0)
+  var start = midnight, end = midnight
+  while week[(start - 1) % cells_per_week] { start -= 1 }
+  while week[end % cells_per_week] { end += 1 }
+
+  is_whole_days = start % cells_per_day == 0 and end % cells_per_day == 0
+  if is_whole_days or end - start <= cells_per_day { return none }
+  if start < midnight < end { (start, end) } else { none }
+}
+
+// The cells of a long span that runs into this day, if the week of each of its days has it.
+pub fn uncut_span_across(open: OpenCells, day: Int) -> (Int, Int)? {
+  (start, end) = try long_span_across(open.week_on(day), day)
+  for on in start / cells_per_day..end.ceil_div(cells_per_day) {
+    if long_span_across(open.week_on(on), day) != (start, end) { return none }
+  }
+
+  (start, end)
+}
+
+// The cells of each long weekly span that's cut, whether they're open or closed.
+pub fn leftover_cells(given: Schedule) -> Set<Int> {
+  cut_by_edges(given).union(closed_in_part(given))
+}
+
+// Goes through the edges, and finds the long spans that one side has and the other doesn't.
+fn cut_by_edges(given: Schedule) -> Set<Int> {
+  open = open_cells(given)
+  var cells = Set<Int>()
+  for edge in given.seasons.flat_map(season => [day_of(season.first), day_of(season.last) + 1]) {
+    before = long_span_across(open.week_on(edge - 1), edge)
+    after = long_span_across(open.week_on(edge), edge)
+    if before == after { continue }
+    for span in [before, after] {
+      (start, end) = span else continue
+      for cell in start..end {
+        if long_span_across(open.week_on(cell / cells_per_day), edge) == span { cells.add(cell) }
+      }
+    }
+  }
+
+  cells
+}
+
+// Finds the long spans that no edge cuts, but that have a closed cell.
+fn closed_in_part(given: Schedule) -> Set<Int> {
+  open = open_cells(given)
+  var cells = Set<Int>()
+  for day in unusual_days(given) {
+    (start, end) = uncut_span_across(open, day) else continue
+    if every cell in start..end { open.has(cell) } { continue }
+    for cell in start..end { cells.add(cell) }
+  }
+
+  cells
 }

@@ -9,32 +9,12 @@ import ./hours {
   DateRange, Description, Exception, Interval, OutsideCalendar, Season, Span, Weekday, WeeklyClause,
   Wording, describe, describe_with_seasons,
 }
-import ./model { Schedule, cell_of, cells_per_day, cells_per_week, date_of, day_of, landmarks }
-
-fn intervals_of(clauses: [WeeklyClause]) -> List<Interval> {
-  clauses.flat_map(clause => {
-    clause.days.flat_map(day => clause.spans.map(span => Interval { day, span }))
-  })
+import ./model {
+  Schedule, cell_of, cells_per_day, cells_per_week, date_of, day_of, ends_endless_day, has_hours,
+  interval_of_cell, joins_across_edge, landmarks, leftover_cells, usual_spans,
 }
-
-fn schedule_of(description: Description) -> Schedule {
-  var seasons = List<Season>(), exceptions = List<Exception>()
-  for clause in description.seasons {
-    for range in clause.dates {
-      seasons.push(Season {
-        first: range.first,
-        last: range.last,
-        intervals: intervals_of(clause.weekly),
-      })
-    }
-  }
-
-  for clause in description.dated {
-    dates = clause.dates.flat_map(range => range.first.through(range.last))
-    exceptions.append(dates.map(date => Exception { date, spans: clause.spans }))
-  }
-
-  Schedule { intervals: intervals_of(description.weekly), exceptions, seasons }
+import ./model_reader {
+  intervals_of, is_dated, keeps_opening_under_way, misleading_starts, schedule_of,
 }
 
 test "the clauses cover exactly the minutes that were given" (seed: u64) {
@@ -65,10 +45,6 @@ test "intervals can be split, repeated and shuffled, and the words stay the same
     rng.shuffle(edit other.exceptions)
     expect described(other) == described(given)
   }
-}
-
-fn interval_of_cell(cell: Int) -> Interval {
-  Interval { day: Weekday.all[cell / cells_per_day % 7], span: model.span_of_cells(cell, 1) }
 }
 
 test "the same minutes give the same words, even if every date is spelled out" (seed: u64) {
@@ -181,13 +157,6 @@ test "an opening that crosses midnight is one span of its first date, or is roun
   }
 }
 
-// True if these cells end with a whole day whose week never closes.
-fn ends_endless_day(open: model.OpenCells, start: Int, end: Int) -> Bool {
-  end % cells_per_day == 0
-    and end - start >= cells_per_day
-    and open.week_on(end / cells_per_day - 1).all(is_open => is_open)
-}
-
 test "two dates don't cut an opening at midnight, unless it's told a day at a time" (seed: u64) {
   for given in random_schedules(seed) {
     leftovers = leftover_cells(given)
@@ -249,17 +218,6 @@ test "a date is only mentioned if its usual hours won't do, or to join two range
   }
 }
 
-// Hours that join across an edge are one opening, even if the two weeks have all its minutes. So
-// it's told as a night, or if it goes by days, as a whole day that takes in the night before.
-fn joins_across_edge(given: Schedule, day: Int, span: Span) -> Bool {
-  if usual_spans(given, day).has(span) { return false }
-  open = model.open_cells(given)
-  if span.end > 1440 { return open.week_on(day) != open.week_on(day + 1) }
-  span == Span { start: 0, end: 1440 }
-    and open.week_on(day - 1) != open.week_on(day)
-    and open.is_usual_on(day - 1, cell_of(day, 0))
-}
-
 test "exceptions that repeat the usual hours aren't mentioned" (seed: u64) {
   for given in random_schedules(seed) {
     repeats = given.exceptions.map(each => {
@@ -283,22 +241,6 @@ test "a range of dates only breaks at a day with other hours" (seed: u64) {
       }
     }
   }
-}
-
-// The spans that would belong to a day if there were no exceptions.
-fn usual_spans(given: Schedule, day: Int) -> List<Span> {
-  open = model.open_cells(given)
-  var spans = List<Span>(), count = 0
-  for cell in cell_of(day, 0)..cell_of(day + 2, 0) {
-    if open.is_usual_on(day, cell) {
-      count += 1
-    } else if count > 0 {
-      spans.push(model.span_of_cells(cell - count, count))
-      count = 0
-    }
-  }
-
-  spans
 }
 
 // Moving a schedule by whole weeks moves its description. So one that's made further inside the
@@ -420,10 +362,6 @@ test "each other week has one clause, in order, with its whole week and its clos
   }
 }
 
-fn has_hours(intervals: [Interval], day: Weekday) -> Bool {
-  not usual_spans(Schedule { intervals, exceptions: [] }, 7 + Int(day)).is_empty()
-}
-
 test "all that's left open of a long span that's cut is in dated clauses" (seed: u64) {
   for given in mixed_schedules(seed) + long_span_schedules(seed) {
     open = model.open_cells(given)
@@ -431,63 +369,6 @@ test "all that's left open of a long span that's cut is in dated clauses" (seed:
     dated = model.open_cells(Schedule { intervals: [], exceptions })
     for cell in leftover_cells(given) { expect dated.has(cell) == open.has(cell) }
   }
-}
-
-fn leftover_cells(given: Schedule) -> Set<Int> { cut_by_edges(given).union(closed_in_part(given)) }
-
-// Goes through the edges, and finds the long spans that one side has and the other doesn't.
-fn cut_by_edges(given: Schedule) -> Set<Int> {
-  open = model.open_cells(given)
-  var cells = Set<Int>()
-  for edge in given.seasons.flat_map(season => [day_of(season.first), day_of(season.last) + 1]) {
-    before = long_span_across(open.week_on(edge - 1), edge)
-    after = long_span_across(open.week_on(edge), edge)
-    if before == after { continue }
-    for span in [before, after] {
-      (start, end) = span else continue
-      for cell in start..end {
-        if long_span_across(open.week_on(cell / cells_per_day), edge) == span { cells.add(cell) }
-      }
-    }
-  }
-
-  cells
-}
-
-// Finds the long spans that no edge cuts, but that have a closed cell.
-fn closed_in_part(given: Schedule) -> Set<Int> {
-  open = model.open_cells(given)
-  var cells = Set<Int>()
-  for day in model.unusual_days(given) {
-    (start, end) = uncut_span_across(open, day) else continue
-    if every cell in start..end { open.has(cell) } { continue }
-    for cell in start..end { cells.add(cell) }
-  }
-
-  cells
-}
-
-// The cells of a long span that runs into this day, if the week of each of its days has it.
-fn uncut_span_across(open: model.OpenCells, day: Int) -> (Int, Int)? {
-  (start, end) = try long_span_across(open.week_on(day), day)
-  for on in start / cells_per_day..end.ceil_div(cells_per_day) {
-    if long_span_across(open.week_on(on), day) != (start, end) { return none }
-  }
-
-  (start, end)
-}
-
-// The cells of a span that the week tells as over 24 hours, and that runs into this day.
-fn long_span_across(week: [Bool], day: Int) -> (Int, Int)? {
-  if week.all(is_open => is_open) { return none }
-  midnight = cell_of(day, 0)
-  var start = midnight, end = midnight
-  while week[(start - 1) % cells_per_week] { start -= 1 }
-  while week[end % cells_per_week] { end += 1 }
-
-  is_whole_days = start % cells_per_day == 0 and end % cells_per_day == 0
-  if is_whole_days or end - start <= cells_per_day { return none }
-  if start < midnight < end { (start, end) } else { none }
 }
 
 fn schedules_and_todays(seed: u64) -> List<(Schedule, Int)> {
@@ -531,34 +412,15 @@ test "today's date only leaves out ranges that have ended, and the rest come in 
 test "an opening that's under way is still told under its first day, up to its end" (seed: u64) {
   for (given, today) in schedules_and_todays(seed) {
     told = schedule_of(described(given, today: date_of(today)))
-    expect keeps_opening(told, schedule_of(described(given)), today)
+    expect keeps_opening_under_way(told, schedule_of(described(given)), today)
   }
 }
 
 test "a long weekly span that's read whole promises no closed minute from today on" (seed: u64) {
   for (given, today) in schedules_and_todays(seed) {
     told = schedule_of(described(given, today: date_of(today)))
-    expect false_starts(told, given, today).all(start => is_dated(told, start))
+    expect misleading_starts(told, given, today).all(start => is_dated(told, start))
   }
-}
-
-// The first cells of the long weekly spans in `told` that have a closed cell from today on, and
-// start on a date that has no dated clause.
-fn false_starts(told: Schedule, given: Schedule, today: Int) -> List<Int> {
-  open = model.open_cells(given)
-  weeks = model.open_cells(told)
-  var starts = List<Int>()
-  for day in today - 10..today + 10 {
-    (start, end) = long_span_across(weeks.week_on(day), day + 1) else continue
-    if start / cells_per_day != day or dated_spans(told, day) is not none { continue }
-    if any cell in max(start, cell_of(today, 0))..end { not open.has(cell) } { starts.push(start) }
-  }
-
-  starts
-}
-
-fn is_dated(told: Schedule, cell: Int) -> Bool {
-  model.open_cells(Schedule { intervals: [], exceptions: told.exceptions }).has(cell)
 }
 
 test "a range that has ended only stays for today's minutes, that opening or such a span" (
@@ -576,57 +438,11 @@ test "a range that has ended only stays for today's minutes, that opening or suc
       }
 
       expect not model.have_same_minutes(without, given, today)
-        or not keeps_opening(without, whole, today)
-        or false_starts(without, given, today).any(start => {
+        or not keeps_opening_under_way(without, whole, today)
+        or misleading_starts(without, given, today).any(start => {
           range.dates.first <= date_of(start / cells_per_day) <= range.dates.last
             or not is_dated(without, start)
         })
     }
   }
-}
-
-// If `whole` has a span for an opening that runs into today, `told` has one under the same day,
-// with the same end.
-fn keeps_opening(told: Schedule, whole: Schedule, today: Int) -> Bool {
-  keeps_dated_span_or_night(told, whole, today) and keeps_long_weekly_span(told, whole, today)
-}
-
-fn keeps_dated_span_or_night(told: Schedule, whole: Schedule, today: Int) -> Bool {
-  open = model.open_cells(whole)
-  firsts = whole.exceptions.map(each => day_of(each.date)) + [today - 1]
-  firsts.filter(day => day < today).all(day => {
-    (dated_spans(whole, day) else usual_spans(whole, day)).all(span => {
-      end = cell_of(day, span.end)
-      is_under_way =
-        cell_of(today, 0) < end and not open.has(cell_of(day, span.start) - 1) and not open.has(end)
-
-      not is_under_way
-        or (dated_spans(told, day) else weekly_spans(told, day)).any(other => other.end == span.end)
-    })
-  })
-}
-
-fn keeps_long_weekly_span(told: Schedule, whole: Schedule, today: Int) -> Bool {
-  open = model.open_cells(whole)
-  (start, end) = uncut_span_across(open, today) else return true
-  day = start / cells_per_day
-  is_the_opening = every cell in start - 1..=end { open.has(cell) == (start <= cell < end) }
-  if not is_the_opening or dated_spans(whole, day) is not none { return true }
-
-  (from, to) = long_span_across(model.open_cells(told).week_on(day), today)
-    else return usual_spans(told, day).any(night => cell_of(day, night.end) == end)
-
-  from / cells_per_day == day and to == end
-}
-
-fn dated_spans(told: Schedule, day: Int) -> List<Span>? {
-  told.exceptions.first_where(each => each.date == date_of(day))?.spans
-}
-
-// The day's usual hours, and a long span that starts on it, if no edge cuts that.
-fn weekly_spans(told: Schedule, day: Int) -> List<Span> {
-  usual = usual_spans(told, day)
-  (start, end) = uncut_span_across(model.open_cells(told), day + 1) else return usual
-  if start / cells_per_day != day { return usual }
-  usual + [model.span_of_cells(start, end - start)]
 }
