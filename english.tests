@@ -172,7 +172,7 @@ test "the English gives the minutes that were passed in" (seed: u64, style: Hour
   for given in mixed_schedules(seed) { expect reads_back(given, style) }
 }
 
-test "it reads back too if the year is in each date" (seed: u64) {
+test "the English reads back if the year is in each date" (seed: u64) {
   words = Wording { date: `{day} {month} {year}`, with_year: `{dates}` }
   for given in mixed_schedules(seed) {
     text = described(given, words).text
@@ -208,7 +208,7 @@ test "a wording with no year reads back, as the twelve months from its earliest 
   }
 }
 
-test "with today's date, it reads back from today, and no year is misread" (seed: u64) {
+test "with today's date, the English reads back from today, and no year is misread" (seed: u64) {
   schedules = year_long_schedules(seed, 4) + mixed_schedules(seed, 10)
   for (given, day) in with_todays(schedules, seed) {
     today = model.date_of(day)

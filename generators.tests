@@ -95,6 +95,14 @@ pub fn with_todays(schedules: [Schedule], seed: u64) -> List<(Schedule, Int)> {
   found
 }
 
+// Returns the days around the exceptions and edges, those around a week from them, and a few for a
+// schedule that has neither.
+pub fn days_to_try(schedule: Schedule) -> List<Int> {
+  marks = landmarks(schedule)
+  further = marks.flat_map(each => [day_of(each.date) - 7, day_of(each.date) + 7]) + [740_000]
+  model.days_around(marks + further.map(day => Exception { date: date_of(day) }))
+}
+
 // The exceptions reach from a first date to within a few days of its first or second anniversary,
 // as single dates, as one range or as one span.
 pub fn year_long_schedules(seed: u64, count: Size = 20) -> List<Schedule> {

@@ -64,7 +64,7 @@ test "an edge leaves part of a long span of either week" {
   expect not weeks.has_stretch(minutes("2027-12-10", "18:00-06:00+3"))
 }
 
-test "it doesn't cut a span that both weeks have, or days that are told one by one" {
+test "an edge doesn't cut a span that both weeks have, or days that are told one by one" {
   weekend = minutes("2027-12-10", "18:00-06:00+3")
   both = weekends("fri", "09:00-12:00 18:00-06:00+3")
   expect both.has_stretch(weekend) and not both.has_leftover(weekend, all_december())

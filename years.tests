@@ -57,7 +57,7 @@ test "the needed year has a template of its own" {
     == "26 March and 3 May (2027) closed; 14 April (2028) 09:00–12:00"
 }
 
-test "that template has to have the year, whatever the schedule" {
+test "`with_needed_year` has to have the year, whatever the schedule" {
   words = Wording { ..each(no_year, Wording {}), with_needed_year: `{dates}` }
   expect describe([], [], words) fails BadWording {
     field: "with_needed_year",
