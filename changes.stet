@@ -70,7 +70,7 @@ pub spec fn tells_span(told: [Exception], weeks: Weeks, start: Int, end: Int) ->
 }
 
 pub spec fn has_long(weeks: Weeks, exceptions: [Exception], start: Int, end: Int) -> Bool {
-  is_long(weeks, start, end, at => is_open(weeks, exceptions, at))
+  is_long_opening(weeks, start, end, at => is_open(weeks, exceptions, at))
 }
 
 pub spec fn keep_their_starts(told: [Exception], weeks: Weeks, exceptions: [Exception]) -> Bool {
@@ -424,11 +424,11 @@ internal fn open_minutes(weeks: Weeks, exceptions: [Exception], nearby: [Run]) -
   replaced = Set.of(exceptions.map(exception => day_of(exception.date)))
   prove every day: Int { replaced.has(day) == is_replaced(exceptions, day) }
   for i, days in nearby {
-    invariant is_laid_out(open, weeks, exceptions, other => is_needed(nearby[..i], other))
+    invariant is_laid_out(open, weeks, exceptions, other => is_within_margins(nearby[..i], other))
 
     for day in days.start - margin - 1..days.end + margin {
       invariant is_laid_out(open, weeks, exceptions, other => {
-        is_needed(nearby[..i], other) or days.start - margin - 1 <= other < day
+        is_within_margins(nearby[..i], other) or days.start - margin - 1 <= other < day
       })
 
       if not replaced.has(day) { open.append(place_all(weeks.belonging_to(day), day)) }

@@ -237,7 +237,7 @@ pub fn describe_with_seasons(
     every start: Int {
       every end: Int {
         if speaks_for(day_of_minute(start), today)
-            and meaning.is_long(
+            and meaning.is_long_opening(
               start,
               end,
               at => is_scheduled(intervals, seasons, exceptions, at),

@@ -1,5 +1,16 @@
 // What a schedule with exceptions means, in the terms that the claims use. It's written from
-// NOTES.md, and calls none of the code that it judges.
+// README.md and NOTES.md, and calls none of the code that it judges.
+//
+// The package has four words for minutes in a row:
+// - A run is any numbers in a row, minutes or days. It doesn't say whether they're open.
+// - A stretch is a run of open minutes with a closed one at each end, in any set of hours.
+// - An opening is a stretch of the whole schedule, with its seasons and exceptions applied. The
+//   place really opens at its start, and next closes at its end.
+// - A span is what a caller gives or a clause tells under one day. A week's spans are its
+//   stretches, apart from those that are told as whole days. An exception or a season's edge can
+//   cut one or add to it, so a span needn't be an opening.
+//
+// A span or an opening is long if it's over 24 hours and is told in one piece.
 //
 // Days and minutes are counted from Monday, December 29, 1969. A parameter such as `open` says
 // whether each minute is open. `usual(day, minute)` says that of the week that a day goes by, as if
@@ -61,7 +72,7 @@ pub spec fn goes_by_days(start: Int, end: Int, usual: fn(Int, Int) -> Bool) -> B
 }
 
 // A stretch of over 24 hours that has to be told in one piece.
-pub spec fn is_long(
+pub spec fn is_long_opening(
   start: Int,
   end: Int,
   open: fn(Int) -> Bool,
@@ -81,7 +92,7 @@ pub spec fn is_under_way(
   usual: fn(Int, Int) -> Bool,
 ) -> Bool {
   start < today * minutes_per_day < end
-    and (is_night(start, end, open) or is_long(start, end, open, usual))
+    and (is_night(start, end, open) or is_long_opening(start, end, open, usual))
 }
 
 // One of these minutes is closed, on the day `since` or a later one.
@@ -283,7 +294,7 @@ spec fn is_unusual_long(
   open: fn(Int) -> Bool,
   usual: fn(Int, Int) -> Bool,
 ) -> Bool {
-  is_long(start, end, open, usual) and not is_usual_stretch(start, end, usual)
+  is_long_opening(start, end, open, usual) and not is_usual_stretch(start, end, usual)
 }
 
 pub spec fn starts_unusual_long(
@@ -356,7 +367,7 @@ pub spec fn leaves_calendar(day: Int, open: fn(Int) -> Bool, usual: fn(Int, Int)
   not is_in_calendar(day) or any start: Int {
     any end: Int {
       day_of_minute(start) == day
-        and is_long(start, end, open, usual)
+        and is_long_opening(start, end, open, usual)
         and not is_in_calendar(day_of_minute(end - 1))
     }
   }

@@ -11,7 +11,7 @@ import ./dated { DateRange, DatedClause }
 import ./meaning { are_in_order, day_of_date, day_of_minute, is_replaced, spans_have }
 import ./runs { Run }
 import ./schedule { Exception, Span, minutes_per_day, minutes_per_week }
-import ./timeline { Timeline, day_of, days_of, is_long }
+import ./timeline { Timeline, day_of, days_of, is_over_a_day }
 import ./week { Week }
 import ./weeks { Weeks }
 
@@ -22,7 +22,7 @@ const days_per_week = 7
 pub data Rest { weeks: Weeks, changed: List<Exception> }
 
 // The minute is in this day's hours, which are its usual ones unless it's mentioned.
-spec fn gives(weeks: Weeks, changed: [Exception], day: Int, minute: Int) -> Bool {
+spec fn is_in_hours_of(weeks: Weeks, changed: [Exception], day: Int, minute: Int) -> Bool {
   if not is_replaced(changed, day) { return weeks.belongs_to(day, minute) }
   any change in changed {
     day_of_date(change.date) == day and spans_have(change.spans, day, minute)
@@ -160,7 +160,7 @@ fn needs_season(weeks: Weeks, open: Timeline, day: Int, today: Int) -> Bool {
   usual = span_into(weeks.usual, day, today) else return true
 
   // An edge would cut a long span at midnight, so it can't stand in for a night.
-  usual.end != opening.end or (is_long(usual) and not is_long(opening))
+  usual.end != opening.end or (is_over_a_day(usual) and not is_over_a_day(opening))
 }
 
 // Returns the dates that keep the `told` weeks' spans from promising a closed minute.
@@ -296,7 +296,7 @@ fn closes_as_usual(weeks: Weeks, changed: [Exception], day: Int, end: Int, today
 
   span = span_into(weeks.on(day), day, today) else return false
   if span.end != end { return false }
-  if not is_long(span) { return true }
+  if not is_over_a_day(span) { return true }
 
   // A later date that's mentioned may not repeat its part of it.
   weeks.has_stretch(span) and every on in today..days_of(span).end {
@@ -307,7 +307,9 @@ fn closes_as_usual(weeks: Weeks, changed: [Exception], day: Int, end: Int, today
 // Returns the first minute from this day's start that its own hours don't have.
 fn open_until(weeks: Weeks, changed: [Exception], day: Int) -> Int {
   proved require are_in_order(changed)
-  claim every minute in day * minutes_per_day..result { gives(weeks, changed, day, minute) }
+  claim every minute in day * minutes_per_day..result {
+    is_in_hours_of(weeks, changed, day, minute)
+  }
 
   end_of(hours_on(weeks, changed, day).filter(span => span.start == 0), day)
 }
@@ -327,7 +329,7 @@ fn end_of(spans: [Span], day: Int) -> Int {
 fn hours_on(weeks: Weeks, changed: [Exception], day: Int) -> List<Span> {
   proved require are_in_order(changed)
   claim every minute: Int {
-    spans_have(result, day, minute) == gives(weeks, changed, day, minute)
+    spans_have(result, day, minute) == is_in_hours_of(weeks, changed, day, minute)
   }
 
   if find_day(changed, day) is some(at) { changed[at].spans } else { weeks.belonging_to(day) }

@@ -100,7 +100,7 @@ pub fn Timeline.belonging_to(self, day: Int) -> List<Span> {
 // A night belongs to the day that it starts on. A longer run is shared out among its days, or
 // closing one of them would either close them all or do nothing.
 fn belonging_part(run: Run, midnight: Int) -> Span? {
-  if is_long(run) { part_within_day(run, midnight) } else { if_it_starts(run, midnight) }
+  if is_over_a_day(run) { part_within_day(run, midnight) } else { if_it_starts(run, midnight) }
 }
 
 pub fn Timeline.is_open_throughout(self, minutes: Run) -> Bool {
@@ -147,7 +147,7 @@ pub fn days_of(minutes: Run) -> Run {
   }
 }
 
-pub fn is_long(run: Run) -> Bool { run.end - run.start > minutes_per_day }
+pub fn is_over_a_day(run: Run) -> Bool { run.end - run.start > minutes_per_day }
 
 pub fn is_whole_days(run: Run) -> Bool {
   run.start % minutes_per_day == 0 and run.end % minutes_per_day == 0

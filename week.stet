@@ -75,8 +75,8 @@ pub fn Week.told_on(self, day: Weekday) -> List<Span> {
 // Nothing is open just before the span or just after it, so it isn't part of a night that was cut.
 pub spec fn Week.is_in_one_piece(self, day: Weekday, span: Span) -> Bool {
   midnight = Int(day) * minutes_per_day
-  is_cut = @is_open(midnight + span.start - 1) or @is_open(midnight + span.end)
-  span == whole_day or (not is_cut and span.end - span.start < minutes_per_week)
+  is_extended = @is_open(midnight + span.start - 1) or @is_open(midnight + span.end)
+  span == whole_day or (not is_extended and span.end - span.start < minutes_per_week)
 }
 
 pub spec fn Week.is_told_on(self, day: Weekday, minute: Int) -> Bool {
@@ -150,7 +150,9 @@ pub fn Week.long_span_at(self, minute: Int) -> Run? {
   if is_long_span(span) { span } else { none }
 }
 
-fn is_long_span(run: Run) -> Bool { timeline.is_long(run) and not timeline.is_whole_days(run) }
+fn is_long_span(run: Run) -> Bool {
+  timeline.is_over_a_day(run) and not timeline.is_whole_days(run)
+}
 
 pub fn Week.never_closes(self) -> Bool {
   claim result == every minute in 0..minutes_per_week { @has(minute) }

@@ -201,7 +201,7 @@ pub fn Weeks.belonging_to(self, day: Int) -> List<Span> {
   @on(day).belonging_to(day)
 }
 
-// True if the week of each of its days has this very opening. An edge within it then cuts nothing.
+// True if the week of each of its days has this very stretch. An edge within it then cuts nothing.
 pub fn Weeks.has_stretch(self, minutes: Run) -> Bool {
   claim result == meaning.is_usual_stretch(minutes.start, minutes.end, (on, at) => @has(on, at))
 

@@ -51,7 +51,7 @@ spec fn has_dates(days: Run) -> Bool {
   meaning.is_in_calendar(days.start) and meaning.is_in_calendar(days.end - 1 + margin)
 }
 
-spec fn is_needed(nearby: [Run], day: Int) -> Bool {
+spec fn is_within_margins(nearby: [Run], day: Int) -> Bool {
   any days in nearby { days.start - margin - 1 <= day < days.end + margin }
 }
 
@@ -86,19 +86,20 @@ spec fn is_right_near(
   }
 }
 
-spec fn is_long(weeks: Weeks, start: Int, end: Int, open: fn(Int) -> Bool) -> Bool {
-  meaning.is_long(start, end, open, (on, at) => weeks.has(on, at))
+spec fn is_long_opening(weeks: Weeks, start: Int, end: Int, open: fn(Int) -> Bool) -> Bool {
+  meaning.is_long_opening(start, end, open, (on, at) => weeks.has(on, at))
 }
 
 // The timeline has just the openings of over 24 hours that are told in one piece.
 spec fn are_the_long(long: Timeline, weeks: Weeks, open: fn(Int) -> Bool) -> Bool {
-  (every run in long.runs { is_long(weeks, run.start, run.end, open) }) and every start: Int {
-    every end: Int {
-      if is_long(weeks, start, end, open) {
-        any run in long.runs { run.start == start and run.end == end }
+  (every run in long.runs { is_long_opening(weeks, run.start, run.end, open) })
+    and every start: Int {
+      every end: Int {
+        if is_long_opening(weeks, start, end, open) {
+          any run in long.runs { run.start == start and run.end == end }
+        }
       }
     }
-  }
 }
 
 spec fn is_usual(weeks: Weeks, start: Int, end: Int) -> Bool {
@@ -125,7 +126,9 @@ spec fn are_untold(spans: [Span], weeks: Weeks, day: Int, open: fn(Int) -> Bool)
 spec fn is_in_long_from(weeks: Weeks, day: Int, minute: Int, open: fn(Int) -> Bool) -> Bool {
   any start: Int {
     any end: Int {
-      day_of_minute(start) == day and start <= minute < end and is_long(weeks, start, end, open)
+      day_of_minute(start) == day
+        and start <= minute < end
+        and is_long_opening(weeks, start, end, open)
     }
   }
 }
@@ -226,7 +229,7 @@ proof fn long_span_comes_first(
   spec midnight = day * minutes_per_day
 
   require are_spans_of(spans, day, open), run.start < midnight < run.end
-  require is_long(weeks, run.start, run.end, open), not is_usual(weeks, run.start, run.end)
+  require is_long_opening(weeks, run.start, run.end, open), not is_usual(weeks, run.start, run.end)
 
   claim are_untold(spans.filter(span => span.start > 0), weeks, day, open)
 
@@ -252,7 +255,7 @@ proof fn long_span_comes_last(
 
   require meaning.is_in_calendar(day),
     are_untold(untold, weeks, day, open),
-    is_long(weeks, start, end, open)
+    is_long_opening(weeks, start, end, open)
   require spans == untold.filter(span => span.end < whole.start) + [whole]
 
   claim are_spans_to_tell(spans, weeks, day, open)
@@ -288,7 +291,7 @@ proof fn loses_no_minute(found: [Exception], weeks: Weeks, minute: Int, open: fn
     prove every start: Int {
       every end: Int {
         if start <= minute < end
-            and is_long(weeks, start, end, open)
+            and is_long_opening(weeks, start, end, open)
             and not is_usual(weeks, start, end) {
           is_given(found, minute)
         }

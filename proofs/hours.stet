@@ -117,7 +117,7 @@ proof fn clauses_keep_schedule(
 
   claim every start: Int {
     every end: Int {
-      if meaning.is_long(start, end, open, usual) { description.tells_whole(start, end) }
+      if meaning.is_long_opening(start, end, open, usual) { description.tells_whole(start, end) }
     }
   } by {
     meaning.same_minutes_same_long(
@@ -207,7 +207,7 @@ proof fn clauses_keep_the_rest(
 
   claim every start: Int {
     every end: Int {
-      if today <= day_of_minute(start) and meaning.is_long(start, end, open, usual) {
+      if today <= day_of_minute(start) and meaning.is_long_opening(start, end, open, usual) {
         description.tells_whole(start, end)
       }
     }
@@ -276,7 +276,9 @@ proof fn clauses_tell_what_began(
   claim description.tells_cuts(today, open) by {
     prove every start: Int {
       every end: Int {
-        if is_cut(rest.weeks, start, end, today, open) { has_start(rest.changed, start) }
+        if promises_closed_minute(rest.weeks, start, end, today, open) {
+          tell_start(rest.changed, start)
+        }
       }
     } by {
       past.keeps_cut(rest, weeks, exceptions, changed, today, start, end)
@@ -357,12 +359,18 @@ proof fn clauses_give_leftovers(
   }
 }
 
-spec fn is_cut(weeks: Weeks, start: Int, end: Int, since: Int, open: fn(Int) -> Bool) -> Bool {
+spec fn promises_closed_minute(
+  weeks: Weeks,
+  start: Int,
+  end: Int,
+  since: Int,
+  open: fn(Int) -> Bool,
+) -> Bool {
   meaning.is_long_span(start, end, at => weeks.has(day_of_minute(start), at))
     and meaning.has_closed_minute(start, end, since, open)
 }
 
-spec fn has_start(changed: [Exception], start: Int) -> Bool {
+spec fn tell_start(changed: [Exception], start: Int) -> Bool {
   meaning.is_replaced(changed, day_of_minute(start)) or meaning.is_given(changed, start)
 }
 
@@ -381,7 +389,9 @@ proof fn clauses_tell_cuts(
 
   prove every start: Int {
     every end: Int {
-      if is_cut(weeks, start, end, Int.min_value(), open) { has_start(changed, start) }
+      if promises_closed_minute(weeks, start, end, Int.min_value(), open) {
+        tell_start(changed, start)
+      }
     }
   } by {
     changes.cut_is_told(changed, weeks, exceptions, start, end, start)
@@ -400,7 +410,7 @@ proof fn clauses_keep_cuts(
   require description.tells_weeks(weeks), dated.restate(description.dated, changed)
   require every start: Int {
     every end: Int {
-      if is_cut(weeks, start, end, since, open) { has_start(changed, start) }
+      if promises_closed_minute(weeks, start, end, since, open) { tell_start(changed, start) }
     }
   }
 
@@ -426,8 +436,8 @@ proof fn clauses_keep_cuts(
       weekly.every_week_is_told(description.week_on(day), weeks.week_of(day), at)
     }
 
-    prove is_cut(weeks, start, end, since, open)
-    prove has_start(changed, start)
+    prove promises_closed_minute(weeks, start, end, since, open)
+    prove tell_start(changed, start)
   }
 }
 

@@ -261,7 +261,7 @@ proof fn same_minutes_need_same_day(
 
   prove every start: Int {
     every end: Int {
-      is_long(start, end, a, usual_a) == is_long(start, end, b, usual_b)
+      is_long_opening(start, end, a, usual_a) == is_long_opening(start, end, b, usual_b)
         and is_usual_stretch(start, end, usual_a) == is_usual_stretch(start, end, usual_b)
     }
   } by {
@@ -291,7 +291,7 @@ pub proof fn same_minutes_same_long(
     end <= Int.max_value(),
     agree(a, b),
     weeks_agree(usual_a, usual_b)
-  claim is_long(start, end, a, usual_a) == is_long(start, end, b, usual_b)
+  claim is_long_opening(start, end, a, usual_a) == is_long_opening(start, end, b, usual_b)
   claim is_usual_stretch(start, end, usual_a) == is_usual_stretch(start, end, usual_b)
 
   // A long opening has these two parts.

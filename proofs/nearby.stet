@@ -17,7 +17,7 @@ spec fn agree_on(weeks: Weeks, day: Int, a: fn(Int) -> Bool, b: fn(Int) -> Bool)
     and every start: Int {
       every end: Int {
         if start < (day + 1) * minutes_per_day and day * minutes_per_day < end {
-          is_long(weeks, start, end, a) == is_long(weeks, start, end, b)
+          is_long_opening(weeks, start, end, a) == is_long_opening(weeks, start, end, b)
         }
       }
     }
@@ -60,11 +60,11 @@ proof fn telling_is_local(weeks: Weeks, day: Int, a: fn(Int) -> Bool, b: fn(Int)
 // Either the week has a gap, which stops the opening, or it never closes, and that goes by days.
 proof fn usual_week_stops_it(weeks: Weeks, day: Int, start: Int, end: Int, open: fn(Int) -> Bool) {
   require is_as_usual(weeks, day, day + margin, open)
-  claim if is_long(weeks, start, end, open) {
+  claim if is_long_opening(weeks, start, end, open) {
     day * minutes_per_day < start or end < (day + margin) * minutes_per_day
   }
 
-  if is_long(weeks, start, end, open)
+  if is_long_opening(weeks, start, end, open)
       and start <= day * minutes_per_day
       and (day + margin) * minutes_per_day <= end {
     prove every at in 0..minutes_per_week { weeks.has(day, at) } by {
@@ -99,7 +99,7 @@ proof fn agree_between(
   prove every start: Int {
     every end: Int {
       if start < (day + 1) * minutes_per_day and day * minutes_per_day < end {
-        is_long(weeks, start, end, a) == is_long(weeks, start, end, b)
+        is_long_opening(weeks, start, end, a) == is_long_opening(weeks, start, end, b)
       }
     }
   } by {
@@ -257,7 +257,7 @@ proof fn stays_in_calendar(weeks: Weeks, exceptions: [Exception], nearby: [Run],
     quiet_around(weeks, exceptions, nearby, days.end)
     prove every start: Int {
       every end: Int {
-        if day_of_minute(start) == day and is_long(weeks, start, end, at => open.has(at)) {
+        if day_of_minute(start) == day and is_long_opening(weeks, start, end, at => open.has(at)) {
           end < (days.end + margin) * minutes_per_day
         }
       }

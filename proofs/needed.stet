@@ -139,7 +139,7 @@ spec fn stands_in(told: Weeks, changed: [Exception], start: Int, end: Int, today
     and if end - start > minutes_per_day {
       meaning.is_usual_stretch(start, end, (on, at) => told.has(on, at))
         and every minute in today * minutes_per_day..end {
-          gives(told, changed, day_of_minute(minute), minute)
+          is_in_hours_of(told, changed, day_of_minute(minute), minute)
         }
     }
 }

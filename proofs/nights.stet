@@ -29,7 +29,7 @@ proof fn long_is_told(
   open: fn(Int) -> Bool,
 ) {
   require Int.min_value() <= start, end <= Int.max_value()
-  require is_telling(found, weeks, open, _ => true), is_long(weeks, start, end, open)
+  require is_telling(found, weeks, open, _ => true), is_long_opening(weeks, start, end, open)
   claim tells_long(found, weeks, start, end)
 
   day = day_of_minute(start)

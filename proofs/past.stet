@@ -80,7 +80,8 @@ proof fn same_day_same_hours(
   require are_in_order(changed), every change in rest.changed { changed.has(change) }
   require is_replaced(rest.changed, day) == is_replaced(changed, day)
   require is_replaced(changed, day) or rest.weeks.week_of(day) == weeks.week_of(day)
-  claim gives(rest.weeks, rest.changed, day, minute) == gives(weeks, changed, day, minute) by {
+  claim is_in_hours_of(rest.weeks, rest.changed, day, minute)
+      == is_in_hours_of(weeks, changed, day, minute) by {
     if not is_replaced(changed, day) { same_week_same_hours(rest.weeks, weeks, day, minute) }
   }
 }

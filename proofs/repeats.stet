@@ -68,7 +68,7 @@ proof fn day_gains_a_minute(weeks: Weeks, day: Int, open: fn(Int) -> Bool) {
 
   prove every start: Int {
     every end: Int {
-      if day_of_minute(start) == day and is_long(weeks, start, end, open) {
+      if day_of_minute(start) == day and is_long_opening(weeks, start, end, open) {
         any minute in start..end { is_gained(weeks, day, minute, open) }
       }
     }
@@ -88,7 +88,7 @@ proof fn gained_is_told(weeks: Weeks, day: Int, minute: Int, open: fn(Int) -> Bo
 
   prove every start: Int {
     every end: Int {
-      if day_of_minute(start) == day and is_long(weeks, start, end, open) {
+      if day_of_minute(start) == day and is_long_opening(weeks, start, end, open) {
         is_untold(weeks, day, start, open)
       }
     }

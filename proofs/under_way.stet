@@ -208,7 +208,7 @@ proof fn dated_minute_stays(
       }
     } by {
       if end - start > minutes_per_day {
-        prove gives(rest.weeks, changed, day_of_minute(minute), minute)
+        prove is_in_hours_of(rest.weeks, changed, day_of_minute(minute), minute)
       } else {
         prove rest.weeks.belongs_to(today - 1, minute)
       }
@@ -246,7 +246,7 @@ proof fn loses_no_minute(
     dated_minute_stays(rest, weeks, changed, today, minute)
   } else if today < day {
     same_day_same_hours(rest, weeks, changed, day - 1, minute)
-  } else if not gives(weeks, changed, day, minute) {
+  } else if not is_in_hours_of(weeks, changed, day, minute) {
     prove changes.tell_minute(changed, weeks, minute, at => changes.is_open(weeks, exceptions, at))
     prove not meaning.is_told_earlier(
       day,
