@@ -36,13 +36,13 @@ pub spec fn have_same_minutes(weeks: Weeks, a: [Exception], b: [Exception]) -> B
 }
 
 // The night is one span of its first date, or else that date isn't mentioned and it's a usual one.
-pub spec fn tells_night(told: [Exception], weeks: Weeks, start: Int, end: Int) -> Bool {
+pub spec fn tells_night(changed: [Exception], weeks: Weeks, start: Int, end: Int) -> Bool {
   day = day_of_minute(start)
-  if not is_replaced(told, day) {
+  if not is_replaced(changed, day) {
     return meaning.is_night(start, end, at => weeks.has(day, at))
   }
 
-  any each in told {
+  any each in changed {
     day_of_date(each.date) == day and meaning.has_span(each.spans, day, start, end)
   }
 }
@@ -52,19 +52,19 @@ pub spec fn has_night(weeks: Weeks, exceptions: [Exception], start: Int, end: In
 }
 
 // The same for a longer opening.
-pub spec fn tells_long(told: [Exception], weeks: Weeks, start: Int, end: Int) -> Bool {
+pub spec fn tells_long(changed: [Exception], weeks: Weeks, start: Int, end: Int) -> Bool {
   day = day_of_minute(start)
-  if not is_replaced(told, day) { return is_usual(weeks, start, end) }
-  any each in told {
+  if not is_replaced(changed, day) { return is_usual(weeks, start, end) }
+  any each in changed {
     day_of_date(each.date) == day and meaning.has_span(each.spans, day, start, end)
   }
 }
 
 // It's one span of its first date, or else of that date's week, which an edge may cut later on.
-pub spec fn tells_span(told: [Exception], weeks: Weeks, start: Int, end: Int) -> Bool {
+pub spec fn tells_span(changed: [Exception], weeks: Weeks, start: Int, end: Int) -> Bool {
   day = day_of_minute(start)
-  if not is_replaced(told, day) { return meaning.is_span(start, end, at => weeks.has(day, at)) }
-  any each in told {
+  if not is_replaced(changed, day) { return meaning.is_span(start, end, at => weeks.has(day, at)) }
+  any each in changed {
     day_of_date(each.date) == day and meaning.has_span(each.spans, day, start, end)
   }
 }
@@ -73,8 +73,8 @@ pub spec fn has_long(weeks: Weeks, exceptions: [Exception], start: Int, end: Int
   is_long_opening(weeks, start, end, at => is_open(weeks, exceptions, at))
 }
 
-pub spec fn keep_their_starts(told: [Exception], weeks: Weeks, exceptions: [Exception]) -> Bool {
-  every each in told {
+pub spec fn keep_their_starts(changed: [Exception], weeks: Weeks, exceptions: [Exception]) -> Bool {
+  every each in changed {
     every span in each.spans {
       meaning.keeps_its_start(span, day_of_date(each.date), at => is_open(weeks, exceptions, at))
     }
@@ -82,41 +82,41 @@ pub spec fn keep_their_starts(told: [Exception], weeks: Weeks, exceptions: [Exce
 }
 
 // With the weeks, `told` has the same minutes as the exceptions do, and cuts no opening.
-pub spec fn are_faithful(told: [Exception], weeks: Weeks, exceptions: [Exception]) -> Bool {
-  have_same_minutes(weeks, told, exceptions)
-    and keep_their_starts(told, weeks, exceptions)
+pub spec fn are_faithful(changed: [Exception], weeks: Weeks, exceptions: [Exception]) -> Bool {
+  have_same_minutes(weeks, changed, exceptions)
+    and keep_their_starts(changed, weeks, exceptions)
     and every start: Int {
       every end: Int {
-        if has_night(weeks, exceptions, start, end) { tells_night(told, weeks, start, end) }
+        if has_night(weeks, exceptions, start, end) { tells_night(changed, weeks, start, end) }
       }
     }
     and every start: Int {
       every end: Int {
-        if has_long(weeks, exceptions, start, end) { tells_long(told, weeks, start, end) }
+        if has_long(weeks, exceptions, start, end) { tells_long(changed, weeks, start, end) }
       }
     }
 }
 
-pub spec fn give_leftovers(told: [Exception], weeks: Weeks, exceptions: [Exception]) -> Bool {
+pub spec fn give_leftovers(changed: [Exception], weeks: Weeks, exceptions: [Exception]) -> Bool {
   every minute: Int {
     if is_open(weeks, exceptions, minute)
         and is_leftover(weeks, minute, at => is_open(weeks, exceptions, at)) {
-      is_given(told, minute)
+      is_given(changed, minute)
     }
   }
 }
 
 // Each open minute is told under its own date, unless it's in last night's opening or in an earlier
 // date's long one.
-pub spec fn tell_each_day(told: [Exception], weeks: Weeks, open: fn(Int) -> Bool) -> Bool {
+pub spec fn tell_each_day(changed: [Exception], weeks: Weeks, open: fn(Int) -> Bool) -> Bool {
   opaque
   every minute: Int {
-    if open(minute) { tell_minute(told, weeks, minute, open) }
+    if open(minute) { tell_minute(changed, weeks, minute, open) }
   }
 }
 
 pub spec fn tell_minute(
-  told: [Exception],
+  changed: [Exception],
   weeks: Weeks,
   minute: Int,
   open: fn(Int) -> Bool,
@@ -124,24 +124,24 @@ pub spec fn tell_minute(
   day = day_of_minute(minute)
   meaning.is_in_last_night(minute, open)
     or is_told_earlier(weeks, day, minute, open)
-    or (not is_replaced(told, day) and goes_without_saying(weeks, day, minute, open))
-    or any each in told {
+    or (not is_replaced(changed, day) and goes_without_saying(weeks, day, minute, open))
+    or any each in changed {
       day_of_date(each.date) == day and spans_have(each.spans, day, minute)
     }
 }
 
 // Each date gives or cancels other hours than an earlier date's long span has, or joins two ranges.
-pub spec fn are_all_needed(told: [Exception], weeks: Weeks, exceptions: [Exception]) -> Bool {
-  every each in told {
-    gives_other_hours(each, told, weeks, at => is_open(weeks, exceptions, at))
+pub spec fn are_all_needed(changed: [Exception], weeks: Weeks, exceptions: [Exception]) -> Bool {
+  every each in changed {
+    gives_other_hours(each, changed, weeks, at => is_open(weeks, exceptions, at))
       or not keeps_usual_hours(weeks, day_of_date(each.date), at => is_open(weeks, exceptions, at))
-      or (has_usual_hours(weeks, each) and is_like_its_neighbors(each, told))
+      or (has_usual_hours(weeks, each) and is_like_its_neighbors(each, changed))
   }
 }
 
 pub spec fn gives_other_hours(
   each: Exception,
-  told: [Exception],
+  changed: [Exception],
   weeks: Weeks,
   open: fn(Int) -> Bool,
 ) -> Bool {
@@ -149,12 +149,12 @@ pub spec fn gives_other_hours(
   any minute: Int {
     spans_have(each.spans, day, minute)
       and not goes_without_saying(weeks, day, minute, open)
-      and not is_in_earlier_long(told, day, minute)
+      and not is_in_earlier_long(changed, day, minute)
   }
 }
 
-pub spec fn is_in_earlier_long(told: [Exception], day: Int, minute: Int) -> Bool {
-  any each in told {
+pub spec fn is_in_earlier_long(changed: [Exception], day: Int, minute: Int) -> Bool {
+  any each in changed {
     day_of_date(each.date) < day
       and meaning.long_spans_have(each.spans, day_of_date(each.date), minute)
   }

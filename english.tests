@@ -198,12 +198,16 @@ fn assume_years(text: Str, earliest: time.Date) -> Text {
   filled.join(" ")
 }
 
+fn date_ranges(description: hours.Description) -> List<hours.DateRange> {
+  description.seasons.flat_map(each => each.dates) + description.dated.flat_map(each => each.dates)
+}
+
 test "a wording with no year reads back, as the twelve months from its earliest date" (seed: u64) {
   for given in year_long_schedules(seed) + mixed_schedules(seed, 20) {
-    told = described(given, Wording { with_year: `{dates}` })
-    ranges = told.seasons.flat_map(each => each.dates) + told.dated.flat_map(each => each.dates)
+    description = described(given, Wording { with_year: `{dates}` })
+    ranges = date_ranges(description)
     earliest = ranges.map(range => range.first).min() else continue
-    text = assume_years(told.text, earliest)
+    text = assume_years(description.text, earliest)
     expect model.have_same_minutes(read_schedule(text, :padded), given)
   }
 }
@@ -212,10 +216,10 @@ test "with today's date, the English reads back from today, and no year is misre
   schedules = year_long_schedules(seed, 4) + mixed_schedules(seed, 10)
   for (given, day) in with_todays(schedules, seed) {
     today = model.date_of(day)
-    told = described(given, Wording { with_year: `{dates}` }, today)
-    ranges = told.seasons.flat_map(each => each.dates) + told.dated.flat_map(each => each.dates)
+    description = described(given, Wording { with_year: `{dates}` }, today)
+    ranges = date_ranges(description)
     earliest = ranges.map(range => range.first).filter(first => first < today).min() else today
-    text = assume_years(told.text, earliest)
+    text = assume_years(description.text, earliest)
     expect model.have_same_minutes(read_schedule(text, :padded), given, from: day)
   }
 }

@@ -359,10 +359,10 @@ pub fn describe_with_seasons(
 
   if today is some(date) {
     rest = past.leave_out(weeks, changed, day_of(date))
-    told = put_into_words(rest.weeks, rest.changed, words, today)
+    description = put_into_words(rest.weeks, rest.changed, words, today)
     proof past.rest_keeps_minutes(rest, weeks, all, changed, meaning.day_of_date(date))
     proof clauses_keep_the_rest(
-      told,
+      description,
       rest,
       weeks,
       all,
@@ -372,7 +372,7 @@ pub fn describe_with_seasons(
       (on, at) => week_has(intervals, seasons, on, at),
     )
     proof clauses_tell_what_began(
-      told,
+      description,
       rest,
       weeks,
       all,
@@ -382,16 +382,16 @@ pub fn describe_with_seasons(
       (on, at) => week_has(intervals, seasons, on, at),
     )
     proof clauses_are_current(
-      told,
+      description,
       rest,
       weeks,
       intervals,
       meaning.day_of_date(date),
       (on, at) => week_has(intervals, seasons, on, at),
     )
-    proof spans_are_in_one_piece(told.weekly, weeks.usual, intervals)
-    proof seasonal.none_is_the_usual_week(told.seasons, told.weekly, rest.weeks)
-    return told
+    proof spans_are_in_one_piece(description.weekly, weeks.usual, intervals)
+    proof seasonal.none_is_the_usual_week(description.seasons, description.weekly, rest.weeks)
+    return description
   }
 
   description = put_into_words(weeks, changed, words, today)

@@ -36,7 +36,7 @@ test dates_alone {
 }
 
 test "a long span is told whole under its first date, even if usual hours have part of it" {
-  (day, usual, given, told) = each(
+  (day, usual, given, expected) = each(
     ("fri", "18:00-06:00+3", "20:00-06:00+3", "20:00–27 December 2027 06:00"),
     ("fri", "18:00-06:00+3", "18:00-09:00+3", "18:00–27 December 2027 09:00"),
     (
@@ -50,7 +50,7 @@ test "a long span is told whole under its first date, even if usual hours have p
   )
 
   description = describe(on(day, usual), exceptions(["2027-12-24 {given}"]))
-  expect description.dated.map(clause => clause.text) == ["24 December 2027 {told}"]
+  expect description.dated.map(clause => clause.text) == ["24 December 2027 {expected}"]
 }
 
 fn dates_told(days: Str, usual: Str, given: [Str]) -> Text {

@@ -90,9 +90,10 @@ internal fn leave_out(weeks: Weeks, changed: [Exception], today: Int) -> Rest {
 
   // The seasons are settled first, since a date that's left out goes by those that stay.
   open = open_around(weeks, changed, today)
-  told = seasons_left(weeks, changed, open, today)
-  needed = dates_with_cuts(told, changed, open, today) + dates_under_way(told, changed, today)
-  rest = Rest { weeks: told, changed: ranges_left(changed, needed, today) }
+  weeks_left = seasons_left(weeks, changed, open, today)
+  needed =
+    dates_with_cuts(weeks_left, changed, open, today) + dates_under_way(weeks_left, changed, today)
+  rest = Rest { weeks: weeks_left, changed: ranges_left(changed, needed, today) }
   proof rest_is_current(rest, weeks, changed, needed, open, today)
   prove rest.has_what_is_needed_for(open, weeks, changed, today)
   rest
@@ -163,23 +164,23 @@ fn needs_season(weeks: Weeks, open: Timeline, day: Int, today: Int) -> Bool {
   usual.end != opening.end or (is_over_a_day(usual) and not is_over_a_day(opening))
 }
 
-// Returns the dates that keep the `told` weeks' spans from promising a closed minute.
+// Returns the dates that keep the spans of `weeks_left` from promising a closed minute.
 fn dates_with_cuts(
-  told: Weeks,
+  weeks_left: Weeks,
   changed: [Exception],
   open: Timeline,
   today: Int,
 ) -> List<Exception> {
   proved require are_in_order(changed), meaning.is_in_calendar(today)
   claim every change in result {
-    changed.has(change) and has_reason(change, told, changed, open, today)
+    changed.has(change) and has_reason(change, weeks_left, changed, open, today)
   }
 
-  claim has_cuts(result, told, changed, open, today)
+  claim has_cuts(result, weeks_left, changed, open, today)
 
   var found = List<Exception>()
   for day in today - days_per_week..today {
-    if date_with_cut(told, changed, open, day, today) is some(change) { found.push(change) }
+    if date_with_cut(weeks_left, changed, open, day, today) is some(change) { found.push(change) }
   }
 
   found
@@ -187,7 +188,7 @@ fn dates_with_cuts(
 
 // Returns the one for a span that starts on this day.
 fn date_with_cut(
-  told: Weeks,
+  weeks_left: Weeks,
   changed: [Exception],
   open: Timeline,
   day: Int,
@@ -196,23 +197,23 @@ fn date_with_cut(
   proved require are_in_order(changed), day < today
   claim if result is some(change) {
     changed.has(change)
-      and has_reason(change, told, changed, open, today)
-      and has_cut(change, told, changed, open, day, today)
+      and has_reason(change, weeks_left, changed, open, today)
+      and has_cut(change, weeks_left, changed, open, day, today)
   } else {
-    needs_no_date(told, changed, open, day, today)
+    needs_no_date(weeks_left, changed, open, day, today)
   }
 
-  date_with_start(changed, try misleading_span(told.on(day), open, day, today))
+  date_with_start(changed, try misleading_span(weeks_left.on(day), open, day, today))
 }
 
-// Returns the dates before today whose hours run into it, unless the `told` weeks say when they
+// Returns the dates before today whose hours run into it, unless `weeks_left` say when they
 // end.
-fn dates_under_way(told: Weeks, changed: [Exception], today: Int) -> List<Exception> {
+fn dates_under_way(weeks_left: Weeks, changed: [Exception], today: Int) -> List<Exception> {
   proved require are_in_order(changed)
   claim every change in result { changed.has(change) and is_still_open(change, today) }
-  claim has_closings(result, told, changed, today)
+  claim has_closings(result, weeks_left, changed, today)
 
-  changed.filter(change => tells_closing(change, told, changed, today))
+  changed.filter(change => tells_closing(change, weeks_left, changed, today))
 }
 
 // Returns the week's span that starts on this day and runs into today.
@@ -272,16 +273,18 @@ fn date_with_start(changed: [Exception], span: Run) -> Exception? {
   })
 }
 
-// True if this date's hours run into today, and the `told` weeks don't say when they end.
-fn tells_closing(change: Exception, told: Weeks, changed: [Exception], today: Int) -> Bool {
+// True if this date's hours run into today, and `weeks_left` don't say when they end.
+fn tells_closing(change: Exception, weeks_left: Weeks, changed: [Exception], today: Int) -> Bool {
   proved require are_in_order(changed)
   claim if result { is_still_open(change, today) }
-  claim result or not is_still_open(change, today) or weeks_will_do(told, change, changed, today)
+  claim result
+    or not is_still_open(change, today)
+    or weeks_will_do(weeks_left, change, changed, today)
 
   day = day_of(change.date)
   if today <= day { return false }
   end = end_of(change.spans, day)
-  today * minutes_per_day < end and not closes_as_usual(told, changed, day, end, today)
+  today * minutes_per_day < end and not closes_as_usual(weeks_left, changed, day, end, today)
 }
 
 // True if the weeks tell a night or a longer span under that same day, with that same end.

@@ -174,15 +174,15 @@ proof fn tells_changes(
   words: Wording,
   today: time.Date?,
 ) {
-  claim if describe_with_seasons(intervals, seasons, exceptions, words, today) returns told
+  claim if describe_with_seasons(intervals, seasons, exceptions, words, today) returns description
       and Weeks.new(intervals, seasons) returns weeks
       and closures.as_exceptions(seasons) returns closed {
     all = if closed.is_empty() { exceptions } else { closed + exceptions }
     if all.size <= Size.max_items() and changes.to_mention(weeks, all) returns changed {
-      (if today is none { told.tells(weeks, changed) })
+      (if today is none { description.tells(weeks, changed) })
         and if today is some(date)
             and past.leave_out(weeks, changed, timeline.day_of(date)) returns rest {
-              told.tells(rest.weeks, rest.changed)
+              description.tells(rest.weeks, rest.changed)
             }
     }
   }
@@ -197,12 +197,12 @@ pub proof fn today_only_leaves_out(
   today: time.Date,
 ) {
   claim if describe_with_seasons(intervals, seasons, exceptions, words) returns whole
-      and describe_with_seasons(intervals, seasons, exceptions, words, today) returns told {
-    told.is_left_of(whole, day_of_date(today))
+      and describe_with_seasons(intervals, seasons, exceptions, words, today) returns description {
+    description.is_left_of(whole, day_of_date(today))
   }
 
   if describe_with_seasons(intervals, seasons, exceptions, words) returns whole
-      and describe_with_seasons(intervals, seasons, exceptions, words, today) returns told
+      and describe_with_seasons(intervals, seasons, exceptions, words, today) returns description
       and Weeks.new(intervals, seasons) returns weeks
       and closures.as_exceptions(seasons) returns closed {
     all = if closed.is_empty() { exceptions } else { closed + exceptions }
@@ -211,7 +211,7 @@ pub proof fn today_only_leaves_out(
         and past.leave_out(weeks, changed, timeline.day_of(today)) returns rest {
       tells_changes(intervals, seasons, exceptions, words, none)
       tells_changes(intervals, seasons, exceptions, words, today)
-      hours.clauses_are_only_left_out(told, whole, rest, weeks, changed, day_of_date(today))
+      hours.clauses_are_only_left_out(description, whole, rest, weeks, changed, day_of_date(today))
     }
   }
 }
@@ -224,8 +224,8 @@ pub proof fn today_keeps_weekly_clauses(
   today: time.Date,
 ) {
   claim if describe_with_seasons(intervals, seasons, exceptions, words) returns whole
-      and describe_with_seasons(intervals, seasons, exceptions, words, today) returns told {
-    told.weekly == whole.weekly
+      and describe_with_seasons(intervals, seasons, exceptions, words, today) returns description {
+    description.weekly == whole.weekly
   }
 }
 
@@ -241,22 +241,23 @@ pub proof fn nobody_is_misled(
   require meaning.is_in_calendar(day)
 
   // Hours that were given for a date are never lost.
-  claim if describe(intervals, exceptions, words) returns told and is_given(exceptions, minute) {
-    told.says_open(minute)
+  claim if describe(intervals, exceptions, words) returns description
+      and is_given(exceptions, minute) {
+    description.says_open(minute)
   }
 
   // Apart from its own spans, an exception only affects its date and the next.
-  claim if describe(intervals, exceptions, words) returns told
+  claim if describe(intervals, exceptions, words) returns description
       and not is_given(exceptions, minute)
       and not is_replaced(exceptions, day)
       and not is_replaced(exceptions, day - 1) {
-    told.says_open(minute) == is_usually_open(intervals, minute)
+    description.says_open(minute) == is_usually_open(intervals, minute)
   }
 
   // On a date whose hours were replaced, nobody is sent to the door at another time, unless it has
   // stayed open since the evening of an ordinary day.
-  claim if describe(intervals, exceptions, words) returns told
-      and told.says_open(minute)
+  claim if describe(intervals, exceptions, words) returns description
+      and description.says_open(minute)
       and is_replaced(exceptions, day)
       and not is_given(exceptions, minute) {
     not is_replaced(exceptions, day - 1)
@@ -264,8 +265,8 @@ pub proof fn nobody_is_misled(
   }
 
   no_seasons_no_edges(intervals, exceptions, minute, minute)
-  prove if describe(intervals, exceptions, words) returns told {
-    told.says_open(minute) == is_scheduled(intervals, [], exceptions, minute)
+  prove if describe(intervals, exceptions, words) returns description {
+    description.says_open(minute) == is_scheduled(intervals, [], exceptions, minute)
   }
 }
 
@@ -286,18 +287,18 @@ pub proof fn no_season_misleads(
 
   // Nobody is sent to the door unless the date's week is open, or it has stayed open since the
   // evening before, in that day's week.
-  claim if describe_with_seasons(intervals, seasons, exceptions, words) returns told
-      and told.says_open(minute) {
+  claim if describe_with_seasons(intervals, seasons, exceptions, words) returns description
+      and description.says_open(minute) {
     week_has(intervals, seasons, day, minute) or every at in day * minutes_per_day - 1..minute + 1 {
       week_has(intervals, seasons, day - 1, at)
     }
   }
 
   // After a season's first date, it's open just when the season's intervals say.
-  claim if describe_with_seasons(intervals, seasons, exceptions, words) returns told {
+  claim if describe_with_seasons(intervals, seasons, exceptions, words) returns description {
     every season in seasons {
       if meaning.gives_week(season, day - 1) and meaning.gives_week(season, day) {
-        told.says_open(minute) == is_usually_open(season.intervals, minute)
+        description.says_open(minute) == is_usually_open(season.intervals, minute)
       }
     }
   }

@@ -9,14 +9,14 @@ const with_summer =
   "Monday to Friday 09:00–17:00; 1 July to 31 August 2027 (Monday to Friday 08:00–14:00)"
 
 test "a season follows the usual week, however it's given" {
-  told = describe_with_seasons(office(), [summer()])
-  expect told.text == with_summer
+  description = describe_with_seasons(office(), [summer()])
+  expect description.text == with_summer
 
   august = season("2027-08-01 2027-08-31", on(workdays, "08:00-11:00 11:00-14:00"))
   july = season("2027-07-01 2027-07-31", summer().intervals)
   september = season("2027-09-01 2027-09-30", office())
-  expect describe_with_seasons(office(), [august, july]) == told
-  expect describe_with_seasons(office(), [summer(), september]) == told
+  expect describe_with_seasons(office(), [august, july]) == description
+  expect describe_with_seasons(office(), [summer(), september]) == description
 }
 
 test "an exception beats a season, and so does a season with no intervals" {
@@ -36,13 +36,13 @@ test "seasons with no intervals give the description that closing their dates wo
 test "seasons with the same week share a clause, which says which days it closes" {
   quiet = on("tue wed thu fri", "10:00-16:00") + on("sun", "10:00-13:00")
   given = [summer(), season("2027-10-01 2027-10-31", quiet), season("2027-04-01 2027-04-30", quiet)]
-  told = describe_with_seasons(office() + on("sat", "09:00-17:00"), given)
-  expect told.text
+  description = describe_with_seasons(office() + on("sat", "09:00-17:00"), given)
+  expect description.text
     == "Monday to Saturday 09:00–17:00; 1–30 April and 1–31 October 2027 (Tuesday to Friday "
       + "10:00–16:00; Sunday 10:00–13:00; Monday and Saturday closed); 1 July to 31 August 2027 "
       + "(Monday to Friday 08:00–14:00; Saturday closed)"
 
-  [shared, alone] = told.seasons else panic("there are two clauses")
+  [shared, alone] = description.seasons else panic("there are two clauses")
   expect shared.dates == [
     DateRange { first: date("2027-04-01"), last: date("2027-04-30") },
     DateRange { first: date("2027-10-01"), last: date("2027-10-31") },
@@ -108,13 +108,13 @@ test "an opening that runs into or out of a week that never closes needs no date
 }
 
 test "what an edge leaves of a long span is told under its dates" {
-  told = describe_with_seasons([], [season("2027-12-06 2027-12-24", window())])
-  expect told.text
+  description = describe_with_seasons([], [season("2027-12-06 2027-12-24", window())])
+  expect description.text
     == "6–24 December 2027 (Friday 18:00–Monday 06:00); 6 December 2027 00:00–06:00; "
       + "24 December 2027 18:00–24:00"
 
   halves = [season("2027-12-06 2027-12-11", window()), season("2027-12-12 2027-12-24", window())]
-  expect describe_with_seasons([], halves) == told
+  expect describe_with_seasons([], halves) == description
   expect with_season([], "2027-12-10 2027-12-25", window())
     == "10–25 December 2027 (Friday 18:00–Monday 06:00); "
       + "24 December 2027 18:00–25 December 2027 24:00"

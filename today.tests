@@ -105,8 +105,9 @@ test "a date stays while its span runs into today" {
 
 // Returns what follows the weekly clauses.
 fn still_told(usual: [Interval], seasons: [Season], given: [Str], today: Str) -> Text {
-  told = describe_with_seasons(usual, seasons, exceptions(given), today: date(today))
-  (told.seasons.map(clause => clause.text) + told.dated.map(clause => clause.text)).join("; ")
+  description = describe_with_seasons(usual, seasons, exceptions(given), today: date(today))
+  texts = description.seasons.map(one => one.text) + description.dated.map(one => one.text)
+  texts.join("; ")
 }
 
 fn bar_on_the_13th(given: [Str]) -> Text { still_told(bar(), [], given, "2027-01-13") }
@@ -174,8 +175,9 @@ test "an edge doesn't cut a long span that both weeks have, so the season that e
 }
 
 test "what's left of a long span is still told once its closed first day has gone" {
-  told = describe(on("fri", "18:00-22:00+1"), exceptions(["2027-12-24"]), today: date("2027-12-25"))
-  expect told.text == "Friday 18:00–Saturday 22:00; 25 December 2027 00:00–22:00"
+  description =
+    describe(on("fri", "18:00-22:00+1"), exceptions(["2027-12-24"]), today: date("2027-12-25"))
+  expect description.text == "Friday 18:00–Saturday 22:00; 25 December 2027 00:00–22:00"
 }
 
 test "the first day of a long span stays while the span would run into a closed date" {

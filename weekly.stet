@@ -77,8 +77,8 @@ pub fn clauses(week: Week, words: Wording) -> List<WeeklyClause> {
   claim are_in_one_piece(result, week)
   claim are_decided_by(result, week, week) and every one in result { not one.spans.is_empty() }
 
-  told = Weekday.all.map(day => week.told_on(day))
-  group(told, words)
+  spans_by_day = Weekday.all.map(day => week.told_on(day))
+  group(spans_by_day, words)
 }
 
 // The same for a season. If some days lose all their usual hours, a last clause calls them closed.
@@ -98,12 +98,12 @@ fn loses_hours(day: Weekday, week: Week, usual: Week) -> Bool {
   usual.has_hours(day) and not week.has_hours(day)
 }
 
-// `told` has the spans of each day, from Monday.
-fn group(told: [List<Span>], words: Wording) -> List<WeeklyClause> {
-  require told.size == 7
+// `spans_by_day` starts with Monday.
+fn group(spans_by_day: [List<Span>], words: Wording) -> List<WeeklyClause> {
+  require spans_by_day.size == 7
   claim every one in result {
     not one.spans.is_empty()
-      and every day: Weekday { one.days.has(day) == (one.spans == told[Int(day)]) }
+      and every day: Weekday { one.days.has(day) == (one.spans == spans_by_day[Int(day)]) }
   }
 
   claim every one in result {
@@ -111,7 +111,7 @@ fn group(told: [List<Span>], words: Wording) -> List<WeeklyClause> {
   }
 
   claim every day: Weekday {
-    told[Int(day)].is_empty() or any one in result { one.days.has(day) }
+    spans_by_day[Int(day)].is_empty() or any one in result { one.days.has(day) }
   }
 
   claim every j in 0..result.size {
@@ -122,16 +122,16 @@ fn group(told: [List<Span>], words: Wording) -> List<WeeklyClause> {
   var found = List<WeeklyClause>()
   for at, first in days {
     invariant every one in found {
-      every day: Weekday { one.days.has(day) == (one.spans == told[Int(day)]) }
+      every day: Weekday { one.days.has(day) == (one.spans == spans_by_day[Int(day)]) }
     }
 
     invariant every day in days[..at] {
-      told[Int(day)].is_empty() or any one in found { one.days.has(day) }
+      spans_by_day[Int(day)].is_empty() or any one in found { one.days.has(day) }
     }
 
-    spans = told[Int(first)]
+    spans = spans_by_day[Int(first)]
     if spans.is_empty() or found.any(one => one.spans == spans) { continue }
-    found.push(clause(days.filter(day => told[Int(day)] == spans), spans, words))
+    found.push(clause(days.filter(day => spans_by_day[Int(day)] == spans), spans, words))
   }
 
   found

@@ -132,13 +132,14 @@ test "the years are given just when the text reaches an anniversary, as `with_ye
 ) {
   words = Wording { with_year: `[{dates}]`, with_needed_year: `{dates} ({year})` }
   for given in year_long_schedules(seed) + mixed_schedules(seed, 20) {
-    told = described(given, words)
+    description = described(given, words)
     if names_an_anniversary(given) {
-      expect told == described(given, Wording { with_year: `{dates} ({year})` })
+      expect description == described(given, Wording { with_year: `{dates} ({year})` })
     } else {
       // Every other part of this text is a year.
       with_years = described(given, Wording { with_year: `[{dates}]|{year}|` }).text
-      expect told.text == with_years.split('|').list().chunks(2).map(parts => parts[0]).join("")
+      expect description.text
+        == with_years.split('|').list().chunks(2).map(parts => parts[0]).join("")
     }
   }
 }

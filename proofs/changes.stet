@@ -444,7 +444,7 @@ proof fn each_day_is_told(
 // If a long span that's closed in part starts on a date that isn't mentioned, then an earlier date
 // has the span's minutes on that day.
 pub proof fn cut_is_told(
-  told: [Exception],
+  changed: [Exception],
   weeks: Weeks,
   exceptions: [Exception],
   start: Int,
@@ -453,12 +453,12 @@ pub proof fn cut_is_told(
 ) {
   spec day = day_of_minute(start)
 
-  require have_same_minutes(weeks, told, exceptions), give_leftovers(told, weeks, exceptions)
+  require have_same_minutes(weeks, changed, exceptions), give_leftovers(changed, weeks, exceptions)
   require Int.min_value() <= start <= minute, day_of_minute(minute) == day, end <= Int.max_value()
   require meaning.is_long_span(start, end, at => weeks.has(day, at))
   require any at in start..end { not is_open(weeks, exceptions, at) }
 
-  claim is_replaced(told, day) or is_given(told, minute)
+  claim is_replaced(changed, day) or is_given(changed, minute)
 
   week.stretch_is_under_a_week(weeks.week_of(day), start, end)
   prove weeks.belongs_to(day, minute)

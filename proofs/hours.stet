@@ -468,27 +468,27 @@ internal proof fn same_changes_same_clauses(
 }
 
 internal proof fn clauses_are_only_left_out(
-  told: Description,
+  description: Description,
   whole: Description,
   rest: past.Rest,
   weeks: Weeks,
   changed: [Exception],
   today: Int,
 ) {
-  require told.tells(rest.weeks, rest.changed), whole.tells(weeks, changed)
+  require description.tells(rest.weeks, rest.changed), whole.tells(weeks, changed)
   require rest.is_part_of(weeks, changed, today), rest.has_whole_ranges(changed)
-  claim told.is_left_of(whole, today)
+  claim description.is_left_of(whole, today)
 
-  past.dated_are_only_left_out(told.dated, whole.dated, rest, weeks, changed, today)
+  past.dated_are_only_left_out(description.dated, whole.dated, rest, weeks, changed, today)
   seasonal.same_periods_same_ranges(
-    told.seasons,
+    description.seasons,
     rest.weeks.periods,
     whole.seasons,
     weeks.periods,
     Int.min_value(),
   )
   seasonal.same_periods_same_ranges(
-    whole.seasons, weeks.periods, told.seasons, rest.weeks.periods, today,
+    whole.seasons, weeks.periods, description.seasons, rest.weeks.periods, today,
   )
 }
 

@@ -56,15 +56,15 @@ spec fn has_span_like(week: Week, start: Int, end: Int, today: Int) -> Bool {
 }
 
 spec fn has_needed_seasons(
-  told: Weeks,
+  weeks_left: Weeks,
   weeks: Weeks,
   changed: [Exception],
   open: Timeline,
   today: Int,
 ) -> Bool {
   every day in today - days_per_week..today {
-    told.week_of(day) == weeks.week_of(day)
-      or (told.week_of(day) == weeks.usual
+    weeks_left.week_of(day) == weeks.week_of(day)
+      or (weeks_left.week_of(day) == weeks.usual
         and (is_replaced(changed, day) or usual_week_will_do(weeks, open, day, today)))
   }
 }
@@ -81,7 +81,7 @@ spec fn has_start(change: Exception, changed: [Exception], start: Int) -> Bool {
 // This date has the start of any span from that day that would mislead.
 spec fn has_cut(
   change: Exception,
-  told: Weeks,
+  weeks_left: Weeks,
   changed: [Exception],
   open: Timeline,
   day: Int,
@@ -90,7 +90,8 @@ spec fn has_cut(
   opaque
   every start: Int {
     every end: Int {
-      if day_of_minute(start) == day and misleads(told.week_of(day), start, end, open, today) {
+      if day_of_minute(start) == day
+          and misleads(weeks_left.week_of(day), start, end, open, today) {
         has_start(change, changed, start)
       }
     }
@@ -99,7 +100,7 @@ spec fn has_cut(
 
 // There's no such span, or no date has its start.
 spec fn needs_no_date(
-  told: Weeks,
+  weeks_left: Weeks,
   changed: [Exception],
   open: Timeline,
   day: Int,
@@ -108,7 +109,8 @@ spec fn needs_no_date(
   opaque
   every start: Int {
     every end: Int {
-      if day_of_minute(start) == day and misleads(told.week_of(day), start, end, open, today) {
+      if day_of_minute(start) == day
+          and misleads(weeks_left.week_of(day), start, end, open, today) {
         not is_replaced(changed, day) and not meaning.is_given(changed, start)
       }
     }
@@ -117,14 +119,14 @@ spec fn needs_no_date(
 
 spec fn has_cuts(
   kept: [Exception],
-  told: Weeks,
+  weeks_left: Weeks,
   changed: [Exception],
   open: Timeline,
   today: Int,
 ) -> Bool {
   every day in today - days_per_week..today {
-    needs_no_date(told, changed, open, day, today)
-      or any change in kept { has_cut(change, told, changed, open, day, today) }
+    needs_no_date(weeks_left, changed, open, day, today)
+      or any change in kept { has_cut(change, weeks_left, changed, open, day, today) }
   }
 }
 
@@ -134,22 +136,33 @@ spec fn is_still_open(change: Exception, today: Int) -> Bool {
 }
 
 // It's a weekly night, or a long span that no edge cuts and whose dates from today on all keep it.
-spec fn stands_in(told: Weeks, changed: [Exception], start: Int, end: Int, today: Int) -> Bool {
-  runs_into(told.week_of(day_of_minute(start)), start, end, today)
+spec fn stands_in(
+  weeks_left: Weeks,
+  changed: [Exception],
+  start: Int,
+  end: Int,
+  today: Int,
+) -> Bool {
+  runs_into(weeks_left.week_of(day_of_minute(start)), start, end, today)
     and if end - start > minutes_per_day {
-      meaning.is_usual_stretch(start, end, (on, at) => told.has(on, at))
+      meaning.is_usual_stretch(start, end, (on, at) => weeks_left.has(on, at))
         and every minute in today * minutes_per_day..end {
-          is_in_hours_of(told, changed, day_of_minute(minute), minute)
+          is_in_hours_of(weeks_left, changed, day_of_minute(minute), minute)
         }
     }
 }
 
 // Such a span starts on this date, and ends when the date's hours do.
-spec fn weeks_will_do(told: Weeks, change: Exception, changed: [Exception], today: Int) -> Bool {
+spec fn weeks_will_do(
+  weeks_left: Weeks,
+  change: Exception,
+  changed: [Exception],
+  today: Int,
+) -> Bool {
   opaque
   any start: Int {
     any end: Int {
-      stands_in(told, changed, start, end, today) and matches(change, start, end)
+      stands_in(weeks_left, changed, start, end, today) and matches(change, start, end)
     }
   }
 }
@@ -161,10 +174,15 @@ spec fn matches(change: Exception, start: Int, end: Int) -> Bool {
     and every span in change.spans { day * minutes_per_day + span.end <= end }
 }
 
-spec fn has_closings(kept: [Exception], told: Weeks, changed: [Exception], today: Int) -> Bool {
+spec fn has_closings(
+  kept: [Exception],
+  weeks_left: Weeks,
+  changed: [Exception],
+  today: Int,
+) -> Bool {
   every change in changed {
     if is_still_open(change, today) {
-      kept.has(change) or weeks_will_do(told, change, changed, today)
+      kept.has(change) or weeks_will_do(weeks_left, change, changed, today)
     }
   }
 }
@@ -184,7 +202,7 @@ spec fn Rest.has_what_is_needed_for(
 
 spec fn has_reason(
   change: Exception,
-  told: Weeks,
+  weeks_left: Weeks,
   changed: [Exception],
   open: Timeline,
   today: Int,
@@ -192,7 +210,7 @@ spec fn has_reason(
   opaque
   is_still_open(change, today) or any start: Int {
     any end: Int {
-      misleads(told.week_of(day_of_minute(start)), start, end, open, today)
+      misleads(weeks_left.week_of(day_of_minute(start)), start, end, open, today)
         and has_start(change, changed, start)
     }
   }
@@ -242,20 +260,20 @@ proof fn rest_is_current(
 
 proof fn reason_bears_on_today(
   change: Exception,
-  told: Weeks,
+  weeks_left: Weeks,
   weeks: Weeks,
   changed: [Exception],
   open: Timeline,
   today: Int,
 ) {
   require meaning.is_in_calendar(today), is_right_around(open, weeks, changed, today)
-  require has_needed_seasons(told, weeks, changed, open, today),
-    has_reason(change, told, changed, open, today)
+  require has_needed_seasons(weeks_left, weeks, changed, open, today),
+    has_reason(change, weeks_left, changed, open, today)
   claim could_bear_on(weeks, today, day_of_date(change.date), change.spans)
 
   prove every start: Int {
     every end: Int {
-      if misleads(told.week_of(day_of_minute(start)), start, end, open, today)
+      if misleads(weeks_left.week_of(day_of_minute(start)), start, end, open, today)
           and has_start(change, changed, start) {
         could_bear_on(weeks, today, day_of_date(change.date), change.spans)
       }
@@ -265,7 +283,7 @@ proof fn reason_bears_on_today(
     prove meaning.reaches(day_of_date(change.date), change.spans, start)
     if not is_replaced(changed, day) and end - start <= minutes_per_day {
       // The night of a date that isn't mentioned is open, so it can't mislead.
-      prove told.week_of(day) == weeks.week_of(day)
+      prove weeks_left.week_of(day) == weeks.week_of(day)
       prove every minute in today * minutes_per_day..end { open.has(minute) } by {
         prove weeks.belongs_to(day, minute)
       }

@@ -192,7 +192,7 @@ proof fn neighbors_stay(rest: Rest, changed: [Exception], day: Int, spans: [Span
 
 // Each range that's left is one of the whole description's, and so is each that hasn't ended.
 pub proof fn dated_are_only_left_out(
-  told: [DatedClause],
+  left: [DatedClause],
   whole: [DatedClause],
   rest: Rest,
   weeks: Weeks,
@@ -201,24 +201,24 @@ pub proof fn dated_are_only_left_out(
 ) {
   require are_in_order(changed), are_in_order(rest.changed)
   require rest.is_part_of(weeks, changed, today), rest.has_whole_ranges(changed)
-  require dated.restate(told, rest.changed), dated.are_grouped(told)
+  require dated.restate(left, rest.changed), dated.are_grouped(left)
   require dated.restate(whole, changed), dated.are_grouped(whole)
-  claim every one in told {
+  claim every one in left {
     every range in one.dates { dated.tell_range(whole, range, one.spans) }
   } by {
-    is_whole_range(told, rest.changed, one, range)
+    is_whole_range(left, rest.changed, one, range)
     neighbors_stay(rest, changed, day_of_date(range.first), one.spans)
     neighbors_stay(rest, changed, day_of_date(range.last), one.spans)
   }
 
   claim every one in whole {
     every range in one.dates {
-      if today <= day_of_date(range.last) { dated.tell_range(told, range, one.spans) }
+      if today <= day_of_date(range.last) { dated.tell_range(left, range, one.spans) }
     }
   } by {
     is_whole_range(whole, changed, one, range)
     range_stays(rest, changed, day_of_date(range.first), day_of_date(range.last), one.spans)
-    range_is_told(told, rest.changed, range, one.spans)
+    range_is_told(left, rest.changed, range, one.spans)
   }
 }
 

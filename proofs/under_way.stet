@@ -216,11 +216,11 @@ proof fn dated_minute_stays(
   }
 }
 
-proof fn night_has_minute(told: Weeks, today: Int, start: Int, end: Int, minute: Int) {
+proof fn night_has_minute(weeks_left: Weeks, today: Int, start: Int, end: Int, minute: Int) {
   require day_of_minute(start) == today - 1,
     today * minutes_per_day <= minute < end <= start + minutes_per_day
-  require has_span_like(told.week_of(today - 1), start, end, today)
-  claim told.belongs_to(today - 1, minute)
+  require has_span_like(weeks_left.week_of(today - 1), start, end, today)
+  claim weeks_left.belongs_to(today - 1, minute)
 
   prove day_of_minute(minute) == today
 }

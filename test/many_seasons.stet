@@ -15,17 +15,17 @@ fn main() -> u8 {
   })
 
   always = Exception { date: first, spans: [Span { start: 540, end: 3_652_424 * 1440 + 1020 }] }
-  told = hours.describe_with_seasons([], seasons, [always])
-  if told.seasons.size != seasons.size
-      or not told.text.ends_with("); 1 January 0000 09:00–31 December 9999 17:00") {
-    Log.line("it has {told.seasons.size} seasons, and ends {told.text.last_bytes(200)}")
+  whole = hours.describe_with_seasons([], seasons, [always])
+  if whole.seasons.size != seasons.size
+      or not whole.text.ends_with("); 1 January 0000 09:00–31 December 9999 17:00") {
+    Log.line("it has {whole.seasons.size} seasons, and ends {whole.text.last_bytes(200)}")
     return 1
   }
 
   // Near the end, one season is left, and that opening is still under way.
   today = time.Date { year: 9999, month: 12, day: 1 }
   rest = hours.describe_with_seasons([], seasons, [always], today: today)
-  if rest.seasons != told.seasons.last_items(1) or rest.dated != told.dated {
+  if rest.seasons != whole.seasons.last_items(1) or rest.dated != whole.dated {
     Log.line("on {today} it ends {rest.text.last_bytes(200)}")
     return 1
   }
