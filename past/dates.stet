@@ -1,0 +1,134 @@
+// Which past dates today depends on.
+part of past
+
+// Returns the dates that keep the spans of `weeks_left` from promising a closed minute.
+fn dates_with_cuts(
+  weeks_left: Weeks,
+  changed: [Exception],
+  open: Timeline,
+  today: Int,
+) -> List<Exception> {
+  proved require are_in_order(changed), meaning.is_in_calendar(today)
+  claim every change in result {
+    changed.has(change) and has_reason(change, weeks_left, changed, open, today)
+  }
+
+  claim has_cuts(result, weeks_left, changed, open, today)
+
+  var found = List<Exception>()
+  for day in today - days_per_week..today {
+    if date_with_cut(weeks_left, changed, open, day, today) is some(change) { found.push(change) }
+  }
+
+  found
+}
+
+// Returns the one for a span that starts on this day.
+fn date_with_cut(
+  weeks_left: Weeks,
+  changed: [Exception],
+  open: Timeline,
+  day: Int,
+  today: Int,
+) -> Exception? {
+  proved require are_in_order(changed), day < today
+  claim if result is some(change) {
+    changed.has(change)
+      and has_reason(change, weeks_left, changed, open, today)
+      and has_cut(change, weeks_left, changed, open, day, today)
+  } else {
+    needs_no_date(weeks_left, changed, open, day, today)
+  }
+
+  date_with_start(changed, try misleading_span(weeks_left.on(day), open, day, today))
+}
+
+// Returns the span's first date if that's mentioned, or else an earlier one whose hours have its
+// start.
+fn date_with_start(changed: [Exception], span: Run) -> Exception? {
+  proved require are_in_order(changed)
+  claim if result is some(change) {
+    changed.has(change) and has_start(change, changed, span.start)
+  } else {
+    not is_replaced(changed, day_of_minute(span.start))
+      and not meaning.is_given(changed, span.start)
+  }
+
+  first = days_of(span).start
+  if find_day(changed, first) is some(at) { return changed[at] }
+  changed.first_where(change => {
+    day = day_of(change.date)
+    day < first and span.start < end_of(change.spans, day)
+  })
+}
+
+// Returns the dates before today whose hours run into it, unless `weeks_left` say when they
+// end.
+fn dates_under_way(weeks_left: Weeks, changed: [Exception], today: Int) -> List<Exception> {
+  proved require are_in_order(changed)
+  claim every change in result { changed.has(change) and is_still_open(change, today) }
+  claim has_closings(result, weeks_left, changed, today)
+
+  changed.filter(change => tells_closing(change, weeks_left, changed, today))
+}
+
+// True if this date's hours run into today, and `weeks_left` don't say when they end.
+fn tells_closing(change: Exception, weeks_left: Weeks, changed: [Exception], today: Int) -> Bool {
+  proved require are_in_order(changed)
+  claim if result { is_still_open(change, today) }
+  claim result
+    or not is_still_open(change, today)
+    or weeks_will_do(weeks_left, change, changed, today)
+
+  day = day_of(change.date)
+  if today <= day { return false }
+  end = end_of(change.spans, day)
+  today * minutes_per_day < end and not closes_as_usual(weeks_left, changed, day, end, today)
+}
+
+// True if the weeks tell a night or a longer span under that same day, with that same end.
+fn closes_as_usual(weeks: Weeks, changed: [Exception], day: Int, end: Int, today: Int) -> Bool {
+  proved require are_in_order(changed)
+  proved require day < today
+  claim if result {
+    any start: Int {
+      day_of_minute(start) == day and stands_in(weeks, changed, start, end, today)
+    }
+  }
+
+  span = span_into(weeks.on(day), day, today) else return false
+  if span.end != end { return false }
+  if not is_over_a_day(span) { return true }
+
+  // A later date that's mentioned may not repeat its part of it.
+  weeks.has_stretch(span) and every on in today..days_of(span).end {
+    min(end, (on + 1) * minutes_per_day) <= open_until(weeks, changed, on)
+  }
+}
+
+// Returns the first minute from this day's start that its own hours don't have.
+fn open_until(weeks: Weeks, changed: [Exception], day: Int) -> Int {
+  proved require are_in_order(changed)
+  claim every minute in day * minutes_per_day..result {
+    is_in_hours_of(weeks, changed, day, minute)
+  }
+
+  end_of(hours_on(weeks, changed, day).filter(span => span.start == 0), day)
+}
+
+fn hours_on(weeks: Weeks, changed: [Exception], day: Int) -> List<Span> {
+  proved require are_in_order(changed)
+  claim every minute: Int {
+    spans_have(result, day, minute) == is_in_hours_of(weeks, changed, day, minute)
+  }
+
+  if find_day(changed, day) is some(at) { changed[at].spans } else { weeks.belonging_to(day) }
+}
+
+// The minute is in this day's hours, which are its usual ones unless it's mentioned.
+spec fn is_in_hours_of(weeks: Weeks, changed: [Exception], day: Int, minute: Int) -> Bool {
+  if not is_replaced(changed, day) { return weeks.belongs_to(day, minute) }
+  any change in changed {
+    day_of_date(change.date) == day and spans_have(change.spans, day, minute)
+  }
+}
