@@ -15,6 +15,7 @@ import ./week { one_open_week_is_all }
 import ./weeks { Weeks }
 
 // How many days the usual hours can carry an opening on. Any gap in them comes round within a week.
+// `past.open_around` needs this to be at least a week too.
 const margin = 7
 
 // An exception, or a season's edge, changes the hours of a day before the year 0 or after 9999,

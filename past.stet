@@ -75,10 +75,10 @@ internal fn leave_out(weeks: Weeks, changed: [Exception], today: Int) -> Rest {
   // The seasons are settled first, since a date that's left out goes by those that stay.
   open = open_around(weeks, changed, today)
   weeks_left = seasons_left(weeks, changed, open, today)
-  needed =
-    dates_with_cuts(weeks_left, changed, open, today) + dates_under_way(weeks_left, changed, today)
-  rest = Rest { weeks: weeks_left, changed: ranges_left(changed, needed, today) }
-  proof rest_is_current(rest, weeks, changed, needed, open, today)
+  needed_changes =
+    corrections(weeks_left, changed, open, today) + dates_under_way(weeks_left, changed, today)
+  rest = Rest { weeks: weeks_left, changed: ranges_left(changed, needed_changes, today) }
+  proof rest_is_current(rest, weeks, changed, needed_changes, open, today)
   prove rest.has_what_is_needed_for(open, weeks, changed, today)
   rest
 }
@@ -88,6 +88,8 @@ fn open_around(weeks: Weeks, changed: [Exception], today: Int) -> Timeline {
   proved require meaning.is_in_calendar(today)
   claim is_right_around(result, weeks, changed, today)
 
+  // This starts a day before that week, since closing that date cancels a night that would run into
+  // the week.
   near = changed.filter(change => {
     day = day_of(change.date)
     day <= today + days_per_week
@@ -99,6 +101,8 @@ fn open_around(weeks: Weeks, changed: [Exception], today: Int) -> Timeline {
     changes.is_open(weeks, near, minute) == changes.is_open(weeks, changed, minute)
   }
 
+  // It's enough to ask for today, since this adds `margin` days on each side, and that's a week.
+  // With a smaller margin, the claim above would be false.
   changes.open_minutes(weeks, near, [Run { start: today, end: today + 1 }])
 }
 

@@ -161,13 +161,13 @@ fn join(periods: [Period]) -> List<Period> fails BadSeason {
   joined
 }
 
-// Returns the weeks without the periods that ended before this day, unless they have a `needed`
-// one.
-pub fn Weeks.since(self, day: Int, needed: [Int]) -> Weeks {
+// Returns the weeks without the periods that ended before this day, unless they have one of the
+// `needed_days`.
+pub fn Weeks.since(self, day: Int, needed_days: [Int]) -> Weeks {
   claim result.usual == @usual
   claim every period in result.periods {
     @periods.has(period)
-      and (day <= day_of_date(period.last) or any on in needed { period.has(on) })
+      and (day <= day_of_date(period.last) or any on in needed_days { period.has(on) })
   }
 
   claim every period in @periods {
@@ -176,12 +176,12 @@ pub fn Weeks.since(self, day: Int, needed: [Int]) -> Weeks {
 
   claim every on: Int {
     result.week_of(on) == @week_of(on)
-      or (on < day and not needed.has(on) and result.week_of(on) == @usual)
+      or (on < day and not needed_days.has(on) and result.week_of(on) == @usual)
   }
 
   periods = @periods.filter(period => {
     last = day_of(period.last)
-    day <= last or needed.any(on => day_of(period.first) <= on <= last)
+    day <= last or needed_days.any(on => day_of(period.first) <= on <= last)
   })
 
   Weeks { usual: @usual, periods }

@@ -1,8 +1,9 @@
-// Which past dates today depends on.
+// Which past dates today depends on. A correction is a date that keeps a weekly span from promising
+// a closed minute. A date that's under way says when the place closes.
 part of past
 
-// Returns the dates that keep the spans of `weeks_left` from promising a closed minute.
-fn dates_with_cuts(
+// Returns the corrections for all the weekly spans that start before today.
+fn corrections(
   weeks_left: Weeks,
   changed: [Exception],
   open: Timeline,
@@ -13,18 +14,20 @@ fn dates_with_cuts(
     changed.has(change) and has_reason(change, weeks_left, changed, open, today)
   }
 
-  claim has_cuts(result, weeks_left, changed, open, today)
+  claim has_corrections(result, weeks_left, changed, open, today)
 
   var found = List<Exception>()
   for day in today - days_per_week..today {
-    if date_with_cut(weeks_left, changed, open, day, today) is some(change) { found.push(change) }
+    if correction_for_day(weeks_left, changed, open, day, today) is some(change) {
+      found.push(change)
+    }
   }
 
   found
 }
 
-// Returns the one for a span that starts on this day.
-fn date_with_cut(
+// Returns the correction for the weekly span that starts on this day, if it needs one.
+fn correction_for_day(
   weeks_left: Weeks,
   changed: [Exception],
   open: Timeline,
@@ -35,20 +38,20 @@ fn date_with_cut(
   claim if result is some(change) {
     changed.has(change)
       and has_reason(change, weeks_left, changed, open, today)
-      and has_cut(change, weeks_left, changed, open, day, today)
+      and is_correction(change, weeks_left, changed, open, day, today)
   } else {
-    needs_no_date(weeks_left, changed, open, day, today)
+    needs_no_correction(weeks_left, changed, open, day, today)
   }
 
-  date_with_start(changed, try misleading_span(weeks_left.on(day), open, day, today))
+  date_covering_start(changed, try misleading_span(weeks_left.on(day), open, day, today))
 }
 
 // Returns the span's first date if that's mentioned, or else an earlier one whose hours have its
 // start.
-fn date_with_start(changed: [Exception], span: Run) -> Exception? {
+fn date_covering_start(changed: [Exception], span: Run) -> Exception? {
   proved require are_in_order(changed)
   claim if result is some(change) {
-    changed.has(change) and has_start(change, changed, span.start)
+    changed.has(change) and covers_start(change, changed, span.start)
   } else {
     not is_replaced(changed, day_of_minute(span.start))
       and not meaning.is_given(changed, span.start)

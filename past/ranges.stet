@@ -10,29 +10,29 @@ pub spec fn runs_on(changed: [Exception], day: Int) -> Bool {
   }
 }
 
-// Returns the ranges that haven't ended, and those that have a `needed` date.
-fn ranges_left(changed: [Exception], needed: [Exception], today: Int) -> List<Exception> {
+// Returns the ranges that haven't ended, and those that have one of the `needed_changes`.
+fn ranges_left(changed: [Exception], needed_changes: [Exception], today: Int) -> List<Exception> {
   proved require are_in_order(changed)
-  proved require every change in needed { changed.has(change) }
+  proved require every change in needed_changes { changed.has(change) }
   claim are_in_order(result) and every change in result { changed.has(change) }
   claim every change in changed {
-    if today <= day_of_date(change.date) or needed.has(change) { result.has(change) }
+    if today <= day_of_date(change.date) or needed_changes.has(change) { result.has(change) }
   }
 
   claim every day: Int {
     if runs_on(changed, day) { is_replaced(result, day) == is_replaced(result, day + 1) }
   }
 
-  claim every change in result { leads_to_need(change, result, needed, today) }
+  claim every change in result { leads_to_need(change, result, needed_changes, today) }
 
   first = range_around(changed, today).start
-  ranges = needed.map(change => range_around(changed, day_of(change.date)))
+  ranges = needed_changes.map(change => range_around(changed, day_of(change.date)))
   kept = changed.filter(change => {
     day = day_of(change.date)
     first <= day or ranges.any(days => days.start <= day < days.end)
   })
 
-  proof ranges_stay_whole(kept, changed, needed, ranges, first, today)
+  proof ranges_stay_whole(kept, changed, needed_changes, ranges, first, today)
   kept
 }
 

@@ -15,18 +15,20 @@ fn seasons_left(weeks: Weeks, changed: [Exception], open: Timeline, today: Int) 
 
   claim has_needed_seasons(result, weeks, changed, open, today)
 
-  var needed = List<Int>()
+  var needed_days = List<Int>()
   for day in today - days_per_week..today {
-    invariant every on in needed { could_bear_on(weeks, today, on, []) }
+    invariant every on in needed_days { could_bear_on(weeks, today, on, []) }
     invariant every on in today - days_per_week..day {
-      needed.has(on) or is_replaced(changed, on) or usual_week_will_do(weeks, open, on, today)
+      needed_days.has(on) or is_replaced(changed, on) or usual_week_will_do(weeks, open, on, today)
     }
 
     // A date that's mentioned doesn't go by its season.
-    if needs_season(weeks, open, day, today) and find_day(changed, day) is none { needed.push(day) }
+    if needs_season(weeks, open, day, today) and find_day(changed, day) is none {
+      needed_days.push(day)
+    }
   }
 
-  weeks.since(today, needed)
+  weeks.since(today, needed_days)
 }
 
 // True if the usual week would promise a closed minute from this day, or wouldn't tell an opening

@@ -69,7 +69,7 @@ spec fn has_needed_seasons(
   }
 }
 
-spec fn has_start(change: Exception, changed: [Exception], start: Int) -> Bool {
+spec fn covers_start(change: Exception, changed: [Exception], start: Int) -> Bool {
   day = day_of_date(change.date)
   if is_replaced(changed, day_of_minute(start)) {
     day == day_of_minute(start)
@@ -79,7 +79,7 @@ spec fn has_start(change: Exception, changed: [Exception], start: Int) -> Bool {
 }
 
 // This date has the start of any span from that day that would mislead.
-spec fn has_cut(
+spec fn is_correction(
   change: Exception,
   weeks_left: Weeks,
   changed: [Exception],
@@ -92,14 +92,14 @@ spec fn has_cut(
     every end: Int {
       if day_of_minute(start) == day
           and misleads(weeks_left.week_of(day), start, end, open, today) {
-        has_start(change, changed, start)
+        covers_start(change, changed, start)
       }
     }
   }
 }
 
 // There's no such span, or no date has its start.
-spec fn needs_no_date(
+spec fn needs_no_correction(
   weeks_left: Weeks,
   changed: [Exception],
   open: Timeline,
@@ -117,7 +117,7 @@ spec fn needs_no_date(
   }
 }
 
-spec fn has_cuts(
+spec fn has_corrections(
   kept: [Exception],
   weeks_left: Weeks,
   changed: [Exception],
@@ -125,8 +125,8 @@ spec fn has_cuts(
   today: Int,
 ) -> Bool {
   every day in today - days_per_week..today {
-    needs_no_date(weeks_left, changed, open, day, today)
-      or any change in kept { has_cut(change, weeks_left, changed, open, day, today) }
+    needs_no_correction(weeks_left, changed, open, day, today)
+      or any change in kept { is_correction(change, weeks_left, changed, open, day, today) }
   }
 }
 
@@ -196,7 +196,7 @@ spec fn Rest.has_what_is_needed_for(
 ) -> Bool {
   is_right_around(open, weeks, changed, today)
     and has_needed_seasons(@weeks, weeks, changed, open, today)
-    and has_cuts(@changed, @weeks, changed, open, today)
+    and has_corrections(@changed, @weeks, changed, open, today)
     and has_closings(@changed, @weeks, changed, today)
 }
 
@@ -211,7 +211,7 @@ spec fn has_reason(
   is_still_open(change, today) or any start: Int {
     any end: Int {
       misleads(weeks_left.week_of(day_of_minute(start)), start, end, open, today)
-        and has_start(change, changed, start)
+        and covers_start(change, changed, start)
     }
   }
 }
@@ -237,21 +237,25 @@ proof fn rest_is_current(
   rest: Rest,
   weeks: Weeks,
   changed: [Exception],
-  needed: [Exception],
+  needed_changes: [Exception],
   open: Timeline,
   today: Int,
 ) {
   require meaning.is_in_calendar(today), is_right_around(open, weeks, changed, today)
   require has_needed_seasons(rest.weeks, weeks, changed, open, today)
-  require every change in needed { has_reason(change, rest.weeks, changed, open, today) }
-  require every change in rest.changed { leads_to_need(change, rest.changed, needed, today) }
+  require every change in needed_changes { has_reason(change, rest.weeks, changed, open, today) }
+  require every change in rest.changed {
+    leads_to_need(change, rest.changed, needed_changes, today)
+  }
+
   claim every change in rest.changed {
     day = day_of_date(change.date)
     runs_on(rest.changed, day) or could_bear_on(weeks, today, day, change.spans)
   } by {
     last = day_of_date(change.date)
-    if needed.first_where(one => day_of_date(one.date) <= last and one.spans == change.spans)
-        is some(one) {
+    if needed_changes.first_where(
+      one => day_of_date(one.date) <= last and one.spans == change.spans
+    ) is some(one) {
       reason_bears_on_today(one, rest.weeks, weeks, changed, open, today)
       later_end_bears_too(weeks, today, day_of_date(one.date), last, change.spans)
     }
@@ -274,7 +278,7 @@ proof fn reason_bears_on_today(
   prove every start: Int {
     every end: Int {
       if misleads(weeks_left.week_of(day_of_minute(start)), start, end, open, today)
-          and has_start(change, changed, start) {
+          and covers_start(change, changed, start) {
         could_bear_on(weeks, today, day_of_date(change.date), change.spans)
       }
     }

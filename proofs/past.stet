@@ -27,27 +27,30 @@ spec fn is_range_around(changed: [Exception], days: Run, day: Int) -> Bool {
 spec fn leads_to_need(
   change: Exception,
   kept: [Exception],
-  needed: [Exception],
+  needed_changes: [Exception],
   today: Int,
 ) -> Bool {
   day = day_of_date(change.date)
   today <= day
     or runs_on(kept, day)
-    or any one in needed { day_of_date(one.date) <= day and one.spans == change.spans }
+    or any one in needed_changes { day_of_date(one.date) <= day and one.spans == change.spans }
 }
 
 proof fn ranges_stay_whole(
   kept: [Exception],
   changed: [Exception],
-  needed: [Exception],
+  needed_changes: [Exception],
   ranges: [Run],
   first: Int,
   today: Int,
 ) {
   require are_in_order(changed), every change in kept { changed.has(change) }
-  require starts_range(changed, first, today), every change in needed { changed.has(change) }
-  require ranges.size == needed.size,
-    every i, days in ranges { is_range_around(changed, days, day_of_date(needed[i].date)) }
+  require starts_range(changed, first, today),
+    every change in needed_changes { changed.has(change) }
+  require ranges.size == needed_changes.size,
+    every i, days in ranges {
+      is_range_around(changed, days, day_of_date(needed_changes[i].date))
+    }
 
   require every day: Int {
     is_replaced(kept, day)
@@ -58,12 +61,12 @@ proof fn ranges_stay_whole(
     if runs_on(changed, day) { is_replaced(kept, day) == is_replaced(kept, day + 1) }
   }
 
-  claim every i, change in needed { kept.has(change) } by {
+  claim every i, change in needed_changes { kept.has(change) } by {
     prove ranges[i].start <= day_of_date(change.date) < ranges[i].end
     prove is_replaced(kept, day_of_date(change.date))
   }
 
-  claim every change in kept { leads_to_need(change, kept, needed, today) } by {
+  claim every change in kept { leads_to_need(change, kept, needed_changes, today) } by {
     on = day_of_date(change.date)
     prove is_replaced(kept, on)
     if runs_on(changed, on) { prove is_replaced(kept, on + 1) }

@@ -100,7 +100,7 @@ proof fn cut_stays(
 
   claim is_replaced(changed, day) or rest.weeks.week_of(day) == weeks.week_of(day)
   claim if is_replaced(changed, day) or meaning.is_given(changed, start) {
-    any change in rest.changed { has_start(change, changed, start) }
+    any change in rest.changed { covers_start(change, changed, start) }
   }
 
   prove every open: Timeline {
