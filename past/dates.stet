@@ -86,26 +86,22 @@ fn tells_closing(change: Exception, weeks_left: Weeks, changed: [Exception], tod
   day = day_of(change.date)
   if today <= day { return false }
   end = end_of(change.spans, day)
-  today * minutes_per_day < end and not closes_as_usual(weeks_left, changed, day, end, today)
+  if end <= today * minutes_per_day { return false }
+  not can_stand_in(weeks_left.on(day), day, end, today, span => {
+    later_days_carry_on(span, weeks_left, changed, today)
+  })
 }
 
-// True if the weeks tell a night or a longer span under that same day, with that same end.
-fn closes_as_usual(weeks: Weeks, changed: [Exception], day: Int, end: Int, today: Int) -> Bool {
+// True if no edge cuts this long span, and each day from today on has its part of it. A date that's
+// mentioned may not repeat its part.
+fn later_days_carry_on(span: Run, weeks: Weeks, changed: [Exception], today: Int) -> Bool {
   proved require are_in_order(changed)
-  proved require day < today
   claim if result {
-    any start: Int {
-      day_of_minute(start) == day and stands_in(weeks, changed, start, end, today)
-    }
+    is_carried_to_its_end(weeks, changed, span.start, span.end, today)
   }
 
-  span = span_into(weeks.on(day), day, today) else return false
-  if span.end != end { return false }
-  if not is_over_a_day(span) { return true }
-
-  // A later date that's mentioned may not repeat its part of it.
   weeks.has_stretch(span) and every on in today..days_of(span).end {
-    min(end, (on + 1) * minutes_per_day) <= open_until(weeks, changed, on)
+    min(span.end, (on + 1) * minutes_per_day) <= open_until(weeks, changed, on)
   }
 }
 

@@ -43,8 +43,7 @@ fn needs_season(weeks: Weeks, open: Timeline, day: Int, today: Int) -> Bool {
 
   opening = span_into(weeks.on(day), day, today) else return false
   if not open.has_run(opening) { return false }
-  usual = span_into(weeks.usual, day, today) else return true
 
-  // An edge would cut a long span at midnight, so it can't stand in for a night.
-  usual.end != opening.end or (is_over_a_day(usual) and not is_over_a_day(opening))
+  // The days from today on still have their parts of a long opening, but have no part of a night.
+  not can_stand_in(weeks.usual, day, opening.end, today, _ => is_over_a_day(opening))
 }

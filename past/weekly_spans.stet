@@ -38,3 +38,19 @@ fn misleading_span(week: Week, open: Timeline, day: Int, today: Int) -> Run? {
   span = try span_into(week, day, today)
   if open.is_open_throughout(Run { ..span, start: today * minutes_per_day }) { none } else { span }
 }
+
+// True if the week can stand in for an opening that starts on this day and ends at `end`. It needs
+// a span from the same day to the same end. A night all belongs to that day, but a long span is
+// shared out among its days, so the later ones have to carry it on.
+fn can_stand_in(
+  week: Week,
+  day: Int,
+  end: Int,
+  today: Int,
+  is_carried_on: pure fn(Run) -> Bool,
+) -> Bool {
+  proved require day < today
+
+  span = span_into(week, day, today) else return false
+  span.end == end and (not is_over_a_day(span) or is_carried_on(span))
+}

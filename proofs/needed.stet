@@ -135,20 +135,24 @@ spec fn is_still_open(change: Exception, today: Int) -> Bool {
   day < today and spans_have(change.spans, day, today * minutes_per_day)
 }
 
-// It's a weekly night, or a long span that no edge cuts and whose dates from today on all keep it.
-spec fn stands_in(
-  weeks_left: Weeks,
+// It's a weekly night, or a long span that its later days carry on.
+spec fn stands_in(weeks: Weeks, changed: [Exception], start: Int, end: Int, today: Int) -> Bool {
+  runs_into(weeks.week_of(day_of_minute(start)), start, end, today)
+    and if end - start > minutes_per_day {
+      is_carried_to_its_end(weeks, changed, start, end, today)
+    }
+}
+
+spec fn is_carried_to_its_end(
+  weeks: Weeks,
   changed: [Exception],
   start: Int,
   end: Int,
   today: Int,
 ) -> Bool {
-  runs_into(weeks_left.week_of(day_of_minute(start)), start, end, today)
-    and if end - start > minutes_per_day {
-      meaning.is_usual_stretch(start, end, (on, at) => weeks_left.has(on, at))
-        and every minute in today * minutes_per_day..end {
-          is_in_hours_of(weeks_left, changed, day_of_minute(minute), minute)
-        }
+  meaning.is_usual_stretch(start, end, (on, at) => weeks.has(on, at))
+    and every minute in today * minutes_per_day..end {
+      is_in_hours_of(weeks, changed, day_of_minute(minute), minute)
     }
 }
 
