@@ -65,14 +65,18 @@ fn date_covering_start(changed: [Exception], span: Run) -> Exception? {
   })
 }
 
-// Returns the dates before today whose hours run into it, unless `weeks_left` say when they
-// end.
+// Returns the dates before today whose hours run into it, unless `weeks_left` say when they end.
 fn dates_under_way(weeks_left: Weeks, changed: [Exception], today: Int) -> List<Exception> {
   proved require are_in_order(changed)
   claim every change in result { changed.has(change) and is_still_open(change, today) }
   claim has_closings(result, weeks_left, changed, today)
 
-  changed.filter(change => tells_closing(change, weeks_left, changed, today))
+  var found = List<Exception>()
+  for change in changed {
+    if tells_closing(change, weeks_left, changed, today) { found.push(change) }
+  }
+
+  found
 }
 
 // True if this date's hours run into today, and `weeks_left` don't say when they end.
