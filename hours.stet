@@ -14,7 +14,6 @@ import ./past
 import ./schedule { is_usually_open, minutes_per_day, minutes_per_week }
 import ./seasonal
 import ./template
-import ./timeline { day_of }
 import ./week { Week }
 import ./weekly
 import ./weeks { Weeks, is_first_flaw }
@@ -242,70 +241,64 @@ pub fn describe_with_seasons(
   closed = closures.as_exceptions(seasons)
   spec all = if closed.is_empty() { exceptions } else { closed + exceptions }
   proof weeks_stand_for_schedule(weeks, all, closed, intervals, seasons, exceptions)
+  changed = dates_to_mention(weeks, closed, exceptions)
 
-  // There may be millions of exceptions, so they're only copied if there's something to add.
-  changed = if closed.is_empty() {
-    changes.to_mention(weeks, exceptions)
-  } else {
-    changes.to_mention(weeks, closed + exceptions)
-  }
-
-  if today is some(date) {
-    rest = past.leave_out(weeks, changed, day_of(date))
-    description = put_into_words(rest.weeks, rest.changed, words, today)
-    proof past.rest_keeps_minutes(rest, weeks, all, changed, meaning.day_of_date(date))
-    proof clauses_keep_the_rest(
-      description,
-      rest,
-      weeks,
-      all,
-      changed,
-      meaning.day_of_date(date),
-      at => is_scheduled(intervals, seasons, exceptions, at),
-      (on, at) => week_has(intervals, seasons, on, at),
-    )
-    proof clauses_tell_what_began(
-      description,
-      rest,
-      weeks,
-      all,
-      changed,
-      meaning.day_of_date(date),
-      at => is_scheduled(intervals, seasons, exceptions, at),
-      (on, at) => week_has(intervals, seasons, on, at),
-    )
-    proof clauses_are_current(
-      description,
-      rest,
-      weeks,
-      intervals,
-      meaning.day_of_date(date),
-      (on, at) => week_has(intervals, seasons, on, at),
-    )
-    proof spans_are_in_one_piece(description.weekly, weeks.usual, intervals)
-    proof seasonal.none_is_the_usual_week(description.seasons, description.weekly, rest.weeks)
-    return description
-  }
-
-  description = put_into_words(weeks, changed, words, today)
+  spec all_weeks = weeks
+  spec all_changed = changed
+  rest = past.leave_out(weeks, changed, today)
+  description = put_into_words(rest.weeks, rest.changed, words, today)
+  spec since = meaning.first_day(today)
+  proof past.rest_keeps_minutes(rest, all_weeks, all, all_changed, since)
   proof clauses_keep_schedule(
     description,
-    weeks,
+    rest,
+    all_weeks,
     all,
-    changed,
+    all_changed,
+    since,
     at => is_scheduled(intervals, seasons, exceptions, at),
     (on, at) => week_has(intervals, seasons, on, at),
   )
-  proof clauses_tell_cuts(
+  proof clauses_tell_what_began(
     description,
-    weeks,
+    rest,
+    all_weeks,
     all,
-    changed,
+    all_changed,
+    since,
     at => is_scheduled(intervals, seasons, exceptions, at),
+    (on, at) => week_has(intervals, seasons, on, at),
   )
-  proof spans_are_in_one_piece(description.weekly, weeks.usual, intervals)
-  proof seasonal.none_is_the_usual_week(description.seasons, description.weekly, weeks)
+  prove if today is not none {
+    description.is_current(
+      since,
+      at => is_usually_open(intervals, at),
+      (on, at) => week_has(intervals, seasons, on, at),
+    )
+  } by {
+    clauses_are_current(
+      description,
+      rest,
+      all_weeks,
+      intervals,
+      since,
+      (on, at) => week_has(intervals, seasons, on, at),
+    )
+  }
+
+  proof spans_are_in_one_piece(description.weekly, all_weeks.usual, intervals)
+  proof seasonal.none_is_the_usual_week(description.seasons, description.weekly, rest.weeks)
   description
+}
+
+// There may be millions of exceptions, so they're only copied if there's something to add.
+internal fn dates_to_mention(
+  weeks: Weeks,
+  closed: [Exception],
+  exceptions: [Exception],
+) -> List<Exception> fails OutsideCalendar {
+  if closed.is_empty() { return changes.to_mention(weeks, exceptions) }
+  changes.to_mention(weeks, closed + exceptions)
 }
 
 // This isn't given the caller's own lists, so how those were written can't affect the words.

@@ -25,6 +25,12 @@ import ./schedule {
 pub spec fn day_of_date(date: time.Date) -> Int { time.epoch_day(date) + 3 }
 pub spec fn day_of_minute(minute: Int) -> Int { minute.floor_div(minutes_per_day) }
 
+// The first day that a description speaks for. Without today's date, that's before every minute, so
+// nothing is past and no opening is under way.
+pub spec fn first_day(today: time.Date?) -> Int {
+  if today is some(date) { day_of_date(date) } else { Int.min_value() }
+}
+
 // True if one of these spans, which start on this day, has this minute.
 pub spec fn spans_have(spans: [Span], day: Int, minute: Int) -> Bool {
   any span in spans { span.start <= minute - day * minutes_per_day < span.end }

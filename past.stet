@@ -64,13 +64,42 @@ pub spec fn Rest.has_what_is_needed(self, weeks: Weeks, changed: [Exception], to
   any open: Timeline { @has_what_is_needed_for(open, weeks, changed, today) }
 }
 
-internal fn leave_out(weeks: Weeks, changed: [Exception], today: Int) -> Rest {
+// No day is past, so nothing has gone.
+pub spec fn Rest.is_all_of(self, weeks: Weeks, changed: [Exception], today: Int) -> Bool {
+  today == meaning.first_day(none) and @weeks == weeks and @changed == changed
+}
+
+// All that has gone is whole ranges that are past, and that today doesn't depend on.
+pub spec fn Rest.is_left_of(self, weeks: Weeks, changed: [Exception], today: Int) -> Bool {
+  are_in_order(@changed)
+    and @is_part_of(weeks, changed, today)
+    and agree_from(weeks, @weeks, today)
+    and @has_whole_ranges(changed)
+    and if meaning.is_in_calendar(today) {
+      @has_what_is_needed(weeks, changed, today)
+    } else {
+      @is_all_of(weeks, changed, today)
+    }
+}
+
+// Without today's date, nothing is past.
+internal fn leave_out(take weeks: Weeks, take changed: List<Exception>, today: time.Date?) -> Rest {
+  proved require are_in_order(changed)
+  claim result.is_left_of(weeks, changed, meaning.first_day(today))
+  claim if today is some(date) {
+    result.is_current(weeks, day_of_date(date))
+  } else {
+    result.weeks == weeks and result.changed == changed
+  }
+
+  date = today else return Rest { weeks, changed }
+  rest_from(weeks, changed, day_of(date))
+}
+
+fn rest_from(weeks: Weeks, changed: [Exception], today: Int) -> Rest {
   proved require are_in_order(changed), meaning.is_in_calendar(today)
-  claim are_in_order(result.changed) and result.is_part_of(weeks, changed, today)
-  claim agree_from(weeks, result.weeks, today)
-  claim result.has_whole_ranges(changed)
+  claim result.is_left_of(weeks, changed, today)
   claim result.is_current(weeks, today)
-  claim result.has_what_is_needed(weeks, changed, today)
 
   // The seasons are settled first, since a date that's left out goes by those that stay.
   open = open_around(weeks, changed, today)

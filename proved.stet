@@ -10,7 +10,6 @@ import ./meaning {
 import ./past
 import ./schedule { is_usually_open, minutes_per_day, minutes_per_week }
 import ./seasonal
-import ./timeline
 import ./weekly
 import ./weeks { Weeks }
 
@@ -151,17 +150,12 @@ pub proof fn wording_changes_only_words(
       and describe_with_seasons(intervals, seasons, exceptions, b, today) returns other
       and Weeks.new(intervals, seasons) returns weeks {
     weekly.same_week_same_clauses(one.weekly, other.weekly, weeks.usual, weeks.usual)
-    if closures.as_exceptions(seasons) returns closed {
-      all = if closed.is_empty() { exceptions } else { closed + exceptions }
-      if all.size <= Size.max_items() and changes.to_mention(weeks, all) returns changed {
-        tells_changes(intervals, seasons, exceptions, a, today)
-        tells_changes(intervals, seasons, exceptions, b, today)
-        if today is none { hours.same_changes_same_clauses(one, other, weeks, changed) }
-        if today is some(date)
-            and past.leave_out(weeks, changed, timeline.day_of(date)) returns rest {
-          hours.same_changes_same_clauses(one, other, rest.weeks, rest.changed)
-        }
-      }
+    if closures.as_exceptions(seasons) returns closed
+        and hours.dates_to_mention(weeks, closed, exceptions) returns changed
+        and past.leave_out(weeks, changed, today) returns rest {
+      tells_changes(intervals, seasons, exceptions, a, today)
+      tells_changes(intervals, seasons, exceptions, b, today)
+      hours.same_changes_same_clauses(one, other, rest.weeks, rest.changed)
     }
   }
 }
@@ -176,15 +170,10 @@ proof fn tells_changes(
 ) {
   claim if describe_with_seasons(intervals, seasons, exceptions, words, today) returns description
       and Weeks.new(intervals, seasons) returns weeks
-      and closures.as_exceptions(seasons) returns closed {
-    all = if closed.is_empty() { exceptions } else { closed + exceptions }
-    if all.size <= Size.max_items() and changes.to_mention(weeks, all) returns changed {
-      (if today is none { description.tells(weeks, changed) })
-        and if today is some(date)
-            and past.leave_out(weeks, changed, timeline.day_of(date)) returns rest {
-              description.tells(rest.weeks, rest.changed)
-            }
-    }
+      and closures.as_exceptions(seasons) returns closed
+      and hours.dates_to_mention(weeks, closed, exceptions) returns changed
+      and past.leave_out(weeks, changed, today) returns rest {
+    description.tells(rest.weeks, rest.changed)
   }
 }
 
@@ -204,15 +193,13 @@ pub proof fn today_only_leaves_out(
   if describe_with_seasons(intervals, seasons, exceptions, words) returns whole
       and describe_with_seasons(intervals, seasons, exceptions, words, today) returns description
       and Weeks.new(intervals, seasons) returns weeks
-      and closures.as_exceptions(seasons) returns closed {
-    all = if closed.is_empty() { exceptions } else { closed + exceptions }
-    if all.size <= Size.max_items()
-        and changes.to_mention(weeks, all) returns changed
-        and past.leave_out(weeks, changed, timeline.day_of(today)) returns rest {
-      tells_changes(intervals, seasons, exceptions, words, none)
-      tells_changes(intervals, seasons, exceptions, words, today)
-      hours.clauses_are_only_left_out(description, whole, rest, weeks, changed, day_of_date(today))
-    }
+      and closures.as_exceptions(seasons) returns closed
+      and hours.dates_to_mention(weeks, closed, exceptions) returns changed
+      and past.leave_out(weeks, changed, none) returns _
+      and past.leave_out(weeks, changed, today) returns rest {
+    tells_changes(intervals, seasons, exceptions, words, none)
+    tells_changes(intervals, seasons, exceptions, words, today)
+    hours.clauses_are_only_left_out(description, whole, rest, weeks, changed, day_of_date(today))
   }
 }
 

@@ -83,81 +83,6 @@ internal proof fn weeks_keep_minute(
 
 proof fn clauses_keep_schedule(
   description: Description,
-  weeks: Weeks,
-  exceptions: [Exception],
-  changed: [Exception],
-  open: fn(Int) -> Bool,
-  usual: fn(Int, Int) -> Bool,
-) {
-  require stand_for(weeks, exceptions, open, usual)
-  require description.tells_weeks(weeks), dated.restate(description.dated, changed)
-  require changes.are_faithful(changed, weeks, exceptions)
-  require changes.give_leftovers(changed, weeks, exceptions)
-  require changes.are_all_needed(changed, weeks, exceptions)
-  claim every day: Int {
-    every minute in 0..minutes_per_week {
-      weekly.say_open(description.week_on(day), minute) == usual(day, minute)
-    }
-  } by {
-    clauses_keep_week(description, weeks, day)
-  }
-
-  claim every minute: Int { description.says_open(minute) == open(minute) } by {
-    clauses_keep_minute(description, weeks, changed, minute)
-  }
-
-  claim every start: Int {
-    every end: Int {
-      if meaning.is_night(start, end, open) { description.tells_whole(start, end) }
-    }
-  } by {
-    prove changes.has_night(weeks, exceptions, start, end)
-    clauses_keep_opening(description, weeks, changed, start, end)
-  }
-
-  claim every start: Int {
-    every end: Int {
-      if meaning.is_long_opening(start, end, open, usual) { description.tells_whole(start, end) }
-    }
-  } by {
-    meaning.same_minutes_same_long(
-      start,
-      end,
-      at => changes.is_open(weeks, exceptions, at),
-      (on, at) => weeks.has(on, at),
-      open,
-      usual,
-    )
-    clauses_keep_opening(description, weeks, changed, start, end)
-  }
-
-  claim dated.keep_their_starts(description.dated, open)
-
-  claim dated.give_leftovers(description.dated, open, usual) by {
-    prove every minute: Int {
-      if open(minute) and meaning.is_leftover(minute, open, usual) {
-        dated.give(description.dated, minute)
-      }
-    } by {
-      meaning.same_minutes_same_leftovers(
-        minute,
-        at => changes.is_open(weeks, exceptions, at),
-        (on, at) => weeks.has(on, at),
-        open,
-        usual,
-      )
-      prove meaning.is_given(changed, minute)
-    }
-  }
-
-  claim dated.are_all_needed(description.dated, open, usual) by {
-    clauses_are_needed(description.dated, weeks, exceptions, changed, open, usual)
-  }
-}
-
-// The same from today on, for the clauses that are left.
-proof fn clauses_keep_the_rest(
-  description: Description,
   rest: past.Rest,
   weeks: Weeks,
   exceptions: [Exception],
@@ -166,9 +91,7 @@ proof fn clauses_keep_the_rest(
   open: fn(Int) -> Bool,
   usual: fn(Int, Int) -> Bool,
 ) {
-  require stand_for(weeks, exceptions, open, usual),
-    meaning.are_in_order(changed),
-    meaning.is_in_calendar(today)
+  require stand_for(weeks, exceptions, open, usual), meaning.are_in_order(changed)
   require description.tells_weeks(rest.weeks), dated.restate(description.dated, rest.changed)
   require dated.are_grouped(description.dated)
   require changes.are_faithful(changed, weeks, exceptions)
@@ -245,8 +168,7 @@ proof fn clauses_tell_what_began(
 ) {
   require stand_for(weeks, exceptions, open, usual)
   require description.tells_weeks(rest.weeks), dated.restate(description.dated, rest.changed)
-  require rest.is_rest_of(weeks, exceptions, changed, today)
-  require rest.has_what_is_needed(weeks, changed, today)
+  require rest.stands_for(weeks, exceptions, changed, today)
   claim description.tells_what_is_under_way(today, open, usual) by {
     prove every start: Int {
       every end: Int {
@@ -324,7 +246,7 @@ proof fn clauses_give_leftovers(
   usual: fn(Int, Int) -> Bool,
 ) {
   require stand_for(weeks, exceptions, open, usual), dated.restate(all, rest.changed)
-  require rest.is_rest_of(weeks, exceptions, changed, today)
+  require rest.stands_for(weeks, exceptions, changed, today)
   claim dated.give_leftovers_from(all, today, open, usual)
 
   prove every minute: Int {
@@ -372,32 +294,6 @@ spec fn promises_closed_minute(
 
 spec fn tell_start(changed: [Exception], start: Int) -> Bool {
   meaning.is_replaced(changed, day_of_minute(start)) or meaning.is_given(changed, start)
-}
-
-proof fn clauses_tell_cuts(
-  description: Description,
-  weeks: Weeks,
-  exceptions: [Exception],
-  changed: [Exception],
-  open: fn(Int) -> Bool,
-) {
-  require meaning.agree(at => changes.is_open(weeks, exceptions, at), open)
-  require description.tells_weeks(weeks), dated.restate(description.dated, changed)
-  require changes.have_same_minutes(weeks, changed, exceptions),
-    changes.give_leftovers(changed, weeks, exceptions)
-  claim description.tells_cuts(Int.min_value(), open)
-
-  prove every start: Int {
-    every end: Int {
-      if promises_closed_minute(weeks, start, end, Int.min_value(), open) {
-        tell_start(changed, start)
-      }
-    }
-  } by {
-    changes.cut_is_told(changed, weeks, exceptions, start, end, start)
-  }
-
-  clauses_keep_cuts(description, weeks, changed, Int.min_value(), open)
 }
 
 proof fn clauses_keep_cuts(

@@ -2,20 +2,18 @@
 part of past
 
 // `changed` tells the schedule, and this has all of it from today on.
-pub spec fn Rest.is_rest_of(
+pub spec fn Rest.stands_for(
   self,
   weeks: Weeks,
   exceptions: [Exception],
   changed: [Exception],
   today: Int,
 ) -> Bool {
-  meaning.is_in_calendar(today)
-    and are_in_order(changed)
+  are_in_order(changed)
     and changes.are_faithful(changed, weeks, exceptions)
     and changes.give_leftovers(changed, weeks, exceptions)
     and changes.tell_each_day(changed, weeks, at => changes.is_open(weeks, exceptions, at))
-    and @is_part_of(weeks, changed, today)
-    and agree_from(weeks, @weeks, today)
+    and @is_left_of(weeks, changed, today)
 }
 
 pub spec fn Rest.tells_up_to(self, day: Int, end: Int) -> Bool {
@@ -66,10 +64,10 @@ pub proof fn rest_keeps_minutes(
   changed: [Exception],
   today: Int,
 ) {
-  require rest.is_rest_of(weeks, exceptions, changed, today),
-    rest.has_what_is_needed(weeks, changed, today)
+  require rest.stands_for(weeks, exceptions, changed, today)
   claim rest.keeps_minutes(weeks, changed, today)
 
+  if rest.is_all_of(weeks, changed, today) { return }
   prove every minute: Int {
     if today <= day_of_minute(minute) {
       changes.is_open(rest.weeks, rest.changed, minute) == changes.is_open(weeks, changed, minute)
@@ -235,8 +233,7 @@ proof fn loses_no_minute(
 ) {
   spec day = day_of_minute(minute)
 
-  require rest.is_rest_of(weeks, exceptions, changed, today)
-  require rest.has_what_is_needed(weeks, changed, today)
+  require rest.stands_for(weeks, exceptions, changed, today), meaning.is_in_calendar(today)
   require today <= day, minute <= Int.max_value(), changes.is_open(weeks, changed, minute)
 
   claim changes.is_open(rest.weeks, rest.changed, minute)
@@ -284,8 +281,7 @@ pub proof fn keeps_opening_under_way(
 ) {
   spec day = day_of_minute(start)
 
-  require rest.is_rest_of(weeks, exceptions, changed, today)
-  require rest.has_what_is_needed(weeks, changed, today)
+  require rest.stands_for(weeks, exceptions, changed, today)
   require Int.min_value() <= start,
     end <= Int.max_value(),
     is_under_way(weeks, exceptions, start, end, today)
@@ -329,7 +325,7 @@ pub proof fn keeps_leftover(
 ) {
   spec day = day_of_minute(minute)
 
-  require rest.is_rest_of(weeks, exceptions, changed, today)
+  require rest.stands_for(weeks, exceptions, changed, today)
   require today <= day, minute <= Int.max_value(), changes.is_open(weeks, exceptions, minute)
   require changes.is_leftover(weeks, minute, at => changes.is_open(weeks, exceptions, at))
 
@@ -401,8 +397,7 @@ pub proof fn keeps_cut(
 ) {
   spec day = day_of_minute(start)
 
-  require rest.is_rest_of(weeks, exceptions, changed, today)
-  require rest.has_what_is_needed(weeks, changed, today)
+  require rest.stands_for(weeks, exceptions, changed, today)
   require Int.min_value() <= start, end <= Int.max_value()
   require meaning.is_long_span(start, end, at => rest.weeks.has(day, at))
   require meaning.has_closed_minute(start, end, today, at => changes.is_open(weeks, exceptions, at))
@@ -417,6 +412,7 @@ pub proof fn keeps_cut(
 
   prove not is_replaced(changed, day) and rest.weeks.week_of(day) == weeks.week_of(day)
   changes.cut_is_told(changed, weeks, exceptions, start, end, start)
+  if rest.is_all_of(weeks, changed, today) { return }
   if today <= day {
     // A date's span has the end of that day too. No weekly span that could stand in for it does.
     last = (day + 1) * minutes_per_day - 1
