@@ -40,17 +40,8 @@ pub spec fn say_open(all: [DatedClause], minute: Int, usual: fn(Int, Int) -> Boo
   give(all, minute) or meaning.is_kept(minute, usual, day => mention(all, day))
 }
 
-pub spec fn give_leftovers(
-  all: [DatedClause],
-  open: fn(Int) -> Bool,
-  usual: fn(Int, Int) -> Bool,
-) -> Bool {
-  every minute: Int {
-    if open(minute) and meaning.is_leftover(minute, open, usual) { give(all, minute) }
-  }
-}
-
-// The same from today on, apart from an opening that's under way and whose first date has gone.
+// The clauses give all that's left open of each long span that's cut, from today on. That's apart
+// from an opening that's under way and whose first date has gone.
 pub spec fn give_leftovers_from(
   all: [DatedClause],
   today: Int,
@@ -73,6 +64,7 @@ pub spec fn give_leftovers_from(
   }
 }
 
+// A dated span of over 24 hours starts when the place opens.
 pub spec fn keep_their_starts(all: [DatedClause], open: fn(Int) -> Bool) -> Bool {
   every one in all {
     every span in one.spans {
@@ -115,6 +107,7 @@ pub spec fn is_in_earlier_long(all: [DatedClause], day: Int, minute: Int) -> Boo
   }
 }
 
+// No date is mentioned just to repeat its usual hours, or part of an earlier date's long span.
 pub spec fn are_all_needed(
   all: [DatedClause],
   open: fn(Int) -> Bool,

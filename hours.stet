@@ -81,145 +81,11 @@ pub fn describe_with_seasons(
   words: Wording = Wording {},
   today: time.Date? = none,
 ) -> Description fails BadWording | BadSeason | OutsideCalendar {
-  // The weekly clauses have exactly the minutes of the weekly intervals.
-  claim if succeeds {
-    every minute in 0..minutes_per_week {
-      weekly.say_open(result.weekly, minute) == is_usually_open(intervals, minute)
-    }
-  }
-
-  // Each date is told its own week, which is its season's if it has one.
-  claim if succeeds {
-    every day: Int {
-      if speaks_for(day, today) {
-        every minute in 0..minutes_per_week {
-          weekly.say_open(result.week_on(day), minute) == week_has(intervals, seasons, day, minute)
-        }
-      }
-    }
-  }
-
-  // All the clauses together have exactly the minutes of the schedule, on each date they speak for.
-  claim if succeeds {
-    every minute: Int {
-      if speaks_for(day_of_minute(minute), today) {
-        result.says_open(minute) == is_scheduled(intervals, seasons, exceptions, minute)
-      }
-    }
-  }
-
-  // Every night, on those dates, is told in one piece under the day that it starts on.
-  claim if succeeds {
-    every start: Int {
-      every end: Int {
-        if speaks_for(day_of_minute(start), today)
-            and meaning.is_night(
-              start,
-              end,
-              at => is_scheduled(intervals, seasons, exceptions, at),
-            ) {
-          result.tells_whole(start, end)
-        }
-      }
-    }
-  }
-
-  // So is every longer opening, apart from days that are open round the clock.
-  claim if succeeds {
-    every start: Int {
-      every end: Int {
-        if speaks_for(day_of_minute(start), today)
-            and meaning.is_long_opening(
-              start,
-              end,
-              at => is_scheduled(intervals, seasons, exceptions, at),
-              (on, at) => week_has(intervals, seasons, on, at),
-            ) {
-          result.tells_whole(start, end)
-        }
-      }
-    }
-  }
-
-  // An opening that's under way today is still told under its first day, up to its end.
-  claim if succeeds and today is some(date) {
-    result.tells_what_is_under_way(
-      meaning.day_of_date(date),
-      at => is_scheduled(intervals, seasons, exceptions, at),
-      (on, at) => week_has(intervals, seasons, on, at),
-    )
-  }
-
-  // A dated span of over 24 hours starts when the place opens.
-  claim if succeeds {
-    dated.keep_their_starts(result.dated, at => is_scheduled(intervals, seasons, exceptions, at))
-  }
-
-  // All that an edge or an exception leaves open of a span of over 24 hours is in dated clauses.
-  claim if succeeds and today is none {
-    dated.give_leftovers(
-      result.dated,
-      at => is_scheduled(intervals, seasons, exceptions, at),
-      (on, at) => week_has(intervals, seasons, on, at),
-    )
-  }
-
-  // That's so from today on too, unless a weekly span now tells it, as the opening that's under
-  // way.
-  claim if succeeds and today is some(date) {
-    dated.give_leftovers_from(
-      result.dated,
-      meaning.day_of_date(date),
-      at => is_scheduled(intervals, seasons, exceptions, at),
-      (on, at) => week_has(intervals, seasons, on, at),
-    )
-  }
-
-  // Someone who reads a long weekly span whole isn't sent to a closed door.
-  claim if succeeds {
-    result.tells_cuts(
-      if today is some(date) { meaning.day_of_date(date) } else { Int.min_value() },
-      at => is_scheduled(intervals, seasons, exceptions, at),
-    )
-  }
-
-  // Each weekly span is in one piece, under the day that it starts on.
-  claim if succeeds {
-    every clause in result.weekly {
-      every day in clause.days {
-        every span in clause.spans { schedule.is_in_one_piece(intervals, day, span) }
-      }
-    }
-  }
-
-  // Days with equal hours are told together, and no day is told twice.
-  claim if succeeds {
-    weekly.are_grouped(result.weekly) and dated.are_grouped(result.dated)
-  }
-
-  // So are seasons with the same minutes, and none is told that has the usual week.
-  claim if succeeds {
-    seasonal.are_grouped(result.seasons)
-      and every season in result.seasons { seasonal.differ(season.weekly, result.weekly) }
-  }
-
-  // No date is mentioned just to repeat its usual hours, or part of an earlier date's long span.
-  claim if succeeds {
-    dated.are_all_needed(
-      result.dated,
-      at => is_scheduled(intervals, seasons, exceptions, at),
-      (on, at) => week_has(intervals, seasons, on, at),
-    )
-  }
-
-  // What's past is left out.
-  claim if succeeds and today is some(date) {
-    result.is_current(
-      meaning.day_of_date(date),
-      at => is_usually_open(intervals, at),
-      (on, at) => week_has(intervals, seasons, on, at),
-    )
-  }
+  // promises.stet says what each of these means.
+  claim if succeeds { result.tells_usual_week(intervals) }
+  claim if succeeds { result.tells_schedule(intervals, seasons, exceptions, today) }
+  claim if succeeds { result.groups_equal_hours() }
+  claim if succeeds and today is some(date) { result.leaves_out_the_past(intervals, seasons, date) }
 
   // Only a flawed wording is refused, or else a bad season, or else a schedule that has to tell of
   // a day with no date.
@@ -227,10 +93,7 @@ pub fn describe_with_seasons(
   claim if not (fails BadWording) { (fails BadSeason) == meaning.are_bad(seasons) }
   claim if fails BadSeason(flaw) { is_first_flaw(flaw, seasons) }
   claim if not (fails BadWording) and not (fails BadSeason) {
-    (fails OutsideCalendar) == meaning.lacks_a_date(
-      at => is_scheduled(intervals, seasons, exceptions, at),
-      (on, at) => week_has(intervals, seasons, on, at),
-    )
+    (fails OutsideCalendar) == has_day_outside_calendar(intervals, seasons, exceptions)
   }
 
   // This doesn't use the rule for which days are told of, so it would show a mistake in it.
@@ -241,53 +104,15 @@ pub fn describe_with_seasons(
   closed = closures.as_exceptions(seasons)
   spec all = if closed.is_empty() { exceptions } else { closed + exceptions }
   proof weeks_stand_for_schedule(weeks, all, closed, intervals, seasons, exceptions)
-  changed = dates_to_mention(weeks, closed, exceptions)
 
+  changed = dates_to_mention(weeks, closed, exceptions)
   spec all_weeks = weeks
   spec all_changed = changed
   rest = past.leave_out(weeks, changed, today)
   description = put_into_words(rest.weeks, rest.changed, words, today)
-  spec since = meaning.first_day(today)
-  proof past.rest_keeps_minutes(rest, all_weeks, all, all_changed, since)
-  proof clauses_keep_schedule(
-    description,
-    rest,
-    all_weeks,
-    all,
-    all_changed,
-    since,
-    at => is_scheduled(intervals, seasons, exceptions, at),
-    (on, at) => week_has(intervals, seasons, on, at),
+  proof clauses_keep_promises(
+    description, rest, all_weeks, all, all_changed, intervals, seasons, exceptions, today,
   )
-  proof clauses_tell_what_began(
-    description,
-    rest,
-    all_weeks,
-    all,
-    all_changed,
-    since,
-    at => is_scheduled(intervals, seasons, exceptions, at),
-    (on, at) => week_has(intervals, seasons, on, at),
-  )
-  prove if today is not none {
-    description.is_current(
-      since,
-      at => is_usually_open(intervals, at),
-      (on, at) => week_has(intervals, seasons, on, at),
-    )
-  } by {
-    clauses_are_current(
-      description,
-      rest,
-      all_weeks,
-      intervals,
-      since,
-      (on, at) => week_has(intervals, seasons, on, at),
-    )
-  }
-
-  proof spans_are_in_one_piece(description.weekly, all_weeks.usual, intervals)
-  proof seasonal.none_is_the_usual_week(description.seasons, description.weekly, rest.weeks)
   description
 }
 

@@ -31,11 +31,8 @@ proof fn weeks_stand_for_schedule(
     at => changes.is_open(weeks, all, at),
     at => is_scheduled(intervals, seasons, exceptions, at),
   )
-  claim changes.has_refused_day(weeks, all) == meaning.lacks_a_date(
-    at => is_scheduled(intervals, seasons, exceptions, at),
-    (on, at) => week_has(intervals, seasons, on, at),
-  )
-
+  claim changes.has_refused_day(weeks, all)
+    == has_day_outside_calendar(intervals, seasons, exceptions)
   claim if meaning.are_well_inside_calendar(seasons, exceptions) {
     every each in all { meaning.is_well_inside_calendar(each) }
   }
@@ -81,6 +78,85 @@ internal proof fn weeks_keep_minute(
   }
 }
 
+proof fn clauses_keep_promises(
+  description: Description,
+  rest: past.Rest,
+  weeks: Weeks,
+  all: [Exception],
+  changed: [Exception],
+  intervals: [Interval],
+  seasons: [Season],
+  exceptions: [Exception],
+  today: time.Date?,
+) {
+  spec since = meaning.first_day(today)
+
+  require weeks.stand_for(intervals, seasons)
+  require meaning.agree(
+    at => changes.is_open(weeks, all, at),
+    at => is_scheduled(intervals, seasons, exceptions, at),
+  )
+  require rest.stands_for(weeks, all, changed, since), changes.are_all_needed(changed, weeks, all)
+  require today is none or rest.is_current(weeks, since)
+  require description.tells_weeks(rest.weeks), dated.restate(description.dated, rest.changed)
+  require dated.are_grouped(description.dated)
+
+  claim description.tells_usual_week(intervals) by {
+    spans_are_in_one_piece(description.weekly, weeks.usual, intervals)
+  }
+
+  claim description.tells_schedule(intervals, seasons, exceptions, today) by {
+    clauses_tell_hours(
+      description,
+      rest,
+      weeks,
+      all,
+      changed,
+      since,
+      at => is_scheduled(intervals, seasons, exceptions, at),
+      (on, at) => week_has(intervals, seasons, on, at),
+    )
+  }
+
+  claim every season in description.seasons {
+    seasonal.differ(season.weekly, description.weekly)
+  } by {
+    seasonal.none_is_the_usual_week(description.seasons, description.weekly, rest.weeks)
+  }
+
+  claim if today is some(date) { description.leaves_out_the_past(intervals, seasons, date) } by {
+    clauses_are_current(
+      description,
+      rest,
+      weeks,
+      intervals,
+      since,
+      (on, at) => week_has(intervals, seasons, on, at),
+    )
+  }
+}
+
+proof fn clauses_tell_hours(
+  description: Description,
+  rest: past.Rest,
+  weeks: Weeks,
+  exceptions: [Exception],
+  changed: [Exception],
+  today: Int,
+  open: fn(Int) -> Bool,
+  usual: fn(Int, Int) -> Bool,
+) {
+  require stand_for(weeks, exceptions, open, usual)
+  require description.tells_weeks(rest.weeks), dated.restate(description.dated, rest.changed)
+  require rest.stands_for(weeks, exceptions, changed, today)
+  require changes.are_all_needed(changed, weeks, exceptions)
+  claim description.tells_hours(today, open, usual)
+
+  past.rest_keeps_minutes(rest, weeks, exceptions, changed, today)
+  clauses_keep_schedule(description, rest, weeks, exceptions, changed, today, open, usual)
+  clauses_tell_what_began(description, rest, weeks, exceptions, changed, today, open, usual)
+}
+
 proof fn clauses_keep_schedule(
   description: Description,
   rest: past.Rest,
@@ -91,15 +167,11 @@ proof fn clauses_keep_schedule(
   open: fn(Int) -> Bool,
   usual: fn(Int, Int) -> Bool,
 ) {
-  require stand_for(weeks, exceptions, open, usual), meaning.are_in_order(changed)
+  require stand_for(weeks, exceptions, open, usual)
   require description.tells_weeks(rest.weeks), dated.restate(description.dated, rest.changed)
-  require dated.are_grouped(description.dated)
-  require changes.are_faithful(changed, weeks, exceptions)
+  require rest.stands_for(weeks, exceptions, changed, today)
   require changes.are_all_needed(changed, weeks, exceptions)
-  require meaning.are_in_order(rest.changed),
-    rest.is_part_of(weeks, changed, today),
-    past.agree_from(weeks, rest.weeks, today)
-  require rest.has_whole_ranges(changed), rest.keeps_minutes(weeks, changed, today)
+  require rest.keeps_minutes(weeks, changed, today)
   claim every day: Int {
     if today <= day {
       every minute in 0..minutes_per_week {
