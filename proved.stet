@@ -13,28 +13,6 @@ import ./seasonal
 import ./weekly
 import ./weeks { Weeks }
 
-// However the weekly intervals are split, repeated or ordered, the description is the same.
-pub proof fn same_minutes_same_words(
-  a: [Interval],
-  b: [Interval],
-  exceptions: [Exception],
-  words: Wording,
-  today: time.Date?,
-) {
-  require every minute in 0..minutes_per_week {
-    is_usually_open(a, minute) == is_usually_open(b, minute)
-  }
-
-  claim if describe(a, exceptions, words, today) returns one
-      and describe(b, exceptions, words, today) returns other {
-    one == other
-  }
-
-  if Weeks.new(a, []) returns weeks_a and Weeks.new(b, []) returns weeks_b {
-    weeks.same_minutes_same_weeks(weeks_a, weeks_b)
-  }
-}
-
 // Two schedules that are open in the same minutes get the same description, however their
 // intervals and exceptions are split, repeated or ordered.
 pub proof fn same_schedule_same_words(
@@ -251,7 +229,7 @@ pub proof fn nobody_is_misled(
       and every at in day * minutes_per_day - 1..minute + 1 { is_usually_open(intervals, at) }
   }
 
-  no_seasons_no_edges(intervals, exceptions, minute, minute)
+  without_seasons_each_minute_has_one_day(intervals, exceptions, minute)
   prove if describe(intervals, exceptions, words) returns description {
     description.says_open(minute) == is_scheduled(intervals, [], exceptions, minute)
   }
@@ -303,35 +281,42 @@ pub proof fn no_season_misleads(
   }
 }
 
-// With no seasons there are no edges, so the claims' terms are about the usual week alone.
-pub proof fn no_seasons_no_edges(
+// The rest of this file checks that the claims' terms mean what they should if there are no
+// seasons.
+
+// A usual minute belongs to just one day, and is open unless that day is replaced.
+pub proof fn without_seasons_each_minute_has_one_day(
   intervals: [Interval],
   exceptions: [Exception],
-  start: Int,
-  end: Int,
+  minute: Int,
 ) {
-  claim is_scheduled(intervals, [], exceptions, start)
-    == (is_given(exceptions, start)
-      or (is_usually_open(intervals, start)
-        and not is_replaced(
-          exceptions,
-          meaning.owner(start, at => is_usually_open(intervals, at)),
-        )))
+  spec owner = meaning.owner(minute, at => is_usually_open(intervals, at))
 
-  // Nothing is left over unless a usual minute is closed.
+  claim is_scheduled(intervals, [], exceptions, minute)
+    == (is_given(exceptions, minute)
+      or (is_usually_open(intervals, minute) and not is_replaced(exceptions, owner)))
+}
+
+// There are no edges, so each stretch of the usual week is whole. Nothing is left over unless a
+// usual minute is closed.
+pub proof fn without_seasons_no_edge_cuts(intervals: [Interval], start: Int, end: Int) {
+  claim meaning.is_usual_stretch(start, end, (on, at) => week_has(intervals, [], on, at))
+    == meaning.is_stretch(start, end, at => is_usually_open(intervals, at))
+
   claim not meaning.is_leftover(
     start,
     at => is_usually_open(intervals, at),
     (on, at) => week_has(intervals, [], on, at),
   )
+}
 
-  claim meaning.is_usual_stretch(start, end, (on, at) => week_has(intervals, [], on, at))
-    == meaning.is_stretch(start, end, at => is_usually_open(intervals, at))
+// If the usual week never closes, then every date is usually open round the clock.
+pub proof fn endless_week_fills_every_date(intervals: [Interval], day: Int) {
+  require every at in 0..minutes_per_week { is_usually_open(intervals, at) }
 
-  // A week that never closes is round the clock on every date, so it adds no kind of long opening.
-  claim if every at in 0..minutes_per_week { is_usually_open(intervals, at) } {
-    is_usually_open(intervals, start)
+  claim every minute in day * minutes_per_day..(day + 1) * minutes_per_day {
+    is_usually_open(intervals, minute)
   } by {
-    prove is_usually_open(intervals, start.floor_mod(minutes_per_week))
+    prove is_usually_open(intervals, minute.floor_mod(minutes_per_week))
   }
 }

@@ -44,11 +44,6 @@ pub proof fn belonging_shifts(
   claim belongs_to(day, minute, a) == belongs_to(day + days, minute + offset, b)
 }
 
-pub proof fn owner_is_local(minute: Int, a: fn(Int) -> Bool, b: fn(Int) -> Bool) {
-  require every at in minute - 2 * minutes_per_day..minute + 2 * minutes_per_day { a(at) == b(at) }
-  claim a(minute) == b(minute) and owner(minute, a) == owner(minute, b)
-}
-
 // Only a night can give a day minutes on both sides of midnight.
 pub proof fn only_a_night_crosses(start: Int, end: Int, open: fn(Int) -> Bool) {
   spec day = day_of_minute(start)
