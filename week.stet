@@ -10,7 +10,8 @@ import ./schedule {
 import ./timeline { Timeline }
 
 // The timeline has the weeks before and after too, so that Sunday night joins Monday morning as any
-// other night would.
+// other night would. `has_long_span` could be worked out from it, and is only kept to make
+// `Weeks.has_leftover` fast.
 pub type Week { three_weeks: Timeline, pub readonly has_long_span: Bool }
   claim @has_long_span == @three_weeks.runs.any(run => is_long_span(run))
   claim every run in @three_weeks.runs {

@@ -217,6 +217,8 @@ pub fn Weeks.has_leftover(self, minutes: Run, open: Timeline) -> Bool {
     meaning.is_leftover(minute, at => open.has(at), (on, at) => @has(on, at))
   }
 
+  // This is only for speed. The loop gives the same answer, but it doubles the time that it takes
+  // to describe an office with a dozen holidays.
   if @periods.is_empty() and not @usual.has_long_span {
     prove every minute in minutes.start..minutes.end {
       not meaning.is_leftover(minute, at => open.has(at), (on, at) => @has(on, at))
