@@ -82,6 +82,7 @@ README.md explains the words night, long, edge and range.
   closed)". A schedule with no hours at all is "closed", with no clauses.
 - Three or more weekdays in a row make a range, which never wraps past the end of the wording's week.
   Two or more dates in a row make one.
+- A span of 24 hours or more says which day it ends on, unless it's one whole day.
 - If the wording has its `{year}` in `date` alone, a range within one month is written with
   `date_range`, since `range_in_month` would lose the year. If it's in `range_in_month` alone, such a
   range has its year twice when the years are needed.

@@ -18,10 +18,9 @@ awk '
   /Console\.print/ { print substr(line, 2) > (example ".txt"); line = "" }
 ' "$package/README.md"
 
-stet new app tool
+stet new app tool empty
 cd app
 stet add "$package" local/hours
-rm -r test src/*
 
 for example in ../example*.stet; do
   echo "README.md's ${example#../}"
