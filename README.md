@@ -185,7 +185,7 @@ same is only tested. An opening is the time from when you open until you next cl
 - **An opening that runs past midnight is one span, under the day that it starts on.** That's apart from
   three kinds with days that are open round the clock, which NOTES.md lists. Each span of the usual week
   is in one piece unless it's a whole day, and each long dated span starts when you open.
-- **A long weekly span that's cut misleads nobody.** Every open minute that's left of it is in a dated
+- **A cut in a long weekly span is told.** Every open minute that's left of the span is in a dated
   clause. If it has a closed minute, a dated clause has its first date or its start. Whole days, as in
   "Monday to Friday 24 hours", don't count as a long span.
 - **Equal hours are told together,** within a week, among the seasons and among the dated clauses. No
@@ -193,8 +193,8 @@ same is only tested. An opening is the time from when you open until you next cl
 - **No date is there just to repeat hours.** Each loses some usual hours or joins two ranges. Or else it
   has hours that are new or left by a cut, and that no earlier date's long span tells.
 - **The same schedule gets the same description,** text included, however you split, repeat or order it,
-  as long as no season is refused. That takes the same usual week, and the same week and open minutes on
-  every date.
+  as long as no season is refused. That takes the same wording, `today` and usual week, and the same week
+  and open minutes on every date.
 - **The wording changes only the words,** though `first_weekday` can reorder the weekly clauses and
   their days.
 - **Today's date only leaves things out.** The weekly clauses are the same, each range keeps its ends and
@@ -209,7 +209,7 @@ way is still one span under its first day, up to its end, apart from the same th
 has been left out, a weekly span tells it in place of a dated one, and may give another start.
 
 The proofs say nothing of a call that panics. The claims are in hours.stet and proved.stet, and
-promises.stet and meaning.stet are the places to start on their terms.
+their main terms are defined in promises.stet and meaning.stet.
 
 ## What's only tested
 Most of these are tried on random schedules, against a slow model.
