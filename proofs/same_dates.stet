@@ -27,7 +27,7 @@ proof fn same_day(weeks: Weeks, a: [Exception], b: [Exception], day: Int) {
     is_open(weeks, a, minute) == is_open(weeks, b, minute)
   } by {
     meaning.nothing_is_before_calendar(a, minute)
-    meaning.nothing_is_before_calendar(b, minute)
+    meaning.nothing_is_before_calendar(b, minute)  // So both have just the usual hours there.
   }
 
   telling_is_local(weeks, day, at => is_open(weeks, a, at), at => is_open(weeks, b, at))

@@ -300,6 +300,8 @@ pub proof fn keeps_opening_under_way(
       prove not is_replaced(rest.changed, day)
       prove not changes.is_open(weeks, changed, end)
       prove not spans_have(change.spans, day, end)
+
+      // The date has gone, so a weekly span stands in for it, and ends when the opening does.
       prove every from: Int {
         every to: Int {
           if stands_in(rest.weeks, changed, from, to, today) and matches(change, from, to) {
@@ -338,8 +340,6 @@ pub proof fn keeps_leftover(
     time.epoch_day_round_trip(change.date)
     prove every at in today * minutes_per_day - 1..minute + 1 {
       changes.is_open(weeks, exceptions, at)
-    } by {
-      prove meaning.is_given(changed, at)
     }
 
     prove changes.tell_minute(changed, weeks, minute, at => changes.is_open(weeks, exceptions, at))
