@@ -340,6 +340,9 @@ pub proof fn keeps_leftover(
     time.epoch_day_round_trip(change.date)
     prove every at in today * minutes_per_day - 1..minute + 1 {
       changes.is_open(weeks, exceptions, at)
+    } by {
+      // That date has gone, so it's past, and its span has all these minutes.
+      prove meaning.is_given(changed, at)
     }
 
     prove changes.tell_minute(changed, weeks, minute, at => changes.is_open(weeks, exceptions, at))
