@@ -25,6 +25,13 @@ test "an exception beats a season, and so does a season with no intervals" {
     == with_summer + "; 5 July 2027 09:00–17:00; 2–13 August and 27 December 2027 closed"
 }
 
+test "an exception opens a date in a season with no intervals" {
+  given = exceptions(["2027-08-04 10:00-14:00"])
+  expect describe_with_seasons(office(), [season("2027-08-02 2027-08-13")], given).text
+    == "Monday to Friday 09:00–17:00; 2–3 August and 5–13 August 2027 closed; "
+      + "4 August 2027 10:00–14:00"
+}
+
 test "seasons with no intervals give the description that closing their dates would" {
   closures = [season("2027-08-09 2027-08-15"), season("2027-07-31 2027-08-10")]
   closed = date("2027-07-31").through(date("2027-08-15")).map(date => Exception { date })
