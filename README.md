@@ -225,10 +225,12 @@ Most of these are tried on random schedules, against a slow model.
 - The three kinds of opening that the proof leaves out are told a day at a time.
 - `Span.parse` reads the right spans, and the right templates are refused.
 - A call doesn't panic, even at the ends of the calendar or with an exception on every date.
+- A season with no intervals asks for no more memory than listing its dates as exceptions would, to
+  within a kilobyte.
 - Each example above can be released as a new program, and prints what it says.
 
 ## Speed
 A week with a dozen exceptions takes well under a millisecond. The cost grows with the days that the
 exceptions cover, even past ones, and a season with no intervals costs what its exceptions would. An
 exception on every date of 10,000 years takes 2 to 8 seconds and 1 to 1.5 GB. A separate season on every
-date takes about 10 seconds and 1.8 GB.
+date takes about 10 seconds and 1.8 GB. A closure from 2027 to 9998 takes about a second and 400 MB.

@@ -116,10 +116,11 @@ pub fn describe_with_seasons(
   description
 }
 
-// There may be millions of exceptions, so they're only copied if there's something to add.
+// There may be millions of exceptions, so they're only copied if there's something to add. There
+// may be as many closed dates, so that list is taken. If it were borrowed, `+` would copy it.
 internal fn dates_to_mention(
   weeks: Weeks,
-  closed: [Exception],
+  take closed: List<Exception>,
   exceptions: [Exception],
 ) -> List<Exception> fails OutsideCalendar {
   if closed.is_empty() { return changes.to_mention(weeks, exceptions) }
